@@ -1,3 +1,21 @@
+import unicode
+
 // One piece of a guess, such as a word, a part of a word or a letter. Its times count from the
 // start of the input. is_boundary says whether a release may stop after it.
 pub data Token { text: Text, start: Duration, end: Duration, is_boundary: Bool = true }
+
+// Recognizers often add capitals and punctuation late, so a token is recognized by its text without
+// them. A token that has nothing but punctuation keeps it.
+internal fn Token.key(self) -> Text {
+  var bare = ""
+  for c in @text.chars {
+    if not unicode.is_punctuation_or_symbol(c) { bare.push_char(c) }
+  }
+
+  unicode.name_key(if bare.is_blank() { @text } else { bare })
+}
+
+// How far apart two spans are, counting both of their ends.
+internal fn Token.distance_to(self, other: Token) -> Duration {
+  (@start - other.start).abs() + (@end - other.end).abs()
+}
