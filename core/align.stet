@@ -94,3 +94,12 @@ pub spec fn are_in_order(partners: [Size?], size: Int) -> Bool {
     }
   }
 }
+
+// How much later the first token that was found now ends. If none was found, nothing has moved.
+pub fn first_shift(known: [Known], guess: [Token], partners: [Size?]) -> Duration {
+  for i, each in known {
+    if partners[i] is some(partner) { return guess[partner].end - each.token.end }
+  }
+
+  0s
+}

@@ -10,3 +10,5 @@ pub fn spoken(line: Str, start: Duration = 0s) -> List<Token> {
 
   tokens
 }
+
+pub fn line_of(tokens: [Token]) -> Text { tokens.map(token => token.text).join(" ") }

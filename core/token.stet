@@ -19,3 +19,9 @@ internal fn Token.key(self) -> Text {
 internal fn Token.distance_to(self, other: Token) -> Duration {
   (@start - other.start).abs() + (@end - other.end).abs()
 }
+
+internal fn Token.middle(self) -> Duration { @start + (@end - @start) / 2 }
+
+pub fn have_same_texts(a: [Token], b: [Token]) -> Bool {
+  a.size == b.size and every i in 0..a.size { a[i].text == b[i].text }
+}

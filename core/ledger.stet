@@ -1,0 +1,77 @@
+// Remembers the committed tokens, and what the latest guess has in the place of each.
+
+import ./align { Known, are_in_order }
+import ./token { Token, have_same_texts }
+
+// Says that the latest guess has `reading` in the place of the committed token at `index`, whose
+// text is `committed`. The reading may be empty, or have several tokens. It replaces any earlier
+// correction of that token, and is the committed text again if the recognizer has changed back.
+pub data Correction { index: Size, committed: Text, reading: List<Token> }
+
+// The token keeps the text that was committed, but its span follows the guesses.
+pub data Entry { token: Token, reading: List<Token> }
+
+// The first `size` tokens of a guess stand for what's committed, and the others are still open.
+pub data Revision { size: Size, corrections: List<Correction> }
+
+pub data Ledger { entries: List<Entry> = [] }
+
+pub fn Ledger.add(edit self, token: Token) { @entries.push(Entry { token, reading: [token] }) }
+
+pub fn Ledger.known(self) -> List<Known> {
+  @entries.map(entry => Known {
+    token: entry.token,
+    is_committed: true,
+    alias: entry.reading.last(),
+  })
+}
+
+// The committed part of the latest guess.
+pub fn Ledger.heard(self) -> List<Token> { @entries.flat_map(entry => entry.reading) }
+
+// Shares the beginning of a guess among the entries. The partners are those of the entries, and
+// then those of the tentative tokens. first_shift is how far the first token that has one has
+// moved.
+pub fn Ledger.revise(
+  edit self,
+  guess: [Token],
+  partners: [Size?],
+  first_shift: Duration,
+) -> Revision {
+  proved require partners.size >= @entries.size and are_in_order(partners, guess.size)
+
+  var size: Size = 0, shift = first_shift, corrections = List<Correction>()
+  for i in 0..@entries.size {
+    was = @entries[i]
+    start = size
+    if partners[i] is some(partner) {
+      // This also takes any tokens that were inserted before it.
+      size = partner + 1
+      shift = guess[partner].end - was.token.end
+    } else {
+      limit = next_partner(partners[i..]) else guess.size
+      while size < limit and guess[size].middle() <= was.token.end + shift { size += 1 }
+    }
+
+    reading = guess[start..size]
+    if not have_same_texts(reading, was.reading) {
+      corrections.push(Correction { index: i, committed: was.token.text, reading })
+    }
+
+    @entries[i] = Entry { token: moved(was.token, reading, shift), reading }
+  }
+
+  Revision { size, corrections }
+}
+
+fn next_partner(partners: [Size?]) -> Size? { try partners.first_where(each => each is not none) }
+
+// A token that has been dropped moves along with its neighbors, so that it's found if it comes
+// back.
+fn moved(token: Token, reading: [Token], shift: Duration) -> Token {
+  if reading.last() is some(last) {
+    Token { ..token, start: last.start, end: last.end }
+  } else {
+    Token { ..token, start: token.start + shift, end: token.end + shift }
+  }
+}

@@ -1,0 +1,55 @@
+import ./align
+import ./helpers { line_of, spoken }
+
+fn committed(line: Str) -> Ledger {
+  var ledger = Ledger {}
+  for token in spoken(line) { ledger.add(token) }
+  ledger
+}
+
+// Returns the corrections, and the part of the guess that's still open.
+fn Ledger.hear(edit self, line: Str, start: Duration = 0s) -> (Text, Text) {
+  guess = spoken(line, start)
+  known = @known()
+  partners = align.find_partners(known, guess, 500ms)
+  revision = @revise(guess, partners, align.first_shift(known, guess, partners))
+  expect @heard() == guess[..revision.size]
+
+  described = revision.corrections.map(each => "{each.committed}>{line_of(each.reading)}")
+  (described.join(", "), line_of(guess[revision.size..]))
+}
+
+test "a replaced word is corrected once, and again if it changes back" {
+  var ledger = committed("the cat")
+  expect ledger.hear("the bat sat") == ("cat>bat", "sat")
+  expect ledger.hear("the bat sat on") == ("", "sat on")
+  expect ledger.hear("the cat sat on") == ("cat>cat", "sat on")
+}
+
+test "a dropped word doesn't take the one that follows it" {
+  var ledger = committed("the um")
+  expect ledger.hear("the _ cat") == ("um>", "cat")
+  expect ledger.hear("the um cat") == ("um>um", "cat")
+}
+
+test "an inserted word goes with the committed one after it" {
+  var ledger = committed("the cat")
+  expect ledger.hear("the big cat sat") == ("cat>big cat", "sat")
+}
+
+test "a word that's split keeps all of its parts" {
+  var ledger = Ledger {}
+  ledger.add(Token { text: "recognize", start: 0s, end: 900ms })
+  expect ledger.hear("wreck a nice beach") == ("recognize>wreck a nice", "beach")
+}
+
+test "replaced words at either end are placed by how far their neighbors moved" {
+  var ledger = committed("the cat sat")
+  expect ledger.hear("a cat spat on", each(0s, 200ms, 1h)) == ("the>a, sat>spat", "on")
+}
+
+test "new capitals and punctuation are corrections, and new times are not" {
+  var ledger = committed("hello world")
+  expect ledger.hear("_ hello _ world") == ("", "")
+  expect ledger.hear("Hello _ _ _ _ world.") == ("hello>Hello, world>world.", "")
+}
