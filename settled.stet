@@ -1,17 +1,98 @@
 // Takes repeated, revised guesses at a growing sequence, and releases each token once it has stayed
 // unchanged long enough to trust.
+//
+// Every time, including `now`, counts from the start of the input. The package reads no clock.
 
 pub module
 
-import ./core/release
+import ./core/align { Known }
+import ./core/ledger { Ledger }
+import ./core/release { Occasion }
+import ./core/survival
 import ./core/token
-
-pub type Count = release.Count
-
-pub type Wait = release.Wait
 
 pub type Token = token.Token
 pub type Policy = release.Policy
+pub type Count = release.Count
+pub type Wait = release.Wait
 pub type Tentative = release.Tentative
 pub type Committed = release.Committed
 pub type Reason = release.Reason
+pub type Correction = ledger.Correction
+
+// What the recognizer now makes of the input. A final guess commits all of its tokens.
+pub data Guess { tokens: List<Token>, is_final: Bool = false }
+
+pub data Update {
+  // These follow the tokens that earlier updates committed.
+  committed: List<Committed>,
+  // These replace the last update's tentative tokens.
+  tentative: List<Tentative>,
+  // These are about tokens that earlier updates committed.
+  corrections: List<Correction>,
+}
+
+// A call that's refused changes nothing. A `token` is a position in the guess.
+pub type Refusal = time_went_back(latest: Duration) | span_is_backward(token: Size)
+
+Refusal is Shown {
+  fn text(self) -> Text {
+    match self {
+      :time_went_back(latest) => "the time is before {latest}, which an earlier call gave"
+      :span_is_backward(at) => "token {at} of the guess ends before it starts"
+    }
+  }
+}
+
+pub type Settler {
+  pub readonly policy: Policy,
+  pub readonly tentative: List<Tentative> = [],
+  ledger: Ledger = Ledger {},
+  latest: Duration = 0s,
+}
+
+pub fn Settler.new(policy: Policy = Policy {}) -> Settler { Settler { policy } }
+
+// Takes the recognizer's next guess. Each call counts toward agreement, so pass a guess only once.
+pub fn Settler.offer(edit self, guess: Guess, now: Duration) -> Update fails Refusal {
+  @check_time(now)
+  if guess.tokens.find_where(each => each.end < each.start) is some(at) {
+    fail :span_is_backward(at)
+  }
+
+  corrections = @absorb(guess.tokens, now)
+  committed = @commit(now, guess.is_final)
+  Update { committed, tentative: @tentative, corrections }
+}
+
+// Lets time pass with no new guess. Call it regularly, or a recognizer that falls silent leaves its
+// last tokens waiting past their maximum delay.
+pub fn Settler.tick(edit self, now: Duration) -> Update fails Refusal {
+  @check_time(now)
+  committed = @commit(now, false)
+  Update { committed, tentative: @tentative, corrections: [] }
+}
+
+// A call from the past is probably a stale guess, which would undo a newer one.
+fn Settler.check_time(self, now: Duration) fails Refusal {
+  if now < @latest { fail :time_went_back(@latest) }
+}
+
+// Divides a guess into the part that's already committed and the new tentative tokens.
+fn Settler.absorb(edit self, guess: [Token], now: Duration) -> List<Correction> {
+  known = @ledger.known() + @tentative.map(each => Known { token: each.token, is_committed: false })
+  partners = align.find_partners(known, guess, @policy.max_shift)
+  revision = @ledger.revise(guess, partners, align.first_shift(known, guess, partners))
+
+  tentative_partners = partners[@ledger.entries.size..]
+  @tentative = survival.carry_over(@tentative, tentative_partners, guess, revision.size, now)
+  revision.corrections
+}
+
+fn Settler.commit(edit self, now: Duration, is_final: Bool) -> List<Committed> {
+  occasion = Occasion { policy: @policy, now, is_final }
+  committed = occasion.release(edit @tentative, @ledger.entries.size)
+  for each in committed { @ledger.add(each.token) }
+  @latest = now
+  committed
+}

@@ -30,6 +30,23 @@ type Move = pair | lose_known | pass_guessed
 pub fn find_partners(known: [Known], guess: [Token], max_shift: Duration) -> List<Size?> {
   claim result.size == known.size and are_in_order(result, guess.size)
 
+  // A guess that begins with all of the committed texts is taken at its word, whatever its times.
+  committed = known.find_where(each => not each.is_committed) else known.size
+  agrees = committed <= guess.size
+    and every i in 0..committed { guess[i].text == known[i].token.text }
+
+  start = if agrees { committed } else { 0 }
+  var partners = List.filled_by(start, i => some(Size(i)))
+  for partner in cheapest_partners(known[start..], guess[start..], max_shift) {
+    partners.push(partner.map(at => Size(start + at)))
+  }
+
+  partners
+}
+
+fn cheapest_partners(known: [Known], guess: [Token], max_shift: Duration) -> List<Size?> {
+  claim result.size == known.size and are_in_order(result, guess.size)
+
   moves = best_moves(known, guess, max_shift)
   var partners = List<Size?>(), column: Size = 0
   for row in 0..known.size {

@@ -23,7 +23,13 @@ test "capitals and punctuation don't hide a token" {
   expect partners(committed("hello école ?"), "Hello, ÉCOLE. ! ?") == [0, 1, 3]
 }
 
-test "time chooses between equal words" { expect partners(committed("_ no"), "no no no") == [1] }
+test "time chooses between equal words" {
+  expect partners(committed("_ _ no"), "oh no no no") == [2]
+}
+
+test "time is ignored if the guess begins with all that's committed" {
+  expect partners(committed("_ no"), "no no no") == [0]
+}
 
 test "a word that was replaced isn't paired with a much later one" {
   expect partners(committed("saw the"), "saw a cat sit down on the mat") == [0, none]

@@ -12,6 +12,9 @@ pub data Policy {
   min_age: Wait = 500ms,
   // A token commits this long after the end of its span, with or without agreement.
   max_delay: Wait = 4s,
+  // Where text alone can't tell whether a word has moved or has been said again, it's taken to have
+  // moved if it's within this time of where it was.
+  max_shift: Wait = 500ms,
 }
 
 // A token that may still change. It has been in this many guesses in a row, of which the first came

@@ -1,0 +1,29 @@
+// Tracks how long each tentative token has survived.
+
+import ./align { are_in_order }
+import ./release { Tentative }
+import ./token { Token }
+
+// Returns guess[start..] as tentative tokens. One that continues a token of `before`, with exactly
+// the same text, adds to that token's record, and the others start afresh.
+pub fn carry_over(
+  before: [Tentative],
+  partners: [Size?],
+  guess: [Token],
+  start: Size,
+  now: Duration,
+) -> List<Tentative> {
+  proved require partners.size == before.size and are_in_order(partners, guess.size)
+  proved require start <= guess.size and every each in partners { (each else start) >= start }
+
+  var after = guess[start..].map(token => Tentative { token, guesses: 1, since: now })
+  for i, was in before {
+    partner = partners[i] else continue
+    token = guess[partner]
+    if token.text == was.token.text {
+      after[partner - start] = Tentative { token, guesses: was.guesses + 1, since: was.since }
+    }
+  }
+
+  after
+}

@@ -1,0 +1,125 @@
+import ./core/helpers { line_of, spoken }
+
+// Two guesses in a row are enough, and nothing is ever overdue.
+const by_count = Policy { guesses: 2, min_age: 0s, max_delay: 1000h }
+
+// An update as "committed | tentative", followed by any corrections.
+fn shown(update: Update) -> Text {
+  committed = line_of(update.committed.map(each => each.token))
+  var text = "{committed} | {line_of(update.tentative.map(each => each.token))}"
+  for each in update.corrections {
+    text.add(" [{each.index} {each.committed}>{line_of(each.reading)}]")
+  }
+
+  text.words().list().join(" ")
+}
+
+fn Settler.say(edit self, line: Str, now: Duration = 0s) -> Text {
+  shown(@offer(Guess { tokens: spoken(line) }, now))
+}
+
+fn Settler.finish(edit self, line: Str, now: Duration = 0s) -> Text {
+  shown(@offer(Guess { tokens: spoken(line), is_final: true }, now))
+}
+
+test "words commit as the guesses agree on them" {
+  var settler = Settler.new(by_count)
+  expect settler.say("I scream") == "| I scream"
+  expect settler.say("I stream the") == "I | stream the"
+  expect settler.say("I stream the game") == "stream the | game"
+  expect settler.finish("I stream the games live") == "games live |"
+}
+
+test "each committed token has its index and its reason" {
+  var settler = Settler.new(Policy { ..by_count, max_delay: 1s })
+  _ = settler.say("a")
+  first = settler.offer(Guess { tokens: spoken("a b c") }, 1600ms).committed
+  last = settler.offer(Guess { tokens: spoken("a b d"), is_final: true }, 1600ms).committed
+  expect (first + last).map(each => (each.index, each.reason))
+    == [(0, :agreement), (1, :max_delay), (2, :final_guess)]
+}
+
+test "a word keeps its record while the ones before it change" {
+  var settler = Settler.new(by_count)
+  _ = settler.say("a cat", 1s)
+  expect settler.say("the big cat", 2s) == "| the big cat"
+  expect settler.tentative.map(each => (each.guesses, each.since)) == [(1, 2s), (1, 2s), (2, 1s)]
+}
+
+test "a word starts again if it misses a guess or changes at all" {
+  var settler = Settler.new(by_count)
+  _ = settler.say("cat")
+  _ = settler.say(each("", "bat", "Cat", "cat."))
+  expect settler.say("cat") == "| cat"
+}
+
+test "a word that's said twice has to earn its agreement twice" {
+  var settler = Settler.new(by_count)
+  _ = settler.say("very")
+  expect settler.say("very very") == "very | very"
+  expect settler.say("very very very") == "very | very"
+}
+
+test "committed words aren't repeated when their times move" {
+  var settler = Settler.new(by_count)
+  _ = settler.finish("_ _ the cat")
+  expect settler.say(each("the cat sat", "_ _ _ _ _ _ the cat sat")) == "| sat"
+}
+
+test "a disagreement with a committed word is only a correction" {
+  var settler = Settler.new(by_count)
+  _ = settler.finish("I scream")
+  expect settler.say("ice cream is") == "| is [0 I>ice] [1 scream>cream]"
+  expect settler.say("ice cream is good") == "is | good"
+}
+
+test "a guess that loses committed words doesn't bring them back as new" {
+  var settler = Settler.new(by_count)
+  _ = settler.finish("a b")
+  expect settler.say("") == "| [0 a>] [1 b>]"
+  expect settler.finish("_ a b c") == "c | [0 a>a] [1 b>b]"
+}
+
+test "a tentative word that moves into a dropped word's time is still released" {
+  var settler = Settler.new(by_count)
+  _ = settler.finish("the um")
+  _ = settler.say("the um cat")
+  expect settler.say("the cat") == "cat | [1 um>]"
+}
+
+test "a word that changes with every guess commits at its maximum delay" {
+  var settler = Settler.new(Policy { ..by_count, max_delay: 2s })
+  expect settler.say("their cat", 1s) == "| their cat"
+  expect settler.say("there cat", 2s) == "| there cat"
+  expect settler.say("they're cat", 2300ms) == "they're cat |"
+}
+
+test "a tick adds age and delay, but no agreement" {
+  var settler = Settler.new()
+  _ = settler.say("a", 1s)
+  expect settler.say("a b", 1100ms) == "| a b"
+  expect shown(settler.tick(1500ms)) == "a | b"
+  expect shown(settler.tick(4599ms)) == "| b"
+  expect shown(settler.tick(4600ms)) == "b |"
+}
+
+test "the parts of a word commit together" {
+  var settler = Settler.new(by_count)
+  tokens =
+    spoken("so un like ly").map(each => { Token { ..each, is_boundary: each.text is "so" | "ly" } })
+
+  _ = settler.offer(Guess { tokens: tokens[..3] }, 0s)
+  expect shown(settler.offer(Guess { tokens }, 0s)) == "so | un like ly"
+  expect shown(settler.offer(Guess { tokens }, 0s)) == "un like ly |"
+}
+
+test "a call from the past and a backward span are refused" {
+  var settler = Settler.new(by_count)
+  _ = settler.say("a", 2s)
+  expect settler.say("a", 1s) fails :time_went_back(2s)
+  expect settler.tick(1s) fails :time_went_back(2s)
+
+  tokens = spoken("a") + [Token { text: "b", start: 2s, end: 1s }]
+  expect settler.offer(Guess { tokens }, 3s) fails :span_is_backward(1)
+  expect settler.say("a b", 2s) == "a | b"
+}
