@@ -10,6 +10,7 @@ import ./core/ledger { Ledger }
 import ./core/release { Occasion }
 import ./core/survival
 import ./core/token
+import ./core/window { Window }
 
 pub type Token = token.Token
 pub type Policy = release.Policy
@@ -20,8 +21,10 @@ pub type Committed = release.Committed
 pub type Reason = release.Reason
 pub type Correction = ledger.Correction
 
-// What the recognizer now makes of the input. A final guess commits all of its tokens.
-pub data Guess { tokens: List<Token>, is_final: Bool = false }
+// What the recognizer now makes of the input, from the time `from` onward. That's 0s if it always
+// gives the whole sequence, and otherwise the start of its current segment or window. A final guess
+// commits all of its tokens.
+pub data Guess { tokens: List<Token>, from: Duration, is_final: Bool = false }
 
 pub data Update {
   // These follow the tokens that earlier updates committed.
@@ -33,13 +36,19 @@ pub data Update {
 }
 
 // A call that's refused changes nothing. A `token` is a position in the guess.
-pub type Refusal = time_went_back(latest: Duration) | span_is_backward(token: Size)
+pub type Refusal =
+  | time_went_back(latest: Duration)
+  | window_went_back(latest: Duration)
+  | span_is_backward(token: Size)
+  | span_is_before_window(token: Size)
 
 Refusal is Shown {
   fn text(self) -> Text {
     match self {
       :time_went_back(latest) => "the time is before {latest}, which an earlier call gave"
+      :window_went_back(latest) => "the guess is from before {latest}, where the last one started"
       :span_is_backward(at) => "token {at} of the guess ends before it starts"
+      :span_is_before_window(at) => "token {at} of the guess ends before the guess starts"
     }
   }
 }
@@ -48,6 +57,7 @@ pub type Settler {
   pub readonly policy: Policy,
   pub readonly tentative: List<Tentative> = [],
   ledger: Ledger = Ledger {},
+  window: Window = Window {},
   latest: Duration = 0s,
 }
 
@@ -56,10 +66,9 @@ pub fn Settler.new(policy: Policy = Policy {}) -> Settler { Settler { policy } }
 // Takes the recognizer's next guess. Each call counts toward agreement, so pass a guess only once.
 pub fn Settler.offer(edit self, guess: Guess, now: Duration) -> Update fails Refusal {
   @check_time(now)
-  if guess.tokens.find_where(each => each.end < each.start) is some(at) {
-    fail :span_is_backward(at)
-  }
+  @check_spans(guess)
 
+  if guess.from > @window.from { @move_window(guess.from) }
   corrections = @absorb(guess.tokens, now)
   committed = @commit(now, guess.is_final)
   Update { committed, tentative: @tentative, corrections }
@@ -78,20 +87,42 @@ fn Settler.check_time(self, now: Duration) fails Refusal {
   if now < @latest { fail :time_went_back(@latest) }
 }
 
+// The tokens from before the window have been forgotten, so a guess that reached back to them
+// would have them released again.
+fn Settler.check_spans(self, guess: Guess) fails Refusal {
+  if guess.from < @window.from { fail :window_went_back(@window.from) }
+  for at, each in guess.tokens {
+    if each.end < each.start { fail :span_is_backward(at) }
+    if each.end < guess.from { fail :span_is_before_window(at) }
+  }
+}
+
+// The latest guess, together with what's still remembered from before its window.
+fn Settler.heard(self) -> List<Token> { @ledger.heard() + @tentative.map(each => each.token) }
+
+fn Settler.move_window(edit self, from: Duration) {
+  @window.advance(@heard(), from)
+  @window.behind -= @ledger.forget(@window.behind, from - @policy.max_shift)
+}
+
 // Divides a guess into the part that's already committed and the new tentative tokens.
-fn Settler.absorb(edit self, guess: [Token], now: Duration) -> List<Correction> {
+fn Settler.absorb(edit self, tokens: [Token], now: Duration) -> List<Correction> {
+  heard = @heard()
+  seam = @window.seam(heard, tokens, @policy.max_shift)
+  guess = heard[..seam] + tokens
+
   known = @ledger.known() + @tentative.map(each => Known { token: each.token, is_committed: false })
   partners = align.find_partners(known, guess, @policy.max_shift)
   revision = @ledger.revise(guess, partners, align.first_shift(known, guess, partners))
 
   tentative_partners = partners[@ledger.entries.size..]
-  @tentative = survival.carry_over(@tentative, tentative_partners, guess, revision.size, now)
+  @tentative = survival.carry_over(@tentative, tentative_partners, guess, revision.size, seam, now)
   revision.corrections
 }
 
 fn Settler.commit(edit self, now: Duration, is_final: Bool) -> List<Committed> {
   occasion = Occasion { policy: @policy, now, is_final }
-  committed = occasion.release(edit @tentative, @ledger.entries.size)
+  committed = occasion.release(edit @tentative, @ledger.count())
   for each in committed { @ledger.add(each.token) }
   @latest = now
   committed

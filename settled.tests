@@ -15,11 +15,11 @@ fn shown(update: Update) -> Text {
 }
 
 fn Settler.say(edit self, line: Str, now: Duration = 0s) -> Text {
-  shown(@offer(Guess { tokens: spoken(line) }, now))
+  shown(@offer(Guess { from: 0s, tokens: spoken(line) }, now))
 }
 
 fn Settler.finish(edit self, line: Str, now: Duration = 0s) -> Text {
-  shown(@offer(Guess { tokens: spoken(line), is_final: true }, now))
+  shown(@offer(Guess { from: 0s, tokens: spoken(line), is_final: true }, now))
 }
 
 test "words commit as the guesses agree on them" {
@@ -33,8 +33,9 @@ test "words commit as the guesses agree on them" {
 test "each committed token has its index and its reason" {
   var settler = Settler.new(Policy { ..by_count, max_delay: 1s })
   _ = settler.say("a")
-  first = settler.offer(Guess { tokens: spoken("a b c") }, 1600ms).committed
-  last = settler.offer(Guess { tokens: spoken("a b d"), is_final: true }, 1600ms).committed
+  first = settler.offer(Guess { from: 0s, tokens: spoken("a b c") }, 1600ms).committed
+  last =
+    settler.offer(Guess { from: 0s, tokens: spoken("a b d"), is_final: true }, 1600ms).committed
   expect (first + last).map(each => (each.index, each.reason))
     == [(0, :agreement), (1, :max_delay), (2, :final_guess)]
 }
@@ -108,9 +109,9 @@ test "the parts of a word commit together" {
   tokens =
     spoken("so un like ly").map(each => { Token { ..each, is_boundary: each.text is "so" | "ly" } })
 
-  _ = settler.offer(Guess { tokens: tokens[..3] }, 0s)
-  expect shown(settler.offer(Guess { tokens }, 0s)) == "so | un like ly"
-  expect shown(settler.offer(Guess { tokens }, 0s)) == "un like ly |"
+  _ = settler.offer(Guess { from: 0s, tokens: tokens[..3] }, 0s)
+  expect shown(settler.offer(Guess { from: 0s, tokens }, 0s)) == "so | un like ly"
+  expect shown(settler.offer(Guess { from: 0s, tokens }, 0s)) == "un like ly |"
 }
 
 test "a call from the past and a backward span are refused" {
@@ -120,6 +121,73 @@ test "a call from the past and a backward span are refused" {
   expect settler.tick(1s) fails :time_went_back(2s)
 
   tokens = spoken("a") + [Token { text: "b", start: 2s, end: 1s }]
-  expect settler.offer(Guess { tokens }, 3s) fails :span_is_backward(1)
+  expect settler.offer(Guess { from: 0s, tokens }, 3s) fails :span_is_backward(1)
   expect settler.say("a b", 2s) == "a | b"
+}
+
+// The line starts where the window does.
+fn Settler.say_from(edit self, from: Duration, line: Str, is_final: Bool = false) -> Text {
+  shown(@offer(Guess { from, tokens: spoken(line, from), is_final }, 0s))
+}
+
+test "a new segment leaves the earlier ones alone, even if it has the same words" {
+  var settler = Settler.new(by_count)
+  _ = settler.finish("thank you")
+  expect settler.say_from(600ms, "_ _ thank you", true) == "thank you |"
+  expect settler.say_from(1800ms, "all", true) == "all |"
+}
+
+test "a final guess that's sent again releases nothing" {
+  var settler = Settler.new(by_count)
+  expect settler.say_from(5s, "thank you", true) == "thank you |"
+  expect settler.say_from(5s, "thank you", true) == "|"
+}
+
+test "a window can start among the committed words, and correct them by their index" {
+  var settler = Settler.new(by_count)
+  _ = settler.finish("a b c d e")
+  expect settler.say_from(900ms, "d x f") == "| f [4 e>x]"
+  expect settler.offer(Guess { from: 1500ms, tokens: spoken("f", 1500ms) }, 0s).committed[0].index
+    == 5
+}
+
+test "committed words that slip into the next window aren't repeated" {
+  var settler = Settler.new(by_count)
+  _ = settler.finish("on the mat")
+  expect settler.say_from(900ms, "") == "|"
+  expect settler.say_from(900ms, each("mat today", "the mat today")) == "| today"
+  expect settler.say_from(900ms, "today") == "today |"
+}
+
+test "a window can cut between two equal words" {
+  var settler = Settler.new(by_count)
+  _ = settler.finish("no no")
+  expect settler.say_from(300ms, "no no") == "| no"
+}
+
+test "with no max_shift, a word at the start of a window is always a new one" {
+  var settler = Settler.new(Policy { ..by_count, max_shift: 0s })
+  _ = settler.finish("no")
+  expect settler.say_from(300ms, "no") == "| no"
+}
+
+test "a tentative word that the window leaves behind is kept, but gains no agreement" {
+  var settler = Settler.new(by_count)
+  _ = settler.say("a b")
+  expect settler.say_from(300ms, "b c") == "| a b c"
+  expect settler.tentative.map(each => each.guesses) == [1, 2, 1]
+  expect settler.say_from(300ms, "b c", true) == "a b c |"
+}
+
+test "what the window has passed is forgotten" {
+  var settler = Settler.new(by_count)
+  for i in 0..1000 { _ = settler.say_from(300ms * i, "w{i} w{i + 1}", true) }
+  expect settler.ledger.count() == 1001 and settler.ledger.entries.size == 4
+}
+
+test "a guess that reaches back before the window is refused" {
+  var settler = Settler.new(by_count)
+  _ = settler.say_from(1s, "a")
+  expect settler.say("a") fails :window_went_back(1s)
+  expect settler.offer(Guess { from: 1s, tokens: spoken("a") }, 0s) fails :span_is_before_window(0)
 }

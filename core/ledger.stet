@@ -14,7 +14,25 @@ pub data Entry { token: Token, reading: List<Token> }
 // The first `size` tokens of a guess stand for what's committed, and the others are still open.
 pub data Revision { size: Size, corrections: List<Correction> }
 
-pub data Ledger { entries: List<Entry> = [] }
+// The entries are those of the latest committed tokens. The earlier ones are only counted.
+pub data Ledger { forgotten: Size = 0, entries: List<Entry> = [] }
+
+pub fn Ledger.count(self) -> Size { @forgotten + @entries.size }
+
+// Drops the entries that ended by the time `until`, as far as their readings lie within the first
+// `behind` tokens that were heard. Returns how many tokens those readings had.
+pub fn Ledger.forget(edit self, behind: Size, until: Duration) -> Size {
+  var passed: Size = 0, entries: Size = 0, tokens: Size = 0
+  for i, entry in @entries {
+    if entry.reading.size > behind - passed { break }
+    passed += entry.reading.size
+    if entry.token.end <= until { (entries, tokens) = (i + 1, passed) }
+  }
+
+  @entries.remove_range(0, entries)
+  @forgotten += entries
+  tokens
+}
 
 pub fn Ledger.add(edit self, token: Token) { @entries.push(Entry { token, reading: [token] }) }
 
@@ -55,7 +73,7 @@ pub fn Ledger.revise(
 
     reading = guess[start..size]
     if not have_same_texts(reading, was.reading) {
-      corrections.push(Correction { index: i, committed: was.token.text, reading })
+      corrections.push(Correction { index: @forgotten + i, committed: was.token.text, reading })
     }
 
     @entries[i] = Entry { token: moved(was.token, reading, shift), reading }

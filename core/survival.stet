@@ -5,12 +5,14 @@ import ./release { Tentative }
 import ./token { Token }
 
 // Returns guess[start..] as tentative tokens. One that continues a token of `before`, with exactly
-// the same text, adds to that token's record, and the others start afresh.
+// the same text, adds to that token's record, and the others start afresh. The tokens
+// before guess[seam] were kept from earlier guesses, so this one doesn't count toward them.
 pub fn carry_over(
   before: [Tentative],
   partners: [Size?],
   guess: [Token],
   start: Size,
+  seam: Size,
   now: Duration,
 ) -> List<Tentative> {
   proved require partners.size == before.size and are_in_order(partners, guess.size)
@@ -21,7 +23,8 @@ pub fn carry_over(
     partner = partners[i] else continue
     token = guess[partner]
     if token.text == was.token.text {
-      after[partner - start] = Tentative { token, guesses: was.guesses + 1, since: was.since }
+      guesses = if partner < seam { was.guesses } else { was.guesses + 1 }
+      after[partner - start] = Tentative { token, guesses, since: was.since }
     }
   }
 

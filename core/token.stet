@@ -20,6 +20,11 @@ internal fn Token.distance_to(self, other: Token) -> Duration {
   (@start - other.start).abs() + (@end - other.end).abs()
 }
 
+// The silence between two spans, which is negative if they overlap.
+internal fn Token.gap_to(self, other: Token) -> Duration {
+  max(@start - other.end, other.start - @end)
+}
+
 internal fn Token.middle(self) -> Duration { @start + (@end - @start) / 2 }
 
 pub fn have_same_texts(a: [Token], b: [Token]) -> Bool {
