@@ -103,21 +103,42 @@ fn Settler.heard(self) -> List<Token> { @ledger.heard() + @tentative.map(each =>
 fn Settler.move_window(edit self, from: Duration) {
   @window.advance(@heard(), from)
   @window.behind -= @ledger.forget(@window.behind, from - @policy.max_shift)
+  @window.seam = @window.behind
 }
 
-// Divides a guess into the part that's already committed and the new tentative tokens.
+// Makes a guess the latest one: its beginning stands for what's committed, and the rest is
+// tentative.
 fn Settler.absorb(edit self, tokens: [Token], now: Duration) -> List<Correction> {
   heard = @heard()
-  seam = @window.seam(heard, tokens, @policy.max_shift)
-  guess = heard[..seam] + tokens
+  @window.seam = @window.seam_with(heard, tokens, @policy.max_shift)
+  guess = heard[..@window.seam] + tokens
 
+  // Aligning the same words again could settle a close call the other way.
+  Alignment { ends, partners } = if token.have_same_texts(guess, heard) {
+    @same_alignment()
+  } else {
+    @alignment_with(guess)
+  }
+
+  start = ends.last() else 0
+  @tentative = survival.carry_over(@tentative, partners, guess, start, @window.seam, now)
+  @ledger.revise(guess, ends)
+}
+
+// Where in a guess each committed token's reading ends, and where each tentative token is.
+data Alignment { ends: List<Size>, partners: List<Size?> }
+
+fn Settler.same_alignment(self) -> Alignment {
+  ends = @ledger.ends()
+  start = ends.last() else 0
+  Alignment { ends, partners: List.filled_by(@tentative.size, i => some(Size(start + i))) }
+}
+
+fn Settler.alignment_with(self, guess: [Token]) -> Alignment {
   known = @ledger.known() + @tentative.map(each => Known { token: each.token, is_committed: false })
   partners = align.find_partners(known, guess, @policy.max_shift)
-  revision = @ledger.revise(guess, partners, align.first_shift(known, guess, partners))
-
-  tentative_partners = partners[@ledger.entries.size..]
-  @tentative = survival.carry_over(@tentative, tentative_partners, guess, revision.size, seam, now)
-  revision.corrections
+  ends = @ledger.ends_in(guess, partners, align.first_shift(known, guess, partners))
+  Alignment { ends, partners: partners[ends.size..] }
 }
 
 fn Settler.commit(edit self, now: Duration, is_final: Bool) -> List<Committed> {

@@ -191,3 +191,23 @@ test "a guess that reaches back before the window is refused" {
   expect settler.say("a") fails :window_went_back(1s)
   expect settler.offer(Guess { from: 1s, tokens: spoken("a") }, 0s) fails :span_is_before_window(0)
 }
+
+test "the same words are divided in the same way, whatever their times" {
+  var settler = Settler.new(by_count)
+  _ = settler.offer(
+    Guess { from: 0s, tokens: [Token { text: "a", start: 0s, end: 600ms }], is_final: true },
+    0s,
+  )
+  expect settler.finish("b b") == "| [0 a>b b]"
+  expect settler.finish("_ b b") == "|"
+}
+
+test "a word that's split at a single moment isn't released by sending the guess again" {
+  var settler = Settler.new(by_count)
+  a = Token { text: "a", start: 0s, end: 0s }
+  b = Token { ..a, text: "b" }
+  _ = settler.offer(Guess { from: 0s, tokens: [a], is_final: true }, 0s)
+  guess = Guess { from: 0s, tokens: [b, b], is_final: true }
+  expect shown(settler.offer(guess, 0s)) == "| [0 a>b b]"
+  expect shown(settler.offer(guess, 0s)) == "|"
+}

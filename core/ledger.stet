@@ -11,9 +11,6 @@ pub data Correction { index: Size, committed: Text, reading: List<Token> }
 // The token keeps the text that was committed, but its span follows the guesses.
 pub data Entry { token: Token, reading: List<Token> }
 
-// The first `size` tokens of a guess stand for what's committed, and the others are still open.
-pub data Revision { size: Size, corrections: List<Correction> }
-
 // The entries are those of the latest committed tokens. The earlier ones are only counted.
 pub data Ledger { forgotten: Size = 0, entries: List<Entry> = [] }
 
@@ -47,39 +44,61 @@ pub fn Ledger.known(self) -> List<Known> {
 // The committed part of the latest guess.
 pub fn Ledger.heard(self) -> List<Token> { @entries.flat_map(entry => entry.reading) }
 
-// Shares the beginning of a guess among the entries. The partners are those of the entries, and
-// then those of the tentative tokens. first_shift is how far the first token that has one has
-// moved.
-pub fn Ledger.revise(
-  edit self,
+// Where each entry's reading ends in the latest guess.
+pub fn Ledger.ends(self) -> List<Size> {
+  var ends = List<Size>(), end: Size = 0
+  for entry in @entries {
+    end += entry.reading.size
+    ends.push(end)
+  }
+
+  ends
+}
+
+// Where each entry's reading ends in a new guess. The partners are those of the entries, and then
+// those of the tentative tokens. first_shift is how far the first token that has one has moved.
+pub fn Ledger.ends_in(
+  self,
   guess: [Token],
   partners: [Size?],
   first_shift: Duration,
-) -> Revision {
+) -> List<Size> {
   proved require partners.size >= @entries.size and are_in_order(partners, guess.size)
 
-  var size: Size = 0, shift = first_shift, corrections = List<Correction>()
-  for i in 0..@entries.size {
-    was = @entries[i]
-    start = size
+  var ends = List<Size>(), end: Size = 0, shift = first_shift
+  for i, entry in @entries {
     if partners[i] is some(partner) {
       // This also takes any tokens that were inserted before it.
-      size = partner + 1
-      shift = guess[partner].end - was.token.end
+      end = partner + 1
+      shift = guess[partner].end - entry.token.end
     } else {
+      // An entry that wasn't found takes the unknown tokens that fall within its time.
       limit = next_partner(partners[i..]) else guess.size
-      while size < limit and guess[size].middle() <= was.token.end + shift { size += 1 }
+      while end < limit and guess[end].middle() <= entry.token.end + shift { end += 1 }
     }
 
-    reading = guess[start..size]
+    ends.push(end)
+  }
+
+  ends
+}
+
+// Gives each entry its reading in a new guess, and reports those whose texts have changed.
+pub fn Ledger.revise(edit self, guess: [Token], ends: [Size]) -> List<Correction> {
+  var corrections = List<Correction>(), start: Size = 0, shift = 0s
+  for i, end in ends {
+    was = @entries[i]
+    reading = guess[start..end]
     if not have_same_texts(reading, was.reading) {
       corrections.push(Correction { index: @forgotten + i, committed: was.token.text, reading })
     }
 
+    if reading.last() is some(last) { shift = last.end - was.token.end }
     @entries[i] = Entry { token: moved(was.token, reading, shift), reading }
+    start = end
   }
 
-  Revision { size, corrections }
+  corrections
 }
 
 fn next_partner(partners: [Size?]) -> Size? { try partners.first_where(each => each is not none) }

@@ -12,11 +12,13 @@ fn Ledger.hear(edit self, line: Str, start: Duration = 0s) -> (Text, Text) {
   guess = spoken(line, start)
   known = @known()
   partners = align.find_partners(known, guess, 500ms)
-  revision = @revise(guess, partners, align.first_shift(known, guess, partners))
-  expect @heard() == guess[..revision.size]
+  ends = @ends_in(guess, partners, align.first_shift(known, guess, partners))
+  corrections = @revise(guess, ends)
+  size = ends.last() else 0
+  expect @heard() == guess[..size] and @ends() == ends
 
-  described = revision.corrections.map(each => "{each.committed}>{line_of(each.reading)}")
-  (described.join(", "), line_of(guess[revision.size..]))
+  described = corrections.map(each => "{each.committed}>{line_of(each.reading)}")
+  (described.join(", "), line_of(guess[size..]))
 }
 
 test "a replaced word is corrected once, and again if it changes back" {

@@ -1,10 +1,10 @@
 // Joins a guess that covers only the later part of the input to what was heard before it.
 
-import ./token { Token }
+import ./token { Token, have_same_texts }
 
 // Guesses cover the input from the time `from`. The first `behind` of the tokens that are
-// remembered come before that.
-pub data Window { from: Duration = 0s, behind: Size = 0 }
+// remembered come before that, and the latest guess began after the first `seam` of them.
+pub data Window { from: Duration = 0s, behind: Size = 0, seam: Size = 0 }
 
 // A token that the new start cuts in two goes with its larger part.
 pub fn Window.advance(edit self, heard: [Token], from: Duration) {
@@ -14,7 +14,8 @@ pub fn Window.advance(edit self, heard: [Token], from: Duration) {
 
 // Returns how many of the tokens heard so far come before the guess. That's usually all that are
 // behind the window, but a recognizer often hears the last few of them again, a little later.
-pub fn Window.seam(self, heard: [Token], guess: [Token], max_shift: Duration) -> Size {
+pub fn Window.seam_with(self, heard: [Token], guess: [Token], max_shift: Duration) -> Size {
+  if have_same_texts(guess, heard[@seam..]) { return @seam }
   first = guess.first() else return @behind
 
   // The first token inside the window competes too, so that "no no" can be cut in the middle.
