@@ -68,7 +68,7 @@ pub fn Settler.offer(edit self, guess: Guess, now: Duration) -> Update fails Ref
   @check_time(now)
   @check_spans(guess)
 
-  if guess.from > @window.from { @move_window(guess.from) }
+  if guess.from > @window.from { @move_window(guess) }
   corrections = @absorb(guess.tokens, now)
   committed = @commit(now, guess.is_final)
   Update { committed, tentative: @tentative, corrections }
@@ -100,9 +100,9 @@ fn Settler.check_spans(self, guess: Guess) fails Refusal {
 // The latest guess, together with what's still remembered from before its window.
 fn Settler.heard(self) -> List<Token> { @ledger.heard() + @tentative.map(each => each.token) }
 
-fn Settler.move_window(edit self, from: Duration) {
-  @window.advance(@heard(), from)
-  @window.behind -= @ledger.forget(@window.behind, from - @policy.max_shift)
+fn Settler.move_window(edit self, guess: Guess) {
+  @window.advance(@heard(), guess.tokens, guess.from, @policy.max_shift)
+  @window.behind -= @ledger.forget(@window.behind, guess.from - @policy.max_shift)
   @window.seam = @window.behind
 }
 
@@ -114,31 +114,35 @@ fn Settler.absorb(edit self, tokens: [Token], now: Duration) -> List<Correction>
   guess = heard[..@window.seam] + tokens
 
   // Aligning the same words again could settle a close call the other way.
-  Alignment { ends, partners } = if token.have_same_texts(guess, heard) {
-    @same_alignment()
+  Alignment { ends, partners, first_shift } = if token.have_same_texts(guess, heard) {
+    @same_alignment(guess, heard)
   } else {
     @alignment_with(guess)
   }
 
   start = ends.last() else 0
   @tentative = survival.carry_over(@tentative, partners, guess, start, @window.seam, now)
-  @ledger.revise(guess, ends)
+  @ledger.revise(guess, ends, first_shift)
 }
 
-// Where in a guess each committed token's reading ends, and where each tentative token is.
-data Alignment { ends: List<Size>, partners: List<Size?> }
+// Where in a guess each committed token's reading ends, where each tentative token is, and how far
+// the first token that was found has moved.
+data Alignment { ends: List<Size>, partners: List<Size?>, first_shift: Duration }
 
-fn Settler.same_alignment(self) -> Alignment {
+fn Settler.same_alignment(self, guess: [Token], heard: [Token]) -> Alignment {
   ends = @ledger.ends()
   start = ends.last() else 0
-  Alignment { ends, partners: List.filled_by(@tentative.size, i => some(Size(start + i))) }
+  partners = List.filled_by(@tentative.size, i => some(Size(start + i)))
+  first_shift = if guess.is_empty() { 0s } else { guess[0].end - heard[0].end }
+  Alignment { ends, partners, first_shift }
 }
 
 fn Settler.alignment_with(self, guess: [Token]) -> Alignment {
   known = @ledger.known() + @tentative.map(each => Known { token: each.token, is_committed: false })
   partners = align.find_partners(known, guess, @policy.max_shift)
-  ends = @ledger.ends_in(guess, partners, align.first_shift(known, guess, partners))
-  Alignment { ends, partners: partners[ends.size..] }
+  first_shift = align.first_shift(known, guess, partners)
+  ends = @ledger.ends_in(guess, partners, first_shift)
+  Alignment { ends, partners: partners[ends.size..], first_shift }
 }
 
 fn Settler.commit(edit self, now: Duration, is_final: Bool) -> List<Committed> {

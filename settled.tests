@@ -159,6 +159,18 @@ test "committed words that slip into the next window aren't repeated" {
   expect settler.say_from(900ms, "today") == "today |"
 }
 
+test "a word that slips out of the next window isn't taken to be deleted" {
+  var settler = Settler.new(by_count)
+  _ = settler.finish("on the mat")
+  expect settler.say_from(300ms, "mat today") == "| today"
+}
+
+test "the first word of a segment can be deleted" {
+  var settler = Settler.new(by_count)
+  _ = settler.say_from(5s, "um hello")
+  expect settler.say_from(5s, "_ hello") == "hello |"
+}
+
 test "a window can cut between two equal words" {
   var settler = Settler.new(by_count)
   _ = settler.finish("no no")

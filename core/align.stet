@@ -7,6 +7,13 @@ import ./token { Token }
 // corrected since, the alias is the token that took its place.
 pub data Known { token: Token, is_committed: Bool, alias: Token? = none }
 
+// How much later this is now, if `heard` is it or its alias.
+pub fn Known.shift_to(self, heard: Token) -> Duration? {
+  if heard.is_like(@token) { return heard.end - @token.end }
+  alias = try @alias
+  if heard.is_like(alias) { heard.end - alias.end } else { none }
+}
+
 // Losing track of a committed token costs the most, since it could then be released again.
 const lost_committed_penalty = 2
 const lost_tentative_penalty = 1
@@ -85,7 +92,9 @@ fn best_moves(known: [Known], guess: [Token], max_shift: Duration) -> List<List<
         if passed < best { (best, move) = (passed, :pass_guessed) }
 
         if keys[column] == key or keys[column] == alias_key {
-          penalty = if keys[column] == key { 0 } else { alias_penalty }
+          // Once it has been corrected, its own text far away is no better a sign than its alias.
+          is_sure = keys[column] == key and not (is_late and (alias_key else key) != key)
+          penalty = if is_sure { 0 } else { alias_penalty }
           paired = below[column + 1].plus(penalty, token.distance_to(each.token))
           if paired <= best { (best, move) = (paired, :pair) }
         }
@@ -112,10 +121,12 @@ pub spec fn are_in_order(partners: [Size?], size: Int) -> Bool {
   }
 }
 
-// How much later the first token that was found now ends. If none was found, nothing has moved.
+// How much later the first token that was found is now. If none was found, nothing has moved.
 pub fn first_shift(known: [Known], guess: [Token], partners: [Size?]) -> Duration {
   for i, each in known {
-    if partners[i] is some(partner) { return guess[partner].end - each.token.end }
+    if partners[i] is some(partner) and each.shift_to(guess[partner]) is some(shift) {
+      return shift
+    }
   }
 
   0s

@@ -45,4 +45,5 @@ test "a corrected token is found by its alias, unless its own text is back" {
   known = [Known { token: spoken("cat")[0], is_committed: true, alias: spoken("bat")[0] }]
   expect partners(known, "_ _ bat") == [0]
   expect partners(known, "bat cat") == [1]
+  expect partners(known, "bat _ _ cat") == [0]
 }

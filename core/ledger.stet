@@ -11,6 +11,10 @@ pub data Correction { index: Size, committed: Text, reading: List<Token> }
 // The token keeps the text that was committed, but its span follows the guesses.
 pub data Entry { token: Token, reading: List<Token> }
 
+fn Entry.known(self) -> Known {
+  Known { token: @token, is_committed: true, alias: @reading.last() }
+}
+
 // The entries are those of the latest committed tokens. The earlier ones are only counted.
 pub data Ledger { forgotten: Size = 0, entries: List<Entry> = [] }
 
@@ -33,13 +37,7 @@ pub fn Ledger.forget(edit self, behind: Size, until: Duration) -> Size {
 
 pub fn Ledger.add(edit self, token: Token) { @entries.push(Entry { token, reading: [token] }) }
 
-pub fn Ledger.known(self) -> List<Known> {
-  @entries.map(entry => Known {
-    token: entry.token,
-    is_committed: true,
-    alias: entry.reading.last(),
-  })
-}
+pub fn Ledger.known(self) -> List<Known> { @entries.map(entry => entry.known()) }
 
 // The committed part of the latest guess.
 pub fn Ledger.heard(self) -> List<Token> { @entries.flat_map(entry => entry.reading) }
@@ -70,10 +68,12 @@ pub fn Ledger.ends_in(
     if partners[i] is some(partner) {
       // This also takes any tokens that were inserted before it.
       end = partner + 1
-      shift = guess[partner].end - entry.token.end
-    } else {
-      // An entry that wasn't found takes the unknown tokens that fall within its time.
-      limit = next_partner(partners[i..]) else guess.size
+      shift = entry.known().shift_to(guess[partner]) else shift
+    }
+
+    // An entry whose own text wasn't found takes the unknown tokens that fall within its time.
+    if not (partners[i] is some(partner) and guess[partner].is_like(entry.token)) {
+      limit = next_partner(partners[i + 1..]) else guess.size
       while end < limit and guess[end].middle() <= entry.token.end + shift { end += 1 }
     }
 
@@ -84,8 +84,13 @@ pub fn Ledger.ends_in(
 }
 
 // Gives each entry its reading in a new guess, and reports those whose texts have changed.
-pub fn Ledger.revise(edit self, guess: [Token], ends: [Size]) -> List<Correction> {
-  var corrections = List<Correction>(), start: Size = 0, shift = 0s
+pub fn Ledger.revise(
+  edit self,
+  guess: [Token],
+  ends: [Size],
+  first_shift: Duration,
+) -> List<Correction> {
+  var corrections = List<Correction>(), start: Size = 0, shift = first_shift
   for i, end in ends {
     was = @entries[i]
     reading = guess[start..end]
@@ -93,8 +98,11 @@ pub fn Ledger.revise(edit self, guess: [Token], ends: [Size]) -> List<Correction
       corrections.push(Correction { index: @forgotten + i, committed: was.token.text, reading })
     }
 
-    if reading.last() is some(last) { shift = last.end - was.token.end }
-    @entries[i] = Entry { token: moved(was.token, reading, shift), reading }
+    // A token that wasn't found moves with its neighbor. If it followed whatever replaced it, it
+    // could creep away from its place.
+    if reading.last() is some(last) { shift = was.known().shift_to(last) else shift }
+    token = Token { ..was.token, start: was.token.start + shift, end: was.token.end + shift }
+    @entries[i] = Entry { token, reading }
     start = end
   }
 
@@ -102,13 +110,3 @@ pub fn Ledger.revise(edit self, guess: [Token], ends: [Size]) -> List<Correction
 }
 
 fn next_partner(partners: [Size?]) -> Size? { try partners.first_where(each => each is not none) }
-
-// A token that has been dropped moves along with its neighbors, so that it's found if it comes
-// back.
-fn moved(token: Token, reading: [Token], shift: Duration) -> Token {
-  if reading.last() is some(last) {
-    Token { ..token, start: last.start, end: last.end }
-  } else {
-    Token { ..token, start: token.start + shift, end: token.end + shift }
-  }
-}

@@ -12,8 +12,9 @@ fn Ledger.hear(edit self, line: Str, start: Duration = 0s) -> (Text, Text) {
   guess = spoken(line, start)
   known = @known()
   partners = align.find_partners(known, guess, 500ms)
-  ends = @ends_in(guess, partners, align.first_shift(known, guess, partners))
-  corrections = @revise(guess, ends)
+  shift = align.first_shift(known, guess, partners)
+  ends = @ends_in(guess, partners, shift)
+  corrections = @revise(guess, ends, shift)
   size = ends.last() else 0
   expect @heard() == guess[..size] and @ends() == ends
 
@@ -54,4 +55,18 @@ test "new capitals and punctuation are corrections, and new times are not" {
   var ledger = committed("hello world")
   expect ledger.hear("_ hello _ world") == ("", "")
   expect ledger.hear("Hello _ _ _ _ world.") == ("hello>Hello, world>world.", "")
+}
+
+test "a word that's replaced again and again keeps its place in time" {
+  var ledger = committed("a _ _ d")
+  expect ledger.hear("a b") == ("d>b", "")
+  expect ledger.hear("a b c") == ("d>b c", "")
+  expect ledger.hear("a x") == ("d>x", "")
+  expect ledger.hear("a y c _ e") == ("d>y c", "e")
+}
+
+test "a dropped first word moves with the others, so that its return doesn't look like a shift" {
+  var ledger = committed("a b")
+  expect ledger.hear("_ b", 1s) == ("a>", "")
+  expect ledger.hear("a x c", 1s) == ("a>a, b>x", "c")
 }

@@ -15,6 +15,10 @@ internal fn Token.key(self) -> Text {
   unicode.name_key(if bare.is_blank() { @text } else { bare })
 }
 
+internal fn Token.is_like(self, other: Token) -> Bool {
+  @text == other.text or @key() == other.key()
+}
+
 // How far apart two spans are, counting both of their ends.
 internal fn Token.distance_to(self, other: Token) -> Duration {
   (@start - other.start).abs() + (@end - other.end).abs()

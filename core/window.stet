@@ -6,10 +6,29 @@ import ./token { Token, have_same_texts }
 // remembered come before that, and the latest guess began after the first `seam` of them.
 pub data Window { from: Duration = 0s, behind: Size = 0, seam: Size = 0 }
 
-// A token that the new start cuts in two goes with its larger part.
-pub fn Window.advance(edit self, heard: [Token], from: Duration) {
+// Moves the start to `from`, where `guess` begins.
+pub fn Window.advance(
+  edit self,
+  heard: [Token],
+  guess: [Token],
+  from: Duration,
+  max_shift: Duration,
+) {
   @from = from
+
+  // A token that the start cuts in two goes with its larger part.
   while @behind < heard.size and heard[@behind].middle() <= from { @behind += 1 }
+
+  // Tokens that seemed to be just inside were really outside, if the guess begins right after them.
+  first = guess.first() else return
+  for at in @behind..heard.size {
+    if could_be(heard[at], first, max_shift) {
+      @behind = at
+      return
+    }
+
+    if heard[at].start >= from + max_shift { return }
+  }
 }
 
 // Returns how many of the tokens heard so far come before the guess. That's usually all that are
@@ -22,9 +41,8 @@ pub fn Window.seam_with(self, heard: [Token], guess: [Token], max_shift: Duratio
   var seam = @behind, nearest: Duration? = none
   for at, token in heard.first_items(@behind + 1) {
     distance = token.distance_to(first)
-    if token.gap_to(first) < max_shift
-        and distance <= (nearest else distance)
-        and token.key() == first.key()
+    if distance <= (nearest else distance)
+        and could_be(token, first, max_shift)
         and begins_with(guess, heard[at..@behind]) {
       (seam, nearest) = (at, distance)
     }
@@ -33,6 +51,10 @@ pub fn Window.seam_with(self, heard: [Token], guess: [Token], max_shift: Duratio
   seam
 }
 
+fn could_be(before: Token, after: Token, max_shift: Duration) -> Bool {
+  before.gap_to(after) < max_shift and before.is_like(after)
+}
+
 fn begins_with(guess: [Token], echo: [Token]) -> Bool {
-  echo.size <= guess.size and every i in 0..echo.size { guess[i].key() == echo[i].key() }
+  echo.size <= guess.size and every i in 0..echo.size { guess[i].is_like(echo[i]) }
 }
