@@ -141,7 +141,8 @@ fn Settler.alignment_with(self, guess: [Token]) -> Alignment {
   known = @ledger.known() + @tentative.map(each => Known { token: each.token, is_committed: false })
   partners = align.find_partners(known, guess, @policy.max_shift)
   first_shift = align.first_shift(known, guess, partners)
-  ends = @ledger.ends_in(guess, partners, first_shift)
+  var ends = @ledger.ends_in(guess, partners, first_shift)
+  @ledger.take_in_strays(guess, edit ends, @policy.max_shift)
   Alignment { ends, partners: partners[ends.size..], first_shift }
 }
 

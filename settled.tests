@@ -223,3 +223,9 @@ test "a word that's split at a single moment isn't released by sending the guess
   expect shown(settler.offer(guess, 0s)) == "| [0 a>b b]"
   expect shown(settler.offer(guess, 0s)) == "|"
 }
+
+test "a committed word that changes places with later ones isn't released again" {
+  var settler = Settler.new(by_count)
+  _ = settler.finish("well I really")
+  expect settler.finish("I really well do") == "do | [0 well>] [2 really>really well]"
+}

@@ -8,8 +8,9 @@ import ./token { Token, have_same_texts }
 // correction of that token, and is the committed text again if the recognizer has changed back.
 pub data Correction { index: Size, committed: Text, reading: List<Token> }
 
-// The token keeps the text that was committed, but its span follows the guesses.
-pub data Entry { token: Token, reading: List<Token> }
+// The token keeps the text that was committed, but its span follows the guesses, even those that
+// lack it. last_heard is from the latest guess that had it.
+pub data Entry { token: Token, last_heard: Token, reading: List<Token> }
 
 fn Entry.known(self) -> Known {
   Known { token: @token, is_committed: true, alias: @reading.last() }
@@ -27,7 +28,7 @@ pub fn Ledger.forget(edit self, behind: Size, until: Duration) -> Size {
   for i, entry in @entries {
     if entry.reading.size > behind - passed { break }
     passed += entry.reading.size
-    if entry.token.end <= until { (entries, tokens) = (i + 1, passed) }
+    if entry.last_heard.end <= until { (entries, tokens) = (i + 1, passed) }
   }
 
   @entries.remove_range(0, entries)
@@ -35,7 +36,9 @@ pub fn Ledger.forget(edit self, behind: Size, until: Duration) -> Size {
   tokens
 }
 
-pub fn Ledger.add(edit self, token: Token) { @entries.push(Entry { token, reading: [token] }) }
+pub fn Ledger.add(edit self, token: Token) {
+  @entries.push(Entry { token, last_heard: token, reading: [token] })
+}
 
 pub fn Ledger.known(self) -> List<Known> { @entries.map(entry => entry.known()) }
 
@@ -83,6 +86,26 @@ pub fn Ledger.ends_in(
   ends
 }
 
+// The last defense against a repeat. An alignment keeps the order, so it can leave a committed
+// token unpaired while the same word, at about the same time, looks new. The last reading is then
+// stretched to take that word in.
+pub fn Ledger.take_in_strays(self, guess: [Token], edit ends: List<Size>, max_shift: Duration) {
+  open = ends.last() else return
+  var start: Size = 0, stretched = open
+  for i, entry in @entries {
+    is_missing = not guess[start..ends[i]].any(token => token.is_like(entry.token))
+    if is_missing
+        and guess[open..].find_where(token => token.could_be(entry.last_heard, max_shift))
+          is some(at) {
+      stretched = max(stretched, open + at + 1)
+    }
+
+    start = ends[i]
+  }
+
+  ends[ends.size - 1] = stretched
+}
+
 // Gives each entry its reading in a new guess, and reports those whose texts have changed.
 pub fn Ledger.revise(
   edit self,
@@ -102,7 +125,8 @@ pub fn Ledger.revise(
     // could creep away from its place.
     if reading.last() is some(last) { shift = was.known().shift_to(last) else shift }
     token = Token { ..was.token, start: was.token.start + shift, end: was.token.end + shift }
-    @entries[i] = Entry { token, reading }
+    last_heard = reading.last_where(each => each.is_like(token)) else was.last_heard
+    @entries[i] = Entry { token, last_heard, reading }
     start = end
   }
 

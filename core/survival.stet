@@ -16,13 +16,13 @@ pub fn carry_over(
   now: Duration,
 ) -> List<Tentative> {
   proved require partners.size == before.size and are_in_order(partners, guess.size)
-  proved require start <= guess.size and every each in partners { (each else start) >= start }
+  proved require start <= guess.size
 
   var after = guess[start..].map(token => Tentative { token, guesses: 1, since: now })
   for i, was in before {
     partner = partners[i] else continue
     token = guess[partner]
-    if token.text == was.token.text {
+    if partner >= start and token.text == was.token.text {
       guesses = if partner < seam { was.guesses } else { was.guesses + 1 }
       after[partner - start] = Tentative { token, guesses, since: was.since }
     }

@@ -24,9 +24,9 @@ internal fn Token.distance_to(self, other: Token) -> Duration {
   (@start - other.start).abs() + (@end - other.end).abs()
 }
 
-// The silence between two spans, which is negative if they overlap.
-internal fn Token.gap_to(self, other: Token) -> Duration {
-  max(@start - other.end, other.start - @end)
+// Whether two tokens are alike, and have less than max_shift of silence between them.
+internal fn Token.could_be(self, other: Token, max_shift: Duration) -> Bool {
+  max(@start - other.end, other.start - @end) < max_shift and @is_like(other)
 }
 
 internal fn Token.middle(self) -> Duration { @start + (@end - @start) / 2 }

@@ -22,7 +22,7 @@ pub fn Window.advance(
   // Tokens that seemed to be just inside were really outside, if the guess begins right after them.
   first = guess.first() else return
   for at in @behind..heard.size {
-    if could_be(heard[at], first, max_shift) {
+    if heard[at].could_be(first, max_shift) {
       @behind = at
       return
     }
@@ -42,17 +42,13 @@ pub fn Window.seam_with(self, heard: [Token], guess: [Token], max_shift: Duratio
   for at, token in heard.first_items(@behind + 1) {
     distance = token.distance_to(first)
     if distance <= (nearest else distance)
-        and could_be(token, first, max_shift)
+        and token.could_be(first, max_shift)
         and begins_with(guess, heard[at..@behind]) {
       (seam, nearest) = (at, distance)
     }
   }
 
   seam
-}
-
-fn could_be(before: Token, after: Token, max_shift: Duration) -> Bool {
-  before.gap_to(after) < max_shift and before.is_like(after)
 }
 
 fn begins_with(guess: [Token], echo: [Token]) -> Bool {
