@@ -1,0 +1,84 @@
+// Guesses with no sense in them: a few words, at any times, in any order.
+
+import settled { Guess, Policy, Settler, Token }
+import ./viewer { Viewer }
+
+type Word = a | b | c
+type Tenths = Int where 0 <= it <= 12
+type Few = Int where 1 <= it <= 3
+
+data Piece { word: Word, start: Tenths, length: Tenths, is_boundary: Bool }
+data Step { wait: Tenths, slide: Tenths, pieces: List<Piece>?, is_final: Bool }
+data Rules { guesses: Few, min_age: Tenths, max_delay: Tenths, max_shift: Tenths }
+
+fn Rules.policy(self) -> Policy {
+  Policy {
+    guesses: @guesses,
+    min_age: 100ms * @min_age,
+    max_delay: 1s * @max_delay,
+    max_shift: 100ms * @max_shift,
+  }
+}
+
+fn tokens_of(pieces: [Piece], from: Duration) -> List<Token> {
+  pieces.map(piece => {
+    start = from + 300ms * piece.start
+    end = start + 100ms * piece.length
+    Token { text: piece.word.name, start, end, is_boundary: piece.is_boundary }
+  })
+}
+
+test "updates spell the guess, and their reasons are true" (rules: Rules, steps: List<Step>) {
+  policy = rules.policy()
+  var settler = Settler.new(policy), viewer = Viewer {}, now = 0s
+  var history = List<(Duration, List<Text>)>()
+  for step in steps {
+    now += 100ms * step.wait
+    update = if step.pieces is some(pieces) {
+      history.push((now, pieces.map(piece => piece.word.name)))
+      settler.offer(Guess { from: 0s, tokens: tokens_of(pieces, 0s), is_final: step.is_final }, now)
+    } else {
+      settler.tick(now)
+    }
+
+    viewer.apply(update)
+    if history.last() is some((_, texts)) { expect viewer.corrected() == texts }
+
+    for each in update.committed {
+      match each.reason {
+        :final_guess => expect step.is_final and step.pieces is not none
+        :max_delay => expect now >= each.token.end + policy.max_delay
+        :agreement => {
+          run = history.last_items(each.guesses)
+          expect run.size >= policy.guesses and now >= run[0].0 + policy.min_age
+          expect run.all(((_, texts)) => texts.has(each.token.text))
+        }
+      }
+    }
+  }
+}
+
+test "moving windows lose nothing from a guess" (rules: Rules, steps: List<Step>) {
+  var settler = Settler.new(rules.policy()), viewer = Viewer {}, now = 0s, from = 0s
+  for step in steps {
+    now += 100ms * step.wait
+    from += 100ms * step.slide
+    tokens = tokens_of(step.pieces else [], from)
+    viewer.apply(settler.offer(Guess { from, tokens, is_final: step.is_final }, now))
+    expect viewer.corrected().last_items(tokens.size) == tokens.map(token => token.text)
+  }
+}
+
+test "a final guess that's sent twice adds nothing" (rules: Rules, steps: List<Step>) {
+  var settler = Settler.new(rules.policy()), now = 0s, from = 0s
+  for step in steps {
+    now += 100ms * step.wait
+    from += 100ms * step.slide
+    guess = Guess { from, tokens: tokens_of(step.pieces else [], from), is_final: step.is_final }
+    _ = settler.offer(guess, now)
+    if step.is_final {
+      again = settler.offer(guess, now)
+      expect again.committed == [] and again.corrections == []
+    }
+  }
+}
