@@ -27,6 +27,8 @@ data Cost { penalty: Int, distance: Duration }
 
 Cost is Ordered
 
+const outside_band = Cost { penalty: Int.max_value(), distance: 0s }
+
 fn Cost.plus(self, penalty: Int, distance: Duration = 0s) -> Cost {
   Cost { penalty: @penalty + penalty, distance: @distance + distance }
 }
@@ -51,16 +53,85 @@ pub fn find_partners(known: [Known], guess: [Token], max_shift: Duration) -> Lis
   partners
 }
 
+// Most guesses differ little from the last, so the search starts by allowing for few lost tokens.
+// Each loss adds to the penalty, so a penalty within the allowance shows that more wouldn't help.
 fn cheapest_partners(known: [Known], guess: [Token], max_shift: Duration) -> List<Size?> {
   claim result.size == known.size and are_in_order(result, guess.size)
 
-  moves = best_moves(known, guess, max_shift)
-  var partners = List<Size?>(), column: Size = 0
-  for row in 0..known.size {
-    invariant partners.size == row and column <= guess.size and are_in_order(partners, column)
+  var losses = max(known.size - guess.size, 0) + 2
+  loop {
+    decreases max(known.size - losses, 0)
 
-    while column < guess.size and moves[row][column] is :pass_guessed { column += 1 }
-    if column < guess.size and moves[row][column] is :pair {
+    search = search_band(known, guess, losses, max_shift)
+    if search.penalty <= losses or losses >= known.size { return follow(search.rows, guess.size) }
+    losses = min(search.penalty, 4 * losses)
+  }
+}
+
+// The best move from each column of a row's band, which starts at the column `first`.
+data Row { first: Size, moves: List<Move> }
+
+data Search { rows: List<Row>, penalty: Int }
+
+// For each row and column, finds how best to align known[row..] with guess[column..]. It looks only
+// at the band of columns that an alignment can reach if it loses at most `losses` known tokens.
+// What's left of the guess after the last known token is new, and costs nothing.
+fn search_band(known: [Known], guess: [Token], losses: Int, max_shift: Duration) -> Search {
+  require losses >= 1 and losses >= known.size - guess.size
+  claim result.rows.size == known.size
+
+  keys = guess.map(token => token.key())
+  var rows = List.filled(known.size, Row { first: 0, moves: [] })
+  var below = List.filled(guess.size + 1, Cost { penalty: 0, distance: 0s })
+  var costs = copy below
+
+  for row, each in reverse known {
+    key = each.token.key()
+    alias_key = each.alias.map(alias => alias.key()) else key
+    lost_penalty = if each.is_committed { lost_committed_penalty } else { lost_tentative_penalty }
+    first = max(row - losses, 0)
+    last = min(row + guess.size - known.size + losses, guess.size)
+    var moves = List.filled(last - first + 1, Move.lose_known)
+
+    for column in reverse first..=last {
+      var best = if column > row - losses { below[column].plus(lost_penalty) } else { outside_band }
+      var move = Move.lose_known
+      if guess.get(column) is some(token) {
+        is_late = token.start - each.token.end > max_shift
+        if column < last {
+          passed = costs[column + 1].plus(if is_late { late_token_penalty } else { 0 })
+          if passed < best { (best, move) = (passed, :pass_guessed) }
+        }
+
+        if keys[column] == key or keys[column] == alias_key {
+          // Once it has been corrected, its own text far away is no better a sign than its alias.
+          is_sure = keys[column] == key and (alias_key == key or not is_late)
+          penalty = if is_sure { 0 } else { alias_penalty }
+          paired = below[column + 1].plus(penalty, token.distance_to(each.token))
+          if paired <= best { (best, move) = (paired, :pair) }
+        }
+      }
+
+      costs[column] = best
+      moves[column - first] = move
+    }
+
+    rows[row] = Row { first, moves }
+    swap(edit costs, edit below)
+  }
+
+  Search { rows, penalty: below[0].penalty }
+}
+
+fn follow(rows: [Row], guess_size: Size) -> List<Size?> {
+  claim result.size == rows.size and are_in_order(result, guess_size)
+
+  var partners = List<Size?>(), column: Size = 0
+  for i, row in rows {
+    invariant partners.size == i and column <= guess_size and are_in_order(partners, column)
+
+    while column < guess_size and row.move_at(column) is :pass_guessed { column += 1 }
+    if column < guess_size and row.move_at(column) is :pair {
       partners.push(column)
       column += 1
     } else {
@@ -71,43 +142,8 @@ fn cheapest_partners(known: [Known], guess: [Token], max_shift: Duration) -> Lis
   partners
 }
 
-// For each row and column, the first move in the best alignment of known[row..] with
-// guess[column..]. What's left of the guess after the last known token is new, and costs nothing.
-fn best_moves(known: [Known], guess: [Token], max_shift: Duration) -> List<List<Move>> {
-  keys = guess.map(token => token.key())
-  var moves = List.filled(known.size, List.filled(guess.size + 1, Move.lose_known))
-  var below = List.filled(guess.size + 1, Cost { penalty: 0, distance: 0s })
-  var costs = copy below
-
-  for row, each in reverse known {
-    key = each.token.key()
-    alias_key = each.alias.map(alias => alias.key())
-    lost_penalty = if each.is_committed { lost_committed_penalty } else { lost_tentative_penalty }
-
-    for column in reverse 0..=guess.size {
-      var best = below[column].plus(lost_penalty), move = Move.lose_known
-      if guess.get(column) is some(token) {
-        is_late = token.start - each.token.end > max_shift
-        passed = costs[column + 1].plus(if is_late { late_token_penalty } else { 0 })
-        if passed < best { (best, move) = (passed, :pass_guessed) }
-
-        if keys[column] == key or keys[column] == alias_key {
-          // Once it has been corrected, its own text far away is no better a sign than its alias.
-          is_sure = keys[column] == key and not (is_late and (alias_key else key) != key)
-          penalty = if is_sure { 0 } else { alias_penalty }
-          paired = below[column + 1].plus(penalty, token.distance_to(each.token))
-          if paired <= best { (best, move) = (paired, :pair) }
-        }
-      }
-
-      costs[column] = best
-      moves[row][column] = move
-    }
-
-    swap(edit costs, edit below)
-  }
-
-  moves
+fn Row.move_at(self, column: Size) -> Move {
+  @moves.get(column - @first) else panic("no move leads out of the band")
 }
 
 // The partners are all below `size`, and rise, so no two known tokens share one.

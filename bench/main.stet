@@ -1,0 +1,42 @@
+// Times the package on long inputs.
+
+import settled { Guess, Settler, Token }
+
+const word_time = 300ms
+
+// Words first..end of a long talk. In each draft, a different one in every `wrong_every` is wrong.
+fn words(first: Int, end: Int, draft: Int, wrong_every: Int) -> List<Token> {
+  List.filled_by(end - first, offset => {
+    i = first + offset
+    text = if (i + draft) % wrong_every == 0 { "wrong{draft}" } else { "word{i * i % 997}" }
+    Token { text, start: word_time * i, end: word_time * (i + 1) }
+  })
+}
+
+fn timed(name: Str, work: fn() fails settled.Refusal) {
+  start = Clock.monotonic()
+  work()
+  Console.print("{name}: {(Clock.monotonic() - start).ms()} ms")
+}
+
+fn revise_whole(size: Int, wrong_every: Int) {
+  var settler = Settler.new()
+  _ = settler.offer(Guess { tokens: words(0, size, 0, size), from: 0s, is_final: true }, 0s)
+  guess = Guess { tokens: words(0, size + 5, 1, wrong_every), from: 0s }
+  timed("One guess of {size} words, with 1 in {wrong_every} revised", () => {
+    _ = settler.offer(guess, 0s)
+  })
+}
+
+fn main() {
+  timed("A day of speech, in 288000 guesses of 30 words", () => {
+    var settler = Settler.new()
+    for end in 1..=288_000 {
+      first = max(end - 30, 0)
+      guess = Guess { tokens: words(first, end, end, 20), from: word_time * first }
+      _ = settler.offer(guess, word_time * end)
+    }
+  })
+
+  for wrong_every in [5000, 20, 1] { revise_whole(12_000, wrong_every) }
+}
