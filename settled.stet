@@ -5,7 +5,7 @@
 
 pub module
 
-import ./core/align { Known }
+import ./core/division
 import ./core/ledger { Ledger }
 import ./core/release { Occasion }
 import ./core/survival
@@ -110,40 +110,13 @@ fn Settler.move_window(edit self, guess: Guess) {
 // tentative.
 fn Settler.absorb(edit self, tokens: [Token], now: Duration) -> List<Correction> {
   heard = @heard()
-  @window.seam = @window.seam_with(heard, tokens, @policy.max_shift)
-  guess = heard[..@window.seam] + tokens
+  seam = @window.seam_with(heard, tokens, @policy.max_shift)
+  guess = heard[..seam] + tokens
+  parts = division.divide(guess, @ledger, @tentative, @policy.max_shift)
 
-  // Aligning the same words again could settle a close call the other way.
-  Alignment { ends, partners, first_shift } = if token.have_same_texts(guess, heard) {
-    @same_alignment(guess, heard)
-  } else {
-    @alignment_with(guess)
-  }
-
-  start = ends.last() else 0
-  @tentative = survival.carry_over(@tentative, partners, guess, start, @window.seam, now)
-  @ledger.revise(guess, ends, first_shift)
-}
-
-// Where in a guess each committed token's reading ends, where each tentative token is, and how far
-// the first token that was found has moved.
-data Alignment { ends: List<Size>, partners: List<Size?>, first_shift: Duration }
-
-fn Settler.same_alignment(self, guess: [Token], heard: [Token]) -> Alignment {
-  ends = @ledger.ends()
-  start = ends.last() else 0
-  partners = List.filled_by(@tentative.size, i => some(Size(start + i)))
-  first_shift = if guess.is_empty() { 0s } else { guess[0].end - heard[0].end }
-  Alignment { ends, partners, first_shift }
-}
-
-fn Settler.alignment_with(self, guess: [Token]) -> Alignment {
-  known = @ledger.known() + @tentative.map(each => Known { token: each.token, is_committed: false })
-  partners = align.find_partners(known, guess, @policy.max_shift)
-  first_shift = align.first_shift(known, guess, partners)
-  var ends = @ledger.ends_in(guess, partners, first_shift)
-  @ledger.take_in_strays(guess, edit ends, @policy.max_shift)
-  Alignment { ends, partners: partners[ends.size..], first_shift }
+  @window.seam = seam
+  @tentative = survival.carry_over(@tentative, parts.partners, guess, parts.open(), seam, now)
+  @ledger.revise(guess, parts.ends, parts.first_shift)
 }
 
 fn Settler.commit(edit self, now: Duration, is_final: Bool) -> List<Committed> {

@@ -67,6 +67,12 @@ test "committed words aren't repeated when their times move" {
   expect settler.say(each("the cat sat", "_ _ _ _ _ _ the cat sat")) == "| sat"
 }
 
+test "time is ignored if the guess begins with all that's committed" {
+  var settler = Settler.new(by_count)
+  _ = settler.finish("_ no")
+  expect settler.say("no no no") == "| no no"
+}
+
 test "a disagreement with a committed word is only a correction" {
   var settler = Settler.new(by_count)
   _ = settler.finish("I scream")

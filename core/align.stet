@@ -36,26 +36,10 @@ fn Cost.plus(self, penalty: Int, distance: Duration = 0s) -> Cost {
 type Move = pair | lose_known | pass_guessed
 
 // Returns the position in the guess of each known token, or none if it isn't there.
-pub fn find_partners(known: [Known], guess: [Token], max_shift: Duration) -> List<Size?> {
-  claim result.size == known.size and are_in_order(result, guess.size)
-
-  // A guess that begins with all of the committed texts is taken at its word, whatever its times.
-  committed = known.find_where(each => not each.is_committed) else known.size
-  agrees = committed <= guess.size
-    and every i in 0..committed { guess[i].text == known[i].token.text }
-
-  start = if agrees { committed } else { 0 }
-  var partners = List.filled_by(start, i => some(Size(i)))
-  for partner in cheapest_partners(known[start..], guess[start..], max_shift) {
-    partners.push(partner.map(at => Size(start + at)))
-  }
-
-  partners
-}
-
+//
 // Most guesses differ little from the last, so the search starts by allowing for few lost tokens.
 // Each loss adds to the penalty, so a penalty within the allowance shows that more wouldn't help.
-fn cheapest_partners(known: [Known], guess: [Token], max_shift: Duration) -> List<Size?> {
+pub fn find_partners(known: [Known], guess: [Token], max_shift: Duration) -> List<Size?> {
   claim result.size == known.size and are_in_order(result, guess.size)
 
   var losses = max(known.size - guess.size, 0) + 2

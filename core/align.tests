@@ -27,10 +27,6 @@ test "time chooses between equal words" {
   expect partners(committed("_ _ no"), "oh no no no") == [2]
 }
 
-test "time is ignored if the guess begins with all that's committed" {
-  expect partners(committed("_ no"), "no no no") == [0]
-}
-
 test "a word that was replaced isn't paired with a much later one" {
   expect partners(committed("saw the"), "saw a cat sit down on the mat") == [0, none]
   expect partners(committed("went to"), "went all the way to town") == [0, 4]
@@ -92,7 +88,7 @@ test "the narrow search finds what a full one does" (
   guess = after.map(((word, beat)) => token_at(word, beat))
   full = search_band(known, guess, known.size + 1, 500ms)
   expect full.penalty == plain_penalty(known, guess)
-  expect cheapest_partners(known, guess, 500ms) == follow(full.rows, guess.size)
+  expect find_partners(known, guess, 500ms) == follow(full.rows, guess.size)
 }
 
 test "a long run of lost tokens is found by widening the search" {

@@ -45,6 +45,10 @@ pub fn Ledger.known(self) -> List<Known> { @entries.map(entry => entry.known()) 
 // The committed part of the latest guess.
 pub fn Ledger.heard(self) -> List<Token> { @entries.flat_map(entry => entry.reading) }
 
+pub fn Ledger.is_confirmed_by(self, guess: [Token]) -> Bool {
+  @entries.size <= guess.size and every i, entry in @entries { guess[i].text == entry.token.text }
+}
+
 // Where each entry's reading ends in the latest guess.
 pub fn Ledger.ends(self) -> List<Size> {
   var ends = List<Size>(), end: Size = 0
