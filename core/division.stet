@@ -1,7 +1,7 @@
 // Divides a new guess among the committed tokens and the tentative ones.
 
-import ./align { Known }
-import ./ledger { Ledger }
+import ./align { Known, are_in_order }
+import ./ledger { Ledger, are_ends }
 import ./release { Tentative }
 import ./token { Token, have_same_texts }
 
@@ -23,6 +23,12 @@ pub fn divide(
   tentative: [Tentative],
   max_shift: Duration,
 ) -> Division {
+  claim result.ends.size == ledger.entries.size and are_ends(result.ends, guess.size)
+  claim result.partners.size == tentative.size and are_in_order(result.partners, guess.size)
+  claim if ledger.is_confirmed_by(guess) {
+    every i, end in result.ends { end == i + 1 }
+  }
+
   known = tentative.map(each => Known { token: each.token, is_committed: false })
   heard = ledger.heard() + tentative.map(each => each.token)
   if ledger.is_confirmed_by(guess) {

@@ -24,6 +24,8 @@ pub fn Ledger.count(self) -> Size { @forgotten + @entries.size }
 // Drops the entries that ended by the time `until`, as far as their readings lie within the first
 // `behind` tokens that were heard. Returns how many tokens those readings had.
 pub fn Ledger.forget(edit self, behind: Size, until: Duration) -> Size {
+  claim @count() == (old self).count() and result <= behind
+
   var passed: Size = 0, entries: Size = 0, tokens: Size = 0
   for i, entry in @entries {
     if entry.reading.size > behind - passed { break }
@@ -51,8 +53,14 @@ pub fn Ledger.is_confirmed_by(self, guess: [Token]) -> Bool {
 
 // Where each entry's reading ends in the latest guess.
 pub fn Ledger.ends(self) -> List<Size> {
+  claim result.size == @entries.size and are_ends(result, @heard().size)
+  claim (result.last() else 0) == @heard().size
+
   var ends = List<Size>(), end: Size = 0
-  for entry in @entries {
+  for i, entry in @entries {
+    invariant ends.size == i and are_ends(ends, end) and (ends.last() else 0) == end
+    invariant end == @entries[..i].flat_map(each => each.reading).size
+
     end += entry.reading.size
     ends.push(end)
   }
@@ -69,9 +77,15 @@ pub fn Ledger.ends_in(
   first_shift: Duration,
 ) -> List<Size> {
   proved require partners.size >= @entries.size and are_in_order(partners, guess.size)
+  claim result.size == @entries.size and are_ends(result, guess.size)
 
   var ends = List<Size>(), end: Size = 0, shift = first_shift
   for i, entry in @entries {
+    invariant ends.size == i and end <= guess.size and are_ends(ends, end)
+    invariant every k in i..partners.size {
+      if partners[k] is some(later) { end <= later }
+    }
+
     if partners[i] is some(partner) {
       // This also takes any tokens that were inserted before it.
       end = partner + 1
@@ -94,6 +108,9 @@ pub fn Ledger.ends_in(
 // token unpaired while the same word, at about the same time, looks new. The last reading is then
 // stretched to take that word in.
 pub fn Ledger.take_in_strays(self, guess: [Token], edit ends: List<Size>, max_shift: Duration) {
+  proved require ends.size == @entries.size and are_ends(ends, guess.size)
+  claim ends.size == @entries.size and are_ends(ends, guess.size)
+
   open = ends.last() else return
   var start: Size = 0, stretched = open
   for i, entry in @entries {
@@ -117,8 +134,26 @@ pub fn Ledger.revise(
   ends: [Size],
   first_shift: Duration,
 ) -> List<Correction> {
+  proved require ends.size == @entries.size and are_ends(ends, guess.size)
+  claim @forgotten == old @forgotten and @entries.size == ends.size
+  claim every i, entry in @entries {
+    entry.token.text == (old @entries)[i].token.text and entry.reading == piece(guess, ends, i)
+  }
+
+  claim @heard() == guess[..ends.last() else 0]
+
   var corrections = List<Correction>(), start: Size = 0, shift = first_shift
   for i, end in ends {
+    invariant @forgotten == old @forgotten and @entries.size == ends.size
+    invariant start == if i == 0 { 0 } else { ends[i - 1] }
+    invariant every k in i..ends.size { @entries[k] == (old @entries)[k] }
+    invariant every k in 0..i {
+      @entries[k].token.text == (old @entries)[k].token.text
+        and @entries[k].reading == piece(guess, ends, k)
+    }
+
+    invariant @entries[..i].flat_map(each => each.reading) == guess[..start]
+
     was = @entries[i]
     reading = guess[start..end]
     if not have_same_texts(reading, was.reading) {
@@ -138,3 +173,16 @@ pub fn Ledger.revise(
 }
 
 fn next_partner(partners: [Size?]) -> Size? { try partners.first_where(each => each is not none) }
+
+// These cut the beginning of a guess with `size` tokens into consecutive pieces.
+pub spec fn are_ends(ends: [Size], size: Int) -> Bool {
+  every i in 0..ends.size {
+    ends[i] <= size and every k in 0..i { ends[k] <= ends[i] }
+  }
+}
+
+spec fn piece(guess: [Token], ends: [Size], i: Int) -> [Token] {
+  require are_ends(ends, guess.size) and 0 <= i < ends.size
+
+  guess[if i == 0 { 0 } else { ends[i - 1] }..ends[i]]
+}

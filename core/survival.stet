@@ -17,9 +17,21 @@ pub fn carry_over(
 ) -> List<Tentative> {
   proved require partners.size == before.size and are_in_order(partners, guess.size)
   proved require start <= guess.size
+  claim result.map(each => each.token) == guess[start..]
+  claim every at, each in result {
+    is_fresh(each, now)
+      or any i, was in before { partners[i] == start + at and continues(each, was) }
+  }
 
   var after = guess[start..].map(token => Tentative { token, guesses: 1, since: now })
   for i, was in before {
+    invariant after.size == guess.size - start
+    invariant every at, each in after { each.token == guess[start + at] }
+    invariant every at, each in after {
+      is_fresh(each, now)
+        or any k, earlier in before { partners[k] == start + at and continues(each, earlier) }
+    }
+
     partner = partners[i] else continue
     token = guess[partner]
     if partner >= start and token.text == was.token.text {
@@ -29,4 +41,14 @@ pub fn carry_over(
   }
 
   after
+}
+
+pub spec fn is_fresh(token: Tentative, now: Duration) -> Bool {
+  token.guesses == 1 and token.since == now
+}
+
+pub spec fn continues(after: Tentative, before: Tentative) -> Bool {
+  after.token.text == before.token.text
+    and after.since == before.since
+    and before.guesses <= after.guesses <= before.guesses + 1
 }
