@@ -60,11 +60,46 @@ pub type Settler {
   window: Window = Window {},
   latest: Duration = 0s,
 }
+  claim @window.seam <= @window.behind <= @ledger.readings().size + @tentative.size
+  claim @window.from > 0s or (@window.from == 0s and @window.behind == 0 and @ledger.forgotten == 0)
 
 pub fn Settler.new(policy: Policy = Policy {}) -> Settler { Settler { policy } }
 
 // Takes the recognizer's next guess. Each call counts toward agreement, so pass a guess only once.
 pub fn Settler.offer(edit self, guess: Guess, now: Duration) -> Update fails Refusal {
+  spec before = old self
+
+  claim fails
+    == (now < before.latest
+      or guess.from < before.window.from
+      or guess.tokens.any(each => each.end < each.start or each.end < guess.from))
+  claim if fails { identical(self, before) }
+  claim if succeeds {
+    @is_sound(before, result, Occasion { policy: before.policy, now, is_final: guess.is_final })
+  }
+
+  // Nothing is lost: the readings and the tentative tokens spell the guess.
+  claim if succeeds {
+    @spelled().last_items(guess.tokens.size) == guess.tokens
+      and if guess.from == 0s { @spelled() == guess.tokens }
+  }
+
+  // Nothing is repeated: if a guess begins with what's committed, only the rest of it is new.
+  claim if succeeds and guess.from == 0s and before.is_all_committed_in(guess.tokens) {
+    result.committed.map(each => each.token) + result.tentative.map(each => each.token)
+      == guess.tokens[before.ledger.entries.size..]
+  }
+
+  // A token's record grows by at most one guess, and only while its text stays the same.
+  claim if succeeds {
+    (every each in result.tentative {
+      before.accounts_for(each.token, each.guesses, each.since, now)
+    })
+      and every each in result.committed {
+        before.accounts_for(each.token, each.guesses, each.since, now)
+      }
+  }
+
   @check_time(now)
   @check_spans(guess)
 
@@ -77,6 +112,18 @@ pub fn Settler.offer(edit self, guess: Guess, now: Duration) -> Update fails Ref
 // Lets time pass with no new guess. Call it regularly, or a recognizer that falls silent leaves its
 // last tokens waiting past their maximum delay.
 pub fn Settler.tick(edit self, now: Duration) -> Update fails Refusal {
+  spec before = old self
+
+  claim fails == (now < before.latest)
+  claim if fails { identical(self, before) }
+  claim if succeeds {
+    @is_sound(before, result, Occasion { policy: before.policy, now, is_final: false })
+  }
+
+  claim if succeeds {
+    release.is_front_of(result.committed, before.tentative, result.tentative)
+  }
+
   @check_time(now)
   committed = @commit(now, false)
   Update { committed, tentative: @tentative, corrections: [] }
@@ -101,7 +148,10 @@ fn Settler.check_spans(self, guess: Guess) fails Refusal {
 fn Settler.heard(self) -> List<Token> { @ledger.heard() + @tentative.map(each => each.token) }
 
 fn Settler.move_window(edit self, guess: Guess) {
-  @window.advance(@heard(), guess.tokens, guess.from, @policy.max_shift)
+  proved require guess.from > 0s
+
+  heard = @heard()
+  @window.advance(heard, guess.tokens, guess.from, @policy.max_shift)
   @window.behind -= @ledger.forget(@window.behind, guess.from - @policy.max_shift)
   @window.seam = @window.behind
 }
@@ -120,9 +170,60 @@ fn Settler.absorb(edit self, tokens: [Token], now: Duration) -> List<Correction>
 }
 
 fn Settler.commit(edit self, now: Duration, is_final: Bool) -> List<Committed> {
+  claim @spelled() == (old self).spelled()
+
   occasion = Occasion { policy: @policy, now, is_final }
   committed = occasion.release(edit @tentative, @ledger.count())
-  for each in committed { @ledger.add(each.token) }
+  @ledger.add(committed.map(each => each.token))
   @latest = now
   committed
+}
+
+// The claims above are written in these terms.
+
+spec fn Settler.spelled(self) -> [Token] { @ledger.readings() + @tentative.map(each => each.token) }
+
+// What every update guarantees, where `before` is the state that it started from.
+spec fn Settler.is_sound(self, before: Settler, update: Update, occasion: Occasion) -> Bool {
+  dropped = @ledger.forgotten - before.ledger.forgotten
+  kept = before.ledger.entries.size - dropped
+
+  @policy == before.policy
+    and @latest == occasion.now
+    and update.tentative == @tentative
+    and occasion.is_justified(update.committed)
+    and occasion.holds_nothing_back(update.tentative)
+    // The earlier tokens keep their texts and places, and the new ones are numbered after them.
+    and dropped >= 0
+    and kept >= 0
+    and @ledger.entries.size == kept + update.committed.size
+    and ledger.are_reported(
+      before.ledger.entries[dropped..],
+      @ledger.entries[..kept],
+      @ledger.forgotten,
+      update.corrections,
+    )
+    and every i, each in update.committed {
+      entry = @ledger.entries[kept + i]
+      each.index == @ledger.forgotten + kept + i
+        and entry.token == each.token
+        and entry.reading == [each.token]
+    }
+}
+
+spec fn Settler.is_all_committed_in(self, guess: [Token]) -> Bool {
+  guess.size >= @ledger.entries.size
+    and every i, entry in @ledger.entries { guess[i].text == entry.token.text }
+}
+
+spec fn Settler.accounts_for(
+  self,
+  token: Token,
+  guesses: Int,
+  since: Duration,
+  now: Duration,
+) -> Bool {
+  (guesses == 1 and since == now) or any was in @tentative {
+    was.token.text == token.text and was.since == since and guesses <= was.guesses + 1
+  }
 }

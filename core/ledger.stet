@@ -24,10 +24,16 @@ pub fn Ledger.count(self) -> Size { @forgotten + @entries.size }
 // Drops the entries that ended by the time `until`, as far as their readings lie within the first
 // `behind` tokens that were heard. Returns how many tokens those readings had.
 pub fn Ledger.forget(edit self, behind: Size, until: Duration) -> Size {
-  claim @count() == (old self).count() and result <= behind
+  claim old @forgotten <= @forgotten <= old @forgotten + (old @entries).size
+  claim @entries == (old @entries)[@forgotten - old @forgotten..]
+  claim result <= behind and result == (old self).readings().size - @readings().size
 
   var passed: Size = 0, entries: Size = 0, tokens: Size = 0
   for i, entry in @entries {
+    invariant entries <= i and tokens <= passed <= behind
+    invariant passed == @entries[..i].flat_map(each => each.reading).size
+    invariant tokens == @entries[..entries].flat_map(each => each.reading).size
+
     if entry.reading.size > behind - passed { break }
     passed += entry.reading.size
     if entry.last_heard.end <= until { (entries, tokens) = (i + 1, passed) }
@@ -38,14 +44,20 @@ pub fn Ledger.forget(edit self, behind: Size, until: Duration) -> Size {
   tokens
 }
 
-pub fn Ledger.add(edit self, token: Token) {
-  @entries.push(Entry { token, last_heard: token, reading: [token] })
+pub fn Ledger.add(edit self, tokens: [Token]) {
+  claim @readings() == (old self).readings() + tokens
+
+  @entries.append(tokens.map(token => Entry { token, last_heard: token, reading: [token] }))
 }
 
 pub fn Ledger.known(self) -> List<Known> { @entries.map(entry => entry.known()) }
 
 // The committed part of the latest guess.
-pub fn Ledger.heard(self) -> List<Token> { @entries.flat_map(entry => entry.reading) }
+pub fn Ledger.heard(self) -> List<Token> {
+  claim result == @readings()
+
+  @entries.flat_map(entry => entry.reading)
+}
 
 pub fn Ledger.is_confirmed_by(self, guess: [Token]) -> Bool {
   @entries.size <= guess.size and every i, entry in @entries { guess[i].text == entry.token.text }
@@ -53,8 +65,8 @@ pub fn Ledger.is_confirmed_by(self, guess: [Token]) -> Bool {
 
 // Where each entry's reading ends in the latest guess.
 pub fn Ledger.ends(self) -> List<Size> {
-  claim result.size == @entries.size and are_ends(result, @heard().size)
-  claim (result.last() else 0) == @heard().size
+  claim result.size == @entries.size and are_ends(result, @readings().size)
+  claim (result.last() else 0) == @readings().size
 
   var ends = List<Size>(), end: Size = 0
   for i, entry in @entries {
@@ -136,11 +148,10 @@ pub fn Ledger.revise(
 ) -> List<Correction> {
   proved require ends.size == @entries.size and are_ends(ends, guess.size)
   claim @forgotten == old @forgotten and @entries.size == ends.size
-  claim every i, entry in @entries {
-    entry.token.text == (old @entries)[i].token.text and entry.reading == piece(guess, ends, i)
-  }
+  claim every i, entry in @entries { entry.reading == piece(guess, ends, i) }
+  claim are_reported(old @entries, @entries, @forgotten, result)
 
-  claim @heard() == guess[..ends.last() else 0]
+  claim @readings() == guess[..ends.last() else 0]
 
   var corrections = List<Correction>(), start: Size = 0, shift = first_shift
   for i, end in ends {
@@ -153,6 +164,7 @@ pub fn Ledger.revise(
     }
 
     invariant @entries[..i].flat_map(each => each.reading) == guess[..start]
+    invariant are_reported((old @entries)[..i], @entries[..i], @forgotten, corrections)
 
     was = @entries[i]
     reading = guess[start..end]
@@ -174,6 +186,8 @@ pub fn Ledger.revise(
 
 fn next_partner(partners: [Size?]) -> Size? { try partners.first_where(each => each is not none) }
 
+pub spec fn Ledger.readings(self) -> [Token] { @entries.flat_map(entry => entry.reading) }
+
 // These cut the beginning of a guess with `size` tokens into consecutive pieces.
 pub spec fn are_ends(ends: [Size], size: Int) -> Bool {
   every i in 0..ends.size {
@@ -185,4 +199,32 @@ spec fn piece(guess: [Token], ends: [Size], i: Int) -> [Token] {
   require are_ends(ends, guess.size) and 0 <= i < ends.size
 
   guess[if i == 0 { 0 } else { ends[i - 1] }..ends[i]]
+}
+
+// Two states of the same entries, numbered from `first`, have the same committed texts. There's a
+// correction for just those whose readings changed, and it gives the new reading.
+pub spec fn are_reported(
+  before: [Entry],
+  after: [Entry],
+  first: Int,
+  corrections: [Correction],
+) -> Bool {
+  before.size == after.size
+    and (every i, entry in after {
+      entry.token.text == before[i].token.text
+        and (reads_the_same(entry, before[i])
+          or any each in corrections { each.index == first + i })
+    })
+    and every each in corrections {
+      i = each.index - first
+      0 <= i < after.size
+        and not reads_the_same(after[i], before[i])
+        and each.committed == after[i].token.text
+        and each.reading == after[i].reading
+    }
+}
+
+spec fn reads_the_same(a: Entry, b: Entry) -> Bool {
+  a.reading.size == b.reading.size
+    and every i, token in a.reading { token.text == b.reading[i].text }
 }

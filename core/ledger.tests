@@ -3,7 +3,7 @@ import ./helpers { line_of, spoken }
 
 fn committed(line: Str) -> Ledger {
   var ledger = Ledger {}
-  for token in spoken(line) { ledger.add(token) }
+  ledger.add(spoken(line))
   ledger
 }
 
@@ -42,7 +42,7 @@ test "an inserted word goes with the committed one after it" {
 
 test "a word that's split keeps all of its parts" {
   var ledger = Ledger {}
-  ledger.add(Token { text: "recognize", start: 0s, end: 900ms })
+  ledger.add([Token { text: "recognize", start: 0s, end: 900ms }])
   expect ledger.hear("wreck a nice beach") == ("recognize>wreck a nice", "beach")
 }
 

@@ -33,11 +33,8 @@ pub data Occasion { policy: Policy, now: Duration, is_final: Bool }
 
 // Removes the tokens that commit from the front of `waiting`, and numbers them from first_index.
 pub fn Occasion.release(self, edit waiting: List<Tentative>, first_index: Size) -> List<Committed> {
-  claim result.size <= (old waiting).size and waiting == (old waiting)[result.size..]
-  claim every i, each in result {
-    each.index == first_index + i and is_unaltered(each, (old waiting)[i])
-  }
-
+  claim is_front_of(result, old waiting, waiting)
+  claim every i, each in result { each.index == first_index + i }
   claim @is_justified(result)
   claim @holds_nothing_back(waiting)
 
@@ -108,10 +105,14 @@ pub spec fn Occasion.holds_nothing_back(self, waiting: [Tentative]) -> Bool {
   }
 }
 
-pub spec fn is_unaltered(released: Committed, waiting: Tentative) -> Bool {
-  released.token == waiting.token
-    and released.guesses == waiting.guesses
-    and released.since == waiting.since
+// The released tokens are the first of those that were waiting, and the others are left as they
+// were.
+pub spec fn is_front_of(released: [Committed], before: [Tentative], after: [Tentative]) -> Bool {
+  released.size <= before.size and after == before[released.size..] and every i, each in released {
+    each.token == before[i].token
+      and each.guesses == before[i].guesses
+      and each.since == before[i].since
+  }
 }
 
 spec fn Occasion.has_agreement(self, guesses: Int, since: Duration) -> Bool {

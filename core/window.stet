@@ -14,6 +14,10 @@ pub fn Window.advance(
   from: Duration,
   max_shift: Duration,
 ) {
+  claim @from == from
+    and @seam == old @seam
+    and old @behind <= @behind <= max(old @behind, heard.size)
+
   @from = from
 
   // A token that the start cuts in two goes with its larger part.
@@ -34,6 +38,9 @@ pub fn Window.advance(
 // Returns how many of the tokens heard so far come before the guess. That's usually all that are
 // behind the window, but a recognizer often hears the last few of them again, a little later.
 pub fn Window.seam_with(self, heard: [Token], guess: [Token], max_shift: Duration) -> Size {
+  proved require @seam <= @behind <= heard.size
+  claim result <= @behind <= result + guess.size
+
   if have_same_texts(guess, heard[@seam..]) { return @seam }
   first = guess.first() else return @behind
 
