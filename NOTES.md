@@ -14,3 +14,14 @@
 5. A release stops at a permitted boundary, unless a final guess or the maximum delay forces it.
 6. No word is held back once the rules allow its release.
 7. Nothing that the recognizer says is lost: the committed words, with their corrections, and then the tentative ones, spell its latest guess.
+
+## Other rules that a user would notice
+- Any change to a token's text, even a capital or a comma, starts its agreement again, or is a correction if it's committed. A change to its times or its boundary mark is neither.
+- Capitals and punctuation are ignored when deciding whether two tokens are the same word.
+- Every call of `offer` counts as a guess, even if it's the same as the last.
+- A correction is reported at once, without agreement, and only when the reading changes. If the recognizer changes back, another correction gives the committed text again.
+- A word that's inserted among committed ones arrives in a correction, and is never committed.
+- An empty guess deletes all that it covers: the tentative tokens go, and the committed ones get empty readings.
+- A tentative token that `from` has passed is kept. It gains no more guesses, so unless it has enough, it waits for a final guess or its maximum delay.
+- If several reasons apply, agreement is given first, and then a final guess.
+- The order of a guess's list is the order of its tokens, and their times needn't be sorted. A committed token has the times of the guess that last had it, so they may overlap those of the token before it.
