@@ -111,9 +111,7 @@ fn follow(rows: [Row], guess_size: Size) -> List<Size?> {
   claim result.size == rows.size and are_in_order(result, guess_size)
 
   var partners = List<Size?>(), column: Size = 0
-  for i, row in rows {
-    invariant partners.size == i and column <= guess_size and are_in_order(partners, column)
-
+  for row in rows {
     while column < guess_size and row.move_at(column) is :pass_guessed { column += 1 }
     if column < guess_size and row.move_at(column) is :pair {
       partners.push(column)

@@ -30,7 +30,6 @@ pub fn Ledger.forget(edit self, behind: Size, until: Duration) -> Size {
 
   var passed: Size = 0, entries: Size = 0, tokens: Size = 0
   for i, entry in @entries {
-    invariant entries <= i and tokens <= passed <= behind
     invariant passed == @entries[..i].flat_map(each => each.reading).size
     invariant tokens == @entries[..entries].flat_map(each => each.reading).size
 

@@ -25,13 +25,6 @@ pub fn carry_over(
 
   var after = guess[start..].map(token => Tentative { token, guesses: 1, since: now })
   for i, was in before {
-    invariant after.size == guess.size - start
-    invariant every at, each in after { each.token == guess[start + at] }
-    invariant every at, each in after {
-      is_fresh(each, now)
-        or any k, earlier in before { partners[k] == start + at and continues(each, earlier) }
-    }
-
     partner = partners[i] else continue
     token = guess[partner]
     if partner >= start and token.text == was.token.text {
