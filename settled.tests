@@ -1,4 +1,4 @@
-import ./core/helpers { line_of, spoken }
+import ./core/helpers { line_of, spoken, timed }
 
 // Two guesses in a row are enough, and nothing is ever overdue.
 const by_count = Policy { guesses: 2, min_age: 0s, max_delay: 1000h }
@@ -234,4 +234,39 @@ test "a committed word that changes places with later ones isn't released again"
   var settler = Settler.new(by_count)
   _ = settler.finish("well I really")
   expect settler.finish("I really well do") == "do | [0 well>] [2 really>really well]"
+}
+
+const quick = Policy { guesses: 2, min_age: 0s }
+
+// The line gives each word's times.
+fn Settler.hear(
+  edit self,
+  now: Duration,
+  line: Str,
+  from: Duration = 0s,
+  is_final: Bool = false,
+) -> Text {
+  shown(@offer(Guess { from, tokens: timed(line), is_final }, now))
+}
+
+const want_to = "want 0-300, to 300-400"
+const go_to_bed = "go 400-600, to 600-700, bed 700-1000"
+
+test "a respelled word doesn't swallow the tentative ones" {
+  var settler = Settler.new(quick)
+  _ = settler.hear(400ms, want_to)
+  expect settler.hear(1s, "{want_to}, {go_to_bed}") == "want to | go to bed"
+
+  tokens = timed("want 0-300, two 300-400, {go_to_bed}")
+  update = settler.offer(Guess { from: 0s, tokens }, 1200ms)
+  expect shown(update) == "go to bed | [1 to>two]"
+  expect update.committed.all(each => each.reason == :agreement and each.since == 1s)
+}
+
+test "nor does it when the times move a little, and the old spelling is a new word" {
+  var settler = Settler.new(quick)
+  _ = settler.hear(400ms, want_to)
+  _ = settler.hear(600ms, "{want_to}, go 400-600")
+  expect settler.hear(1s, "want 20-310, two 310-420, go 420-590, to 590-700, bed 700-1000")
+    == "go | to bed [1 to>two]"
 }

@@ -12,3 +12,13 @@ pub fn spoken(line: Str, start: Duration = 0s) -> List<Token> {
 }
 
 pub fn line_of(tokens: [Token]) -> Text { tokens.map(token => token.text).join(" ") }
+
+// The words of a line such as "want 0-300, to 300-400", whose times are in ms.
+pub fn timed(line: Str) -> List<Token> {
+  if line.is_empty() { return [] }
+  line.split(',').map(part => {
+    [text, span] = part.words().list() else panic("a word has a text and a span")
+    [start, end] = span.split('-').filter_map(ms => ms.to_int()) else panic("a span has two ends")
+    Token { text, start: 1ms * start, end: 1ms * end }
+  })
+}
