@@ -1,0 +1,59 @@
+// A recognizer that keeps its words in their places, and respells committed ones. It has few words,
+// so a later word often has the old spelling, or the new one.
+
+import random
+import settled { Guess, Policy, Settler, Token }
+import ./viewer { Viewer }
+
+const policy = Policy { guesses: 2, min_age: 0s, max_delay: 1000h }
+const vocabulary: List<Text> = ["to", "two", "go"]
+
+fn any_word(edit rng: random.Rng) -> Text { vocabulary[rng.below(vocabulary.size)] }
+
+// Adds one to three words, of which some follow a pause.
+fn speak(edit words: List<Token>, edit rng: random.Rng) {
+  for _ in 0..=rng.below(3) {
+    start = (words.last()?.end else 0s) + if rng.below(5) == 0 { 700ms } else { 0s }
+    words.push(Token { text: any_word(edit rng), start, end: start + 100ms * (1 + rng.below(4)) })
+  }
+}
+
+fn jittered(words: [Token], edit rng: random.Rng) -> List<Token> {
+  words.map(word => {
+    Token { ..word, start: word.start + 1ms * rng.below(51), end: word.end + 1ms * rng.below(51) }
+  })
+}
+
+test "respelling a word corrects that word alone, and the others commit in their turn" (seed: u64) {
+  var rng = random.new(seed), settler = Settler.new(policy), viewer = Viewer {}
+  var words = List<Token>()
+  for _ in 0..12 {
+    if not viewer.committed.is_empty() {
+      at = viewer.committed.size - 1 - rng.below(min(viewer.committed.size, 4))
+      words[at].text = any_word(edit rng)
+    }
+
+    heard_before = words.size
+    speak(edit words, edit rng)
+    viewer.apply(settler.offer(Guess { from: 0s, tokens: jittered(words, edit rng) }, 0s))
+
+    expect viewer.committed.size == heard_before
+    for at, reading in viewer.readings { expect reading == [words[at].text] }
+  }
+}
+
+test "respelling several words at once loses none of those after them" (seed: u64) {
+  var rng = random.new(seed), settler = Settler.new(policy), viewer = Viewer {}
+  var words = List<Token>()
+  for _ in 0..12 {
+    heard_before = words.map(word => word.text)
+    speak(edit words, edit rng)
+    var tokens = copy words
+    for at in 0..viewer.committed.size {
+      if rng.below(3) == 0 { tokens[at].text = "wrong{rng.below(1000)}" }
+    }
+
+    viewer.apply(settler.offer(Guess { from: 0s, tokens }, 0s))
+    expect viewer.committed == heard_before
+  }
+}
