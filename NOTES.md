@@ -14,6 +14,7 @@
 5. A release stops at a permitted boundary, unless a final guess or the maximum delay forces it.
 6. No word is held back once the rules allow its release.
 7. Nothing that the recognizer says is lost: the committed words, with their corrections, and then the tentative ones, spell its latest guess.
+8. A word that the recognizer keeps in its place is released, even if a committed word before it is respelled.
 
 ## Other rules that a user would notice
 - Any change to a token's text, even a capital or a comma, starts its agreement again, or is a correction if it's committed. A change to its times or its boundary mark is neither.

@@ -162,7 +162,7 @@ fn Settler.absorb(edit self, tokens: [Token], now: Duration) -> List<Correction>
   heard = @heard()
   seam = @window.seam_with(heard, tokens, @policy.max_shift)
   guess = heard[..seam] + tokens
-  parts = division.divide(guess, @ledger, @tentative, @policy.max_shift)
+  parts = division.divide(guess, seam, @ledger, @tentative, @policy.max_shift)
 
   @window.seam = seam
   @tentative = survival.carry_over(@tentative, parts.partners, guess, parts.open(), seam, now)

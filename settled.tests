@@ -270,3 +270,56 @@ test "nor does it when the times move a little, and the old spelling is a new wo
   expect settler.hear(1s, "want 20-310, two 310-420, go 420-590, to 590-700, bed 700-1000")
     == "go | to bed [1 to>two]"
 }
+
+// A settler that has committed one line by agreement, and has heard the other once.
+fn settled_on(committed: Str, tentative: Str = "") -> Settler {
+  var settler = Settler.new(quick)
+  _ = settler.hear(900ms, committed)
+  update = settler.offer(Guess { from: 0s, tokens: timed(committed) + timed(tentative) }, 1s)
+  expect update.committed.size == timed(committed).size
+  settler
+}
+
+test "a word has kept its place if it moves by 50 ms, and no more" {
+  start = each(450, 451)
+  var settler = settled_on(want_to, "go 400-600")
+  expect settler.hear(1s, "want 0-300, a 300-400, go {start}-650, to 650-700")
+    == if start == 450 { "go | to [1 to>a]" } else { "| [1 to>a go to]" }
+}
+
+test "words that are split, joined or dropped as well don't swallow the next ones" {
+  (front, corrections) = each(
+    ("wanna 0-400", "[0 want>wanna] [1 to>]"),
+    ("want 0-300, t 300-350, oo 350-400", "[1 to>t oo]"),
+    ("won't 0-300, two 300-400", "[0 want>won't] [1 to>two]"),
+    ("two 300-400", "[0 want>] [1 to>two]"),
+  )
+  var settler = settled_on(want_to, go_to_bed)
+  expect settler.hear(1s, "{front}, {go_to_bed}") == "go to bed | {corrections}"
+}
+
+test "a word that's kept in its place keeps its record when the one before it changes too" {
+  var settler = settled_on(want_to, "goo 400-600, to 600-700")
+  expect settler.hear(1s, "want 0-300, a 300-400, {go_to_bed}") == "| go to bed [1 to>a]"
+  expect settler.tentative.map(each => each.guesses) == [1, 2, 1]
+}
+
+test "a committed word that's kept in its place protects the new words too" {
+  var settler = settled_on("{want_to}, go 400-600")
+  expect settler.hear(1s, "want 0-300, a 300-400, {go_to_bed}") == "| to bed [1 to>a]"
+}
+
+test "a committed word that moves into the place of an equal one isn't repeated" {
+  var settler = settled_on("four 0-300, five 300-600", "five 600-900")
+  expect settler.say("_ for five five", 1s) == "five | [0 four>for]"
+}
+
+test "nor is one that leaves its place empty, and comes after a tentative word" {
+  var settler = settled_on("a 0-300, b 300-600", "c 600-900")
+  expect settler.say("a _ c b", 1s) == "| [1 b>c b]"
+}
+
+test "words that all have one span aren't taken to have kept their places" {
+  var settler = settled_on("the 0-900, cat 0-900, saw 0-900", "the 0-900")
+  expect settler.hear(1s, "the 0-900, bat 0-900, saw 0-900, a 0-900") == "| a [1 cat>bat]"
+}

@@ -1,6 +1,7 @@
 // Divides a new guess among the committed tokens and the tentative ones.
 
 import ./align { Known, are_in_order }
+import ./anchor
 import ./ledger { Ledger, are_ends }
 import ./release { Tentative }
 import ./token { Token, have_same_texts }
@@ -17,8 +18,19 @@ pub data Division {
 // Where the tokens that aren't committed begin.
 pub fn Division.open(self) -> Size { @ends.last() else 0 }
 
+fn Division.reading(self, guess: [Token], i: Int) -> [Token] {
+  guess[if i == 0 { 0 } else { @ends[i - 1] }..@ends[i]]
+}
+
+// How many tentative tokens were found, and aren't part of a reading.
+fn Division.survivors(self) -> Size {
+  @partners.count(partner => partner is some(at) and at >= @open())
+}
+
+// The tokens before guess[seam] were kept from earlier guesses.
 pub fn divide(
   guess: [Token],
+  seam: Size,
   ledger: Ledger,
   tentative: [Tentative],
   max_shift: Duration,
@@ -32,26 +44,41 @@ pub fn divide(
   known = tentative.map(each => Known { token: each.token, is_committed: false })
   heard = ledger.heard() + tentative.map(each => each.token)
   if ledger.is_confirmed_by(guess) {
-    after_committed(guess, ledger.entries.size, known, max_shift)
+    // A guess that begins with all of the committed texts is taken at its word, whatever its times.
+    after_committed(guess, List.filled_by(ledger.entries.size, i => Size(i + 1)), known, max_shift)
   } else if have_same_texts(guess, heard) {
     as_before(guess, ledger, heard)
+  } else if anchor.is_respelled_in_place(guess, seam, ledger, known) {
+    anchored(guess, ledger, ledger.ends(), known, max_shift)
   } else {
-    by_alignment(guess, ledger, known, max_shift)
+    up_to_anchor(guess, seam, ledger, known, max_shift)
   }
 }
 
-// A guess that begins with all of the committed texts is taken at its word, whatever its times.
+// Looks for the tentative tokens after the readings.
 fn after_committed(
   guess: [Token],
-  count: Size,
+  take ends: List<Size>,
   tentative: [Known],
   max_shift: Duration,
 ) -> Division {
-  partners = align.find_partners(tentative, guess[count..], max_shift)
-  Division {
-    ends: List.filled_by(count, i => Size(i + 1)),
-    partners: partners.map(partner => partner.map(at => Size(count + at))),
-  }
+  open = ends.last() else 0
+  partners = align.find_partners(tentative, guess[open..], max_shift)
+  Division { ends, partners: partners.map(partner => partner.map(at => Size(open + at))) }
+}
+
+// An anchor shows that the readings haven't moved, so a replaced token isn't looked for after them.
+fn anchored(
+  guess: [Token],
+  ledger: Ledger,
+  take ends: List<Size>,
+  tentative: [Known],
+  max_shift: Duration,
+) -> Division {
+  proved require ends.size == ledger.entries.size and are_ends(ends, guess.size)
+
+  ledger.take_in_strays(guess, edit ends, max_shift, only_dropped: true)
+  after_committed(guess, ends, tentative, max_shift)
 }
 
 // Aligning the same words again could settle a close call the other way.
@@ -62,6 +89,35 @@ fn as_before(guess: [Token], ledger: Ledger, heard: [Token]) -> Division {
     ends,
     partners: List.filled_by(heard.size - open, i => some(Size(open + i))),
     first_shift: if guess.is_empty() { 0s } else { guess[0].end - heard[0].end },
+  }
+}
+
+// An alignment goes by text, so it can pair a respelled token with a later word that has its old
+// spelling. If the readings then take in an anchor, only the part before that is aligned.
+fn up_to_anchor(
+  guess: [Token],
+  seam: Size,
+  ledger: Ledger,
+  tentative: [Known],
+  max_shift: Duration,
+) -> Division {
+  moved = by_alignment(guess, ledger, tentative, max_shift)
+  cut = anchor.find_cut(guess, seam, moved.open(), ledger, tentative) else return moved
+  front = by_alignment(guess[..cut.guessed], ledger, tentative[..cut.tentative], max_shift)
+  stayed = anchored(guess, ledger, front.ends, tentative, max_shift)
+  if has_moved(guess, ledger, moved, stayed) { return moved }
+  Division { ..stayed, first_shift: front.first_shift }
+}
+
+// An anchor can be false, as when "five five" moves by one word. Staying then deletes a committed
+// token. Moving is likelier if it saves that token and loses no more tentative ones, or if it finds
+// the same word, and nothing has taken its place.
+fn has_moved(guess: [Token], ledger: Ledger, moved: Division, stayed: Division) -> Bool {
+  loses_no_more = moved.survivors() >= stayed.survivors()
+  any i, entry in ledger.entries {
+    stayed.reading(guess, i).is_empty() and moved.reading(guess, i).any(each => {
+      loses_no_more or (each.is_like(entry.token) and entry.is_silent_in(guess))
+    })
   }
 }
 

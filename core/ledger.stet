@@ -16,6 +16,11 @@ fn Entry.known(self) -> Known {
   Known { token: @token, is_committed: true, alias: @reading.last() }
 }
 
+// Whether the guess has nothing in the token's time.
+pub fn Entry.is_silent_in(self, guess: [Token]) -> Bool {
+  not guess.any(each => each.is_in_time_of(@token))
+}
+
 // The entries are those of the latest committed tokens. The earlier ones are only counted.
 pub data Ledger { forgotten: Size = 0, entries: List<Entry> = [] }
 
@@ -117,8 +122,14 @@ pub fn Ledger.ends_in(
 
 // The last defense against a repeat. An alignment keeps the order, so it can leave a committed
 // token unpaired while the same word, at about the same time, looks new. The last reading is then
-// stretched to take that word in.
-pub fn Ledger.take_in_strays(self, guess: [Token], edit ends: List<Size>, max_shift: Duration) {
+// stretched to take that word in. With only_dropped, a token that has been replaced is left out.
+pub fn Ledger.take_in_strays(
+  self,
+  guess: [Token],
+  edit ends: List<Size>,
+  max_shift: Duration,
+  only_dropped: Bool = false,
+) {
   proved require ends.size == @entries.size and are_ends(ends, guess.size)
   claim ends.size == @entries.size and are_ends(ends, guess.size)
 
@@ -128,7 +139,8 @@ pub fn Ledger.take_in_strays(self, guess: [Token], edit ends: List<Size>, max_sh
     is_missing = not guess[start..ends[i]].any(token => token.is_like(entry.token))
     if is_missing
         and guess[open..].find_where(token => token.could_be(entry.last_heard, max_shift))
-          is some(at) {
+          is some(at)
+        and (not only_dropped or (start == ends[i] and entry.is_silent_in(guess))) {
       stretched = max(stretched, open + at + 1)
     }
 

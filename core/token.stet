@@ -29,6 +29,18 @@ internal fn Token.could_be(self, other: Token, max_shift: Duration) -> Bool {
   max(@start - other.end, other.start - @end) < max_shift and @is_like(other)
 }
 
+// A token has kept its place if neither of its ends has moved by more than this.
+const place_tolerance = 50ms
+
+internal fn Token.has_place_of(self, other: Token) -> Bool {
+  (@start - other.start).abs() <= place_tolerance and (@end - other.end).abs() <= place_tolerance
+}
+
+// Whether two tokens are about the same part of the input, and aren't just neighbors that overlap.
+internal fn Token.is_in_time_of(self, other: Token) -> Bool {
+  @has_place_of(other) or @start <= other.middle() <= @end or other.start <= @middle() <= other.end
+}
+
 internal fn Token.middle(self) -> Duration { @start + (@end - @start) / 2 }
 
 pub fn have_same_texts(a: [Token], b: [Token]) -> Bool {

@@ -82,6 +82,6 @@ test "nor do they through a sliding window" (seed: u64) {
 
 test "runs that once repeated a word" {
   faults = Faults { percent: 15, shift: 400ms, jitter: 100ms, window: 8 }
-  committed = listen(different_words(), faults, each(10680, 47017, 90451, 135082)).committed
+  committed = listen(different_words(), faults, each(4909, 10680, 47017, 90451, 135082)).committed
   expect Set.of(committed).size == committed.size
 }

@@ -42,7 +42,7 @@ test "respelling a word corrects that word alone, and the others commit in their
   }
 }
 
-test "respelling several words at once loses none of those after them" (seed: u64) {
+fn respell_several_at_once(seed: u64) {
   var rng = random.new(seed), settler = Settler.new(policy), viewer = Viewer {}
   var words = List<Token>()
   for _ in 0..12 {
@@ -55,5 +55,12 @@ test "respelling several words at once loses none of those after them" (seed: u6
 
     viewer.apply(settler.offer(Guess { from: 0s, tokens }, 0s))
     expect viewer.committed == heard_before
+    for at, reading in viewer.readings { expect reading == [tokens[at].text] }
   }
+}
+
+test "so does respelling several words at once" (seed: u64) { respell_several_at_once(seed) }
+
+test "a run in which one wrong spelling turns up in two places" {
+  respell_several_at_once(281470682443360)
 }

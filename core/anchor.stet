@@ -1,0 +1,82 @@
+// An anchor is a word that a guess keeps in its place, and so shows that the committed words before
+// it have been respelled and not moved. It's a tentative word, or the last committed one.
+//
+// The tokens before guess[seam] were kept from earlier guesses, so their places show nothing.
+
+import ./align { Known }
+import ./ledger { Ledger }
+import ./token { Token }
+
+// How many tokens of the guess, and how many tentative ones, come before the point where an anchor
+// shows that the committed words are over.
+pub data Cut { guessed: Size, tentative: Size }
+
+// The first cut that has fewer than `limit` tokens of the guess before it.
+pub fn find_cut(
+  guess: [Token],
+  seam: Size,
+  limit: Size,
+  ledger: Ledger,
+  tentative: [Known],
+) -> Cut? {
+  // A place shows nothing if an earlier word has it too, as when a whole phrase has one span.
+  for at in seam..limit {
+    token = guess[at]
+    if at > seam
+        and is_last_committed(guess[at - 1], token, ledger)
+        and readings_at(guess[at - 1], ledger) == 1 {
+      return Cut { guessed: at, tentative: 0 }
+    }
+
+    if tentative.find_where(each => is_kept(each.token, token)) is some(i)
+        and readings_at(token, ledger) == 0 {
+      return Cut { guessed: at, tentative: i }
+    }
+  }
+
+  none
+}
+
+// Whether the guess has the words of the readings one for one up to an anchor, each either as it
+// was or respelled in its own time. If one has gone to another's place, they may have moved along.
+pub fn is_respelled_in_place(
+  guess: [Token],
+  seam: Size,
+  ledger: Ledger,
+  tentative: [Known],
+) -> Bool {
+  open = ledger.entries.sum(entry => entry.reading.size)
+  next = guess.get(open) else return false
+  is_anchored = (open >= seam and tentative.first() is some(first) and is_kept(first.token, next))
+    or (open > seam and is_last_committed(guess[open - 1], next, ledger))
+  if not is_anchored { return false }
+
+  var at = 0, gone = Set<Text>(), arrived = Set<Text>()
+  for entry in ledger.entries {
+    for was in entry.reading {
+      token = guess[at]
+      at += 1
+      if token.is_like(was) { continue }
+      if not token.is_in_time_of(was) { return false }
+      if was.is_like(entry.token) { _ = gone.add(was.key()) }
+      if not token.is_like(entry.token) { _ = arrived.add(token.key()) }
+    }
+  }
+
+  not gone.has_any(arrived)
+}
+
+fn is_kept(was: Token, token: Token) -> Bool { token.has_place_of(was) and token.is_like(was) }
+
+// Whether `token` is the last committed word, in its place. If `next` is that word too, the first
+// of them may be an insertion. What has replaced the word is no anchor, since it may only have been
+// put there by its time.
+fn is_last_committed(token: Token, next: Token, ledger: Ledger) -> Bool {
+  last = ledger.entries.last() else return false
+  place = last.reading.last() else return false
+  token.has_place_of(place) and token.is_like(last.token) and not next.is_like(last.token)
+}
+
+fn readings_at(place: Token, ledger: Ledger) -> Size {
+  ledger.entries.count(entry => entry.reading.any(each => each.has_place_of(place)))
+}
