@@ -309,6 +309,23 @@ test "a committed word that's kept in its place protects the new words too" {
   expect settler.hear(1s, "want 0-300, a 300-400, {go_to_bed}") == "| to bed [1 to>a]"
 }
 
+test "with no word after it that's kept, a word is respelled if the spellings are close" {
+  var settler = settled_on(want_to, each("", "goo 400-600"))
+  expect settler.hear(1s, "want 0-300, two 300-400, {go_to_bed}") == "| go to bed [1 to>two]"
+}
+
+test "and it stays respelled when its old spelling turns up in a later guess" {
+  var settler = settled_on(want_to)
+  expect settler.hear(1s, "want 0-300, two 300-400") == "| [1 to>two]"
+  expect settler.hear(1s, "want 0-300, two 300-400, {go_to_bed}") == "| go to bed"
+}
+
+test "the last committed word isn't repeated when an insertion takes its place" {
+  inserted = each("big", "big old", "fat")
+  var settler = settled_on("the 0-300, cat 300-600", each("", "sat 600-900"))
+  expect settler.say("the {inserted} cat", 1s) == "| [1 cat>{inserted} cat]"
+}
+
 test "a committed word that moves into the place of an equal one isn't repeated" {
   var settler = settled_on("four 0-300, five 300-600", "five 600-900")
   expect settler.say("_ for five five", 1s) == "five | [0 four>for]"

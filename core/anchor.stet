@@ -68,13 +68,12 @@ pub fn is_respelled_in_place(
 
 fn is_kept(was: Token, token: Token) -> Bool { token.has_place_of(was) and token.is_like(was) }
 
-// Whether `token` is the last committed word, in its place. If `next` is that word too, the first
-// of them may be an insertion. What has replaced the word is no anchor, since it may only have been
-// put there by its time.
+// Whether `token` is the last committed word, in its place and spelled much the same. Another word
+// there may be an insertion that has pushed it along, and so may this one if `next` is that word.
 fn is_last_committed(token: Token, next: Token, ledger: Ledger) -> Bool {
   last = ledger.entries.last() else return false
   place = last.reading.last() else return false
-  token.has_place_of(place) and token.is_like(last.token) and not next.is_like(last.token)
+  token.has_place_of(place) and token.resembles(last.token) and not next.is_like(last.token)
 }
 
 fn readings_at(place: Token, ledger: Ledger) -> Size {

@@ -19,6 +19,18 @@ internal fn Token.is_like(self, other: Token) -> Bool {
   @text == other.text or @key() == other.key()
 }
 
+// Whether two tokens begin and end with so many of the same letters that those are most of each, as
+// "to" and "two" do.
+internal fn Token.resembles(self, other: Token) -> Bool {
+  a = @key().char_list()
+  b = other.key().char_list()
+  shorter = min(a.size, b.size)
+  var front = 0, back = 0
+  while front < shorter and a[front] == b[front] { front += 1 }
+  while front + back < shorter and a[a.size - 1 - back] == b[b.size - 1 - back] { back += 1 }
+  a == b or 2 * (front + back) > max(a.size, b.size)
+}
+
 // How far apart two spans are, counting both of their ends.
 internal fn Token.distance_to(self, other: Token) -> Duration {
   (@start - other.start).abs() + (@end - other.end).abs()
