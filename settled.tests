@@ -340,3 +340,22 @@ test "words that all have one span aren't taken to have kept their places" {
   var settler = settled_on("the 0-900, cat 0-900, saw 0-900", "the 0-900")
   expect settler.hear(1s, "the 0-900, bat 0-900, saw 0-900, a 0-900") == "| a [1 cat>bat]"
 }
+
+test "a segment after a final guess can begin with the word that the last one ended with" {
+  var settler = Settler.new(quick)
+  _ = settler.hear(900ms, "four 0-300, five 300-600, five 600-900", is_final: true)
+  tokens = timed("five 1000-1300, five 1300-1600, six 1600-1900")
+  guess = Guess { from: 1s, tokens, is_final: true }
+  update = settler.offer(guess, 2s)
+  expect shown(update) == "five five six |"
+  expect update.committed.map(each => each.index) == [3, 4, 5]
+  expect shown(settler.offer(guess, 2100ms)) == "|"
+}
+
+test "words that an empty guess has closed stay closed" {
+  var settler = Settler.new(quick)
+  _ = settler.hear(600ms, "like 0-300, that. 300-600", is_final: true)
+  expect settler.hear(700ms, "", 600ms) == "|"
+  expect settler.hear(1100ms, "That 800-1100", 600ms) == "| That"
+  expect settler.hear(1400ms, "That 800-1100, works 1100-1400", 600ms) == "That | works"
+}
