@@ -82,3 +82,32 @@ test "a final guess that's sent twice adds nothing" (rules: Rules, steps: List<S
     }
   }
 }
+
+data Segment { gap: Tenths, drafts: List<List<Piece>>, last: List<Piece> }
+
+test "segments that don't overlap give just the updates that each would alone" (
+  rules: Rules,
+  segments: List<Segment>,
+) {
+  var settler = Settler.new(rules.policy()), now = 0s, end = 0s, released = 0
+  for segment in segments {
+    var alone = Settler.new(rules.policy())
+    from = end + 100ms * segment.gap
+    first_index = released
+    end = from + 1ms
+    for i, pieces in segment.drafts + [segment.last] {
+      guess = Guess { from, tokens: tokens_of(pieces, from), is_final: i == segment.drafts.size }
+      for token in guess.tokens { end = max(end, token.end) }
+
+      var expected = alone.offer(guess, now)
+      for edit each in expected.committed { each.index += first_index }
+      for edit each in expected.corrections { each.index += first_index }
+      expect settler.offer(guess, now) == expected
+
+      now += 300ms
+      overdue = alone.tick(now).committed.map(each => each.token)
+      expect settler.tick(now).committed.map(each => each.token) == overdue
+      released += expected.committed.size + overdue.size
+    }
+  }
+}
