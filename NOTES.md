@@ -15,6 +15,7 @@
 6. No word is held back once the rules allow its release.
 7. Nothing that the recognizer says is lost: the committed words, with their corrections, and then the tentative ones, spell its latest guess.
 8. A word that the recognizer keeps in its place is released, even if a committed word before it is respelled.
+9. Segments that each end in a final guess, and don't overlap, release just the words that each would release alone.
 
 ## Other rules that a user would notice
 - Any change to a token's text, even a capital or a comma, starts its agreement again, or is a correction if it's committed. A change to its times or its boundary mark is neither.

@@ -23,7 +23,8 @@ pub type Correction = ledger.Correction
 
 // What the recognizer now makes of the input, from the time `from` onward. That's 0s if it always
 // gives the whole sequence, and otherwise the start of its current segment or window. A final guess
-// commits all of its tokens.
+// commits all of its tokens. If the next one is from a later time, by which they have all ended,
+// they're closed: never corrected again, and never taken for a token of a later guess.
 pub data Guess { tokens: List<Token>, from: Duration, is_final: Bool = false }
 
 pub data Update {
@@ -59,9 +60,12 @@ pub type Settler {
   ledger: Ledger = Ledger {},
   window: Window = Window {},
   latest: Duration = 0s,
+  // Whether the latest guess has been committed as a final one.
+  was_final: Bool = false,
 }
   claim @window.seam <= @window.behind <= @ledger.readings().size + @tentative.size
   claim @window.from > 0s or (@window.from == 0s and @window.behind == 0 and @ledger.forgotten == 0)
+  claim if @was_final { @tentative.size == 0 }
 
 pub fn Settler.new(policy: Policy = Policy {}) -> Settler { Settler { policy } }
 
@@ -90,6 +94,15 @@ pub fn Settler.offer(edit self, guess: Guess, now: Duration) -> Update fails Ref
       == guess.tokens[before.ledger.entries.size..]
   }
 
+  // A guess that closes the earlier tokens is all new. They're forgotten, so they stay closed.
+  claim if succeeds { @was_final == guess.is_final }
+  claim if succeeds and before.is_closed_by(guess) {
+    result.committed.map(each => each.token) + result.tentative.map(each => each.token)
+        == guess.tokens
+      and result.corrections == []
+      and @ledger.forgotten == before.ledger.forgotten + before.ledger.entries.size
+  }
+
   // A token's record grows by at most one guess, and only while its text stays the same.
   claim if succeeds {
     (every each in result.tentative {
@@ -106,6 +119,7 @@ pub fn Settler.offer(edit self, guess: Guess, now: Duration) -> Update fails Ref
   if guess.from > @window.from { @move_window(guess) }
   corrections = @absorb(guess.tokens, now)
   committed = @commit(now, guess.is_final)
+  @was_final = guess.is_final
   Update { committed, tentative: @tentative, corrections }
 }
 
@@ -116,6 +130,7 @@ pub fn Settler.tick(edit self, now: Duration) -> Update fails Refusal {
 
   claim fails == (now < before.latest)
   claim if fails { identical(self, before) }
+  claim @was_final == before.was_final
   claim if succeeds {
     @is_sound(before, result, Occasion { policy: before.policy, now, is_final: false })
   }
@@ -150,6 +165,12 @@ fn Settler.heard(self) -> List<Token> { @ledger.heard() + @tentative.map(each =>
 fn Settler.move_window(edit self, guess: Guess) {
   proved require guess.from > 0s
 
+  if @was_final and @ledger.is_over_by(guess.from) {
+    @ledger.forget_all()
+    @window = Window { from: guess.from }
+    return
+  }
+
   heard = @heard()
   @window.advance(heard, guess.tokens, guess.from, @policy.max_shift)
   @window.behind -= @ledger.forget(@window.behind, guess.from - @policy.max_shift)
@@ -165,6 +186,7 @@ fn Settler.absorb(edit self, tokens: [Token], now: Duration) -> List<Correction>
   parts = division.divide(guess, seam, @ledger, @tentative, @policy.max_shift)
 
   @window.seam = seam
+  @was_final = false
   @tentative = survival.carry_over(@tentative, parts.partners, guess, parts.open(), seam, now)
   @ledger.revise(guess, parts.ends, parts.first_shift)
 }
@@ -214,6 +236,13 @@ spec fn Settler.is_sound(self, before: Settler, update: Update, occasion: Occasi
 spec fn Settler.is_all_committed_in(self, guess: [Token]) -> Bool {
   guess.size >= @ledger.entries.size
     and every i, entry in @ledger.entries { guess[i].text == entry.token.text }
+}
+
+spec fn Settler.is_closed_by(self, guess: Guess) -> Bool {
+  @was_final
+    and guess.from > @window.from
+    and guess.from >= @ledger.forgotten_until
+    and every entry in @ledger.entries { guess.from >= entry.heard_until }
 }
 
 spec fn Settler.accounts_for(

@@ -159,7 +159,7 @@ test "a window can start among the committed words, and correct them by their in
 
 test "committed words that slip into the next window aren't repeated" {
   var settler = Settler.new(by_count)
-  _ = settler.finish("on the mat")
+  for _ in 0..2 { _ = settler.say("on the mat") }
   expect settler.say_from(900ms, "") == "|"
   expect settler.say_from(900ms, each("mat today", "the mat today")) == "| today"
   expect settler.say_from(900ms, "today") == "today |"
@@ -185,7 +185,7 @@ test "a window can cut between two equal words" {
 
 test "with no max_shift, a word at the start of a window is always a new one" {
   var settler = Settler.new(Policy { ..by_count, max_shift: 0s })
-  _ = settler.finish("no")
+  for _ in 0..2 { _ = settler.say("no") }
   expect settler.say_from(300ms, "no") == "| no"
 }
 
@@ -358,4 +358,46 @@ test "words that an empty guess has closed stay closed" {
   expect settler.hear(700ms, "", 600ms) == "|"
   expect settler.hear(1100ms, "That 800-1100", 600ms) == "| That"
   expect settler.hear(1400ms, "That 800-1100, works 1100-1400", 600ms) == "That | works"
+}
+
+const on_the_mat = "on 0-300, the 300-600, mat 600-900"
+
+test "without a final guess, a word that's heard again nearby is the same word" {
+  var settler = settled_on(on_the_mat)
+  expect settler.hear(1500ms, "mat 900-1200, today 1200-1500", 900ms) == "| today"
+}
+
+test "so it is after a final guess, if the next one overlaps a committed word" {
+  var settler = Settler.new(quick)
+  _ = settler.hear(900ms, on_the_mat, is_final: true)
+  expect settler.hear(1500ms, "mat 800-1100, today 1100-1400", 800ms) == "| today"
+}
+
+test "only the next guess after a final one can close its words" {
+  var settler = Settler.new(quick)
+  _ = settler.hear(900ms, on_the_mat, is_final: true)
+  _ = settler.hear(1s, on_the_mat)
+  expect settler.hear(1500ms, "mat 900-1200, today 1200-1500", 900ms) == "| today"
+}
+
+test "closing goes by where a word was last heard, however it was spelled" {
+  end = each(800, 1000)
+  early = each(0ms, 1ms)
+  var settler = settled_on("mat 600-900")
+  _ = settler.hear(1s, "{each("mat", "map")} 600-{end}", is_final: true)
+  _ = settler.hear(1500ms, "mat 1000-1300", 1ms * end - early)
+  expect settler.tentative.size == if early == 0ms { 1 } else { 0 }
+}
+
+test "a word that the final guess dropped still counts, from when it was last heard" {
+  var settler = settled_on(on_the_mat)
+  _ = settler.hear(1s, "on 0-300, the 300-600", is_final: true)
+  expect settler.hear(1500ms, "mat 600-900, today 900-1200", 600ms) == "| today [2 mat>mat]"
+}
+
+test "the word that ends last needn't be the last one, nor still be remembered" {
+  var settler = settled_on("hum 0-2000, a 100-200, b 1200-1500")
+  _ = settler.hear(2s, "b 1200-1500", 1100ms, is_final: true)
+  expect settler.ledger.forgotten == 2
+  expect settler.hear(2s, "b 1500-1800", 1500ms) == "|"
 }

@@ -9,8 +9,9 @@ import ./token { Token, have_same_texts }
 pub data Correction { index: Size, committed: Text, reading: List<Token> }
 
 // The token keeps the text that was committed, but its span follows the guesses, even those that
-// lack it. last_heard is from the latest guess that had it.
-pub data Entry { token: Token, last_heard: Token, reading: List<Token> }
+// lack it. last_heard is from the latest guess that had it, and heard_until is the end of its
+// latest reading that wasn't empty, however that was spelled.
+pub data Entry { token: Token, last_heard: Token, heard_until: Duration, reading: List<Token> }
 
 fn Entry.known(self) -> Known {
   Known { token: @token, is_committed: true, alias: @reading.last() }
@@ -21,10 +22,16 @@ pub fn Entry.is_silent_in(self, guess: [Token]) -> Bool {
   not guess.any(each => each.is_in_time_of(@token))
 }
 
-// The entries are those of the latest committed tokens. The earlier ones are only counted.
-pub data Ledger { forgotten: Size = 0, entries: List<Entry> = [] }
+// The entries are those of the latest committed tokens. Of the earlier ones, it keeps only how many
+// there were, and the latest time until which one was heard.
+pub data Ledger { forgotten: Size = 0, forgotten_until: Duration = 0s, entries: List<Entry> = [] }
 
 pub fn Ledger.count(self) -> Size { @forgotten + @entries.size }
+
+// Whether every committed token, as it was last heard, has ended by this time.
+pub fn Ledger.is_over_by(self, time: Duration) -> Bool {
+  @forgotten_until <= time and @entries.all(entry => entry.heard_until <= time)
+}
 
 // Drops the entries that ended by the time `until`, as far as their readings lie within the first
 // `behind` tokens that were heard. Returns how many tokens those readings had.
@@ -43,15 +50,27 @@ pub fn Ledger.forget(edit self, behind: Size, until: Duration) -> Size {
     if entry.last_heard.end <= until { (entries, tokens) = (i + 1, passed) }
   }
 
-  @entries.remove_range(0, entries)
-  @forgotten += entries
+  @forget_first(entries)
   tokens
+}
+
+pub fn Ledger.forget_all(edit self) { @forget_first(@entries.size) }
+
+fn Ledger.forget_first(edit self, count: Size) {
+  for entry in @entries[..count] { @forgotten_until = max(@forgotten_until, entry.heard_until) }
+  @entries.remove_range(0, count)
+  @forgotten += count
 }
 
 pub fn Ledger.add(edit self, tokens: [Token]) {
   claim @readings() == (old self).readings() + tokens
 
-  @entries.append(tokens.map(token => Entry { token, last_heard: token, reading: [token] }))
+  @entries.append(tokens.map(token => Entry {
+    token,
+    last_heard: token,
+    heard_until: token.end,
+    reading: [token],
+  }))
 }
 
 pub fn Ledger.known(self) -> List<Known> { @entries.map(entry => entry.known()) }
@@ -188,7 +207,8 @@ pub fn Ledger.revise(
     if reading.last() is some(last) { shift = was.known().shift_to(last) else shift }
     token = Token { ..was.token, start: was.token.start + shift, end: was.token.end + shift }
     last_heard = reading.last_where(each => each.is_like(token)) else was.last_heard
-    @entries[i] = Entry { token, last_heard, reading }
+    heard_until = reading.max_by(each => each.end)?.end else was.heard_until
+    @entries[i] = Entry { token, last_heard, heard_until, reading }
     start = end
   }
 
