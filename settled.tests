@@ -401,3 +401,13 @@ test "the word that ends last needn't be the last one, nor still be remembered" 
   expect settler.ledger.forgotten == 2
   expect settler.hear(2s, "b 1500-1800", 1500ms) == "|"
 }
+
+test "a committed word that the window cuts isn't deleted" {
+  var settler = settled_on(on_the_mat)
+  expect settler.hear(1200ms, "map 600-900, today 900-1200", 400ms) == "| today [2 mat>map]"
+}
+
+test "a word that's wholly inside the window can still be deleted" {
+  var settler = settled_on(on_the_mat)
+  expect settler.hear(1200ms, "the 300-600, today 900-1200", 100ms) == "| today [2 mat>]"
+}
