@@ -63,8 +63,8 @@ pub type Settler {
   // Whether the latest guess has been committed as a final one.
   was_final: Bool = false,
 }
-  claim @window.seam <= @window.behind <= @ledger.readings().size + @tentative.size
-  claim @window.from > 0s or (@window.from == 0s and @window.behind == 0 and @ledger.forgotten == 0)
+  claim max(@window.seam, @window.behind) <= @ledger.readings().size + @tentative.size
+  claim @window.from > 0s or (@window == Window {} and @ledger.forgotten == 0)
   claim if @was_final { @tentative.size == 0 }
 
 pub fn Settler.new(policy: Policy = Policy {}) -> Settler { Settler { policy } }
@@ -172,7 +172,7 @@ fn Settler.move_window(edit self, guess: Guess) {
   }
 
   heard = @heard()
-  @window.advance(heard, guess.tokens, guess.from, @policy.max_shift)
+  @window.advance(@ledger, heard, guess.tokens, guess.from, @policy.max_shift)
   @window.behind -= @ledger.forget(@window.behind, guess.from - @policy.max_shift)
   @window.seam = @window.behind
 }
@@ -181,7 +181,8 @@ fn Settler.move_window(edit self, guess: Guess) {
 // tentative.
 fn Settler.absorb(edit self, tokens: [Token], now: Duration) -> List<Correction> {
   heard = @heard()
-  seam = @window.seam_with(heard, tokens, @policy.max_shift)
+  edge = @window.seam_with(heard, tokens, @policy.max_shift)
+  seam = @window.skip_cut_words(edge, @ledger, heard, tokens, @policy.max_shift)
   guess = heard[..seam] + tokens
   parts = division.divide(guess, seam, @ledger, @tentative, @policy.max_shift)
 

@@ -411,3 +411,51 @@ test "a word that's wholly inside the window can still be deleted" {
   var settler = settled_on(on_the_mat)
   expect settler.hear(1200ms, "the 300-600, today 900-1200", 100ms) == "| today [2 mat>]"
 }
+
+test "a cut word is corrected by what's in its time, in that guess or a later one" {
+  var settler = settled_on("on 0-300, the 300-600")
+  if each(false, true) { expect settler.hear(1s, "", 400ms) == "|" }
+  expect settler.hear(1s, "a 400-600, mat 600-900", 400ms) == "| mat [1 the>a]"
+}
+
+test "a cut word keeps its reading when only a later guess lacks it" {
+  var settler = settled_on(on_the_mat)
+  _ = settler.hear(1s, "{each("the 300-600", "the 400-600", "a 400-600")}, mat 600-900", 400ms)
+  expect settler.hear(1s, "map 600-900", each(400ms, 420ms)) == "| [2 mat>map]"
+}
+
+test "a cut word keeps all of a reading that has several parts" {
+  var settler = settled_on("recognize 0-900, speech 900-1200")
+  _ = settler.say("wreck a nice speech", 1s)
+  expect settler.hear(1s, "beach 900-1200", each(100ms, 400ms)) == "| [1 speech>beach]"
+}
+
+test "a word isn't cut when only an insertion before it is" {
+  var settler = settled_on("cat 300-600")
+  _ = settler.say("big cat", 1s)
+  expect settler.hear(1s, "sat 600-900", 100ms) == "| sat [0 cat>big]"
+}
+
+test "a cut word that has only moved isn't repeated" {
+  var settler = settled_on("on 0-300, the 300-600")
+  tokens = spoken(each("the mat", "on the mat"), each(650ms, 3s))
+  update = settler.offer(Guess { from: 400ms, tokens, is_final: true }, 1s)
+  expect update.committed.map(each => each.token.text) == ["mat"]
+}
+
+test "a later word with the same text isn't taken for a cut one" {
+  var settler = settled_on(on_the_mat)
+  (line, expected) = each(
+    ("map 600-900, the 900-1200", "| the [2 mat>map]"),
+    ("rug 600-900, by 900-1200, the 1200-1500", "| by the [2 mat>rug]"),
+  )
+  expect settler.hear(1500ms, line, 400ms) == expected
+}
+
+test "the window can cut the first of two equal words" {
+  guess = "no 600-900, more 900-1200"
+  var settler = settled_on("oh 0-300, no 300-600, no 600-900")
+  expect settler.hear(1s, guess, 400ms) == "| more"
+  settler = settled_on("oh 0-300, no 300-600", "no 600-900")
+  expect settler.hear(1s, guess, 400ms) == "no | more"
+}

@@ -36,9 +36,13 @@ internal fn Token.distance_to(self, other: Token) -> Duration {
   (@start - other.start).abs() + (@end - other.end).abs()
 }
 
-// Whether two tokens are alike, and have less than max_shift of silence between them.
+// Whether two tokens have less than max_shift of silence between them.
+internal fn Token.is_near(self, other: Token, max_shift: Duration) -> Bool {
+  max(@start - other.end, other.start - @end) < max_shift
+}
+
 internal fn Token.could_be(self, other: Token, max_shift: Duration) -> Bool {
-  max(@start - other.end, other.start - @end) < max_shift and @is_like(other)
+  @is_near(other, max_shift) and @is_like(other)
 }
 
 // A token has kept its place if neither of its ends has moved by more than this.

@@ -30,6 +30,15 @@ test "the words that the window has reached stay in the corrected text" (
   }
 
   if has_new_word { tokens.push(word_at(words.size, "new")) }
-  viewer.apply(settler.offer(Guess { from: words[cut].start + 1ms * offset, tokens }, 0s))
-  expect viewer.corrected() == (words[..Int(cut) + 1] + tokens).map(word => word.text)
+  from = words[cut].start + 1ms * offset
+  viewer.apply(settler.offer(Guess { from, tokens }, 0s))
+
+  // Words just inside the window stay too, if the guess begins with the one after them.
+  var staying = Int(cut) + 1
+  if words.find_where(word => word.text == tokens.first()?.text) is some(first)
+      and words[first - 1].start < from + settler.policy.max_shift {
+    staying = first
+  }
+
+  expect viewer.corrected() == (words[..staying] + tokens).map(word => word.text)
 }
