@@ -459,3 +459,9 @@ test "the window can cut the first of two equal words" {
   settler = settled_on("oh 0-300, no 300-600", "no 600-900")
   expect settler.hear(1s, guess, 400ms) == "no | more"
 }
+
+test "a word can be respelled at the very start of a window" {
+  var settler = settled_on(want_to, go_to_bed)
+  expect settler.hear(1s, "two 300-400, {go_to_bed}", each(300ms, 360ms))
+    == "go to bed | [1 to>two]"
+}

@@ -64,3 +64,21 @@ test "so does respelling several words at once" (seed: u64) { respell_several_at
 test "a run in which one wrong spelling turns up in two places" {
   respell_several_at_once(281470682443360)
 }
+
+test "the word that's respelled can be the first of a window" (seed: u64) {
+  // The window never has the first word, so no guess begins with all the committed texts.
+  var rng = random.new(seed), settler = Settler.new(policy), viewer = Viewer {}
+  var words: List<Token> = [Token { text: "well", start: 0s, end: 300ms }]
+  for _ in 0..3 {
+    speak(edit words, edit rng)
+    viewer.apply(settler.offer(Guess { from: 0s, tokens: words }, 0s))
+  }
+
+  first = 1 + rng.below(viewer.committed.size - 1)
+  words[first].text = any_word(edit rng)
+  from = words[first].start + 1ms * rng.below(100)
+  viewer.apply(settler.offer(Guess { from, tokens: jittered(words[first..], edit rng) }, 0s))
+
+  expect viewer.committed.size == words.size and viewer.tentative == []
+  for at, reading in viewer.readings { expect reading == [words[at].text] }
+}
