@@ -164,10 +164,13 @@ fn Settler.heard(self) -> List<Token> { @ledger.heard() + @tentative.map(each =>
 
 fn Settler.move_window(edit self, guess: Guess) {
   proved require guess.from > 0s
+  spec was = old @ledger
+  claim was.forgotten <= @ledger.forgotten <= was.forgotten + was.entries.size
+    and @ledger.entries == was.entries[@ledger.forgotten - was.forgotten..]
 
   if @was_final and @ledger.is_over_by(guess.from) {
     @ledger.forget_all()
-    @window = Window { from: guess.from }
+    @window = Window { from: guess.from, closed: @ledger.forgotten }
     return
   }
 
@@ -180,13 +183,15 @@ fn Settler.move_window(edit self, guess: Guess) {
 // Makes a guess the latest one: its beginning stands for what's committed, and the rest is
 // tentative.
 fn Settler.absorb(edit self, tokens: [Token], now: Duration) -> List<Correction> {
+  claim @ledger.forgotten == (old @ledger).forgotten
+    and ledger.are_reported((old @ledger).entries, @ledger.entries, @ledger.forgotten, result)
+
   heard = @heard()
-  edge = @window.seam_with(heard, tokens, @policy.max_shift)
-  seam = @window.skip_cut_words(edge, @ledger, heard, tokens, @policy.max_shift)
+  @window.join(@ledger, heard, tokens, @policy.max_shift)
+  seam = @window.seam
   guess = heard[..seam] + tokens
   parts = division.divide(guess, seam, @ledger, @tentative, @policy.max_shift)
 
-  @window.seam = seam
   @was_final = false
   @tentative = survival.carry_over(@tentative, parts.partners, guess, parts.open(), seam, now)
   @ledger.revise(guess, parts.ends, parts.first_shift)

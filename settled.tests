@@ -465,3 +465,18 @@ test "a word can be respelled at the very start of a window" {
   expect settler.hear(1s, "two 300-400, {go_to_bed}", each(300ms, 360ms))
     == "go to bed | [1 to>two]"
 }
+
+test "equal words that slip into the next window aren't taken for a respelling" {
+  var settler = settled_on("oh 0-300, yes 300-600, no 600-900", "no 900-1200")
+  expect settler.hear(1s, "yes 600-900, no 900-1200, no 1200-1500", 600ms) == "no |"
+}
+
+test "a window's guess is taken at its word only if it has every committed text that isn't closed" {
+  is_closed = each(false, true)
+  var settler = Settler.new(quick)
+  for _ in 0..2 { _ = settler.hear(0s, "well 0-300", is_final: is_closed) }
+  _ = settler.hear(0s, "two 2000-2100, to 2100-2300", 2s)
+  _ = settler.hear(0s, "two 2000-2100, to 2100-2300, to 2300-2700", 2s)
+  expect settler.hear(0s, "two 2100-2300, to 2300-2700", 2100ms)
+    == if is_closed { "|" } else { "to | [2 to>two]" }
+}

@@ -45,7 +45,7 @@ pub fn is_respelled_in_place(
   ledger: Ledger,
   tentative: [Known],
 ) -> Bool {
-  open = ledger.entries.sum(entry => entry.reading.size)
+  open = ledger.heard_size()
   next = guess.get(open) else return false
   is_anchored = (open >= seam and tentative.first() is some(first) and is_kept(first.token, next))
     or (open > seam and is_last_committed(guess[open - 1], next, ledger))
@@ -66,7 +66,7 @@ pub fn is_respelled_in_place(
   not gone.has_any(arrived)
 }
 
-fn is_kept(was: Token, token: Token) -> Bool { token.has_place_of(was) and token.is_like(was) }
+pub fn is_kept(was: Token, token: Token) -> Bool { token.has_place_of(was) and token.is_like(was) }
 
 // Whether `token` is the last committed word, in its place and spelled much the same. Another word
 // there may be an insertion that has pushed it along, and so may this one if `next` is that word.

@@ -1,12 +1,21 @@
 // Joins a guess that covers only the later part of the input to what was heard before it.
 
+import ./align { Known }
+import ./anchor
 import ./ledger { Ledger }
 import ./token { Token, have_same_texts }
 
 // Guesses cover the input from the time `from`. The first `behind` of the tokens that are
 // remembered come before that, and the latest guess began after the first `seam` of them.
-// `from` has moved past the starts of the first `reached` of all the committed tokens.
-pub data Window { from: Duration = 0s, behind: Size = 0, seam: Size = 0, reached: Size = 0 }
+// `from` has moved past the starts of the first `reached` of all the committed tokens, and the
+// first `closed` of those were closed.
+pub data Window {
+  from: Duration = 0s,
+  behind: Size = 0,
+  seam: Size = 0,
+  reached: Size = 0,
+  closed: Size = 0,
+}
 
 // Moves the start to `from`, where `guess` begins.
 pub fn Window.advance(
@@ -42,9 +51,28 @@ pub fn Window.advance(
   }
 }
 
-// Returns how many of the tokens heard so far come before the guess. That's usually all that are
-// behind the window, but a recognizer often hears the last few of them again, a little later.
-pub fn Window.seam_with(self, heard: [Token], guess: [Token], max_shift: Duration) -> Size {
+// Sets the seam to how many of the tokens heard so far come before the guess.
+pub fn Window.join(edit self, ledger: Ledger, heard: [Token], guess: [Token], max_shift: Duration) {
+  proved require @seam <= heard.size and @behind <= heard.size
+  claim @from == old @from and @seam <= heard.size and @behind <= @seam + guess.size
+  claim if old self == Window {} { self == Window {} }
+
+  @seam = @seam_by_text(heard, guess, max_shift)
+
+  // A guess that begins with all of the committed texts is taken at its word.
+  if @seam == 0 and ledger.forgotten == @closed and ledger.is_confirmed_by(guess) { return }
+
+  if @seam_by_place(ledger, heard, guess) is some(seam) {
+    @seam = seam
+    @behind = min(@behind, seam)
+  } else if @seam >= @behind {
+    @seam = @seam_after_cut_words(ledger, heard, guess, max_shift)
+  }
+}
+
+// The seam usually follows all that's behind the window, but a recognizer often hears the last few
+// of those tokens again, a little later.
+fn Window.seam_by_text(self, heard: [Token], guess: [Token], max_shift: Duration) -> Size {
   proved require @seam <= heard.size and @behind <= heard.size
   claim result <= max(@seam, @behind) and @behind <= result + guess.size
 
@@ -65,20 +93,44 @@ pub fn Window.seam_with(self, heard: [Token], guess: [Token], max_shift: Duratio
   seam
 }
 
-// Moves the seam past the committed words that the window has cut, and of which the guess shows
+// Text misplaces the seam when the guess's first word is a respelling. Returns a better seam, if
+// the places of the words show one.
+fn Window.seam_by_place(self, ledger: Ledger, heard: [Token], guess: [Token]) -> Size? {
+  claim if result is some(seam) { seam <= max(@seam, @behind) }
+
+  for at in 0..=max(@seam, @behind) {
+    if at == @seam or not is_in_place_from(at, ledger, heard, guess) { continue }
+    has_only_moved = @seam < at and begins_with(guess, heard[@seam..])
+    if has_only_moved or is_in_place_from(@seam, ledger, heard, guess) { return none }
+    return at
+  }
+
+  none
+}
+
+// Whether the guess begins with heard[at..], changed only by respelling committed words.
+fn is_in_place_from(at: Size, ledger: Ledger, heard: [Token], guess: [Token]) -> Bool {
+  was = heard.get(at) else return false
+  if guess.size < heard.size - at or not guess[0].is_in_time_of(was) { return false }
+
+  joined = heard[..at] + guess
+  open = ledger.heard_size()
+  tentative = heard[open..].map(token => Known { token, is_committed: false })
+  (every i in open..heard.size { anchor.is_kept(heard[i], joined[i]) })
+    and anchor.is_respelled_in_place(joined, at, ledger, tentative)
+}
+
+// The seam goes after the committed words that the window has cut, and of which the guess shows
 // nothing. The recognizer no longer hears all of such a word, so its absence isn't a deletion.
-pub fn Window.skip_cut_words(
+fn Window.seam_after_cut_words(
   self,
-  seam: Size,
   ledger: Ledger,
   heard: [Token],
   guess: [Token],
   max_shift: Duration,
 ) -> Size {
-  proved require seam <= heard.size
-  claim seam <= result <= heard.size and (result == seam or @reached > 0)
-
-  if seam < @behind or (seam == 0 and ledger.is_confirmed_by(guess)) { return seam }
+  proved require @seam <= heard.size
+  claim @seam <= result <= heard.size and (result == @seam or @reached > 0)
 
   var at: Size = 0
   for entry in ledger.entries.first_items(max(@reached - ledger.forgotten, 0)) {
@@ -87,7 +139,7 @@ pub fn Window.skip_cut_words(
 
       // The window may have cut only something that was inserted before the word.
       is_whole = i > 0 and token.start >= @from and token.is_like(entry.token)
-      if at >= seam and (is_whole or is_still_heard(entry.token, heard, at, guess, max_shift)) {
+      if at >= @seam and (is_whole or is_still_heard(entry.token, heard, at, guess, max_shift)) {
         return at
       }
 
@@ -95,7 +147,7 @@ pub fn Window.skip_cut_words(
     }
   }
 
-  max(at, seam)
+  max(at, @seam)
 }
 
 // Whether the guess has anything in the time of heard[at], or has that word at another time, either
