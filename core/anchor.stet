@@ -9,28 +9,28 @@ import ./token { Token }
 
 // How many tokens of the guess, and how many tentative ones, come before the point where an anchor
 // shows that the committed words are over.
-pub data Cut { guessed: Size, tentative: Size }
+pub data Split { guessed: Size, tentative: Size }
 
-// The first cut that has fewer than `limit` tokens of the guess before it.
-pub fn find_cut(
+// The first split that has fewer than `limit` tokens of the guess before it.
+pub fn find_split(
   guess: [Token],
   seam: Size,
   limit: Size,
   ledger: Ledger,
   tentative: [Known],
-) -> Cut? {
+) -> Split? {
   // A place shows nothing if an earlier word has it too, as when a whole phrase has one span.
   for at in seam..limit {
     token = guess[at]
     if at > seam
         and is_last_committed(guess[at - 1], token, ledger)
         and readings_at(guess[at - 1], ledger) == 1 {
-      return Cut { guessed: at, tentative: 0 }
+      return Split { guessed: at, tentative: 0 }
     }
 
     if tentative.find_where(each => is_kept(each.token, token)) is some(i)
         and readings_at(token, ledger) == 0 {
-      return Cut { guessed: at, tentative: i }
+      return Split { guessed: at, tentative: i }
     }
   }
 

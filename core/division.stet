@@ -102,8 +102,8 @@ fn up_to_anchor(
   max_shift: Duration,
 ) -> Division {
   moved = by_alignment(guess, ledger, tentative, max_shift)
-  cut = anchor.find_cut(guess, seam, moved.open(), ledger, tentative) else return moved
-  front = by_alignment(guess[..cut.guessed], ledger, tentative[..cut.tentative], max_shift)
+  split = anchor.find_split(guess, seam, moved.open(), ledger, tentative) else return moved
+  front = by_alignment(guess[..split.guessed], ledger, tentative[..split.tentative], max_shift)
   stayed = anchored(guess, ledger, front.ends, tentative, max_shift)
   if has_moved(guess, ledger, moved, stayed) { return moved }
   Division { ..stayed, first_shift: front.first_shift }
