@@ -1,10 +1,7 @@
 # Notes
 
 ## Open questions about the spec
-- **What if a token reaches its maximum delay where no boundary is permitted?** The delay wins, and the token commits. Otherwise input with no boundaries would be held back for ever. A final guess also commits up to its end.
-- **When does a token's delay start?** At the end of its time span, and not when it was first guessed. Otherwise a word that changes with every guess would hold back all the words after it.
-- **Does a guess always cover the whole sequence?** Many recognizers start afresh after a final guess, or slide a window along. So each guess says from what time it covers the input, and a final guess doesn't start a new sequence by itself.
-- **Is a word the same one at a new time, or was it said twice?** Some guesses can be read either way. Where the word is close to a committed one that the guess would otherwise lack, it's taken to be that one, since the spec forbids repeats.
+- **Was the last committed word respelled, if no word after it keeps its place?** With nothing tentative, "want to" becoming "want two go to" has the same shape as "the cat" becoming "the big old cat", where "cat" mustn't be released again. It's taken as a respelling if the two spellings are close and the old one doesn't come right next, and otherwise as an insertion.
 
 ## Rules that must always hold
 1. A word that I've been given is never taken back, and never changes its place.
@@ -27,3 +24,7 @@
 - A tentative token that `from` has passed is kept. It gains no more guesses, so unless it has enough, it waits for a final guess or its maximum delay.
 - If several reasons apply, agreement is given first, and then a final guess.
 - The order of a guess's list is the order of its tokens, and their times needn't be sorted. A committed token has the times of the guess that last had it, so they may overlap those of the token before it.
+- Two spellings are close if the letters that they share at their beginnings and ends are more than half of the longer one.
+- For closing, a respelled word was last heard where its reading ends, and a deleted one where its last reading did. A tick between the two guesses makes no difference.
+- A token is in the time of a word that the window cuts if either one's middle is within the other's span, or their spans are the same to within 50 ms. A neighbor that only overlaps it a little isn't.
+- When `from` moves, words that start within `max_shift` after it are kept too, if the guess begins with the word that follows them.
