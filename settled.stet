@@ -185,6 +185,7 @@ fn Settler.move_window(edit self, guess: Guess) {
 fn Settler.absorb(edit self, tokens: [Token], now: Duration) -> List<Correction> {
   claim @ledger.forgotten == (old @ledger).forgotten
     and ledger.are_reported((old @ledger).entries, @ledger.entries, @ledger.forgotten, result)
+  claim @spelled().last_items(tokens.size) == tokens
 
   heard = @heard()
   @window.join(@ledger, heard, tokens, @policy.max_shift)

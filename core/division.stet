@@ -101,6 +101,9 @@ fn up_to_anchor(
   tentative: [Known],
   max_shift: Duration,
 ) -> Division {
+  claim result.ends.size == ledger.entries.size and are_ends(result.ends, guess.size)
+  claim result.partners.size == tentative.size and are_in_order(result.partners, guess.size)
+
   moved = by_alignment(guess, ledger, tentative, max_shift)
   split = anchor.find_split(guess, seam, moved.open(), ledger, tentative) else return moved
   front = by_alignment(guess[..split.guessed], ledger, tentative[..split.tentative], max_shift)
@@ -127,6 +130,8 @@ fn by_alignment(
   tentative: [Known],
   max_shift: Duration,
 ) -> Division {
+  claim result.ends.size == ledger.entries.size and are_ends(result.ends, guess.size)
+
   known = ledger.known() + tentative
   partners = align.find_partners(known, guess, max_shift)
   first_shift = align.first_shift(known, guess, partners)
