@@ -5,7 +5,7 @@
 
 import ./align { Known }
 import ./ledger { Ledger }
-import ./token { Token }
+import ./token { Token, place_tolerance }
 
 // How many tokens of the guess, and how many tentative ones, come before the point where an anchor
 // shows that the committed words are over.
@@ -19,6 +19,9 @@ pub fn find_split(
   ledger: Ledger,
   tentative: [Known],
 ) -> Split? {
+  // Most tokens end too early to be a tentative one, and needn't be compared with each.
+  earliest = tentative.min_by(each => each.token.end)?.token.end
+
   // A place shows nothing if an earlier word has it too, as when a whole phrase has one span.
   for at in seam..limit {
     token = guess[at]
@@ -28,7 +31,9 @@ pub fn find_split(
       return Split { guessed: at, tentative: 0 }
     }
 
-    if tentative.find_where(each => is_kept(each.token, token)) is some(i)
+    if earliest is some(end)
+        and token.end >= end - place_tolerance
+        and tentative.find_where(each => is_kept(each.token, token)) is some(i)
         and readings_at(token, ledger) == 0 {
       return Split { guessed: at, tentative: i }
     }

@@ -46,7 +46,7 @@ internal fn Token.could_be(self, other: Token, max_shift: Duration) -> Bool {
 }
 
 // A token has kept its place if neither of its ends has moved by more than this.
-const place_tolerance = 50ms
+internal const place_tolerance = 50ms
 
 internal fn Token.has_place_of(self, other: Token) -> Bool {
   (@start - other.start).abs() <= place_tolerance and (@end - other.end).abs() <= place_tolerance
