@@ -50,6 +50,8 @@ pub fn is_respelled_in_place(
   ledger: Ledger,
   tentative: [Known],
 ) -> Bool {
+  claim if result { ledger.readings().size < guess.size }
+
   open = ledger.heard_size()
   next = guess.get(open) else return false
   is_anchored = (open >= seam and tentative.first() is some(first) and is_kept(first.token, next))

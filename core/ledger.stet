@@ -82,7 +82,11 @@ pub fn Ledger.heard(self) -> List<Token> {
   @entries.flat_map(entry => entry.reading)
 }
 
-pub fn Ledger.heard_size(self) -> Size { @entries.sum(entry => entry.reading.size) }
+pub fn Ledger.heard_size(self) -> Size {
+  claim result == @readings().size
+
+  @entries.sum(entry => entry.reading.size)
+}
 
 pub fn Ledger.is_confirmed_by(self, guess: [Token]) -> Bool {
   @entries.size <= guess.size and every i, entry in @entries { guess[i].text == entry.token.text }
