@@ -167,6 +167,7 @@ fn Settler.move_window(edit self, guess: Guess) {
   spec was = old @ledger
   claim was.forgotten <= @ledger.forgotten <= was.forgotten + was.entries.size
     and @ledger.entries == was.entries[@ledger.forgotten - was.forgotten..]
+  claim if (old self).is_closed_by(guess) { @ledger.entries.size == 0 and @tentative.size == 0 }
 
   if @was_final and @ledger.is_over_by(guess.from) {
     @ledger.forget_all()
@@ -186,6 +187,9 @@ fn Settler.absorb(edit self, tokens: [Token], now: Duration) -> List<Correction>
   claim @ledger.forgotten == (old @ledger).forgotten
     and ledger.are_reported((old @ledger).entries, @ledger.entries, @ledger.forgotten, result)
   claim @spelled().last_items(tokens.size) == tokens
+  claim if (old @ledger).entries.size == 0 and (old @tentative).size == 0 {
+    @tentative.map(each => each.token) == tokens and result.size == 0
+  }
 
   heard = @heard()
   @window.join(@ledger, heard, tokens, @policy.max_shift)
@@ -200,6 +204,8 @@ fn Settler.absorb(edit self, tokens: [Token], now: Duration) -> List<Correction>
 
 fn Settler.commit(edit self, now: Duration, is_final: Bool) -> List<Committed> {
   claim @spelled() == (old self).spelled()
+  claim result.map(each => each.token) + @tentative.map(each => each.token)
+    == (old @tentative).map(each => each.token)
 
   occasion = Occasion { policy: @policy, now, is_final }
   committed = occasion.release(edit @tentative, @ledger.count())
