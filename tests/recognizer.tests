@@ -11,6 +11,10 @@ data Faults {
   // The chances, in percent, that a word is left out of a guess, and that it's misheard.
   dropped: Int = 0,
   misheard: Int = 0,
+  // Whether those mistakes are made only in words that have been committed.
+  spares_new_words: Bool = false,
+  // What a misheard word can become. If there are none, it's a word that's never heard again.
+  wrong_words: List<Text> = [],
   // Each guess moves as a whole by up to this much, and each word by up to `jitter` more.
   shift: Duration = 0s,
   jitter: Duration = 0s,
@@ -46,13 +50,18 @@ fn listen(truth: [Text], faults: Faults, seed: u64) -> Run {
     shift = up_to(edit rng, faults.shift)
     var tokens = List<Token>()
     for i in first..heard {
-      roll = if is_final { 100 } else { rng.below(100) }
+      is_spared = is_final or (faults.spares_new_words and i >= run.released.size)
+      roll = if is_spared { 100 } else { rng.below(100) }
       if roll < faults.dropped {
         run.fates[i] = Fate { is_plain: false }
         continue
       }
 
-      text = if roll < faults.dropped + faults.misheard { "wrong{heard}x{i}" } else { truth[i] }
+      var text = truth[i]
+      if roll < faults.dropped + faults.misheard {
+        text = rng.choice(faults.wrong_words) else "wrong{heard}x{i}"
+      }
+
       start = word_time * i + shift + up_to(edit rng, faults.jitter)
       tokens.push(Token { text, start, end: start + word_time })
       sources[(text, start)] = i
@@ -71,7 +80,8 @@ fn listen(truth: [Text], faults: Faults, seed: u64) -> Run {
 }
 
 data Errors {
-  // Words that were released again or out of spoken order, under any spelling.
+  // Words that were released again or out of spoken order, under any spelling. This goes by which
+  // word it was, so it also counts a word that only stands in for an equal one.
   repeated: Int = 0,
   // Words that every guess had right, and that were never released.
   lost: Int = 0,
@@ -117,6 +127,13 @@ fn few_words(seed: u64) -> List<Text> {
   List.filled_by(word_count, _ => if rng.below(3) == 0 { "yes" } else { "no" })
 }
 
+const digits: List<Text> = ["0", "1", "2", "3", "4", "5", "6", "7", "8", "9"]
+
+fn dictated_digits(seed: u64) -> List<Text> {
+  var rng = random.new(~seed)
+  List.filled_by(word_count, _ => digits[rng.below(digits.size)])
+}
+
 test "right words come out exactly once, however their times jump" (seed: u64) {
   truth = few_words(seed)
   expect listen(truth, Faults { shift: 1h, jitter: 1s }, seed).viewer.committed == truth
@@ -135,6 +152,8 @@ test "different words come out exactly once through a window that they slip out 
 
 const mistakes = Faults { dropped: 15, misheard: 15, jitter: 50ms }
 const moving_mistakes = Faults { ..mistakes, shift: 400ms, jitter: 100ms }
+const still_window = Faults { ..mistakes, window: 8 }
+const moving_window = Faults { ..moving_mistakes, window: 8 }
 
 fn Run.has_no_text_twice(self) -> Bool { Set.of(@viewer.committed).size == @viewer.committed.size }
 
@@ -148,13 +167,19 @@ test "mistakes don't repeat, reorder or lose a word that stays in its place" (se
 }
 
 test "nor do misheard words in a sliding window, and the corrected text is right" (seed: u64) {
-  faults = Faults { ..mistakes, dropped: 0, window: 8 }
+  faults = Faults { ..still_window, dropped: 0 }
   expect listen(different_words(), faults, seed).errors() == Errors {}
 }
 
 test "nor do dropped words in a sliding window" (seed: u64) {
-  run = listen(different_words(), Faults { ..mistakes, window: 8 }, seed)
+  run = listen(different_words(), still_window, seed)
   expect run.is_in_spoken_order() and run.errors().lost == 0
+}
+
+test "repeated words come out exactly once, in order, if committed ones are misheard" (seed: u64) {
+  truth = few_words(seed)
+  faults = Faults { ..mistakes, dropped: 0, spares_new_words: true, window: each(8, word_count) }
+  expect listen(truth, faults, seed).viewer.committed == truth
 }
 
 test "mistakes and moving times don't repeat or lose a word" (seed: u64) {
@@ -164,8 +189,6 @@ test "mistakes and moving times don't repeat or lose a word" (seed: u64) {
   expect run.viewer.corrected() == truth
 }
 
-const moving_window = Faults { ..moving_mistakes, window: 8 }
-
 test "nor do they repeat one through a sliding window" (seed: u64) {
   expect listen(different_words(), moving_window, seed).has_no_text_twice()
 }
@@ -173,4 +196,42 @@ test "nor do they repeat one through a sliding window" (seed: u64) {
 test "runs that once repeated a word" {
   seed: u64 = each(4909, 10680, 47017, 90451, 135082)
   expect listen(different_words(), moving_window, seed).has_no_text_twice()
+}
+
+// With these faults, which word is which can only be a guess, so the errors are counted over the
+// same 100 runs, which have 4000 words. If a count falls, write the new one here. If it rises, the
+// change has made some answers worse, and its message should say what that buys.
+type Speech = different | yes_or_no | dictated
+
+fn errors_in(speech: Speech, faults: Faults) -> Text {
+  all = List.filled_by(100, run => {
+    seed = u64(run)
+    (truth, wrong_words) = match speech {
+      :different => (different_words(), List<Text>())
+      :yes_or_no => (few_words(seed), List<Text>())
+      :dictated => (dictated_digits(seed), digits)
+    }
+
+    listen(truth, Faults { ..faults, wrong_words }, seed).errors()
+  })
+
+  repeated = all.sum(each => each.repeated)
+  lost = all.sum(each => each.lost)
+  extra = all.sum(each => each.extra)
+  missing = all.sum(each => each.missing)
+  "{repeated} repeated, {lost} lost, {extra} extra, {missing} missing"
+}
+
+test errors_in {
+  :different, moving_mistakes => "1 repeated, 0 lost, 0 extra, 0 missing"
+  :different, still_window    => "1 repeated, 0 lost, 233 extra, 0 missing"
+  :different, moving_window   => "3 repeated, 0 lost, 216 extra, 504 missing"
+  :yes_or_no, mistakes        => "181 repeated, 20 lost, 0 extra, 0 missing"
+  :yes_or_no, moving_mistakes => "200 repeated, 36 lost, 0 extra, 0 missing"
+  :yes_or_no, still_window    => "191 repeated, 49 lost, 430 extra, 172 missing"
+  :yes_or_no, moving_window   => "69 repeated, 112 lost, 221 extra, 1092 missing"
+  :dictated, mistakes         => "79 repeated, 10 lost, 0 extra, 0 missing"
+  :dictated, moving_mistakes  => "79 repeated, 13 lost, 0 extra, 0 missing"
+  :dictated, still_window     => "115 repeated, 8 lost, 405 extra, 107 missing"
+  :dictated, moving_window    => "86 repeated, 18 lost, 280 extra, 662 missing"
 }
