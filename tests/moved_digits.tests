@@ -1,0 +1,103 @@
+// One guess that respells a committed word and also moves all the times, in a dictation that has
+// only three different digits.
+
+import random
+import settled { Guess, Policy, Settler, Token }
+import ./viewer { Viewer }
+
+const policy = Policy { guesses: 2, min_age: 0s, max_delay: 1000h }
+const digits: List<Text> = ["one", "two", "six"]
+const word_time = 300ms
+
+// This leaves room for a guess to move back.
+const lead_in = 3s
+
+// The first `committed` words have been released, the first `heard` have been in a guess, and the
+// rest are new.
+data Dictation { words: List<Text>, committed: Size, heard: Size }
+
+fn dictation(edit rng: random.Rng) -> Dictation {
+  committed = 3 + rng.below(4)
+  heard = committed + rng.below(3)
+  words = List.filled_by(heard + rng.below(3), _ => digits[rng.below(digits.size)])
+  Dictation { words, committed, heard }
+}
+
+fn spoken(words: [Text], start: Duration) -> List<Token> {
+  List.filled_by(words.size, i => {
+    Token { text: words[i], start: start + word_time * i, end: start + word_time * (i + 1) }
+  })
+}
+
+// The final guess has `spelling` for the word at `at`, and comes `move` later. If `first` isn't 0,
+// its window starts at that word. Returns how many words too many have then been released.
+fn Dictation.surplus(self, at: Size, spelling: Str, move: Duration, first: Size = 0) -> Int {
+  var settler = Settler.new(policy), viewer = Viewer {}
+  for size in [@committed, @heard] {
+    viewer.apply(settler.offer(Guess { from: 0s, tokens: spoken(@words[..size], lead_in) }, 0s))
+  }
+
+  var words = copy @words
+  words[at] = spelling
+  start = lead_in + word_time * first
+  from = if first == 0 { 0s } else { start + min(move, 0s) }
+  tokens = spoken(words[first..], start + move)
+  viewer.apply(settler.offer(Guess { from, tokens, is_final: true }, 0s))
+
+  // Whatever the answer, nothing is taken back, and the corrected text ends with the guess.
+  expect viewer.committed[..@committed] == @words[..@committed]
+  expect viewer.corrected().last_items(tokens.size) == words[first..]
+  viewer.committed.size - @words.size
+}
+
+// Moving back by half a word or more brings a later word nearer to a committed one's old place.
+type ShortOrLaterMove = Int where -149 <= it <= 3000
+
+test "a new spelling before the last committed word loses nothing, if the old one isn't said again" (
+  seed: u64,
+  move: ShortOrLaterMove,
+) {
+  var rng = random.new(seed), said = dictation(edit rng)
+  at = rng.below(said.committed - 1)
+  others = digits.filter(digit => digit != said.words[at])
+  for edit word in said.words[said.committed..] { word = others[rng.below(others.size)] }
+  expect said.surplus(at, "won", 1ms * move) >= 0
+}
+
+// When one digit becomes another, the answer can only be a guess: "one two" turning into "two two"
+// a word later may as well have lost a word and gained one. So the wrong answers are counted, over
+// the same 1000 dictations. If a count falls, write the new one here. If it rises, the change has
+// made some answers worse, and its message should say what that buys.
+type Coverage = whole | window
+
+fn errors_after(move: Duration, coverage: Coverage) -> Text {
+  surpluses = List.filled_by(1000, seed => {
+    var rng = random.new(u64(seed))
+    said = dictation(edit rng)
+    first = if coverage == :whole { 0 } else { 1 + rng.below(said.committed - 1) }
+    at = first + rng.below(said.committed - first)
+    others = digits.filter(digit => digit != said.words[at])
+    said.surplus(at, others[rng.below(others.size)], move, first)
+  })
+
+  "{surpluses.sum(each => max(each, 0))} too many, {surpluses.sum(each => max(-each, 0))} too few"
+}
+
+test errors_after {
+  -600ms, :whole  => "0 too many, 811 too few"
+  -300ms, :whole  => "0 too many, 548 too few"
+  -100ms, :whole  => "0 too many, 306 too few"
+  0s, :whole      => "0 too many, 27 too few"
+  100ms, :whole   => "0 too many, 306 too few"
+  300ms, :whole   => "269 too many, 137 too few"
+  600ms, :whole   => "262 too many, 119 too few"
+  2s, :whole      => "225 too many, 129 too few"
+  -600ms, :window => "0 too many, 1178 too few"
+  -300ms, :window => "82 too many, 779 too few"
+  -100ms, :window => "245 too many, 479 too few"
+  0s, :window     => "19 too many, 103 too few"
+  100ms, :window  => "245 too many, 479 too few"
+  300ms, :window  => "494 too many, 306 too few"
+  600ms, :window  => "539 too many, 248 too few"
+  2s, :window     => "367 too many, 274 too few"
+}
