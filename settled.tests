@@ -331,6 +331,12 @@ test "a committed word that moves into the place of an equal one isn't repeated"
   expect settler.say("_ for five five", 1s) == "five | [0 four>for]"
 }
 
+test "nor is it when a word before it is respelled, and the whole guess has moved" {
+  var settler =
+    settled_on("one 0-300, two 300-600, two 600-900, six 900-1200", "two 1200-1500, six 1500-1800")
+  expect settler.say("_ _ one two won six two six six", 1s).starts_with("two six | six [")
+}
+
 test "nor is one that leaves its place empty, and comes after a tentative word" {
   var settler = settled_on("a 0-300, b 300-600", "c 600-900")
   expect settler.say("a _ c b", 1s) == "| [1 b>c b]"

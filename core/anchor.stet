@@ -73,6 +73,29 @@ pub fn is_respelled_in_place(
   not gone.has_any(arrived)
 }
 
+// Whether the anchor at `split` is only a word that has moved into the place of an equal one.
+// That's so if the guess begins at another time, and has all the words that were heard one for one,
+// with at most one committed word respelled, and the split is among the committed ones.
+pub fn has_moved_along(
+  guess: [Token],
+  seam: Size,
+  split: Split,
+  ledger: Ledger,
+  tentative: [Known],
+) -> Bool {
+  heard = ledger.heard()
+  if split.guessed >= heard.size or guess.size < heard.size + tentative.size { return false }
+
+  var respelled = 0
+  for at, was in heard {
+    if not guess[at].is_like(was) { respelled += 1 }
+  }
+
+  respelled <= 1
+    and not guess[seam].is_in_time_of(heard[seam])
+    and every i, each in tentative { guess[heard.size + i].is_like(each.token) }
+}
+
 pub fn is_kept(was: Token, token: Token) -> Bool { token.has_place_of(was) and token.is_like(was) }
 
 // Whether `token` is the last committed word, in its place and spelled much the same. Another word

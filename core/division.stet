@@ -106,6 +106,8 @@ fn up_to_anchor(
 
   moved = by_alignment(guess, ledger, tentative, max_shift)
   split = anchor.find_split(guess, seam, moved.open(), ledger, tentative) else return moved
+  if anchor.has_moved_along(guess, seam, split, ledger, tentative) { return moved }
+
   front = by_alignment(guess[..split.guessed], ledger, tentative[..split.tentative], max_shift)
   stayed = anchored(guess, ledger, front.ends, tentative, max_shift)
   if has_moved(guess, ledger, moved, stayed) { return moved }

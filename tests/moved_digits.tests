@@ -50,10 +50,25 @@ fn Dictation.surplus(self, at: Size, spelling: Str, move: Duration, first: Size 
   viewer.committed.size - @words.size
 }
 
+type Move = Int where -3000 <= it <= 3000
+
+test "a new spelling before the last committed word repeats nothing, however far all move" (
+  seed: u64,
+  move: Move,
+) {
+  var rng = random.new(seed)
+  said = dictation(edit rng)
+  at = rng.below(said.committed - 1)
+  expect said.surplus(at, "won", 1ms * move) <= 0
+
+  // A move by whole words puts words in each other's places.
+  for words in 1..=3 { expect said.surplus(at, "won", word_time * words) <= 0 }
+}
+
 // Moving back by half a word or more brings a later word nearer to a committed one's old place.
 type ShortOrLaterMove = Int where -149 <= it <= 3000
 
-test "a new spelling before the last committed word loses nothing, if the old one isn't said again" (
+test "nor does it lose anything, if the old spelling isn't said again" (
   seed: u64,
   move: ShortOrLaterMove,
 ) {
@@ -61,7 +76,7 @@ test "a new spelling before the last committed word loses nothing, if the old on
   at = rng.below(said.committed - 1)
   others = digits.filter(digit => digit != said.words[at])
   for edit word in said.words[said.committed..] { word = others[rng.below(others.size)] }
-  expect said.surplus(at, "won", 1ms * move) >= 0
+  expect said.surplus(at, "won", 1ms * move) == 0
 }
 
 // When one digit becomes another, the answer can only be a guess: "one two" turning into "two two"
@@ -89,15 +104,15 @@ test errors_after {
   -100ms, :whole  => "0 too many, 306 too few"
   0s, :whole      => "0 too many, 27 too few"
   100ms, :whole   => "0 too many, 306 too few"
-  300ms, :whole   => "269 too many, 137 too few"
-  600ms, :whole   => "262 too many, 119 too few"
+  300ms, :whole   => "205 too many, 187 too few"
+  600ms, :whole   => "215 too many, 143 too few"
   2s, :whole      => "225 too many, 129 too few"
   -600ms, :window => "0 too many, 1178 too few"
   -300ms, :window => "82 too many, 779 too few"
   -100ms, :window => "245 too many, 479 too few"
   0s, :window     => "19 too many, 103 too few"
   100ms, :window  => "245 too many, 479 too few"
-  300ms, :window  => "494 too many, 306 too few"
-  600ms, :window  => "539 too many, 248 too few"
+  300ms, :window  => "458 too many, 331 too few"
+  600ms, :window  => "527 too many, 254 too few"
   2s, :window     => "367 too many, 274 too few"
 }

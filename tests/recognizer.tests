@@ -229,7 +229,7 @@ test errors_in {
   :yes_or_no, mistakes        => "181 repeated, 20 lost, 0 extra, 0 missing"
   :yes_or_no, moving_mistakes => "200 repeated, 36 lost, 0 extra, 0 missing"
   :yes_or_no, still_window    => "191 repeated, 49 lost, 430 extra, 172 missing"
-  :yes_or_no, moving_window   => "69 repeated, 112 lost, 221 extra, 1092 missing"
+  :yes_or_no, moving_window   => "69 repeated, 111 lost, 221 extra, 1092 missing"
   :dictated, mistakes         => "79 repeated, 10 lost, 0 extra, 0 missing"
   :dictated, moving_mistakes  => "79 repeated, 13 lost, 0 extra, 0 missing"
   :dictated, still_window     => "115 repeated, 8 lost, 405 extra, 107 missing"
