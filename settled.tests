@@ -442,6 +442,12 @@ test "a word isn't cut when only an insertion before it is" {
   expect settler.hear(1s, "sat 600-900", 100ms) == "| sat [0 cat>big]"
 }
 
+test "a part of a cut reading isn't kept ahead of a word that comes before it" {
+  var settler = settled_on("cat 600-900")
+  _ = settler.say("the _ bat", 1s)
+  expect settler.hear(1s, "big 300-600", 300ms) == "| [0 cat>the big]"
+}
+
 test "a cut word that has only moved isn't repeated" {
   var settler = settled_on("on 0-300, the 300-600")
   tokens = spoken(each("the mat", "on the mat"), each(650ms, 3s))

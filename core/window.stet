@@ -137,9 +137,14 @@ fn Window.seam_after_cut_words(
     for i in 0..entry.reading.size {
       token = heard[at]
 
-      // The window may have cut only something that was inserted before the word.
-      is_whole = i > 0 and token.start >= @from and token.is_like(entry.token)
-      if at >= @seam and (is_whole or is_still_heard(entry.token, heard, at, guess, max_shift)) {
+      // The window may have cut only something that was inserted before the word. Nor is a part
+      // out of hearing if the guess begins before it.
+      is_in_hearing = i > 0
+        and token.start >= @from
+        and (token.is_like(entry.token)
+          or (guess.first() is some(first) and first.end <= token.middle()))
+      if at >= @seam
+          and (is_in_hearing or is_still_heard(entry.token, heard, at, guess, max_shift)) {
         return at
       }
 
