@@ -478,6 +478,13 @@ test "a word can be respelled at the very start of a window" {
     == "go to bed | [1 to>two]"
 }
 
+test "a word that's kept at the start of a window isn't released beside what replaces it" {
+  var settler = Settler.new(quick)
+  _ = settler.hear(1s, "their 300-600, cat 600-900")
+  expect settler.hear(1s, "cat 600-900", 300ms) == "| their cat"
+  expect settler.hear(1s, "there 300-600, cat 600-900", 300ms, is_final: true) == "there cat |"
+}
+
 test "equal words that slip into the next window aren't taken for a respelling" {
   var settler = settled_on("oh 0-300, yes 300-600, no 600-900", "no 900-1200")
   expect settler.hear(1s, "yes 600-900, no 900-1200, no 1200-1500", 600ms) == "no |"

@@ -62,7 +62,8 @@ pub fn Window.join(edit self, ledger: Ledger, heard: [Token], guess: [Token], ma
   // A guess that begins with all of the committed texts is taken at its word.
   if @seam == 0 and ledger.forgotten == @closed and ledger.is_confirmed_by(guess) { return }
 
-  if @seam_by_place(ledger, heard, guess) is some(seam) {
+  if (@seam_by_place(ledger, heard, guess) else @seam_at_replaced_word(heard, guess))
+      is some(seam) {
     @seam = seam
     @behind = min(@behind, seam)
   } else if @seam >= @behind {
@@ -106,6 +107,17 @@ fn Window.seam_by_place(self, ledger: Ledger, heard: [Token], guess: [Token]) ->
   }
 
   none
+}
+
+// A word inside the window is kept when a guess lacks it, in case it was really outside. It wasn't,
+// if a later guess begins with another word in its place.
+fn Window.seam_at_replaced_word(self, heard: [Token], guess: [Token]) -> Size? {
+  proved require @seam <= heard.size
+  claim if result is some(seam) { seam < @seam }
+
+  first = try guess.first()
+  if heard.get(@seam) is some(next) and next.is_like(first) { return none }
+  heard[..@seam].find_last_where(each => each.start >= @from and each.has_place_of(first))
 }
 
 // Whether the guess begins with heard[at..], changed only by respelling committed words.

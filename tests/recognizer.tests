@@ -172,8 +172,9 @@ test "nor do misheard words in a sliding window, and the corrected text is right
 }
 
 test "nor do dropped words in a sliding window" (seed: u64) {
-  run = listen(different_words(), still_window, seed)
-  expect run.is_in_spoken_order() and run.errors() is Errors { lost: 0, missing: 0, .. }
+  // A word that's dropped at the start of the window is kept, so the corrected text can have extra.
+  errors = listen(different_words(), still_window, seed).errors()
+  expect errors == Errors { extra: errors.extra }
 }
 
 test "repeated words come out exactly once, in order, if committed ones are misheard" (seed: u64) {
@@ -193,8 +194,9 @@ test "nor do they repeat one through a sliding window" (seed: u64) {
   expect listen(different_words(), moving_window, seed).has_no_text_twice()
 }
 
-test "runs that once had the corrected text out of order" {
-  expect listen(different_words(), still_window, each(3756, 4141)).errors().missing == 0
+test "runs that once released two spellings of a word, or had the corrected text out of order" {
+  errors = listen(different_words(), still_window, each(54, 132, 3756, 4141)).errors()
+  expect errors == Errors { extra: errors.extra }
 }
 
 test "runs that once repeated a word" {
@@ -228,14 +230,14 @@ fn errors_in(speech: Speech, faults: Faults) -> Text {
 
 test errors_in {
   :different, moving_mistakes => "1 repeated, 0 lost, 0 extra, 0 missing"
-  :different, still_window    => "1 repeated, 0 lost, 233 extra, 0 missing"
+  :different, still_window    => "0 repeated, 0 lost, 227 extra, 0 missing"
   :different, moving_window   => "3 repeated, 0 lost, 216 extra, 503 missing"
   :yes_or_no, mistakes        => "181 repeated, 20 lost, 0 extra, 0 missing"
   :yes_or_no, moving_mistakes => "200 repeated, 36 lost, 0 extra, 0 missing"
-  :yes_or_no, still_window    => "191 repeated, 49 lost, 430 extra, 172 missing"
-  :yes_or_no, moving_window   => "69 repeated, 111 lost, 221 extra, 1092 missing"
+  :yes_or_no, still_window    => "193 repeated, 50 lost, 412 extra, 189 missing"
+  :yes_or_no, moving_window   => "69 repeated, 111 lost, 219 extra, 1094 missing"
   :dictated, mistakes         => "79 repeated, 10 lost, 0 extra, 0 missing"
   :dictated, moving_mistakes  => "79 repeated, 13 lost, 0 extra, 0 missing"
-  :dictated, still_window     => "115 repeated, 8 lost, 404 extra, 103 missing"
-  :dictated, moving_window    => "86 repeated, 18 lost, 279 extra, 660 missing"
+  :dictated, still_window     => "112 repeated, 8 lost, 392 extra, 113 missing"
+  :dictated, moving_window    => "86 repeated, 18 lost, 279 extra, 661 missing"
 }
