@@ -197,6 +197,13 @@ test "a tentative word that the window leaves behind is kept, but gains no agree
   expect settler.say_from(300ms, "b c", true) == "a b c |"
 }
 
+test "a word in a reading before the window stays there, and isn't released again" {
+  var settler = Settler.new(by_count)
+  _ = settler.finish("well I really")
+  expect settler.say("I really well") == "| [0 well>] [2 really>really well]"
+  expect settler.say_from(900ms, "do", true) == "do |"
+}
+
 test "what the window has passed is forgotten" {
   var settler = Settler.new(by_count)
   for i in 0..1000 { _ = settler.say_from(300ms * i, "w{i} w{i + 1}", true) }

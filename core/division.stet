@@ -35,9 +35,10 @@ pub fn divide(
   tentative: [Tentative],
   max_shift: Duration,
 ) -> Division {
+  proved require seam <= guess.size
   claim result.ends.size == ledger.entries.size and are_ends(result.ends, guess.size)
   claim result.partners.size == tentative.size and are_in_order(result.partners, guess.size)
-  claim if ledger.is_confirmed_by(guess) {
+  claim if seam == 0 and ledger.is_confirmed_by(guess) {
     every i, end in result.ends { end == i + 1 }
   }
 
@@ -45,13 +46,17 @@ pub fn divide(
   heard = ledger.heard() + tentative.map(each => each.token)
   if ledger.is_confirmed_by(guess) {
     // A guess that begins with all of the committed texts is taken at its word, whatever its times.
-    after_committed(guess, List.filled_by(ledger.entries.size, i => Size(i + 1)), known, max_shift)
+    var ends = List.filled_by(ledger.entries.size, i => Size(i + 1))
+    ledger.keep_passed(guess, seam, edit ends)
+    after_committed(guess, ends, known, max_shift)
   } else if have_same_texts(guess, heard) {
     as_before(guess, ledger, heard)
   } else if anchor.is_respelled_in_place(guess, seam, ledger, known) {
     anchored(guess, ledger, ledger.ends(), known, max_shift)
   } else {
-    up_to_anchor(guess, seam, ledger, known, max_shift)
+    var aligned = up_to_anchor(guess, seam, ledger, known, max_shift)
+    ledger.keep_passed(guess, seam, edit aligned.ends)
+    aligned
   }
 }
 

@@ -22,6 +22,11 @@ pub fn Entry.is_silent_in(self, guess: [Token]) -> Bool {
   not guess.any(each => each.is_in_time_of(@token))
 }
 
+// Whether the guess has the token, and its reading doesn't.
+fn Entry.is_back_in(self, guess: [Token]) -> Bool {
+  not @reading.any(each => each.is_like(@token)) and guess.any(each => each.is_like(@token))
+}
+
 // The entries are those of the latest committed tokens. Of the earlier ones, it keeps only how many
 // there were, and the latest time until which one was heard.
 pub data Ledger { forgotten: Size = 0, forgotten_until: Duration = 0s, entries: List<Entry> = [] }
@@ -173,6 +178,21 @@ pub fn Ledger.take_in_strays(
   }
 
   ends[ends.size - 1] = stretched
+}
+
+// The tokens before guess[seam] haven't been heard again, so an alignment mustn't move them from
+// one reading to another, or in or out of the readings. Only a committed word that turns up again
+// can take the last reading past tentative ones, since it would otherwise be repeated.
+pub fn Ledger.keep_passed(self, guess: [Token], seam: Size, edit ends: List<Size>) {
+  proved require ends.size == @entries.size and are_ends(ends, guess.size) and seam <= guess.size
+  claim ends.size == @entries.size and are_ends(ends, guess.size)
+  claim if seam == 0 { ends == old ends }
+
+  for i, was in @ends() {
+    may_grow =
+      was >= seam or (i == ends.size - 1 and @entries.any(entry => entry.is_back_in(guess[seam..])))
+    ends[i] = if may_grow { max(ends[i], min(was, seam)) } else { was }
+  }
 }
 
 // Gives each entry its reading in a new guess, and reports those whose texts have changed.

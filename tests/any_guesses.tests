@@ -69,6 +69,31 @@ test "moving windows lose nothing from a guess" (rules: Rules, steps: List<Step>
   }
 }
 
+test "a window's guess at other words leaves the earlier ones as they were" (
+  rules: Rules,
+  drafts: List<List<Piece>>,
+  later: List<Piece>,
+) {
+  var settler = Settler.new(rules.policy()), viewer = Viewer {}, from = 1ms
+  for pieces in drafts {
+    tokens = tokens_of(pieces, 0s)
+    viewer.apply(settler.offer(Guess { from: 0s, tokens }, 0s))
+    from = (tokens.map(token => token.end).max() else 0s) + 100ms
+  }
+
+  before = copy viewer
+  tokens = tokens_of(later, from).map(token => Token { ..token, text: "new {token.text}" })
+  viewer.apply(settler.offer(Guess { from, tokens, is_final: true }, 0s))
+
+  expect viewer.corrected() == before.corrected() + tokens.map(token => token.text)
+  for i, reading in before.readings {
+    expect viewer.readings[i].first_items(reading.size) == reading
+  }
+
+  expect viewer.committed[before.committed.size..].first_items(before.tentative.size)
+    == before.tentative
+}
+
 test "a final guess that's sent twice adds nothing" (rules: Rules, steps: List<Step>) {
   var settler = Settler.new(rules.policy()), now = 0s, from = 0s
   for step in steps {

@@ -234,10 +234,10 @@ test errors_in {
   :different, moving_window   => "3 repeated, 0 lost, 216 extra, 503 missing"
   :yes_or_no, mistakes        => "181 repeated, 20 lost, 0 extra, 0 missing"
   :yes_or_no, moving_mistakes => "200 repeated, 36 lost, 0 extra, 0 missing"
-  :yes_or_no, still_window    => "193 repeated, 50 lost, 412 extra, 189 missing"
-  :yes_or_no, moving_window   => "69 repeated, 111 lost, 219 extra, 1094 missing"
+  :yes_or_no, still_window    => "196 repeated, 48 lost, 413 extra, 187 missing"
+  :yes_or_no, moving_window   => "69 repeated, 114 lost, 221 extra, 1099 missing"
   :dictated, mistakes         => "79 repeated, 10 lost, 0 extra, 0 missing"
   :dictated, moving_mistakes  => "79 repeated, 13 lost, 0 extra, 0 missing"
-  :dictated, still_window     => "112 repeated, 8 lost, 392 extra, 113 missing"
-  :dictated, moving_window    => "86 repeated, 18 lost, 279 extra, 661 missing"
+  :dictated, still_window     => "111 repeated, 8 lost, 390 extra, 113 missing"
+  :dictated, moving_window    => "78 repeated, 18 lost, 280 extra, 663 missing"
 }
