@@ -199,7 +199,7 @@ fn Settler.absorb(edit self, tokens: [Token], now: Duration) -> List<Correction>
 
   @was_final = false
   @tentative = survival.carry_over(@tentative, parts.partners, guess, parts.open(), seam, now)
-  @ledger.revise(guess, parts.ends, parts.first_shift)
+  @ledger.revise(guess, seam, parts.ends, parts.first_shift)
 }
 
 fn Settler.commit(edit self, now: Duration, is_final: Bool) -> List<Committed> {

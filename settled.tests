@@ -492,6 +492,11 @@ test "a word that's kept at the start of a window isn't released beside what rep
   expect settler.hear(1s, "there 300-600, cat 600-900", 300ms, is_final: true) == "there cat |"
 }
 
+test "the words before a window don't hide how far its guess has moved" {
+  var settler = settled_on("on 0-300, the 300-600", "mat 600-900")
+  expect settler.hear(1s, "a 600-900, mat 900-1200", 300ms) == "mat | [1 the>a]"
+}
+
 test "equal words that slip into the next window aren't taken for a respelling" {
   var settler = settled_on("oh 0-300, yes 300-600, no 600-900", "no 900-1200")
   expect settler.hear(1s, "yes 600-900, no 900-1200, no 1200-1500", 600ms) == "no |"

@@ -139,10 +139,13 @@ pub spec fn are_in_order(partners: [Size?], size: Int) -> Bool {
   }
 }
 
-// How much later the first token that was found is now. If none was found, nothing has moved.
-pub fn first_shift(known: [Known], guess: [Token], partners: [Size?]) -> Duration {
+// How much later the first token that was found is now. If none was found, nothing has moved. The
+// tokens before guess[seam] were kept from earlier guesses, so they don't show how this one moved.
+pub fn first_shift(known: [Known], guess: [Token], seam: Size, partners: [Size?]) -> Duration {
   for i, each in known {
-    if partners[i] is some(partner) and each.shift_to(guess[partner]) is some(shift) {
+    if partners[i] is some(partner)
+        and partner >= seam
+        and each.shift_to(guess[partner]) is some(shift) {
       return shift
     }
   }

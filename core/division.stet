@@ -109,11 +109,12 @@ fn up_to_anchor(
   claim result.ends.size == ledger.entries.size and are_ends(result.ends, guess.size)
   claim result.partners.size == tentative.size and are_in_order(result.partners, guess.size)
 
-  moved = by_alignment(guess, ledger, tentative, max_shift)
+  moved = by_alignment(guess, seam, ledger, tentative, max_shift)
   split = anchor.find_split(guess, seam, moved.open(), ledger, tentative) else return moved
   if anchor.has_moved_along(guess, seam, split, ledger, tentative) { return moved }
 
-  front = by_alignment(guess[..split.guessed], ledger, tentative[..split.tentative], max_shift)
+  front =
+    by_alignment(guess[..split.guessed], seam, ledger, tentative[..split.tentative], max_shift)
   stayed = anchored(guess, ledger, front.ends, tentative, max_shift)
   if has_moved(guess, ledger, moved, stayed) { return moved }
   Division { ..stayed, first_shift: front.first_shift }
@@ -133,6 +134,7 @@ fn has_moved(guess: [Token], ledger: Ledger, moved: Division, stayed: Division) 
 
 fn by_alignment(
   guess: [Token],
+  seam: Size,
   ledger: Ledger,
   tentative: [Known],
   max_shift: Duration,
@@ -141,8 +143,8 @@ fn by_alignment(
 
   known = ledger.known() + tentative
   partners = align.find_partners(known, guess, max_shift)
-  first_shift = align.first_shift(known, guess, partners)
-  var ends = ledger.ends_in(guess, partners, first_shift)
+  first_shift = align.first_shift(known, guess, seam, partners)
+  var ends = ledger.ends_in(guess, seam, partners, first_shift)
   ledger.take_in_strays(guess, edit ends, max_shift)
   Division { ends, partners: partners[ends.size..], first_shift }
 }

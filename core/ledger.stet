@@ -115,10 +115,12 @@ pub fn Ledger.ends(self) -> List<Size> {
 }
 
 // Where each entry's reading ends in a new guess. The partners are those of the entries, and then
-// those of the tentative tokens. first_shift is how far the first token that has one has moved.
+// those of the tentative tokens. first_shift is how far the first token from guess[seam] on that
+// has one has moved.
 pub fn Ledger.ends_in(
   self,
   guess: [Token],
+  seam: Size,
   partners: [Size?],
   first_shift: Duration,
 ) -> List<Size> {
@@ -135,7 +137,7 @@ pub fn Ledger.ends_in(
     if partners[i] is some(partner) {
       // This also takes any tokens that were inserted before it.
       end = partner + 1
-      shift = entry.known().shift_to(guess[partner]) else shift
+      if partner >= seam { shift = entry.known().shift_to(guess[partner]) else shift }
     }
 
     // An entry whose own text wasn't found takes the unknown tokens that fall within its time.
@@ -199,6 +201,7 @@ pub fn Ledger.keep_passed(self, guess: [Token], seam: Size, edit ends: List<Size
 pub fn Ledger.revise(
   edit self,
   guess: [Token],
+  seam: Size,
   ends: [Size],
   first_shift: Duration,
 ) -> List<Correction> {
@@ -229,9 +232,10 @@ pub fn Ledger.revise(
     }
 
     // A token that wasn't found moves with its neighbor. If it followed whatever replaced it, it
-    // could creep away from its place.
-    if reading.last() is some(last) { shift = was.known().shift_to(last) else shift }
-    token = Token { ..was.token, start: was.token.start + shift, end: was.token.end + shift }
+    // could creep away from its place. One that was kept from before the seam stays where it is.
+    if end > seam and reading.last() is some(last) { shift = was.known().shift_to(last) else shift }
+    moved = if start < seam and end <= seam { 0s } else { shift }
+    token = Token { ..was.token, start: was.token.start + moved, end: was.token.end + moved }
     last_heard = reading.last_where(each => each.is_like(token)) else was.last_heard
     heard_until = reading.max_by(each => each.end)?.end else was.heard_until
     @entries[i] = Entry { token, last_heard, heard_until, reading }

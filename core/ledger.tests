@@ -12,9 +12,9 @@ fn Ledger.hear(edit self, line: Str, start: Duration = 0s) -> (Text, Text) {
   guess = spoken(line, start)
   known = @known()
   partners = align.find_partners(known, guess, 500ms)
-  shift = align.first_shift(known, guess, partners)
-  ends = @ends_in(guess, partners, shift)
-  corrections = @revise(guess, ends, shift)
+  shift = align.first_shift(known, guess, 0, partners)
+  ends = @ends_in(guess, 0, partners, shift)
+  corrections = @revise(guess, 0, ends, shift)
   size = ends.last() else 0
   expect @heard() == guess[..size] and @ends() == ends
 

@@ -112,7 +112,7 @@ test errors_after {
   -100ms, :window => "245 too many, 479 too few"
   0s, :window     => "19 too many, 103 too few"
   100ms, :window  => "245 too many, 479 too few"
-  300ms, :window  => "458 too many, 331 too few"
-  600ms, :window  => "527 too many, 254 too few"
-  2s, :window     => "367 too many, 274 too few"
+  300ms, :window  => "430 too many, 331 too few"
+  600ms, :window  => "479 too many, 254 too few"
+  2s, :window     => "363 too many, 274 too few"
 }

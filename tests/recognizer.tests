@@ -190,8 +190,8 @@ test "mistakes and moving times don't repeat or lose a word" (seed: u64) {
   expect run.viewer.corrected() == truth
 }
 
-test "nor do they repeat one through a sliding window" (seed: u64) {
-  expect listen(different_words(), moving_window, seed).has_no_text_twice()
+test "nor do they repeat or reorder one through a sliding window" (seed: u64) {
+  expect listen(different_words(), moving_window, seed).is_in_spoken_order()
 }
 
 test "runs that once released two spellings of a word, or had the corrected text out of order" {
@@ -199,9 +199,19 @@ test "runs that once released two spellings of a word, or had the corrected text
   expect errors == Errors { extra: errors.extra }
 }
 
-test "runs that once repeated a word" {
-  seed: u64 = each(4909, 10680, 47017, 90451, 135082)
-  expect listen(different_words(), moving_window, seed).has_no_text_twice()
+test "runs that once repeated or reordered a word" {
+  seed: u64 = each(4909, 10680, 22259, 23105, 47017, 90451, 135082)
+  expect listen(different_words(), moving_window, seed).is_in_spoken_order()
+}
+
+// A guess that has none of the committed words can't show how far they've moved, and a word that
+// was missed can then come late. That happens in run 7176, and in no other of the first 50,000.
+test "whole guesses with mistakes and moving times give the words in spoken order" {
+  for seed in 0..200 {
+    expect listen(different_words(), moving_mistakes, u64(seed)).is_in_spoken_order()
+  }
+
+  expect listen(different_words(), moving_mistakes, 7176).errors() == Errors { repeated: 1 }
 }
 
 // With these faults, which word is which can only be a guess, so the errors are counted over the
@@ -231,13 +241,13 @@ fn errors_in(speech: Speech, faults: Faults) -> Text {
 test errors_in {
   :different, moving_mistakes => "1 repeated, 0 lost, 0 extra, 0 missing"
   :different, still_window    => "0 repeated, 0 lost, 227 extra, 0 missing"
-  :different, moving_window   => "3 repeated, 0 lost, 216 extra, 503 missing"
+  :different, moving_window   => "1 repeated, 0 lost, 214 extra, 506 missing"
   :yes_or_no, mistakes        => "181 repeated, 20 lost, 0 extra, 0 missing"
   :yes_or_no, moving_mistakes => "200 repeated, 36 lost, 0 extra, 0 missing"
-  :yes_or_no, still_window    => "196 repeated, 48 lost, 413 extra, 187 missing"
-  :yes_or_no, moving_window   => "69 repeated, 114 lost, 221 extra, 1099 missing"
+  :yes_or_no, still_window    => "194 repeated, 49 lost, 412 extra, 188 missing"
+  :yes_or_no, moving_window   => "72 repeated, 108 lost, 224 extra, 1094 missing"
   :dictated, mistakes         => "79 repeated, 10 lost, 0 extra, 0 missing"
   :dictated, moving_mistakes  => "79 repeated, 13 lost, 0 extra, 0 missing"
-  :dictated, still_window     => "111 repeated, 8 lost, 390 extra, 113 missing"
-  :dictated, moving_window    => "78 repeated, 18 lost, 280 extra, 663 missing"
+  :dictated, still_window     => "111 repeated, 8 lost, 391 extra, 113 missing"
+  :dictated, moving_window    => "74 repeated, 17 lost, 278 extra, 660 missing"
 }
