@@ -17,6 +17,16 @@ fn Entry.known(self) -> Known {
   Known { token: @token, is_committed: true, alias: @reading.last() }
 }
 
+// The entry with a new reading, and with its token `shift` later.
+fn Entry.reread(self, reading: [Token], shift: Duration) -> Entry {
+  claim result.token.text == @token.text and result.reading == reading
+
+  token = Token { ..@token, start: @token.start + shift, end: @token.end + shift }
+  last_heard = reading.last_where(each => each.is_like(token)) else @last_heard
+  heard_until = reading.max_by(each => each.end)?.end else @heard_until
+  Entry { token, last_heard, heard_until, reading }
+}
+
 // Whether the guess has nothing in the token's time.
 pub fn Entry.is_silent_in(self, guess: [Token]) -> Bool {
   not guess.any(each => each.is_in_time_of(@token))
@@ -234,11 +244,7 @@ pub fn Ledger.revise(
     // A token that wasn't found moves with its neighbor. If it followed whatever replaced it, it
     // could creep away from its place. One that was kept from before the seam stays where it is.
     if end > seam and reading.last() is some(last) { shift = was.known().shift_to(last) else shift }
-    moved = if start < seam and end <= seam { 0s } else { shift }
-    token = Token { ..was.token, start: was.token.start + moved, end: was.token.end + moved }
-    last_heard = reading.last_where(each => each.is_like(token)) else was.last_heard
-    heard_until = reading.max_by(each => each.end)?.end else was.heard_until
-    @entries[i] = Entry { token, last_heard, heard_until, reading }
+    @entries[i] = was.reread(reading, if start < seam and end <= seam { 0s } else { shift })
     start = end
   }
 
