@@ -103,6 +103,21 @@ pub fn Settler.offer(edit self, guess: Guess, now: Duration) -> Update fails Ref
       and @ledger.forgotten == before.ledger.forgotten + before.ledger.entries.size
   }
 
+  // Closing goes by when each token was last heard, and those times follow the readings.
+  claim if succeeds {
+    dropped = @ledger.forgotten - before.ledger.forgotten
+    kept = before.ledger.entries.size - dropped
+    @ledger.sums_up_forgotten(before.ledger)
+      and ledger.are_timed(before.ledger.entries[dropped..], @ledger.entries[..kept])
+  }
+
+  // Any other guess forgets tokens only up to one that ended max_shift before its window.
+  claim if succeeds and not before.is_closed_by(guess) {
+    dropped = @ledger.forgotten - before.ledger.forgotten
+    dropped == 0
+      or before.ledger.entries[dropped - 1].last_heard.end <= guess.from - before.policy.max_shift
+  }
+
   // A token's record grows by at most one guess, and only while its text stays the same.
   claim if succeeds {
     (every each in result.tentative {
@@ -130,7 +145,10 @@ pub fn Settler.tick(edit self, now: Duration) -> Update fails Refusal {
 
   claim fails == (now < before.latest)
   claim if fails { identical(self, before) }
-  claim @was_final == before.was_final
+  claim @was_final == before.was_final and @window == before.window
+  claim @ledger.forgotten == before.ledger.forgotten
+    and @ledger.forgotten_until == before.ledger.forgotten_until
+    and before.ledger.entries.is_prefix_of(@ledger.entries)
   claim if succeeds {
     @is_sound(before, result, Occasion { policy: before.policy, now, is_final: false })
   }
@@ -163,11 +181,16 @@ fn Settler.check_spans(self, guess: Guess) fails Refusal {
 fn Settler.heard(self) -> List<Token> { @ledger.heard() + @tentative.map(each => each.token) }
 
 fn Settler.move_window(edit self, guess: Guess) {
-  proved require guess.from > 0s
+  proved require guess.from > @window.from and guess.from > 0s
   spec was = old @ledger
   claim was.forgotten <= @ledger.forgotten <= was.forgotten + was.entries.size
     and @ledger.entries == was.entries[@ledger.forgotten - was.forgotten..]
   claim if (old self).is_closed_by(guess) { @ledger.entries.size == 0 and @tentative.size == 0 }
+  claim @ledger.sums_up_forgotten(was)
+  claim if not (old self).is_closed_by(guess) and @ledger.forgotten > was.forgotten {
+    was.entries[@ledger.forgotten - was.forgotten - 1].last_heard.end
+      <= guess.from - @policy.max_shift
+  }
 
   if @was_final and @ledger.is_over_by(guess.from) {
     @ledger.forget_all()
@@ -186,6 +209,8 @@ fn Settler.move_window(edit self, guess: Guess) {
 fn Settler.absorb(edit self, tokens: [Token], now: Duration) -> List<Correction> {
   claim @ledger.forgotten == (old @ledger).forgotten
     and ledger.are_reported((old @ledger).entries, @ledger.entries, @ledger.forgotten, result)
+  claim @ledger.forgotten_until == (old @ledger).forgotten_until
+    and ledger.are_timed((old @ledger).entries, @ledger.entries)
   claim @spelled().last_items(tokens.size) == tokens
   claim if (old @ledger).entries.size == 0 and (old @tentative).size == 0 {
     @tentative.map(each => each.token) == tokens and result.size == 0
@@ -243,6 +268,8 @@ spec fn Settler.is_sound(self, before: Settler, update: Update, occasion: Occasi
       each.index == @ledger.forgotten + kept + i
         and entry.token == each.token
         and entry.reading == [each.token]
+        and entry.last_heard == each.token
+        and entry.heard_until == each.token.end
     }
 }
 

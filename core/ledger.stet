@@ -20,6 +20,7 @@ fn Entry.known(self) -> Known {
 // The entry with a new reading, and with its token `shift` later.
 fn Entry.reread(self, reading: [Token], shift: Duration) -> Entry {
   claim result.token.text == @token.text and result.reading == reading
+  claim result.is_timed_after(self)
 
   token = Token { ..@token, start: @token.start + shift, end: @token.end + shift }
   last_heard = reading.last_where(each => each.is_like(token)) else @last_heard
@@ -54,6 +55,10 @@ pub fn Ledger.forget(edit self, behind: Size, until: Duration) -> Size {
   claim old @forgotten <= @forgotten <= old @forgotten + (old @entries).size
   claim @entries == (old @entries)[@forgotten - old @forgotten..]
   claim result <= behind and result == (old self).readings().size - @readings().size
+  claim @sums_up_forgotten(old self)
+  claim if @forgotten > old @forgotten {
+    (old @entries)[@forgotten - old @forgotten - 1].last_heard.end <= until
+  }
 
   var passed: Size = 0, entries: Size = 0, tokens: Size = 0
   for i, entry in @entries {
@@ -72,6 +77,9 @@ pub fn Ledger.forget(edit self, behind: Size, until: Duration) -> Size {
 pub fn Ledger.forget_all(edit self) { @forget_first(@entries.size) }
 
 fn Ledger.forget_first(edit self, count: Size) {
+  claim @forgotten == old @forgotten + count and @entries == (old @entries)[count..]
+  claim @sums_up_forgotten(old self)
+
   for entry in @entries[..count] { @forgotten_until = max(@forgotten_until, entry.heard_until) }
   @entries.remove_range(0, count)
   @forgotten += count
@@ -219,7 +227,7 @@ pub fn Ledger.revise(
   claim @forgotten == old @forgotten and @entries.size == ends.size
   claim every i, entry in @entries { entry.reading == piece(guess, ends, i) }
   claim are_reported(old @entries, @entries, @forgotten, result)
-
+  claim @forgotten_until == old @forgotten_until and are_timed(old @entries, @entries)
   claim @readings() == guess[..ends.last() else 0]
 
   var corrections = List<Correction>(), start: Size = 0, shift = first_shift
@@ -232,6 +240,7 @@ pub fn Ledger.revise(
         and @entries[k].reading == piece(guess, ends, k)
     }
 
+    invariant every k in 0..i { @entries[k].is_timed_after((old @entries)[k]) }
     invariant @entries[..i].flat_map(each => each.reading) == guess[..start]
     invariant are_reported((old @entries)[..i], @entries[..i], @forgotten, corrections)
 
@@ -294,4 +303,24 @@ pub spec fn are_reported(
 spec fn reads_the_same(a: Entry, b: Entry) -> Bool {
   a.reading.size == b.reading.size
     and every i, token in a.reading { token.text == b.reading[i].text }
+}
+
+// An entry was last heard at the latest end in its reading, or if that's empty, when it was before.
+spec fn Entry.is_timed_after(self, before: Entry) -> Bool {
+  if @reading.size == 0 { return @heard_until == before.heard_until }
+  (every each in @reading { each.end <= @heard_until })
+    and any each in @reading { each.end == @heard_until }
+}
+
+pub spec fn are_timed(before: [Entry], after: [Entry]) -> Bool {
+  before.size == after.size and every i, entry in after { entry.is_timed_after(before[i]) }
+}
+
+// forgotten_until is the latest time until which any of the forgotten entries was heard.
+pub spec fn Ledger.sums_up_forgotten(self, before: Ledger) -> Bool {
+  gone = before.entries.first_items(max(@forgotten - before.forgotten, 0))
+  @forgotten_until >= before.forgotten_until
+    and (every entry in gone { entry.heard_until <= @forgotten_until })
+    and (@forgotten_until == before.forgotten_until
+      or any entry in gone { entry.heard_until == @forgotten_until })
 }
