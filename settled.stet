@@ -10,7 +10,7 @@ import ./core/ledger { Ledger }
 import ./core/release { Occasion }
 import ./core/survival
 import ./core/token
-import ./core/window { Window }
+import ./core/window { Window, is_heard_again, is_taken_up, passed_by }
 
 pub type Token = token.Token
 pub type Policy = release.Policy
@@ -67,7 +67,13 @@ pub type Settler {
   claim @window.from > 0s or (@window == Window {} and @ledger.forgotten == 0)
   claim if @was_final { @tentative.size == 0 }
 
-pub fn Settler.new(policy: Policy = Policy {}) -> Settler { Settler { policy } }
+pub fn Settler.new(policy: Policy = Policy {}) -> Settler {
+  claim result.ledger == Ledger {}
+    and result.tentative == []
+    and result.window.covers_all(result.ledger)
+
+  Settler { policy }
+}
 
 // Takes the recognizer's next guess. Each call counts toward agreement, so pass a guess only once.
 pub fn Settler.offer(edit self, guess: Guess, now: Duration) -> Update fails Refusal {
@@ -87,6 +93,37 @@ pub fn Settler.offer(edit self, guess: Guess, now: Duration) -> Update fails Ref
     @spelled().last_items(guess.tokens.size) == guess.tokens
       and if guess.from == 0s { @spelled() == guess.tokens }
   }
+
+  // A guess replaces the text from its seam on, and the text before that stays as it was.
+  spec heard = before.spelled()
+  claim if succeeds {
+    gone = @forgotten_since(before)
+    gone + @window.seam <= heard.size
+      and @spelled() == heard[gone..gone + @window.seam] + guess.tokens
+  }
+
+  // The seam is after all that the window has passed, unless the guess begins by hearing some of it
+  // again. It's no later than a token inside the window with which the guess begins.
+  claim if succeeds {
+    kept = @forgotten_since(before) + @window.passed()
+    kept >= before.passed_at(guess.from)
+      or is_heard_again(heard[kept], guess.tokens, before.policy.max_shift)
+  }
+
+  claim if succeeds and not before.is_closed_by(guess) {
+    every at in before.window.edge()..heard.size {
+      if is_taken_up(heard[at], guess.tokens, guess.from) {
+        @forgotten_since(before) + @window.edge() <= at
+      }
+    }
+  }
+
+  // Each guess of a segment stands for all of it, as a guess from 0s does for the whole input.
+  claim if succeeds and before.is_covered_by(guess) {
+    @window.covers_all(@ledger) and @spelled() == guess.tokens
+  }
+
+  claim if succeeds { @window.from == guess.from }
 
   // Nothing is repeated: if a guess begins with what's committed, only the rest of it is new.
   claim if succeeds and guess.from == 0s and before.is_all_committed_in(guess.tokens) {
@@ -187,6 +224,21 @@ fn Settler.move_window(edit self, guess: Guess) {
     and @ledger.entries == was.entries[@ledger.forgotten - was.forgotten..]
   claim if (old self).is_closed_by(guess) { @ledger.entries.size == 0 and @tentative.size == 0 }
   claim @ledger.sums_up_forgotten(was)
+  claim @tentative == old @tentative
+    and @window.from == guess.from
+    and @window.seam == @window.behind
+  claim @forgotten_since(old self) <= (old self).spelled().size
+    and @spelled() == (old self).spelled()[@forgotten_since(old self)..]
+  claim @forgotten_since(old self) + @window.behind >= (old self).passed_at(guess.from)
+  claim if not (old self).is_closed_by(guess) {
+    every at in (old @window).behind..(old self).spelled().size {
+      if is_taken_up((old self).spelled()[at], guess.tokens, guess.from) {
+        @forgotten_since(old self) + @window.behind <= at
+      }
+    }
+  }
+
+  claim if (old self).is_covered_by(guess) { @window.covers_all(@ledger) }
   claim if not (old self).is_closed_by(guess) and @ledger.forgotten > was.forgotten {
     was.entries[@ledger.forgotten - was.forgotten - 1].last_heard.end
       <= guess.from - @policy.max_shift
@@ -211,7 +263,16 @@ fn Settler.absorb(edit self, tokens: [Token], now: Duration) -> List<Correction>
     and ledger.are_reported((old @ledger).entries, @ledger.entries, @ledger.forgotten, result)
   claim @ledger.forgotten_until == (old @ledger).forgotten_until
     and ledger.are_timed((old @ledger).entries, @ledger.entries)
-  claim @spelled().last_items(tokens.size) == tokens
+  spec was = (old self).spelled()
+  claim @window.seam <= was.size and @spelled() == was[..@window.seam] + tokens
+  claim @window.from == (old @window).from
+  claim if (old @window).covers_all(old @ledger) { @window.covers_all(@ledger) }
+  claim @window.passed() >= (old @window).passed()
+    or is_heard_again(was[@window.passed()], tokens, @policy.max_shift)
+  claim every at in (old @window).edge()..was.size {
+    if is_taken_up(was[at], tokens, @window.from) { @window.edge() <= at }
+  }
+
   claim if (old @ledger).entries.size == 0 and (old @tentative).size == 0 {
     @tentative.map(each => each.token) == tokens and result.size == 0
   }
@@ -242,6 +303,23 @@ fn Settler.commit(edit self, now: Duration, is_final: Bool) -> List<Committed> {
 // The claims above are written in these terms.
 
 spec fn Settler.spelled(self) -> [Token] { @ledger.readings() + @tentative.map(each => each.token) }
+
+// How many of the tokens that `before` spelled have been forgotten.
+spec fn Settler.forgotten_since(self, before: Settler) -> Int {
+  dropped = max(@ledger.forgotten - before.ledger.forgotten, 0)
+  before.ledger.entries.first_items(dropped).flat_map(entry => entry.reading).size
+}
+
+// How many of the spelled tokens are behind a window that starts at `from`.
+spec fn Settler.passed_at(self, from: Duration) -> Int {
+  if from > @window.from { passed_by(from, @spelled(), @window.behind) } else { @window.passed() }
+}
+
+// Whether the guess begins a segment, or goes on with one and has the same `from`.
+spec fn Settler.is_covered_by(self, guess: Guess) -> Bool {
+  is_blank = @ledger.entries.size == 0 and @tentative.size == 0
+  @is_closed_by(guess) or (@window.covers_all(@ledger) and (guess.from == @window.from or is_blank))
+}
 
 // What every update guarantees, where `before` is the state that it started from.
 spec fn Settler.is_sound(self, before: Settler, update: Update, occasion: Occasion) -> Bool {

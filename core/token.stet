@@ -62,3 +62,8 @@ internal fn Token.middle(self) -> Duration { @start + (@end - @start) / 2 }
 pub fn have_same_texts(a: [Token], b: [Token]) -> Bool {
   a.size == b.size and every i in 0..a.size { a[i].text == b[i].text }
 }
+
+// Whether a token has an earlier one's text, and its times give or take 50 ms.
+pub spec fn Token.is_unchanged_from(self, was: Token) -> Bool {
+  @text == was.text and (@start - was.start).abs() <= 50ms and (@end - was.end).abs() <= 50ms
+}

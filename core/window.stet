@@ -26,9 +26,16 @@ pub fn Window.advance(
   from: Duration,
   max_shift: Duration,
 ) {
+  proved require max_shift >= 0s
   claim @from == from
     and @seam == old @seam
     and old @behind <= @behind <= max(old @behind, heard.size)
+  claim @behind >= passed_by(from, heard, old @behind)
+  claim every at in old @behind..heard.size {
+    if is_taken_up(heard[at], guess, from) { @behind <= at }
+  }
+
+  claim if ledger.entries.size == 0 { @reached == old @reached }
 
   @from = from
   if ledger.entries.find_last_where(entry => (entry.reading.first()?.start else from) < from)
@@ -56,6 +63,11 @@ pub fn Window.join(edit self, ledger: Ledger, heard: [Token], guess: [Token], ma
   proved require @seam <= heard.size and @behind <= heard.size
   claim @from == old @from and @seam <= heard.size and @behind <= @seam + guess.size
   claim if old self == Window {} { self == Window {} }
+  claim if (old self).covers_all(ledger) { @covers_all(ledger) }
+  claim @passed() >= (old self).passed() or is_heard_again(heard[@passed()], guess, max_shift)
+  claim every at in (old self).edge()..heard.size {
+    if is_taken_up(heard[at], guess, @from) { @edge() <= at }
+  }
 
   @seam = @seam_by_text(heard, guess, max_shift)
 
@@ -76,6 +88,7 @@ pub fn Window.join(edit self, ledger: Ledger, heard: [Token], guess: [Token], ma
 fn Window.seam_by_text(self, heard: [Token], guess: [Token], max_shift: Duration) -> Size {
   proved require @seam <= heard.size and @behind <= heard.size
   claim result <= max(@seam, @behind) and @behind <= result + guess.size
+  claim result >= @passed() or is_heard_again(heard[result], guess, max_shift)
 
   if have_same_texts(guess, heard[@seam..]) { return @seam }
   first = guess.first() else return @behind
@@ -98,6 +111,7 @@ fn Window.seam_by_text(self, heard: [Token], guess: [Token], max_shift: Duration
 // the places of the words show one.
 fn Window.seam_by_place(self, ledger: Ledger, heard: [Token], guess: [Token]) -> Size? {
   claim if result is some(seam) { seam <= max(@seam, @behind) }
+  claim if result is some(seam) { seam < heard.size and begins_in_time_of(heard[seam], guess) }
 
   for at in 0..=max(@seam, @behind) {
     if at == @seam or not is_in_place_from(at, ledger, heard, guess) { continue }
@@ -113,7 +127,7 @@ fn Window.seam_by_place(self, ledger: Ledger, heard: [Token], guess: [Token]) ->
 // if a later guess begins with another word in its place.
 fn Window.seam_at_replaced_word(self, heard: [Token], guess: [Token]) -> Size? {
   proved require @seam <= heard.size
-  claim if result is some(seam) { seam < @seam }
+  claim if result is some(seam) { seam < @seam and begins_in_time_of(heard[seam], guess) }
 
   first = try guess.first()
   if heard.get(@seam) is some(next) and next.is_like(first) { return none }
@@ -142,7 +156,10 @@ fn Window.seam_after_cut_words(
   max_shift: Duration,
 ) -> Size {
   proved require @seam <= heard.size
-  claim @seam <= result <= heard.size and (result == @seam or @reached > 0)
+  claim @seam <= result <= heard.size and (result == @seam or @reached > ledger.forgotten)
+  claim every at in @seam..heard.size {
+    if begins_in_time_of(heard[at], guess) { result <= at }
+  }
 
   var at: Size = 0
   for entry in ledger.entries.first_items(max(@reached - ledger.forgotten, 0)) {
@@ -204,4 +221,40 @@ fn common_size(a: [Token], b: [Token]) -> Size {
 
 fn begins_with(guess: [Token], echo: [Token]) -> Bool {
   echo.size <= guess.size and every i in 0..echo.size { guess[i].is_like(echo[i]) }
+}
+
+// How many of the remembered tokens the window has passed, and the latest guess hasn't heard again.
+pub spec fn Window.passed(self) -> Int { min(@seam, @behind) }
+
+// The remembered tokens from here on are the latest guess's own, and aren't behind the window.
+pub spec fn Window.edge(self) -> Int { max(@seam, @behind) }
+
+// Whether a guess stands for all the remembered tokens, as it does from 0s and within a segment.
+pub spec fn Window.covers_all(self, ledger: Ledger) -> Bool {
+  @seam == 0 and @behind == 0 and @reached <= ledger.forgotten
+}
+
+// How many tokens are passed if the window moves to `from`, when `behind` of them are already.
+pub spec fn passed_by(from: Duration, heard: [Token], behind: Int) -> Int {
+  if not 0 <= behind <= heard.size { return behind }
+  rest = heard[behind..]
+  behind + (rest.find_where(each => each.start > from or each.end > from) else rest.size)
+}
+
+spec fn begins_in_time_of(was: Token, guess: [Token]) -> Bool {
+  guess.size > 0 and guess[0].is_in_time_of(was)
+}
+
+// Whether the guess begins in the time of an earlier token, or with the same word nearby.
+pub spec fn is_heard_again(was: Token, guess: [Token], max_shift: Duration) -> Bool {
+  begins_in_time_of(was, guess) or (guess.size > 0 and was.could_be(guess[0], max_shift))
+}
+
+// Whether the guess begins with an earlier token that's mostly inside the window, unchanged.
+pub spec fn is_taken_up(was: Token, guess: [Token], from: Duration) -> Bool {
+  guess.size > 0
+    and guess[0].is_unchanged_from(was)
+    and was.middle() > from
+    and guess[0].start < was.end
+    and was.start < guess[0].end
 }
