@@ -6,7 +6,7 @@
 pub module
 
 import ./core/division
-import ./core/ledger { Ledger }
+import ./core/ledger { Entry, Ledger }
 import ./core/release { Occasion }
 import ./core/survival
 import ./core/token
@@ -115,6 +115,21 @@ pub fn Settler.offer(edit self, guess: Guess, now: Duration) -> Update fails Ref
       if is_taken_up(heard[at], guess.tokens, guess.from) {
         @forgotten_since(before) + @window.edge() <= at
       }
+    }
+  }
+
+  // The readings before the seam are kept. So are the tentative tokens there, unless the guess has
+  // a committed word that was missing, which would otherwise be repeated.
+  claim if succeeds {
+    entries = before.entries_left_in(self)
+    ledger.are_kept(entries, @ledger.entries[..entries.size], @window.seam)
+  }
+
+  claim if succeeds {
+    entries = before.entries_left_in(self)
+    waiting = @window.seam - ledger.readings_of(entries).size
+    if waiting > 0 and not ledger.is_any_back_in(entries, guess.tokens) {
+      open_tokens(result) == before.tentative[..waiting].map(each => each.token) + guess.tokens
     }
   }
 
@@ -266,6 +281,12 @@ fn Settler.absorb(edit self, tokens: [Token], now: Duration) -> List<Correction>
   spec was = (old self).spelled()
   claim @window.seam <= was.size and @spelled() == was[..@window.seam] + tokens
   claim @window.from == (old @window).from
+  claim ledger.are_kept((old @ledger).entries, @ledger.entries, @window.seam)
+  claim if @window.seam > (old @ledger).readings().size
+      and not ledger.is_any_back_in((old @ledger).entries, tokens) {
+    @ledger.readings().size == (old @ledger).readings().size
+  }
+
   claim if (old @window).covers_all(old @ledger) { @window.covers_all(@ledger) }
   claim @window.passed() >= (old @window).passed()
     or is_heard_again(was[@window.passed()], tokens, @policy.max_shift)
@@ -303,6 +324,16 @@ fn Settler.commit(edit self, now: Duration, is_final: Bool) -> List<Committed> {
 // The claims above are written in these terms.
 
 spec fn Settler.spelled(self) -> [Token] { @ledger.readings() + @tentative.map(each => each.token) }
+
+// The tokens of an update that aren't in the reading of an earlier one.
+spec fn open_tokens(update: Update) -> [Token] {
+  update.committed.map(each => each.token) + update.tentative.map(each => each.token)
+}
+
+// The entries that are still remembered in the state `after`, as they were.
+spec fn Settler.entries_left_in(self, after: Settler) -> [Entry] {
+  @ledger.entries[(after.ledger.forgotten - @ledger.forgotten).clamp(0, @ledger.entries.size)..]
+}
 
 // How many of the tokens that `before` spelled have been forgotten.
 spec fn Settler.forgotten_since(self, before: Settler) -> Int {

@@ -50,7 +50,7 @@ pub fn is_respelled_in_place(
   ledger: Ledger,
   tentative: [Known],
 ) -> Bool {
-  claim if result { ledger.readings().size < guess.size }
+  claim if result { seam <= ledger.readings().size < guess.size }
 
   open = ledger.heard_size()
   next = guess.get(open) else return false

@@ -2,7 +2,7 @@
 
 import ./align { Known, are_in_order }
 import ./anchor
-import ./ledger { Ledger, are_ends }
+import ./ledger { Ledger, are_ends, is_any_back_in, spare_passed }
 import ./release { Tentative }
 import ./token { Token, have_same_texts }
 
@@ -38,6 +38,11 @@ pub fn divide(
   proved require seam <= guess.size
   claim result.ends.size == ledger.entries.size and are_ends(result.ends, guess.size)
   claim result.partners.size == tentative.size and are_in_order(result.partners, guess.size)
+  claim spare_passed(ledger.entries, seam, result.ends)
+  claim if seam > ledger.readings().size and not is_any_back_in(ledger.entries, guess[seam..]) {
+    result.open() == ledger.readings().size
+  }
+
   claim if seam == 0 and ledger.is_confirmed_by(guess) {
     every i, end in result.ends { end == i + 1 }
   }

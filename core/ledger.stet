@@ -119,11 +119,13 @@ pub fn Ledger.is_confirmed_by(self, guess: [Token]) -> Bool {
 pub fn Ledger.ends(self) -> List<Size> {
   claim result.size == @entries.size and are_ends(result, @readings().size)
   claim (result.last() else 0) == @readings().size
+  claim every i, end in result { end == readings_of(@entries[..i + 1]).size }
 
   var ends = List<Size>(), end: Size = 0
   for i, entry in @entries {
     invariant ends.size == i and are_ends(ends, end) and (ends.last() else 0) == end
     invariant end == @entries[..i].flat_map(each => each.reading).size
+    invariant every k in 0..i { ends[k] == readings_of(@entries[..k + 1]).size }
 
     end += entry.reading.size
     ends.push(end)
@@ -182,6 +184,9 @@ pub fn Ledger.take_in_strays(
 ) {
   proved require ends.size == @entries.size and are_ends(ends, guess.size)
   claim ends.size == @entries.size and are_ends(ends, guess.size)
+  claim every i, end in ends {
+    end == (old ends)[i] or (end > (old ends)[i] and i == ends.size - 1)
+  }
 
   open = ends.last() else return
   var start: Size = 0, stretched = open
@@ -207,6 +212,10 @@ pub fn Ledger.keep_passed(self, guess: [Token], seam: Size, edit ends: List<Size
   proved require ends.size == @entries.size and are_ends(ends, guess.size) and seam <= guess.size
   claim ends.size == @entries.size and are_ends(ends, guess.size)
   claim if seam == 0 { ends == old ends }
+  claim spare_passed(@entries, seam, ends)
+  claim if seam > @readings().size and not is_any_back_in(@entries, guess[seam..]) {
+    (ends.last() else 0) == @readings().size
+  }
 
   for i, was in @ends() {
     may_grow =
@@ -263,6 +272,37 @@ pub fn Ledger.revise(
 fn next_partner(partners: [Size?]) -> Size? { try partners.first_where(each => each is not none) }
 
 pub spec fn Ledger.readings(self) -> [Token] { @entries.flat_map(entry => entry.reading) }
+
+pub spec fn readings_of(entries: [Entry]) -> [Token] { entries.flat_map(entry => entry.reading) }
+
+// Whether the guess has a committed word that its own reading lacks.
+pub spec fn is_any_back_in(entries: [Entry], guess: [Token]) -> Bool {
+  any entry in entries {
+    (every each in entry.reading { not each.is_like(entry.token) })
+      and any each in guess { each.is_like(entry.token) }
+  }
+}
+
+// The readings that ended before the seam end where they did, and the others end no earlier than
+// it. The last can also have grown, if it needs to take in a committed word.
+pub spec fn spare_passed(entries: [Entry], seam: Int, ends: [Size]) -> Bool {
+  ends.size == entries.size and every i, end in ends {
+    was = readings_of(entries[..i + 1]).size
+    end >= min(was, seam) and (end == was or was >= seam or i == ends.size - 1)
+  }
+}
+
+// A reading that lies before the seam loses nothing. Only one that ends at the seam, or is the
+// last, can gain anything.
+pub spec fn are_kept(before: [Entry], after: [Entry], seam: Int) -> Bool {
+  before.size == after.size and every i, entry in before {
+    end = readings_of(before[..i + 1]).size
+    if end <= seam {
+      entry.reading.is_prefix_of(after[i].reading)
+        and (entry.reading == after[i].reading or end == seam or i == before.size - 1)
+    }
+  }
+}
 
 // These cut the beginning of a guess with `size` tokens into consecutive pieces.
 pub spec fn are_ends(ends: [Size], size: Int) -> Bool {
