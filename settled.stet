@@ -146,6 +146,21 @@ pub fn Settler.offer(edit self, guess: Guess, now: Duration) -> Update fails Ref
       == guess.tokens[before.ledger.entries.size..]
   }
 
+  // New words don't vanish into corrections: in any segment or window, the readings end where the
+  // rules say, and all that follows them is committed or tentative.
+  claim if succeeds {
+    open = @spelled().size - open_tokens(result).size
+    open >= 0
+      and open_tokens(result) == @spelled()[open..]
+      and division.is_open_from(
+        before.entries_left_in(self),
+        before.tentative,
+        @spelled(),
+        @window.seam,
+        open,
+      )
+  }
+
   // A guess that closes the earlier tokens is all new. They're forgotten, so they stay closed.
   claim if succeeds { @was_final == guess.is_final }
   claim if succeeds and before.is_closed_by(guess) {
@@ -282,11 +297,13 @@ fn Settler.absorb(edit self, tokens: [Token], now: Duration) -> List<Correction>
   claim @window.seam <= was.size and @spelled() == was[..@window.seam] + tokens
   claim @window.from == (old @window).from
   claim ledger.are_kept((old @ledger).entries, @ledger.entries, @window.seam)
-  claim if @window.seam > (old @ledger).readings().size
-      and not ledger.is_any_back_in((old @ledger).entries, tokens) {
-    @ledger.readings().size == (old @ledger).readings().size
-  }
-
+  claim division.is_open_from(
+    (old @ledger).entries,
+    old @tentative,
+    @spelled(),
+    @window.seam,
+    @ledger.readings().size,
+  )
   claim if (old @window).covers_all(old @ledger) { @window.covers_all(@ledger) }
   claim @window.passed() >= (old @window).passed()
     or is_heard_again(was[@window.passed()], tokens, @policy.max_shift)
@@ -383,8 +400,7 @@ spec fn Settler.is_sound(self, before: Settler, update: Update, occasion: Occasi
 }
 
 spec fn Settler.is_all_committed_in(self, guess: [Token]) -> Bool {
-  guess.size >= @ledger.entries.size
-    and every i, entry in @ledger.entries { guess[i].text == entry.token.text }
+  ledger.are_confirmed(@ledger.entries, guess)
 }
 
 spec fn Settler.is_closed_by(self, guess: Guess) -> Bool {

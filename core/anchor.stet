@@ -4,7 +4,7 @@
 // The tokens before guess[seam] were kept from earlier guesses, so their places show nothing.
 
 import ./align { Known }
-import ./ledger { Ledger }
+import ./ledger { Entry, Ledger, readings_of }
 import ./token { Token, place_tolerance }
 
 // How many tokens of the guess, and how many tentative ones, come before the point where an anchor
@@ -51,6 +51,7 @@ pub fn is_respelled_in_place(
   tentative: [Known],
 ) -> Bool {
   claim if result { seam <= ledger.readings().size < guess.size }
+  claim if stays_in_place(ledger.entries, tentative.first()?.token, guess, seam) { result }
 
   open = ledger.heard_size()
   next = guess.get(open) else return false
@@ -59,8 +60,17 @@ pub fn is_respelled_in_place(
   if not is_anchored { return false }
 
   var at = 0, gone = Set<Text>(), arrived = Set<Text>()
-  for entry in ledger.entries {
-    for was in entry.reading {
+  spec heard = ledger.readings()
+  for i, entry in ledger.entries {
+    invariant at == readings_of(ledger.entries[..i]).size
+    invariant are_respellings(gone, heard, guess, at) and are_respellings(arrived, guess, heard, at)
+
+    for k, was in entry.reading {
+      invariant at == readings_of(ledger.entries[..i]).size + k
+      invariant are_respellings(gone, heard, guess, at)
+        and are_respellings(arrived, guess, heard, at)
+
+      prove at < heard.size and heard[at] == was
       token = guess[at]
       at += 1
       if token.is_like(was) { continue }
@@ -108,4 +118,37 @@ fn is_last_committed(token: Token, next: Token, ledger: Ledger) -> Bool {
 
 fn readings_at(place: Token, ledger: Ledger) -> Size {
   ledger.entries.count(entry => entry.reading.any(each => each.has_place_of(place)))
+}
+
+// The guess has the readings one for one, each word as it was or respelled in its own time, and no
+// word has taken another's old spelling. The first tentative word, or else the last committed one,
+// is unchanged.
+pub spec fn stays_in_place(entries: [Entry], next: Token?, guess: [Token], seam: Int) -> Bool {
+  heard = readings_of(entries)
+  open = heard.size
+  if not 0 <= seam <= open < guess.size { return false }
+
+  keeps_next = next is some(was) and guess[open].is_unchanged_from(was)
+  keeps_last = seam < open
+    and entries.last() is some(last)
+    and last.reading.last() is some(was)
+    and was.text == last.token.text
+    and guess[open - 1].is_unchanged_from(was)
+    and not guess[open].is_like(last.token)
+
+  (keeps_next or keeps_last) and every at, was in heard {
+    guess[at].is_like(was)
+      or (guess[at].is_in_time_of(was) and every other in 0..open {
+        guess[other].is_like(heard[other]) or not guess[at].is_like(heard[other])
+      })
+  }
+}
+
+// Each key is that of a token among the first `count` of `own`, where `other` has a different word.
+spec fn are_respellings(keys: Set<Text>, own: [Token], other: [Token], count: Int) -> Bool {
+  count <= min(own.size, other.size) and every key in keys {
+    any at in 0..count {
+      own[at].key() == key and own[at].text != other[at].text and own[at].key() != other[at].key()
+    }
+  }
 }

@@ -2,7 +2,10 @@
 
 import ./align { Known, are_in_order }
 import ./anchor
-import ./ledger { Ledger, are_ends, is_any_back_in, spare_passed }
+import ./ledger {
+  Entry, Ledger, are_confirmed, are_ends, is_any_back_in, is_any_dropped_in, readings_of,
+  spare_passed,
+}
 import ./release { Tentative }
 import ./token { Token, have_same_texts }
 
@@ -39,10 +42,7 @@ pub fn divide(
   claim result.ends.size == ledger.entries.size and are_ends(result.ends, guess.size)
   claim result.partners.size == tentative.size and are_in_order(result.partners, guess.size)
   claim spare_passed(ledger.entries, seam, result.ends)
-  claim if seam > ledger.readings().size and not is_any_back_in(ledger.entries, guess[seam..]) {
-    result.open() == ledger.readings().size
-  }
-
+  claim is_open_from(ledger.entries, tentative, guess, seam, result.open())
   claim if seam == 0 and ledger.is_confirmed_by(guess) {
     every i, end in result.ends { end == i + 1 }
   }
@@ -152,4 +152,37 @@ fn by_alignment(
   var ends = ledger.ends_in(guess, seam, partners, first_shift)
   ledger.take_in_strays(guess, edit ends, max_shift)
   Division { ends, partners: partners[ends.size..], first_shift }
+}
+
+// The readings end at guess[open], and the rest is free to be released. This says where that is,
+// in the cases that aren't left to an alignment.
+pub spec fn is_open_from(
+  entries: [Entry],
+  tentative: [Tentative],
+  guess: [Token],
+  seam: Int,
+  open: Int,
+) -> Bool {
+  heard = readings_of(entries)
+  if not 0 <= seam <= guess.size { return false }
+
+  // Tentative tokens that the window has passed stay open, unless a committed word would be
+  // repeated.
+  if seam > heard.size {
+    return open == heard.size or is_any_back_in(entries, guess[seam..])
+  }
+
+  // A guess that begins with the committed texts is taken at its word, whatever its times.
+  if are_confirmed(entries, guess) { return open == max(entries.size, seam) }
+
+  // So is one that has the same texts as the last.
+  if guess.map(each => each.text)
+      == (heard + tentative.map(each => each.token)).map(each => each.text) {
+    return open == heard.size
+  }
+
+  // Standing corrections and respellings take no later word, unless it's one that was dropped.
+  if anchor.stays_in_place(entries, tentative.first()?.token, guess, seam) {
+    open == heard.size or is_any_dropped_in(entries, guess[heard.size..])
+  }
 }

@@ -119,7 +119,7 @@ pub fn Ledger.is_confirmed_by(self, guess: [Token]) -> Bool {
 pub fn Ledger.ends(self) -> List<Size> {
   claim result.size == @entries.size and are_ends(result, @readings().size)
   claim (result.last() else 0) == @readings().size
-  claim every i, end in result { end == readings_of(@entries[..i + 1]).size }
+  claim end_as_before(@entries, result)
 
   var ends = List<Size>(), end: Size = 0
   for i, entry in @entries {
@@ -184,6 +184,12 @@ pub fn Ledger.take_in_strays(
 ) {
   proved require ends.size == @entries.size and are_ends(ends, guess.size)
   claim ends.size == @entries.size and are_ends(ends, guess.size)
+  claim if only_dropped
+      and end_as_before(@entries, old ends)
+      and not is_any_dropped_in(@entries, guess[((old ends).last() else 0)..]) {
+    ends == old ends
+  }
+
   claim every i, end in ends {
     end == (old ends)[i] or (end > (old ends)[i] and i == ends.size - 1)
   }
@@ -191,6 +197,11 @@ pub fn Ledger.take_in_strays(
   open = ends.last() else return
   var start: Size = 0, stretched = open
   for i, entry in @entries {
+    invariant start == if i == 0 { 0 } else { ends[i - 1] }
+    invariant if only_dropped and end_as_before(@entries, ends) and stretched != open {
+      is_any_dropped_in(@entries, guess[open..])
+    }
+
     is_missing = not guess[start..ends[i]].any(token => token.is_like(entry.token))
     if is_missing
         and guess[open..].find_where(token => token.could_be(entry.last_heard, max_shift))
@@ -212,6 +223,7 @@ pub fn Ledger.keep_passed(self, guess: [Token], seam: Size, edit ends: List<Size
   proved require ends.size == @entries.size and are_ends(ends, guess.size) and seam <= guess.size
   claim ends.size == @entries.size and are_ends(ends, guess.size)
   claim if seam == 0 { ends == old ends }
+  claim if seam <= @readings().size { (ends.last() else 0) == max((old ends).last() else 0, seam) }
   claim spare_passed(@entries, seam, ends)
   claim if seam > @readings().size and not is_any_back_in(@entries, guess[seam..]) {
     (ends.last() else 0) == @readings().size
@@ -283,6 +295,23 @@ pub spec fn is_any_back_in(entries: [Entry], guess: [Token]) -> Bool {
   }
 }
 
+// Whether the guess has a committed word whose reading is empty.
+pub spec fn is_any_dropped_in(entries: [Entry], guess: [Token]) -> Bool {
+  any entry in entries {
+    entry.reading.size == 0 and any each in guess { each.is_like(entry.last_heard) }
+  }
+}
+
+// Each reading ends where it did.
+pub spec fn end_as_before(entries: [Entry], ends: [Size]) -> Bool {
+  ends.size == entries.size and every i, end in ends { end == readings_of(entries[..i + 1]).size }
+}
+
+// Whether the guess begins with the committed texts.
+pub spec fn are_confirmed(entries: [Entry], guess: [Token]) -> Bool {
+  guess.size >= entries.size and every i, entry in entries { guess[i].text == entry.token.text }
+}
+
 // The readings that ended before the seam end where they did, and the others end no earlier than
 // it. The last can also have grown, if it needs to take in a committed word.
 pub spec fn spare_passed(entries: [Entry], seam: Int, ends: [Size]) -> Bool {
@@ -346,7 +375,11 @@ spec fn reads_the_same(a: Entry, b: Entry) -> Bool {
 }
 
 // An entry was last heard at the latest end in its reading, or if that's empty, when it was before.
+// Its last_heard only ever becomes a token of the reading that's the same word.
 spec fn Entry.is_timed_after(self, before: Entry) -> Bool {
+  is_its_own =
+    @last_heard == before.last_heard or (@reading.has(@last_heard) and @last_heard.is_like(@token))
+  if not is_its_own { return false }
   if @reading.size == 0 { return @heard_until == before.heard_until }
   (every each in @reading { each.end <= @heard_until })
     and any each in @reading { each.end == @heard_until }

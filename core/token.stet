@@ -22,6 +22,8 @@ internal fn Token.is_like(self, other: Token) -> Bool {
 // Whether two tokens begin and end with so many of the same letters that those are most of each, as
 // "to" and "two" do.
 internal fn Token.resembles(self, other: Token) -> Bool {
+  claim if @text == other.text { result }
+
   a = @key().char_list()
   b = other.key().char_list()
   shorter = min(a.size, b.size)
