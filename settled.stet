@@ -195,6 +195,13 @@ pub fn Settler.offer(edit self, guess: Guess, now: Duration) -> Update fails Ref
       }
   }
 
+  // And it does grow: a token that hasn't changed keeps its age, and gains this guess unless the
+  // window has passed it.
+  claim if succeeds {
+    open = @spelled().size - open_tokens(result).size
+    survival.keep_records(before.tentative, records(result), @window.seam - open)
+  }
+
   @check_time(now)
   @check_spans(guess)
 
@@ -296,6 +303,7 @@ fn Settler.absorb(edit self, tokens: [Token], now: Duration) -> List<Correction>
   spec was = (old self).spelled()
   claim @window.seam <= was.size and @spelled() == was[..@window.seam] + tokens
   claim @window.from == (old @window).from
+  claim survival.keep_records(old @tentative, @tentative, @window.seam - @ledger.readings().size)
   claim ledger.are_kept((old @ledger).entries, @ledger.entries, @window.seam)
   claim division.is_open_from(
     (old @ledger).entries,
@@ -345,6 +353,15 @@ spec fn Settler.spelled(self) -> [Token] { @ledger.readings() + @tentative.map(e
 // The tokens of an update that aren't in the reading of an earlier one.
 spec fn open_tokens(update: Update) -> [Token] {
   update.committed.map(each => each.token) + update.tentative.map(each => each.token)
+}
+
+// The same tokens, with their counts and ages.
+spec fn records(update: Update) -> [Tentative] {
+  update.committed.map(each => Tentative {
+    token: each.token,
+    guesses: each.guesses,
+    since: each.since,
+  }) + update.tentative
 }
 
 // The entries that are still remembered in the state `after`, as they were.

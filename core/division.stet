@@ -7,6 +7,7 @@ import ./ledger {
   spare_passed,
 }
 import ./release { Tentative }
+import ./survival { is_steady }
 import ./token { Token, have_same_texts }
 
 pub data Division {
@@ -43,13 +44,17 @@ pub fn divide(
   claim result.partners.size == tentative.size and are_in_order(result.partners, guess.size)
   claim spare_passed(ledger.entries, seam, result.ends)
   claim is_open_from(ledger.entries, tentative, guess, seam, result.open())
+  claim every i in 0..tentative.size {
+    if is_steady(tentative, guess[result.open()..], i) { result.partners[i] == result.open() + i }
+  }
+
   claim if seam == 0 and ledger.is_confirmed_by(guess) {
     every i, end in result.ends { end == i + 1 }
   }
 
   known = tentative.map(each => Known { token: each.token, is_committed: false })
   heard = ledger.heard() + tentative.map(each => each.token)
-  if ledger.is_confirmed_by(guess) {
+  var parts = if ledger.is_confirmed_by(guess) {
     // A guess that begins with all of the committed texts is taken at its word, whatever its times.
     var ends = List.filled_by(ledger.entries.size, i => Size(i + 1))
     ledger.keep_passed(guess, seam, edit ends)
@@ -63,6 +68,35 @@ pub fn divide(
     ledger.keep_passed(guess, seam, edit aligned.ends)
     aligned
   }
+
+  parts.pair_steady(guess, tentative)
+  parts
+}
+
+// An alignment weighs all the tokens against each other, so it can lose track of some that plainly
+// haven't changed. Whatever it found, those are paired with themselves.
+fn Division.pair_steady(edit self, guess: [Token], tentative: [Tentative]) {
+  proved require @partners.size == tentative.size
+    and are_in_order(@partners, guess.size)
+    and @open() <= guess.size
+  claim @ends == old @ends
+    and @partners.size == tentative.size
+    and are_in_order(@partners, guess.size)
+  claim every i in 0..tentative.size {
+    if is_steady(tentative, guess[@open()..], i) { @partners[i] == @open() + i }
+  }
+
+  open = @open()
+  steady = survival.steady_size(tentative, guess[open..])
+  @partners = List.filled_by(tentative.size, i => {
+    if i < steady {
+      some(Size(open + i))
+    } else if @partners[i] is some(at) and at >= open + steady {
+      some(at)
+    } else {
+      none
+    }
+  })
 }
 
 // Looks for the tentative tokens after the readings.

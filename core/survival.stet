@@ -23,6 +23,12 @@ pub fn carry_over(
       or any i, was in before { partners[i] == start + at and continues(each, was) }
   }
 
+  claim every i, was in before {
+    if partners[i] is some(at) and at >= start and guess[at].text == was.token.text {
+      inherits(result[at - start], was, at >= seam)
+    }
+  }
+
   var after = guess[start..].map(token => Tentative { token, guesses: 1, since: now })
   for i, was in before {
     partner = partners[i] else continue
@@ -36,6 +42,23 @@ pub fn carry_over(
   after
 }
 
+// How many of the tentative tokens are plainly the first of `tokens`.
+pub fn steady_size(before: [Tentative], tokens: [Token]) -> Size {
+  claim result <= min(before.size, tokens.size)
+  claim every i in 0..before.size { (i < result) == is_steady(before, tokens, i) }
+
+  if tokens.size == before.size and every i, was in before { tokens[i].text == was.token.text } {
+    return before.size
+  }
+
+  for i, was in before {
+    token = tokens.get(i) else return i
+    if token.text != was.token.text or not token.has_place_of(was.token) { return i }
+  }
+
+  before.size
+}
+
 pub spec fn is_fresh(token: Tentative, now: Duration) -> Bool {
   token.guesses == 1 and token.since == now
 }
@@ -44,4 +67,27 @@ pub spec fn continues(after: Tentative, before: Tentative) -> Bool {
   after.token.text == before.token.text
     and after.since == before.since
     and before.guesses <= after.guesses <= before.guesses + 1
+}
+
+// A token keeps its age, and gains a guess just if the guess covered it.
+pub spec fn inherits(after: Tentative, before: Tentative, is_covered: Bool) -> Bool {
+  after.since == before.since and after.guesses == before.guesses + if is_covered { 1 } else { 0 }
+}
+
+// Whether before[i] is plainly tokens[i]: neither it nor any token before it has changed, or the
+// two lists have just the same texts.
+pub spec fn is_steady(before: [Tentative], tokens: [Token], i: Int) -> Bool {
+  0 <= i < min(before.size, tokens.size)
+    and ((every k in 0..=i { tokens[k].is_unchanged_from(before[k].token) })
+      or (tokens.size == before.size
+        and every k, was in before { tokens[k].text == was.token.text }))
+}
+
+// Each steady token has inherited its record. The guess didn't cover the first `passed` of them.
+pub spec fn keep_records(before: [Tentative], after: [Tentative], passed: Int) -> Bool {
+  every i, each in after {
+    if is_steady(before, after.map(record => record.token), i) {
+      inherits(each, before[i], i >= passed)
+    }
+  }
 }

@@ -1,7 +1,7 @@
 // A made-up recognizer, whose true input is known, so that a repeated or lost word can be seen.
 
 import random
-import settled { Guess, Policy, Settler, Token }
+import settled { Committed, Guess, Policy, Settler, Token }
 import ./viewer { Viewer }
 
 const word_time = 300ms
@@ -34,6 +34,7 @@ data Run {
   viewer: Viewer = Viewer {},
   // Which of the true words each committed token was a guess at.
   released: List<Int> = [],
+  commits: List<Committed> = [],
   fates: List<Fate>,
 }
 
@@ -73,6 +74,7 @@ fn listen(truth: [Text], faults: Faults, seed: u64) -> Run {
     for each in update.committed {
       source = sources.get((each.token.text, each.token.start)) else panic("no guess had it")
       run.released.push(source)
+      run.commits.push(each)
     }
   }
 
@@ -148,6 +150,17 @@ test "different words come out exactly once through a window that they slip out 
   truth = different_words()
   viewer = listen(truth, Faults { shift: 500ms, jitter: 100ms, window: 8 }, seed).viewer
   expect viewer.committed == truth and viewer.corrected() == truth
+}
+
+test "a right word commits with the second guess that has it, however its times move" (seed: u64) {
+  (truth, faults) = each(
+    (different_words(), Faults { shift: 1h, jitter: 1s }),
+    (different_words(), Faults { shift: 500ms, jitter: 100ms, window: 8 }),
+    (few_words(seed), Faults { jitter: 100ms, window: 8 }),
+  )
+  for i, commit in listen(truth, faults, seed).commits[..word_count - 1] {
+    expect (commit.reason, commit.guesses, commit.since) == (:agreement, 2, word_time * (i + 1))
+  }
 }
 
 const mistakes = Faults { dropped: 15, misheard: 15, jitter: 50ms }
