@@ -161,6 +161,19 @@ pub fn Settler.offer(edit self, guess: Guess, now: Duration) -> Update fails Ref
       )
   }
 
+  // Even where that's left to an alignment, the readings don't reach a word that's unlike theirs
+  // and is later than they could have moved to, unless they have a reason to take one after it.
+  claim if succeeds {
+    open = @spelled().size - open_tokens(result).size
+    open <= @window.seam
+      or division.takes_no_more(
+        before.entries_left_in(self),
+        before.tentative.map(each => each.token),
+        @spelled(),
+        open,
+      )
+  }
+
   // A guess that closes the earlier tokens is all new. They're forgotten, so they stay closed.
   claim if succeeds { @was_final == guess.is_final }
   claim if succeeds and before.is_closed_by(guess) {
@@ -303,6 +316,13 @@ fn Settler.absorb(edit self, tokens: [Token], now: Duration) -> List<Correction>
   spec was = (old self).spelled()
   claim @window.seam <= was.size and @spelled() == was[..@window.seam] + tokens
   claim @window.from == (old @window).from
+  claim @ledger.readings().size <= @window.seam
+    or division.takes_no_more(
+      (old @ledger).entries,
+      (old @tentative).map(each => each.token),
+      @spelled(),
+      @ledger.readings().size,
+    )
   claim survival.keep_records(old @tentative, @tentative, @window.seam - @ledger.readings().size)
   claim ledger.are_kept((old @ledger).entries, @ledger.entries, @window.seam)
   claim division.is_open_from(

@@ -41,6 +41,7 @@ type Move = pair | lose_known | pass_guessed
 // Each loss adds to the penalty, so a penalty within the allowance shows that more wouldn't help.
 pub fn find_partners(known: [Known], guess: [Token], max_shift: Duration) -> List<Size?> {
   claim result.size == known.size and are_in_order(result, guess.size)
+  claim are_alike(known, guess, result)
 
   var losses = max(known.size - guess.size, 0) + 2
   loop {
@@ -63,6 +64,7 @@ data Search { rows: List<Row>, penalty: Int }
 fn search_band(known: [Known], guess: [Token], losses: Int, max_shift: Duration) -> Search {
   require losses >= 1 and losses >= known.size - guess.size
   claim result.rows.size == known.size
+  claim every i, row in result.rows { row.pairs_alike(known[i], guess) }
 
   keys = guess.map(token => token.key())
   var rows = List.filled(known.size, Row { first: 0, moves: [] })
@@ -70,6 +72,9 @@ fn search_band(known: [Known], guess: [Token], losses: Int, max_shift: Duration)
   var costs = copy below
 
   for row, each in reverse known {
+    invariant rows.size == known.size
+      and every i in row..known.size { rows[i].pairs_alike(known[i], guess) }
+
     key = each.token.key()
     alias_key = each.alias.map(alias => alias.key()) else key
     lost_penalty = if each.is_committed { lost_committed_penalty } else { lost_tentative_penalty }
@@ -78,6 +83,10 @@ fn search_band(known: [Known], guess: [Token], losses: Int, max_shift: Duration)
     var moves = List.filled(last - first + 1, Move.lose_known)
 
     for column in reverse first..=last {
+      invariant every i, move in moves {
+        if move is :pair { each.is_at(guess, first + i) }
+      }
+
       var best = if column > row - losses { below[column].plus(lost_penalty) } else { outside_band }
       var move = Move.lose_known
       if guess.get(column) is some(token) {
@@ -109,6 +118,9 @@ fn search_band(known: [Known], guess: [Token], losses: Int, max_shift: Duration)
 
 fn follow(rows: [Row], guess_size: Size) -> List<Size?> {
   claim result.size == rows.size and are_in_order(result, guess_size)
+  claim every i, partner in result {
+    if partner is some(at) { rows[i].moves.get(at - rows[i].first) == :pair }
+  }
 
   var partners = List<Size?>(), column: Size = 0
   for row in rows {
@@ -142,6 +154,10 @@ pub spec fn are_in_order(partners: [Size?], size: Int) -> Bool {
 // How much later the first token that was found is now. If none was found, nothing has moved. The
 // tokens before guess[seam] were kept from earlier guesses, so they don't show how this one moved.
 pub fn first_shift(known: [Known], guess: [Token], seam: Size, partners: [Size?]) -> Duration {
+  claim every limit: Duration {
+    if move_at_most(known, guess, limit) { result <= limit }
+  }
+
   for i, each in known {
     if partners[i] is some(partner)
         and partner >= seam
@@ -151,4 +167,29 @@ pub fn first_shift(known: [Known], guess: [Token], seam: Size, partners: [Size?]
   }
 
   0s
+}
+
+// Whether guess[at] is the same word as the token or its alias.
+pub spec fn Known.is_at(self, guess: [Token], at: Int) -> Bool {
+  0 <= at < guess.size
+    and (guess[at].is_like(@token) or (@alias is some(alias) and guess[at].is_like(alias)))
+}
+
+pub spec fn are_alike(known: [Known], guess: [Token], partners: [Size?]) -> Bool {
+  partners.size == known.size and every i, partner in partners {
+    if partner is some(at) { known[i].is_at(guess, at) }
+  }
+}
+
+spec fn Row.pairs_alike(self, known: Known, guess: [Token]) -> Bool {
+  every i, move in @moves {
+    if move is :pair { known.is_at(guess, @first + i) }
+  }
+}
+
+pub spec fn move_at_most(known: [Known], guess: [Token], limit: Duration) -> Bool {
+  limit >= 0s and every each in known {
+    each.token.moves_at_most(guess, limit)
+      and if each.alias is some(alias) { alias.moves_at_most(guess, limit) }
+  }
 }

@@ -51,6 +51,10 @@ pub fn is_respelled_in_place(
   tentative: [Known],
 ) -> Bool {
   claim if result { seam <= ledger.readings().size < guess.size }
+  claim if result {
+    every at, was in ledger.readings() { guess[at].is_like(was) or guess[at].is_in_time_of(was) }
+  }
+
   claim if stays_in_place(ledger.entries, tentative.first()?.token, guess, seam) { result }
 
   open = ledger.heard_size()
@@ -63,10 +67,18 @@ pub fn is_respelled_in_place(
   spec heard = ledger.readings()
   for i, entry in ledger.entries {
     invariant at == readings_of(ledger.entries[..i]).size
+    invariant every j in 0..at {
+      guess[j].is_like(heard[j]) or guess[j].is_in_time_of(heard[j])
+    }
+
     invariant are_respellings(gone, heard, guess, at) and are_respellings(arrived, guess, heard, at)
 
     for k, was in entry.reading {
       invariant at == readings_of(ledger.entries[..i]).size + k
+      invariant every j in 0..at {
+        guess[j].is_like(heard[j]) or guess[j].is_in_time_of(heard[j])
+      }
+
       invariant are_respellings(gone, heard, guess, at)
         and are_respellings(arrived, guess, heard, at)
 

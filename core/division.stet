@@ -3,8 +3,8 @@
 import ./align { Known, are_in_order }
 import ./anchor
 import ./ledger {
-  Entry, Ledger, are_confirmed, are_ends, is_any_back_in, is_any_dropped_in, readings_of,
-  spare_passed,
+  Entry, Ledger, are_confirmed, are_ends, end_as_before, is_any_back_in, is_any_dropped_in,
+  readings_of, spare_passed,
 }
 import ./release { Tentative }
 import ./survival { is_steady }
@@ -48,6 +48,8 @@ pub fn divide(
     if is_steady(tentative, guess[result.open()..], i) { result.partners[i] == result.open() + i }
   }
 
+  claim result.open() <= seam
+    or takes_no_more(ledger.entries, tentative.map(each => each.token), guess, result.open())
   claim if seam == 0 and ledger.is_confirmed_by(guess) {
     every i, end in result.ends { end == i + 1 }
   }
@@ -60,8 +62,10 @@ pub fn divide(
     ledger.keep_passed(guess, seam, edit ends)
     after_committed(guess, ends, known, max_shift)
   } else if have_same_texts(guess, heard) {
+    proof may_end_as_before(ledger.entries, guess)
     as_before(guess, ledger, heard)
   } else if anchor.is_respelled_in_place(guess, seam, ledger, known) {
+    proof may_end_as_before(ledger.entries, guess)
     anchored(guess, ledger, ledger.ends(), known, max_shift)
   } else {
     var aligned = up_to_anchor(guess, seam, ledger, known, max_shift)
@@ -106,6 +110,10 @@ fn after_committed(
   tentative: [Known],
   max_shift: Duration,
 ) -> Division {
+  proved require are_ends(ends, guess.size)
+  claim result.ends == old ends
+  claim result.partners.size == tentative.size and are_in_order(result.partners, guess.size)
+
   open = ends.last() else 0
   partners = align.find_partners(tentative, guess[open..], max_shift)
   Division { ends, partners: partners.map(partner => partner.map(at => Size(open + at))) }
@@ -120,6 +128,19 @@ fn anchored(
   max_shift: Duration,
 ) -> Division {
   proved require ends.size == ledger.entries.size and are_ends(ends, guess.size)
+  spec open = (old ends).last() else 0
+  claim result.ends.size == ledger.entries.size and are_ends(result.ends, guess.size)
+  claim result.partners.size == tentative.size and are_in_order(result.partners, guess.size)
+  claim result.open() == open
+    or (result.open() > 0
+      and any entry in ledger.entries { entry.is_known_as(guess[result.open() - 1]) })
+  claim if end_as_before(ledger.entries, old ends) {
+    result.open() == open or is_any_dropped_in(ledger.entries, guess[open..])
+  }
+
+  claim every i, end in result.ends {
+    end == (old ends)[i] or (end > (old ends)[i] and i == result.ends.size - 1)
+  }
 
   ledger.take_in_strays(guess, edit ends, max_shift, only_dropped: true)
   after_committed(guess, ends, tentative, max_shift)
@@ -145,8 +166,10 @@ fn up_to_anchor(
   tentative: [Known],
   max_shift: Duration,
 ) -> Division {
+  proved require every each in tentative { each.alias is none }
   claim result.ends.size == ledger.entries.size and are_ends(result.ends, guess.size)
   claim result.partners.size == tentative.size and are_in_order(result.partners, guess.size)
+  claim takes_no_more(ledger.entries, tentative.map(each => each.token), guess, result.open())
 
   moved = by_alignment(guess, seam, ledger, tentative, max_shift)
   split = anchor.find_split(guess, seam, moved.open(), ledger, tentative) else return moved
@@ -178,7 +201,9 @@ fn by_alignment(
   tentative: [Known],
   max_shift: Duration,
 ) -> Division {
+  proved require every each in tentative { each.alias is none }
   claim result.ends.size == ledger.entries.size and are_ends(result.ends, guess.size)
+  claim takes_no_more(ledger.entries, tentative.map(each => each.token), guess, result.open())
 
   known = ledger.known() + tentative
   partners = align.find_partners(known, guess, max_shift)
@@ -219,4 +244,28 @@ pub spec fn is_open_from(
   if anchor.stays_in_place(entries, tentative.first()?.token, guess, seam) {
     open == heard.size or is_any_dropped_in(entries, guess[heard.size..])
   }
+}
+
+// However a guess is divided, the readings take in no token after the last that they have a reason
+// to, given a limit on how far any word has moved.
+pub spec fn takes_no_more(entries: [Entry], tentative: [Token], guess: [Token], open: Int) -> Bool {
+  every limit: Duration {
+    if ledger.move_at_most(entries, guess, limit)
+        and every was in tentative { was.moves_at_most(guess, limit) } {
+      ledger.may_end_at(entries, guess, open, limit)
+    }
+  }
+}
+
+// The readings have a reason to end where they did, if their last token is much as it was.
+proof fn may_end_as_before(entries: [Entry], guess: [Token]) {
+  spec heard = readings_of(entries)
+  spec last = heard.size - 1
+
+  require heard.size <= guess.size
+  require last < 0 or guess[last].is_like(heard[last]) or guess[last].is_in_time_of(heard[last])
+
+  claim every limit: Duration { ledger.may_end_at(entries, guess, heard.size, limit) }
+
+  if last >= 0 { ledger.is_in_a_reading(entries, last) }
 }

@@ -145,10 +145,26 @@ pub fn Ledger.ends_in(
   first_shift: Duration,
 ) -> List<Size> {
   proved require partners.size >= @entries.size and are_in_order(partners, guess.size)
+  spec are_alike = every i, entry in @entries {
+    if partners[i] is some(at) { entry.is_known_as(guess[at]) }
+  }
+
   claim result.size == @entries.size and are_ends(result, guess.size)
+  claim every limit: Duration {
+    if are_alike and first_shift <= limit and move_at_most(@entries, guess, limit) {
+      may_end_at(@entries, guess, result.last() else 0, limit)
+    }
+  }
 
   var ends = List<Size>(), end: Size = 0, shift = first_shift
   for i, entry in @entries {
+    invariant end == (ends.last() else 0)
+    invariant every limit: Duration {
+      if are_alike and first_shift <= limit and move_at_most(@entries, guess, limit) {
+        shift <= limit and may_end_at(@entries, guess, end, limit)
+      }
+    }
+
     invariant ends.size == i and end <= guess.size and are_ends(ends, end)
     invariant every k in i..partners.size {
       if partners[k] is some(later) { end <= later }
@@ -162,8 +178,8 @@ pub fn Ledger.ends_in(
 
     // An entry whose own text wasn't found takes the unknown tokens that fall within its time.
     if not (partners[i] is some(partner) and guess[partner].is_like(entry.token)) {
-      limit = next_partner(partners[i + 1..]) else guess.size
-      while end < limit and guess[end].middle() <= entry.token.end + shift { end += 1 }
+      stop = next_partner(partners[i + 1..]) else guess.size
+      while end < stop and guess[end].middle() <= entry.token.end + shift { end += 1 }
     }
 
     ends.push(end)
@@ -190,6 +206,10 @@ pub fn Ledger.take_in_strays(
     ends == old ends
   }
 
+  claim ends == old ends
+    or (ends.last() is some(end)
+      and end > 0
+      and any entry in @entries { entry.is_known_as(guess[end - 1]) })
   claim every i, end in ends {
     end == (old ends)[i] or (end > (old ends)[i] and i == ends.size - 1)
   }
@@ -225,6 +245,7 @@ pub fn Ledger.keep_passed(self, guess: [Token], seam: Size, edit ends: List<Size
   claim if seam == 0 { ends == old ends }
   claim if seam <= @readings().size { (ends.last() else 0) == max((old ends).last() else 0, seam) }
   claim spare_passed(@entries, seam, ends)
+  claim (ends.last() else 0) <= seam or ends.last() == (old ends).last()
   claim if seam > @readings().size and not is_any_back_in(@entries, guess[seam..]) {
     (ends.last() else 0) == @readings().size
   }
@@ -396,4 +417,37 @@ pub spec fn Ledger.sums_up_forgotten(self, before: Ledger) -> Bool {
     and (every entry in gone { entry.heard_until <= @forgotten_until })
     and (@forgotten_until == before.forgotten_until
       or any entry in gone { entry.heard_until == @forgotten_until })
+}
+
+// Whether a token is this entry's word, as it was committed, as it was last heard or as it's read.
+pub spec fn Entry.is_known_as(self, token: Token) -> Bool {
+  token.is_like(@token)
+    or token.is_like(@last_heard)
+    or any each in @reading { token.is_like(each) }
+}
+
+// Whether no word of the entries is in the guess more than `limit` later than it was.
+pub spec fn move_at_most(entries: [Entry], guess: [Token], limit: Duration) -> Bool {
+  limit >= 0s and every entry in entries {
+    entry.token.moves_at_most(guess, limit)
+      and every each in entry.reading { each.moves_at_most(guess, limit) }
+  }
+}
+
+// Whether the readings have a reason to take in the token before guess[end]: it's one of their
+// words, or in the time of one, or no later than a committed word that has moved by `limit`.
+pub spec fn may_end_at(entries: [Entry], guess: [Token], end: Int, limit: Duration) -> Bool {
+  end == 0
+    or (0 < end <= guess.size and any entry in entries {
+      token = guess[end - 1]
+      entry.is_known_as(token)
+        or (any each in entry.reading { token.is_in_time_of(each) })
+        or token.middle() <= entry.token.end + limit
+    })
+}
+
+// A token of the readings belongs to one of the entries.
+pub proof fn is_in_a_reading(entries: [Entry], at: Int) {
+  require 0 <= at < readings_of(entries).size
+  claim any entry in entries { entry.reading.has(readings_of(entries)[at]) }
 }

@@ -69,3 +69,10 @@ pub fn have_same_texts(a: [Token], b: [Token]) -> Bool {
 pub spec fn Token.is_unchanged_from(self, was: Token) -> Bool {
   @text == was.text and (@start - was.start).abs() <= 50ms and (@end - was.end).abs() <= 50ms
 }
+
+// Whether each token of the guess that's the same word as this one ends at most `limit` after it.
+pub spec fn Token.moves_at_most(self, guess: [Token], limit: Duration) -> Bool {
+  every each in guess {
+    if each.is_like(self) { each.end - @end <= limit }
+  }
+}
