@@ -191,7 +191,17 @@ pub fn Settler.offer(edit self, guess: Guess, now: Duration) -> Update fails Ref
       and ledger.are_timed(before.ledger.entries[dropped..], @ledger.entries[..kept])
   }
 
-  // Any other guess forgets tokens only up to one that ended max_shift before its window.
+  // So they're never later than the guesses have reached, which would keep a segment from closing.
+  claim if succeeds {
+    every time: Duration {
+      if before.is_over_by(time) and every each in guess.tokens { each.end <= time } {
+        @is_over_by(time)
+      }
+    }
+  }
+
+  // A guess that doesn't close them forgets tokens only up to one that ended max_shift before its
+  // window.
   claim if succeeds and not before.is_closed_by(guess) {
     dropped = @ledger.forgotten - before.ledger.forgotten
     dropped == 0
@@ -233,6 +243,10 @@ pub fn Settler.tick(edit self, now: Duration) -> Update fails Refusal {
   claim fails == (now < before.latest)
   claim if fails { identical(self, before) }
   claim @was_final == before.was_final and @window == before.window
+  claim every time: Duration {
+    if before.is_over_by(time) { @is_over_by(time) }
+  }
+
   claim @ledger.forgotten == before.ledger.forgotten
     and @ledger.forgotten_until == before.ledger.forgotten_until
     and before.ledger.entries.is_prefix_of(@ledger.entries)
@@ -274,6 +288,10 @@ fn Settler.move_window(edit self, guess: Guess) {
     and @ledger.entries == was.entries[@ledger.forgotten - was.forgotten..]
   claim if (old self).is_closed_by(guess) { @ledger.entries.size == 0 and @tentative.size == 0 }
   claim @ledger.sums_up_forgotten(was)
+  claim every time: Duration {
+    if (old self).is_over_by(time) { @is_over_by(time) }
+  }
+
   claim @tentative == old @tentative
     and @window.from == guess.from
     and @window.seam == @window.behind
@@ -316,6 +334,12 @@ fn Settler.absorb(edit self, tokens: [Token], now: Duration) -> List<Correction>
   spec was = (old self).spelled()
   claim @window.seam <= was.size and @spelled() == was[..@window.seam] + tokens
   claim @window.from == (old @window).from
+  claim every time: Duration {
+    if (old self).is_over_by(time) and every each in tokens { each.end <= time } {
+      @is_over_by(time)
+    }
+  }
+
   claim @ledger.readings().size <= @window.seam
     or division.takes_no_more(
       (old @ledger).entries,
@@ -356,6 +380,10 @@ fn Settler.absorb(edit self, tokens: [Token], now: Duration) -> List<Correction>
 
 fn Settler.commit(edit self, now: Duration, is_final: Bool) -> List<Committed> {
   claim @spelled() == (old self).spelled()
+  claim every time: Duration {
+    if (old self).is_over_by(time) { @is_over_by(time) }
+  }
+
   claim result.map(each => each.token) + @tentative.map(each => each.token)
     == (old @tentative).map(each => each.token)
 
@@ -376,7 +404,7 @@ spec fn open_tokens(update: Update) -> [Token] {
 }
 
 // The same tokens, with their counts and ages.
-spec fn records(update: Update) -> [Tentative] {
+internal spec fn records(update: Update) -> [Tentative] {
   update.committed.map(each => Tentative {
     token: each.token,
     guesses: each.guesses,
@@ -445,6 +473,13 @@ spec fn Settler.is_closed_by(self, guess: Guess) -> Bool {
     and guess.from > @window.from
     and guess.from >= @ledger.forgotten_until
     and every entry in @ledger.entries { guess.from >= entry.heard_until }
+}
+
+// Whether all that has been heard ended by this time.
+spec fn Settler.is_over_by(self, time: Duration) -> Bool {
+  @ledger.forgotten_until <= time
+    and (every entry in @ledger.entries { entry.heard_until <= time })
+    and every each in @spelled() { each.end <= time }
 }
 
 spec fn Settler.accounts_for(

@@ -270,6 +270,11 @@ pub fn Ledger.revise(
   claim every i, entry in @entries { entry.reading == piece(guess, ends, i) }
   claim are_reported(old @entries, @entries, @forgotten, result)
   claim @forgotten_until == old @forgotten_until and are_timed(old @entries, @entries)
+  claim every i, entry in @entries {
+    entry.heard_until == (old @entries)[i].heard_until
+      or any each in guess { each.end == entry.heard_until }
+  }
+
   claim @readings() == guess[..ends.last() else 0]
 
   var corrections = List<Correction>(), start: Size = 0, shift = first_shift

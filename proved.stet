@@ -1,0 +1,49 @@
+// Rules about several calls, in terms of what a user passes and gets back.
+
+import ./core/survival { inherits, is_steady, keep_records }
+import ./settled { Guess, Policy, Settler, Token, records }
+
+// Agreement can be reached: words that two guesses have alike commit, in order, with no final guess
+// and whatever their times.
+pub fn two_guesses_agree(
+  first: List<Token>,
+  second: List<Token>,
+  policy: Policy,
+  now: Duration,
+) -> Bool {
+  require policy.guesses <= 2 and now >= policy.min_age
+  require first.size == second.size
+    and every i, each in second { each.text == first[i].text and each.is_boundary }
+  require every each in first { 0s <= each.start <= each.end }
+  require every each in second { 0s <= each.start <= each.end }
+  claim succeeds and result
+
+  var settler = Settler.new(policy)
+  early = settler.offer(Guess { from: 0s, tokens: first }, 0s)
+  spec done = early.committed.size
+  prove early.committed.map(each => each.token) + early.tentative.map(each => each.token) == first
+  prove every each in early.tentative { each.since == 0s }
+  prove every i, each in early.committed { each.token.text == second[i].text }
+  prove every i, each in early.tentative { each.token.text == second[done + i].text }
+  late = settler.offer(Guess { from: 0s, tokens: second }, now)
+  prove late.committed.map(each => each.token) + late.tentative.map(each => each.token)
+    == second[done..]
+  spec after = records(late)
+  prove keep_records(early.tentative, after, -done) by {
+    prove after.map(each => each.token) == second[done..]
+  }
+
+  prove after.map(each => each.token) == second[done..] and after.size == early.tentative.size
+  prove every i in 0..after.size {
+    is_steady(early.tentative, after.map(record => record.token), i)
+  }
+
+  prove every i, each in after { inherits(each, early.tentative[i], true) }
+  spec next = late.committed.size
+  prove if late.tentative.first() is some(waiting) {
+    waiting == after[next] and waiting.token == second[done + next] and waiting.token.is_boundary
+  }
+
+  prove if late.tentative.first() is some(waiting) { waiting.since == 0s and waiting.guesses >= 2 }
+  late.tentative == [] and late.committed.map(each => each.token) == second[early.committed.size..]
+}
