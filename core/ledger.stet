@@ -291,6 +291,9 @@ pub fn Ledger.revise(
     invariant @entries[..i].flat_map(each => each.reading) == guess[..start]
     invariant are_reported((old @entries)[..i], @entries[..i], @forgotten, corrections)
 
+    spec done = @entries[..i]
+    spec before = old @entries
+    spec reported = corrections
     was = @entries[i]
     reading = guess[start..end]
     if not have_same_texts(reading, was.reading) {
@@ -302,6 +305,18 @@ pub fn Ledger.revise(
     if end > seam and reading.last() is some(last) { shift = was.known().shift_to(last) else shift }
     @entries[i] = was.reread(reading, if start < seam and end <= seam { 0s } else { shift })
     start = end
+
+    // Without these steps, the search for this proof only succeeds now and then.
+    proof report_one_more(
+      before[..i],
+      done,
+      before[i],
+      @entries[i],
+      @forgotten,
+      reported,
+      corrections,
+    )
+    prove before[..i + 1] == before[..i] + [before[i]] and @entries[..i + 1] == done + [@entries[i]]
   }
 
   corrections
@@ -393,6 +408,29 @@ pub spec fn are_reported(
         and each.committed == after[i].token.text
         and each.reading == after[i].reading
     }
+}
+
+proof fn report_one_more(
+  before: [Entry],
+  after: [Entry],
+  was: Entry,
+  entry: Entry,
+  first: Int,
+  reported: [Correction],
+  corrections: [Correction],
+) {
+  require are_reported(before, after, first, reported) and entry.token.text == was.token.text
+  require if reads_the_same(entry, was) {
+    corrections == reported
+  } else {
+    corrections.last() is some(last)
+      and corrections == reported + [last]
+      and last.index == first + before.size
+      and last.committed == entry.token.text
+      and last.reading == entry.reading
+  }
+
+  claim are_reported(before + [was], after + [entry], first, corrections)
 }
 
 spec fn reads_the_same(a: Entry, b: Entry) -> Bool {
