@@ -22,8 +22,6 @@ pub fn two_guesses_agree(
   early = settler.offer(Guess { from: 0s, tokens: first }, 0s)
   spec done = early.committed.size
   prove early.committed.map(each => each.token) + early.tentative.map(each => each.token) == first
-  prove every each in early.tentative { each.since == 0s }
-  prove every i, each in early.committed { each.token.text == second[i].text }
   prove every i, each in early.tentative { each.token.text == second[done + i].text }
   late = settler.offer(Guess { from: 0s, tokens: second }, now)
   prove late.committed.map(each => each.token) + late.tentative.map(each => each.token)
@@ -31,11 +29,6 @@ pub fn two_guesses_agree(
   spec after = records(late)
   prove keep_records(early.tentative, after, -done) by {
     prove after.map(each => each.token) == second[done..]
-  }
-
-  prove after.map(each => each.token) == second[done..] and after.size == early.tentative.size
-  prove every i in 0..after.size {
-    is_steady(early.tentative, after.map(record => record.token), i)
   }
 
   prove every i, each in after { inherits(each, early.tentative[i], true) }

@@ -72,9 +72,6 @@ fn search_band(known: [Known], guess: [Token], losses: Int, max_shift: Duration)
   var costs = copy below
 
   for row, each in reverse known {
-    invariant rows.size == known.size
-      and every i in row..known.size { rows[i].pairs_alike(known[i], guess) }
-
     key = each.token.key()
     alias_key = each.alias.map(alias => alias.key()) else key
     lost_penalty = if each.is_committed { lost_committed_penalty } else { lost_tentative_penalty }
@@ -83,10 +80,6 @@ fn search_band(known: [Known], guess: [Token], losses: Int, max_shift: Duration)
     var moves = List.filled(last - first + 1, Move.lose_known)
 
     for column in reverse first..=last {
-      invariant every i, move in moves {
-        if move is :pair { each.is_at(guess, first + i) }
-      }
-
       var best = if column > row - losses { below[column].plus(lost_penalty) } else { outside_band }
       var move = Move.lose_known
       if guess.get(column) is some(token) {

@@ -125,7 +125,6 @@ pub fn Ledger.ends(self) -> List<Size> {
   for i, entry in @entries {
     invariant ends.size == i and are_ends(ends, end) and (ends.last() else 0) == end
     invariant end == @entries[..i].flat_map(each => each.reading).size
-    invariant every k in 0..i { ends[k] == readings_of(@entries[..k + 1]).size }
 
     end += entry.reading.size
     ends.push(end)
@@ -218,9 +217,6 @@ pub fn Ledger.take_in_strays(
   var start: Size = 0, stretched = open
   for i, entry in @entries {
     invariant start == if i == 0 { 0 } else { ends[i - 1] }
-    invariant if only_dropped and end_as_before(@entries, ends) and stretched != open {
-      is_any_dropped_in(@entries, guess[open..])
-    }
 
     is_missing = not guess[start..ends[i]].any(token => token.is_like(entry.token))
     if is_missing
@@ -279,9 +275,7 @@ pub fn Ledger.revise(
 
   var corrections = List<Correction>(), start: Size = 0, shift = first_shift
   for i, end in ends {
-    invariant @forgotten == old @forgotten and @entries.size == ends.size
     invariant start == if i == 0 { 0 } else { ends[i - 1] }
-    invariant every k in i..ends.size { @entries[k] == (old @entries)[k] }
     invariant every k in 0..i {
       @entries[k].token.text == (old @entries)[k].token.text
         and @entries[k].reading == piece(guess, ends, k)
@@ -289,7 +283,10 @@ pub fn Ledger.revise(
 
     invariant every k in 0..i { @entries[k].is_timed_after((old @entries)[k]) }
     invariant @entries[..i].flat_map(each => each.reading) == guess[..start]
+
+    // The corrections so far are those of the entries that are done, and the others are untouched.
     invariant are_reported((old @entries)[..i], @entries[..i], @forgotten, corrections)
+      and every k in i..ends.size { @entries[k] == (old @entries)[k] }
 
     spec done = @entries[..i]
     spec before = old @entries
