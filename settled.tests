@@ -204,6 +204,15 @@ test "a word in a reading before the window stays there, and isn't released agai
   expect settler.say_from(900ms, "do", true) == "do |"
 }
 
+test "a reading before the window isn't taken for the committed word after it" {
+  var settler = Settler.new(Policy { guesses: 1, min_age: 0s, max_delay: 0s, max_shift: 0s })
+  expect settler.hear(0s, "c 0-300, b 0-0, c 0-0") == "c b c |"
+  for line in ["", "c 100-100", "b 400-400, b 400-400"] { _ = settler.hear(0s, line, 100ms) }
+  for _ in 0..2 {
+    expect settler.hear(0s, "b 500-500", 200ms, is_final: true) == "|"
+  }
+}
+
 test "what the window has passed is forgotten" {
   var settler = Settler.new(by_count)
   for i in 0..1000 { _ = settler.say_from(300ms * i, "w{i} w{i + 1}", true) }

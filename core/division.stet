@@ -56,11 +56,9 @@ pub fn divide(
 
   known = tentative.map(each => Known { token: each.token, is_committed: false })
   heard = ledger.heard() + tentative.map(each => each.token)
-  var parts = if ledger.is_confirmed_by(guess) {
+  var parts = if ledger.is_confirmed_by(guess) and ledger.has_one_each_before(seam) {
     // A guess that begins with all of the committed texts is taken at its word, whatever its times.
-    var ends = List.filled_by(ledger.entries.size, i => Size(i + 1))
-    ledger.keep_passed(guess, seam, edit ends)
-    after_committed(guess, ends, known, max_shift)
+    after_committed(guess, List.filled_by(ledger.entries.size, i => Size(i + 1)), known, max_shift)
   } else if have_same_texts(guess, heard) {
     proof may_end_as_before(ledger.entries, guess)
     as_before(guess, ledger, heard)
@@ -232,7 +230,9 @@ pub spec fn is_open_from(
   }
 
   // A guess that begins with the committed texts is taken at its word, whatever its times.
-  if are_confirmed(entries, guess) { return open == max(entries.size, seam) }
+  if are_confirmed(entries, guess) and ledger.have_one_each(entries, seam) {
+    return open == entries.size
+  }
 
   // So is one that has the same texts as the last.
   if guess.map(each => each.text)

@@ -115,6 +115,14 @@ pub fn Ledger.is_confirmed_by(self, guess: [Token]) -> Bool {
   @entries.size <= guess.size and every i, entry in @entries { guess[i].text == entry.token.text }
 }
 
+// Whether the first `seam` tokens that were heard belong to one entry each. If they don't, a guess
+// that's joined to them has the committed texts only by chance.
+pub fn Ledger.has_one_each_before(self, seam: Size) -> Bool {
+  claim result == have_one_each(@entries, seam)
+
+  every i, end in @ends() { min(end, seam) == min(i + 1, seam) }
+}
+
 // Where each entry's reading ends in the latest guess.
 pub fn Ledger.ends(self) -> List<Size> {
   claim result.size == @entries.size and are_ends(result, @readings().size)
@@ -238,8 +246,6 @@ pub fn Ledger.take_in_strays(
 pub fn Ledger.keep_passed(self, guess: [Token], seam: Size, edit ends: List<Size>) {
   proved require ends.size == @entries.size and are_ends(ends, guess.size) and seam <= guess.size
   claim ends.size == @entries.size and are_ends(ends, guess.size)
-  claim if seam == 0 { ends == old ends }
-  claim if seam <= @readings().size { (ends.last() else 0) == max((old ends).last() else 0, seam) }
   claim spare_passed(@entries, seam, ends)
   claim (ends.last() else 0) <= seam or ends.last() == (old ends).last()
   claim if seam > @readings().size and not is_any_back_in(@entries, guess[seam..]) {
@@ -343,6 +349,13 @@ pub spec fn is_any_dropped_in(entries: [Entry], guess: [Token]) -> Bool {
 // Each reading ends where it did.
 pub spec fn end_as_before(entries: [Entry], ends: [Size]) -> Bool {
   ends.size == entries.size and every i, end in ends { end == readings_of(entries[..i + 1]).size }
+}
+
+// Whether each reading that begins before the seam is a single token, as far as the seam.
+pub spec fn have_one_each(entries: [Entry], seam: Int) -> Bool {
+  every i in 0..entries.size {
+    min(readings_of(entries[..i + 1]).size, seam) == min(i + 1, seam)
+  }
 }
 
 // Whether the guess begins with the committed texts.

@@ -257,8 +257,8 @@ test errors_in {
   :different, moving_window   => "1 repeated, 0 lost, 214 extra, 506 missing"
   :yes_or_no, mistakes        => "181 repeated, 20 lost, 0 extra, 0 missing"
   :yes_or_no, moving_mistakes => "200 repeated, 36 lost, 0 extra, 0 missing"
-  :yes_or_no, still_window    => "194 repeated, 49 lost, 412 extra, 188 missing"
-  :yes_or_no, moving_window   => "72 repeated, 108 lost, 224 extra, 1094 missing"
+  :yes_or_no, still_window    => "178 repeated, 52 lost, 412 extra, 188 missing"
+  :yes_or_no, moving_window   => "71 repeated, 109 lost, 224 extra, 1094 missing"
   :dictated, mistakes         => "79 repeated, 10 lost, 0 extra, 0 missing"
   :dictated, moving_mistakes  => "79 repeated, 13 lost, 0 extra, 0 missing"
   :dictated, still_window     => "111 repeated, 8 lost, 391 extra, 113 missing"
