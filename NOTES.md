@@ -2,6 +2,7 @@
 
 ## Open questions about the spec
 - **Was the last committed word respelled, if no word after it keeps its place?** With nothing tentative, "want to" becoming "want two go to" has the same shape as "the cat" becoming "the big old cat", where "cat" mustn't be released again. It's taken as a respelling if the two spellings are close and the old one doesn't come right next, and otherwise as an insertion.
+- **Which is worse, a repeated word or a lost one?** When a guess respells one word and moves as a whole, so that a word lands in the place of an equal one, it can't always be told which has happened. The spec forbids repeats, so that word isn't taken to have kept its place, and some new words may then go into a correction.
 
 ## Rules that must always hold
 1. A word that I've been given is never taken back, and never changes its place.
@@ -21,10 +22,12 @@
 - A correction is reported at once, without agreement, and only when the reading changes. If the recognizer changes back, another correction gives the committed text again.
 - A word that's inserted among committed ones arrives in a correction, and is never committed.
 - An empty guess deletes all that it covers: the tentative tokens go, and the committed ones get empty readings.
-- A tentative token that `from` has passed is kept. It gains no more guesses, so unless it has enough, it waits for a final guess or its maximum delay.
+- A tentative token that `from` has passed is kept. It gains no more guesses, so unless it has enough, it waits for a final guess or its maximum delay. It goes into a correction only if a committed word that was missing turns up after it.
 - If several reasons apply, agreement is given first, and then a final guess.
 - The order of a guess's list is the order of its tokens, and their times needn't be sorted. A committed token has the times of the guess that last had it, so they may overlap those of the token before it.
 - Two spellings are close if the letters that they share at their beginnings and ends are more than half of the longer one.
 - For closing, a respelled word was last heard where its reading ends, and a deleted one where its last reading did. A tick between the two guesses makes no difference.
 - A token is in the time of a word that the window cuts if either one's middle is within the other's span, or their spans are the same to within 50 ms. A neighbor that only overlaps it a little isn't.
-- When `from` moves, words that start within `max_shift` after it are kept too, if the guess begins with the word that follows them.
+- When `from` moves, words that start within `max_shift` after it are kept too, if the guess begins with the word that follows them. A later guess that begins with another word in the place of one of them replaces it.
+- A part of a cut word's reading that's inside the window isn't kept if the guess begins before it.
+- A reading that the window has passed is never shortened, even if the text then happens to begin with the committed words.

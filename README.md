@@ -64,21 +64,51 @@ A final guess doesn't start a new sequence by itself. If you leave `from` at 0s 
 - A word that's really said twice, on both sides of a new `from`, is released once if there was no final guess, or if `from` overlaps a committed word.
 - If a committed word is dropped, or is replaced and no word after it keeps its place, a later word with its text can be taken for it. The words up to that one then arrive as a correction. A close spelling in the word's own place, such as "two" for "to", prevents that, unless the old spelling comes right next.
 - If a guess revises committed words and also moves equal words into each other's places, they can look as if they had stayed, and one can be released again.
+- A word that moves by more than `max_shift` while the words around it change too, or that's respelled and moved out of its old span, can look new and be released again.
 
 **Cost.** Committed tokens are forgotten once `from` has passed them. A guess of 30 words takes 15 to 30 µs. With `from` at 0s nothing is forgotten, and the cost is the length times the number of disagreements: for an hour of speech, up to 15 ms with a few, 0.3 s with 1 word in 20, and 1.5 s and 150 MB if every word differs. bench/main.stet measures these.
 
 ## What's proved
-For every call that returns:
+These hold for every call that returns. The claims are on `offer` and `tick` in settled.stet, and in proved.stet. "The text" is the committed tokens' readings followed by the tentative tokens. A token is "open" if it's committed or tentative in that update, and not part of a correction.
+
+**Releases**
 - Committed tokens are numbered consecutively, and none is withdrawn or changes its text or its number.
-- If `from` is 0s and a guess begins with the committed texts, just the rest of it is committed or tentative, whatever its times.
-- The committed tokens' readings, followed by the tentative tokens, end with exactly the guess, and are exactly the guess if `from` is 0s. So nothing commits ahead of an earlier tentative token. There's a correction for just those readings whose texts changed.
-- A guess that closes the earlier words is all committed or tentative, and neither it nor a later one corrects them. Keeping track of when each word was last heard, which decides whether a guess closes them, is only tested.
 - Each reason is true of the token's span, count and age, and a release stops at a boundary unless it was forced.
-- A token's count grows by at most one with each guess, and never with a tick. Its count and age come only from a tentative token with the same text.
 - Nothing is tentative after a final guess. An overdue token, or an agreed one at a boundary, waits only behind a token that has no reason yet.
 - A call is refused in just the cases above, and then changes nothing.
 
-## What's only tested
-Deciding which token of a new guess is which earlier one. That includes that a surviving token's count does grow, the rules for respelled words and words that the window cuts, that a segment goes on just as it would alone, and that no word is repeated when a guess both revises committed words and moves them, or when `from` moves. The tests use examples, senseless generated guesses, and made-up recognizers that respell, mishear, drop and move words whose truth is known. A word that moves by more than `max_shift` while the words around it change too, or that's respelled and moved out of its old span, can look new and be released again.
+**Agreement**
+- A token's count grows by at most one with each guess, and never with a tick. Its count and age come only from a tentative token with the same text.
+- If the open tokens begin with tentative ones that are unchanged (the same texts, and times within 50 ms), or have just the same texts at any times, each keeps its `since` and gains exactly one guess. One that the guess didn't cover gains none.
+- If two guesses are enough, a new settler that's given the same texts twice from 0s, all of them boundaries and `min_age` apart, has committed them all.
 
-Forgetting old tokens is also only tested. Some indexes and counts are checked at run time.
+**The text, in segments and windows**
+- The new text is a beginning of the old one, followed by exactly the guess. So nothing commits ahead of an earlier tentative token. There's a correction for just those readings whose texts changed.
+- From 0s, and within a segment that closed the one before and keeps its `from`, the remembered text is exactly the guess.
+- The tokens at the front that `from` moves wholly past stay in the text, then and later, unless a guess begins in the time of one of them, or with the same word within `max_shift`.
+- A reading that stays loses no token. A tentative token that stays is still open, unless the guess has a committed word that was missing from its own reading.
+- If a guess begins with an unchanged token of the last one, which lasts some time and is mostly inside the window, the old copy doesn't stay as well. That leaves out a guess that closes, and a token that an earlier window had passed.
+
+**New words aren't lost in corrections.** If no tentative token stays from before the window, all of the new text after the committed words is open, and none before, in these cases. Forgotten words are left out of it here.
+- It begins with the committed texts, whatever its times. In a window, each reading that stays has to be a single word. This one comes first, if another applies too.
+- It has just the same texts as before, whatever its times.
+- It has the readings word for word, each as it was or respelled in its own time, and then more. The first tentative word is unchanged, or else the last committed word is, and doesn't come twice in a row. No word has taken another's old spelling, and no deleted word has come back.
+
+For every other guess there's only a limit. The last token that a correction takes from the guess is one of the committed or read words, is in the time of a read one, or is no later than a committed word would be if it had moved as far as any word seems to have. That limit is loose when words repeat.
+
+**Closing**
+- A guess that closes the earlier words is all open, and neither it nor a later one corrects them.
+- A word was last heard where its latest reading that wasn't empty ends, and forgetting the word doesn't lose that time. So a guess with a later `from` closes after a final one if it starts when all earlier guesses' tokens have ended, and doesn't if a token of the final guess ends after it starts.
+
+## What's only tested
+- The comparisons that the proofs share with the code: whether two tokens are the same word, are near, or are in each other's time.
+- Which token is which in any other guess, such as one that both revises committed words and moves them, or splits, joins or drops them. That includes that no word is repeated or lost there, and that a token keeps its record when it moves by more than 50 ms or one before it changes.
+- That a word which the window cuts in two keeps its reading, that a segment goes on just as it would alone, and that old tokens do get forgotten.
+
+The tests use examples, senseless generated guesses, and made-up recognizers that respell, mishear, drop and move words whose truth is known. With words that are all different and stay in place, they allow no repeated, reordered or lost word. Some indexes and counts are checked at run time.
+
+## Where it's only a guess
+There the tests count the errors on fixed runs, and fail if a count changes. The tables are at the ends of tests/recognizer.tests and tests/moved_digits.tests.
+- A recognizer that mishears 15% of the words in every guess, and drops 15%, has 2 or 3 in 100 dictated digits released again or out of turn, and up to 5 in 100 of "yes" and "no". With words that are all different and also move, it's about 1 in 4,000.
+- One guess that changes a digit to another and also moves, in a dictation with only three different digits, gets 0.3 to 1.2 words wrong on average.
+- In a window whose guesses move later by up to 400 ms, a word that `from` seems not to have passed can look deleted. About 1 word in 8 then goes missing from the corrected text, or 1 in 4 of "yes" and "no", though at most 3 in 100 are lost from what's released.
