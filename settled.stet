@@ -375,7 +375,11 @@ fn Settler.absorb(edit self, tokens: [Token], now: Duration) -> List<Correction>
 
   @was_final = false
   @tentative = survival.carry_over(@tentative, parts.partners, guess, parts.open(), seam, now)
-  @ledger.revise(guess, seam, parts.ends, parts.first_shift)
+  corrections = @ledger.revise(guess, seam, parts.ends, parts.first_shift)
+
+  // Without this step, it takes a long search to show that the passed readings are kept.
+  proof ledger.sparing_keeps((old @ledger).entries, @ledger.entries, guess, seam, parts.ends)
+  corrections
 }
 
 fn Settler.commit(edit self, now: Duration, is_final: Bool) -> List<Committed> {

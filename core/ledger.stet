@@ -504,3 +504,29 @@ pub proof fn is_in_a_reading(entries: [Entry], at: Int) {
   require 0 <= at < readings_of(entries).size
   claim any entry in entries { entry.reading.has(readings_of(entries)[at]) }
 }
+
+// Ends that spare the passed readings keep them, since the guess has their tokens where they were.
+pub proof fn sparing_keeps(
+  before: [Entry],
+  after: [Entry],
+  guess: [Token],
+  seam: Int,
+  ends: [Size],
+) {
+  spec heard = readings_of(before)
+
+  require 0 <= seam <= guess.size
+    and every at in 0..min(seam, heard.size) { guess[at] == heard[at] }
+  require are_ends(ends, guess.size)
+    and spare_passed(before, seam, ends)
+    and after.size == ends.size
+  require every i, entry in after { entry.reading == piece(guess, ends, i) }
+
+  claim are_kept(before, after, seam)
+
+  prove every i, entry in before {
+    start = readings_of(before[..i]).size
+    end = readings_of(before[..i + 1]).size
+    end == start + entry.reading.size and end <= heard.size and heard[start..end] == entry.reading
+  }
+}
