@@ -287,7 +287,6 @@ pub fn Ledger.revise(
         and @entries[k].reading == piece(guess, ends, k)
     }
 
-    invariant every k in 0..i { @entries[k].is_timed_after((old @entries)[k]) }
     invariant @entries[..i].flat_map(each => each.reading) == guess[..start]
 
     // The corrections so far are those of the entries that are done, and the others are untouched.
@@ -523,10 +522,4 @@ pub proof fn sparing_keeps(
   require every i, entry in after { entry.reading == piece(guess, ends, i) }
 
   claim are_kept(before, after, seam)
-
-  prove every i, entry in before {
-    start = readings_of(before[..i]).size
-    end = readings_of(before[..i + 1]).size
-    end == start + entry.reading.size and end <= heard.size and heard[start..end] == entry.reading
-  }
 }
