@@ -520,3 +520,36 @@ test "a window's guess is taken at its word only if it has every committed text 
   expect settler.hear(0s, "two 2100-2300, to 2300-2700", 2100ms)
     == if is_closed { "|" } else { "to | [2 to>two]" }
 }
+
+test "a correction isn't released when the guess moves and grows" {
+  (committed, reading) = each(
+    ("well 0-300, I 300-600, really 600-900", "I really well"),
+    ("cat 900-1200", "the big old cat"),
+    ("recognize 0-900", "wreck a nice"),
+  )
+  var settler = settled_on(committed)
+  _ = settler.say(reading, 1s)
+  tokens = spoken("{reading} now", each(300ms, 3s))
+  expect shown(settler.offer(Guess { from: 0s, tokens, is_final: true }, 1s)) == "now |"
+}
+
+test "nor when the words that are left in a window happen to be the committed ones" {
+  var settler = settled_on("well 0-300, I 300-900, really 900-1200")
+  _ = settler.hear(1s, "I 300-900, really 900-1200, well 700-1500")
+  expect settler.hear(1s, "really 900-1200, well 700-1500", 900ms, is_final: true) == "|"
+}
+
+test "nor when a window's guess is only sent again" {
+  var settler = Settler.new(Policy { guesses: 9, max_delay: 0s, max_shift: 0s })
+  for line in ["b 0-0, c 0-0", "c 300-300", "b 0-0, b 300-300"] { _ = settler.hear(0s, line) }
+  _ = settler.hear(0s, "", 100ms)
+  _ = settler.hear(0s, "b 100-100, b 400-400, c 400-400, b 100-100, c 100-100", 100ms)
+  _ = settler.hear(0s, "c 200-200", 200ms)
+  _ = settler.hear(0s, "b 300-300, c 300-300", 300ms, is_final: true)
+  expect settler.hear(0s, "b 300-300, c 300-300", 300ms, is_final: true) == "|"
+}
+
+test "a digit isn't lost when the guess gains punctuation and moves back" {
+  var settler = settled_on("five 300-600, five 600-900")
+  expect settler.finish("Five, five, five.", 1s) == "five. | [0 five>Five,] [1 five>five,]"
+}
