@@ -161,6 +161,14 @@ pub fn Settler.offer(edit self, guess: Guess, now: Duration) -> Update fails Ref
       )
   }
 
+  // What came in a correction isn't released too: while the text has the words of the readings,
+  // they stay there, whatever their times. Only a guess that's taken at its word can free one.
+  claim if succeeds {
+    entries = before.entries_left_in(self)
+    (@window.is_whole(@ledger) and ledger.are_confirmed(entries, guess.tokens))
+      or division.keeps_readings(entries, @spelled(), @spelled().size - open_tokens(result).size)
+  }
+
   // Even where that's left to an alignment, the readings don't reach a word that's unlike theirs
   // and is later than they could have moved to, unless they have a reason to take one after it.
   claim if succeeds {
@@ -356,6 +364,8 @@ fn Settler.absorb(edit self, tokens: [Token], now: Duration) -> List<Correction>
     @window.seam,
     @ledger.readings().size,
   )
+  claim (@window.is_whole(@ledger) and ledger.are_confirmed((old @ledger).entries, tokens))
+    or division.keeps_readings((old @ledger).entries, @spelled(), @ledger.readings().size)
   claim if (old @window).covers_all(old @ledger) { @window.covers_all(@ledger) }
   claim @window.passed() >= (old @window).passed()
     or is_heard_again(was[@window.passed()], tokens, @policy.max_shift)

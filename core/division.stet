@@ -241,9 +241,30 @@ pub spec fn is_open_from(
   }
 
   // Standing corrections and respellings take no later word, unless it's one that was dropped.
-  if anchor.stays_in_place(entries, tentative.first()?.token, guess, seam) {
+  if anchor.stays_in_place(entries, tentative.first()?.token, guess, seam)
+      or goes_on_from(entries, tentative.first()?.token, guess) {
     open == heard.size or is_any_dropped_in(entries, guess[heard.size..])
   }
+}
+
+// If the guess begins with the words of the readings, none of those is open.
+pub spec fn keeps_readings(entries: [Entry], guess: [Token], open: Int) -> Bool {
+  if has_readings(entries, guess) { open >= readings_of(entries).size }
+}
+
+// The guess has the words of the readings, at any times. They end with the last committed word, or
+// the first tentative one follows them.
+spec fn goes_on_from(entries: [Entry], next: Token?, guess: [Token]) -> Bool {
+  keeps_last =
+    entries.last() is some(last) and last.reading.last() is some(was) and was.is_like(last.token)
+  keeps_next =
+    next is some(was) and guess.get(readings_of(entries).size) is some(token) and token.is_like(was)
+  has_readings(entries, guess) and (keeps_last or keeps_next)
+}
+
+spec fn has_readings(entries: [Entry], guess: [Token]) -> Bool {
+  heard = readings_of(entries)
+  heard.size <= guess.size and every at, was in heard { guess[at].is_like(was) }
 }
 
 // However a guess is divided, the readings take in no token after the last that they have a reason

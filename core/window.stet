@@ -72,7 +72,7 @@ pub fn Window.join(edit self, ledger: Ledger, heard: [Token], guess: [Token], ma
   @seam = @seam_by_text(heard, guess, max_shift)
 
   // A guess that begins with all of the committed texts is taken at its word.
-  if @seam == 0 and ledger.forgotten == @closed and ledger.is_confirmed_by(guess) { return }
+  if @is_whole(ledger) and ledger.is_confirmed_by(guess) { return }
 
   if (@seam_by_place(ledger, heard, guess) else @seam_at_replaced_word(heard, guess))
       is some(seam) {
@@ -82,6 +82,9 @@ pub fn Window.join(edit self, ledger: Ledger, heard: [Token], guess: [Token], ma
     @seam = @seam_after_cut_words(ledger, heard, guess, max_shift)
   }
 }
+
+// Whether the latest guess stands for every token that isn't closed.
+pub fn Window.is_whole(self, ledger: Ledger) -> Bool { @seam == 0 and ledger.forgotten == @closed }
 
 // The seam usually follows all that's behind the window, but a recognizer often hears the last few
 // of those tokens again, a little later.
