@@ -157,6 +157,7 @@ pub fn Settler.offer(edit self, guess: Guess, now: Duration) -> Update fails Ref
         before.tentative,
         @spelled(),
         @window.seam,
+        @window.is_whole(@ledger),
         open,
       )
   }
@@ -362,6 +363,7 @@ fn Settler.absorb(edit self, tokens: [Token], now: Duration) -> List<Correction>
     old @tentative,
     @spelled(),
     @window.seam,
+    @window.is_whole(@ledger),
     @ledger.readings().size,
   )
   claim (@window.is_whole(@ledger) and ledger.are_confirmed((old @ledger).entries, tokens))
@@ -381,7 +383,8 @@ fn Settler.absorb(edit self, tokens: [Token], now: Duration) -> List<Correction>
   @window.join(@ledger, heard, tokens, @policy.max_shift)
   seam = @window.seam
   guess = heard[..seam] + tokens
-  parts = division.divide(guess, seam, @ledger, @tentative, @policy.max_shift)
+  parts =
+    division.divide(guess, seam, @window.is_whole(@ledger), @ledger, @tentative, @policy.max_shift)
 
   @was_final = false
   @tentative = survival.carry_over(@tentative, parts.partners, guess, parts.open(), seam, now)

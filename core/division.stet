@@ -3,8 +3,8 @@
 import ./align { Known, are_in_order }
 import ./anchor
 import ./ledger {
-  Entry, Ledger, are_confirmed, are_ends, end_as_before, is_any_back_in, is_any_dropped_in,
-  readings_of, spare_passed,
+  Entry, Ledger, are_confirmed, are_ends, end_as_before, has_readings, is_any_back_in,
+  is_any_dropped_in, readings_of, spare_passed,
 }
 import ./release { Tentative }
 import ./survival { is_steady }
@@ -31,10 +31,12 @@ fn Division.survivors(self) -> Size {
   @partners.count(partner => partner is some(at) and at >= @open())
 }
 
-// The tokens before guess[seam] were kept from earlier guesses.
+// The tokens before guess[seam] were kept from earlier guesses. A whole guess has none of those,
+// and nothing before it has been forgotten unless it's closed.
 pub fn divide(
   guess: [Token],
   seam: Size,
+  is_whole: Bool,
   ledger: Ledger,
   tentative: [Tentative],
   max_shift: Duration,
@@ -43,21 +45,30 @@ pub fn divide(
   claim result.ends.size == ledger.entries.size and are_ends(result.ends, guess.size)
   claim result.partners.size == tentative.size and are_in_order(result.partners, guess.size)
   claim spare_passed(ledger.entries, seam, result.ends)
-  claim is_open_from(ledger.entries, tentative, guess, seam, result.open())
+  claim is_open_from(ledger.entries, tentative, guess, seam, is_whole, result.open())
+  claim (is_whole and are_confirmed(ledger.entries, guess))
+    or keeps_readings(ledger.entries, guess, result.open())
   claim every i in 0..tentative.size {
     if is_steady(tentative, guess[result.open()..], i) { result.partners[i] == result.open() + i }
   }
 
   claim result.open() <= seam
     or takes_no_more(ledger.entries, tentative.map(each => each.token), guess, result.open())
-  claim if seam == 0 and ledger.is_confirmed_by(guess) {
+  claim if seam == 0 and is_whole and ledger.is_confirmed_by(guess) {
     every i, end in result.ends { end == i + 1 }
   }
 
   known = tentative.map(each => Known { token: each.token, is_committed: false })
   heard = ledger.heard() + tentative.map(each => each.token)
-  var parts = if ledger.is_confirmed_by(guess) and ledger.has_one_each_before(seam) {
-    // A guess that begins with all of the committed texts is taken at its word, whatever its times.
+  open = ledger.heard_size()
+  has_same_words = ledger.is_kept_in(guess)
+
+  // A guess that begins with all of the committed texts is taken at its word, whatever its times.
+  // In a window, the readings themselves can begin with the few that are remembered.
+  is_at_its_word = ledger.is_confirmed_by(guess)
+    and ledger.has_one_each_before(seam)
+    and (is_whole or not has_same_words or open <= ledger.entries.size)
+  var parts = if is_at_its_word {
     after_committed(guess, List.filled_by(ledger.entries.size, i => Size(i + 1)), known, max_shift)
   } else if have_same_texts(guess, heard) {
     proof may_end_as_before(ledger.entries, guess)
@@ -68,11 +79,37 @@ pub fn divide(
   } else {
     var aligned = up_to_anchor(guess, seam, ledger, known, max_shift)
     ledger.keep_passed(guess, seam, edit aligned.ends)
-    aligned
+
+    // Readings whose words are all there don't shrink, and grow only if their end is in doubt. It
+    // always is after a seam, which may have been put in the wrong place.
+    if has_same_words
+        and seam <= open
+        and aligned.open() != open
+        and (aligned.open() < open
+          or (seam == 0 and is_end_certain(ledger, tentative, guess[open..]))) {
+      proof may_end_as_before(ledger.entries, guess)
+      kept = anchored(guess, ledger, ledger.ends(), known, max_shift)
+      Division { ..kept, first_shift: aligned.first_shift }
+    } else {
+      aligned
+    }
   }
 
   parts.pair_steady(guess, tentative)
   parts
+}
+
+// Whether the readings end with the last committed word, or `rest` begins with the first tentative
+// one. A missing word that has come back could have pushed equal ones along, so it leaves a doubt.
+fn is_end_certain(ledger: Ledger, tentative: [Tentative], rest: [Token]) -> Bool {
+  if ledger.has_any_back_in(rest) { return false }
+  if tentative.first() is some(was) and rest.first() is some(next) and next.is_like(was.token) {
+    return true
+  }
+
+  ledger.entries.last() is some(last)
+    and last.reading.last() is some(end)
+    and end.is_like(last.token)
 }
 
 // An alignment weighs all the tokens against each other, so it can lose track of some that plainly
@@ -218,6 +255,7 @@ pub spec fn is_open_from(
   tentative: [Tentative],
   guess: [Token],
   seam: Int,
+  is_whole: Bool,
   open: Int,
 ) -> Bool {
   heard = readings_of(entries)
@@ -229,8 +267,12 @@ pub spec fn is_open_from(
     return open == heard.size or is_any_back_in(entries, guess[seam..])
   }
 
-  // A guess that begins with the committed texts is taken at its word, whatever its times.
-  if are_confirmed(entries, guess) and ledger.have_one_each(entries, seam) {
+  // A guess that begins with the committed texts is taken at its word, whatever its times. Only a
+  // whole one is, if that would shorten readings that it still has.
+  would_shorten = has_readings(entries, guess) and heard.size > entries.size
+  if are_confirmed(entries, guess)
+      and ledger.have_one_each(entries, seam)
+      and (is_whole or not would_shorten) {
     return open == entries.size
   }
 
@@ -241,9 +283,14 @@ pub spec fn is_open_from(
   }
 
   // Standing corrections and respellings take no later word, unless it's one that was dropped.
-  if anchor.stays_in_place(entries, tentative.first()?.token, guess, seam)
-      or goes_on_from(entries, tentative.first()?.token, guess) {
-    open == heard.size or is_any_dropped_in(entries, guess[heard.size..])
+  if anchor.stays_in_place(entries, tentative.first()?.token, guess, seam) {
+    return open == heard.size or is_any_dropped_in(entries, guess[heard.size..])
+  }
+
+  // If the times have changed too, it can also be one that was replaced.
+  if seam == 0 and goes_on_from(entries, tentative.first()?.token, guess) {
+    rest = guess[heard.size..]
+    open == heard.size or is_any_dropped_in(entries, rest) or is_any_back_in(entries, rest)
   }
 }
 
@@ -260,11 +307,6 @@ spec fn goes_on_from(entries: [Entry], next: Token?, guess: [Token]) -> Bool {
   keeps_next =
     next is some(was) and guess.get(readings_of(entries).size) is some(token) and token.is_like(was)
   has_readings(entries, guess) and (keeps_last or keeps_next)
-}
-
-spec fn has_readings(entries: [Entry], guess: [Token]) -> Bool {
-  heard = readings_of(entries)
-  heard.size <= guess.size and every at, was in heard { guess[at].is_like(was) }
 }
 
 // However a guess is divided, the readings take in no token after the last that they have a reason

@@ -1,7 +1,7 @@
 // Remembers the committed tokens, and what the latest guess has in the place of each.
 
 import ./align { Known, are_in_order }
-import ./token { Token, have_same_texts }
+import ./token { Token, begins_with, have_same_texts }
 
 // Says that the latest guess has `reading` in the place of the committed token at `index`, whose
 // text is `committed`. The reading may be empty, or have several tokens. It replaces any earlier
@@ -113,6 +113,17 @@ pub fn Ledger.heard_size(self) -> Size {
 
 pub fn Ledger.is_confirmed_by(self, guess: [Token]) -> Bool {
   @entries.size <= guess.size and every i, entry in @entries { guess[i].text == entry.token.text }
+}
+
+// Whether the guess begins with the words of the readings, at any times.
+pub fn Ledger.is_kept_in(self, guess: [Token]) -> Bool {
+  claim result == has_readings(@entries, guess)
+
+  begins_with(guess, @heard())
+}
+
+pub fn Ledger.has_any_back_in(self, guess: [Token]) -> Bool {
+  @entries.any(entry => entry.is_back_in(guess))
 }
 
 // Whether the first `seam` tokens that were heard belong to one entry each. If they don't, a guess
@@ -253,8 +264,7 @@ pub fn Ledger.keep_passed(self, guess: [Token], seam: Size, edit ends: List<Size
   }
 
   for i, was in @ends() {
-    may_grow =
-      was >= seam or (i == ends.size - 1 and @entries.any(entry => entry.is_back_in(guess[seam..])))
+    may_grow = was >= seam or (i == ends.size - 1 and @has_any_back_in(guess[seam..]))
     ends[i] = if may_grow { max(ends[i], min(was, seam)) } else { was }
   }
 }
@@ -360,6 +370,11 @@ pub spec fn have_one_each(entries: [Entry], seam: Int) -> Bool {
 // Whether the guess begins with the committed texts.
 pub spec fn are_confirmed(entries: [Entry], guess: [Token]) -> Bool {
   guess.size >= entries.size and every i, entry in entries { guess[i].text == entry.token.text }
+}
+
+pub spec fn has_readings(entries: [Entry], guess: [Token]) -> Bool {
+  heard = readings_of(entries)
+  heard.size <= guess.size and every at, was in heard { guess[at].is_like(was) }
 }
 
 // The readings that ended before the seam end where they did, and the others end no earlier than

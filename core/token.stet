@@ -65,6 +65,10 @@ pub fn have_same_texts(a: [Token], b: [Token]) -> Bool {
   a.size == b.size and every i in 0..a.size { a[i].text == b[i].text }
 }
 
+pub fn begins_with(guess: [Token], words: [Token]) -> Bool {
+  words.size <= guess.size and every i in 0..words.size { guess[i].is_like(words[i]) }
+}
+
 // Whether a token has an earlier one's text, and its times give or take 50 ms.
 pub spec fn Token.is_unchanged_from(self, was: Token) -> Bool {
   @text == was.text and (@start - was.start).abs() <= 50ms and (@end - was.end).abs() <= 50ms

@@ -3,7 +3,7 @@
 import ./align { Known }
 import ./anchor
 import ./ledger { Ledger }
-import ./token { Token, have_same_texts }
+import ./token { Token, begins_with, have_same_texts }
 
 // Guesses cover the input from the time `from`. The first `behind` of the tokens that are
 // remembered come before that, and the latest guess began after the first `seam` of them.
@@ -220,10 +220,6 @@ fn common_size(a: [Token], b: [Token]) -> Size {
   var size: Size = 0
   while size < min(a.size, b.size) and a[size].is_like(b[size]) { size += 1 }
   size
-}
-
-fn begins_with(guess: [Token], echo: [Token]) -> Bool {
-  echo.size <= guess.size and every i in 0..echo.size { guess[i].is_like(echo[i]) }
 }
 
 // How many of the remembered tokens the window has passed, and the latest guess hasn't heard again.
