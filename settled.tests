@@ -553,3 +553,31 @@ test "a digit isn't lost when the guess gains punctuation and moves back" {
   var settler = settled_on("five 300-600, five 600-900")
   expect settler.finish("Five, five, five.", 1s) == "five. | [0 five>Five,] [1 five>five,]"
 }
+
+test "a word isn't repeated when the guess moves, and has an insertion or a swap too" {
+  (line, expected) = each(
+    ("the very big old cat sat down", "down | [1 cat>very big old cat]"),
+    ("the cat very very nearly sat down", "down | [2 sat>very very nearly sat]"),
+    ("the sat cat down", "down | [1 cat>] [2 sat>sat cat]"),
+  )
+  var settler = settled_on("the 0-300, cat 300-600, sat 600-900")
+  tokens = spoken(line, each(0s, 1s, 1h))
+  expect shown(settler.offer(Guess { from: 0s, tokens, is_final: true }, 1s)) == expected
+}
+
+test "a word that's dropped at the start of a window moves with the others" {
+  var settler = settled_on(on_the_mat)
+  for line in ["the 300-600, mat 600-900", "mat 600-900", "mat 1600-1900"] {
+    _ = settler.hear(1s, line, 300ms)
+  }
+
+  expect settler.hear(1s, "the 1300-1600, map 1600-1900, today 1900-2200", 300ms)
+    == "| today [1 the>the] [2 mat>map]"
+}
+
+test "a word that takes in a pause, or gives one up, doesn't move the next" {
+  (was, end) = each((300, 1000), (1000, 300))
+  var settler = settled_on("well 0-{was}, cat 1000-1300")
+  expect settler.hear(1s, "well 0-{end}, bat 1000-1300, sat 1300-1600, down 1600-1900")
+    == "| sat down [1 cat>bat]"
+}
