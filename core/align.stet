@@ -9,9 +9,9 @@ pub data Known { token: Token, is_committed: Bool, alias: Token? = none }
 
 // How much later this is now, if `heard` is it or its alias.
 pub fn Known.shift_to(self, heard: Token) -> Duration? {
-  if heard.is_like(@token) { return heard.end - @token.end }
+  if heard.is_like(@token) { return @token.shift_to(heard) }
   alias = try @alias
-  if heard.is_like(alias) { heard.end - alias.end } else { none }
+  if heard.is_like(alias) { alias.shift_to(heard) } else { none }
 }
 
 // Losing track of a committed token costs the most, since it could then be released again.
@@ -35,11 +35,17 @@ fn Cost.plus(self, penalty: Int, distance: Duration = 0s) -> Cost {
 
 type Move = pair | lose_known | pass_guessed
 
-// Returns the position in the guess of each known token, or none if it isn't there.
+// Returns the position in the guess of each known token, or none if it isn't there. They're
+// expected `shift` later than they were.
 //
 // Most guesses differ little from the last, so the search starts by allowing for few lost tokens.
 // Each loss adds to the penalty, so a penalty within the allowance shows that more wouldn't help.
-pub fn find_partners(known: [Known], guess: [Token], max_shift: Duration) -> List<Size?> {
+pub fn find_partners(
+  known: [Known],
+  guess: [Token],
+  max_shift: Duration,
+  shift: Duration = 0s,
+) -> List<Size?> {
   claim result.size == known.size and are_in_order(result, guess.size)
   claim are_alike(known, guess, result)
 
@@ -47,7 +53,7 @@ pub fn find_partners(known: [Known], guess: [Token], max_shift: Duration) -> Lis
   loop {
     decreases max(known.size - losses, 0)
 
-    search = search_band(known, guess, losses, max_shift)
+    search = search_band(known, guess, losses, max_shift, shift)
     if search.penalty <= losses or losses >= known.size { return follow(search.rows, guess.size) }
     losses = min(search.penalty, 4 * losses)
   }
@@ -61,7 +67,13 @@ data Search { rows: List<Row>, penalty: Int }
 // For each row and column, finds how best to align known[row..] with guess[column..]. It looks only
 // at the band of columns that an alignment can reach if it loses at most `losses` known tokens.
 // What's left of the guess after the last known token is new, and costs nothing.
-fn search_band(known: [Known], guess: [Token], losses: Int, max_shift: Duration) -> Search {
+fn search_band(
+  known: [Known],
+  guess: [Token],
+  losses: Int,
+  max_shift: Duration,
+  shift: Duration,
+) -> Search {
   require losses >= 1 and losses >= known.size - guess.size
   claim result.rows.size == known.size
   claim every i, row in result.rows { row.pairs_alike(known[i], guess) }
@@ -72,6 +84,7 @@ fn search_band(known: [Known], guess: [Token], losses: Int, max_shift: Duration)
   var costs = copy below
 
   for row, each in reverse known {
+    expected = each.token.moved_by(shift)
     key = each.token.key()
     alias_key = each.alias.map(alias => alias.key()) else key
     lost_penalty = if each.is_committed { lost_committed_penalty } else { lost_tentative_penalty }
@@ -83,7 +96,7 @@ fn search_band(known: [Known], guess: [Token], losses: Int, max_shift: Duration)
       var best = if column > row - losses { below[column].plus(lost_penalty) } else { outside_band }
       var move = Move.lose_known
       if guess.get(column) is some(token) {
-        is_late = token.start - each.token.end > max_shift
+        is_late = token.start - expected.end > max_shift
         if column < last {
           passed = costs[column + 1].plus(if is_late { late_token_penalty } else { 0 })
           if passed < best { (best, move) = (passed, :pass_guessed) }
@@ -93,7 +106,7 @@ fn search_band(known: [Known], guess: [Token], losses: Int, max_shift: Duration)
           // Once it has been corrected, its own text far away is no better a sign than its alias.
           is_sure = keys[column] == key and (alias_key == key or not is_late)
           penalty = if is_sure { 0 } else { alias_penalty }
-          paired = below[column + 1].plus(penalty, token.distance_to(each.token))
+          paired = below[column + 1].plus(penalty, token.distance_to(expected))
           if paired <= best { (best, move) = (paired, :pair) }
         }
       }
@@ -157,6 +170,25 @@ pub fn first_shift(known: [Known], guess: [Token], seam: Size, partners: [Size?]
         and each.shift_to(guess[partner]) is some(shift) {
       return shift
     }
+  }
+
+  0s
+}
+
+// How far a guess has moved as a whole, if it's plainly more than the max_shift that's allowed for
+// anyway. That goes by the first word that has kept its position and comes nowhere else, since
+// equal words could be mixed up.
+pub fn far_shift(heard: [Token], guess: [Token], max_shift: Duration) -> Duration {
+  var counts = Map<Text, Int>()
+  for at, was in heard.first_items(guess.size) {
+    if not guess[at].is_like(was) { continue }
+    shift = was.shift_to(guess[at])
+    if shift.abs() <= max_shift { break }
+    if counts.is_empty() {
+      for token in heard + guess { counts.increment(token.key()) }
+    }
+
+    if counts.get(was.key()) == 2 { return shift }
   }
 
   0s

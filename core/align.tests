@@ -86,7 +86,7 @@ test "the narrow search finds what a full one does" (
   })
 
   guess = after.map(((word, beat)) => token_at(word, beat))
-  full = search_band(known, guess, known.size + 1, 500ms)
+  full = search_band(known, guess, known.size + 1, 500ms, 0s)
   expect full.penalty == plain_penalty(known, guess)
   expect find_partners(known, guess, 500ms) == follow(full.rows, guess.size)
 }

@@ -62,6 +62,7 @@ pub fn divide(
   heard = ledger.heard() + tentative.map(each => each.token)
   open = ledger.heard_size()
   has_same_words = ledger.is_kept_in(guess)
+  shift = align.far_shift(heard[seam..], guess[seam..], max_shift)
 
   // A guess that begins with all of the committed texts is taken at its word, whatever its times.
   // In a window, the readings themselves can begin with the few that are remembered.
@@ -69,15 +70,21 @@ pub fn divide(
     and ledger.has_one_each_before(seam)
     and (is_whole or not has_same_words or open <= ledger.entries.size)
   var parts = if is_at_its_word {
-    after_committed(guess, List.filled_by(ledger.entries.size, i => Size(i + 1)), known, max_shift)
+    after_committed(
+      guess,
+      List.filled_by(ledger.entries.size, i => Size(i + 1)),
+      known,
+      max_shift,
+      shift,
+    )
   } else if have_same_texts(guess, heard) {
     proof may_end_as_before(ledger.entries, guess)
-    as_before(guess, ledger, heard)
+    as_before(guess, seam, ledger, heard)
   } else if anchor.is_respelled_in_place(guess, seam, ledger, known) {
     proof may_end_as_before(ledger.entries, guess)
-    anchored(guess, ledger, ledger.ends(), known, max_shift)
+    anchored(guess, ledger, ledger.ends(), known, max_shift, 0s)
   } else {
-    var aligned = up_to_anchor(guess, seam, ledger, known, max_shift)
+    var aligned = up_to_anchor(guess, seam, ledger, known, max_shift, shift)
     ledger.keep_passed(guess, seam, edit aligned.ends)
 
     // Readings whose words are all there don't shrink, and grow only if their end is in doubt. It
@@ -88,7 +95,7 @@ pub fn divide(
         and (aligned.open() < open
           or (seam == 0 and is_end_certain(ledger, tentative, guess[open..]))) {
       proof may_end_as_before(ledger.entries, guess)
-      kept = anchored(guess, ledger, ledger.ends(), known, max_shift)
+      kept = anchored(guess, ledger, ledger.ends(), known, max_shift, shift)
       Division { ..kept, first_shift: aligned.first_shift }
     } else {
       aligned
@@ -144,13 +151,14 @@ fn after_committed(
   take ends: List<Size>,
   tentative: [Known],
   max_shift: Duration,
+  shift: Duration,
 ) -> Division {
   proved require are_ends(ends, guess.size)
   claim result.ends == old ends
   claim result.partners.size == tentative.size and are_in_order(result.partners, guess.size)
 
   open = ends.last() else 0
-  partners = align.find_partners(tentative, guess[open..], max_shift)
+  partners = align.find_partners(tentative, guess[open..], max_shift, shift)
   Division { ends, partners: partners.map(partner => partner.map(at => Size(open + at))) }
 }
 
@@ -161,6 +169,7 @@ fn anchored(
   take ends: List<Size>,
   tentative: [Known],
   max_shift: Duration,
+  shift: Duration,
 ) -> Division {
   proved require ends.size == ledger.entries.size and are_ends(ends, guess.size)
   spec open = (old ends).last() else 0
@@ -177,18 +186,18 @@ fn anchored(
     end == (old ends)[i] or (end > (old ends)[i] and i == result.ends.size - 1)
   }
 
-  ledger.take_in_strays(guess, edit ends, max_shift, only_dropped: true)
-  after_committed(guess, ends, tentative, max_shift)
+  ledger.take_in_strays(guess, edit ends, max_shift, shift, only_dropped: true)
+  after_committed(guess, ends, tentative, max_shift, shift)
 }
 
 // Aligning the same words again could settle a close call the other way.
-fn as_before(guess: [Token], ledger: Ledger, heard: [Token]) -> Division {
+fn as_before(guess: [Token], seam: Size, ledger: Ledger, heard: [Token]) -> Division {
   ends = ledger.ends()
   open = ends.last() else 0
   Division {
     ends,
     partners: List.filled_by(heard.size - open, i => some(Size(open + i))),
-    first_shift: if guess.is_empty() { 0s } else { guess[0].end - heard[0].end },
+    first_shift: if seam < guess.size { heard[seam].shift_to(guess[seam]) } else { 0s },
   }
 }
 
@@ -200,20 +209,28 @@ fn up_to_anchor(
   ledger: Ledger,
   tentative: [Known],
   max_shift: Duration,
+  shift: Duration,
 ) -> Division {
   proved require every each in tentative { each.alias is none }
   claim result.ends.size == ledger.entries.size and are_ends(result.ends, guess.size)
   claim result.partners.size == tentative.size and are_in_order(result.partners, guess.size)
   claim takes_no_more(ledger.entries, tentative.map(each => each.token), guess, result.open())
 
-  moved = by_alignment(guess, seam, ledger, tentative, max_shift)
-  split = anchor.find_split(guess, seam, moved.open(), ledger, tentative) else return moved
-  if anchor.has_moved_along(guess, seam, split, ledger, tentative) { return moved }
+  moved = by_alignment(guess, seam, ledger, tentative, max_shift, shift)
+  placed = guess.map(token => token.moved_by(-shift))
+  split = anchor.find_split(placed, seam, moved.open(), ledger, tentative) else return moved
+  if anchor.has_moved_along(placed, seam, split, ledger, tentative) { return moved }
 
-  front =
-    by_alignment(guess[..split.guessed], seam, ledger, tentative[..split.tentative], max_shift)
-  stayed = anchored(guess, ledger, front.ends, tentative, max_shift)
-  if has_moved(guess, ledger, moved, stayed) { return moved }
+  front = by_alignment(
+    guess[..split.guessed],
+    seam,
+    ledger,
+    tentative[..split.tentative],
+    max_shift,
+    shift,
+  )
+  stayed = anchored(guess, ledger, front.ends, tentative, max_shift, shift)
+  if has_moved(placed, ledger, moved, stayed) { return moved }
   Division { ..stayed, first_shift: front.first_shift }
 }
 
@@ -235,16 +252,17 @@ fn by_alignment(
   ledger: Ledger,
   tentative: [Known],
   max_shift: Duration,
+  shift: Duration,
 ) -> Division {
   proved require every each in tentative { each.alias is none }
   claim result.ends.size == ledger.entries.size and are_ends(result.ends, guess.size)
   claim takes_no_more(ledger.entries, tentative.map(each => each.token), guess, result.open())
 
   known = ledger.known() + tentative
-  partners = align.find_partners(known, guess, max_shift)
+  partners = align.find_partners(known, guess, max_shift, shift)
   first_shift = align.first_shift(known, guess, seam, partners)
   var ends = ledger.ends_in(guess, seam, partners, first_shift)
-  ledger.take_in_strays(guess, edit ends, max_shift)
+  ledger.take_in_strays(guess, edit ends, max_shift, shift)
   Division { ends, partners: partners[ends.size..], first_shift }
 }
 

@@ -22,7 +22,7 @@ fn Entry.reread(self, reading: [Token], shift: Duration) -> Entry {
   claim result.token.text == @token.text and result.reading == reading
   claim result.is_timed_after(self)
 
-  token = Token { ..@token, start: @token.start + shift, end: @token.end + shift }
+  token = @token.moved_by(shift)
   last_heard = reading.last_where(each => each.is_like(token)) else @last_heard
   heard_until = reading.max_by(each => each.end)?.end else @heard_until
   Entry { token, last_heard, heard_until, reading }
@@ -31,6 +31,12 @@ fn Entry.reread(self, reading: [Token], shift: Duration) -> Entry {
 // Whether the guess has nothing in the token's time.
 pub fn Entry.is_silent_in(self, guess: [Token]) -> Bool {
   not guess.any(each => each.is_in_time_of(@token))
+}
+
+// Whether this is the token, near where it was last heard or where it would be after `shift`.
+fn Entry.could_be(self, token: Token, shift: Duration, max_shift: Duration) -> Bool {
+  (token.is_near(@last_heard, max_shift) or token.is_near(@token.moved_by(shift), max_shift))
+    and token.is_like(@last_heard)
 }
 
 // Whether the guess has the token, and its reading doesn't.
@@ -214,6 +220,7 @@ pub fn Ledger.take_in_strays(
   guess: [Token],
   edit ends: List<Size>,
   max_shift: Duration,
+  shift: Duration = 0s,
   only_dropped: Bool = false,
 ) {
   proved require ends.size == @entries.size and are_ends(ends, guess.size)
@@ -239,8 +246,7 @@ pub fn Ledger.take_in_strays(
 
     is_missing = not guess[start..ends[i]].any(token => token.is_like(entry.token))
     if is_missing
-        and guess[open..].find_where(token => token.could_be(entry.last_heard, max_shift))
-          is some(at)
+        and guess[open..].find_where(token => entry.could_be(token, shift, max_shift)) is some(at)
         and (not only_dropped or (start == ends[i] and entry.is_silent_in(guess))) {
       stretched = max(stretched, open + at + 1)
     }

@@ -38,6 +38,17 @@ internal fn Token.distance_to(self, other: Token) -> Duration {
   (@start - other.start).abs() + (@end - other.end).abs()
 }
 
+// How much later `other` is. That's the move that both ends share, since one alone is only a change
+// of length, as when a word takes in a pause.
+internal fn Token.shift_to(self, other: Token) -> Duration {
+  (at_start, at_end) = (other.start - @start, other.end - @end)
+  0s.clamp(min(at_start, at_end), max(at_start, at_end))
+}
+
+internal fn Token.moved_by(self, shift: Duration) -> Token {
+  Token { ..self, start: @start + shift, end: @end + shift }
+}
+
 // Whether two tokens have less than max_shift of silence between them.
 internal fn Token.is_near(self, other: Token, max_shift: Duration) -> Bool {
   max(@start - other.end, other.start - @end) < max_shift

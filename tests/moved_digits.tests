@@ -99,20 +99,20 @@ fn errors_after(move: Duration, coverage: Coverage) -> Text {
 }
 
 test errors_after {
-  -600ms, :whole  => "0 too many, 811 too few"
+  -600ms, :whole  => "0 too many, 650 too few"
   -300ms, :whole  => "0 too many, 548 too few"
   -100ms, :whole  => "0 too many, 306 too few"
   0s, :whole      => "0 too many, 27 too few"
   100ms, :whole   => "0 too many, 306 too few"
   300ms, :whole   => "205 too many, 187 too few"
-  600ms, :whole   => "215 too many, 143 too few"
-  2s, :whole      => "225 too many, 129 too few"
-  -600ms, :window => "0 too many, 1178 too few"
-  -300ms, :window => "82 too many, 779 too few"
+  600ms, :whole   => "156 too many, 119 too few"
+  2s, :whole      => "166 too many, 109 too few"
+  -600ms, :window => "0 too many, 1110 too few"
+  -300ms, :window => "82 too many, 780 too few"
   -100ms, :window => "245 too many, 479 too few"
   0s, :window     => "19 too many, 103 too few"
-  100ms, :window  => "245 too many, 479 too few"
-  300ms, :window  => "430 too many, 331 too few"
-  600ms, :window  => "479 too many, 254 too few"
-  2s, :window     => "363 too many, 274 too few"
+  100ms, :window  => "245 too many, 480 too few"
+  300ms, :window  => "430 too many, 350 too few"
+  600ms, :window  => "443 too many, 262 too few"
+  2s, :window     => "300 too many, 267 too few"
 }

@@ -256,11 +256,11 @@ test errors_in {
   :different, still_window    => "0 repeated, 0 lost, 227 extra, 0 missing"
   :different, moving_window   => "1 repeated, 0 lost, 214 extra, 506 missing"
   :yes_or_no, mistakes        => "181 repeated, 20 lost, 0 extra, 0 missing"
-  :yes_or_no, moving_mistakes => "201 repeated, 35 lost, 0 extra, 0 missing"
-  :yes_or_no, still_window    => "164 repeated, 52 lost, 412 extra, 188 missing"
-  :yes_or_no, moving_window   => "65 repeated, 112 lost, 223 extra, 1094 missing"
+  :yes_or_no, moving_mistakes => "204 repeated, 35 lost, 0 extra, 0 missing"
+  :yes_or_no, still_window    => "165 repeated, 53 lost, 412 extra, 188 missing"
+  :yes_or_no, moving_window   => "64 repeated, 118 lost, 223 extra, 1092 missing"
   :dictated, mistakes         => "80 repeated, 10 lost, 0 extra, 0 missing"
-  :dictated, moving_mistakes  => "79 repeated, 13 lost, 0 extra, 0 missing"
-  :dictated, still_window     => "111 repeated, 8 lost, 390 extra, 113 missing"
-  :dictated, moving_window    => "74 repeated, 17 lost, 278 extra, 660 missing"
+  :dictated, moving_mistakes  => "80 repeated, 13 lost, 0 extra, 0 missing"
+  :dictated, still_window     => "122 repeated, 8 lost, 390 extra, 113 missing"
+  :dictated, moving_window    => "78 repeated, 19 lost, 278 extra, 657 missing"
 }
