@@ -581,3 +581,41 @@ test "a word that takes in a pause, or gives one up, doesn't move the next" {
   expect settler.hear(1s, "well 0-{end}, bat 1000-1300, sat 1300-1600, down 1600-1900")
     == "| sat down [1 cat>bat]"
 }
+
+test "a word that's respelled where it stands isn't released twice, wherever the window cuts it" {
+  var settler = Settler.new(quick)
+  is_committed = each(false, true)
+  for _ in 0..if is_committed { 2 } else { 1 } { _ = settler.hear(1s, "on 0-300, their 300-600") }
+  expect settler.hear(1s, "there 300-600, mat 600-900", each(400ms, 500ms), is_final: true)
+    == if is_committed { "mat | [1 their>there]" } else { "on there mat |" }
+}
+
+test "words that a window hears again aren't repeated when the ones around them change" {
+  (committed, from, line) = each(
+    (on_the_mat, 800ms, "uh 800-820, mat 820-900"),
+    ("out 0-300, of 300-400, the 400-500", 500ms, "of 500-600, a 600-700"),
+    ("out 0-300, of 300-400, the 400-500", 500ms, "of 500-600"),
+    ("on 0-900, the 0-900, mat 0-900", 500ms, "on 0-900, the 0-900, rug 0-900"),
+  )
+  var settler = settled_on(committed)
+  expect settler.hear(1s, "{line}, today 900-1200", from, is_final: true).starts_with("today |")
+}
+
+test "tentative words aren't released twice when they all move far into the window" {
+  var settler = Settler.new(by_count)
+  _ = settler.say("a b c d e f")
+  expect settler.say_from(900ms, "a b c d e f g", true) == "a b c d e f g |"
+}
+
+test "nor lost when they move back out of it" {
+  var settler = Settler.new(by_count)
+  _ = settler.say("_ _ _ _ a b c d e f")
+  first = each("d", "x")
+  expect settler.say_from(900ms, "{first} e f g", true) == "a b c {first} e f g |"
+}
+
+test "a window's first word isn't kept as well when it's misheard as the next" {
+  var settler = Settler.new(by_count)
+  _ = settler.say("one two six ten four")
+  expect settler.say_from(300ms, "six six ten four", true) == "one six six ten four |"
+}
