@@ -107,7 +107,7 @@ pub fn Settler.offer(edit self, guess: Guess, now: Duration) -> Update fails Ref
   claim if succeeds {
     kept = @forgotten_since(before) + @window.passed()
     kept >= before.passed_at(guess.from)
-      or is_heard_again(heard[kept], guess.tokens, before.policy.max_shift)
+      or is_heard_again(heard, kept, guess.tokens, before.policy.max_shift)
   }
 
   claim if succeeds and not before.is_closed_by(guess) {
@@ -370,7 +370,7 @@ fn Settler.absorb(edit self, tokens: [Token], now: Duration) -> List<Correction>
     or division.keeps_readings((old @ledger).entries, @spelled(), @ledger.readings().size)
   claim if (old @window).covers_all(old @ledger) { @window.covers_all(@ledger) }
   claim @window.passed() >= (old @window).passed()
-    or is_heard_again(was[@window.passed()], tokens, @policy.max_shift)
+    or is_heard_again(was, @window.passed(), tokens, @policy.max_shift)
   claim every at in (old @window).edge()..was.size {
     if is_taken_up(was[at], tokens, @window.from) { @window.edge() <= at }
   }

@@ -619,3 +619,8 @@ test "a window's first word isn't kept as well when it's misheard as the next" {
   _ = settler.say("one two six ten four")
   expect settler.say_from(300ms, "six six ten four", true) == "one six six ten four |"
 }
+
+test "a digit that's said again two words later is new, even with no final guess between" {
+  var settler = settled_on("four 0-300, five 300-600, six 600-900")
+  expect settler.hear(1s, "five 900-1200, nine 1200-1500", 900ms) == "| five nine"
+}

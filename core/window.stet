@@ -46,8 +46,16 @@ pub fn Window.advance(
   // A token that the start cuts in two goes with its larger part.
   while @behind < heard.size and heard[@behind].middle() <= from { @behind += 1 }
 
-  // Tokens that seemed to be just inside were really outside, if the guess begins right after them.
+  // If the guess has moved back, so have the tokens before it.
   first = guess.first() else return
+  shift = shift_at(@behind, heard, guess, max_shift)
+  while heard.get(@behind) is some(next)
+      and next.middle() + shift <= min(from, first.start)
+      and not next.is_like(first) {
+    @behind += 1
+  }
+
+  // Tokens that seemed to be just inside were really outside, if the guess begins right after them.
   for at in @behind..heard.size {
     if heard[at].could_be(first, max_shift) {
       @behind = at
@@ -64,7 +72,7 @@ pub fn Window.join(edit self, ledger: Ledger, heard: [Token], guess: [Token], ma
   claim @from == old @from and @seam <= heard.size and @behind <= @seam + guess.size
   claim if old self == Window {} { self == Window {} }
   claim if (old self).covers_all(ledger) { @covers_all(ledger) }
-  claim @passed() >= (old self).passed() or is_heard_again(heard[@passed()], guess, max_shift)
+  claim @passed() >= (old self).passed() or is_heard_again(heard, @passed(), guess, max_shift)
   claim every at in (old self).edge()..heard.size {
     if is_taken_up(heard[at], guess, @from) { @edge() <= at }
   }
@@ -74,7 +82,7 @@ pub fn Window.join(edit self, ledger: Ledger, heard: [Token], guess: [Token], ma
   // A guess that begins with all of the committed texts is taken at its word.
   if @is_whole(ledger) and ledger.is_confirmed_by(guess) { return }
 
-  if (@seam_by_place(ledger, heard, guess) else @seam_at_replaced_word(heard, guess))
+  if (@seam_by_place(ledger, heard, guess) else @seam_by_time(ledger, heard, guess, max_shift))
       is some(seam) {
     @seam = seam
     @behind = min(@behind, seam)
@@ -87,11 +95,11 @@ pub fn Window.join(edit self, ledger: Ledger, heard: [Token], guess: [Token], ma
 pub fn Window.is_whole(self, ledger: Ledger) -> Bool { @seam == 0 and ledger.forgotten == @closed }
 
 // The seam usually follows all that's behind the window, but a recognizer often hears the last few
-// of those tokens again, a little later.
+// of those tokens again, a little later. They can be much later, if the next one has moved along.
 fn Window.seam_by_text(self, heard: [Token], guess: [Token], max_shift: Duration) -> Size {
   proved require @seam <= heard.size and @behind <= heard.size
   claim result <= max(@seam, @behind) and @behind <= result + guess.size
-  claim result >= @passed() or is_heard_again(heard[result], guess, max_shift)
+  claim result >= @passed() or is_heard_again(heard, result, guess, max_shift)
 
   if have_same_texts(guess, heard[@seam..]) { return @seam }
   first = guess.first() else return @behind
@@ -100,9 +108,9 @@ fn Window.seam_by_text(self, heard: [Token], guess: [Token], max_shift: Duration
   var seam = @behind, nearest: Duration? = none
   for at, token in heard.first_items(@behind + 1) {
     distance = token.distance_to(first)
-    if distance <= (nearest else distance)
-        and token.could_be(first, max_shift)
-        and begins_with(guess, heard[at..@behind]) {
+    has_moved_along = at < @behind < heard.size and begins_with(guess, heard[at..@behind + 1])
+    is_echo = token.could_be(first, max_shift) and begins_with(guess, heard[at..@behind])
+    if distance <= (nearest else distance) and (is_echo or has_moved_along) {
       (seam, nearest) = (at, distance)
     }
   }
@@ -126,15 +134,71 @@ fn Window.seam_by_place(self, ledger: Ledger, heard: [Token], guess: [Token]) ->
   none
 }
 
-// A word inside the window is kept when a guess lacks it, in case it was really outside. It wasn't,
-// if a later guess begins with another word in its place.
-fn Window.seam_at_replaced_word(self, heard: [Token], guess: [Token]) -> Size? {
+// A token before the seam isn't kept if the guess begins by hearing it again, under any spelling. A
+// scrap of a cut word's end doesn't show that by itself.
+fn Window.seam_by_time(
+  self,
+  ledger: Ledger,
+  heard: [Token],
+  guess: [Token],
+  max_shift: Duration,
+) -> Size? {
   proved require @seam <= heard.size
-  claim if result is some(seam) { seam < @seam and begins_in_time_of(heard[seam], guess) }
+  claim if result is some(seam) {
+    seam < @seam and is_heard_again(heard, seam, guess, max_shift)
+  }
 
   first = try guess.first()
-  if heard.get(@seam) is some(next) and next.is_like(first) { return none }
-  heard[..@seam].find_last_where(each => each.start >= @from and each.has_place_of(first))
+  if @seam == 0 { return none }
+  shift = shift_at(@seam, heard, guess, max_shift)
+  placed = first.moved_by(-shift)
+  if heard.get(@seam) is some(next) and next.is_like(first) and next.is_in_time_of(placed) {
+    return none
+  }
+
+  if is_in_place_from(@seam, ledger, heard, guess) { return none }
+
+  for at, was in heard[..@seam] {
+    if not was.is_in_time_of(placed) { continue }
+    if shift <= max_shift and was.could_be(first, max_shift) { return at }
+    if was.is_in_time_of(first)
+        and (was.has_place_of(placed)
+          or placed.start <= was.middle()
+          or guess.any(each => each.is_in_time_of(was) and each.is_like(was))) {
+      return at
+    }
+  }
+
+  none
+}
+
+// So many words are enough to outvote a few that were misheard.
+const shift_voters = 7
+
+// How far a guess that begins at about heard[at] has moved. Unless it plainly begins just there,
+// that's the median of how far its first words are from the nearest equal ones.
+fn shift_at(at: Size, heard: [Token], guess: [Token], max_shift: Duration) -> Duration {
+  if at < heard.size and begins_with(guess, heard[at..].first_items(3)) {
+    return heard[at].shift_to(guess[0])
+  }
+
+  keys = heard.map(token => token.key())
+  var shifts = List<Duration>()
+  for token in guess.first_items(min(heard.size - at + 1, shift_voters)) {
+    key = token.key()
+    var nearest: Duration? = none
+    for i, was in heard {
+      if keys[i] != key or (i < at and not was.is_near(token, max_shift)) { continue }
+      shift = was.shift_to(token)
+      if shift.abs() <= (nearest else shift).abs() { nearest = shift }
+    }
+
+    if nearest is some(shift) { shifts.push(shift) }
+  }
+
+  if shifts.is_empty() { return 0s }
+  shifts.sort()
+  0s.clamp(shifts[(shifts.size - 1) / 2], shifts[shifts.size / 2])
 }
 
 // Whether the guess begins with heard[at..], changed only by respelling committed words.
@@ -244,9 +308,17 @@ spec fn begins_in_time_of(was: Token, guess: [Token]) -> Bool {
   guess.size > 0 and guess[0].is_in_time_of(was)
 }
 
-// Whether the guess begins in the time of an earlier token, or with the same word nearby.
-pub spec fn is_heard_again(was: Token, guess: [Token], max_shift: Duration) -> Bool {
-  begins_in_time_of(was, guess) or (guess.size > 0 and was.could_be(guess[0], max_shift))
+// Whether the guess begins in the time of heard[at], or with the same word nearby, or at any time
+// with that word and the next.
+pub spec fn is_heard_again(heard: [Token], at: Int, guess: [Token], max_shift: Duration) -> Bool {
+  0 <= at < heard.size
+    and guess.size > 0
+    and (begins_in_time_of(heard[at], guess)
+      or heard[at].could_be(guess[0], max_shift)
+      or (at + 1 < heard.size
+        and guess.size > 1
+        and guess[0].is_like(heard[at])
+        and guess[1].is_like(heard[at + 1])))
 }
 
 // Whether the guess begins with an earlier token that's mostly inside the window, unchanged.

@@ -107,12 +107,12 @@ test errors_after {
   300ms, :whole   => "205 too many, 187 too few"
   600ms, :whole   => "156 too many, 119 too few"
   2s, :whole      => "166 too many, 109 too few"
-  -600ms, :window => "0 too many, 1110 too few"
-  -300ms, :window => "82 too many, 780 too few"
-  -100ms, :window => "245 too many, 479 too few"
+  -600ms, :window => "3 too many, 1123 too few"
+  -300ms, :window => "81 too many, 777 too few"
+  -100ms, :window => "183 too many, 531 too few"
   0s, :window     => "19 too many, 103 too few"
-  100ms, :window  => "245 too many, 480 too few"
-  300ms, :window  => "430 too many, 350 too few"
-  600ms, :window  => "443 too many, 262 too few"
-  2s, :window     => "300 too many, 267 too few"
+  100ms, :window  => "183 too many, 523 too few"
+  300ms, :window  => "418 too many, 359 too few"
+  600ms, :window  => "443 too many, 271 too few"
+  2s, :window     => "295 too many, 283 too few"
 }

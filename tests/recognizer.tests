@@ -254,13 +254,13 @@ fn errors_in(speech: Speech, faults: Faults) -> Text {
 test errors_in {
   :different, moving_mistakes => "1 repeated, 0 lost, 0 extra, 0 missing"
   :different, still_window    => "0 repeated, 0 lost, 227 extra, 0 missing"
-  :different, moving_window   => "1 repeated, 0 lost, 214 extra, 506 missing"
+  :different, moving_window   => "0 repeated, 0 lost, 210 extra, 377 missing"
   :yes_or_no, mistakes        => "181 repeated, 20 lost, 0 extra, 0 missing"
   :yes_or_no, moving_mistakes => "204 repeated, 35 lost, 0 extra, 0 missing"
-  :yes_or_no, still_window    => "165 repeated, 53 lost, 412 extra, 188 missing"
-  :yes_or_no, moving_window   => "64 repeated, 118 lost, 223 extra, 1092 missing"
+  :yes_or_no, still_window    => "141 repeated, 53 lost, 243 extra, 204 missing"
+  :yes_or_no, moving_window   => "69 repeated, 119 lost, 159 extra, 1100 missing"
   :dictated, mistakes         => "80 repeated, 10 lost, 0 extra, 0 missing"
   :dictated, moving_mistakes  => "80 repeated, 13 lost, 0 extra, 0 missing"
-  :dictated, still_window     => "122 repeated, 8 lost, 390 extra, 113 missing"
-  :dictated, moving_window    => "78 repeated, 19 lost, 278 extra, 657 missing"
+  :dictated, still_window     => "115 repeated, 9 lost, 275 extra, 107 missing"
+  :dictated, moving_window    => "79 repeated, 19 lost, 229 extra, 596 missing"
 }
