@@ -624,3 +624,15 @@ test "a digit that's said again two words later is new, even with no final guess
   var settler = settled_on("four 0-300, five 300-600, six 600-900")
   expect settler.hear(1s, "five 900-1200, nine 1200-1500", 900ms) == "| five nine"
 }
+
+test "a committed word that's back in its own place isn't repeated, whatever stood in for it" {
+  var settler = settled_on("the 0-300, cat 900-1200")
+  reading = each("", ", fat 300-600")
+  _ = settler.hear(1s, "the 0-300{reading}")
+  _ = settler.hear(1s, "the 0-300{reading}, uh 1200-1300")
+  expect settler.hear(
+    1s,
+    "the 0-300{reading}, uh 1200-1300, cat 900-1200, sat 1300-1600",
+    is_final: true,
+  ).starts_with("sat |")
+}
