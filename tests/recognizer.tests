@@ -11,8 +11,10 @@ data Faults {
   // The chances, in percent, that a word is left out of a guess, and that it's misheard.
   dropped: Int = 0,
   misheard: Int = 0,
-  // Whether those mistakes are made only in words that have been committed.
+  // Whether those two mistakes are made only in words that have been committed.
   spares_new_words: Bool = false,
+  // The chance that a word comes after a short noise, which is never heard again.
+  inserted: Int = 0,
   // What a misheard word can become. If there are none, it's a word that's never heard again.
   wrong_words: List<Text> = [],
   // Each guess moves as a whole by up to this much, and each word by up to `jitter` more.
@@ -64,6 +66,12 @@ fn listen(truth: [Text], faults: Faults, seed: u64) -> Run {
       }
 
       start = word_time * i + shift + up_to(edit rng, faults.jitter)
+      if faults.inserted > 0 and rng.below(100) < faults.inserted {
+        noise = Token { text: "noise{heard}x{i}", start, end: start + 10ms }
+        tokens.push(noise)
+        sources[(noise.text, start)] = i
+      }
+
       tokens.push(Token { text, start, end: start + word_time })
       sources[(text, start)] = i
       run.fates[i] = Fate { is_plain: run.fates[i].is_plain and text == truth[i], last_text: text }
@@ -188,6 +196,13 @@ test "nor do dropped words in a sliding window" (seed: u64) {
   // A word that's dropped at the start of the window is kept, so the corrected text can have extra.
   errors = listen(different_words(), still_window, seed).errors()
   expect errors == Errors { extra: errors.extra }
+}
+
+test "a word that stays in its place never comes twice, whatever is heard around it" (seed: u64) {
+  // Close spellings make the words next to a missing one look like respellings of it.
+  truth = different_words().map(text => "word{text}")
+  faults = Faults { ..mistakes, dropped: 30, inserted: 20, window: each(8, word_count) }
+  expect listen(truth, faults, seed).has_no_text_twice()
 }
 
 test "repeated words come out exactly once, in order, if committed ones are misheard" (seed: u64) {
