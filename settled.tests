@@ -636,3 +636,11 @@ test "a committed word that's back in its own place isn't repeated, whatever sto
     is_final: true,
   ).starts_with("sat |")
 }
+
+test "nor is one that was kept at the start of a window, and comes back after a noise" {
+  var settler = Settler.new(quick)
+  _ = settler.hear(1s, "the 330-600, cat 600-900")
+  _ = settler.hear(1s, "cat 600-900", 300ms)
+  expect settler.hear(1s, "uh 300-320, the 330-600, cat 600-900", 300ms, is_final: true)
+    == "uh the cat |"
+}

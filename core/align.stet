@@ -179,6 +179,8 @@ pub fn first_shift(known: [Known], guess: [Token], seam: Size, partners: [Size?]
 // anyway. That goes by the first word that has kept its position and comes nowhere else, since
 // equal words could be mixed up.
 pub fn far_shift(heard: [Token], guess: [Token], max_shift: Duration) -> Duration {
+  claim result == 0s or result.abs() > max_shift
+
   var counts = Map<Text, Int>()
   for at, was in heard.first_items(guess.size) {
     if not guess[at].is_like(was) { continue }

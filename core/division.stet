@@ -4,7 +4,7 @@ import ./align { Known, are_in_order }
 import ./anchor
 import ./ledger {
   Entry, Ledger, are_confirmed, are_ends, end_as_before, has_readings, is_any_back_in,
-  is_any_dropped_in, readings_of, spare_passed,
+  is_any_stray_in, may_end_at, readings_of, spare_passed,
 }
 import ./release { Tentative }
 import ./survival { is_steady }
@@ -60,55 +60,76 @@ pub fn divide(
 
   known = tentative.map(each => Known { token: each.token, is_committed: false })
   heard = ledger.heard() + tentative.map(each => each.token)
-  open = ledger.heard_size()
-  has_same_words = ledger.is_kept_in(guess)
   shift = align.far_shift(heard[seam..], guess[seam..], max_shift)
 
   // A guess that begins with all of the committed texts is taken at its word, whatever its times.
   // In a window, the readings themselves can begin with the few that are remembered.
   is_at_its_word = ledger.is_confirmed_by(guess)
     and ledger.has_one_each_before(seam)
-    and (is_whole or not has_same_words or open <= ledger.entries.size)
+    and (is_whole or ledger.heard_size() <= ledger.entries.size or not ledger.is_kept_in(guess))
   var parts = if is_at_its_word {
-    after_committed(
-      guess,
-      List.filled_by(ledger.entries.size, i => Size(i + 1)),
-      known,
-      max_shift,
-      shift,
-    )
+    one_each = List.filled_by(ledger.entries.size, i => Size(i + 1))
+    after_committed(guess, one_each, known, max_shift, shift)
   } else if have_same_texts(guess, heard) {
-    proof may_end_as_before(ledger.entries, guess)
     as_before(guess, seam, ledger, heard)
   } else if anchor.is_respelled_in_place(guess, seam, ledger, known) {
     proof may_end_as_before(ledger.entries, guess)
     anchored(guess, ledger, ledger.ends(), known, max_shift, 0s)
   } else {
-    var aligned = up_to_anchor(guess, seam, ledger, known, max_shift, shift)
-    ledger.keep_passed(guess, seam, edit aligned.ends)
-
-    // Readings whose words are all there don't shrink, and grow only if their end is in doubt. It
-    // always is after a seam, which may have been put in the wrong place.
-    if has_same_words
-        and seam <= open
-        and aligned.open() != open
-        and (aligned.open() < open
-          or (seam == 0 and is_end_certain(ledger, tentative, guess[open..]))) {
-      proof may_end_as_before(ledger.entries, guess)
-      kept = anchored(guess, ledger, ledger.ends(), known, max_shift, shift)
-      Division { ..kept, first_shift: aligned.first_shift }
-    } else {
-      aligned
-    }
+    realigned(guess, seam, ledger, known, max_shift, shift)
   }
 
   parts.pair_steady(guess, tentative)
   parts
 }
 
+// Aligns the guess, but holds to what's known of the readings without that.
+fn realigned(
+  guess: [Token],
+  seam: Size,
+  ledger: Ledger,
+  tentative: [Known],
+  max_shift: Duration,
+  shift: Duration,
+) -> Division {
+  proved require seam <= guess.size and every each in tentative { each.alias is none }
+  spec entries = ledger.entries
+  spec size = readings_of(entries).size
+  claim result.ends.size == entries.size and are_ends(result.ends, guess.size)
+  claim result.partners.size == tentative.size and are_in_order(result.partners, guess.size)
+  claim spare_passed(entries, seam, result.ends) and keeps_readings(entries, guess, result.open())
+  claim if seam > size {
+    result.open() == size or is_any_back_in(entries, guess[seam..])
+  }
+
+  claim if seam == 0 and goes_on_from(entries, tentative.first()?.token, guess) {
+    result.open() == size
+      or is_any_stray_in(entries, guess[size..])
+      or is_any_back_in(entries, guess[size..])
+  }
+
+  claim result.open() <= seam
+    or takes_no_more(entries, tentative.map(each => each.token), guess, result.open())
+
+  var aligned = up_to_anchor(guess, seam, ledger, tentative, max_shift, shift)
+  ledger.keep_passed(guess, seam, edit aligned.ends)
+  open = ledger.heard_size()
+  if aligned.open() == open or not ledger.is_kept_in(guess) { return aligned }
+
+  // Readings whose words are all there don't shrink, and grow only if their end is in doubt. It
+  // always is after a seam, which may have been put in the wrong place.
+  if aligned.open() > open and (seam > 0 or not is_end_certain(ledger, tentative, guess[open..])) {
+    return aligned
+  }
+
+  proof may_end_as_before(entries, guess)
+  kept = anchored(guess, ledger, ledger.ends(), tentative, max_shift, shift)
+  Division { ..kept, first_shift: aligned.first_shift }
+}
+
 // Whether the readings end with the last committed word, or `rest` begins with the first tentative
 // one. A missing word that has come back could have pushed equal ones along, so it leaves a doubt.
-fn is_end_certain(ledger: Ledger, tentative: [Tentative], rest: [Token]) -> Bool {
+fn is_end_certain(ledger: Ledger, tentative: [Known], rest: [Token]) -> Bool {
   if ledger.has_any_back_in(rest) { return false }
   if tentative.first() is some(was) and rest.first() is some(next) and next.is_like(was.token) {
     return true
@@ -179,7 +200,7 @@ fn anchored(
     or (result.open() > 0
       and any entry in ledger.entries { entry.is_known_as(guess[result.open() - 1]) })
   claim if end_as_before(ledger.entries, old ends) {
-    result.open() == open or is_any_dropped_in(ledger.entries, guess[open..])
+    result.open() == open or is_any_stray_in(ledger.entries, guess[open..])
   }
 
   claim every i, end in result.ends {
@@ -192,6 +213,10 @@ fn anchored(
 
 // Aligning the same words again could settle a close call the other way.
 fn as_before(guess: [Token], seam: Size, ledger: Ledger, heard: [Token]) -> Division {
+  proved require ledger.readings().is_prefix_of(heard) and have_same_texts(guess, heard)
+  claim every limit: Duration { may_end_at(ledger.entries, guess, result.open(), limit) }
+
+  proof may_end_as_before(ledger.entries, guess)
   ends = ledger.ends()
   open = ends.last() else 0
   Division {
@@ -300,15 +325,16 @@ pub spec fn is_open_from(
     return open == heard.size
   }
 
-  // Standing corrections and respellings take no later word, unless it's one that was dropped.
+  // Standing corrections and respellings take no later word, unless it's one that was dropped, or
+  // is back in its own place.
   if anchor.stays_in_place(entries, tentative.first()?.token, guess, seam) {
-    return open == heard.size or is_any_dropped_in(entries, guess[heard.size..])
+    return open == heard.size or is_any_stray_in(entries, guess[heard.size..])
   }
 
-  // If the times have changed too, it can also be one that was replaced.
+  // If the times have changed too, it can be any that was missing.
   if seam == 0 and goes_on_from(entries, tentative.first()?.token, guess) {
     rest = guess[heard.size..]
-    open == heard.size or is_any_dropped_in(entries, rest) or is_any_back_in(entries, rest)
+    open == heard.size or is_any_stray_in(entries, rest) or is_any_back_in(entries, rest)
   }
 }
 
@@ -333,7 +359,7 @@ pub spec fn takes_no_more(entries: [Entry], tentative: [Token], guess: [Token], 
   every limit: Duration {
     if ledger.move_at_most(entries, guess, limit)
         and every was in tentative { was.moves_at_most(guess, limit) } {
-      ledger.may_end_at(entries, guess, open, limit)
+      may_end_at(entries, guess, open, limit)
     }
   }
 }
@@ -346,7 +372,7 @@ proof fn may_end_as_before(entries: [Entry], guess: [Token]) {
   require heard.size <= guess.size
   require last < 0 or guess[last].is_like(heard[last]) or guess[last].is_in_time_of(heard[last])
 
-  claim every limit: Duration { ledger.may_end_at(entries, guess, heard.size, limit) }
+  claim every limit: Duration { may_end_at(entries, guess, heard.size, limit) }
 
   if last >= 0 { ledger.is_in_a_reading(entries, last) }
 }

@@ -39,6 +39,11 @@ fn Entry.could_be(self, token: Token, shift: Duration, max_shift: Duration) -> B
     and token.is_like(@last_heard)
 }
 
+// Whether `token` has the place where this was last heard, and no part of its reading has.
+fn Entry.is_back_in_place(self, reading: [Token], token: Token) -> Bool {
+  token.has_place_of(@last_heard) and not reading.any(each => each.has_place_of(@last_heard))
+}
+
 // Whether the guess has the token, and its reading doesn't.
 fn Entry.is_back_in(self, guess: [Token]) -> Bool {
   not @reading.any(each => each.is_like(@token)) and guess.any(each => each.is_like(@token))
@@ -129,6 +134,8 @@ pub fn Ledger.is_kept_in(self, guess: [Token]) -> Bool {
 }
 
 pub fn Ledger.has_any_back_in(self, guess: [Token]) -> Bool {
+  claim result == is_any_back_in(@entries, guess)
+
   @entries.any(entry => entry.is_back_in(guess))
 }
 
@@ -214,7 +221,8 @@ pub fn Ledger.ends_in(
 
 // The last defense against a repeat. An alignment keeps the order, so it can leave a committed
 // token unpaired while the same word, at about the same time, looks new. The last reading is then
-// stretched to take that word in. With only_dropped, a token that has been replaced is left out.
+// stretched to take that word in. With only_dropped, a token that has been replaced is left out,
+// unless it's back in its own place.
 pub fn Ledger.take_in_strays(
   self,
   guess: [Token],
@@ -227,7 +235,7 @@ pub fn Ledger.take_in_strays(
   claim ends.size == @entries.size and are_ends(ends, guess.size)
   claim if only_dropped
       and end_as_before(@entries, old ends)
-      and not is_any_dropped_in(@entries, guess[((old ends).last() else 0)..]) {
+      and not is_any_stray_in(@entries, guess[((old ends).last() else 0)..]) {
     ends == old ends
   }
 
@@ -247,7 +255,9 @@ pub fn Ledger.take_in_strays(
     is_missing = not guess[start..ends[i]].any(token => token.is_like(entry.token))
     if is_missing
         and guess[open..].find_where(token => entry.could_be(token, shift, max_shift)) is some(at)
-        and (not only_dropped or (start == ends[i] and entry.is_silent_in(guess))) {
+        and (not only_dropped
+          or (start == ends[i] and entry.is_silent_in(guess))
+          or entry.is_back_in_place(guess[start..ends[i]], guess[open + at])) {
       stretched = max(stretched, open + at + 1)
     }
 
@@ -354,10 +364,13 @@ pub spec fn is_any_back_in(entries: [Entry], guess: [Token]) -> Bool {
   }
 }
 
-// Whether the guess has a committed word whose reading is empty.
-pub spec fn is_any_dropped_in(entries: [Entry], guess: [Token]) -> Bool {
+// Whether the guess has a committed word whose reading is empty, or one in its own place.
+pub spec fn is_any_stray_in(entries: [Entry], guess: [Token]) -> Bool {
   any entry in entries {
-    entry.reading.size == 0 and any each in guess { each.is_like(entry.last_heard) }
+    any each in guess {
+      each.is_like(entry.last_heard)
+        and (entry.reading.size == 0 or each.has_place_of(entry.last_heard))
+    }
   }
 }
 

@@ -159,12 +159,15 @@ fn Window.seam_by_time(
   if is_in_place_from(@seam, ledger, heard, guess) { return none }
 
   for at, was in heard[..@seam] {
+    // Something may have been inserted before it.
+    if was.end >= placed.start
+        and guess.any(each => each.is_in_time_of(was) and each.is_like(was)) {
+      return at
+    }
+
     if not was.is_in_time_of(placed) { continue }
     if shift <= max_shift and was.could_be(first, max_shift) { return at }
-    if was.is_in_time_of(first)
-        and (was.has_place_of(placed)
-          or placed.start <= was.middle()
-          or guess.any(each => each.is_in_time_of(was) and each.is_like(was))) {
+    if was.is_in_time_of(first) and (was.has_place_of(placed) or placed.start <= was.middle()) {
       return at
     }
   }
@@ -309,12 +312,13 @@ spec fn begins_in_time_of(was: Token, guess: [Token]) -> Bool {
 }
 
 // Whether the guess begins in the time of heard[at], or with the same word nearby, or at any time
-// with that word and the next.
+// with that word and the next. Or else it has that word in its own time.
 pub spec fn is_heard_again(heard: [Token], at: Int, guess: [Token], max_shift: Duration) -> Bool {
   0 <= at < heard.size
     and guess.size > 0
     and (begins_in_time_of(heard[at], guess)
       or heard[at].could_be(guess[0], max_shift)
+      or (any each in guess { each.is_like(heard[at]) and each.is_in_time_of(heard[at]) })
       or (at + 1 < heard.size
         and guess.size > 1
         and guess[0].is_like(heard[at])

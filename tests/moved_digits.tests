@@ -99,7 +99,7 @@ fn errors_after(move: Duration, coverage: Coverage) -> Text {
 }
 
 test errors_after {
-  -600ms, :whole  => "0 too many, 650 too few"
+  -600ms, :whole  => "0 too many, 679 too few"
   -300ms, :whole  => "0 too many, 548 too few"
   -100ms, :whole  => "0 too many, 306 too few"
   0s, :whole      => "0 too many, 27 too few"
@@ -107,7 +107,7 @@ test errors_after {
   300ms, :whole   => "205 too many, 187 too few"
   600ms, :whole   => "156 too many, 119 too few"
   2s, :whole      => "166 too many, 109 too few"
-  -600ms, :window => "3 too many, 1123 too few"
+  -600ms, :window => "3 too many, 1160 too few"
   -300ms, :window => "81 too many, 777 too few"
   -100ms, :window => "183 too many, 531 too few"
   0s, :window     => "19 too many, 103 too few"

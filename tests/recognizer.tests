@@ -270,12 +270,12 @@ test errors_in {
   :different, moving_mistakes => "1 repeated, 0 lost, 0 extra, 0 missing"
   :different, still_window    => "0 repeated, 0 lost, 227 extra, 0 missing"
   :different, moving_window   => "0 repeated, 0 lost, 210 extra, 377 missing"
-  :yes_or_no, mistakes        => "181 repeated, 20 lost, 0 extra, 0 missing"
+  :yes_or_no, mistakes        => "180 repeated, 20 lost, 0 extra, 0 missing"
   :yes_or_no, moving_mistakes => "204 repeated, 35 lost, 0 extra, 0 missing"
-  :yes_or_no, still_window    => "141 repeated, 53 lost, 243 extra, 204 missing"
-  :yes_or_no, moving_window   => "69 repeated, 119 lost, 159 extra, 1100 missing"
-  :dictated, mistakes         => "80 repeated, 10 lost, 0 extra, 0 missing"
-  :dictated, moving_mistakes  => "80 repeated, 13 lost, 0 extra, 0 missing"
-  :dictated, still_window     => "115 repeated, 9 lost, 275 extra, 107 missing"
-  :dictated, moving_window    => "79 repeated, 19 lost, 229 extra, 596 missing"
+  :yes_or_no, still_window    => "137 repeated, 53 lost, 231 extra, 201 missing"
+  :yes_or_no, moving_window   => "67 repeated, 119 lost, 159 extra, 1104 missing"
+  :dictated, mistakes         => "72 repeated, 10 lost, 0 extra, 0 missing"
+  :dictated, moving_mistakes  => "79 repeated, 13 lost, 0 extra, 0 missing"
+  :dictated, still_window     => "85 repeated, 9 lost, 265 extra, 106 missing"
+  :dictated, moving_window    => "79 repeated, 19 lost, 225 extra, 595 missing"
 }
