@@ -644,3 +644,11 @@ test "nor is one that was kept at the start of a window, and comes back after a 
   expect settler.hear(1s, "uh 300-320, the 330-600, cat 600-900", 300ms, is_final: true)
     == "uh the cat |"
 }
+
+test "a word isn't forgotten early because its guess had moved" {
+  (committed, last) =
+    each(("on 0-300, the 300-600, um 600-900", "the"), ("on 0-300, the 300-600", "a"))
+  var settler = settled_on(committed)
+  _ = settler.hear(1s, "on 2000-2300, {last} 2300-2600")
+  expect settler.hear(1s, "{last} 2600-2900, mat 2900-3200", 2600ms, is_final: true) == "mat |"
+}
