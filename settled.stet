@@ -210,11 +210,11 @@ pub fn Settler.offer(edit self, guess: Guess, now: Duration) -> Update fails Ref
   }
 
   // A guess that doesn't close them forgets tokens only up to one that ended max_shift before its
-  // window.
+  // window, however it was spelled and wherever it has moved to.
   claim if succeeds and not before.is_closed_by(guess) {
     dropped = @ledger.forgotten - before.ledger.forgotten
     dropped == 0
-      or before.ledger.entries[dropped - 1].last_heard.end <= guess.from - before.policy.max_shift
+      or before.ledger.entries[dropped - 1].has_ended_by(guess.from - before.policy.max_shift)
   }
 
   // A token's record grows by at most one guess, and only while its text stays the same.
@@ -317,8 +317,7 @@ fn Settler.move_window(edit self, guess: Guess) {
 
   claim if (old self).is_covered_by(guess) { @window.covers_all(@ledger) }
   claim if not (old self).is_closed_by(guess) and @ledger.forgotten > was.forgotten {
-    was.entries[@ledger.forgotten - was.forgotten - 1].last_heard.end
-      <= guess.from - @policy.max_shift
+    was.entries[@ledger.forgotten - was.forgotten - 1].has_ended_by(guess.from - @policy.max_shift)
   }
 
   if @was_final and @ledger.is_over_by(guess.from) {

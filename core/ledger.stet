@@ -68,7 +68,7 @@ pub fn Ledger.forget(edit self, behind: Size, until: Duration) -> Size {
   claim result <= behind and result == (old self).readings().size - @readings().size
   claim @sums_up_forgotten(old self)
   claim if @forgotten > old @forgotten {
-    (old @entries)[@forgotten - old @forgotten - 1].last_heard.end <= until
+    (old @entries)[@forgotten - old @forgotten - 1].has_ended_by(until)
   }
 
   var passed: Size = 0, entries: Size = 0, tokens: Size = 0
@@ -490,6 +490,10 @@ spec fn Entry.is_timed_after(self, before: Entry) -> Bool {
   if @reading.size == 0 { return @heard_until == before.heard_until }
   (every each in @reading { each.end <= @heard_until })
     and any each in @reading { each.end == @heard_until }
+}
+
+pub spec fn Entry.has_ended_by(self, time: Duration) -> Bool {
+  @token.end <= time and @last_heard.end <= time and @heard_until <= time
 }
 
 pub spec fn are_timed(before: [Entry], after: [Entry]) -> Bool {
