@@ -650,5 +650,5 @@ test "a word isn't forgotten early because its guess had moved" {
     each(("on 0-300, the 300-600, um 600-900", "the"), ("on 0-300, the 300-600", "a"))
   var settler = settled_on(committed)
   _ = settler.hear(1s, "on 2000-2300, {last} 2300-2600")
-  expect settler.hear(1s, "{last} 2600-2900, mat 2900-3200", 2600ms, is_final: true) == "mat |"
+  expect settler.hear(1s, "{last} 2600-2900, mat 3200-3500", 2600ms, is_final: true) == "mat |"
 }

@@ -78,7 +78,8 @@ pub fn Ledger.forget(edit self, behind: Size, until: Duration) -> Size {
 
     if entry.reading.size > behind - passed { break }
     passed += entry.reading.size
-    if entry.last_heard.end <= until { (entries, tokens) = (i + 1, passed) }
+    end = max(entry.token.end, max(entry.last_heard.end, entry.heard_until))
+    if end <= until { (entries, tokens) = (i + 1, passed) }
   }
 
   @forget_first(entries)
