@@ -3,6 +3,12 @@
 ## Open questions about the spec
 - **Was the last committed word respelled, if no word after it keeps its place?** With nothing tentative, "want to" becoming "want two go to" has the same shape as "the cat" becoming "the big old cat", where "cat" mustn't be released again. It's taken as a respelling if the two spellings are close and the old one doesn't come right next, and otherwise as an insertion.
 - **Which is worse, a repeated word or a lost one?** When a guess respells one word and moves as a whole, so that a word lands in the place of an equal one, it can't always be told which has happened. The spec forbids repeats, so that word isn't taken to have kept its place, and some new words may then go into a correction.
+- **Is a committed word that a long insertion pushes away the same word?** "the cat" becoming "the very big old fat grey lazy cat" releases "cat" again, since it has the shape of "saw the" becoming "saw a cat sit down on the". The alternative puts all the words between into a correction.
+- **Is a scrap of a cut word a new word?** If a window hears less than half of "recognize", as "nice", both can be released. The alternative is for the scrap to replace the word, for good.
+- **Is a word that outgrows a committed one a new word?** "recog" becoming "recognize", more than twice as long, releases both unless a later word keeps its place. The alternative is a correction, and then "a" becoming "about" would never release "about".
+- **Should a tentative word that the window cuts be kept, as a committed one is?** If most of it is inside and the guess lacks it, it's dropped, unless the guess begins with the word that followed it. The alternative releases a word that only one guess may have had.
+- **Is a word just inside a window deleted, if the guess lacks it and mishears the next?** It's taken to be. With times that wander, that loses words from the corrected text, and keeping it would leave deleted words in.
+- **Is a token that ends exactly at `from` new, in a guess that closes?** After a final "hello" at 0 to 300 ms, that same token in a guess from 300 ms is released again, as the closing rule says and against rule 2. The alternative is to refuse that guess.
 
 ## Rules that must always hold
 1. A word that I've been given is never taken back, and never changes its place.
@@ -11,7 +17,7 @@
 4. No word is released ahead of an earlier one that's still tentative.
 5. A release stops at a permitted boundary, unless a final guess or the maximum delay forces it.
 6. No word is held back once the rules allow its release.
-7. Nothing that the recognizer says is lost: the committed words, with their corrections, and then the tentative ones, spell its latest guess.
+7. Nothing that the recognizer says is lost: the committed words, with their corrections, and then the tentative ones, spell its latest guess, after what's kept from before its window.
 8. A word that the recognizer keeps in its place is released, even if a committed word before it is respelled.
 9. Segments that each end in a final guess, and don't overlap, release just the words that each would release alone.
 
@@ -29,5 +35,8 @@
 - For closing, a respelled word was last heard where its reading ends, and a deleted one where its last reading did. A tick between the two guesses makes no difference.
 - A token is in the time of a word that the window cuts if either one's middle is within the other's span, or their spans are the same to within 50 ms. A neighbor that only overlaps it a little isn't.
 - When `from` moves, words that start within `max_shift` after it are kept too, if the guess begins with the word that follows them. A later guess that begins with another word in the place of one of them replaces it.
+- If a window's guess has moved back, the words before it are taken to have moved too, and are kept if that puts them before `from`.
+- A word has moved only as far as both of its ends have. One that takes in a pause hasn't moved.
+- A tentative token keeps its count and age however far it moves, if the tentative texts are all the same.
 - A part of a cut word's reading that's inside the window isn't kept if the guess begins before it.
 - A reading that the window has passed is never shortened, even if the text then happens to begin with the committed words.

@@ -58,13 +58,15 @@ A final guess doesn't start a new sequence by itself. If you leave `from` at 0s 
 
 **A new segment.** If the next guess after a final one has a later `from`, which is at or after the end of every committed word as it was last heard, the earlier words are closed. No token of that guess or a later one is taken for a closed word, and no closed word is corrected again. So segments that each end in a final guess, and don't overlap, release just the words that each would release alone.
 
-**A word that the window cuts.** When `from` moves past the start of a committed word, and the guess has neither that word nor anything in its time, the word keeps its reading.
+**A word that the window cuts.** When `from` moves past the start of a committed word, and the guess has neither that word nor anything in its time, the word keeps its reading. If the guess has the word again, or another spelling that covers most of it, that takes its place. A scrap that covers less than half, as "nice" might of "recognize", can be released as a new word. A tentative word that's mostly inside the window can be lost if the guess lacks it. So put `from` between words if you can.
 
-**Moved, or said again?** Tokens are recognized mainly by their text and order, so a whole guess can move by any amount. Where neither that nor the rules above decide, it remains a guess: a word that's within `policy.max_shift` (500 ms) of a committed one that the guess lacks is taken to be that word.
+**Moved, or said again?** Tokens are recognized mainly by their text and order, so a whole guess can move by any amount. Words that `from` has passed can come back from further than `max_shift` only with the next word, and only while they're remembered. Where neither that nor the rules above decide, it remains a guess: a word that's within `policy.max_shift` (500 ms) of a committed one that the guess lacks is taken to be that word.
 - A word that's really said twice, on both sides of a new `from`, is released once if there was no final guess, or if `from` overlaps a committed word.
 - If a committed word is dropped, or is replaced and no word after it keeps its place, a later word with its text can be taken for it. The words up to that one then arrive as a correction. A close spelling in the word's own place, such as "two" for "to", prevents that, unless the old spelling comes right next.
 - If a guess revises committed words and also moves equal words into each other's places, they can look as if they had stayed, and one can be released again.
-- A word that moves by more than `max_shift` while the words around it change too, or that's respelled and moved out of its old span, can look new and be released again.
+- A word that moves by more than `max_shift` while the words around it change too can look new and be released again, as when many words are inserted before it. A move of the whole guess doesn't count toward that, if it shows in a word that comes only once and keeps its position in the list.
+- A word that's respelled can be released again if its middle is no longer in its old span, as when "recog" grows into "recognize". Give an unfinished word `is_boundary: false`.
+- So can a word that has moved into a window, if the guess has a new word before it.
 
 **Cost.** Committed tokens are forgotten once `from` has passed them. A guess of 30 words takes 15 to 30 µs. With `from` at 0s nothing is forgotten, and the cost is the length times the number of disagreements: for an hour of speech, up to 15 ms with a few, 0.3 s with 1 word in 20, and 1.5 s and 150 MB if every word differs. bench/main.stet measures these.
 
@@ -85,30 +87,34 @@ These hold for every call that returns. The claims are on `offer` and `tick` in 
 **The text, in segments and windows**
 - The new text is a beginning of the old one, followed by exactly the guess. So nothing commits ahead of an earlier tentative token. There's a correction for just those readings whose texts changed.
 - From 0s, and within a segment that closed the one before and keeps its `from`, the remembered text is exactly the guess.
-- The tokens at the front that `from` moves wholly past stay in the text, then and later, unless a guess begins in the time of one of them, or with the same word within `max_shift`.
+- The tokens at the front that `from` moves wholly past stay in the text, then and later, unless a guess hears one of them again. That's if it begins in the token's time, or with the same word within `max_shift`, or with that word and the next, or if it has the word in its own time.
+- While the text begins with the words of the readings, at any times, none of those is released as a new word. That leaves out a guess that begins with all the committed texts that aren't closed.
 - A reading that stays loses no token. A tentative token that stays is still open, unless the guess has a committed word that was missing from its own reading.
 - If a guess begins with an unchanged token of the last one, which lasts some time and is mostly inside the window, the old copy doesn't stay as well. That leaves out a guess that closes, and a token that an earlier window had passed.
 
 **New words aren't lost in corrections.** If no tentative token stays from before the window, all of the new text after the committed words is open, and none before, in these cases. Forgotten words are left out of it here.
-- It begins with the committed texts, whatever its times. In a window, each reading that stays has to be a single word. This one comes first, if another applies too.
+- It begins with the committed texts, whatever its times. In a window, each reading that stays has to be a single word, and the text mustn't also begin with longer readings. This one comes first, if another applies too.
 - It has just the same texts as before, whatever its times.
-- It has the readings word for word, each as it was or respelled in its own time, and then more. The first tentative word is unchanged, or else the last committed word is, and doesn't come twice in a row. No word has taken another's old spelling, and no deleted word has come back.
+- It has the readings word for word, each as it was or respelled in its own time, and then more. The first tentative word is unchanged, or else the last committed word is, and doesn't come twice in a row. No word has taken another's old spelling, no deleted word has come back, and none of the later ones is a committed word in its old place.
+- It has the words of the readings, at any times, and none of them stays from before the window. They end with the last committed word, or the first tentative one follows. No missing word has come back, and none of the later ones is a committed word in its old place.
 
 For every other guess there's only a limit. The last token that a correction takes from the guess is one of the committed or read words, is in the time of a read one, or is no later than a committed word would be if it had moved as far as any word seems to have. That limit is loose when words repeat.
 
-**Closing**
+**Closing and forgetting**
+- Unless a guess closes them, committed tokens are forgotten only up to one that ended `max_shift` before `from`, as did its latest reading.
 - A guess that closes the earlier words is all open, and neither it nor a later one corrects them.
 - A word was last heard where its latest reading that wasn't empty ends, and forgetting the word doesn't lose that time. So a guess with a later `from` closes after a final one if it starts when all earlier guesses' tokens have ended, and doesn't if a token of the final guess ends after it starts.
 
 ## What's only tested
 - The comparisons that the proofs share with the code: whether two tokens are the same word, are near, or are in each other's time.
 - Which token is which in any other guess, such as one that both revises committed words and moves them, or splits, joins or drops them. That includes that no word is repeated or lost there, and that a token keeps its record when it moves by more than 50 ms or one before it changes.
+- Where a window's guess joins the text before it, if it doesn't begin with an unchanged token.
 - That a word which the window cuts in two keeps its reading, that a segment goes on just as it would alone, and that old tokens do get forgotten.
 
-The tests use examples, senseless generated guesses, and made-up recognizers that respell, mishear, drop and move words whose truth is known. With words that are all different and stay in place, they allow no repeated, reordered or lost word. Some indexes and counts are checked at run time.
+The tests use examples, senseless generated guesses, and made-up recognizers that respell, mishear, drop and move words whose truth is known. With words that are all different and stay in place, they allow no repeated, reordered or lost word, and with inserted noises no text twice. Other tests start a window anywhere in a word, and offer the same revisions with and without jumps in time. Some indexes and counts are checked at run time.
 
 ## Where it's only a guess
 There the tests count the errors on fixed runs, and fail if a count changes. The tables are at the ends of tests/recognizer.tests and tests/moved_digits.tests.
 - A recognizer that mishears 15% of the words in every guess, and drops 15%, has 2 or 3 in 100 dictated digits released again or out of turn, and up to 5 in 100 of "yes" and "no". With words that are all different and also move, it's about 1 in 4,000.
 - One guess that changes a digit to another and also moves, in a dictation with only three different digits, gets 0.3 to 1.2 words wrong on average.
-- In a window whose guesses move later by up to 400 ms, a word that `from` seems not to have passed can look deleted. About 1 word in 8 then goes missing from the corrected text, or 1 in 4 of "yes" and "no", though at most 3 in 100 are lost from what's released.
+- In a window whose guesses move later by up to 400 ms, a word that `from` seems not to have passed can look deleted. About 1 word in 10 then goes missing from the corrected text, or 1 in 7 digits, or over 1 in 4 of "yes" and "no", though at most about 3 in 100 are lost from what's released.
