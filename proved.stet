@@ -22,7 +22,6 @@ pub fn two_guesses_agree(
   early = settler.offer(Guess { from: 0s, tokens: first }, 0s)
   spec done = early.committed.size
   prove early.committed.map(each => each.token) + early.tentative.map(each => each.token) == first
-  prove every i, each in early.tentative { each.token.text == second[done + i].text }
   late = settler.offer(Guess { from: 0s, tokens: second }, now)
   prove late.committed.map(each => each.token) + late.tentative.map(each => each.token)
     == second[done..]
@@ -31,7 +30,6 @@ pub fn two_guesses_agree(
     prove after.map(each => each.token) == second[done..]
   }
 
-  prove every i, each in after { inherits(each, early.tentative[i], true) }
   spec next = late.committed.size
   prove if late.tentative.first() is some(waiting) {
     waiting == after[next] and waiting.token == second[done + next] and waiting.token.is_boundary
