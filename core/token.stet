@@ -77,6 +77,11 @@ pub fn have_same_texts(a: [Token], b: [Token]) -> Bool {
 }
 
 pub fn begins_with(guess: [Token], words: [Token]) -> Bool {
+  // A caller's proof takes a long search to find this by itself.
+  claim if result and words.size >= 2 {
+    guess.size >= 2 and guess[0].is_like(words[0]) and guess[1].is_like(words[1])
+  }
+
   words.size <= guess.size and every i in 0..words.size { guess[i].is_like(words[i]) }
 }
 

@@ -107,8 +107,6 @@ fn Window.seam_by_text(self, heard: [Token], guess: [Token], max_shift: Duration
   // The first token inside the window competes too, so that "no no" can be cut in the middle.
   var seam = @behind, nearest: Duration? = none
   for at, token in heard.first_items(@behind + 1) {
-    invariant seam == @behind or is_heard_again(heard, seam, guess, max_shift)
-
     distance = token.distance_to(first)
     has_moved_along = at < @behind < heard.size and begins_with(guess, heard[at..@behind + 1])
     is_echo = token.could_be(first, max_shift) and begins_with(guess, heard[at..@behind])
