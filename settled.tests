@@ -652,3 +652,27 @@ test "a word isn't forgotten early because its guess had moved" {
   _ = settler.hear(1s, "on 2000-2300, {last} 2300-2600")
   expect settler.hear(1s, "{last} 2600-2900, mat 3200-3500", 2600ms, is_final: true) == "mat |"
 }
+
+fn after_oh_hello() -> Settler {
+  var settler = Settler.new(quick)
+  expect settler.hear(600ms, "oh 0-300, hello 300-600", is_final: true) == "oh hello |"
+  settler
+}
+
+test "a segment's last word isn't released again when the next one begins with it" {
+  var settler = after_oh_hello()
+  expect settler.hear(900ms, "hello 300-600, there 600-900", 600ms) == "| there"
+
+  tokens = timed("hello 320-620, there 620-900")
+  update = settler.offer(Guess { from: 600ms, tokens, is_final: true }, 1s)
+  expect shown(update) == "there |"
+  expect update.committed.map(each => (each.index, each.reason)) == [(2, :agreement)]
+}
+
+test "but it is if it's said again" {
+  var settler = after_oh_hello()
+  tokens = timed("hello 560-900, there 900-1200")
+  update = settler.offer(Guess { from: 600ms, tokens, is_final: true }, 1200ms)
+  expect shown(update) == "hello there |"
+  expect update.committed.map(each => each.index) == [2, 3]
+}
