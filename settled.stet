@@ -192,6 +192,11 @@ pub fn Settler.offer(edit self, guess: Guess, now: Duration) -> Update fails Ref
       and @ledger.forgotten == before.ledger.forgotten + before.ledger.entries.size
   }
 
+  // What it gives as new doesn't begin in the place of a word that it closes.
+  claim if succeeds and before.is_closed_by(guess) and open_tokens(result).first() is some(first) {
+    every entry in before.ledger.entries { not first.is_mostly_before(entry.heard_until) }
+  }
+
   // Closing goes by when each token was last heard, and those times follow the readings.
   claim if succeeds {
     dropped = @ledger.forgotten - before.ledger.forgotten

@@ -90,6 +90,8 @@ pub spec fn Token.is_unchanged_from(self, was: Token) -> Bool {
   @text == was.text and (@start - was.start).abs() <= 50ms and (@end - was.end).abs() <= 50ms
 }
 
+pub spec fn Token.is_mostly_before(self, time: Duration) -> Bool { @middle() < time }
+
 // Whether each token of the guess that's the same word as this one ends at most `limit` after it.
 pub spec fn Token.moves_at_most(self, guess: [Token], limit: Duration) -> Bool {
   every each in guess {
