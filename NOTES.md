@@ -8,7 +8,6 @@
 - **Is a word that outgrows a committed one a new word?** "recog" becoming "recognize", more than twice as long, releases both unless a later word keeps its place. The alternative is a correction, and then "a" becoming "about" would never release "about".
 - **Should a tentative word that the window cuts be kept, as a committed one is?** If most of it is inside and the guess lacks it, it's dropped, unless the guess begins with the word that followed it. The alternative releases a word that only one guess may have had.
 - **Is a word just inside a window deleted, if the guess lacks it and mishears the next?** It's taken to be. With times that wander, that loses words from the corrected text, and keeping it would leave deleted words in.
-- **Is a token that ends exactly at `from` new, in a guess that closes?** After a final "hello" at 0 to 300 ms, that same token in a guess from 300 ms is released again, as the closing rule says and against rule 2. The alternative is to refuse that guess.
 
 ## Rules that must always hold
 1. A word that I've been given is never taken back, and never changes its place.
@@ -17,9 +16,10 @@
 4. No word is released ahead of an earlier one that's still tentative.
 5. A release stops at a permitted boundary, unless a final guess or the maximum delay forces it.
 6. No word is held back once the rules allow its release.
-7. Nothing that the recognizer says is lost: the committed words, with their corrections, and then the tentative ones, spell its latest guess, after what's kept from before its window.
+7. Nothing that the recognizer says is lost: the committed words, with their corrections, and then the tentative ones, spell its latest guess, after what's kept from before its window. That's the guess without the tokens that rule 10 leaves out, and no other token may be left out.
 8. A word that the recognizer keeps in its place is released, even if a committed word before it is respelled.
 9. Segments that each end in a final guess, and don't overlap, release just the words that each would release alone.
+10. A closed word isn't released again when the next segment begins by hearing it in its old place.
 
 ## Other rules that a user would notice
 - Any change to a token's text, even a capital or a comma, starts its agreement again, or is a correction if it's committed. A change to its times or its boundary mark is neither.

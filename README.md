@@ -52,11 +52,13 @@ A final guess doesn't start a new sequence by itself. If you leave `from` at 0s 
 - `tentative` replaces the last such list. Each says how many `guesses` it has survived, and `since` when.
 - `corrections` each say that the committed token at `index` now has the `reading` of zero or more tokens. To show corrected text, keep a list for each index, and replace it with the reading. To show text that never changes, ignore them.
 
-**Refusals.** A call fails, and changes nothing, if `now` or `from` goes back, or a token ends before it starts or before `from`.
+**Refusals.** A call fails, and changes nothing, if `now` or `from` goes back, or a token ends before it starts or before `from`. That goes by the guess as you gave it, including any tokens that would be left out.
 
 **A respelled word.** If a guess respells a committed word where it stands, and still has the tentative words with the same texts and times (give or take 50 ms), that's a correction of that word alone. The tentative words keep their records and commit in their turn, even if a later word has the old spelling. But a guess that begins with all the committed texts is taken at its word.
 
 **A new segment.** If the next guess after a final one has a later `from`, which is at or after the end of every committed word as it was last heard, the earlier words are closed. No token of that guess or a later one is taken for a closed word, and no closed word is corrected again. So segments that each end in a final guess, and don't overlap, release just the words that each would release alone.
+
+A segment often begins by hearing the last closed word again. So the guess that closes words, and every later one, is taken as if it lacked the tokens at its front whose middles are before the latest end of a closed word, whatever their texts. A closed word of no length that comes again at the same time isn't before its own end, so it's new.
 
 **A word that the window cuts.** When `from` moves past the start of a committed word, and the guess has neither that word nor anything in its time, the word keeps its reading. If the guess has the word again, or another spelling that covers most of it, that takes its place. A scrap that covers less than half, as "nice" might of "recognize", can be released as a new word. A tentative word that's mostly inside the window can be lost if the guess lacks it. So put `from` between words if you can.
 
@@ -71,7 +73,7 @@ A final guess doesn't start a new sequence by itself. If you leave `from` at 0s 
 **Cost.** Committed tokens are forgotten once `from` has passed them. A guess of 30 words takes 15 to 30 µs. With `from` at 0s nothing is forgotten, and the cost is the length times the number of disagreements: for an hour of speech, up to 15 ms with a few, 0.3 s with 1 word in 20, and 1.5 s and 150 MB if every word differs. bench/main.stet measures these.
 
 ## What's proved
-These hold for every call that returns. The claims are on `offer` and `tick` in settled.stet, and in proved.stet. "The text" is the committed tokens' readings followed by the tentative tokens. A token is "open" if it's committed or tentative in that update, and not part of a correction.
+These hold for every call that returns. The claims are on `offer` and `tick` in settled.stet, and in proved.stet. "The guess" is without the tokens that are left out. "The text" is the committed tokens' readings followed by the tentative tokens. A token is "open" if it's committed or tentative in that update, and not part of a correction.
 
 **Releases**
 - Committed tokens are numbered consecutively, and none is withdrawn or changes its text or its number.
@@ -102,6 +104,7 @@ For every other guess there's only a limit. The last token that a correction tak
 
 **Closing and forgetting**
 - Unless a guess closes them, committed tokens are forgotten only up to one that ended `max_shift` before `from`, as did its latest reading.
+- Just those tokens at the front whose middles are before the latest end of a closed word are left out, in the guess that closes it and in later ones.
 - A guess that closes the earlier words is all open, and neither it nor a later one corrects them.
 - A word was last heard where its latest reading that wasn't empty ends, and forgetting the word doesn't lose that time. So a guess with a later `from` closes after a final one if it starts when all earlier guesses' tokens have ended, and doesn't if a token of the final guess ends after it starts.
 

@@ -24,7 +24,8 @@ pub type Correction = ledger.Correction
 // What the recognizer now makes of the input, from the time `from` onward. That's 0s if it always
 // gives the whole sequence, and otherwise the start of its current segment or window. A final guess
 // commits all of its tokens. If the next one is from a later time, by which they have all ended,
-// they're closed: never corrected again, and never taken for a token of a later guess.
+// they're closed: never corrected again, and never taken for a token of a later guess. Tokens at
+// the front of a guess are left out if their middles are before the end of a closed one.
 pub data Guess { tokens: List<Token>, from: Duration, is_final: Bool = false }
 
 pub data Update {
@@ -88,9 +89,12 @@ pub fn Settler.offer(edit self, guess: Guess, now: Duration) -> Update fails Ref
     @is_sound(before, result, Occasion { policy: before.policy, now, is_final: guess.is_final })
   }
 
+  // From here on, "the guess" is these tokens. left_out's own claims say which it lacks.
+  spec tokens = guess.tokens[before.left_out(guess)..]
+
   // Nothing is lost: the readings and the tentative tokens spell the guess.
   claim if succeeds {
-    @spelled().last_items(guess.tokens.size) == guess.tokens
+    @spelled().last_items(tokens.size) == tokens
       and if guess.from == 0s { @spelled() == guess.tokens }
   }
 
@@ -98,8 +102,7 @@ pub fn Settler.offer(edit self, guess: Guess, now: Duration) -> Update fails Ref
   spec heard = before.spelled()
   claim if succeeds {
     gone = @forgotten_since(before)
-    gone + @window.seam <= heard.size
-      and @spelled() == heard[gone..gone + @window.seam] + guess.tokens
+    gone + @window.seam <= heard.size and @spelled() == heard[gone..gone + @window.seam] + tokens
   }
 
   // The seam is after all that the window has passed, unless the guess begins by hearing some of it
@@ -107,12 +110,12 @@ pub fn Settler.offer(edit self, guess: Guess, now: Duration) -> Update fails Ref
   claim if succeeds {
     kept = @forgotten_since(before) + @window.passed()
     kept >= before.passed_at(guess.from)
-      or is_heard_again(heard, kept, guess.tokens, before.policy.max_shift)
+      or is_heard_again(heard, kept, tokens, before.policy.max_shift)
   }
 
   claim if succeeds and not before.is_closed_by(guess) {
     every at in before.window.edge()..heard.size {
-      if is_taken_up(heard[at], guess.tokens, guess.from) {
+      if is_taken_up(heard[at], tokens, guess.from) {
         @forgotten_since(before) + @window.edge() <= at
       }
     }
@@ -128,22 +131,22 @@ pub fn Settler.offer(edit self, guess: Guess, now: Duration) -> Update fails Ref
   claim if succeeds {
     entries = before.entries_left_in(self)
     waiting = @window.seam - ledger.readings_of(entries).size
-    if waiting > 0 and not ledger.is_any_back_in(entries, guess.tokens) {
-      open_tokens(result) == before.tentative[..waiting].map(each => each.token) + guess.tokens
+    if waiting > 0 and not ledger.is_any_back_in(entries, tokens) {
+      open_tokens(result) == before.tentative[..waiting].map(each => each.token) + tokens
     }
   }
 
   // Each guess of a segment stands for all of it, as a guess from 0s does for the whole input.
   claim if succeeds and before.is_covered_by(guess) {
-    @window.covers_all(@ledger) and @spelled() == guess.tokens
+    @window.covers_all(@ledger) and @spelled() == tokens
   }
 
   claim if succeeds { @window.from == guess.from }
 
   // Nothing is repeated: if a guess begins with what's committed, only the rest of it is new.
-  claim if succeeds and guess.from == 0s and before.is_all_committed_in(guess.tokens) {
+  claim if succeeds and guess.from == 0s and before.is_all_committed_in(tokens) {
     result.committed.map(each => each.token) + result.tentative.map(each => each.token)
-      == guess.tokens[before.ledger.entries.size..]
+      == tokens[before.ledger.entries.size..]
   }
 
   // New words don't vanish into corrections: in any segment or window, the readings end where the
@@ -166,7 +169,7 @@ pub fn Settler.offer(edit self, guess: Guess, now: Duration) -> Update fails Ref
   // they stay there, whatever their times. Only a guess that's taken at its word can free one.
   claim if succeeds {
     entries = before.entries_left_in(self)
-    (@window.is_whole(@ledger) and ledger.are_confirmed(entries, guess.tokens))
+    (@window.is_whole(@ledger) and ledger.are_confirmed(entries, tokens))
       or division.keeps_readings(entries, @spelled(), @spelled().size - open_tokens(result).size)
   }
 
@@ -186,8 +189,7 @@ pub fn Settler.offer(edit self, guess: Guess, now: Duration) -> Update fails Ref
   // A guess that closes the earlier tokens is all new. They're forgotten, so they stay closed.
   claim if succeeds { @was_final == guess.is_final }
   claim if succeeds and before.is_closed_by(guess) {
-    result.committed.map(each => each.token) + result.tentative.map(each => each.token)
-        == guess.tokens
+    result.committed.map(each => each.token) + result.tentative.map(each => each.token) == tokens
       and result.corrections == []
       and @ledger.forgotten == before.ledger.forgotten + before.ledger.entries.size
   }
@@ -195,6 +197,16 @@ pub fn Settler.offer(edit self, guess: Guess, now: Duration) -> Update fails Ref
   // What it gives as new doesn't begin in the place of a word that it closes.
   claim if succeeds and before.is_closed_by(guess) and open_tokens(result).first() is some(first) {
     every entry in before.ledger.entries { not first.is_mostly_before(entry.heard_until) }
+  }
+
+  // Later guesses go by the same time, until more words are closed.
+  claim if succeeds {
+    @window.closed_until
+      == if before.is_closed_by(guess) {
+        before.ledger.heard_until()
+      } else {
+        before.window.closed_until
+      }
   }
 
   // Closing goes by when each token was last heard, and those times follow the readings.
@@ -208,9 +220,7 @@ pub fn Settler.offer(edit self, guess: Guess, now: Duration) -> Update fails Ref
   // So they're never later than the guesses have reached, which would keep a segment from closing.
   claim if succeeds {
     every time: Duration {
-      if before.is_over_by(time) and every each in guess.tokens { each.end <= time } {
-        @is_over_by(time)
-      }
+      if before.is_over_by(time) and every each in tokens { each.end <= time } { @is_over_by(time) }
     }
   }
 
@@ -242,8 +252,9 @@ pub fn Settler.offer(edit self, guess: Guess, now: Duration) -> Update fails Ref
   @check_time(now)
   @check_spans(guess)
 
-  if guess.from > @window.from { @move_window(guess) }
-  corrections = @absorb(guess.tokens, now)
+  taken = guess.tokens[@left_out(guess)..]
+  if guess.from > @window.from { @move_window(guess, taken) }
+  corrections = @absorb(taken, now)
   committed = @commit(now, guess.is_final)
   @was_final = guess.is_final
   Update { committed, tentative: @tentative, corrections }
@@ -295,7 +306,24 @@ fn Settler.check_spans(self, guess: Guess) fails Refusal {
 // The latest guess, together with what's still remembered from before its window.
 fn Settler.heard(self) -> List<Token> { @ledger.heard() + @tentative.map(each => each.token) }
 
-fn Settler.move_window(edit self, guess: Guess) {
+fn Settler.closes(self, guess: Guess) -> Bool {
+  claim result == @is_closed_by(guess)
+
+  @was_final and guess.from > @window.from and @ledger.is_over_by(guess.from)
+}
+
+// How many tokens at the front of the guess only hear the end of a closed word again.
+fn Settler.left_out(self, guess: Guess) -> Size {
+  claim result <= guess.tokens.size and (guess.from > 0s or @window.from > 0s or result == 0)
+  claim every each in guess.tokens[..result] { @is_in_closed_time(each, guess) }
+  claim if guess.tokens.get(result) is some(next) { not @is_in_closed_time(next, guess) }
+
+  closed_until = if @closes(guess) { @ledger.heard_until() } else { @window.closed_until }
+  guess.tokens.find_where(each => not window.is_closed_out(each, closed_until))
+    else guess.tokens.size
+}
+
+fn Settler.move_window(edit self, guess: Guess, tokens: [Token]) {
   proved require guess.from > @window.from and guess.from > 0s
   spec was = old @ledger
   claim was.forgotten <= @ledger.forgotten <= was.forgotten + was.entries.size
@@ -314,7 +342,7 @@ fn Settler.move_window(edit self, guess: Guess) {
   claim @forgotten_since(old self) + @window.behind >= (old self).passed_at(guess.from)
   claim if not (old self).is_closed_by(guess) {
     every at in (old @window).behind..(old self).spelled().size {
-      if is_taken_up((old self).spelled()[at], guess.tokens, guess.from) {
+      if is_taken_up((old self).spelled()[at], tokens, guess.from) {
         @forgotten_since(old self) + @window.behind <= at
       }
     }
@@ -325,14 +353,22 @@ fn Settler.move_window(edit self, guess: Guess) {
     was.entries[@ledger.forgotten - was.forgotten - 1].has_ended_by(guess.from - @policy.max_shift)
   }
 
-  if @was_final and @ledger.is_over_by(guess.from) {
+  claim @window.closed_until
+    == if (old self).is_closed_by(guess) { was.heard_until() } else { (old @window).closed_until }
+
+  if @closes(guess) {
+    @window = Window {
+      from: guess.from,
+      closed: @ledger.count(),
+      closed_until: @ledger.heard_until(),
+    }
+
     @ledger.forget_all()
-    @window = Window { from: guess.from, closed: @ledger.forgotten }
     return
   }
 
   heard = @heard()
-  @window.advance(@ledger, heard, guess.tokens, guess.from, @policy.max_shift)
+  @window.advance(@ledger, heard, tokens, guess.from, @policy.max_shift)
   @window.behind -= @ledger.forget(@window.behind, guess.from - @policy.max_shift)
   @window.seam = @window.behind
 }
@@ -346,7 +382,7 @@ fn Settler.absorb(edit self, tokens: [Token], now: Duration) -> List<Correction>
     and ledger.are_timed((old @ledger).entries, @ledger.entries)
   spec was = (old self).spelled()
   claim @window.seam <= was.size and @spelled() == was[..@window.seam] + tokens
-  claim @window.from == (old @window).from
+  claim @window.from == (old @window).from and @window.closed_until == (old @window).closed_until
   claim every time: Duration {
     if (old self).is_over_by(time) and every each in tokens { each.end <= time } {
       @is_over_by(time)
@@ -360,6 +396,10 @@ fn Settler.absorb(edit self, tokens: [Token], now: Duration) -> List<Correction>
       @spelled(),
       @ledger.readings().size,
     )
+  claim every each in @tentative {
+    (old self).accounts_for(each.token, each.guesses, each.since, now)
+  }
+
   claim survival.keep_records(old @tentative, @tentative, @window.seam - @ledger.readings().size)
   claim ledger.are_kept((old @ledger).entries, @ledger.entries, @window.seam)
   claim division.is_open_from(
@@ -407,6 +447,7 @@ fn Settler.commit(edit self, now: Duration, is_final: Bool) -> List<Committed> {
 
   claim result.map(each => each.token) + @tentative.map(each => each.token)
     == (old @tentative).map(each => each.token)
+  claim release.is_front_of(result, old @tentative, @tentative)
 
   occasion = Occasion { policy: @policy, now, is_final }
   committed = occasion.release(edit @tentative, @ledger.count())
@@ -494,6 +535,16 @@ spec fn Settler.is_closed_by(self, guess: Guess) -> Bool {
     and guess.from > @window.from
     and guess.from >= @ledger.forgotten_until
     and every entry in @ledger.entries { guess.from >= entry.heard_until }
+}
+
+// Whether a token's middle is before the end of a word that's closed, by this guess or earlier.
+spec fn Settler.is_in_closed_time(self, token: Token, guess: Guess) -> Bool {
+  if not @is_closed_by(guess) {
+    return @window.closed_until is some(end) and token.is_mostly_before(end)
+  }
+
+  (@ledger.forgotten + @ledger.entries.size > 0 and token.is_mostly_before(@ledger.forgotten_until))
+    or any entry in @ledger.entries { token.is_mostly_before(entry.heard_until) }
 }
 
 // Whether all that has been heard ended by this time.

@@ -676,3 +676,25 @@ test "but it is if it's said again" {
   expect shown(update) == "hello there |"
   expect update.committed.map(each => each.index) == [2, 3]
 }
+
+test "that goes by a token's middle, and not by its text or the start of the segment" {
+  var settler = after_oh_hello()
+  (from, end) = (each(600ms, 700ms), each(799, 800))
+  expect settler.hear(1s, "yellow 400-{end}", from) == if end == 800 { "| yellow" } else { "|" }
+}
+
+test "only tokens at the front are left out, and only if a word has been closed" {
+  var settler = after_oh_hello()
+  expect settler.hear(1s, "there 600-900, hello 300-600", 600ms) == "| there hello"
+
+  settler = Settler.new(quick)
+  _ = settler.hear(1s, "", is_final: true)
+  tokens: List<Token> = [Token { text: "hello", start: -900ms, end: 600ms }]
+  expect shown(settler.offer(Guess { from: 600ms, tokens }, 1s)) == "| hello"
+}
+
+test "a guess is refused as it was given, with the tokens that would be left out" {
+  var settler = after_oh_hello()
+  expect settler.hear(1s, "hello 300-599", 600ms) fails :span_is_before_window(0)
+  expect settler.hear(1s, "hello 300-600, there 900-700", 600ms) fails :span_is_backward(1)
+}

@@ -60,6 +60,15 @@ pub fn Ledger.is_over_by(self, time: Duration) -> Bool {
   @forgotten_until <= time and @entries.all(entry => entry.heard_until <= time)
 }
 
+// The latest end of a committed token, as it was last heard.
+pub fn Ledger.heard_until(self) -> Duration? {
+  if @forgotten == 0 and @entries.is_empty() { return none }
+  max(
+    @forgotten_until,
+    @entries.max_by(entry => entry.heard_until)?.heard_until else @forgotten_until,
+  )
+}
+
 // Drops the entries that ended by the time `until`, as far as their readings lie within the first
 // `behind` tokens that were heard. Returns how many tokens those readings had.
 pub fn Ledger.forget(edit self, behind: Size, until: Duration) -> Size {

@@ -8,13 +8,19 @@ import ./token { Token, begins_with, have_same_texts }
 // Guesses cover the input from the time `from`. The first `behind` of the tokens that are
 // remembered come before that, and the latest guess began after the first `seam` of them.
 // `from` has moved past the starts of the first `reached` of all the committed tokens, and the
-// first `closed` of those were closed.
+// first `closed` of those were closed. The latest end of a closed one is closed_until.
 pub data Window {
   from: Duration = 0s,
   behind: Size = 0,
   seam: Size = 0,
   reached: Size = 0,
   closed: Size = 0,
+  closed_until: Duration? = none,
+}
+
+// Whether most of a token is in the time of the closed words.
+pub fn is_closed_out(token: Token, closed_until: Duration?) -> Bool {
+  closed_until is some(end) and token.middle() < end
 }
 
 // Moves the start to `from`, where `guess` begins.
