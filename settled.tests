@@ -698,3 +698,13 @@ test "a guess is refused as it was given, with the tokens that would be left out
   expect settler.hear(1s, "hello 300-599", 600ms) fails :span_is_before_window(0)
   expect settler.hear(1s, "hello 300-600, there 900-700", 600ms) fails :span_is_backward(1)
 }
+
+test "a tentative word that the window cuts isn't lost" {
+  var settler = Settler.new(quick)
+  _ = settler.hear(600ms, "the 0-300, cat 300-600")
+
+  tokens = timed("sat 600-900, down 900-1200")
+  update = settler.offer(Guess { from: 400ms, tokens, is_final: true }, 1200ms)
+  expect shown(update) == "the cat sat down |"
+  expect update.committed.all(each => each.reason == :final_guess)
+}
