@@ -1,4 +1,4 @@
-// A window that moves into a committed word, at any point of it.
+// A window that moves into a word, committed or tentative, at any point of it.
 
 import settled { Guess, Settler, Token }
 import ./viewer { Viewer }
@@ -11,6 +11,17 @@ fn word_at(slot: Int, text: Str) -> Token {
   Token { text, start: 300ms * slot, end: 300ms * (slot + 1) }
 }
 
+// The first `committed` of the words are committed, and the others have had one guess.
+fn having_heard(words: [Token], committed: Int) -> (Settler, Viewer) {
+  var settler = Settler.new(), viewer = Viewer {}
+  viewer.apply(settler.offer(Guess { from: 0s, tokens: words[..committed], is_final: true }, 0s))
+  if committed < words.size {
+    viewer.apply(settler.offer(Guess { from: 0s, tokens: words }, 0s))
+  }
+
+  (settler, viewer)
+}
+
 test "the words that the window has reached stay in the corrected text" (
   cut: u8,
   offset: Offset,
@@ -18,8 +29,7 @@ test "the words that the window has reached stay in the corrected text" (
   has_new_word: Bool,
 ) {
   words = List.filled_by(Int(cut) + 1 + later.size, slot => word_at(slot, "w{slot}"))
-  var settler = Settler.new(), viewer = Viewer {}
-  viewer.apply(settler.offer(Guess { from: 0s, tokens: words, is_final: true }, 0s))
+  var (settler, viewer) = having_heard(words, each(0, Int(cut), words.size))
 
   var tokens = List<Token>()
   for i, (fate, jitter) in later {
@@ -41,4 +51,32 @@ test "the words that the window has reached stay in the corrected text" (
   }
 
   expect viewer.corrected() == (words[..staying] + tokens).map(word => word.text)
+}
+
+// What a guess makes of the cut word.
+type Hearing = nothing | whole | clipped | respelled
+type Slide = Int where 0 <= it <= 60
+
+test "a cut word is there once, as it was last heard, however often it comes and goes" (
+  offset: Offset,
+  steps: List<(Hearing, Slide)>,
+) {
+  cut = each(0, 1)
+  var words = List.filled_by(cut + 1, slot => word_at(slot, "w{slot}"))
+  var (settler, viewer) = having_heard(words, each(0..=words.size))
+  var from = words[cut].start + 1ms * offset
+  for i, (hearing, slide) in steps {
+    if hearing == :respelled { words[cut].text = "other{i}" }
+    front: List<Token> = match hearing {
+      :nothing => []
+      :whole | :respelled => [words[cut]]
+      :clipped => [Token { ..words[cut], start: from }]
+    }
+
+    // The next word is never the same twice, so it doesn't show where the guess begins.
+    next = word_at(cut + 1, "next{i}")
+    viewer.apply(settler.offer(Guess { from, tokens: front + [next] }, 0s))
+    expect viewer.corrected() == (words + [next]).map(word => word.text)
+    from = min(from + 1ms * slide, words[cut].end - 1ms)
+  }
 }
