@@ -6,7 +6,6 @@
 - **Is a committed word that a long insertion pushes away the same word?** "the cat" becoming "the very big old fat grey lazy cat" releases "cat" again, since it has the shape of "saw the" becoming "saw a cat sit down on the". The alternative puts all the words between into a correction.
 - **Is a scrap of a cut word a new word?** If a window hears less than half of "recognize", as "nice", both can be released. The alternative is for the scrap to replace the word, for good.
 - **Is a word that outgrows a committed one a new word?** "recog" becoming "recognize", more than twice as long, releases both unless a later word keeps its place. The alternative is a correction, and then "a" becoming "about" would never release "about".
-- **Should a tentative word that the window cuts be kept, as a committed one is?** If most of it is inside and the guess lacks it, it's dropped, unless the guess begins with the word that followed it. The alternative releases a word that only one guess may have had.
 - **Is a word just inside a window deleted, if the guess lacks it and mishears the next?** It's taken to be. With times that wander, that loses words from the corrected text, and keeping it would leave deleted words in.
 
 ## Rules that must always hold
@@ -20,6 +19,7 @@
 8. A word that the recognizer keeps in its place is released, even if a committed word before it is respelled.
 9. Segments that each end in a final guess, and don't overlap, release just the words that each would release alone.
 10. A closed word isn't released again when the next segment begins by hearing it in its old place.
+11. A word isn't lost just because the window cuts it, whether it's committed or tentative.
 
 ## Other rules that a user would notice
 - Any change to a token's text, even a capital or a comma, starts its agreement again, or is a correction if it's committed. A change to its times or its boundary mark is neither.
@@ -34,6 +34,7 @@
 - Two spellings are close if the letters that they share at their beginnings and ends are more than half of the longer one.
 - For closing, a respelled word was last heard where its reading ends, and a deleted one where its last reading did. A tick between the two guesses makes no difference.
 - A token is in the time of a word that the window cuts if either one's middle is within the other's span, or their spans are the same to within 50 ms. A neighbor that only overlaps it a little isn't.
+- A cut tentative word that's respelled in its own time is still the cut word, though its agreement starts again.
 - When `from` moves, words that start within `max_shift` after it are kept too, if the guess begins with the word that follows them. A later guess that begins with another word in the place of one of them replaces it.
 - If a window's guess has moved back, the words before it are taken to have moved too, and are kept if that puts them before `from`.
 - A word has moved only as far as both of its ends have. One that takes in a pause hasn't moved.

@@ -60,7 +60,7 @@ A final guess doesn't start a new sequence by itself. If you leave `from` at 0s 
 
 A segment often begins by hearing the last closed word again. So the guess that closes words, and every later one, is taken as if it lacked the tokens at its front whose middles are before the latest end of a closed word, whatever their texts. A closed word of no length that comes again at the same time isn't before its own end, so it's new.
 
-**A word that the window cuts.** When `from` moves past the start of a committed word, and the guess has neither that word nor anything in its time, the word keeps its reading. If the guess has the word again, or another spelling that covers most of it, that takes its place. A scrap that covers less than half, as "nice" might of "recognize", can be released as a new word. A tentative word that's mostly inside the window can be lost if the guess lacks it. So put `from` between words if you can.
+**A word that the window cuts.** When `from` moves past the start of a word, and the guess has neither that word nor anything in its time, the word is kept. A committed one keeps its reading. A tentative one gains no guess, and commits in its turn. If the guess has the word again, or another spelling that covers most of it, that takes its place. A scrap that covers less than half, as "nice" might of "recognize", can be released as a new word. So put `from` between words if you can.
 
 **Moved, or said again?** Tokens are recognized mainly by their text and order, so a whole guess can move by any amount. Words that `from` has passed can come back from further than `max_shift` only with the next word, and only while they're remembered. Where neither that nor the rules above decide, it remains a guess: a word that's within `policy.max_shift` (500 ms) of a committed one that the guess lacks is taken to be that word.
 - A word that's really said twice, on both sides of a new `from`, is released once if there was no final guess, or if `from` overlaps a committed word.
@@ -112,7 +112,7 @@ For every other guess there's only a limit. The last token that a correction tak
 - The comparisons that the proofs share with the code: whether two tokens are the same word, are near, or are in each other's time.
 - Which token is which in any other guess, such as one that both revises committed words and moves them, or splits, joins or drops them. That includes that no word is repeated or lost there, and that a token keeps its record when it moves by more than 50 ms or one before it changes.
 - Where a window's guess joins the text before it, if it doesn't begin with an unchanged token.
-- That a word which the window cuts in two keeps its reading, that a segment goes on just as it would alone, and that old tokens do get forgotten.
+- That a word which the window cuts in two is kept, that a segment goes on just as it would alone, and that old tokens do get forgotten.
 
 The tests use examples, senseless generated guesses, and made-up recognizers that respell, mishear, drop and move words whose truth is known. With words that are all different and stay in place, they allow no repeated, reordered or lost word, and with inserted noises no text twice. Other tests start a window anywhere in a word, and offer the same revisions with and without jumps in time. Some indexes and counts are checked at run time.
 

@@ -430,6 +430,8 @@ fn Settler.absorb(edit self, tokens: [Token], now: Duration) -> List<Correction>
   parts =
     division.divide(guess, seam, @window.is_whole(@ledger), @ledger, @tentative, @policy.max_shift)
 
+  heirs = parts.heirs(@tentative[..@window.tentative_reached(@ledger)], guess)
+  @window.renumber(@ledger.count(), heirs)
   @was_final = false
   @tentative = survival.carry_over(@tentative, parts.partners, guess, parts.open(), seam, now)
   corrections = @ledger.revise(guess, seam, parts.ends, parts.first_shift)

@@ -708,3 +708,19 @@ test "a tentative word that the window cuts isn't lost" {
   expect shown(update) == "the cat sat down |"
   expect update.committed.all(each => each.reason == :final_guess)
 }
+
+test "it gains no guess, and is still kept once it has committed" {
+  var settler = Settler.new(quick)
+  _ = settler.hear(600ms, "cat 300-600")
+  for _ in 0..2 { expect settler.hear(1s, "sat 600-900", 400ms) == "| cat sat" }
+  expect settler.tentative.map(each => (each.guesses, each.since)) == [(1, 600ms), (2, 1s)]
+  expect shown(settler.tick(4600ms)) == "cat sat |"
+  expect settler.hear(5s, "sad 600-900", 400ms) == "| [1 sat>sad]"
+}
+
+test "a word that takes the time of a cut one isn't kept in its stead" {
+  var settler = Settler.new(Policy { guesses: 9 })
+  _ = settler.hear(1s, "cat 300-600, sat 600-900")
+  expect settler.hear(1s, "sat 400-800, down 800-1200", 400ms) == "| cat sat down"
+  expect settler.hear(1s, "town 800-1200", 400ms) == "| cat town"
+}

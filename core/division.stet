@@ -31,6 +31,23 @@ fn Division.survivors(self) -> Size {
   @partners.count(partner => partner is some(at) and at >= @open())
 }
 
+// Where among the open tokens each of the first tentative ones is. One that wasn't found has been
+// respelled, if there's a new token in its time.
+pub fn Division.heirs(self, tentative: [Tentative], guess: [Token]) -> List<Size?> {
+  List.filled_by(tentative.size, i => {
+    at = try (@partners[i] else @new_in_time_of(tentative[i].token, guess))
+    Size.of(at - @open())
+  })
+}
+
+fn Division.new_in_time_of(self, was: Token, guess: [Token]) -> Size? {
+  for at in @open()..guess.size {
+    if guess[at].is_in_time_of(was) and not @partners.has(at) { return at }
+  }
+
+  none
+}
+
 // The tokens before guess[seam] were kept from earlier guesses. A whole guess has none of those,
 // and nothing before it has been forgotten unless it's closed.
 pub fn divide(

@@ -7,8 +7,9 @@ import ./token { Token, begins_with, have_same_texts }
 
 // Guesses cover the input from the time `from`. The first `behind` of the tokens that are
 // remembered come before that, and the latest guess began after the first `seam` of them.
-// `from` has moved past the starts of the first `reached` of all the committed tokens, and the
-// first `closed` of those were closed. The latest end of a closed one is closed_until.
+// `from` has moved past the starts of the first `reached` of all the words, counting the
+// tentative ones after the committed ones. The first `closed` words were closed, and the latest end
+// of one is closed_until.
 pub data Window {
   from: Duration = 0s,
   behind: Size = 0,
@@ -41,13 +42,10 @@ pub fn Window.advance(
     if is_taken_up(heard[at], guess, from) { @behind <= at }
   }
 
-  claim if ledger.entries.size == 0 { @reached == old @reached }
+  claim if ledger.entries.size == 0 and heard.size == 0 { @reached == old @reached }
 
   @from = from
-  if ledger.entries.find_last_where(entry => (entry.reading.first()?.start else from) < from)
-      is some(last) {
-    @reached = max(@reached, ledger.forgotten + last + 1)
-  }
+  @reach(ledger, heard)
 
   // A token that the start cuts in two goes with its larger part.
   while @behind < heard.size and heard[@behind].middle() <= from { @behind += 1 }
@@ -72,6 +70,28 @@ pub fn Window.advance(
   }
 }
 
+// Counts the words that start before the window as reached.
+fn Window.reach(edit self, ledger: Ledger, heard: [Token]) {
+  if heard[ledger.heard_size()..].find_last_where(each => each.start < @from) is some(last) {
+    @reached = max(@reached, ledger.count() + last + 1)
+  } else if ledger.entries.find_last_where(
+    entry => (entry.reading.first()?.start else @from) < @from
+  ) is some(last) {
+    @reached = max(@reached, ledger.forgotten + last + 1)
+  }
+}
+
+pub fn Window.tentative_reached(self, ledger: Ledger) -> Size { max(@reached - ledger.count(), 0) }
+
+// A guess can renumber the tentative words, which follow the `committed` ones. The heirs are the
+// new positions of those that have been reached.
+pub fn Window.renumber(edit self, committed: Size, heirs: [Size?]) {
+  claim if heirs.size == 0 { @reached == min(old @reached, committed) }
+
+  last = heirs.filter_map(heir => heir).max()
+  @reached = if last is some(at) { committed + at + 1 } else { min(@reached, committed) }
+}
+
 // Sets the seam to how many of the tokens heard so far come before the guess.
 pub fn Window.join(edit self, ledger: Ledger, heard: [Token], guess: [Token], max_shift: Duration) {
   proved require @seam <= heard.size and @behind <= heard.size
@@ -85,8 +105,10 @@ pub fn Window.join(edit self, ledger: Ledger, heard: [Token], guess: [Token], ma
 
   @seam = @seam_by_text(heard, guess, max_shift)
 
-  // A guess that begins with all of the committed texts is taken at its word.
-  if @is_whole(ledger) and ledger.is_confirmed_by(guess) { return }
+  // A guess that begins with all of the committed texts is taken at its word. If there are none, it
+  // can still lack a cut word.
+  is_after_nothing = ledger.entries.is_empty() and @behind == 0
+  if @is_whole(ledger) and ledger.is_confirmed_by(guess) and not is_after_nothing { return }
 
   if (@seam_by_place(ledger, heard, guess) else @seam_by_time(ledger, heard, guess, max_shift))
       is some(seam) {
@@ -222,8 +244,8 @@ fn is_in_place_from(at: Size, ledger: Ledger, heard: [Token], guess: [Token]) ->
     and anchor.is_respelled_in_place(joined, at, ledger, tentative)
 }
 
-// The seam goes after the committed words that the window has cut, and of which the guess shows
-// nothing. The recognizer no longer hears all of such a word, so its absence isn't a deletion.
+// The seam goes after the words that the window has cut, and of which the guess shows nothing. The
+// recognizer no longer hears all of such a word, so its absence isn't a deletion.
 fn Window.seam_after_cut_words(
   self,
   ledger: Ledger,
@@ -255,6 +277,11 @@ fn Window.seam_after_cut_words(
 
       at += 1
     }
+  }
+
+  for word in heard[at..].first_items(@tentative_reached(ledger)) {
+    if at >= @seam and is_still_heard(word, heard, at, guess, max_shift) { return at }
+    at += 1
   }
 
   max(at, @seam)
