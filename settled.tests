@@ -724,3 +724,61 @@ test "a word that takes the time of a cut one isn't kept in its stead" {
   expect settler.hear(1s, "sat 400-800, down 800-1200", 400ms) == "| cat sat down"
   expect settler.hear(1s, "town 800-1200", 400ms) == "| cat town"
 }
+
+const we_recognize = "we 0-300, recognize 300-1200"
+const the_cat_sat = "the 0-300, cat 300-600, sat 600-900"
+
+// A settler that was given the line when it ended, and again 100 ms later.
+fn agreed_on(line: Str) -> Settler {
+  var settler = Settler.new(quick)
+  end = timed(line).last()?.end else 0s
+  _ = settler.hear(end, line)
+  expect settler.hear(end + 100ms, line) == "{line_of(timed(line))} |"
+  settler
+}
+
+test "a scrap of a cut word isn't released" {
+  var settler = agreed_on(we_recognize)
+  tokens = timed("nice 900-1200, speech 1200-1600")
+  update = settler.offer(Guess { from: 900ms, tokens, is_final: true }, 1700ms)
+  expect shown(update) == "speech |" and update.committed[0].index == 2
+}
+
+test "nor does it replace the word" {
+  var settler = agreed_on(the_cat_sat)
+  expect settler.hear(1200ms, "at 400-600, sat 600-900, down 900-1200", 400ms) == "| down"
+
+  tokens = timed("it 500-620, sat 620-900, down 900-1200")
+  update = settler.offer(Guess { from: 500ms, tokens }, 1300ms)
+  expect shown(update) == "down |" and update.committed[0].reason == :agreement
+}
+
+test "a word stays cut after it's heard from the start of the window" {
+  var settler = agreed_on(we_recognize)
+  expect settler.hear(1600ms, "recognize 700-1200, speech 1200-1600", 700ms) == "| speech"
+
+  tokens = timed("a 700-900, nice 900-1200, speech 1200-1600")
+  update = settler.offer(Guess { from: 700ms, tokens }, 1700ms)
+  expect shown(update) == "speech |" and update.committed[0].reason == :agreement
+}
+
+test "a respelling of all of a word isn't a scrap, and nor is another word that has moved" {
+  (from, line, expected) = each(
+    (400ms, "cap 300-600, sat 600-900", "| [1 cat>cap]"),
+    (350ms, "cap 350-600, sat 600-900", "| [1 cat>cap]"),
+    (400ms, "sat 400-640, down 640-940", "| down"),
+  )
+  var settler = agreed_on(the_cat_sat)
+  expect settler.hear(1200ms, line, from) == expected
+}
+
+test "a scrap neither replaces a tentative word nor counts toward it" {
+  var settler = Settler.new(quick)
+  _ = settler.hear(600ms, "the 0-300, cat 300-600")
+  expect settler.hear(1200ms, "at 400-600, sat 600-900", 400ms) == "| the cat sat"
+  expect settler.tentative.all(each => each.guesses == 1)
+
+  update = settler.tick(4600ms)
+  expect shown(update) == "the cat | sat"
+    and update.committed.all(each => each.reason == :max_delay)
+}
