@@ -4,7 +4,6 @@
 - **Was the last committed word respelled, if no word after it keeps its place?** With nothing tentative, "want to" becoming "want two go to" has the same shape as "the cat" becoming "the big old cat", where "cat" mustn't be released again. It's taken as a respelling if the two spellings are close and the old one doesn't come right next, and otherwise as an insertion.
 - **Which is worse, a repeated word or a lost one?** When a guess respells one word and moves as a whole, so that a word lands in the place of an equal one, it can't always be told which has happened. The spec forbids repeats, so that word isn't taken to have kept its place, and some new words may then go into a correction.
 - **Is a committed word that a long insertion pushes away the same word?** "the cat" becoming "the very big old fat grey lazy cat" releases "cat" again, since it has the shape of "saw the" becoming "saw a cat sit down on the". The alternative puts all the words between into a correction.
-- **Is a scrap of a cut word a new word?** If a window hears less than half of "recognize", as "nice", both can be released. The alternative is for the scrap to replace the word, for good.
 - **Is a word that outgrows a committed one a new word?** "recog" becoming "recognize", more than twice as long, releases both unless a later word keeps its place. The alternative is a correction, and then "a" becoming "about" would never release "about".
 - **Is a word just inside a window deleted, if the guess lacks it and mishears the next?** It's taken to be. With times that wander, that loses words from the corrected text, and keeping it would leave deleted words in.
 
@@ -15,11 +14,12 @@
 4. No word is released ahead of an earlier one that's still tentative.
 5. A release stops at a permitted boundary, unless a final guess or the maximum delay forces it.
 6. No word is held back once the rules allow its release.
-7. Nothing that the recognizer says is lost: the committed words, with their corrections, and then the tentative ones, spell its latest guess, after what's kept from before its window. That's the guess without the tokens that rule 10 leaves out, and no other token may be left out.
+7. Nothing that the recognizer says is lost: the committed words, with their corrections, and then the tentative ones, spell its latest guess, after what's kept from before its window. That's the guess without the tokens that rules 10 and 12 leave out, and no other token may be left out.
 8. A word that the recognizer keeps in its place is released, even if a committed word before it is respelled.
 9. Segments that each end in a final guess, and don't overlap, release just the words that each would release alone.
 10. A closed word isn't released again when the next segment begins by hearing it in its old place.
 11. A word isn't lost just because the window cuts it, whether it's committed or tentative.
+12. A scrap of a word that the window cuts is never released, tentative or in a correction. README.md says what a scrap is.
 
 ## Other rules that a user would notice
 - Any change to a token's text, even a capital or a comma, starts its agreement again, or is a correction if it's committed. A change to its times or its boundary mark is neither.
@@ -35,6 +35,10 @@
 - For closing, a respelled word was last heard where its reading ends, and a deleted one where its last reading did. A tick between the two guesses makes no difference.
 - A token is in the time of a word that the window cuts if either one's middle is within the other's span, or their spans are the same to within 50 ms. A neighbor that only overlaps it a little isn't.
 - A cut tentative word that's respelled in its own time is still the cut word, though its agreement starts again.
+- For scraps, a word's start is the earliest that `from` has passed. So a word is cut by a window that moves in steps of under 50 ms, and stays cut wherever it's heard later.
+- A committed word has scraps even if it has been respelled, split or deleted, and then ends where it does for closing. Each token of a reading can have scraps of its own.
+- A scrap is still one if the next guess begins with the very same token.
+- A word that was first heard across `from`, which hasn't moved since, is deleted by a guess that has nothing of it. Once a guess has had a scrap of it, it's kept like any cut word, since rule 11 would otherwise be broken.
 - When `from` moves, words that start within `max_shift` after it are kept too, if the guess begins with the word that follows them. A later guess that begins with another word in the place of one of them replaces it.
 - If a window's guess has moved back, the words before it are taken to have moved too, and are kept if that puts them before `from`.
 - A word has moved only as far as both of its ends have. One that takes in a pause hasn't moved.

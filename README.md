@@ -60,7 +60,15 @@ A final guess doesn't start a new sequence by itself. If you leave `from` at 0s 
 
 A segment often begins by hearing the last closed word again. So the guess that closes words, and every later one, is taken as if it lacked the tokens at its front whose middles are before the latest end of a closed word, whatever their texts. A closed word of no length that comes again at the same time isn't before its own end, so it's new.
 
-**A word that the window cuts.** When `from` moves past the start of a word, and the guess has neither that word nor anything in its time, the word is kept. A committed one keeps its reading. A tentative one gains no guess, and commits in its turn. If the guess has the word again, or another spelling that covers most of it, that takes its place. A scrap that covers less than half, as "nice" might of "recognize", can be released as a new word. So put `from` between words if you can.
+**A word that the window cuts.** When `from` moves past the start of a word, and the guess has neither that word nor anything in its time, the word is kept. A committed one keeps its reading. A tentative one gains no guess, and commits in its turn. If the guess has the word again, or another spelling that covers most of it and isn't a scrap, that takes its place.
+
+**Scraps.** A window that begins late in "recognize" may hear "nice". A guess is taken as if it lacked such scraps. Take a word, committed or tentative, whose start `from` has passed by more than 50 ms, in this guess or an earlier one. A token is a scrap of it if all of these hold:
+- It starts at or after `from`, and before the word's end as last heard.
+- It ends no more than 50 ms after that end.
+- It's not that word again, nor another remembered word within `max_shift`.
+- Only scraps come before it in the guess.
+
+The limit is that scraps aren't left out of a guess whose other words show that it has moved by more than 50 ms. There one can be released, or replace its word. The guess has moved if a would-be scrap is followed by a remembered word from inside the window, and no later token is a remembered word within 50 ms of where it was.
 
 **Moved, or said again?** Tokens are recognized mainly by their text and order, so a whole guess can move by any amount. Words that `from` has passed can come back from further than `max_shift` only with the next word, and only while they're remembered. Where neither that nor the rules above decide, it remains a guess: a word that's within `policy.max_shift` (500 ms) of a committed one that the guess lacks is taken to be that word.
 - A word that's really said twice, on both sides of a new `from`, is released once if there was no final guess, or if `from` overlaps a committed word.
@@ -88,11 +96,17 @@ These hold for every call that returns. The claims are on `offer` and `tick` in 
 
 **The text, in segments and windows**
 - The new text is a beginning of the old one, followed by exactly the guess. So nothing commits ahead of an earlier tentative token. There's a correction for just those readings whose texts changed.
-- From 0s, and within a segment that closed the one before and keeps its `from`, the remembered text is exactly the guess.
+- From 0s, and within a segment that closed the one before and keeps its `from`, the remembered text is exactly the guess. That's until a guess has a scrap, whose word is then kept before it.
 - The tokens at the front that `from` moves wholly past stay in the text, then and later, unless a guess hears one of them again. That's if it begins in the token's time, or with the same word within `max_shift`, or with that word and the next, or if it has the word in its own time.
 - While the text begins with the words of the readings, at any times, none of those is released as a new word. That leaves out a guess that begins with all the committed texts that aren't closed.
 - A reading that stays loses no token. A tentative token that stays is still open, unless the guess has a committed word that was missing from its own reading.
 - If a guess begins with an unchanged token of the last one, which lasts some time and is mostly inside the window, the old copy doesn't stay as well. That leaves out a guess that closes, and a token that an earlier window had passed.
+
+**What's left out of a guess**
+- Only tokens at its front are, and none from 0s.
+- What remains doesn't begin with a token whose middle is before the latest end of a closed word, in the guess that closes it or a later one.
+- In a window's guess that doesn't close, what remains doesn't begin with a scrap that's like no remembered word, of a word that was last heard to start over 50 ms before `from`. That leaves out a guess with any token that's like a word of the text and over 50 ms from it, as when words repeat.
+- A token that's left out is in a closed word's time, or was a scrap in the last guess, or else starts in the window, ends within 50 ms of a different remembered word's end or sooner, and isn't a word of the text within `max_shift`.
 
 **New words aren't lost in corrections.** If no tentative token stays from before the window, all of the new text after the committed words is open, and none before, in these cases. Forgotten words are left out of it here.
 - It begins with the committed texts, whatever its times. In a window, each reading that stays has to be a single word, and the text mustn't also begin with longer readings. This one comes first, if another applies too.
@@ -104,7 +118,6 @@ For every other guess there's only a limit. The last token that a correction tak
 
 **Closing and forgetting**
 - Unless a guess closes them, committed tokens are forgotten only up to one that ended `max_shift` before `from`, as did its latest reading.
-- Just those tokens at the front whose middles are before the latest end of a closed word are left out, in the guess that closes it and in later ones.
 - A guess that closes the earlier words is all open, and neither it nor a later one corrects them.
 - A word was last heard where its latest reading that wasn't empty ends, and forgetting the word doesn't lose that time. So a guess with a later `from` closes after a final one if it starts when all earlier guesses' tokens have ended, and doesn't if a token of the final guess ends after it starts.
 
@@ -112,12 +125,13 @@ For every other guess there's only a limit. The last token that a correction tak
 - The comparisons that the proofs share with the code: whether two tokens are the same word, are near, or are in each other's time.
 - Which token is which in any other guess, such as one that both revises committed words and moves them, or splits, joins or drops them. That includes that no word is repeated or lost there, and that a token keeps its record when it moves by more than 50 ms or one before it changes.
 - Where a window's guess joins the text before it, if it doesn't begin with an unchanged token.
+- The rest of the rule on scraps: that a word stays cut once it's heard from the window's start, that a word which isn't cut has none, and when a guess counts as moved.
 - That a word which the window cuts in two is kept, that a segment goes on just as it would alone, and that old tokens do get forgotten.
 
-The tests use examples, senseless generated guesses, and made-up recognizers that respell, mishear, drop and move words whose truth is known. With words that are all different and stay in place, they allow no repeated, reordered or lost word, and with inserted noises no text twice. Other tests start a window anywhere in a word, and offer the same revisions with and without jumps in time. Some indexes and counts are checked at run time.
+The tests use examples, senseless generated guesses, and made-up recognizers that respell, mishear, drop and move words whose truth is known. With words that are all different and stay in place, they allow no repeated, reordered or lost word, and with inserted noises no text twice. Other tests start a window anywhere in a word, caption through a fixed window that hears scraps, begin a segment with a closed word, and offer the same revisions with and without jumps in time. Some indexes and counts are checked at run time.
 
 ## Where it's only a guess
 There the tests count the errors on fixed runs, and fail if a count changes. The tables are at the ends of tests/recognizer.tests and tests/moved_digits.tests.
 - A recognizer that mishears 15% of the words in every guess, and drops 15%, has 2 or 3 in 100 dictated digits released again or out of turn, and up to 5 in 100 of "yes" and "no". With words that are all different and also move, it's about 1 in 4,000.
 - One guess that changes a digit to another and also moves, in a dictation with only three different digits, gets 0.3 to 1.2 words wrong on average.
-- In a window whose guesses move later by up to 400 ms, a word that `from` seems not to have passed can look deleted. About 1 word in 10 then goes missing from the corrected text, or 1 in 7 digits, or over 1 in 4 of "yes" and "no", though at most about 3 in 100 are lost from what's released.
+- In a window whose guesses move later by up to 400 ms, a word that `from` seems not to have passed can look deleted. About 1 word in 11 then goes missing from the corrected text, or 1 in 7 digits, or over 1 in 4 of "yes" and "no", though at most about 3 in 100 are lost from what's released.

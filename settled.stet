@@ -5,12 +5,13 @@
 
 pub module
 
+import ./core/cuts { Cuts }
 import ./core/division
 import ./core/ledger { Entry, Ledger }
 import ./core/release { Occasion }
 import ./core/survival
 import ./core/token
-import ./core/window { Window, is_heard_again, is_taken_up, passed_by }
+import ./core/window { Window, is_closed_out, is_heard_again, is_taken_up, passed_by }
 
 pub type Token = token.Token
 pub type Policy = release.Policy
@@ -25,7 +26,8 @@ pub type Correction = ledger.Correction
 // gives the whole sequence, and otherwise the start of its current segment or window. A final guess
 // commits all of its tokens. If the next one is from a later time, by which they have all ended,
 // they're closed: never corrected again, and never taken for a token of a later guess. Tokens at
-// the front of a guess are left out if their middles are before the end of a closed one.
+// the front of a guess are left out if their middles are before the end of a closed one, or if
+// they're only scraps of a word that `from` has cut.
 pub data Guess { tokens: List<Token>, from: Duration, is_final: Bool = false }
 
 pub data Update {
@@ -60,6 +62,7 @@ pub type Settler {
   pub readonly tentative: List<Tentative> = [],
   ledger: Ledger = Ledger {},
   window: Window = Window {},
+  cuts: Cuts = Cuts {},
   latest: Duration = 0s,
   // Whether the latest guess has been committed as a final one.
   was_final: Bool = false,
@@ -136,8 +139,11 @@ pub fn Settler.offer(edit self, guess: Guess, now: Duration) -> Update fails Ref
     }
   }
 
-  // Each guess of a segment stands for all of it, as a guess from 0s does for the whole input.
-  claim if succeeds and before.is_covered_by(guess) {
+  // Each guess of a segment stands for all of it, as a guess from 0s does for the whole input. Only
+  // a scrap can show that there's a word to keep from before it.
+  claim if succeeds
+      and before.is_covered_by(guess)
+      and has_no_scrap(guess.tokens[..before.left_out(guess)], guess.from) {
     @window.covers_all(@ledger) and @spelled() == tokens
   }
 
@@ -252,10 +258,18 @@ pub fn Settler.offer(edit self, guess: Guess, now: Duration) -> Update fails Ref
   @check_time(now)
   @check_spans(guess)
 
-  taken = guess.tokens[@left_out(guess)..]
+  front = @left_out(guess)
+  taken = guess.tokens[front..]
   if guess.from > @window.from { @move_window(guess, taken) }
+  if guess.from > 0s { @note_cuts(guess.tokens[..front]) }
+  spec remembered = @ledger.entries
   corrections = @absorb(taken, now)
+  spec readings = @ledger.readings().size
   committed = @commit(now, guess.is_final)
+
+  // Without this step, it takes a long search to show where the readings end.
+  prove before.entries_left_in(self) == remembered
+    and @spelled().size - committed.size - @tentative.size == readings
   @was_final = guess.is_final
   Update { committed, tentative: @tentative, corrections }
 }
@@ -312,15 +326,69 @@ fn Settler.closes(self, guess: Guess) -> Bool {
   @was_final and guess.from > @window.from and @ledger.is_over_by(guess.from)
 }
 
-// How many tokens at the front of the guess only hear the end of a closed word again.
+// How many tokens at the front of the guess only hear the end of a closed word or a cut one again.
 fn Settler.left_out(self, guess: Guess) -> Size {
-  claim result <= guess.tokens.size and (guess.from > 0s or @window.from > 0s or result == 0)
-  claim every each in guess.tokens[..result] { @is_in_closed_time(each, guess) }
-  claim if guess.tokens.get(result) is some(next) { not @is_in_closed_time(next, guess) }
+  claim result <= guess.tokens.size and (guess.from > 0s or result == 0)
+  claim if guess.from >= @window.from and guess.tokens.get(result) is some(next) {
+    not @is_in_closed_time(next, guess)
+  }
 
-  closed_until = if @closes(guess) { @ledger.heard_until() } else { @window.closed_until }
-  guess.tokens.find_where(each => not window.is_closed_out(each, closed_until))
-    else guess.tokens.size
+  // What's left doesn't begin with a scrap, unless a word of the guess has moved.
+  claim if guess.from > 0s
+      and not @is_closed_by(guess)
+      and guess.tokens.get(result) is some(next)
+      and cuts.is_plain_scrap(next, @ledger, @tentative, guess.from) {
+    cuts.has_a_moved_word(guess.tokens, @spelled())
+  }
+
+  // No new word is left out, and nor is one that's heard again.
+  claim every each in guess.tokens[..result] {
+    @is_in_closed_time(each, guess)
+      or (not @is_closed_by(guess)
+        and each.start >= guess.from
+        and (@cuts.scraps.has(each)
+          or cuts.may_be_scrap(each, @ledger, @tentative, guess.from, @policy.max_shift)))
+  }
+
+  Guess { tokens, from, .. } = guess
+  if from <= 0s { return 0 }
+  if @closes(guess) {
+    closed_until = @ledger.heard_until()
+    return count_leading(tokens, each => is_closed_out(each, closed_until))
+  }
+
+  known = count_leading(tokens, each => @is_stale(each, from))
+  rest = tokens[known..]
+  scraps = count_leading(rest, each => {
+    @is_stale(each, from) or @cuts.is_scrap(each, @ledger, @tentative, from, @policy.max_shift)
+  })
+
+  if scraps == 0 or cuts.has_moved(rest, scraps, @heard(), from) { known } else { known + scraps }
+}
+
+// Whether a token at the front is left out even if its guess has moved.
+fn Settler.is_stale(self, token: Token, from: Duration) -> Bool {
+  is_closed_out(token, @window.closed_until) or @cuts.was_scrap(token, from)
+}
+
+fn count_leading(tokens: [Token], holds: pure fn(Token) -> Bool) -> Size {
+  tokens.find_where(each => not holds(each)) else tokens.size
+}
+
+fn Settler.note_cuts(edit self, left_out: [Token]) {
+  proved require @window.from > 0s
+  claim @window == Window { ..old @window, reached: @window.reached }
+  claim if has_no_scrap(left_out, @window.from) { @window == old @window }
+
+  from = @window.from
+  @cuts.note(@ledger, @tentative, from)
+  @cuts.scraps = left_out.filter(each => each.start >= from)
+
+  // A word that was first heard across `from` hasn't been reached, and would go with its scraps.
+  if @cuts.scraps.filter_map(each => @cuts.word_of(each, @ledger, @tentative, from)).max()
+      is some(last) {
+    @window.reached = max(@window.reached, last + 1)
+  }
 }
 
 fn Settler.move_window(edit self, guess: Guess, tokens: [Token]) {
@@ -364,6 +432,7 @@ fn Settler.move_window(edit self, guess: Guess, tokens: [Token]) {
     }
 
     @ledger.forget_all()
+    @cuts = Cuts {}
     return
   }
 
@@ -430,8 +499,10 @@ fn Settler.absorb(edit self, tokens: [Token], now: Duration) -> List<Correction>
   parts =
     division.divide(guess, seam, @window.is_whole(@ledger), @ledger, @tentative, @policy.max_shift)
 
-  heirs = parts.heirs(@tentative[..@window.tentative_reached(@ledger)], guess)
+  heirs =
+    List.filled_by(@window.tentative_reached(@ledger), i => parts.heir_of(i, @tentative, guess))
   @window.renumber(@ledger.count(), heirs)
+  @cuts.renumber(@ledger.count(), i => parts.heir_of(i, @tentative, guess))
   @was_final = false
   @tentative = survival.carry_over(@tentative, parts.partners, guess, parts.open(), seam, now)
   corrections = @ledger.revise(guess, seam, parts.ends, parts.first_shift)
@@ -547,6 +618,11 @@ spec fn Settler.is_in_closed_time(self, token: Token, guess: Guess) -> Bool {
 
   (@ledger.forgotten + @ledger.entries.size > 0 and token.is_mostly_before(@ledger.forgotten_until))
     or any entry in @ledger.entries { token.is_mostly_before(entry.heard_until) }
+}
+
+// Of the tokens that are left out, the scraps are those that start inside the window.
+spec fn has_no_scrap(left_out: [Token], from: Duration) -> Bool {
+  every each in left_out { each.start < from }
 }
 
 // Whether all that has been heard ended by this time.

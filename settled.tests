@@ -437,7 +437,7 @@ test "a word that's wholly inside the window can still be deleted" {
 test "a cut word is corrected by what's in its time, in that guess or a later one" {
   var settler = settled_on("on 0-300, the 300-600")
   if each(false, true) { expect settler.hear(1s, "", 400ms) == "|" }
-  expect settler.hear(1s, "a 400-600, mat 600-900", 400ms) == "| mat [1 the>a]"
+  expect settler.hear(1s, "a {each("399-600", "400-651")}, mat 600-900", 400ms) == "| mat [1 the>a]"
 }
 
 test "a cut word keeps its reading when only a later guess lacks it" {
@@ -781,4 +781,67 @@ test "a scrap neither replaces a tentative word nor counts toward it" {
   update = settler.tick(4600ms)
   expect shown(update) == "the cat | sat"
     and update.committed.all(each => each.reason == :max_delay)
+}
+
+test "a tentative word stays cut when it's renumbered, respelled or committed" {
+  var settler = Settler.new(Policy { guesses: 9 })
+  _ = settler.hear(1s, "cat 300-600")
+  (line, text) = each(("uh 390-420, cat 420-600", "uh cat"), ("cap 380-600", "cap"))
+  _ = settler.hear(1s, line, 400ms)
+  if each(false, true) { expect shown(settler.tick(5s)) == "{text} |" }
+  expect not settler.hear(5s, "it 450-600, sat 600-900", 400ms).contains("it")
+}
+
+test "a word has scraps when it has been respelled, split or deleted" {
+  var settler = agreed_on(we_recognize)
+  reading = each(", recognise 300-1200", ", wreck 300-600, a 600-900, nice 900-1200", "")
+  _ = settler.hear(2s, "we 0-300{reading}")
+  expect settler.hear(2s, "ice 800-1200, speech 1200-1600", 500ms) == "| speech"
+}
+
+test "so has a word that was inserted in a reading, but not the one after it" {
+  var settler = settled_on("cat 300-600")
+  _ = settler.say("big cat", 1s)
+  if each(false, true) { _ = settler.hear(1s, "big 100-300, cat 300-600", 100ms) }
+  expect settler.hear(1s, "pig 100-300, bat 300-600", 100ms) == "| [0 cat>big bat]"
+}
+
+test "a scrap goes by where its word was last heard to end" {
+  var settler = agreed_on(we_recognize)
+  end = each(1000, 1400)
+  _ = settler.hear(2s, "recognize 700-{end}", 700ms)
+  expect settler.hear(2s, "ice 1000-1400", 700ms).contains("ice") == (end == 1000)
+}
+
+test "a word that was first heard across `from` is kept by a scrap, and can still be deleted" {
+  var settler = Settler.new(quick)
+  _ = settler.hear(1s, "cat 300-600", 400ms)
+  (scrap, expected) = each(("at 400-600, ", "| cat sat"), ("", "| sat"))
+  expect settler.hear(1s, "{scrap}sat 600-900", 400ms) == expected
+}
+
+test "a scrap is still one when its guess has displaced the word, and is sent again" {
+  var settler = Settler.new(quick)
+  _ = settler.hear(1s, "cat 300-600")
+  for expected in ["sat |", "|"] {
+    expect settler.hear(1s, "a 400-450, sat 450-700", 400ms, is_final: true) == expected
+  }
+}
+
+test "and when the guess has displaced the word that showed that it hadn't moved" {
+  var settler = Settler.new(Policy { guesses: 1, min_age: 0s, max_shift: 0s })
+  for line in ["c 0-0", "a 300-300, c 300-400, b 0-500"] { _ = settler.hear(0s, line) }
+  line = "a 100-100, a 100-100, c 400-400"
+  _ = settler.hear(0s, line, 100ms, is_final: true)
+  expect settler.hear(0s, line, 100ms, is_final: true) == "|"
+}
+
+test "a misheard word that lands on a cut one isn't a scrap, if the guess has moved" {
+  var settler = agreed_on("{the_cat_sat}, down 900-1200")
+  expect settler.hear(2s, "sad 400-600, down 600-900", 400ms) == "| [2 sat>sad]"
+}
+
+test "a new word with an old one's text doesn't show that the guess has moved" {
+  var settler = agreed_on(we_recognize)
+  expect settler.hear(2s, "nice 900-1200, we 1200-1500", 900ms) == "| we"
 }

@@ -31,13 +31,11 @@ fn Division.survivors(self) -> Size {
   @partners.count(partner => partner is some(at) and at >= @open())
 }
 
-// Where among the open tokens each of the first tentative ones is. One that wasn't found has been
-// respelled, if there's a new token in its time.
-pub fn Division.heirs(self, tentative: [Tentative], guess: [Token]) -> List<Size?> {
-  List.filled_by(tentative.size, i => {
-    at = try (@partners[i] else @new_in_time_of(tentative[i].token, guess))
-    Size.of(at - @open())
-  })
+// Where among the open tokens tentative[i] is. If it wasn't found, it has been respelled as any new
+// token in its time.
+pub fn Division.heir_of(self, i: Size, tentative: [Tentative], guess: [Token]) -> Size? {
+  at = try (@partners[i] else @new_in_time_of(tentative[i].token, guess))
+  Size.of(at - @open())
 }
 
 fn Division.new_in_time_of(self, was: Token, guess: [Token]) -> Size? {

@@ -17,6 +17,14 @@ fn Entry.known(self) -> Known {
   Known { token: @token, is_committed: true, alias: @reading.last() }
 }
 
+// The committed word, where it was last heard. If it has been respelled, that's where its reading
+// is, apart from anything that was inserted before it.
+pub fn Entry.as_last_heard(self) -> Token {
+  if @reading.has(@last_heard) { return @last_heard }
+  start = max(@token.start, @reading.first()?.start else @last_heard.start)
+  Token { ..@token, start, end: @heard_until }
+}
+
 // The entry with a new reading, and with its token `shift` later.
 fn Entry.reread(self, reading: [Token], shift: Duration) -> Entry {
   claim result.token.text == @token.text and result.reading == reading

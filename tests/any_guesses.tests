@@ -58,14 +58,30 @@ test "updates spell the guess, and their reasons are true" (rules: Rules, steps:
   }
 }
 
-test "moving windows lose nothing from a guess" (rules: Rules, steps: List<Step>) {
+// How many tokens at the front may be scraps. A cut word may have been last heard as another token.
+fn most_scraps(tokens: [Token], earlier: [Token], from: Duration) -> Size {
+  cut = earlier.filter(word => word.start + 50ms < from)
+  if cut.is_empty() { return 0 }
+  for at, token in tokens {
+    around = earlier.filter(word => token.start < word.end and token.end <= word.end + 50ms)
+    if around.is_empty() or (cut + around).all(word => word.text == token.text) { return at }
+  }
+
+  tokens.size
+}
+
+test "moving windows lose nothing from a guess but scraps" (rules: Rules, steps: List<Step>) {
   var settler = Settler.new(rules.policy()), viewer = Viewer {}, now = 0s, from = 0s
+  var earlier = List<Token>()
   for step in steps {
     now += 100ms * step.wait
     from += 100ms * step.slide
     tokens = tokens_of(step.pieces else [], from)
     viewer.apply(settler.offer(Guess { from, tokens, is_final: step.is_final }, now))
-    expect viewer.corrected().last_items(tokens.size) == tokens.map(token => token.text)
+
+    rest = tokens[most_scraps(tokens, earlier, from)..]
+    expect viewer.corrected().last_items(rest.size) == rest.map(token => token.text)
+    earlier += tokens
   }
 }
 
@@ -85,7 +101,13 @@ test "a window's guess at other words leaves the earlier ones as they were" (
   tokens = tokens_of(later, from).map(token => Token { ..token, text: "new {token.text}" })
   viewer.apply(settler.offer(Guess { from, tokens, is_final: true }, 0s))
 
-  expect viewer.corrected() == before.corrected() + tokens.map(token => token.text)
+  // The window can cut only a committed word that the last draft deleted.
+  scraps = before.corrected().size + tokens.size - viewer.corrected().size
+  earlier = drafts.flat_map(pieces => tokens_of(pieces, 0s))
+  expect scraps == 0
+    or (before.readings.has([]) and 0 < scraps <= most_scraps(tokens, earlier, from))
+
+  expect viewer.corrected() == before.corrected() + tokens[scraps..].map(token => token.text)
   for i, reading in before.readings {
     expect viewer.readings[i].first_items(reading.size) == reading
   }

@@ -80,3 +80,40 @@ test "a cut word is there once, as it was last heard, however often it comes and
     from = min(from + 1ms * slide, words[cut].end - 1ms)
   }
 }
+
+// Times are drawn in steps of 25 ms, so that they often fall just on a limit.
+type Steps = Int where 0 <= it <= 16
+type Name = noise | w0 | w2 | w3 | w4 | w7
+
+data Piece { name: Name, start: Steps, length: Steps }
+
+fn is_scrap(token: Token, words: [Token], from: Duration) -> Bool {
+  is_remembered = words.any(word => {
+    word.text == token.text and token.start < word.end + 500ms and word.start < token.end + 500ms
+  })
+
+  not is_remembered and words.any(word => {
+    word.start + 50ms < from <= token.start < word.end and token.end <= word.end + 50ms
+  })
+}
+
+test "a guess is taken as if it lacked its scraps, and nothing else" (
+  cut: Steps,
+  pieces: List<Piece>,
+) {
+  words = List.filled_by(8, slot => word_at(slot, "w{slot}"))
+  var (settler, viewer) = having_heard(words, each(0, 3, 4, 8))
+  from = words[3].start + 25ms * cut
+  tokens = pieces.map(piece => {
+    start = from + 25ms * (piece.start - 1)
+    Token { text: piece.name.name, start, end: max(start, from) + 25ms * piece.length }
+  }) + words[5..7]
+
+  rest = tokens[(tokens.find_where(token => not is_scrap(token, words, from)) else tokens.size)..]
+  var plain = copy settler
+  update = settler.offer(Guess { from, tokens }, 0s)
+  expect update == plain.offer(Guess { from, tokens: rest }, 0s)
+
+  viewer.apply(update)
+  expect viewer.corrected().last_items(rest.size) == rest.map(token => token.text)
+}

@@ -272,10 +272,10 @@ test errors_in {
   :different, moving_window   => "0 repeated, 0 lost, 210 extra, 351 missing"
   :yes_or_no, mistakes        => "180 repeated, 20 lost, 0 extra, 0 missing"
   :yes_or_no, moving_mistakes => "204 repeated, 35 lost, 0 extra, 0 missing"
-  :yes_or_no, still_window    => "130 repeated, 54 lost, 228 extra, 205 missing"
-  :yes_or_no, moving_window   => "66 repeated, 127 lost, 158 extra, 1106 missing"
+  :yes_or_no, still_window    => "130 repeated, 53 lost, 233 extra, 215 missing"
+  :yes_or_no, moving_window   => "66 repeated, 125 lost, 161 extra, 1117 missing"
   :dictated, mistakes         => "72 repeated, 10 lost, 0 extra, 0 missing"
   :dictated, moving_mistakes  => "79 repeated, 13 lost, 0 extra, 0 missing"
-  :dictated, still_window     => "85 repeated, 9 lost, 263 extra, 106 missing"
-  :dictated, moving_window    => "79 repeated, 19 lost, 224 extra, 595 missing"
+  :dictated, still_window     => "85 repeated, 9 lost, 265 extra, 110 missing"
+  :dictated, moving_window    => "79 repeated, 19 lost, 224 extra, 598 missing"
 }
