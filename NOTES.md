@@ -1,11 +1,7 @@
 # Notes
 
 ## Open questions about the spec
-- **Was the last committed word respelled, if no word after it keeps its place?** With nothing tentative, "want to" becoming "want two go to" has the same shape as "the cat" becoming "the big old cat", where "cat" mustn't be released again. It's taken as a respelling if the two spellings are close and the old one doesn't come right next, and otherwise as an insertion.
-- **Which is worse, a repeated word or a lost one?** When a guess respells one word and moves as a whole, so that a word lands in the place of an equal one, it can't always be told which has happened. The spec forbids repeats, so that word isn't taken to have kept its place, and some new words may then go into a correction.
-- **Is a committed word that a long insertion pushes away the same word?** "the cat" becoming "the very big old fat grey lazy cat" releases "cat" again, since it has the shape of "saw the" becoming "saw a cat sit down on the". The alternative puts all the words between into a correction.
-- **Is a word that outgrows a committed one a new word?** "recog" becoming "recognize", more than twice as long, releases both unless a later word keeps its place. The alternative is a correction, and then "a" becoming "about" would never release "about".
-- **Is a word just inside a window deleted, if the guess lacks it and mishears the next?** It's taken to be. With times that wander, that loses words from the corrected text, and keeping it would leave deleted words in.
+None.
 
 ## Rules that must always hold
 1. A word that I've been given is never taken back, and never changes its place.

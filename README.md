@@ -68,15 +68,16 @@ A segment often begins by hearing the last closed word again. So the guess that 
 - It's not that word again, nor another remembered word within `max_shift`.
 - Only scraps come before it in the guess.
 
-The limit is that scraps aren't left out of a guess whose other words show that it has moved by more than 50 ms. There one can be released, or replace its word. The guess has moved if a would-be scrap is followed by a remembered word from inside the window, and no later token is a remembered word within 50 ms of where it was.
+The limit is that scraps aren't left out of a guess whose other words show that it has moved by more than 50 ms. There one can be released, or replace its word. The guess has moved if a would-be scrap is followed by a remembered word from inside the window, and no later token is a remembered word within 50 ms of where it was. And if times wander, a last sliver can start after its word was last heard to end, and is then a new word.
 
-**Moved, or said again?** Tokens are recognized mainly by their text and order, so a whole guess can move by any amount. Words that `from` has passed can come back from further than `max_shift` only with the next word, and only while they're remembered. Where neither that nor the rules above decide, it remains a guess: a word that's within `policy.max_shift` (500 ms) of a committed one that the guess lacks is taken to be that word.
+**Moved, or said again?** Tokens are recognized mainly by their text and order, so a whole guess can move by any amount. Words that `from` has passed can come back from further than `max_shift` only with the next word, and only while they're remembered. Where neither that nor the rules above decide, it remains a guess: a word that's within `policy.max_shift` (500 ms) of a committed one that the guess lacks is taken to be that word. A repeat is taken to be worse than a loss, so in doubt, new words may go into a correction.
 - A word that's really said twice, on both sides of a new `from`, is released once if there was no final guess, or if `from` overlaps a committed word.
 - If a committed word is dropped, or is replaced and no word after it keeps its place, a later word with its text can be taken for it. The words up to that one then arrive as a correction. A close spelling in the word's own place, such as "two" for "to", prevents that, unless the old spelling comes right next.
 - If a guess revises committed words and also moves equal words into each other's places, they can look as if they had stayed, and one can be released again.
 - A word that moves by more than `max_shift` while the words around it change too can look new and be released again, as when many words are inserted before it. A move of the whole guess doesn't count toward that, if it shows in a word that comes only once and keeps its position in the list.
 - A word that's respelled can be released again if its middle is no longer in its old span, as when "recog" grows into "recognize". Give an unfinished word `is_boundary: false`.
 - So can a word that has moved into a window, if the guess has a new word before it.
+- A word just inside a window is deleted if the guess lacks it and mishears the next.
 
 **Cost.** Committed tokens are forgotten once `from` has passed them. A guess of 30 words takes 15 to 30 µs. With `from` at 0s nothing is forgotten, and the cost is the length times the number of disagreements: for an hour of speech, up to 15 ms with a few, 0.3 s with 1 word in 20, and 1.5 s and 150 MB if every word differs. bench/main.stet measures these.
 
@@ -106,7 +107,7 @@ These hold for every call that returns. The claims are on `offer` and `tick` in 
 - Only tokens at its front are, and none from 0s.
 - What remains doesn't begin with a token whose middle is before the latest end of a closed word, in the guess that closes it or a later one.
 - In a window's guess that doesn't close, what remains doesn't begin with a scrap that's like no remembered word, of a word that was last heard to start over 50 ms before `from`. That leaves out a guess with any token that's like a word of the text and over 50 ms from it, as when words repeat.
-- A token that's left out is in a closed word's time, or was a scrap in the last guess, or else starts in the window, ends within 50 ms of a different remembered word's end or sooner, and isn't a word of the text within `max_shift`.
+- A token that's left out is in a closed word's time, or was a scrap in the last guess, or else starts between `from` and the end of a different remembered word, ends at most 50 ms after that, and isn't a word of the text within `max_shift`.
 
 **New words aren't lost in corrections.** If no tentative token stays from before the window, all of the new text after the committed words is open, and none before, in these cases. Forgotten words are left out of it here.
 - It begins with the committed texts, whatever its times. In a window, each reading that stays has to be a single word, and the text mustn't also begin with longer readings. This one comes first, if another applies too.
