@@ -106,7 +106,7 @@ These hold for every call that returns. The claims are on `offer` and `tick` in 
 **What's left out of a guess**
 - Only tokens at its front are, and none from 0s.
 - What remains doesn't begin with a token whose middle is before the latest end of a closed word, in the guess that closes it or a later one.
-- In a window's guess that doesn't close, what remains doesn't begin with a scrap that's like no remembered word, of a word that was last heard to start over 50 ms before `from`. That leaves out a guess with any token that's like a word of the text and over 50 ms from it, as when words repeat.
+- In a window's guess that doesn't close, what remains doesn't begin with a scrap that's like no remembered word, of a word that was last heard to start over 50 ms before `from`. That isn't proved of a guess with any token that's like a word of the text and over 50 ms from it, as when words repeat.
 - A token that's left out is in a closed word's time, or was a scrap in the last guess, or else starts between `from` and the end of a different remembered word, ends at most 50 ms after that, and isn't a word of the text within `max_shift`.
 
 **New words aren't lost in corrections.** If no tentative token stays from before the window, all of the new text after the committed words is open, and none before, in these cases. Forgotten words are left out of it here.
