@@ -21,7 +21,10 @@ fn Entry.known(self) -> Known {
 // is, apart from anything that was inserted before it.
 pub fn Entry.as_last_heard(self) -> Token {
   if @reading.has(@last_heard) { return @last_heard }
-  start = max(@token.start, @reading.first()?.start else @last_heard.start)
+
+  // The token can drift as it follows its neighbors, and last_heard stays behind if they move.
+  own_start = max(@token.start, @last_heard.start)
+  start = max(own_start, @reading.first()?.start else own_start)
   Token { ..@token, start, end: @heard_until }
 }
 
