@@ -32,7 +32,7 @@ None.
 - A token is in the time of a word that the window cuts if either one's middle is within the other's span, or their spans are the same to within 50 ms. A neighbor that only overlaps it a little isn't.
 - A cut tentative word that's respelled in its own time is still the cut word, though its agreement starts again.
 - For scraps, a word's start is the earliest that `from` has passed. So a word is cut by a window that moves in steps of under 50 ms, and stays cut wherever it's heard later.
-- A committed word has scraps even if it has been respelled, split or deleted, and then ends where it does for closing. Each token of a reading can have scraps of its own.
+- A committed word has scraps even if it has been respelled, split or deleted. Words that were inserted beside it aren't part of its time, but each token of a reading can have scraps of its own.
 - A scrap is still one if the next guess begins with the very same token.
 - A word that was first heard across `from`, which hasn't moved since, is deleted by a guess that has nothing of it. Once a guess has had a scrap of it, it's kept like any cut word, since rule 11 would otherwise be broken.
 - When `from` moves, words that start within `max_shift` after it are kept too, if the guess begins with the word that follows them. A later guess that begins with another word in the place of one of them replaces it.

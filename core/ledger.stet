@@ -18,14 +18,20 @@ fn Entry.known(self) -> Known {
 }
 
 // The committed word, where it was last heard. If it has been respelled, that's where its reading
-// is, apart from anything that was inserted before it.
+// is, apart from anything that was inserted before or after it.
 pub fn Entry.as_last_heard(self) -> Token {
   if @reading.has(@last_heard) { return @last_heard }
 
   // The token can drift as it follows its neighbors, and last_heard stays behind if they move.
   own_start = max(@token.start, @last_heard.start)
   start = max(own_start, @reading.first()?.start else own_start)
-  Token { ..@token, start, end: @heard_until }
+  end = if @reading.is_empty() {
+    min(@last_heard.end, @heard_until)
+  } else {
+    @reading.last_where(each => each.is_in_time_of(@last_heard))?.end else @heard_until
+  }
+
+  Token { ..@token, start, end }
 }
 
 // The entry with a new reading, and with its token `shift` later.
