@@ -10,18 +10,24 @@ None.
 4. No word is released ahead of an earlier one that's still tentative.
 5. A release stops at a permitted boundary, unless a final guess or the maximum delay forces it.
 6. No word is held back once the rules allow its release.
-7. Nothing that the recognizer says is lost: the committed words, with their corrections, and then the tentative ones, spell its latest guess, after what's kept from before its window. That's the guess without the tokens that rules 10 and 12 leave out, and no other token may be left out.
+7. Nothing that the recognizer says is lost: the committed words, with their corrections and then their held readings put in, and then the tentative ones, spell its latest guess, after what's kept from before its window. That's the guess without the tokens that rules 10 and 12 leave out, and no other token may be left out.
 8. A word that the recognizer keeps in its place is released, even if a committed word before it is respelled.
 9. Segments that each end in a final guess, and don't overlap, release just the words that each would release alone.
 10. A closed word isn't released again when the next segment begins by hearing it in its old place.
 11. A word isn't lost just because the window cuts it, whether it's committed or tentative.
-12. A scrap of a word that the window cuts is never released, tentative or in a correction. README.md says what a scrap is.
+12. A scrap of a word that the window cuts is never released, tentative or in a correction, held or not. README.md says what a scrap is.
+13. A correction is released only with its whole group, for a reason that's true, and is never held once the rules allow its release. README.md gives the groups and the reasons.
+14. Holding loses nothing: what's shown, with the held readings put in, is always just the corrected text that the default `correction_guesses` and `correction_age` give.
+15. Holding corrections never changes the words that are committed or tentative.
+16. Nothing is held after a final guess, so a closed word is never corrected.
 
 ## Other rules that a user would notice
 - Any change to a token's text, even a capital or a comma, starts its agreement again, or is a correction if it's committed. A change to its times or its boundary mark is neither.
 - Capitals and punctuation are ignored when deciding whether two tokens are the same word.
 - Every call of `offer` counts as a guess, even if it's the same as the last.
-- A correction is reported at once, without agreement, and only when the reading changes. If the recognizer changes back, another correction gives the committed text again.
+- If the recognizer changes back after a correction was released, that's another correction, which gives the committed text again and has to settle in the same way.
+- A held correction that's dropped is a break, as a release is, so its word's maximum delay starts again with the next one.
+- For counting a held deletion, a word was last heard in its latest reading that wasn't empty, however that was spelled. Words that were inserted before it aren't its start, and it doesn't move with the guesses that lack it.
 - A word that's inserted among committed ones arrives in a correction, and is never committed.
 - An empty guess deletes all that it covers: the tentative tokens go, and the committed ones get empty readings.
 - A tentative token that `from` has passed is kept. It gains no more guesses, so unless it has enough, it waits for a final guess or its maximum delay. It goes into a correction only if a committed word that was missing turns up after it.
