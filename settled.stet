@@ -7,7 +7,8 @@ pub module
 
 import ./core/cuts { Cuts }
 import ./core/division
-import ./core/ledger { Entry, Ledger }
+import ./core/holding { Holding }
+import ./core/ledger { Change, Entry, Ledger }
 import ./core/release { Occasion }
 import ./core/survival
 import ./core/token
@@ -20,7 +21,8 @@ pub type Wait = release.Wait
 pub type Tentative = release.Tentative
 pub type Committed = release.Committed
 pub type Reason = release.Reason
-pub type Correction = ledger.Correction
+pub type Correction = holding.Correction
+pub type Held = holding.Held
 
 // What the recognizer now makes of the input, from the time `from` onward. That's 0s if it always
 // gives the whole sequence, and otherwise the start of its current segment or window. A final guess
@@ -35,8 +37,10 @@ pub data Update {
   committed: List<Committed>,
   // These replace the last update's tentative tokens.
   tentative: List<Tentative>,
-  // These are about tokens that earlier updates committed.
+  // These are released by this update, and are about tokens that earlier ones committed.
   corrections: List<Correction>,
+  // These replace the last update's held corrections. Both lists are in order of index.
+  held: List<Held>,
 }
 
 // A call that's refused changes nothing. A `token` is a position in the guess.
@@ -63,6 +67,7 @@ pub type Settler {
   ledger: Ledger = Ledger {},
   window: Window = Window {},
   cuts: Cuts = Cuts {},
+  holding: Holding = Holding {},
   latest: Duration = 0s,
   // Whether the latest guess has been committed as a final one.
   was_final: Bool = false,
@@ -263,19 +268,21 @@ pub fn Settler.offer(edit self, guess: Guess, now: Duration) -> Update fails Ref
   if guess.from > @window.from { @move_window(guess, taken) }
   if guess.from > 0s { @note_cuts(guess.tokens[..front]) }
   spec remembered = @ledger.entries
-  corrections = @absorb(taken, now)
+  changes = @absorb(taken, now)
+  @holding.hear(changes, @ledger, @window.seam, guess.from, now)
   spec readings = @ledger.readings().size
   committed = @commit(now, guess.is_final)
 
   // Without this step, it takes a long search to show where the readings end.
   prove before.entries_left_in(self) == remembered
     and @spelled().size - committed.size - @tentative.size == readings
+  corrections = @holding.release(Occasion { policy: @policy, now, is_final: guess.is_final })
   @was_final = guess.is_final
-  Update { committed, tentative: @tentative, corrections }
+  Update { committed, tentative: @tentative, corrections, held: @holding.held() }
 }
 
 // Lets time pass with no new guess. Call it regularly, or a recognizer that falls silent leaves its
-// last tokens waiting past their maximum delay.
+// last tokens and corrections waiting past their maximum delay.
 pub fn Settler.tick(edit self, now: Duration) -> Update fails Refusal {
   spec before = old self
 
@@ -299,7 +306,8 @@ pub fn Settler.tick(edit self, now: Duration) -> Update fails Refusal {
 
   @check_time(now)
   committed = @commit(now, false)
-  Update { committed, tentative: @tentative, corrections: [] }
+  corrections = @holding.release(Occasion { policy: @policy, now, is_final: false })
+  Update { committed, tentative: @tentative, corrections, held: @holding.held() }
 }
 
 // A call from the past is probably a stale guess, which would undo a newer one.
@@ -444,7 +452,7 @@ fn Settler.move_window(edit self, guess: Guess, tokens: [Token]) {
 
 // Makes a guess the latest one: its beginning stands for what's committed, and the rest is
 // tentative.
-fn Settler.absorb(edit self, tokens: [Token], now: Duration) -> List<Correction> {
+fn Settler.absorb(edit self, tokens: [Token], now: Duration) -> List<Change> {
   claim @ledger.forgotten == (old @ledger).forgotten
     and ledger.are_reported((old @ledger).entries, @ledger.entries, @ledger.forgotten, result)
   claim @ledger.forgotten_until == (old @ledger).forgotten_until
@@ -505,11 +513,11 @@ fn Settler.absorb(edit self, tokens: [Token], now: Duration) -> List<Correction>
   @cuts.renumber(@ledger.count(), i => parts.heir_of(i, @tentative, guess))
   @was_final = false
   @tentative = survival.carry_over(@tentative, parts.partners, guess, parts.open(), seam, now)
-  corrections = @ledger.revise(guess, seam, parts.ends, parts.first_shift)
+  changes = @ledger.revise(guess, seam, parts.ends, parts.first_shift)
 
   // Without this step, it takes a long search to show that the passed readings are kept.
   proof ledger.sparing_keeps((old @ledger).entries, @ledger.entries, guess, seam, parts.ends)
-  corrections
+  changes
 }
 
 fn Settler.commit(edit self, now: Duration, is_final: Bool) -> List<Committed> {
@@ -583,12 +591,9 @@ spec fn Settler.is_sound(self, before: Settler, update: Update, occasion: Occasi
     and dropped >= 0
     and kept >= 0
     and @ledger.entries.size == kept + update.committed.size
-    and ledger.are_reported(
-      before.ledger.entries[dropped..],
-      @ledger.entries[..kept],
-      @ledger.forgotten,
-      update.corrections,
-    )
+    and (every i, was in before.ledger.entries[dropped..] {
+      @ledger.entries[i].token.text == was.token.text
+    })
     and every i, each in update.committed {
       entry = @ledger.entries[kept + i]
       each.index == @ledger.forgotten + kept + i

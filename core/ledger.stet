@@ -4,14 +4,21 @@ import ./align { Known, are_in_order }
 import ./token { Token, begins_with, have_same_texts }
 
 // Says that the latest guess has `reading` in the place of the committed token at `index`, whose
-// text is `committed`. The reading may be empty, or have several tokens. It replaces any earlier
-// correction of that token, and is the committed text again if the recognizer has changed back.
-pub data Correction { index: Size, committed: Text, reading: List<Token> }
+// text is `committed`, and that the one before had other texts there. A reading may be empty, or
+// have several tokens.
+pub data Change { index: Size, committed: Text, was: List<Token>, reading: List<Token> }
 
 // The token keeps the text that was committed, but its span follows the guesses, even those that
 // lack it. last_heard is from the latest guess that had it, and heard_until is the end of its
-// latest reading that wasn't empty, however that was spelled.
-pub data Entry { token: Token, last_heard: Token, heard_until: Duration, reading: List<Token> }
+// latest reading that wasn't empty, however that was spelled. heard_from is where the word starts
+// in that reading, after anything that was inserted before it.
+pub data Entry {
+  token: Token,
+  last_heard: Token,
+  heard_from: Duration,
+  heard_until: Duration,
+  reading: List<Token>,
+}
 
 fn Entry.known(self) -> Known {
   Known { token: @token, is_committed: true, alias: @reading.last() }
@@ -40,9 +47,12 @@ fn Entry.reread(self, reading: [Token], shift: Duration) -> Entry {
   claim result.is_timed_after(self)
 
   token = @token.moved_by(shift)
-  last_heard = reading.last_where(each => each.is_like(token)) else @last_heard
+  found = reading.last_where(each => each.is_like(token))
+  last_heard = found else @last_heard
+  first = found else reading.first_where(each => each.is_in_time_of(token)) else reading.first()
+  heard_from = first?.start else @heard_from
   heard_until = reading.max_by(each => each.end)?.end else @heard_until
-  Entry { token, last_heard, heard_until, reading }
+  Entry { token, last_heard, heard_from, heard_until, reading }
 }
 
 // Whether the guess has nothing in the token's time.
@@ -129,6 +139,7 @@ pub fn Ledger.add(edit self, tokens: [Token]) {
   @entries.append(tokens.map(token => Entry {
     token,
     last_heard: token,
+    heard_from: token.start,
     heard_until: token.end,
     reading: [token],
   }))
@@ -319,7 +330,7 @@ pub fn Ledger.revise(
   seam: Size,
   ends: [Size],
   first_shift: Duration,
-) -> List<Correction> {
+) -> List<Change> {
   proved require ends.size == @entries.size and are_ends(ends, guess.size)
   claim @forgotten == old @forgotten and @entries.size == ends.size
   claim every i, entry in @entries { entry.reading == piece(guess, ends, i) }
@@ -332,7 +343,7 @@ pub fn Ledger.revise(
 
   claim @readings() == guess[..ends.last() else 0]
 
-  var corrections = List<Correction>(), start: Size = 0, shift = first_shift
+  var changes = List<Change>(), start: Size = 0, shift = first_shift
   for i, end in ends {
     invariant start == if i == 0 { 0 } else { ends[i - 1] }
     invariant every k in 0..i {
@@ -342,17 +353,22 @@ pub fn Ledger.revise(
 
     invariant @entries[..i].flat_map(each => each.reading) == guess[..start]
 
-    // The corrections so far are those of the entries that are done, and the others are untouched.
-    invariant are_reported((old @entries)[..i], @entries[..i], @forgotten, corrections)
+    // The changes so far are those of the entries that are done, and the others are untouched.
+    invariant are_reported((old @entries)[..i], @entries[..i], @forgotten, changes)
       and every k in i..ends.size { @entries[k] == (old @entries)[k] }
 
     spec done = @entries[..i]
     spec before = old @entries
-    spec reported = corrections
+    spec reported = changes
     was = @entries[i]
     reading = guess[start..end]
     if not have_same_texts(reading, was.reading) {
-      corrections.push(Correction { index: @forgotten + i, committed: was.token.text, reading })
+      changes.push(Change {
+        index: @forgotten + i,
+        committed: was.token.text,
+        was: was.reading,
+        reading,
+      })
     }
 
     // A token that wasn't found moves with its neighbor. If it followed whatever replaced it, it
@@ -362,19 +378,11 @@ pub fn Ledger.revise(
     start = end
 
     // Without these steps, the search for this proof only succeeds now and then.
-    proof report_one_more(
-      before[..i],
-      done,
-      before[i],
-      @entries[i],
-      @forgotten,
-      reported,
-      corrections,
-    )
+    proof report_one_more(before[..i], done, before[i], @entries[i], @forgotten, reported, changes)
     prove before[..i + 1] == before[..i] + [before[i]] and @entries[..i + 1] == done + [@entries[i]]
   }
 
-  corrections
+  changes
 }
 
 fn next_partner(partners: [Size?]) -> Size? { try partners.first_where(each => each is not none) }
@@ -458,24 +466,19 @@ spec fn piece(guess: [Token], ends: [Size], i: Int) -> [Token] {
 }
 
 // Two states of the same entries, numbered from `first`, have the same committed texts. There's a
-// correction for just those whose readings changed, and it gives the new reading.
-pub spec fn are_reported(
-  before: [Entry],
-  after: [Entry],
-  first: Int,
-  corrections: [Correction],
-) -> Bool {
+// change for just those whose readings changed, and it gives the old reading and the new.
+pub spec fn are_reported(before: [Entry], after: [Entry], first: Int, changes: [Change]) -> Bool {
   before.size == after.size
     and (every i, entry in after {
       entry.token.text == before[i].token.text
-        and (reads_the_same(entry, before[i])
-          or any each in corrections { each.index == first + i })
+        and (reads_the_same(entry, before[i]) or any each in changes { each.index == first + i })
     })
-    and every each in corrections {
+    and every each in changes {
       i = each.index - first
       0 <= i < after.size
         and not reads_the_same(after[i], before[i])
         and each.committed == after[i].token.text
+        and each.was == before[i].reading
         and each.reading == after[i].reading
     }
 }
@@ -486,24 +489,25 @@ proof fn report_one_more(
   was: Entry,
   entry: Entry,
   first: Int,
-  reported: [Correction],
-  corrections: [Correction],
+  reported: [Change],
+  changes: [Change],
 ) {
   require are_reported(before, after, first, reported) and entry.token.text == was.token.text
   require if reads_the_same(entry, was) {
-    corrections == reported
+    changes == reported
   } else {
-    corrections.last() is some(last)
-      and corrections == reported + [last]
+    changes.last() is some(last)
+      and changes == reported + [last]
       and last.index == first + before.size
       and last.committed == entry.token.text
+      and last.was == was.reading
       and last.reading == entry.reading
   }
 
-  claim are_reported(before + [was], after + [entry], first, corrections)
+  claim are_reported(before + [was], after + [entry], first, changes)
 }
 
-spec fn reads_the_same(a: Entry, b: Entry) -> Bool {
+pub spec fn reads_the_same(a: Entry, b: Entry) -> Bool {
   a.reading.size == b.reading.size
     and every i, token in a.reading { token.text == b.reading[i].text }
 }

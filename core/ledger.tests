@@ -7,18 +7,18 @@ fn committed(line: Str) -> Ledger {
   ledger
 }
 
-// Returns the corrections, and the part of the guess that's still open.
+// Returns the changes, and the part of the guess that's still open.
 fn Ledger.hear(edit self, line: Str, start: Duration = 0s) -> (Text, Text) {
   guess = spoken(line, start)
   known = @known()
   partners = align.find_partners(known, guess, 500ms)
   shift = align.first_shift(known, guess, 0, partners)
   ends = @ends_in(guess, 0, partners, shift)
-  corrections = @revise(guess, 0, ends, shift)
+  changes = @revise(guess, 0, ends, shift)
   size = ends.last() else 0
   expect @heard() == guess[..size] and @ends() == ends
 
-  described = corrections.map(each => "{each.committed}>{line_of(each.reading)}")
+  described = changes.map(each => "{each.committed}>{line_of(each.reading)}")
   (described.join(", "), line_of(guess[size..]))
 }
 

@@ -10,18 +10,23 @@ pub data Policy {
   guesses: Count = 2,
   // and the first of them was at least this long ago.
   min_age: Wait = 500ms,
-  // A token commits this long after the end of its span, with or without agreement.
+  // A token commits this long after the end of its span, with or without agreement. It's also the
+  // longest that a word's correction is held.
   max_delay: Wait = 4s,
   // Where text alone can't tell whether a word has moved or has been said again, it's taken to have
   // moved if it's within this time of where it was.
   max_shift: Wait = 500ms,
+  // A correction has the required agreement once this many guesses have heard its reading,
+  correction_guesses: Count = 1,
+  // and the first of them was at least this long ago.
+  correction_age: Wait = 0s,
 }
 
 // A token that may still change. It has been in this many guesses in a row, of which the first came
 // at the time `since`.
 pub data Tentative { token: Token, guesses: Count, since: Duration }
 
-// If several reasons apply to a token, it's given the first of them.
+// If several reasons apply to a token or a correction, it's given the first of them.
 pub type Reason = agreement | final_guess | max_delay
 
 // A token that has been released for good. The first has index 0. The other fields are as they were
