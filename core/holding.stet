@@ -35,8 +35,9 @@ pub data Hold {
   shown: List<Token>,
   // Since when the word has had a held correction without a break.
   began: Duration,
-  // Where the word started when it was last heard.
+  // These are as in its entry.
   heard_from: Duration,
+  boundaries_before: Size,
 }
 
 // The holds are in order of index.
@@ -79,6 +80,7 @@ fn Hold.begin(change: Change, ledger: Ledger, now: Duration) -> Hold {
     shown: was,
     began: now,
     heard_from: entry.heard_from,
+    boundaries_before: entry.boundaries_before,
   }
 }
 
@@ -113,11 +115,12 @@ fn Hold.is_heard_again(self, ends_in_guess: Bool, from: Duration) -> Bool {
   if @held.reading.is_empty() { from - @heard_from <= place_tolerance } else { ends_in_guess }
 }
 
-// Removes the corrections that have a reason to be released.
+// Removes the groups in which every correction has a reason to be released.
 pub fn Holding.release(edit self, occasion: Occasion) -> List<Correction> {
+  reasons = reasons_for(@holds, occasion)
   var released = List<Correction>()
-  for hold in take replace(edit @holds, []) {
-    if hold.reason(occasion) is some(reason) {
+  for at, hold in take replace(edit @holds, []) {
+    if reasons[at] is some(reason) {
       Held { index, committed, reading, guesses, since } = take hold.held
       released.push(Correction { index, committed, reading, reason, guesses, since })
     } else {
@@ -128,15 +131,43 @@ pub fn Holding.release(edit self, occasion: Occasion) -> List<Correction> {
   released
 }
 
-fn Hold.reason(self, occasion: Occasion) -> Reason? {
-  Occasion { policy, now, is_final } = occasion
-  if @held.guesses >= policy.correction_guesses and now - @held.since >= policy.correction_age {
-    :agreement
-  } else if is_final {
-    :final_guess
-  } else if now - @began >= policy.max_delay {
-    :max_delay
-  } else {
-    none
+// Why each hold is released, or none if its group has to wait.
+fn reasons_for(holds: [Hold], occasion: Occasion) -> List<Reason?> {
+  var reasons = List<Reason?>()
+  while reasons.size < holds.size {
+    group = holds[reasons.size..group_end(holds, reasons.size)]
+    is_due = occasion.is_final
+      or group.all(hold => hold.is_agreed(occasion))
+      or group.any(hold => occasion.now - hold.began >= occasion.policy.max_delay)
+    reasons.append(group.map(hold => if is_due { some(hold.reason(occasion)) } else { none }))
   }
+
+  reasons
+}
+
+// Two holds in a written word are linked to any between them, so only neighbors need comparing.
+fn group_end(holds: [Hold], start: Size) -> Size {
+  var end = start + 1
+  while end < holds.size and holds[end - 1].is_linked_to(holds[end]) { end += 1 }
+  end
+}
+
+fn Hold.is_linked_to(self, later: Hold) -> Bool {
+  later.held.index == @held.index + 1 or later.boundaries_before == @boundaries_before
+}
+
+// The first reason that applies to a hold whose group is due.
+fn Hold.reason(self, occasion: Occasion) -> Reason {
+  if @is_agreed(occasion) {
+    :agreement
+  } else if occasion.is_final {
+    :final_guess
+  } else {
+    :max_delay
+  }
+}
+
+fn Hold.is_agreed(self, occasion: Occasion) -> Bool {
+  Occasion { policy, now, .. } = occasion
+  @held.guesses >= policy.correction_guesses and now - @held.since >= policy.correction_age
 }

@@ -18,6 +18,8 @@ pub data Entry {
   heard_from: Duration,
   heard_until: Duration,
   reading: List<Token>,
+  // How many of the earlier tokens were committed as boundaries. The letters of a word share this.
+  boundaries_before: Size,
 }
 
 fn Entry.known(self) -> Known {
@@ -52,7 +54,14 @@ fn Entry.reread(self, reading: [Token], shift: Duration) -> Entry {
   first = found else reading.first_where(each => each.is_in_time_of(token)) else reading.first()
   heard_from = first?.start else @heard_from
   heard_until = reading.max_by(each => each.end)?.end else @heard_until
-  Entry { token, last_heard, heard_from, heard_until, reading }
+  Entry {
+    token,
+    last_heard,
+    heard_from,
+    heard_until,
+    reading,
+    boundaries_before: @boundaries_before,
+  }
 }
 
 // Whether the guess has nothing in the token's time.
@@ -77,8 +86,13 @@ fn Entry.is_back_in(self, guess: [Token]) -> Bool {
 }
 
 // The entries are those of the latest committed tokens. Of the earlier ones, it keeps only how many
-// there were, and the latest time until which one was heard.
-pub data Ledger { forgotten: Size = 0, forgotten_until: Duration = 0s, entries: List<Entry> = [] }
+// there were, and the latest time until which one was heard. `boundaries` counts among them all.
+pub data Ledger {
+  forgotten: Size = 0,
+  forgotten_until: Duration = 0s,
+  entries: List<Entry> = [],
+  boundaries: Size = 0,
+}
 
 pub fn Ledger.count(self) -> Size { @forgotten + @entries.size }
 
@@ -136,13 +150,18 @@ fn Ledger.forget_first(edit self, count: Size) {
 pub fn Ledger.add(edit self, tokens: [Token]) {
   claim @readings() == (old self).readings() + tokens
 
-  @entries.append(tokens.map(token => Entry {
-    token,
-    last_heard: token,
-    heard_from: token.start,
-    heard_until: token.end,
-    reading: [token],
-  }))
+  for token in tokens {
+    @entries.push(Entry {
+      token,
+      last_heard: token,
+      heard_from: token.start,
+      heard_until: token.end,
+      reading: [token],
+      boundaries_before: @boundaries,
+    })
+
+    if token.is_boundary { @boundaries += 1 }
+  }
 }
 
 pub fn Ledger.known(self) -> List<Known> { @entries.map(entry => entry.known()) }

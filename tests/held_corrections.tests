@@ -156,3 +156,78 @@ test "a final guess releases what's held from before its window, ahead of the ne
   expect settler.hear(2600ms, "it 2300-2600", 2300ms) == []
   expect described(settler.tick(1h)) == []
 }
+
+test "a group is overdue when any of its words is, however the readings have changed" {
+  var settler = the_cat_sat()
+  expect settler.say(1200ms, "the cap sat") == ["held 1 cat>cap 1@1200"]
+  expect settler.say(3000ms, "the cab sat") == ["held 1 cat>cab 1@3000"]
+
+  held: List<Text> = ["held 1 cat>cap 1@5100", "held 2 sat>sit 1@5100"]
+  expect settler.say(5100ms, "the cap sit") == held
+  expect described(settler.tick(5199ms)) == held
+  expect described(settler.tick(5200ms))
+    == ["max_delay 1 cat>cap 1@5100", "max_delay 2 sat>sit 1@5100"]
+}
+
+test "neighbors are released together" {
+  var settler = the_cat_sat()
+  expect settler.say(1200ms, "a cap sat") == ["held 0 the>a 1@1200", "held 1 cat>cap 1@1200"]
+  expect settler.say(1500ms, "a cab sat") == ["held 0 the>a 2@1200", "held 1 cat>cab 1@1500"]
+  expect settler.say(1800ms, "a cab sat")
+    == ["agreement 0 the>a 3@1200", "agreement 1 cat>cab 2@1500"]
+}
+
+test "a word between two corrections parts them" {
+  var settler = the_cat_sat()
+  expect settler.say(1200ms, "a cat sit") == ["held 0 the>a 1@1200", "held 2 sat>sit 1@1200"]
+  expect settler.say(1500ms, "a cat set") == ["agreement 0 the>a 2@1200", "held 2 sat>set 1@1500"]
+}
+
+test "a correction that's dropped no longer links its neighbors, or makes them overdue" {
+  var settler = the_cat_sat()
+  _ = settler.say(1200ms, "the cap sat")
+  _ = settler.say(4900ms, "a cap sit")
+  expect settler.say(5200ms, "a cat set") == ["agreement 0 the>a 2@4900", "held 2 sat>set 1@5200"]
+}
+
+// The letters of a written word, of which only the last is a boundary.
+fn written(line: Str, start: Duration = 0s) -> List<Token> {
+  var letters = spoken(line, start)
+  for edit letter in letters[..letters.size - 1] { letter.is_boundary = false }
+  letters
+}
+
+fn Settler.write(
+  edit self,
+  now: Duration,
+  line: Str,
+  from: Duration = 0s,
+  is_final: Bool = false,
+) -> List<Text> {
+  described(@offer(Guess { from, tokens: written(line, from), is_final }, now))
+}
+
+test "the letters of a word are released together" {
+  var settler = agreed_on(written("c a t"))
+  expect settler.write(1200ms, "b a d") == ["held 0 c>b 1@1200", "held 2 t>d 1@1200"]
+  expect settler.write(1500ms, "b a g") == ["held 0 c>b 2@1200", "held 2 t>g 1@1500"]
+  expect settler.write(1600ms, "b a g", is_final: true)
+    == ["agreement 0 c>b 3@1200", "final_guess 2 t>g 2@1500"]
+}
+
+test "links go by the boundaries as they were committed" {
+  var letters = agreed_on(written("c a t")), words = agreed_on(spoken("c a t"))
+  _ = letters.say(1200ms, "b a d")
+  expect letters.say(1500ms, "b a g") == ["held 0 c>b 2@1200", "held 2 t>g 1@1500"]
+  _ = words.write(1200ms, "b a d")
+  expect words.write(1500ms, "b a g") == ["agreement 0 c>b 2@1200", "held 2 t>g 1@1500"]
+}
+
+test "a correction that the window has left far behind still links to a new one" {
+  var settler = agreed_on(written("c a p t i o n s"))
+  _ = settler.write(2400ms, "k a p t i o n s")
+  expect settler.write(2500ms, "n s", 1800ms) == ["held 0 c>k 1@2400"]
+  _ = settler.write(2600ms, "n z", 1800ms)
+  expect settler.write(2900ms, "n z", 1800ms) == ["held 0 c>k 1@2400", "held 7 s>z 2@2600"]
+  expect described(settler.tick(6400ms)) == ["max_delay 0 c>k 1@2400", "agreement 7 s>z 2@2600"]
+}
