@@ -1,3 +1,4 @@
+import random
 import ./core/helpers { line_of, spoken, timed }
 
 // Two guesses in a row are enough, and nothing is ever overdue.
@@ -844,4 +845,172 @@ test "a misheard word that lands on a cut one isn't a scrap, if the guess has mo
 test "a new word with an old one's text doesn't show that the guess has moved" {
   var settler = agreed_on(we_recognize)
   expect settler.hear(2s, "nice 900-1200, we 1200-1500", 900ms) == "| we"
+}
+
+// A slow model of held corrections, from the ticket's words. It remembers every committed word.
+data ModelWord {
+  committed: Token,
+  shown: Text,
+  reading: List<Token>,
+  last_start: Duration,
+  // These mean nothing unless the word is held.
+  guesses: Count = 1,
+  since: Duration = 0s,
+  began: Duration = 0s,
+}
+
+fn ModelWord.is_held(self) -> Bool { line_of(@reading) != @shown }
+
+data Model { policy: Policy, words: List<ModelWord> = [] }
+
+// `plain` holds nothing, and has just taken the last `taken` tokens of a guess.
+fn Model.hear(edit self, plain: Settler, taken: Int, from: Duration, now: Duration) {
+  first_heard = plain.heard().size - taken
+  var end = 0
+  for index, edit word in @words {
+    was = copy word
+    if plain.ledger.entries.get(index - plain.ledger.forgotten) is some(entry) {
+      word.reading = entry.reading
+      end += entry.reading.size
+
+      // Which of several tokens starts the word is left to the examples.
+      if word.reading.size > 1 { word.last_start = entry.heard_from }
+      if word.reading is [only] { word.last_start = only.start }
+    }
+
+    is_heard = if word.reading.is_empty() {
+      from <= word.last_start + 50ms
+    } else {
+      index >= plain.ledger.forgotten and end > first_heard
+    }
+
+    if not was.is_held() { word.began = now }
+    if line_of(word.reading) != line_of(was.reading) {
+      (word.guesses, word.since) = (1, now)
+    } else if is_heard {
+      word.guesses += 1
+    }
+  }
+}
+
+fn Model.held_indexes(self) -> List<Size> {
+  List.filled_by(@words.size, i => Size(i)).filter(i => @words[i].is_held())
+}
+
+fn Model.group_of(self, index: Size) -> List<Size> {
+  var group: List<Size> = [index]
+  held = @held_indexes()
+  while held.first_where(other => {
+    not group.has(other)
+      and group.any(member => @are_linked(min(member, other), max(member, other)))
+  }) is some(linked) {
+    group.push(linked)
+  }
+
+  group
+}
+
+fn Model.are_linked(self, earlier: Int, later: Int) -> Bool {
+  later == earlier + 1 or @words[earlier..later].all(word => not word.committed.is_boundary)
+}
+
+fn Model.reason(self, word: ModelWord, group: [Size], now: Duration, is_final: Bool) -> Reason? {
+  if word.guesses >= @policy.correction_guesses and now >= word.since + @policy.correction_age {
+    return :agreement
+  }
+
+  if is_final { return :final_guess }
+  if group.any(i => now >= @words[i].began + @policy.max_delay) { return :max_delay }
+  none
+}
+
+// What a call should return, given what it returns with nothing held.
+fn Model.update(edit self, plain: Update, now: Duration, is_final: Bool) -> Update {
+  var update = Update { ..plain, corrections: [], held: [] }
+  for index in @held_indexes() {
+    ModelWord { reading, guesses, since, .. } = @words[index]
+    committed = @words[index].committed.text
+    group = @group_of(index)
+    if group.all(i => @reason(@words[i], group, now, is_final) is not none)
+        and @reason(@words[index], group, now, is_final) is some(reason) {
+      update.corrections.push(Correction { index, committed, reading, reason, guesses, since })
+    } else {
+      update.held.push(Held { index, committed, reading, guesses, since })
+    }
+  }
+
+  for each in update.corrections { @words[each.index].shown = line_of(each.reading) }
+  for token in plain.committed.map(each => each.token) {
+    @words.push(ModelWord {
+      committed: token,
+      shown: token.text,
+      reading: [token],
+      last_start: token.start,
+    })
+  }
+
+  update
+}
+
+// What a recognizer makes of the i-th 300 ms: the word, a respelling, two halves, or nothing.
+fn rendering(i: Int, edit rng: random.Rng) -> List<Token> {
+  (start, end) = (300ms * i + 10ms * rng.below(7), 300ms * (i + 1))
+  word = Token { text: "w{i % 5}", start, end, is_boundary: rng.below(2) == 0 }
+  match rng.below(6) {
+    0 => []
+    1 => [Token { ..word, text: "x{i}" }]
+    2 => [
+      Token { ..word, text: "y", end: end - 150ms },
+      Token { ..word, text: "z", start: end - 150ms },
+    ]
+    else => [word]
+  }
+}
+
+test "held corrections agree with the model, and change no other word" (seed: u64) {
+  var rng = random.new(seed)
+  plain_policy = Policy {
+    guesses: 1 + rng.below(2),
+    min_age: 0s,
+    max_delay: 500ms * rng.below(8),
+    max_shift: 500ms * rng.below(2),
+  }
+
+  policy = Policy {
+    ..plain_policy,
+    correction_guesses: 1 + rng.below(4),
+    correction_age: 200ms * rng.below(4),
+  }
+
+  var settler = Settler.new(policy), plain = Settler.new(plain_policy), model = Model { policy }
+  var parts = List<List<Token>>(), now = 0s, from = 0s
+  window = each(1h, 2s, 900ms)
+  for _ in 0..60 {
+    now += 50ms * rng.below(5)
+    if rng.below(5) == 0 {
+      expect settler.tick(now) == model.update(plain.tick(now), now, false)
+      continue
+    }
+
+    while 300ms * parts.size < now { parts.push(rendering(parts.size, edit rng)) }
+    for i in 0..parts.size {
+      if rng.below(6) == 0 { parts[i] = rendering(i, edit rng) }
+    }
+
+    from = max(from, now - window)
+    tokens = parts
+      .flat_map(part => part)
+      .filter(token => token.end > from and rng.below(30) > 0)
+      .map(token => Token { ..token, start: max(token.start, from) })
+    guess = Guess { from, tokens, is_final: rng.below(20) == 0 }
+
+    taken = tokens.size - plain.left_out(guess)
+    at_once = plain.offer(guess, now)
+    model.hear(plain, taken, from, now)
+    expect at_once.held == []
+    expect settler.offer(guess, now) == model.update(at_once, now, guess.is_final)
+
+    // Some final guesses end a segment.
+    if guess.is_final and rng.below(2) == 0 { from = 300ms * parts.size }
+  }
 }

@@ -130,6 +130,37 @@ test "a final guess that's sent twice adds nothing" (rules: Rules, steps: List<S
   }
 }
 
+test "holding corrections loses nothing, and changes no other word" (
+  rules: Rules,
+  correction_guesses: Few,
+  correction_age: Tenths,
+  steps: List<Step>,
+) {
+  policy = Policy { ..rules.policy(), correction_guesses, correction_age: 100ms * correction_age }
+  var settler = Settler.new(policy), viewer = Viewer {}, now = 0s, from = 0s
+  var plain = Settler.new(rules.policy()), plain_viewer = Viewer {}
+  slides = each(false, true)
+  for step in steps {
+    now += 100ms * step.wait
+    if slides { from += 100ms * step.slide }
+    guess = Guess { from, tokens: tokens_of(step.pieces else [], from), is_final: step.is_final }
+    (update, at_once) = if step.pieces is none {
+      (settler.tick(now), plain.tick(now))
+    } else {
+      (settler.offer(guess, now), plain.offer(guess, now))
+    }
+
+    viewer.apply(update)
+    plain_viewer.apply(at_once)
+    expect update.committed == at_once.committed and update.tentative == at_once.tentative
+
+    var latest = copy viewer.readings
+    for each in update.held { latest[each.index] = each.reading.map(token => token.text) }
+    expect latest == plain_viewer.readings
+    if step.is_final and step.pieces is not none { expect update.held == [] }
+  }
+}
+
 data Segment { gap: Tenths, drafts: List<List<Piece>>, last: List<Piece> }
 
 test "segments that don't overlap give just the updates that each would alone" (
