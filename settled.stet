@@ -8,7 +8,7 @@ pub module
 import ./core/cuts { Cuts }
 import ./core/division
 import ./core/holding { Holding }
-import ./core/ledger { Change, Entry, Ledger }
+import ./core/ledger { Entry, Ledger }
 import ./core/release { Occasion }
 import ./core/survival
 import ./core/token
@@ -74,11 +74,13 @@ pub type Settler {
 }
   claim max(@window.seam, @window.behind) <= @ledger.readings().size + @tentative.size
   claim @window.from > 0s or (@window == Window {} and @ledger.forgotten == 0)
-  claim if @was_final { @tentative.size == 0 }
+  claim if @was_final { @tentative.size == 0 and @holding.holds.size == 0 }
+  claim @holding.is_in_step(@ledger.entries, @ledger.forgotten)
 
 pub fn Settler.new(policy: Policy = Policy {}) -> Settler {
   claim result.ledger == Ledger {}
     and result.tentative == []
+    and result.holding == Holding {}
     and result.window.covers_all(result.ledger)
 
   Settler { policy }
@@ -202,6 +204,7 @@ pub fn Settler.offer(edit self, guess: Guess, now: Duration) -> Update fails Ref
   claim if succeeds and before.is_closed_by(guess) {
     result.committed.map(each => each.token) + result.tentative.map(each => each.token) == tokens
       and result.corrections == []
+      and result.held == []
       and @ledger.forgotten == before.ledger.forgotten + before.ledger.entries.size
   }
 
@@ -260,6 +263,22 @@ pub fn Settler.offer(edit self, guess: Guess, now: Duration) -> Update fails Ref
     survival.keep_records(before.tentative, records(result), @window.seam - open)
   }
 
+  // The corrections are counted, and then just those are released whose groups are due.
+  claim if succeeds {
+    was = before.entries_left_in(self)
+    entries = @ledger.entries[..was.size]
+    any counted: Holding {
+      counted.follows(
+        before.holding, was, entries, @ledger.forgotten, @window.seam, guess.from, now,
+      )
+        and @holding.is_left_of(counted, result.corrections, Occasion {
+          policy: before.policy,
+          now,
+          is_final: guess.is_final,
+        })
+    }
+  }
+
   @check_time(now)
   @check_spans(guess)
 
@@ -268,8 +287,7 @@ pub fn Settler.offer(edit self, guess: Guess, now: Duration) -> Update fails Ref
   if guess.from > @window.from { @move_window(guess, taken) }
   if guess.from > 0s { @note_cuts(guess.tokens[..front]) }
   spec remembered = @ledger.entries
-  changes = @absorb(taken, now)
-  @holding.hear(changes, @ledger, @window.seam, guess.from, now)
+  @absorb(taken, now)
   spec readings = @ledger.readings().size
   committed = @commit(now, guess.is_final)
 
@@ -302,6 +320,14 @@ pub fn Settler.tick(edit self, now: Duration) -> Update fails Refusal {
 
   claim if succeeds {
     release.is_front_of(result.committed, before.tentative, result.tentative)
+  }
+
+  claim if succeeds {
+    @holding.is_left_of(before.holding, result.corrections, Occasion {
+      policy: before.policy,
+      now,
+      is_final: false,
+    })
   }
 
   @check_time(now)
@@ -452,9 +478,18 @@ fn Settler.move_window(edit self, guess: Guess, tokens: [Token]) {
 
 // Makes a guess the latest one: its beginning stands for what's committed, and the rest is
 // tentative.
-fn Settler.absorb(edit self, tokens: [Token], now: Duration) -> List<Change> {
+fn Settler.absorb(edit self, tokens: [Token], now: Duration) {
   claim @ledger.forgotten == (old @ledger).forgotten
-    and ledger.are_reported((old @ledger).entries, @ledger.entries, @ledger.forgotten, result)
+    and ledger.are_same_words((old @ledger).entries, @ledger.entries)
+  claim @holding.follows(
+    old @holding,
+    (old @ledger).entries,
+    @ledger.entries,
+    @ledger.forgotten,
+    @window.seam,
+    @window.from,
+    now,
+  )
   claim @ledger.forgotten_until == (old @ledger).forgotten_until
     and ledger.are_timed((old @ledger).entries, @ledger.entries)
   spec was = (old self).spelled()
@@ -497,7 +532,8 @@ fn Settler.absorb(edit self, tokens: [Token], now: Duration) -> List<Change> {
   }
 
   claim if (old @ledger).entries.size == 0 and (old @tentative).size == 0 {
-    @tentative.map(each => each.token) == tokens and result.size == 0
+    @tentative.map(each => each.token) == tokens
+      and ((old @holding).holds.size > 0 or @holding.holds.size == 0)
   }
 
   heard = @heard()
@@ -514,10 +550,10 @@ fn Settler.absorb(edit self, tokens: [Token], now: Duration) -> List<Change> {
   @was_final = false
   @tentative = survival.carry_over(@tentative, parts.partners, guess, parts.open(), seam, now)
   changes = @ledger.revise(guess, seam, parts.ends, parts.first_shift)
+  @holding.hear(changes, @ledger, seam, @window.from, now, proof_only((old @ledger).entries))
 
   // Without this step, it takes a long search to show that the passed readings are kept.
   proof ledger.sparing_keeps((old @ledger).entries, @ledger.entries, guess, seam, parts.ends)
-  changes
 }
 
 fn Settler.commit(edit self, now: Duration, is_final: Bool) -> List<Committed> {
@@ -585,15 +621,14 @@ spec fn Settler.is_sound(self, before: Settler, update: Update, occasion: Occasi
   @policy == before.policy
     and @latest == occasion.now
     and update.tentative == @tentative
+    and update.held == @holding.held()
     and occasion.is_justified(update.committed)
     and occasion.holds_nothing_back(update.tentative)
     // The earlier tokens keep their texts and places, and the new ones are numbered after them.
     and dropped >= 0
     and kept >= 0
     and @ledger.entries.size == kept + update.committed.size
-    and (every i, was in before.ledger.entries[dropped..] {
-      @ledger.entries[i].token.text == was.token.text
-    })
+    and ledger.are_same_words(before.ledger.entries[dropped..], @ledger.entries[..kept])
     and every i, each in update.committed {
       entry = @ledger.entries[kept + i]
       each.index == @ledger.forgotten + kept + i

@@ -1,7 +1,7 @@
 // Holds each correction until it has settled. It follows the ledger's readings, and only decides
 // when the user is told of them.
 
-import ./ledger { Change, Ledger }
+import ./ledger { Change, Entry, Ledger, are_reported, end_as_before, readings_of }
 import ./release { Count, Occasion, Reason }
 import ./token { Token, have_same_texts, place_tolerance }
 
@@ -54,25 +54,66 @@ pub fn Holding.hear(
   seam: Size,
   from: Duration,
   now: Duration,
+  was: ProofOnly<List<Entry>>,
 ) {
+  proved require @is_in_step(was, ledger.forgotten)
+  proved require are_reported(was, ledger.entries, ledger.forgotten, changes)
+  claim @follows(old self, was, ledger.entries, ledger.forgotten, seam, from, now)
+
   if @holds.is_empty() and changes.is_empty() { return }
 
   ends = ledger.ends()
-  var followed = List<Hold>()
-  for hold in @holds {
-    if hold.follow(ledger, ends, seam, from, now) is some(next) { followed.push(next) }
+  var followed = @holds.map(hold => hold.follow(ledger, ends, seam, from, now))
+  prove are_in_order(followed)
+  spec all_followed = followed
+  followed.retain(hold => not have_same_texts(hold.held.reading, hold.shown))
+  prove are_in_order(followed)
+  prove every hold in followed {
+    hold.is_in_step(ledger.entries, ledger.forgotten) and any earlier in @holds {
+      hold.goes_on_from(earlier, ledger.entries, ledger.forgotten, seam, from, now)
+    }
+  }
+
+  prove every i, earlier in @holds {
+    all_followed[i].held.index == earlier.held.index
+      and (earlier.is_undone(ledger.entries, ledger.forgotten) or followed.has(all_followed[i]))
   }
 
   indexes = Set.of(@holds.map(hold => hold.held.index))
-  for change in changes {
-    if not indexes.has(change.index) { followed.push(Hold.begin(change, ledger, now)) }
+  var begun = changes.map(change => Hold.begin(change, ledger, now))
+  prove are_in_order(begun)
+  spec all_begun = begun
+  begun.retain(hold => not indexes.has(hold.held.index))
+  prove are_in_order(begun)
+  prove every hold in begun {
+    hold.is_in_step(ledger.entries, ledger.forgotten) and not @has(hold.held.index)
   }
 
-  followed.sort_by(hold => hold.held.index)
-  @holds = followed
+  prove every i, change in changes {
+    all_begun[i].held.index == change.index and (@has(change.index) or begun.has(all_begun[i]))
+  }
+
+  @holds = merged(followed, begun)
+}
+
+fn merged(take a: List<Hold>, take b: List<Hold>) -> List<Hold> {
+  proved require are_in_order(a) and are_in_order(b)
+  proved require every x in a {
+    every y in b { x.held.index != y.held.index }
+  }
+
+  claim are_in_order(result)
+  claim every hold in result { (old a).has(hold) or (old b).has(hold) }
+  claim (every hold in old a { result.has(hold) }) and every hold in old b { result.has(hold) }
+
+  var holds = a + b
+  holds.sort_by(hold => hold.held.index)
+  holds
 }
 
 fn Hold.begin(change: Change, ledger: Ledger, now: Duration) -> Hold {
+  proved require 0 <= change.index - ledger.forgotten < ledger.entries.size
+
   Change { index, committed, was, reading } = change
   entry = ledger.entries[index - ledger.forgotten]
   Hold {
@@ -84,7 +125,7 @@ fn Hold.begin(change: Change, ledger: Ledger, now: Duration) -> Hold {
   }
 }
 
-// The hold after another guess, unless its word has changed back to what it shows.
+// The hold after another guess.
 fn Hold.follow(
   self,
   ledger: Ledger,
@@ -92,7 +133,10 @@ fn Hold.follow(
   seam: Size,
   from: Duration,
   now: Duration,
-) -> Hold? {
+) -> Hold {
+  proved require end_as_before(ledger.entries, ends)
+  claim result.goes_on_from(self, ledger.entries, ledger.forgotten, seam, from, now)
+
   var next = copy self
   at = @held.index - ledger.forgotten
   if at >= 0 {
@@ -100,7 +144,6 @@ fn Hold.follow(
     next.heard_from = ledger.entries[at].heard_from
   }
 
-  if have_same_texts(next.held.reading, @shown) { return none }
   if not have_same_texts(next.held.reading, @held.reading) {
     (next.held.guesses, next.held.since) = (1, now)
   } else if next.is_heard_again(at >= 0 and ends[at] > seam, from) {
@@ -117,6 +160,10 @@ fn Hold.is_heard_again(self, ends_in_guess: Bool, from: Duration) -> Bool {
 
 // Removes the groups in which every correction has a reason to be released.
 pub fn Holding.release(edit self, occasion: Occasion) -> List<Correction> {
+  proved require are_in_order(@holds)
+  claim @is_left_of(old self, result, occasion) and are_in_order(@holds)
+  claim result.size + @holds.size == (old @holds).size
+
   reasons = reasons_for(@holds, occasion)
   var released = List<Correction>()
   for at, hold in take replace(edit @holds, []) {
@@ -133,8 +180,15 @@ pub fn Holding.release(edit self, occasion: Occasion) -> List<Correction> {
 
 // Why each hold is released, or none if its group has to wait.
 fn reasons_for(holds: [Hold], occasion: Occasion) -> List<Reason?> {
+  claim result.size == holds.size and are_reasons(holds, result, occasion)
+
   var reasons = List<Reason?>()
   while reasons.size < holds.size {
+    invariant are_reasons(holds, reasons, occasion)
+    invariant if 0 < reasons.size < holds.size {
+      not are_linked(holds[reasons.size - 1], holds[reasons.size])
+    }
+
     group = holds[reasons.size..group_end(holds, reasons.size)]
     is_due = occasion.is_final
       or group.all(hold => hold.is_agreed(occasion))
@@ -147,6 +201,10 @@ fn reasons_for(holds: [Hold], occasion: Occasion) -> List<Reason?> {
 
 // Two holds in a written word are linked to any between them, so only neighbors need comparing.
 fn group_end(holds: [Hold], start: Size) -> Size {
+  proved require start < holds.size
+  claim start < result <= holds.size and are_grouped(holds, start, result - 1)
+  claim result == holds.size or not are_linked(holds[result - 1], holds[result])
+
   var end = start + 1
   while end < holds.size and holds[end - 1].is_linked_to(holds[end]) { end += 1 }
   end
@@ -170,4 +228,183 @@ fn Hold.reason(self, occasion: Occasion) -> Reason {
 fn Hold.is_agreed(self, occasion: Occasion) -> Bool {
   Occasion { policy, now, .. } = occasion
   @held.guesses >= policy.correction_guesses and now - @held.since >= policy.correction_age
+}
+
+// The claims are written in these terms, which share only have_same_texts with the code above.
+
+// `released` has just those of the holds in `before` whose groups are due, and the rest are left.
+pub spec fn Holding.is_left_of(
+  self,
+  before: Holding,
+  released: [Correction],
+  occasion: Occasion,
+) -> Bool {
+  holds = before.holds
+  (every at, hold in holds {
+    if is_due(holds, at, occasion) {
+      any each in released { each.is_release_of(hold, occasion) }
+    } else {
+      @holds.has(hold)
+    }
+  })
+    and (every each in released {
+      any at, hold in holds {
+        is_due(holds, at, occasion) and each.is_release_of(hold, occasion)
+      }
+    })
+    and (every left in @holds {
+      any at, hold in holds { not is_due(holds, at, occasion) and left == hold }
+    })
+    and every i, each in released {
+      every k in 0..i { released[k].index < each.index }
+    }
+}
+
+spec fn are_reasons(holds: [Hold], reasons: [Reason?], occasion: Occasion) -> Bool {
+  reasons.size <= holds.size and every at, each in reasons {
+    (each is not none) == is_due(holds, at, occasion)
+      and if each is some(reason) { holds[at].is_first_reason(reason, occasion) }
+  }
+}
+
+// Whether each correction in the group of holds[at] has a reason.
+spec fn is_due(holds: [Hold], at: Int, occasion: Occasion) -> Bool {
+  occasion.is_final
+    or (every i, hold in holds {
+      if are_grouped(holds, at, i) { hold.has_agreement(occasion) }
+    })
+    or any i, hold in holds {
+      are_grouped(holds, at, i) and occasion.now - hold.began >= occasion.policy.max_delay
+    }
+}
+
+spec fn are_grouped(holds: [Hold], a: Int, b: Int) -> Bool {
+  every k in 1..holds.size {
+    if min(a, b) < k <= max(a, b) { are_linked(holds[k - 1], holds[k]) }
+  }
+}
+
+spec fn are_linked(earlier: Hold, later: Hold) -> Bool {
+  later.held.index - earlier.held.index == 1 or earlier.boundaries_before == later.boundaries_before
+}
+
+spec fn Hold.has_agreement(self, occasion: Occasion) -> Bool {
+  @held.guesses >= occasion.policy.correction_guesses
+    and occasion.now - @held.since >= occasion.policy.correction_age
+}
+
+spec fn Correction.is_release_of(self, hold: Hold, occasion: Occasion) -> Bool {
+  @index == hold.held.index
+    and @committed == hold.held.committed
+    and @reading == hold.held.reading
+    and @guesses == hold.held.guesses
+    and @since == hold.held.since
+    and hold.is_first_reason(@reason, occasion)
+}
+
+// In a group that's due, a correction with neither of the other reasons is there by a maximum
+// delay.
+spec fn Hold.is_first_reason(self, reason: Reason, occasion: Occasion) -> Bool {
+  match reason {
+    :agreement => @has_agreement(occasion)
+    :final_guess => occasion.is_final and not @has_agreement(occasion)
+    :max_delay => not occasion.is_final and not @has_agreement(occasion)
+  }
+}
+
+// The holds are in order. Each differs from what's shown, and has its word's latest reading.
+// The entries are numbered from `first`.
+pub spec fn Holding.is_in_step(self, entries: [Entry], first: Int) -> Bool {
+  are_in_order(@holds) and every hold in @holds { hold.is_in_step(entries, first) }
+}
+
+spec fn are_in_order(holds: [Hold]) -> Bool {
+  every i, hold in holds {
+    every k in 0..i { holds[k].held.index < hold.held.index }
+  }
+}
+
+spec fn Hold.is_in_step(self, entries: [Entry], first: Int) -> Bool {
+  at = @held.index - first
+  not have_same_texts(@held.reading, @shown)
+    and at < entries.size
+    and if at >= 0 {
+      @held.committed == entries[at].token.text
+        and @held.reading == entries[at].reading
+        and @heard_from == entries[at].heard_from
+        and @boundaries_before == entries[at].boundaries_before
+    }
+}
+
+pub spec fn Holding.has(self, index: Int) -> Bool {
+  any hold in @holds { hold.held.index == index }
+}
+
+// What's held after a guess that changed the entries from `was`, before any of it is released.
+pub spec fn Holding.follows(
+  self,
+  before: Holding,
+  was: [Entry],
+  entries: [Entry],
+  first: Int,
+  seam: Int,
+  from: Duration,
+  now: Duration,
+) -> Bool {
+  was.size == entries.size
+    and @is_in_step(entries, first)
+    and (every hold in @holds {
+      at = hold.held.index - first
+      if before.has(hold.held.index) {
+        any earlier in before.holds { hold.goes_on_from(earlier, entries, first, seam, from, now) }
+      } else {
+        0 <= at < was.size and hold.shown == was[at].reading and hold.is_new(now)
+      }
+    })
+    and (every earlier in before.holds {
+      @has(earlier.held.index) or earlier.is_undone(entries, first)
+    })
+    and every i, entry in entries {
+      have_same_texts(entry.reading, was[i].reading) or before.has(first + i) or @has(first + i)
+    }
+}
+
+spec fn Hold.is_new(self, now: Duration) -> Bool {
+  @held.guesses == 1 and @held.since == now and @began == now
+}
+
+// Whether the word has changed back to what it shows.
+spec fn Hold.is_undone(self, entries: [Entry], first: Int) -> Bool {
+  at = @held.index - first
+  0 <= at < entries.size and have_same_texts(entries[at].reading, @shown)
+}
+
+spec fn Hold.goes_on_from(
+  self,
+  earlier: Hold,
+  entries: [Entry],
+  first: Int,
+  seam: Int,
+  from: Duration,
+  now: Duration,
+) -> Bool {
+  at = @held.index - first
+  is_heard = if @held.reading.size == 0 {
+    from - @heard_from <= 50ms
+  } else {
+    0 <= at < entries.size and readings_of(entries[..at + 1]).size > seam
+  }
+
+  @held.index == earlier.held.index
+    and @held.committed == earlier.held.committed
+    and @shown == earlier.shown
+    and @began == earlier.began
+    and @boundaries_before == earlier.boundaries_before
+    and (at >= 0 or (@held.reading == earlier.held.reading and @heard_from == earlier.heard_from))
+    and if have_same_texts(@held.reading, earlier.held.reading) {
+      @held.since == earlier.held.since
+        and @held.guesses == earlier.held.guesses + if is_heard { 1 } else { 0 }
+    } else {
+      @held.since == now and @held.guesses == 1
+    }
 }

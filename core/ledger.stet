@@ -149,8 +149,12 @@ fn Ledger.forget_first(edit self, count: Size) {
 
 pub fn Ledger.add(edit self, tokens: [Token]) {
   claim @readings() == (old self).readings() + tokens
+  claim @has_added(old self, tokens)
 
-  for token in tokens {
+  for i, token in tokens {
+    invariant @readings() == (old self).readings() + tokens[..i]
+      and @has_added(old self, tokens[..i])
+
     @entries.push(Entry {
       token,
       last_heard: token,
@@ -408,6 +412,24 @@ fn next_partner(partners: [Size?]) -> Size? { try partners.first_where(each => e
 
 pub spec fn Ledger.readings(self) -> [Token] { @entries.flat_map(entry => entry.reading) }
 
+// The tokens have new entries, which read as they do and go on counting the boundaries.
+pub spec fn Ledger.has_added(self, before: Ledger, tokens: [Token]) -> Bool {
+  kept = before.entries.size
+  @entries.size == kept + tokens.size
+    and @entries[..kept] == before.entries
+    and @boundaries == before.boundaries + tokens.count(each => each.is_boundary)
+    and every i, token in tokens {
+      entry = @entries[kept + i]
+      entry.token == token
+        and entry.reading == [token]
+        and entry.last_heard == token
+        and entry.heard_from == token.start
+        and entry.heard_until == token.end
+        and entry.boundaries_before
+          == before.boundaries + tokens[..i].count(each => each.is_boundary)
+    }
+}
+
 pub spec fn readings_of(entries: [Entry]) -> [Token] { entries.flat_map(entry => entry.reading) }
 
 // Whether the guess has a committed word that its own reading lacks.
@@ -484,13 +506,23 @@ spec fn piece(guess: [Token], ends: [Size], i: Int) -> [Token] {
   guess[if i == 0 { 0 } else { ends[i - 1] }..ends[i]]
 }
 
-// Two states of the same entries, numbered from `first`, have the same committed texts. There's a
-// change for just those whose readings changed, and it gives the old reading and the new.
+// Two states of the same entries have the same committed texts and boundaries.
+pub spec fn are_same_words(before: [Entry], after: [Entry]) -> Bool {
+  before.size == after.size and every i, entry in after {
+    entry.token.text == before[i].token.text
+      and entry.boundaries_before == before[i].boundaries_before
+  }
+}
+
+// The entries are numbered from `first`. In order, there's a change for just those whose readings
+// changed, and it gives the old reading and the new.
 pub spec fn are_reported(before: [Entry], after: [Entry], first: Int, changes: [Change]) -> Bool {
-  before.size == after.size
+  are_same_words(before, after)
+    and (every i, each in changes {
+      every k in 0..i { changes[k].index < each.index }
+    })
     and (every i, entry in after {
-      entry.token.text == before[i].token.text
-        and (reads_the_same(entry, before[i]) or any each in changes { each.index == first + i })
+      (reads_the_same(entry, before[i]) or any each in changes { each.index == first + i })
     })
     and every each in changes {
       i = each.index - first
@@ -511,7 +543,9 @@ proof fn report_one_more(
   reported: [Change],
   changes: [Change],
 ) {
-  require are_reported(before, after, first, reported) and entry.token.text == was.token.text
+  require are_reported(before, after, first, reported)
+    and entry.token.text == was.token.text
+    and entry.boundaries_before == was.boundaries_before
   require if reads_the_same(entry, was) {
     changes == reported
   } else {
@@ -526,7 +560,7 @@ proof fn report_one_more(
   claim are_reported(before + [was], after + [entry], first, changes)
 }
 
-pub spec fn reads_the_same(a: Entry, b: Entry) -> Bool {
+spec fn reads_the_same(a: Entry, b: Entry) -> Bool {
   a.reading.size == b.reading.size
     and every i, token in a.reading { token.text == b.reading[i].text }
 }
