@@ -279,6 +279,19 @@ pub fn Settler.offer(edit self, guess: Guess, now: Duration) -> Update fails Ref
     }
   }
 
+  // That loses no correction, and splits no phrase.
+  claim if succeeds {
+    was = before.entries_left_in(self)
+    @holding.is_harmless(
+      before.holding,
+      result.corrections,
+      was,
+      @ledger.entries[..was.size],
+      @ledger.forgotten,
+      Occasion { policy: before.policy, now, is_final: guess.is_final },
+    )
+  }
+
   @check_time(now)
   @check_spans(guess)
 
@@ -289,12 +302,22 @@ pub fn Settler.offer(edit self, guess: Guess, now: Duration) -> Update fails Ref
   spec remembered = @ledger.entries
   @absorb(taken, now)
   spec readings = @ledger.readings().size
+  spec revised = @ledger.entries
+  spec counted = @holding
   committed = @commit(now, guess.is_final)
 
   // Without this step, it takes a long search to show where the readings end.
   prove before.entries_left_in(self) == remembered
     and @spelled().size - committed.size - @tentative.size == readings
-  corrections = @holding.release(Occasion { policy: @policy, now, is_final: guess.is_final })
+  occasion = Occasion { policy: @policy, now, is_final: guess.is_final }
+  corrections = @holding.release(occasion)
+  proof holding.hearing_shows_nothing(
+    before.holding, counted, remembered, revised, @ledger.forgotten, @window.seam, guess.from, now,
+  )
+  proof holding.releasing_is_harmless(
+    before.holding, counted, @holding, corrections, remembered, revised, @ledger.forgotten,
+    occasion,
+  )
   @was_final = guess.is_final
   Update { committed, tentative: @tentative, corrections, held: @holding.held() }
 }
@@ -328,6 +351,14 @@ pub fn Settler.tick(edit self, now: Duration) -> Update fails Refusal {
       now,
       is_final: false,
     })
+  }
+
+  claim if succeeds {
+    entries = before.ledger.entries
+    occasion = Occasion { policy: before.policy, now, is_final: false }
+    @holding.is_harmless(
+      before.holding, result.corrections, entries, entries, @ledger.forgotten, occasion,
+    )
   }
 
   @check_time(now)
@@ -628,6 +659,7 @@ spec fn Settler.is_sound(self, before: Settler, update: Update, occasion: Occasi
     and dropped >= 0
     and kept >= 0
     and @ledger.entries.size == kept + update.committed.size
+    and @ledger.boundaries == before.ledger.boundaries + boundaries_in(update.committed)
     and ledger.are_same_words(before.ledger.entries[dropped..], @ledger.entries[..kept])
     and every i, each in update.committed {
       entry = @ledger.entries[kept + i]
@@ -636,7 +668,13 @@ spec fn Settler.is_sound(self, before: Settler, update: Update, occasion: Occasi
         and entry.reading == [each.token]
         and entry.last_heard == each.token
         and entry.heard_until == each.token.end
+        and entry.boundaries_before
+          == before.ledger.boundaries + boundaries_in(update.committed[..i])
     }
+}
+
+spec fn boundaries_in(committed: [Committed]) -> Int {
+  committed.map(each => each.token).count(each => each.is_boundary)
 }
 
 spec fn Settler.is_all_committed_in(self, guess: [Token]) -> Bool {

@@ -408,3 +408,135 @@ spec fn Hold.goes_on_from(
       @held.since == now and @held.guesses == 1
     }
 }
+
+// The harm that holding must never do, whatever the rules above say. The call changed the entries
+// from `was`, and released these corrections.
+pub spec fn Holding.is_harmless(
+  self,
+  before: Holding,
+  released: [Correction],
+  was: [Entry],
+  entries: [Entry],
+  first: Int,
+  occasion: Occasion,
+) -> Bool {
+  is_at_once = occasion.policy.correction_guesses == 1 and occasion.policy.correction_age == 0s
+
+  // What a word shows changes by a correction and in no other way, so none is lost or needless.
+  (every index: Int, shown: List<Token> {
+    if before.shows(was, first, index, shown) {
+      @shows_after(released, entries, first, index, shown)
+    }
+  })
+    // Half of a phrase isn't released while the other half is held.
+    and (every each in released {
+      every hold in @holds { (each.index - hold.held.index).abs() > 1 }
+    })
+    and (every hold in @holds { occasion.now - hold.began < occasion.policy.max_delay })
+    // A user who hasn't asked for holding gets every correction at once.
+    and if is_at_once and before.holds.size == 0 {
+      @holds.size == 0 and every each in released {
+        each.reason == :agreement and each.guesses == 1 and each.since == occasion.now
+      }
+    }
+}
+
+// Whether the user may be showing these texts for a word. Of one that's forgotten and isn't held,
+// nothing is known.
+spec fn Holding.shows(self, entries: [Entry], first: Int, index: Int, shown: [Token]) -> Bool {
+  at = index - first
+  at < entries.size
+    and (every hold in @holds {
+      if hold.held.index == index { have_same_texts(hold.shown, shown) }
+    })
+    and (@has(index) or at < 0 or have_same_texts(entries[at].reading, shown))
+}
+
+// The same, once the user has applied any correction of that word.
+spec fn Holding.shows_after(
+  self,
+  released: [Correction],
+  entries: [Entry],
+  first: Int,
+  index: Int,
+  shown: [Token],
+) -> Bool {
+  (@shows(entries, first, index, shown) or any each in released { each.index == index })
+    and every each in released {
+      if each.index == index {
+        @shows(entries, first, index, each.reading) and not have_same_texts(each.reading, shown)
+      }
+    }
+}
+
+// `counted` is what's held just before the release.
+pub proof fn releasing_is_harmless(
+  before: Holding,
+  counted: Holding,
+  after: Holding,
+  released: [Correction],
+  was: [Entry],
+  entries: [Entry],
+  first: Int,
+  occasion: Occasion,
+) {
+  require counted.is_in_step(entries, first) and after.is_left_of(counted, released, occasion)
+  require counted.shows_as(before, was, entries, first)
+  require if before.holds.size == 0 {
+    every hold in counted.holds { hold.is_new(occasion.now) }
+  }
+
+  claim after.is_harmless(before, released, was, entries, first, occasion)
+
+  holds = counted.holds
+  prove every a in 0..holds.size {
+    every b in a + 1..holds.size { holds[b].held.index - holds[a].held.index > 1 or b == a + 1 }
+  }
+
+  prove every a in 1..holds.size {
+    if are_linked(holds[a - 1], holds[a]) {
+      is_due(holds, a - 1, occasion) == is_due(holds, a, occasion)
+    }
+  }
+
+  prove every each in released {
+    every hold in after.holds { (each.index - hold.held.index).abs() > 1 }
+  }
+
+  prove every index: Int, shown: List<Token> {
+    if counted.shows(entries, first, index, shown) {
+      after.shows_after(released, entries, first, index, shown)
+    }
+  }
+}
+
+// Whether each word shows what it did before the entries changed from `was`.
+pub spec fn Holding.shows_as(
+  self,
+  before: Holding,
+  was: [Entry],
+  entries: [Entry],
+  first: Int,
+) -> Bool {
+  every index: Int, shown: List<Token> {
+    if before.shows(was, first, index, shown) { @shows(entries, first, index, shown) }
+  }
+}
+
+pub proof fn hearing_shows_nothing(
+  before: Holding,
+  counted: Holding,
+  was: [Entry],
+  entries: [Entry],
+  first: Int,
+  seam: Int,
+  from: Duration,
+  now: Duration,
+) {
+  require before.is_in_step(was, first)
+    and counted.follows(before, was, entries, first, seam, from, now)
+  claim counted.shows_as(before, was, entries, first)
+  claim if before.holds.size == 0 {
+    every hold in counted.holds { hold.is_new(now) }
+  }
+}
