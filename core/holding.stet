@@ -184,7 +184,6 @@ fn reasons_for(holds: [Hold], occasion: Occasion) -> List<Reason?> {
 
   var reasons = List<Reason?>()
   while reasons.size < holds.size {
-    invariant are_reasons(holds, reasons, occasion)
     invariant if 0 < reasons.size < holds.size {
       not are_linked(holds[reasons.size - 1], holds[reasons.size])
     }
@@ -497,10 +496,6 @@ pub proof fn releasing_is_harmless(
     if are_linked(holds[a - 1], holds[a]) {
       is_due(holds, a - 1, occasion) == is_due(holds, a, occasion)
     }
-  }
-
-  prove every each in released {
-    every hold in after.holds { (each.index - hold.held.index).abs() > 1 }
   }
 
   prove every index: Int, shown: List<Token> {

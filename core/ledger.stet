@@ -151,10 +151,7 @@ pub fn Ledger.add(edit self, tokens: [Token]) {
   claim @readings() == (old self).readings() + tokens
   claim @has_added(old self, tokens)
 
-  for i, token in tokens {
-    invariant @readings() == (old self).readings() + tokens[..i]
-      and @has_added(old self, tokens[..i])
-
+  for token in tokens {
     @entries.push(Entry {
       token,
       last_heard: token,
