@@ -1,6 +1,6 @@
 // Times the package on long inputs.
 
-import settled { Guess, Settler, Token }
+import settled { Guess, Policy, Settler, Token }
 
 const word_time = 300ms
 
@@ -28,15 +28,30 @@ fn revise_whole(size: Int, wrong_every: Int) {
   })
 }
 
-fn main() {
-  timed("A day of speech, in 288000 guesses of 30 words", () => {
-    var settler = Settler.new()
-    for end in 1..=288_000 {
-      first = max(end - 30, 0)
-      guess = Guess { tokens: words(first, end, end, 20), from: word_time * first }
-      _ = settler.offer(guess, word_time * end)
-    }
-  })
+const patient = Policy { correction_guesses: 2, correction_age: 300ms }
 
+fn hold_whole(size: Int) {
+  var settler = Settler.new(patient)
+  _ = settler.offer(Guess { tokens: words(0, size, 0, size), from: 0s, is_final: true }, 0s)
+  empty = Guess { tokens: [], from: 0s }
+  timed("Two empty guesses and a tick, which hold and release {size} corrections", () => {
+    for _ in 0..2 { _ = settler.offer(empty, 0s) }
+    _ = settler.tick(1s)
+  })
+}
+
+fn caption_a_day(policy: Policy) {
+  var settler = Settler.new(policy)
+  for end in 1..=288_000 {
+    first = max(end - 30, 0)
+    guess = Guess { tokens: words(first, end, end, 20), from: word_time * first }
+    _ = settler.offer(guess, word_time * end)
+  }
+}
+
+fn main() {
+  timed("A day of speech, in 288000 guesses of 30 words", () => caption_a_day(Policy {}))
+  timed("The same, with held corrections", () => caption_a_day(patient))
   for wrong_every in [5000, 20, 1] { revise_whole(12_000, wrong_every) }
+  hold_whole(12_000)
 }
