@@ -1,7 +1,7 @@
 // Holds each correction until it has settled. It follows the ledger's readings, and only decides
 // when the user is told of them.
 
-import ./ledger { Change, Entry, Ledger, are_reported, end_as_before, readings_of }
+import ./ledger { Change, Entry, Ledger, are_reported, are_same_words, end_as_before, readings_of }
 import ./release { Count, Occasion, Reason }
 import ./token { Token, have_same_texts, place_tolerance }
 
@@ -60,40 +60,74 @@ pub fn Holding.hear(
   proved require are_reported(was, ledger.entries, ledger.forgotten, changes)
   claim @follows(old self, was, ledger.entries, ledger.forgotten, seam, from, now)
 
-  if @holds.is_empty() and changes.is_empty() { return }
+  @holds = merged(@followed(ledger, seam, from, now, was), @begun(changes, ledger, now))
+}
 
-  ends = ledger.ends()
-  var followed = @holds.map(hold => hold.follow(ledger, ends, seam, from, now))
-  prove are_in_order(followed)
-  spec all_followed = followed
-  followed.retain(hold => not have_same_texts(hold.held.reading, hold.shown))
-  prove are_in_order(followed)
-  prove every hold in followed {
+// The holds after a guess, without those whose words have changed back.
+fn Holding.followed(
+  self,
+  ledger: Ledger,
+  seam: Size,
+  from: Duration,
+  now: Duration,
+  was: ProofOnly<List<Entry>>,
+) -> List<Hold> {
+  proved require @is_in_step(was, ledger.forgotten) and are_same_words(was, ledger.entries)
+  claim are_in_order(result)
+  claim every hold in result {
     hold.is_in_step(ledger.entries, ledger.forgotten) and any earlier in @holds {
       hold.goes_on_from(earlier, ledger.entries, ledger.forgotten, seam, from, now)
     }
   }
 
+  claim every earlier in @holds {
+    earlier.is_undone(ledger.entries, ledger.forgotten)
+      or any hold in result { hold.held.index == earlier.held.index }
+  }
+
+  if @holds.is_empty() { return [] }
+  ends = ledger.ends()
+  var holds = @holds.map(hold => hold.follow(ledger, ends, seam, from, now))
+  spec all = holds
+  prove are_in_order(all)
+  holds.retain(hold => not have_same_texts(hold.held.reading, hold.shown))
   prove every i, earlier in @holds {
-    all_followed[i].held.index == earlier.held.index
-      and (earlier.is_undone(ledger.entries, ledger.forgotten) or followed.has(all_followed[i]))
+    all[i].held.index == earlier.held.index
+      and (earlier.is_undone(ledger.entries, ledger.forgotten) or holds.has(all[i]))
+  }
+
+  holds
+}
+
+// New holds for the changed words that have none.
+fn Holding.begun(self, changes: [Change], ledger: Ledger, now: Duration) -> List<Hold> {
+  proved require every change in changes {
+    0 <= change.index - ledger.forgotten < ledger.entries.size
+  }
+
+  proved require every i, change in changes {
+    every k in 0..i { changes[k].index < change.index }
+  }
+
+  claim are_in_order(result)
+  claim every hold in result {
+    not @has(hold.held.index) and any change in changes { hold == Hold.begin(change, ledger, now) }
+  }
+
+  claim every change in changes {
+    @has(change.index) or any hold in result { hold.held.index == change.index }
   }
 
   indexes = Set.of(@holds.map(hold => hold.held.index))
-  var begun = changes.map(change => Hold.begin(change, ledger, now))
-  prove are_in_order(begun)
-  spec all_begun = begun
-  begun.retain(hold => not indexes.has(hold.held.index))
-  prove are_in_order(begun)
-  prove every hold in begun {
-    hold.is_in_step(ledger.entries, ledger.forgotten) and not @has(hold.held.index)
-  }
-
+  var holds = changes.map(change => Hold.begin(change, ledger, now))
+  spec all = holds
+  prove are_in_order(all)
+  holds.retain(hold => not indexes.has(hold.held.index))
   prove every i, change in changes {
-    all_begun[i].held.index == change.index and (@has(change.index) or begun.has(all_begun[i]))
+    all[i].held.index == change.index and (@has(change.index) or holds.has(all[i]))
   }
 
-  @holds = merged(followed, begun)
+  holds
 }
 
 fn merged(take a: List<Hold>, take b: List<Hold>) -> List<Hold> {
