@@ -47,10 +47,11 @@ A final guess doesn't start a new sequence by itself. If you leave `from` at 0s 
 
 **Boundaries.** Give a token `is_boundary: false` if a release shouldn't stop after it, as inside a word or a phrase. Only a final guess or the maximum delay overrides that.
 
-**An update** has three lists.
+**An update** has four lists.
 - `committed` follows what you already have. Each has an `index`, a `token` and a `reason`.
 - `tentative` replaces the last such list. Each says how many `guesses` it has survived, and `since` when.
-- `corrections` each say that the committed token at `index` now has the `reading` of zero or more tokens. To show corrected text, keep a list for each index, and replace it with the reading. To show text that never changes, ignore them.
+- `corrections` each say that the committed token at `index` now has the `reading` of zero or more tokens. To show corrected text, keep a list for each index, and replace it with the reading. To show text that never changes, ignore them. They're the ones that this call released, in order of index, and each gives its `reason`, `guesses` and `since`.
+- `held` replaces the last such list. It has the corrections that haven't settled, in order of index. Each has its `index`, the `committed` text, the latest `reading` with its latest times, `guesses` and `since`. With the default policy it's empty.
 
 **Refusals.** A call fails, and changes nothing, if `now` or `from` goes back, or a token ends before it starts or before `from`. That goes by the guess as you gave it, including any tokens that would be left out.
 
@@ -79,10 +80,64 @@ The limit is that scraps aren't left out of a guess whose other words show that 
 - So can a word that has moved into a window, if the guess has a new word before it.
 - A word just inside a window is deleted if the guess lacks it and mishears the next.
 
-**Cost.** Committed tokens are forgotten once `from` has passed them. A guess of 30 words takes 15 to 30 µs. With `from` at 0s nothing is forgotten, and the cost is the length times the number of disagreements: for an hour of speech, up to 15 ms with a few, 0.3 s with 1 word in 20, and 1.5 s and 150 MB if every word differs. bench/main.stet measures these.
+**Cost.** Committed tokens are forgotten once `from` has passed them, and a held correction once it's released. A guess of 30 words takes 15 to 30 µs. With `from` at 0s nothing is forgotten, and the cost is the length times the number of disagreements: for an hour of speech, up to 15 ms with a few, 0.3 s with 1 word in 20, and 1.5 s and 150 MB if every word differs. bench/main.stet measures these.
+
+## Holding corrections
+By default each correction is sent at once, so corrected captions flicker as much as the recognizer does. Raise `correction_guesses` or `correction_age` to hold each one until it has settled. This is demo/held/main.stet:
+
+```stet
+import local/settled { Guess, Policy, Settler, Token }
+
+fn words(line: Str) -> List<Token> {
+  texts = line.words().list()
+  List.filled_by(texts.size, i => Token { text: texts[i], start: 300ms * i, end: 300ms * (i + 1) })
+}
+
+fn main() {
+  var settler = Settler.new(Policy { min_age: 0s, correction_guesses: 2, correction_age: 300ms })
+  var caption = List<Text>()
+  for i, line in ["I scream", "I scream", "", "ice scream", "ice cream is", "ice cream is best"] {
+    update = settler.offer(Guess { from: 0s, tokens: words(line) }, 600ms + 300ms * i)
+    for each in update.corrections {
+      caption[each.index] = each.reading.map(token => token.text).join(" ")
+    }
+
+    for each in update.committed { caption.push(each.token.text) }
+    tentative = update.tentative.map(each => "[{each.token.text}]")
+    Console.print("{(caption + tentative).join(" ")} ({update.held.size} held)")
+  }
+}
+```
+
+The empty guess doesn't blank the caption, and it never says "ice scream":
+
+```
+[I] [scream] (0 held)
+I scream (0 held)
+I scream (2 held)
+I scream (1 held)
+I scream [is] (2 held)
+ice cream is [best] (0 held)
+```
+
+A committed word *shows* the reading of its last released correction, or else its committed text. While the texts of its latest reading differ from that, it has a held correction. If they change back, that's dropped, and nothing is sent.
+
+**Counting.** A held correction starts with one guess, and starts again whenever its reading's texts change. A later guess that leaves them the same adds one, if it hears the word again. For that, a token of the reading has to come from that guess, and not be left out. If the reading is empty, `from` has to be at most 50 ms past the word's start, as last heard. A tick adds none.
+
+**Groups.** Two held corrections are linked if their indexes are consecutive, or if the earlier word and every word between them was committed with `is_boundary: false`. Links join them into groups. A group is released whole, by the first offer or tick at which each of its corrections has a reason. Each is given the first that applies.
+
+| Reason | When |
+|-|-|
+| `:agreement` | it has `policy.correction_guesses` guesses (1), and its `since` is at least `policy.correction_age` ago (0 s) |
+| `:final_guess` | the guess is final |
+| `:max_delay` | some word of its group has had a held correction for `policy.max_delay` without a break, however its reading changed |
+
+A held correction keeps its record and its links however far `from` passes its word. Nothing is held after a final guess.
+
+**The limit is that shown text can lag behind new words.** Everything else goes by the latest readings, whatever is shown, and new words don't wait for corrections. So "twenty" may still show after "$25" has replaced it, and both are then in the caption until the correction is released.
 
 ## What's proved
-These hold for every call that returns. The claims are on `offer` and `tick` in settled.stet, and in proved.stet. "The guess" is without the tokens that are left out. "The text" is the committed tokens' readings followed by the tentative tokens. A token is "open" if it's committed or tentative in that update, and not part of a correction.
+These hold for every call that returns. The claims are on `offer` and `tick` in settled.stet, and in proved.stet. "The guess" is without the tokens that are left out. "The text" is the committed tokens' latest readings, held or not, followed by the tentative tokens. A token is "open" if it's committed or tentative in that update, and not part of an earlier word's reading.
 
 **Releases**
 - Committed tokens are numbered consecutively, and none is withdrawn or changes its text or its number.
@@ -95,8 +150,15 @@ These hold for every call that returns. The claims are on `offer` and `tick` in 
 - If the open tokens begin with tentative ones that are unchanged (the same texts, and times within 50 ms), or have just the same texts at any times, each keeps its `since` and gains exactly one guess. One that the guess didn't cover gains none.
 - If two guesses are enough, a new settler that's given the same texts twice from 0s, all of them boundaries and `min_age` apart, has committed them all.
 
+**Held corrections**
+- A word has a held correction just while its latest reading's texts differ from what it shows, and that has the latest reading. What it shows changes only by a released correction, and every correction changes it. So what's shown, with the held readings put in, is the latest readings, even for words that have been forgotten.
+- Each is counted as above. For an empty reading, that goes by the start that's remembered for the word.
+- Just those groups are released in which every correction has a reason, each with the first that's true. Both lists are in order of index.
+- No correction is released while its neighbor's is held. No word's correction stays held after a final guess, or after a call at which it has been held for `max_delay`.
+- With the default `correction_guesses` and `correction_age`, nothing is held. There's a correction for just those readings whose texts changed, by agreement, with one guess since `now`.
+
 **The text, in segments and windows**
-- The new text is a beginning of the old one, followed by exactly the guess. So nothing commits ahead of an earlier tentative token. There's a correction for just those readings whose texts changed.
+- The new text is a beginning of the old one, followed by exactly the guess. So nothing commits ahead of an earlier tentative token.
 - From 0s, and within a segment that closed the one before and keeps its `from`, the remembered text is exactly the guess. That's until a guess has a scrap, whose word is then kept before it.
 - The tokens at the front that `from` moves wholly past stay in the text, then and later, unless a guess hears one of them again. That's if it begins in the token's time, or with the same word within `max_shift`, or with that word and the next, or if it has the word in its own time.
 - While the text begins with the words of the readings, at any times, none of those is released as a new word. That leaves out a guess that begins with all the committed texts that aren't closed.
@@ -123,13 +185,15 @@ For every other guess there's only a limit. The last token that a correction tak
 - A word was last heard where its latest reading that wasn't empty ends, and forgetting the word doesn't lose that time. So a guess with a later `from` closes after a final one if it starts when all earlier guesses' tokens have ended, and doesn't if a token of the final guess ends after it starts.
 
 ## What's only tested
-- The comparisons that the proofs share with the code: whether two tokens are the same word, are near, or are in each other's time.
+- The comparisons that the proofs share with the code: whether two tokens are the same word, are near, or are in each other's time, and whether two readings have the same texts.
+- That holding changes nothing else: the committed words, the tentative ones and the latest readings are just those that the defaults give. All that's proved of them holds for any policy, but no proof compares two policies.
+- Where a word started when it was last heard, for counting a held deletion.
 - Which token is which in any other guess, such as one that both revises committed words and moves them, or splits, joins or drops them. That includes that no word is repeated or lost there, and that a token keeps its record when it moves by more than 50 ms or one before it changes.
 - Where a window's guess joins the text before it, if it doesn't begin with an unchanged token.
 - The rest of the rule on scraps: that a word stays cut once it's heard from the window's start, that a word which isn't cut has none, and when a guess counts as moved.
 - That a word which the window cuts in two is kept, that a segment goes on just as it would alone, and that old tokens do get forgotten.
 
-The tests use examples, senseless generated guesses, and made-up recognizers that respell, mishear, drop and move words whose truth is known. With words that are all different and stay in place, they allow no repeated, reordered or lost word, and with inserted noises no text twice. Other tests start a window anywhere in a word, caption through a fixed window that hears scraps, begin a segment with a closed word, and offer the same revisions with and without jumps in time. Some indexes and counts are checked at run time.
+The tests use examples, senseless generated guesses, and made-up recognizers that respell, mishear, drop and move words whose truth is known. With words that are all different and stay in place, they allow no repeated, reordered or lost word, and with inserted noises no text twice. Other tests start a window anywhere in a word, caption through a fixed window that hears scraps, begin a segment with a closed word, and offer the same revisions with and without jumps in time. Held corrections are compared with a slow model, and with a settler that holds nothing. Some indexes and counts are checked at run time.
 
 ## Where it's only a guess
 There the tests count the errors on fixed runs, and fail if a count changes. The tables are at the ends of tests/recognizer.tests and tests/moved_digits.tests.

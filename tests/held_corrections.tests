@@ -231,3 +231,10 @@ test "a correction that the window has left far behind still links to a new one"
   expect settler.write(2900ms, "n z", 1800ms) == ["held 0 c>k 1@2400", "held 7 s>z 2@2600"]
   expect described(settler.tick(6400ms)) == ["max_delay 0 c>k 1@2400", "agreement 7 s>z 2@2600"]
 }
+
+test "what's shown can lag behind a new word that replaced it" {
+  var settler = agreed_on(spoken("pay twenty"))
+  update = settler.offer(Guess { from: 0s, tokens: timed("pay 0-300, $25 300-1000") }, 1200ms)
+  expect described(update) == ["held 1 twenty> 1@1200"]
+  expect update.tentative.map(each => each.token.text) == ["$25"]
+}
