@@ -17,7 +17,7 @@ fn main() {
     }
 
     for each in update.committed { caption.push(each.token.text) }
-    tentative = update.tentative.map(each => "[{each.token.text}]")
-    Console.print("{(caption + tentative).join(" ")} ({update.held.size} held)")
+    tentative = update.tentative.map(each => " [{each.token.text}]").join("")
+    Console.print("{caption.join(" ")}{tentative} ({update.held.size} held)".trim())
   }
 }
