@@ -1,14 +1,16 @@
 # Notes
 
 ## Open questions about the spec
-None.
+The ticket for `final_until` releases all that ends by that time, and gives `:final_guess` to nothing that ends later. In two cases that clashes with a rule below, and the rule is kept.
+- **Should `final_until` split a group of corrections?** It doesn't (rule 13). If "the cat" becomes "a cap" and only "a" ends by that time, both stay held, unless "cap" has a reason of its own. Splitting them would show "a cat", which no guess said.
+- **What if a word ends by `final_until`, but an earlier one in the list ends later and has no reason to commit?** Both stay tentative (rule 4). That takes a guess whose ends are out of order.
 
 ## Rules that must always hold
 1. A word that I've been given is never taken back, and never changes its place.
 2. I'm never given the same word twice, even if a later guess moves it in time.
-3. A word is released only after enough agreement, a final guess or its maximum delay, and the reason that I'm given is true.
+3. A word is released only after enough agreement, a guess that's final as far as its end, or its maximum delay, and the reason that I'm given is true.
 4. No word is released ahead of an earlier one that's still tentative.
-5. A release stops at a permitted boundary, unless a final guess or the maximum delay forces it.
+5. A release stops at a permitted boundary, unless a final guess, `final_until` or the maximum delay forces it.
 6. No word is held back once the rules allow its release.
 7. Nothing that the recognizer says is lost: the committed words, with their corrections and then their held readings put in, and then the tentative ones, spell its latest guess, after what's kept from before its window. That's the guess without the tokens that rules 10 and 12 leave out, and no other token may be left out.
 8. A word that the recognizer keeps in its place is released, even if a committed word before it is respelled.
@@ -20,6 +22,8 @@ None.
 14. Holding loses nothing: what's shown, with the held readings put in, is always just the corrected text that the default `correction_guesses` and `correction_age` give.
 15. Holding corrections never changes the words that are committed or tentative.
 16. Nothing is held after a final guess, so a closed word is never corrected.
+17. Nothing that ends after `final_until` is given `:final_guess` as its reason, unless the whole guess is final.
+18. `final_until` speaks for its own call alone. It never causes a refusal or leads to closing, and a guess without it is answered by the other rules alone.
 
 ## Other rules that a user would notice
 - Any change to a token's text, even a capital or a comma, starts its agreement again, or is a correction if it's committed. A change to its times or its boundary mark is neither.
@@ -28,9 +32,10 @@ None.
 - If the recognizer changes back after a correction was released, that's another correction, which gives the committed text again and has to settle in the same way.
 - A held correction that's dropped is a break, as a release is, so its word's maximum delay starts again with the next one.
 - For counting a held deletion, a word was last heard in its latest reading that wasn't empty, however that was spelled. Words that were inserted before it aren't its start, and it doesn't move with the guesses that lack it.
+- For `final_until`, a deleted word was last heard to end where its latest reading that wasn't empty did, as for closing. That doesn't move with the guesses that lack it.
 - A word that's inserted among committed ones arrives in a correction, and is never committed.
 - An empty guess deletes all that it covers: the tentative tokens go, and the committed ones get empty readings.
-- A tentative token that `from` has passed is kept. It gains no more guesses, so unless it has enough, it waits for a final guess or its maximum delay. It goes into a correction only if a committed word that was missing turns up after it.
+- A tentative token that `from` has passed is kept. It gains no more guesses, so unless it has enough, it waits for a final guess, a `final_until` that covers it or its maximum delay. It goes into a correction only if a committed word that was missing turns up after it.
 - If several reasons apply, agreement is given first, and then a final guess.
 - The order of a guess's list is the order of its tokens, and their times needn't be sorted. A committed token has the times of the guess that last had it, so they may overlap those of the token before it.
 - Two spellings are close if the letters that they share at their beginnings and ends are more than half of the longer one.
