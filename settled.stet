@@ -30,7 +30,14 @@ pub type Held = holding.Held
 // they're closed: never corrected again, and never taken for a token of a later guess. Tokens at
 // the front of a guess are left out if their middles are before the end of a closed one, or if
 // they're only scraps of a word that `from` has cut.
-pub data Guess { tokens: List<Token>, from: Duration, is_final: Bool = false }
+pub data Guess {
+  tokens: List<Token>,
+  from: Duration,
+  is_final: Bool = false,
+  // The guess is final for what ends at or before this time. That's for this call alone, and
+  // doesn't lead to closing.
+  final_until: Duration? = none,
+}
 
 pub data Update {
   // These follow the tokens that earlier updates committed.
@@ -304,12 +311,18 @@ pub fn Settler.offer(edit self, guess: Guess, now: Duration) -> Update fails Ref
   spec readings = @ledger.readings().size
   spec revised = @ledger.entries
   spec counted = @holding
-  committed = @commit(now, guess.is_final)
+  occasion = Occasion {
+    policy: @policy,
+    now,
+    is_final: guess.is_final,
+    final_until: guess.final_until,
+  }
+
+  committed = @commit(occasion)
 
   // Without this step, it takes a long search to show where the readings end.
   prove before.entries_left_in(self) == remembered
     and @spelled().size - committed.size - @tentative.size == readings
-  occasion = Occasion { policy: @policy, now, is_final: guess.is_final }
   corrections = @holding.release(occasion)
   proof holding.hearing_shows_nothing(
     before.holding, counted, remembered, revised, @ledger.forgotten, @window.seam, guess.from, now,
@@ -362,8 +375,9 @@ pub fn Settler.tick(edit self, now: Duration) -> Update fails Refusal {
   }
 
   @check_time(now)
-  committed = @commit(now, false)
-  corrections = @holding.release(Occasion { policy: @policy, now, is_final: false })
+  occasion = Occasion { policy: @policy, now, is_final: false }
+  committed = @commit(occasion)
+  corrections = @holding.release(occasion)
   Update { committed, tentative: @tentative, corrections, held: @holding.held() }
 }
 
@@ -587,7 +601,7 @@ fn Settler.absorb(edit self, tokens: [Token], now: Duration) {
   proof ledger.sparing_keeps((old @ledger).entries, @ledger.entries, guess, seam, parts.ends)
 }
 
-fn Settler.commit(edit self, now: Duration, is_final: Bool) -> List<Committed> {
+fn Settler.commit(edit self, occasion: Occasion) -> List<Committed> {
   claim @spelled() == (old self).spelled()
   claim every time: Duration {
     if (old self).is_over_by(time) { @is_over_by(time) }
@@ -597,10 +611,9 @@ fn Settler.commit(edit self, now: Duration, is_final: Bool) -> List<Committed> {
     == (old @tentative).map(each => each.token)
   claim release.is_front_of(result, old @tentative, @tentative)
 
-  occasion = Occasion { policy: @policy, now, is_final }
   committed = occasion.release(edit @tentative, @ledger.count())
   @ledger.add(committed.map(each => each.token))
-  @latest = now
+  @latest = occasion.now
   committed
 }
 

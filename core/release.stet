@@ -34,7 +34,12 @@ pub type Reason = agreement | final_guess | max_delay
 pub data Committed { index: Size, token: Token, reason: Reason, guesses: Count, since: Duration }
 
 // All that the decision depends on, apart from the tokens.
-pub data Occasion { policy: Policy, now: Duration, is_final: Bool }
+pub data Occasion { policy: Policy, now: Duration, is_final: Bool, final_until: Duration? = none }
+
+// Whether the guess is final for something that ends at this time.
+pub fn Occasion.is_final_at(self, end: Duration) -> Bool {
+  @is_final or (@final_until is some(until) and end <= until)
+}
 
 // Removes the tokens that commit from the front of `waiting`, and numbers them from first_index.
 pub fn Occasion.release(self, edit waiting: List<Tentative>, first_index: Size) -> List<Committed> {
@@ -65,7 +70,7 @@ fn Occasion.releasable_count(self, waiting: [Tentative]) -> Size {
 fn Occasion.reason_for(self, waiting: Tentative) -> Reason? {
   if waiting.guesses >= @policy.guesses and @now - waiting.since >= @policy.min_age {
     :agreement
-  } else if @is_final {
+  } else if @is_final_at(waiting.token.end) {
     :final_guess
   } else if @is_overdue(waiting.token) {
     :max_delay
@@ -75,7 +80,7 @@ fn Occasion.reason_for(self, waiting: Tentative) -> Reason? {
 }
 
 fn Occasion.may_stop_after(self, token: Token) -> Bool {
-  token.is_boundary or @is_final or @is_overdue(token)
+  token.is_boundary or @is_final_at(token.end) or @is_overdue(token)
 }
 
 fn Occasion.is_overdue(self, token: Token) -> Bool { @now - token.end >= @policy.max_delay }

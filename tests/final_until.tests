@@ -1,0 +1,129 @@
+// Examples of guesses that are final up to a time. The times in the texts are in ms.
+
+import settled { Guess, Policy, Settler, Token, Update }
+import ../core/helpers { spoken, timed }
+
+const slow = Policy { guesses: 3, min_age: 0s, correction_guesses: 3 }
+
+// The words of an update. "cat 2@600" has 2 guesses since 600.
+fn described(update: Update) -> List<Text> {
+  update.committed.map(each => "{each.reason} {each.token.text} {each.guesses}@{each.since.ms()}")
+    + update.tentative.map(each => "tentative {each.token.text} {each.guesses}@{each.since.ms()}")
+}
+
+fn Settler.hear(
+  edit self,
+  now: Duration,
+  tokens: [Token],
+  until: Duration? = none,
+  from: Duration = 0s,
+  is_final: Bool = false,
+) -> List<Text> {
+  described(@offer(Guess { from, tokens, is_final, final_until: until }, now))
+}
+
+fn Settler.say(edit self, now: Duration, line: Str, until: Duration? = none) -> List<Text> {
+  @hear(now, spoken(line), until)
+}
+
+test "the words that end by final_until commit, with no allowance" {
+  var settler = Settler.new(slow)
+  (until, cat) = each((600ms, "final_guess"), (599ms, "tentative"))
+  expect settler.say(1200ms, "the cat sat down", until) == [
+    "final_guess the 1@1200",
+    "{cat} cat 1@1200",
+    "tentative sat 1@1200",
+    "tentative down 1@1200",
+  ]
+}
+
+test "final_until makes no difference to a final guess" {
+  var settler = Settler.new(slow)
+  expect settler.hear(1200ms, spoken("the cat sat down"), 0s, is_final: true)
+    == ["the", "cat", "sat", "down"].map(text => "final_guess {text} 1@1200")
+}
+
+test "the guess is counted first, and agreement is the first reason" {
+  var settler = Settler.new(slow)
+  _ = settler.say(300ms, "the")
+  _ = settler.say(600ms, "the cat")
+  expect settler.say(1200ms, "the cat sat down", 900ms) == [
+    "agreement the 3@300",
+    "final_guess cat 2@600",
+    "final_guess sat 1@1200",
+    "tentative down 1@1200",
+  ]
+}
+
+test "later words keep their records, and can commit in the same call" {
+  var settler = Settler.new(slow)
+  for now in [900ms, 1000ms] { _ = settler.say(now, "a cat sat") }
+  expect settler.say(1100ms, "the cat sat", 300ms)
+    == ["final_guess the 1@1100", "agreement cat 3@900", "agreement sat 3@900"]
+}
+
+test "final_until comes before the maximum delay as a reason" {
+  var settler = Settler.new(slow)
+  expect settler.say(4600ms, "the cat sat", 300ms)
+    == ["final_guess the 1@4600", "max_delay cat 1@4600", "tentative sat 1@4600"]
+}
+
+// The letters of a written word, of which only the last is a boundary.
+fn written(line: Str) -> List<Token> {
+  var letters = spoken(line)
+  for edit letter in letters[..letters.size - 1] { letter.is_boundary = false }
+  letters
+}
+
+test "final_until doesn't wait for a boundary" {
+  var settler = Settler.new(slow)
+  expect settler.hear(900ms, written("c a t"), 600ms)
+    == ["final_guess c 1@900", "final_guess a 1@900", "tentative t 1@900"]
+}
+
+test "an agreed letter waits for its boundary only if it ends after final_until" {
+  var settler = Settler.new(slow)
+  for now in [900ms, 1000ms] { _ = settler.hear(now, written("c a t")) }
+  expect settler.hear(1100ms, written("c a p"), 300ms)
+    == ["agreement c 3@900", "tentative a 3@900", "tentative p 1@1100"]
+}
+
+test "words that are kept from before the window commit too" {
+  var settler = Settler.new(slow)
+  _ = settler.say(600ms, "the cat")
+  expect settler.hear(1800ms, timed("sat 1200-1500, down 1500-1800"), 1500ms, from: 1200ms) == [
+    "final_guess the 1@600",
+    "final_guess cat 1@600",
+    "final_guess sat 1@1800",
+    "tentative down 1@1800",
+  ]
+}
+
+test "final_until may be before `from`, or before the input" {
+  var settler = Settler.new(slow)
+  _ = settler.say(600ms, "the cat")
+  (until, the) = each((300ms, "final_guess"), (-1h, "tentative"))
+  expect settler.hear(1500ms, timed("sat 1200-1500"), until, from: 1200ms)
+    == ["{the} the 1@600", "tentative cat 1@600", "tentative sat 1@1500"]
+}
+
+test "a word that ends by final_until waits behind a later-ending one that has no reason" {
+  var settler = Settler.new(slow)
+  tokens = timed("the 0-300, long 300-900, cat 400-600")
+  expect settler.hear(900ms, tokens, 600ms)
+    == ["final_guess the 1@900", "tentative long 1@900", "tentative cat 1@900"]
+
+  // That call's final_until isn't remembered for it.
+  expect described(settler.tick(950ms)) == ["tentative long 1@900", "tentative cat 1@900"]
+  _ = settler.hear(1000ms, tokens)
+  (until, cap) = each((some(600ms), "final_guess"), (none, "tentative"))
+  expect settler.hear(1100ms, timed("the 0-300, long 300-900, cap 400-600"), until)
+    == ["agreement long 3@900", "{cap} cap 1@1100"]
+}
+
+test "final_until doesn't lead to closing" {
+  var settler = Settler.new(slow)
+  _ = settler.say(600ms, "the cat", 1h)
+  expect settler.hear(1200ms, timed("cat 600-900, sat 900-1200"), from: 600ms)
+    == ["tentative sat 1@1200"]
+}
