@@ -37,6 +37,7 @@ pub data Hold {
   began: Duration,
   // These are as in its entry.
   heard_from: Duration,
+  heard_until: Duration,
   boundaries_before: Size,
 }
 
@@ -155,6 +156,7 @@ fn Hold.begin(change: Change, ledger: Ledger, now: Duration) -> Hold {
     shown: was,
     began: now,
     heard_from: entry.heard_from,
+    heard_until: entry.heard_until,
     boundaries_before: entry.boundaries_before,
   }
 }
@@ -176,6 +178,7 @@ fn Hold.follow(
   if at >= 0 {
     next.held.reading = ledger.entries[at].reading
     next.heard_from = ledger.entries[at].heard_from
+    next.heard_until = ledger.entries[at].heard_until
   }
 
   if not have_same_texts(next.held.reading, @held.reading) {
@@ -223,8 +226,7 @@ fn reasons_for(holds: [Hold], occasion: Occasion) -> List<Reason?> {
     }
 
     group = holds[reasons.size..group_end(holds, reasons.size)]
-    is_due = occasion.is_final
-      or group.all(hold => hold.is_agreed(occasion))
+    is_due = group.all(hold => hold.is_agreed(occasion) or occasion.is_final_at(hold.end()))
       or group.any(hold => occasion.now - hold.began >= occasion.policy.max_delay)
     reasons.append(group.map(hold => if is_due { some(hold.reason(occasion)) } else { none }))
   }
@@ -251,11 +253,16 @@ fn Hold.is_linked_to(self, later: Hold) -> Bool {
 fn Hold.reason(self, occasion: Occasion) -> Reason {
   if @is_agreed(occasion) {
     :agreement
-  } else if occasion.is_final {
+  } else if occasion.is_final_at(@end()) {
     :final_guess
   } else {
     :max_delay
   }
+}
+
+// The latest end in the reading. If that's empty, it's where the word was last heard to end.
+fn Hold.end(self) -> Duration {
+  @held.reading.max_by(each => each.end)?.end else @heard_until
 }
 
 fn Hold.is_agreed(self, occasion: Occasion) -> Bool {

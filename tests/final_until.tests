@@ -1,14 +1,21 @@
 // Examples of guesses that are final up to a time. The times in the texts are in ms.
 
 import settled { Guess, Policy, Settler, Token, Update }
-import ../core/helpers { spoken, timed }
+import ../core/helpers { line_of, spoken, timed }
 
 const slow = Policy { guesses: 3, min_age: 0s, correction_guesses: 3 }
 
-// The words of an update. "cat 2@600" has 2 guesses since 600.
+// An update's words, and then its corrections. "cat 2@600" has 2 guesses since 600, and "1>cap"
+// reads word 1 as "cap".
 fn described(update: Update) -> List<Text> {
   update.committed.map(each => "{each.reason} {each.token.text} {each.guesses}@{each.since.ms()}")
     + update.tentative.map(each => "tentative {each.token.text} {each.guesses}@{each.since.ms()}")
+    + update.corrections.map(each => {
+      "{each.reason} {each.index}>{line_of(each.reading)} {each.guesses}@{each.since.ms()}"
+    })
+    + update.held.map(each => {
+      "held {each.index}>{line_of(each.reading)} {each.guesses}@{each.since.ms()}"
+    })
 }
 
 fn Settler.hear(
@@ -126,4 +133,89 @@ test "final_until doesn't lead to closing" {
   _ = settler.say(600ms, "the cat", 1h)
   expect settler.hear(1200ms, timed("cat 600-900, sat 900-1200"), from: 600ms)
     == ["tentative sat 1@1200"]
+}
+
+fn finished(tokens: [Token]) -> Settler {
+  var settler = Settler.new(slow)
+  _ = settler.hear(1200ms, tokens, is_final: true)
+  settler
+}
+
+test "the corrections that end by final_until are released" {
+  var settler = finished(spoken("the cat sat down"))
+  _ = settler.say(1300ms, "a cat sat town")
+  expect settler.say(1400ms, "a cat sat town", 600ms)
+    == ["final_guess 0>a 2@1300", "held 3>town 2@1300"]
+}
+
+test "a deletion ends where its word did" {
+  var settler = finished(spoken("the cat sat down"))
+  expect settler.say(1300ms, "the _ sat down", 599ms) == ["held 1> 1@1300"]
+  expect settler.say(1400ms, "the _ sat down", 600ms) == ["final_guess 1> 2@1300"]
+}
+
+test "final_until speaks for its own call, and its words can still be corrected" {
+  var settler = Settler.new(slow)
+  expect settler.say(600ms, "the cat", 5s) == ["final_guess the 1@600", "final_guess cat 1@600"]
+  expect settler.say(900ms, "the cap sat") == ["tentative sat 1@900", "held 1>cap 1@900"]
+  expect settler.say(1000ms, "the cap sat", 300ms) == ["tentative sat 2@900", "held 1>cap 2@900"]
+}
+
+test "a correction ends at the latest end in its reading" {
+  var settler = finished(spoken("the cat sat"))
+  (reading, end) = each(
+    ("cap 300-550", 550ms),
+    ("cap 300-640", 640ms),
+    ("ca 300-450, t 450-600", 600ms),
+    ("ca 300-620, t 400-500", 620ms),
+  )
+
+  tokens = timed("the 0-300, {reading}, sat 600-900")
+  texts = line_of(timed(reading))
+  expect settler.hear(1300ms, tokens, end - 1ms) == ["held 1>{texts} 1@1300"]
+  expect settler.hear(1400ms, tokens, end) == ["final_guess 1>{texts} 2@1300"]
+}
+
+test "a deleted word ends where its last reading did, however later guesses move" {
+  var settler = finished(spoken("the cat sat"))
+  (reading, end) =
+    each(("cat 300-550", 550ms), ("cap 300-640", 640ms), ("ca 300-450, t 450-580", 580ms))
+  _ = settler.hear(1200ms, timed("the 0-300, {reading}, sat 600-900"))
+  _ = settler.say(1300ms, "the _ sat")
+  moved = timed("the 100-400, sat 700-1000")
+  expect settler.hear(1400ms, moved, end - 1ms) == ["held 1> 2@1300"]
+  _ = settler.hear(1500ms, moved[1..], end - 1ms, from: 700ms)
+  expect settler.hear(1600ms, moved[1..], end, from: 700ms) == ["final_guess 1> 2@1300"]
+}
+
+test "a correction keeps its end when the window has left its word far behind" {
+  var settler = finished(spoken("the cat sat"))
+  (line, reading) = each(("the cap sat", "cap"), ("the _ sat", ""))
+  _ = settler.say(1300ms, line)
+  expect settler.hear(3s, [], 599ms, from: 3s) == ["held 1>{reading} 1@1300"]
+  expect settler.hear(3s, [], 600ms, from: 3s) == ["final_guess 1>{reading} 1@1300"]
+}
+
+test "final_until doesn't split a group" {
+  var settler = finished(spoken("the cat sat"))
+  expect settler.say(1300ms, "a cap sat", 300ms) == ["held 0>a 1@1300", "held 1>cap 1@1300"]
+  expect settler.say(1400ms, "a cap sat", 600ms)
+    == ["final_guess 0>a 2@1300", "final_guess 1>cap 2@1300"]
+
+  var letters = finished(written("c a t"))
+  expect letters.hear(1300ms, written("b a d"), 600ms) == ["held 0>b 1@1300", "held 2>d 1@1300"]
+}
+
+test "a group is released if what ends after final_until has agreement" {
+  var settler = finished(spoken("the cat sat"))
+  for now in [1300ms, 1400ms] { _ = settler.say(now, "the cap sat") }
+  expect settler.say(1500ms, "a cap sat", 300ms)
+    == ["final_guess 0>a 1@1500", "agreement 1>cap 3@1300"]
+}
+
+test "or if the group is overdue" {
+  var settler = finished(spoken("the cat sat"))
+  _ = settler.say(1300ms, "a cap sat")
+  expect settler.say(5300ms, "a cap sat", 300ms)
+    == ["final_guess 0>a 2@1300", "max_delay 1>cap 2@1300"]
 }
