@@ -847,12 +847,13 @@ test "a new word with an old one's text doesn't show that the guess has moved" {
   expect settler.hear(2s, "nice 900-1200, we 1200-1500", 900ms) == "| we"
 }
 
-// A slow model of held corrections, from the ticket's words. It remembers every committed word.
+// A slow model of held corrections, from the tickets' words. It remembers every committed word.
 data ModelWord {
   committed: Token,
   shown: Text,
   reading: List<Token>,
   last_start: Duration,
+  last_end: Duration,
   // These mean nothing unless the word is held.
   guesses: Count = 1,
   since: Duration = 0s,
@@ -876,6 +877,7 @@ fn Model.hear(edit self, plain: Settler, taken: Int, from: Duration, now: Durati
       // Which of several tokens starts the word is left to the examples.
       if word.reading.size > 1 { word.last_start = entry.heard_from }
       if word.reading is [only] { word.last_start = only.start }
+      if word.reading.map(token => token.end).max() is some(latest) { word.last_end = latest }
     }
 
     is_heard = if word.reading.is_empty() {
@@ -914,25 +916,26 @@ fn Model.are_linked(self, earlier: Int, later: Int) -> Bool {
   later == earlier + 1 or @words[earlier..later].all(word => not word.committed.is_boundary)
 }
 
-fn Model.reason(self, word: ModelWord, group: [Size], now: Duration, is_final: Bool) -> Reason? {
+fn Model.reason(self, word: ModelWord, group: [Size], now: Duration, guess: Guess?) -> Reason? {
   if word.guesses >= @policy.correction_guesses and now >= word.since + @policy.correction_age {
     return :agreement
   }
 
-  if is_final { return :final_guess }
+  if guess?.is_final == true { return :final_guess }
+  if guess?.final_until is some(until) and word.last_end <= until { return :final_guess }
   if group.any(i => now >= @words[i].began + @policy.max_delay) { return :max_delay }
   none
 }
 
-// What a call should return, given what it returns with nothing held.
-fn Model.update(edit self, plain: Update, now: Duration, is_final: Bool) -> Update {
+// What a call should return, given what it returns with nothing held. A tick has no guess.
+fn Model.update(edit self, plain: Update, now: Duration, guess: Guess?) -> Update {
   var update = Update { ..plain, corrections: [], held: [] }
   for index in @held_indexes() {
     ModelWord { reading, guesses, since, .. } = @words[index]
     committed = @words[index].committed.text
     group = @group_of(index)
-    if group.all(i => @reason(@words[i], group, now, is_final) is not none)
-        and @reason(@words[index], group, now, is_final) is some(reason) {
+    if group.all(i => @reason(@words[i], group, now, guess) is not none)
+        and @reason(@words[index], group, now, guess) is some(reason) {
       update.corrections.push(Correction { index, committed, reading, reason, guesses, since })
     } else {
       update.held.push(Held { index, committed, reading, guesses, since })
@@ -946,6 +949,7 @@ fn Model.update(edit self, plain: Update, now: Duration, is_final: Bool) -> Upda
       shown: token.text,
       reading: [token],
       last_start: token.start,
+      last_end: token.end,
     })
   }
 
@@ -985,10 +989,11 @@ test "held corrections agree with the model, and change no other word" (seed: u6
   var settler = Settler.new(policy), plain = Settler.new(plain_policy), model = Model { policy }
   var parts = List<List<Token>>(), now = 0s, from = 0s
   window = each(1h, 2s, 900ms)
+  is_partly_final = each(false, true)
   for _ in 0..60 {
     now += 50ms * rng.below(5)
     if rng.below(5) == 0 {
-      expect settler.tick(now) == model.update(plain.tick(now), now, false)
+      expect settler.tick(now) == model.update(plain.tick(now), now, none)
       continue
     }
 
@@ -1002,13 +1007,16 @@ test "held corrections agree with the model, and change no other word" (seed: u6
       .flat_map(part => part)
       .filter(token => token.end > from and rng.below(30) > 0)
       .map(token => Token { ..token, start: max(token.start, from) })
-    guess = Guess { from, tokens, is_final: rng.below(20) == 0 }
+    var guess = Guess { from, tokens, is_final: rng.below(20) == 0 }
+    if is_partly_final and rng.below(3) == 0 {
+      guess.final_until = 150ms * rng.below(2 * parts.size + 2) - 1ms * rng.below(2)
+    }
 
     taken = tokens.size - plain.left_out(guess)
     at_once = plain.offer(guess, now)
     model.hear(plain, taken, from, now)
     expect at_once.held == []
-    expect settler.offer(guess, now) == model.update(at_once, now, guess.is_final)
+    expect settler.offer(guess, now) == model.update(at_once, now, guess)
 
     // Some final guesses end a segment.
     if guess.is_final and rng.below(2) == 0 { from = 300ms * parts.size }

@@ -1,6 +1,6 @@
 // Guesses with no sense in them: a few words, at any times, in any order.
 
-import settled { Guess, Policy, Settler, Token }
+import settled { Correction, Guess, Held, Policy, Reason, Settler, Tentative, Token, Update }
 import ./viewer { Viewer }
 
 type Word = a | b | c
@@ -8,7 +8,7 @@ type Tenths = Int where 0 <= it <= 12
 type Few = Int where 1 <= it <= 3
 
 data Piece { word: Word, start: Tenths, length: Tenths, is_boundary: Bool }
-data Step { wait: Tenths, slide: Tenths, pieces: List<Piece>?, is_final: Bool }
+data Step { wait: Tenths, slide: Tenths, pieces: List<Piece>?, is_final: Bool, until: Tenths? }
 data Rules { guesses: Few, min_age: Tenths, max_delay: Tenths, max_shift: Tenths }
 
 fn Rules.policy(self) -> Policy {
@@ -28,6 +28,15 @@ fn tokens_of(pieces: [Piece], from: Duration) -> List<Token> {
   })
 }
 
+fn Step.guess(self, from: Duration) -> Guess {
+  Guess {
+    from,
+    tokens: tokens_of(@pieces else [], from),
+    is_final: @is_final,
+    final_until: @until.map(until => from + 400ms * (until - 1)),
+  }
+}
+
 test "updates spell the guess, and their reasons are true" (rules: Rules, steps: List<Step>) {
   policy = rules.policy()
   var settler = Settler.new(policy), viewer = Viewer {}, now = 0s
@@ -36,7 +45,7 @@ test "updates spell the guess, and their reasons are true" (rules: Rules, steps:
     now += 100ms * step.wait
     update = if step.pieces is some(pieces) {
       history.push((now, pieces.map(piece => piece.word.name)))
-      settler.offer(Guess { from: 0s, tokens: tokens_of(pieces, 0s), is_final: step.is_final }, now)
+      settler.offer(step.guess(0s), now)
     } else {
       settler.tick(now)
     }
@@ -46,7 +55,11 @@ test "updates spell the guess, and their reasons are true" (rules: Rules, steps:
 
     for each in update.committed {
       match each.reason {
-        :final_guess => expect step.is_final and step.pieces is not none
+        :final_guess => {
+          expect step.pieces is not none
+          expect step.is_final
+            or (step.guess(0s).final_until is some(until) and each.token.end <= until)
+        }
         :max_delay => expect now >= each.token.end + policy.max_delay
         :agreement => {
           run = history.last_items(each.guesses)
@@ -77,7 +90,7 @@ test "moving windows lose nothing from a guess but scraps" (rules: Rules, steps:
     now += 100ms * step.wait
     from += 100ms * step.slide
     tokens = tokens_of(step.pieces else [], from)
-    viewer.apply(settler.offer(Guess { from, tokens, is_final: step.is_final }, now))
+    viewer.apply(settler.offer(step.guess(from), now))
 
     rest = tokens[most_scraps(tokens, earlier, from)..]
     expect viewer.corrected().last_items(rest.size) == rest.map(token => token.text)
@@ -121,7 +134,7 @@ test "a final guess that's sent twice adds nothing" (rules: Rules, steps: List<S
   for step in steps {
     now += 100ms * step.wait
     from += 100ms * step.slide
-    guess = Guess { from, tokens: tokens_of(step.pieces else [], from), is_final: step.is_final }
+    guess = step.guess(from)
     _ = settler.offer(guess, now)
     if step.is_final {
       again = settler.offer(guess, now)
@@ -143,7 +156,7 @@ test "holding corrections loses nothing, and changes no other word" (
   for step in steps {
     now += 100ms * step.wait
     if slides { from += 100ms * step.slide }
-    guess = Guess { from, tokens: tokens_of(step.pieces else [], from), is_final: step.is_final }
+    guess = step.guess(from)
     (update, at_once) = if step.pieces is none {
       (settler.tick(now), plain.tick(now))
     } else {
@@ -158,6 +171,75 @@ test "holding corrections loses nothing, and changes no other word" (
     for each in update.held { latest[each.index] = each.reading.map(token => token.text) }
     expect latest == plain_viewer.readings
     if step.is_final and step.pieces is not none { expect update.held == [] }
+  }
+}
+
+// The open tokens of an update, with their counts and ages.
+fn open_records(update: Update) -> List<Tentative> {
+  update.committed.map(each => Tentative {
+    token: each.token,
+    guesses: each.guesses,
+    since: each.since,
+  }) + update.tentative
+}
+
+// A slow model of which tokens commit after a guess that's final only until a time, and why.
+fn modeled_reasons(
+  open: [Tentative],
+  policy: Policy,
+  now: Duration,
+  until: Duration,
+) -> List<Reason> {
+  var reasons = List<Reason>(), count = 0
+  for Tentative { token, guesses, since } in open {
+    is_agreed = guesses >= policy.guesses and now >= since + policy.min_age
+    is_forced = token.end <= until or now >= token.end + policy.max_delay
+    if not is_agreed and not is_forced { break }
+
+    reasons.push(
+      if is_agreed { :agreement } else if token.end <= until { :final_guess } else { :max_delay }
+    )
+    if is_forced or token.is_boundary { count = reasons.size }
+  }
+
+  reasons[..count]
+}
+
+// The corrections of an update, whether they're released or held.
+fn all_corrections(update: Update) -> List<Held> {
+  released = update.corrections.map(each => {
+    Correction { index, committed, reading, guesses, since, .. } = each
+    Held { index, committed, reading, guesses, since }
+  })
+
+  (released + update.held).sorted_by(each => each.index)
+}
+
+test "final_until changes only what its call releases" (
+  rules: Rules,
+  correction_guesses: Few,
+  steps: List<Step>,
+) {
+  policy = Policy { ..rules.policy(), correction_guesses }
+  var settler = Settler.new(policy), now = 0s, from = 0s
+  slides = each(false, true)
+  for step in steps {
+    now += 100ms * step.wait
+    if slides { from += 100ms * step.slide }
+    guess = step.guess(from)
+    var twin = copy settler
+    usual = twin.offer(Guess { ..guess, final_until: none }, now)
+    update = settler.offer(guess, now)
+
+    expect open_records(update) == open_records(usual)
+    expect all_corrections(update) == all_corrections(usual)
+    expect update.held.all(each => usual.held.has(each))
+    if guess.is_final {
+      expect update == usual
+    } else if guess.final_until is some(until) {
+      expect update.committed.map(each => each.reason)
+        == modeled_reasons(open_records(usual), policy, now, until)
+    }
   }
 }
 
