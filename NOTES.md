@@ -5,6 +5,9 @@ The ticket for `final_until` releases all that ends by that time, and gives `:fi
 - **Should `final_until` split a group of corrections?** It doesn't (rule 13). If "the cat" becomes "a cap" and only "a" ends by that time, both stay held, unless "cap" has a reason of its own. Splitting them would show "a cat", which no guess said.
 - **What if a word ends by `final_until`, but an earlier one in the list ends later and has no reason to commit?** Both stay tentative (rule 4). That takes a guess whose ends are out of order.
 
+It also keeps every answer as it is without `final_until`, which leaves this.
+- **May old answers change, to mend a rare repeat?** In a run of misheard and dropped words, the remembered spans can drift, and a committed word can then be released again in another spelling, against rule 2. A short `max_delay` already did that, and `final_until` commits words just as early. Mending it means changing how every guess is aligned. tests/recognizer.tests has the run.
+
 ## Rules that must always hold
 1. A word that I've been given is never taken back, and never changes its place.
 2. I'm never given the same word twice, even if a later guess moves it in time.

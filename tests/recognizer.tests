@@ -22,6 +22,8 @@ data Faults {
   jitter: Duration = 0s,
   // How many words a guess covers at most.
   window: Int = word_count,
+  // If this is given, each guess is final until this long before it arrives.
+  final_lag: Duration? = none,
 }
 
 // What became of one of the true words.
@@ -43,9 +45,9 @@ data Run {
 fn up_to(edit rng: random.Rng, most: Duration) -> Duration { 1ms * rng.below(most.ms() + 1) }
 
 // There's a guess after each word. The last one is final, and has no wrong words.
-fn listen(truth: [Text], faults: Faults, seed: u64) -> Run {
+fn listen(truth: [Text], faults: Faults, seed: u64, max_delay: Duration = 2s) -> Run {
   var rng = random.new(seed), run = Run { fates: List.filled(truth.size, Fate {}) }
-  var settler = Settler.new(Policy { guesses: 2, min_age: 0s, max_delay: 2s })
+  var settler = Settler.new(Policy { guesses: 2, min_age: 0s, max_delay })
   var sources = Map<(Text, Duration), Int>()
   for heard in 1..=truth.size {
     is_final = heard == truth.size
@@ -77,7 +79,9 @@ fn listen(truth: [Text], faults: Faults, seed: u64) -> Run {
       run.fates[i] = Fate { is_plain: run.fates[i].is_plain and text == truth[i], last_text: text }
     }
 
-    update = settler.offer(Guess { from: word_time * first, tokens, is_final }, word_time * heard)
+    now = word_time * heard
+    final_until = faults.final_lag.map(lag => now - lag)
+    update = settler.offer(Guess { from: word_time * first, tokens, is_final, final_until }, now)
     run.viewer.apply(update)
     for each in update.committed {
       source = sources.get((each.token.text, each.token.start)) else panic("no guess had it")
@@ -246,6 +250,26 @@ test "whole guesses with mistakes and moving times give the words in spoken orde
   }
 
   expect listen(different_words(), moving_mistakes, 7176).errors() == Errors { repeated: 1 }
+}
+
+test "final_until loses no word, and releases those that as short a delay would" (seed: u64) {
+  (truth, lag) = (different_words(), each(0s, 250ms, 550ms))
+  faults = each(mistakes, Faults { ..still_window, dropped: 0 })
+  run = listen(truth, Faults { ..faults, final_lag: lag }, seed)
+  expect run.viewer == listen(truth, faults, seed, max_delay: lag).viewer
+
+  // The next test has why another spelling of a word can come.
+  errors = run.errors()
+  expect run.is_in_spoken_order() and errors == Errors { repeated: errors.repeated }
+}
+
+// A misheard word's span follows its neighbor's, and so can drift and pass that on. In this run the
+// drift is 180 ms, and "33" is released again in a wrong spelling. It's an open question in
+// NOTES.md.
+test "a word that's committed early can come again, respelled, in a run of mistakes" {
+  (faults, max_delay) = each((Faults { ..mistakes, final_lag: 550ms }, 2s), (mistakes, 550ms))
+  run = listen(different_words(), faults, u64.max_value(), max_delay)
+  expect run.errors() == Errors { repeated: 1 }
 }
 
 // With these faults, which word is which can only be a guess, so the errors are counted over the
