@@ -96,15 +96,22 @@ pub fn Settler.new(policy: Policy = Policy {}) -> Settler {
 // Takes the recognizer's next guess. Each call counts toward agreement, so pass a guess only once.
 pub fn Settler.offer(edit self, guess: Guess, now: Duration) -> Update fails Refusal {
   spec before = old self
+  spec this_call = Occasion {
+    policy: before.policy,
+    now,
+    is_final: guess.is_final,
+    final_until: guess.final_until,
+  }
 
   claim fails
     == (now < before.latest
       or guess.from < before.window.from
       or guess.tokens.any(each => each.end < each.start or each.end < guess.from))
   claim if fails { identical(self, before) }
-  claim if succeeds {
-    @is_sound(before, result, Occasion { policy: before.policy, now, is_final: guess.is_final })
-  }
+  claim if succeeds { @is_sound(before, result, this_call) }
+
+  // Nothing is passed off as final that the recognizer may still change.
+  claim if succeeds and not guess.is_final { is_final_only_until(result, guess.final_until) }
 
   // From here on, "the guess" is these tokens. left_out's own claims say which it lacks.
   spec tokens = guess.tokens[before.left_out(guess)..]
@@ -277,12 +284,7 @@ pub fn Settler.offer(edit self, guess: Guess, now: Duration) -> Update fails Ref
     any counted: Holding {
       counted.follows(
         before.holding, was, entries, @ledger.forgotten, @window.seam, guess.from, now,
-      )
-        and @holding.is_left_of(counted, result.corrections, Occasion {
-          policy: before.policy,
-          now,
-          is_final: guess.is_final,
-        })
+      ) and @holding.is_left_of(counted, result.corrections, this_call)
     }
   }
 
@@ -295,7 +297,7 @@ pub fn Settler.offer(edit self, guess: Guess, now: Duration) -> Update fails Ref
       was,
       @ledger.entries[..was.size],
       @ledger.forgotten,
-      Occasion { policy: before.policy, now, is_final: guess.is_final },
+      this_call,
     )
   }
 
@@ -683,6 +685,18 @@ spec fn Settler.is_sound(self, before: Settler, update: Update, occasion: Occasi
         and entry.heard_until == each.token.end
         and entry.boundaries_before
           == before.ledger.boundaries + boundaries_in(update.committed[..i])
+    }
+}
+
+// No token that ends after `until` is released as final, by itself or in a correction.
+spec fn is_final_only_until(update: Update, until: Duration?) -> Bool {
+  (every each in update.committed {
+    if each.reason == :final_guess { until is some(time) and each.token.end <= time }
+  })
+    and every each in update.corrections {
+      if each.reason == :final_guess {
+        until is some(time) and every token in each.reading { token.end <= time }
+      }
     }
 }
 

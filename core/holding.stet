@@ -311,7 +311,7 @@ spec fn are_reasons(holds: [Hold], reasons: [Reason?], occasion: Occasion) -> Bo
 spec fn is_due(holds: [Hold], at: Int, occasion: Occasion) -> Bool {
   occasion.is_final
     or (every i, hold in holds {
-      if are_grouped(holds, at, i) { hold.has_agreement(occasion) }
+      if are_grouped(holds, at, i) { hold.has_agreement(occasion) or hold.is_covered(occasion) }
     })
     or any i, hold in holds {
       are_grouped(holds, at, i) and occasion.now - hold.began >= occasion.policy.max_delay
@@ -333,6 +333,14 @@ spec fn Hold.has_agreement(self, occasion: Occasion) -> Bool {
     and occasion.now - @held.since >= occasion.policy.correction_age
 }
 
+// Whether the guess is final as far as the correction's end.
+spec fn Hold.is_covered(self, occasion: Occasion) -> Bool {
+  if occasion.is_final { return true }
+  until = occasion.final_until else return false
+  if @held.reading.size == 0 { return @heard_until <= until }
+  every each in @held.reading { each.end <= until }
+}
+
 spec fn Correction.is_release_of(self, hold: Hold, occasion: Occasion) -> Bool {
   @index == hold.held.index
     and @committed == hold.held.committed
@@ -347,8 +355,8 @@ spec fn Correction.is_release_of(self, hold: Hold, occasion: Occasion) -> Bool {
 spec fn Hold.is_first_reason(self, reason: Reason, occasion: Occasion) -> Bool {
   match reason {
     :agreement => @has_agreement(occasion)
-    :final_guess => occasion.is_final and not @has_agreement(occasion)
-    :max_delay => not occasion.is_final and not @has_agreement(occasion)
+    :final_guess => @is_covered(occasion) and not @has_agreement(occasion)
+    :max_delay => not @is_covered(occasion) and not @has_agreement(occasion)
   }
 }
 
@@ -372,6 +380,7 @@ spec fn Hold.is_in_step(self, entries: [Entry], first: Int) -> Bool {
       @held.committed == entries[at].token.text
         and @held.reading == entries[at].reading
         and @heard_from == entries[at].heard_from
+        and @heard_until == entries[at].heard_until
         and @boundaries_before == entries[at].boundaries_before
     }
 }
@@ -440,7 +449,10 @@ spec fn Hold.goes_on_from(
     and @shown == earlier.shown
     and @began == earlier.began
     and @boundaries_before == earlier.boundaries_before
-    and (at >= 0 or (@held.reading == earlier.held.reading and @heard_from == earlier.heard_from))
+    and (at >= 0
+      or (@held.reading == earlier.held.reading
+        and @heard_from == earlier.heard_from
+        and @heard_until == earlier.heard_until))
     and if have_same_texts(@held.reading, earlier.held.reading) {
       @held.since == earlier.held.since
         and @held.guesses == earlier.held.guesses + if is_heard { 1 } else { 0 }

@@ -87,29 +87,28 @@ fn Occasion.is_overdue(self, token: Token) -> Bool { @now - token.end >= @policy
 
 // The claims are written in these terms, which share nothing with the code above.
 
-// Each token's reason is true, and the release stops at a boundary unless it was forced.
+// Each token's reason is the first that's true, and the release stops at a boundary unless it was
+// forced.
 pub spec fn Occasion.is_justified(self, released: [Committed]) -> Bool {
   (every each in released {
+    is_agreed = @has_agreement(each.guesses, each.since)
     match each.reason {
-      :agreement => @has_agreement(each.guesses, each.since)
-      :final_guess => @is_final
-      :max_delay => @has_run_out(each.token)
+      :agreement => is_agreed
+      :final_guess => @covers(each.token) and not is_agreed
+      :max_delay => @has_run_out(each.token) and not @covers(each.token) and not is_agreed
     }
-  })
-    and if released.last() is some(last) {
-      last.token.is_boundary or @is_final or @has_run_out(last.token)
-    }
+  }) and if released.last() is some(last) { last.token.is_boundary or @is_forced(last.token) }
 }
 
-// Nothing waits after a final guess. Otherwise, a token that's overdue, or is an agreed boundary,
-// waits only behind one that has no reason to commit.
+// Nothing waits after a final guess. Otherwise, a token that ends by final_until, is overdue or is
+// an agreed boundary waits only behind one that has no reason to commit.
 pub spec fn Occasion.holds_nothing_back(self, waiting: [Tentative]) -> Bool {
   if @is_final { return waiting.size == 0 }
   every i, each in waiting {
-    if @has_run_out(each.token)
+    if @is_forced(each.token)
         or (each.token.is_boundary and @has_agreement(each.guesses, each.since)) {
       any earlier in waiting[..i] {
-        not @has_agreement(earlier.guesses, earlier.since) and not @has_run_out(earlier.token)
+        not @has_agreement(earlier.guesses, earlier.since) and not @is_forced(earlier.token)
       }
     }
   }
@@ -127,6 +126,13 @@ pub spec fn is_front_of(released: [Committed], before: [Tentative], after: [Tent
 
 spec fn Occasion.has_agreement(self, guesses: Int, since: Duration) -> Bool {
   guesses >= @policy.guesses and @now - since >= @policy.min_age
+}
+
+spec fn Occasion.is_forced(self, token: Token) -> Bool { @covers(token) or @has_run_out(token) }
+
+// Whether the guess is final as far as the token's end.
+spec fn Occasion.covers(self, token: Token) -> Bool {
+  @is_final or (@final_until is some(until) and token.end <= until)
 }
 
 spec fn Occasion.has_run_out(self, token: Token) -> Bool { @now - token.end >= @policy.max_delay }
