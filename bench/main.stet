@@ -40,6 +40,16 @@ fn hold_whole(size: Int) {
   })
 }
 
+fn finish_in_halves(size: Int) {
+  var settler = Settler.new(Policy { correction_guesses: 9 })
+  timed("Four guesses, whose final_until commits {size} words and then deletes them", () => {
+    for (heard, finished) in [(size, size / 2), (size, size), (0, size / 2), (0, size)] {
+      tokens = words(0, heard, 0, size)
+      _ = settler.offer(Guess { tokens, from: 0s, final_until: word_time * finished }, 0s)
+    }
+  })
+}
+
 fn caption_a_day(policy: Policy) {
   var settler = Settler.new(policy)
   for end in 1..=288_000 {
@@ -54,4 +64,5 @@ fn main() {
   timed("The same, with held corrections", () => caption_a_day(patient))
   for wrong_every in [5000, 20, 1] { revise_whole(12_000, wrong_every) }
   hold_whole(12_000)
+  finish_in_halves(12_000)
 }
