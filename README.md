@@ -27,7 +27,7 @@ demo/main.stet is a longer example, with corrections.
 ## Using it
 Every time is a Duration **from the start of the input**, including the `now` that you pass to `offer` and `tick`. The package reads no clock. If you process a recording, let `now` be how much of it has been heard.
 
-**A guess** has its tokens in order, `is_final`, and `from`, which is the time where it starts to cover the input.
+**A guess** has its tokens in order, `is_final`, an optional `final_until` ([below](#a-guess-thats-final-up-to-a-time)), and `from`, which is the time where it starts to cover the input.
 
 | If the recognizer | `from` is |
 |-|-|
@@ -42,10 +42,10 @@ A final guess doesn't start a new sequence by itself. If you leave `from` at 0s 
 | Reason | When |
 |-|-|
 | `:agreement` | `policy.guesses` guesses in a row (2) have had it, and the first was at least `policy.min_age` ago (500 ms) |
-| `:final_guess` | the guess is final |
+| `:final_guess` | the guess is final, or the token ends by its `final_until` |
 | `:max_delay` | its span ended at least `policy.max_delay` ago (4 s) |
 
-**Boundaries.** Give a token `is_boundary: false` if a release shouldn't stop after it, as inside a word or a phrase. Only a final guess or the maximum delay overrides that.
+**Boundaries.** Give a token `is_boundary: false` if a release shouldn't stop after it, as inside a word or a phrase. Only a final guess, `final_until` or the maximum delay overrides that.
 
 **An update** has four lists.
 - `committed` follows what you already have. Each has an `index`, a `token` and a `reason`.
@@ -129,20 +129,39 @@ A committed word *shows* the reading of its last released correction, or else it
 | Reason | When |
 |-|-|
 | `:agreement` | it has `policy.correction_guesses` guesses (1), and its `since` is at least `policy.correction_age` ago (0 s) |
-| `:final_guess` | the guess is final |
+| `:final_guess` | the guess is final, or the correction ends by its `final_until` |
 | `:max_delay` | some word of its group has had a held correction for `policy.max_delay` without a break, however its reading changed |
 
 A held correction keeps its record and its links however far `from` passes its word. Nothing is held after a final guess.
 
 **The limit is that shown text can lag behind new words.** Everything else goes by the latest readings, whatever is shown, and new words don't wait for corrections. So "twenty" may still show after "$25" has replaced it, and both are then in the caption until the correction is released.
 
+## A guess that's final up to a time
+If the recognizer says that the first part of a guess is final, pass the whole guess, with the time where that part ends as `final_until`.
+
+```stet
+// The tokens last 300 ms each. "the" and "cat" commit, and "sat" and "down" are tentative.
+update = settler.offer(Guess { from: 0s, tokens: words("the cat sat down"), final_until: 600ms }, 1200ms)
+```
+
+The guess is taken in and counted as usual. Then that call releases what ends at or before that time, with no 50 ms allowance:
+- Tentative tokens commit, whether or not they're boundaries. That includes those kept from before the window.
+- Held corrections are released. One ends at the latest end in its reading, or if that's empty, where its word was last heard to end.
+
+Each is given `:agreement` if it has that, and otherwise `:final_guess`. What ends later keeps its count and age, and goes by the usual rules, so it may be released in the same call, but not as `:final_guess`.
+
+**Order and groups come first.** A token still waits behind an earlier one that ends after `final_until` and has no reason. A correction still waits for its whole group, so if "the cat" becomes "a cap", and only "a" ends by that time, both stay held unless "cap" has a reason too.
+
+`final_until` speaks for its own call alone, so give it again with each guess that it's true of. It may be any time, even one before `from`, after `now` or earlier than the last, and never causes a refusal. It doesn't lead to closing, and later guesses can still correct the words that it committed. With `is_final`, it makes no difference.
+
 ## What's proved
 These hold for every call that returns. The claims are on `offer` and `tick` in settled.stet, and in proved.stet. "The guess" is without the tokens that are left out. "The text" is the committed tokens' latest readings, held or not, followed by the tentative tokens. A token is "open" if it's committed or tentative in that update, and not part of an earlier word's reading.
 
 **Releases**
 - Committed tokens are numbered consecutively, and none is withdrawn or changes its text or its number.
-- Each reason is true of the token's span, count and age, and a release stops at a boundary unless it was forced.
-- Nothing is tentative after a final guess. An overdue token, or an agreed one at a boundary, waits only behind a token that has no reason yet.
+- Each reason is the first that's true of the token's span, count and age, and a release stops at a boundary unless it was forced.
+- Unless the whole guess is final, `:final_guess` is given only to a token that ends by that call's `final_until`, or a correction whose tokens all do.
+- Nothing is tentative after a final guess. A token that ends by `final_until`, is overdue, or is agreed and at a boundary waits only behind a token that has no reason yet.
 - A call is refused in just the cases above, and then changes nothing.
 
 **Agreement**
@@ -153,7 +172,7 @@ These hold for every call that returns. The claims are on `offer` and `tick` in 
 **Held corrections**
 - A word has a held correction just while its latest reading's texts differ from what it shows, and that has the latest reading. What it shows changes only by a released correction, and every correction changes it. So what's shown, with the held readings put in, is the latest readings, even for words that have been forgotten.
 - Each is counted as above. For an empty reading, that goes by the start that's remembered for the word.
-- Just those groups are released in which every correction has a reason, each with the first that's true. Both lists are in order of index.
+- Just those groups are released in which every correction has a reason, each with the first that's true. For `final_until`, an empty reading ends where its word was last heard to, even if that's been forgotten. Both lists are in order of index.
 - No correction is released while its neighbor's is held. No word's correction stays held after a final guess, or after a call at which it has been held for `max_delay`.
 - With the default `correction_guesses` and `correction_age`, nothing is held. There's a correction for just those readings whose texts changed, by agreement, with one guess since `now`.
 
@@ -187,16 +206,18 @@ For every other guess there's only a limit. The last token that a correction tak
 ## What's only tested
 - The comparisons that the proofs share with the code: whether two tokens are the same word, are near, or are in each other's time, and whether two readings have the same texts.
 - That holding changes nothing else: the committed words, the tentative ones and the latest readings are just those that the defaults give. All that's proved of them holds for any policy, but no proof compares two policies.
+- That `final_until` changes only what its call releases, and nothing with `is_final`. All that's proved holds with any `final_until` or none, but no proof compares two such calls.
 - Where a word started when it was last heard, for counting a held deletion.
 - Which token is which in any other guess, such as one that both revises committed words and moves them, or splits, joins or drops them. That includes that no word is repeated or lost there, and that a token keeps its record when it moves by more than 50 ms or one before it changes.
 - Where a window's guess joins the text before it, if it doesn't begin with an unchanged token.
 - The rest of the rule on scraps: that a word stays cut once it's heard from the window's start, that a word which isn't cut has none, and when a guess counts as moved.
 - That a word which the window cuts in two is kept, that a segment goes on just as it would alone, and that old tokens do get forgotten.
 
-The tests use examples, senseless generated guesses, and made-up recognizers that respell, mishear, drop and move words whose truth is known. With words that are all different and stay in place, they allow no repeated, reordered or lost word, and with inserted noises no text twice. Other tests start a window anywhere in a word, caption through a fixed window that hears scraps, begin a segment with a closed word, and offer the same revisions with and without jumps in time. Held corrections are compared with a slow model, and with a settler that holds nothing. Some indexes and counts are checked at run time.
+The tests use examples, senseless generated guesses, and made-up recognizers that respell, mishear, drop and move words whose truth is known. With words that are all different and stay in place, they allow no repeated, reordered or lost word, and with inserted noises no text twice. If such words commit early, they allow one to come again respelled, as below. Other tests start a window anywhere in a word, caption through a fixed window that hears scraps, begin a segment with a closed word, and offer the same revisions with and without jumps in time. Held corrections are compared with a slow model, and with a settler that holds nothing. What `final_until` releases is compared with slow models, and with the same call without it. Some indexes and counts are checked at run time.
 
 ## Where it's only a guess
 There the tests count the errors on fixed runs, and fail if a count changes. The tables are at the ends of tests/recognizer.tests and tests/moved_digits.tests.
 - A recognizer that mishears 15% of the words in every guess, and drops 15%, has 2 or 3 in 100 dictated digits released again or out of turn, and up to 5 in 100 of "yes" and "no". With words that are all different and also move, it's about 1 in 4,000.
+- If that recognizer's words commit early, by `final_until` or a short `max_delay`, one can be released again in another spelling even though they're all different and stay in place. In a trial of 160,000 words that happened once. The tests have one such run.
 - One guess that changes a digit to another and also moves, in a dictation with only three different digits, gets 0.3 to 1.2 words wrong on average.
 - In a window whose guesses move later by up to 400 ms, a word that `from` seems not to have passed can look deleted. About 1 word in 11 then goes missing from the corrected text, or 1 in 7 digits, or over 1 in 4 of "yes" and "no", though at most about 3 in 100 are lost from what's released.
