@@ -155,62 +155,78 @@ Each is given `:agreement` if it has that, and otherwise `:final_guess`. What en
 `final_until` speaks for its own call alone, so give it again with each guess that it's true of. It may be any time, even one before `from`, after `now` or earlier than the last, and never causes a refusal. It doesn't lead to closing, and later guesses can still correct the words that it committed. With `is_final`, it makes no difference.
 
 ## What's proved
-These hold for every call that returns. The claims are on `offer` and `tick` in settled.stet, and in proved.stet. "The guess" is without the tokens that are left out. "The text" is the committed tokens' latest readings, held or not, followed by the tentative tokens. A token is "open" if it's committed or tentative in that update, and not part of an earlier word's reading.
+**It isn't proved that no word is ever repeated or lost.** That depends on telling which token of a new guess is which earlier word, and on where a window's guess joins the earlier words. Both are proved only in the cases below. REVIEWS.md has guesses that repeat or lose a word where `from` falls among equal words.
+
+The rules hold for every call that returns. The claims are on `offer` and `tick` in settled.stet, and in proved.stet. They use these terms:
+- *The guess* is the one that you gave, without the tokens that are left out of it.
+- *The text* is the latest readings of the committed words, held or not, followed by the tentative tokens. Forgotten words aren't part of it.
+- A token is *open* if the update gives it as committed or tentative. The rest of the text is in the readings of earlier words.
+- A token is *unchanged* if it has the same text, and its times are within 50 ms of what they were.
 
 **Releases**
 - Committed tokens are numbered consecutively, and none is withdrawn or changes its text or its number.
 - Each reason is the first that's true of the token's span, count and age, and a release stops at a boundary unless it was forced.
 - Unless the whole guess is final, `:final_guess` is given only to a token that ends by that call's `final_until`, or a correction whose tokens all do.
 - Nothing is tentative after a final guess. A token that ends by `final_until`, is overdue, or is agreed and at a boundary waits only behind a token that has no reason yet.
-- A call is refused in just the cases above, and then changes nothing.
+- A call is refused in just the cases under "Refusals", and then changes nothing.
 
 **Agreement**
-- A token's count grows by at most one with each guess, and never with a tick. Its count and age come only from a tentative token with the same text.
-- If the open tokens begin with tentative ones that are unchanged (the same texts, and times within 50 ms), or have just the same texts at any times, each keeps its `since` and gains exactly one guess. One that the guess didn't cover gains none.
-- If two guesses are enough, a new settler that's given the same texts twice from 0s, all of them boundaries and `min_age` apart, has committed them all.
+- A token either starts afresh, or takes its count and age from a tentative token with the same text. A guess adds at most one to that count, and a tick adds none.
+- Tentative tokens that come back unchanged at the front of the open ones keep their `since`. Each gains exactly one guess, or none if it was kept from before the window. The same goes at any times, if the open tokens have just the texts that were tentative.
+- If the policy needs at most two guesses, a new settler commits every word after two guesses with the same texts, `min_age` apart. That's for guesses from 0s whose tokens are all boundaries.
 
 **Held corrections**
-- A word has a held correction just while its latest reading's texts differ from what it shows, and that has the latest reading. What it shows changes only by a released correction, and every correction changes it. So what's shown, with the held readings put in, is the latest readings, even for words that have been forgotten.
-- Each is counted as above. For an empty reading, that goes by the start that's remembered for the word.
-- Just those groups are released in which every correction has a reason, each with the first that's true. For `final_until`, an empty reading ends where its word was last heard to, even if that's been forgotten. Both lists are in order of index.
-- No correction is released while its neighbor's is held. No word's correction stays held after a final guess, or after a call at which it has been held for `max_delay`.
-- With the default `correction_guesses` and `correction_age`, nothing is held. There's a correction for just those readings whose texts changed, by agreement, with one guess since `now`.
+- A word has a held correction just while the texts of its latest reading differ from what it shows. The held correction has that reading.
+- What a word shows changes only by a released correction, and every correction changes it. So holding loses no correction, even of a word that has been forgotten.
+- Each is counted as "Counting" says, going by the start that's remembered for a deleted word.
+- A group is released just when every correction in it has a reason, and each is given the first that's true. For `final_until`, a deleted word ends where it was last heard to end. Both lists are in order of index.
+- No correction is released while its neighbor's is held. None stays held after a final guess, or after a call at which it has been held for `max_delay`.
+- With the default `correction_guesses` and `correction_age`, nothing is held. Each reading whose texts change gets a correction at once, by agreement.
 
 **The text, in segments and windows**
-- The new text is a beginning of the old one, followed by exactly the guess. So nothing commits ahead of an earlier tentative token.
-- From 0s, and within a segment that closed the one before and keeps its `from`, the remembered text is exactly the guess. That's until a guess has a scrap, whose word is then kept before it.
-- The tokens at the front that `from` moves wholly past stay in the text, then and later, unless a guess hears one of them again. That's if it begins in the token's time, or with the same word within `max_shift`, or with that word and the next, or if it has the word in its own time.
-- While the text begins with the words of the readings, at any times, none of those is released as a new word. That leaves out a guess that begins with all the committed texts that aren't closed.
-- A reading that stays loses no token. A tentative token that stays is still open, unless the guess has a committed word that was missing from its own reading.
-- If a guess begins with an unchanged token of the last one, which lasts some time and is mostly inside the window, the old copy doesn't stay as well. That leaves out a guess that closes, and a token that an earlier window had passed.
+- The new text is a beginning of the old one, followed by exactly the guess. Tokens commit from its front, so none commits ahead of an earlier tentative one.
+- From 0s, the text is exactly the guess. So it is in a segment that closed the one before and keeps its `from`, until a guess has a scrap.
+- Tokens at the front that `from` has wholly passed stay in the text, unless a guess seems to hear one of them again. Then that token, and all that follow it, can be replaced. A guess seems to hear a token again if it:
+  - begins in the token's time, or has the same word in that time
+  - begins with the same word within `max_shift`, even if that was really said again
+  - begins with that word and the next, at any time.
+- A reading that stays from before the window loses no token. A tentative token that stays is still open, unless the guess has a committed word that was missing from its own reading.
+- If the text begins with the words of the readings, at any times, those tokens aren't released as new words. The exception is a guess that begins with all the committed texts that aren't closed.
+- If a guess begins with an unchanged token of the last one, the old copy doesn't stay as well. That's for a token that lasts some time, is mostly inside the window and wasn't passed by an earlier one, in a guess that closes nothing.
 
 **What's left out of a guess**
-- Only tokens at its front are, and none from 0s.
-- What remains doesn't begin with a token whose middle is before the latest end of a closed word, in the guess that closes it or a later one.
-- In a window's guess that doesn't close, what remains doesn't begin with a scrap that's like no remembered word, of a word that was last heard to start over 50 ms before `from`. That isn't proved of a guess with any token that's like a word of the text and over 50 ms from it, as when words repeat.
-- A token that's left out is in a closed word's time, or was a scrap in the last guess, or else starts between `from` and the end of a different remembered word, ends at most 50 ms after that, and isn't a word of the text within `max_shift`.
+- Only tokens at its front are left out, and none from 0s.
+- Once words are closed, what remains of a guess never begins with a token whose middle is before the latest end of one.
+- What remains doesn't begin with a scrap, in the plainest case. That's when the scrap is like no remembered word, its word was last heard to start over 50 ms before `from`, and the guess closes nothing. Also, no token of the guess may be like a word of the text that's over 50 ms away, so this often says nothing when words repeat.
+- A token is left out only for one of these reasons:
+  - Its middle is before the latest end of a closed word.
+  - It's remembered as a scrap of the last guess.
+  - It starts between `from` and the end of a different remembered word, ends at most 50 ms after that, and isn't a word of the text within `max_shift`.
 
-**New words aren't lost in corrections.** If no tentative token stays from before the window, all of the new text after the committed words is open, and none before, in these cases. Forgotten words are left out of it here.
-- It begins with the committed texts, whatever its times. In a window, each reading that stays has to be a single word, and the text mustn't also begin with longer readings. This one comes first, if another applies too.
-- It has just the same texts as before, whatever its times.
-- It has the readings word for word, each as it was or respelled in its own time, and then more. The first tentative word is unchanged, or else the last committed word is, and doesn't come twice in a row. No word has taken another's old spelling, no deleted word has come back, and none of the later ones is a committed word in its old place.
-- It has the words of the readings, at any times, and none of them stays from before the window. They end with the last committed word, or the first tentative one follows. No missing word has come back, and none of the later ones is a committed word in its old place.
+**When new words stay out of corrections.** In four cases, the readings take just the committed words' part of the new text, and all the rest is open. That's if no tentative token stays from before the window. The first case wins if another applies too.
+1. The text begins with the committed texts, at any times. In a window, each reading that stays has to be a single word, and the text mustn't also begin with longer readings.
+2. The text has just the same words as before, spelled the same, at any times.
+3. The text has the readings word for word, each as it was or respelled in its own time, and then more. No word has taken another's old spelling. The first tentative word is unchanged, or else the last committed word is, and doesn't come twice in a row.
+4. The text has the words of the readings, at any times, and none of them stays from before the window. They end with the last committed word, or the first tentative one follows them.
 
-For every other guess there's only a limit. The last token that a correction takes from the guess is one of the committed or read words, is in the time of a read one, or is no later than a committed word would be if it had moved as far as any word seems to have. That limit is loose when words repeat.
+The last two don't cover a guess in which a missing committed word has come back, or a later token is a committed word in its old place.
+
+For any other guess, there's only a limit on how far the corrections reach, and it's loose when words repeat. The last token that they take is a committed word, is a word of a reading or in the time of one, or is no later than a committed word could have moved. That goes by the furthest that any word seems to have moved.
 
 **Closing and forgetting**
-- Unless a guess closes them, committed tokens are forgotten only up to one that ended `max_shift` before `from`, as did its latest reading.
+- Unless a guess closes them, committed tokens are forgotten only up to one that ended at least `max_shift` before `from`, as did its latest reading.
 - A guess that closes the earlier words is all open, and neither it nor a later one corrects them.
-- A word was last heard where its latest reading that wasn't empty ends, and forgetting the word doesn't lose that time. So a guess with a later `from` closes after a final one if it starts when all earlier guesses' tokens have ended, and doesn't if a token of the final guess ends after it starts.
+- For closing, a word was last heard where its latest reading that wasn't empty ends, even if the word has been forgotten.
+- So after a final guess, one with a later `from` closes the words if every earlier guess's tokens had ended by that `from`. It doesn't if a token of the final guess ends later.
 
 ## What's only tested
 - The comparisons that the proofs share with the code: whether two tokens are the same word, are near, or are in each other's time, and whether two readings have the same texts.
 - That holding changes nothing else: the committed words, the tentative ones and the latest readings are just those that the defaults give. All that's proved of them holds for any policy, but no proof compares two policies.
 - That `final_until` changes only what its call releases, and nothing with `is_final`. All that's proved holds with any `final_until` or none, but no proof compares two such calls.
 - Where a word started when it was last heard, for counting a held deletion.
-- Which token is which in any other guess, such as one that both revises committed words and moves them, or splits, joins or drops them. That includes that no word is repeated or lost there, and that a token keeps its record when it moves by more than 50 ms or one before it changes.
-- Where a window's guess joins the text before it, if it doesn't begin with an unchanged token.
-- The rest of the rule on scraps: that a word stays cut once it's heard from the window's start, that a word which isn't cut has none, and when a guess counts as moved.
+- Which token is which in any guess that the proofs don't cover, such as one that both revises committed words and moves them, or splits, joins or drops them. That includes that no word is repeated or lost there, and that a token keeps its record when it moves by more than 50 ms or one before it changes.
+- Just where a window's guess joins the text before it, even if it begins with an unchanged token. The proofs only set limits on that, and a wrong join can repeat or lose a word.
+- The rest of the rule on scraps: that a word stays cut once it's heard from the window's start, that a word which isn't cut has none, that the tokens remembered as the last guess's scraps really were, and when a guess counts as moved.
 - That a word which the window cuts in two is kept, that a segment goes on just as it would alone, and that old tokens do get forgotten.
 
 The tests use examples, senseless generated guesses, and made-up recognizers that respell, mishear, drop and move words whose truth is known. With words that are all different and stay in place, they allow no repeated, reordered or lost word, and with inserted noises no text twice. If such words commit early, they allow one to come again respelled, as below. Other tests start a window anywhere in a word, caption through a fixed window that hears scraps, begin a segment with a closed word, and offer the same revisions with and without jumps in time. Held corrections are compared with a slow model, and with a settler that holds nothing. What `final_until` releases is compared with slow models, and with the same call without it. Some indexes and counts are checked at run time.
