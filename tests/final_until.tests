@@ -219,3 +219,46 @@ test "or if the group is overdue" {
   expect settler.say(5300ms, "a cap sat", 300ms)
     == ["final_guess 0>a 2@1300", "max_delay 1>cap 2@1300"]
 }
+
+const well_i_think = "well 0-300, I 300-400, think 400-700"
+
+test "a window that starts at final_until doesn't take new words for old ones" {
+  var settler = Settler.new()
+  expect settler.hear(700ms, timed(well_i_think), 700ms)
+    == ["well", "I", "think"].map(text => "final_guess {text} 1@700")
+
+  tokens = timed("I 700-800, know 800-1100, you 1100-1400")
+  expect settler.hear(1400ms, tokens, from: 700ms, is_final: true)
+    == ["I", "know", "you"].map(text => "final_guess {text} 1@1400")
+}
+
+test "a window that starts before it closes nothing" {
+  var settler = Settler.new()
+  _ = settler.hear(700ms, timed(well_i_think), 700ms)
+  expect settler.hear(1400ms, timed("thank 400-700"), from: 400ms) == ["agreement 2>thank 1@1400"]
+}
+
+const that_hat = "I 0-200, know 200-500, that 500-700, hat 700-900, works 900-1200"
+
+test "the tentative words after the closed ones keep their records" {
+  var settler = Settler.new()
+  expect settler.hear(1200ms, timed(that_hat), 700ms)[..3]
+    == ["I", "know", "that"].map(text => "final_guess {text} 1@1200")
+  expect settler.hear(1700ms, timed("that 700-900, works 900-1200"), from: 700ms)
+    == ["tentative that 1@1700", "tentative works 2@1200"]
+}
+
+test "the committed words after them can still be corrected" {
+  var settler = Settler.new()
+  for now in [1200ms, 1700ms] { _ = settler.hear(now, timed(that_hat), 700ms) }
+  expect settler.hear(1800ms, timed("that 700-900, works 900-1200"), from: 700ms)
+    == ["agreement 3>that 1@1800"]
+}
+
+test "a correction that's held for a word is still released once it's closed" {
+  var settler = Settler.new(Policy { correction_guesses: 3 })
+  _ = settler.hear(600ms, spoken("the cat"), is_final: true)
+  expect settler.say(700ms, "a cap", 300ms) == ["held 0>a 1@700", "held 1>cap 1@700"]
+  expect settler.hear(800ms, timed("cap 300-600"), 600ms, from: 300ms)
+    == ["final_guess 0>a 1@700", "final_guess 1>cap 2@700"]
+}
