@@ -1,12 +1,7 @@
 # Notes
 
 ## Open questions about the spec
-The ticket for `final_until` releases all that ends by that time, and gives `:final_guess` to nothing that ends later. In two cases that clashes with a rule below, and the rule is kept.
-- **Should `final_until` split a group of corrections?** It doesn't (rule 13). If "the cat" becomes "a cap" and only "a" ends by that time, both stay held, unless "cap" has a reason of its own. Splitting them would show "a cat", which no guess said.
-- **What if a word ends by `final_until`, but an earlier one in the list ends later and has no reason to commit?** Both stay tentative (rule 4). That takes a guess whose ends are out of order.
-
-It also keeps every answer as it is without `final_until`, which leaves this.
-- **May old answers change, to mend a rare repeat?** In a run of misheard and dropped words, the remembered spans can drift, and a committed word can then be released again in another spelling, against rule 2. A short `max_delay` already did that, and `final_until` commits words just as early. Mending it means changing how every guess is aligned. tests/recognizer.tests has the run.
+None.
 
 ## Rules that must always hold
 1. A word that I've been given is never taken back, and never changes its place.
@@ -18,15 +13,15 @@ It also keeps every answer as it is without `final_until`, which leaves this.
 7. Nothing that the recognizer says is lost: the committed words, with their corrections and then their held readings put in, and then the tentative ones, spell its latest guess, after what's kept from before its window. That's the guess without the tokens that rules 10 and 12 leave out, and no other token may be left out.
 8. A word that the recognizer keeps in its place is released, even if a committed word before it is respelled.
 9. Segments that each end in a final guess, and don't overlap, release just the words that each would release alone.
-10. A closed word isn't released again when the next segment begins by hearing it in its old place.
+10. A closed word isn't released again when a later guess begins by hearing it in its old place.
 11. A word isn't lost just because the window cuts it, whether it's committed or tentative.
 12. A scrap of a word that the window cuts is never released, tentative or in a correction, held or not. README.md says what a scrap is.
 13. A correction is released only with its whole group, for a reason that's true, and is never held once the rules allow its release. README.md gives the groups and the reasons.
 14. Holding loses nothing: what's shown, with the held readings put in, is always just the corrected text that the default `correction_guesses` and `correction_age` give.
 15. Holding corrections never changes the words that are committed or tentative.
-16. Nothing is held after a final guess, so a closed word is never corrected.
+16. No token is taken for a closed word, and no guess gives a closed word a new reading. Nothing is held after a final guess, but a correction that's held for a word when `final_until` closes it is still released in its turn.
 17. Nothing that ends after `final_until` is given `:final_guess` as its reason, unless the whole guess is final.
-18. `final_until` speaks for its own call alone. It never causes a refusal or leads to closing, and a guess without it is answered by the other rules alone.
+18. `final_until` releases words in its own call alone, and never causes a refusal. If the next guess has a later `from` that's at or after it, the committed words that end by it, as last heard, are closed, up to the first that doesn't. With `is_final`, it makes no difference.
 
 ## Other rules that a user would notice
 - Any change to a token's text, even a capital or a comma, starts its agreement again, or is a correction if it's committed. A change to its times or its boundary mark is neither.
@@ -43,6 +38,7 @@ It also keeps every answer as it is without `final_until`, which leaves this.
 - The order of a guess's list is the order of its tokens, and their times needn't be sorted. A committed token has the times of the guess that last had it, so they may overlap those of the token before it.
 - Two spellings are close if the letters that they share at their beginnings and ends are more than half of the longer one.
 - For closing, a respelled word was last heard where its reading ends, and a deleted one where its last reading did. A tick between the two guesses makes no difference.
+- `final_until` closes nothing if it's before the end of a word that has been forgotten.
 - A token is in the time of a word that the window cuts if either one's middle is within the other's span, or their spans are the same to within 50 ms. A neighbor that only overlaps it a little isn't.
 - A cut tentative word that's respelled in its own time is still the cut word, though its agreement starts again.
 - For scraps, a word's start is the earliest that `from` has passed. So a word is cut by a window that moves in steps of under 50 ms, and stays cut wherever it's heard later.

@@ -34,8 +34,9 @@ pub data Guess {
   tokens: List<Token>,
   from: Duration,
   is_final: Bool = false,
-  // The guess is final for what ends at or before this time. That's for this call alone, and
-  // doesn't lead to closing.
+  // This call releases what ends at or before this time. If the next guess is from a later time
+  // that's at or after this one, the committed tokens that end by this one are closed, up to the
+  // first that doesn't.
   final_until: Duration? = none,
 }
 
@@ -78,6 +79,8 @@ pub type Settler {
   latest: Duration = 0s,
   // Whether the latest guess has been committed as a final one.
   was_final: Bool = false,
+  // The final_until of the latest guess, unless all of it was final.
+  was_final_until: Duration? = none,
 }
   claim max(@window.seam, @window.behind) <= @ledger.readings().size + @tentative.size
   claim @window.from > 0s or (@window == Window {} and @ledger.forgotten == 0)
@@ -334,6 +337,7 @@ pub fn Settler.offer(edit self, guess: Guess, now: Duration) -> Update fails Ref
     occasion,
   )
   @was_final = guess.is_final
+  @was_final_until = if guess.is_final { none } else { guess.final_until }
   Update { committed, tentative: @tentative, corrections, held: @holding.held() }
 }
 
@@ -407,6 +411,13 @@ fn Settler.closes(self, guess: Guess) -> Bool {
   @was_final and guess.from > @window.from and @ledger.is_over_by(guess.from)
 }
 
+// If the guess closes words by the last one's final_until, this is how many of them are remembered.
+fn Settler.closes_until(self, guess: Guess) -> Size? {
+  until = try @was_final_until
+  if guess.from <= @window.from or guess.from < until { return none }
+  @ledger.leading_over_by(until)
+}
+
 // How many tokens at the front of the guess only hear the end of a closed word or a cut one again.
 fn Settler.left_out(self, guess: Guess) -> Size {
   claim result <= guess.tokens.size and (guess.from > 0s or result == 0)
@@ -438,18 +449,32 @@ fn Settler.left_out(self, guess: Guess) -> Size {
     return count_leading(tokens, each => is_closed_out(each, closed_until))
   }
 
-  known = count_leading(tokens, each => @is_stale(each, from))
+  if @closes_until(guess) is some(count) {
+    open = @ledger.without_first(count)
+    return @left_out_among(open, open.forgotten_until, guess)
+  }
+
+  @left_out_among(@ledger, @window.closed_until, guess)
+}
+
+// The same, given the committed words that aren't closed, and the latest end of one that is.
+fn Settler.left_out_among(self, open: Ledger, closed_until: Duration?, guess: Guess) -> Size {
+  Guess { tokens, from, .. } = guess
+  known = count_leading(tokens, each => @is_stale(each, closed_until, from))
   rest = tokens[known..]
   scraps = count_leading(rest, each => {
-    @is_stale(each, from) or @cuts.is_scrap(each, @ledger, @tentative, from, @policy.max_shift)
+    @is_stale(each, closed_until, from)
+      or @cuts.is_scrap(each, open, @tentative, from, @policy.max_shift)
   })
 
-  if scraps == 0 or cuts.has_moved(rest, scraps, @heard(), from) { known } else { known + scraps }
+  if scraps == 0 { return known }
+  heard = open.heard() + @tentative.map(each => each.token)
+  if cuts.has_moved(rest, scraps, heard, from) { known } else { known + scraps }
 }
 
 // Whether a token at the front is left out even if its guess has moved.
-fn Settler.is_stale(self, token: Token, from: Duration) -> Bool {
-  is_closed_out(token, @window.closed_until) or @cuts.was_scrap(token, from)
+fn Settler.is_stale(self, token: Token, closed_until: Duration?, from: Duration) -> Bool {
+  is_closed_out(token, closed_until) or @cuts.was_scrap(token, from)
 }
 
 fn count_leading(tokens: [Token], holds: pure fn(Token) -> Bool) -> Size {
@@ -515,6 +540,13 @@ fn Settler.move_window(edit self, guess: Guess, tokens: [Token]) {
     @ledger.forget_all()
     @cuts = Cuts {}
     return
+  }
+
+  if @closes_until(guess) is some(count) {
+    size = @ledger.heard_size()
+    @ledger.forget_first(count)
+    @window.behind = max(@window.behind - (size - @ledger.heard_size()), 0)
+    (@window.closed, @window.closed_until) = (@ledger.forgotten, @ledger.forgotten_until)
   }
 
   heard = @heard()

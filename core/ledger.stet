@@ -101,6 +101,14 @@ pub fn Ledger.is_over_by(self, time: Duration) -> Bool {
   @forgotten_until <= time and @entries.all(entry => entry.heard_until <= time)
 }
 
+// The committed tokens that were last heard to end by this time, up to the first that wasn't. This
+// is how many of them have entries, or none if there are no such tokens or a forgotten one ends
+// later.
+pub fn Ledger.leading_over_by(self, time: Duration) -> Size? {
+  count = @entries.find_where(entry => entry.heard_until > time) else @entries.size
+  if @forgotten_until > time or @forgotten + count == 0 { none } else { count }
+}
+
 // The latest end of a committed token, as it was last heard.
 pub fn Ledger.heard_until(self) -> Duration? {
   if @forgotten == 0 and @entries.is_empty() { return none }
@@ -138,7 +146,13 @@ pub fn Ledger.forget(edit self, behind: Size, until: Duration) -> Size {
 
 pub fn Ledger.forget_all(edit self) { @forget_first(@entries.size) }
 
-fn Ledger.forget_first(edit self, count: Size) {
+pub fn Ledger.without_first(self, count: Size) -> Ledger {
+  var rest = copy self
+  rest.forget_first(count)
+  rest
+}
+
+pub fn Ledger.forget_first(edit self, count: Size) {
   claim @forgotten == old @forgotten + count and @entries == (old @entries)[count..]
   claim @sums_up_forgotten(old self)
 

@@ -128,7 +128,7 @@ test "a word that ends by final_until waits behind a later-ending one that has n
     == ["agreement long 3@900", "{cap} cap 1@1100"]
 }
 
-test "final_until doesn't lead to closing" {
+test "final_until closes nothing if `from` doesn't reach it" {
   var settler = Settler.new(slow)
   _ = settler.say(600ms, "the cat", 1h)
   expect settler.hear(1200ms, timed("cat 600-900, sat 900-1200"), from: 600ms)
@@ -261,4 +261,47 @@ test "a correction that's held for a word is still released once it's closed" {
   expect settler.say(700ms, "a cap", 300ms) == ["held 0>a 1@700", "held 1>cap 1@700"]
   expect settler.hear(800ms, timed("cap 300-600"), 600ms, from: 300ms)
     == ["final_guess 0>a 1@700", "final_guess 1>cap 2@700"]
+}
+
+// Whether a guess from there takes "cat" for a new word.
+fn Settler.has_closed_cat(edit self, from: Duration = 600ms) -> Bool {
+  @hear(2s, timed("cat 700-1000"), from: from).has("tentative cat 1@2000")
+}
+
+test "only the next guess closes words, whatever ticks come between" {
+  var settler = Settler.new(slow)
+  _ = settler.say(600ms, "the cat", 600ms)
+  _ = settler.tick(700ms)
+  is_next = each(true, false)
+  if not is_next { _ = settler.say(800ms, "the cat") }
+  expect settler.has_closed_cat() == is_next
+}
+
+test "and only if its `from` is later than the last" {
+  var settler = Settler.new(slow)
+  _ = settler.hear(600ms, timed("cat 300-600"), 600ms, from: 600ms)
+  from = each(600ms, 601ms)
+  expect settler.has_closed_cat(from) == (from > 600ms)
+}
+
+test "closing goes by where a word was last heard, and stops at the first that ends later" {
+  var settler = finished(spoken("the cat"))
+  (line, is_closed) = each(
+    ("the 0-300, cat 300-600", true),
+    ("the 0-300, cat 300-601", false),
+    ("the 0-300, cap 300-601", false),
+    ("the 0-601, cat 300-600", false),
+    ("the 0-300", true),
+  )
+
+  _ = settler.hear(1300ms, timed(line), 600ms)
+  expect settler.has_closed_cat(700ms) == is_closed
+}
+
+test "the final_until of a final guess closes nothing" {
+  var settler = Settler.new(slow)
+  is_final = each(false, true)
+  _ = settler.hear(900ms, timed("cat 300-600, hum 1500-1800"), 600ms, is_final: is_final)
+  tokens = timed("cat 700-1000, hum 1500-1800")
+  expect settler.hear(2s, tokens, from: 600ms).has("tentative cat 1@2000") == not is_final
 }
