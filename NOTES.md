@@ -22,6 +22,7 @@ None.
 16. No token is taken for a closed word, and no guess gives a closed word a new reading. Nothing is held after a final guess, but a correction that's held for a word when `final_until` closes it is still released in its turn.
 17. Nothing that ends after `final_until` is given `:final_guess` as its reason, unless the whole guess is final.
 18. `final_until` releases words in its own call alone, and never causes a refusal. If the next guess has a later `from` that's at or after it, the committed words that end by it, as last heard, are closed, up to the first that doesn't. With `is_final`, it makes no difference.
+19. If my recognizer is never wrong, and each window has a whole word of the last guess, I get every word once and in order, wherever the window starts.
 
 ## Other rules that a user would notice
 - Any change to a token's text, even a capital or a comma, starts its agreement again, or is a correction if it's committed. A change to its times or its boundary mark is neither.
@@ -49,5 +50,6 @@ None.
 - If a window's guess has moved back, the words before it are taken to have moved too, and are kept if that puts them before `from`.
 - A word has moved only as far as both of its ends have. One that takes in a pause hasn't moved.
 - A tentative token keeps its count and age however far it moves, if the tentative texts are all the same.
+- For whether a guess has moved, a cut word that was heard from the window's start needn't come again. A word that ends at about `from` counts as cut, if a guess of that window begins with it.
 - A part of a cut word's reading that's inside the window isn't kept if the guess begins before it.
 - A reading that the window has passed is never shortened, even if the text then happens to begin with the committed words.

@@ -6,9 +6,10 @@
 pub module
 
 import ./core/cuts { Cuts }
-import ./core/division
+import ./core/division { Division }
 import ./core/holding { Holding }
 import ./core/ledger { Entry, Ledger }
+import ./core/places { Earlier }
 import ./core/release { Occasion }
 import ./core/survival
 import ./core/token
@@ -309,10 +310,11 @@ pub fn Settler.offer(edit self, guess: Guess, now: Duration) -> Update fails Ref
 
   front = @left_out(guess)
   taken = guess.tokens[front..]
+  latest = @window.latest(@ledger.heard_size() + @tentative.size)
   if guess.from > @window.from { @move_window(guess, taken) }
   if guess.from > 0s { @note_cuts(guess.tokens[..front]) }
   spec remembered = @ledger.entries
-  @absorb(taken, now)
+  @absorb(taken, latest, now)
   spec readings = @ledger.readings().size
   spec revised = @ledger.entries
   spec counted = @holding
@@ -556,8 +558,8 @@ fn Settler.move_window(edit self, guess: Guess, tokens: [Token]) {
 }
 
 // Makes a guess the latest one: its beginning stands for what's committed, and the rest is
-// tentative.
-fn Settler.absorb(edit self, tokens: [Token], now: Duration) {
+// tentative. `latest` says which tokens at the end of the text came from the last guess.
+fn Settler.absorb(edit self, tokens: [Token], latest: [Bool], now: Duration) {
   claim @ledger.forgotten == (old @ledger).forgotten
     and ledger.are_same_words((old @ledger).entries, @ledger.entries)
   claim @holding.follows(
@@ -615,13 +617,8 @@ fn Settler.absorb(edit self, tokens: [Token], now: Duration) {
       and ((old @holding).holds.size > 0 or @holding.holds.size == 0)
   }
 
-  heard = @heard()
-  @window.join(@ledger, heard, tokens, @policy.max_shift)
+  (guess, parts) = @join(tokens, latest)
   seam = @window.seam
-  guess = heard[..seam] + tokens
-  parts =
-    division.divide(guess, seam, @window.is_whole(@ledger), @ledger, @tentative, @policy.max_shift)
-
   heirs =
     List.filled_by(@window.tentative_reached(@ledger), i => parts.heir_of(i, @tentative, guess))
   @window.renumber(@ledger.count(), heirs)
@@ -633,6 +630,37 @@ fn Settler.absorb(edit self, tokens: [Token], now: Duration) {
 
   // Without this step, it takes a long search to show that the passed readings are kept.
   proof ledger.sparing_keeps((old @ledger).entries, @ledger.entries, guess, seam, parts.ends)
+}
+
+// Joins the guess to what's kept from before it, and divides that text among the earlier words.
+fn Settler.join(edit self, tokens: [Token], latest: [Bool]) -> (List<Token>, Division) {
+  heard = @heard()
+  max_shift = @policy.max_shift
+  if @window.from > 0s
+      and @earlier(heard, latest).place_unmoved(tokens, max_shift) is some(placed) {
+    @window.join_at(placed.seam)
+    parts = division.divide_placed(placed, @window.from, @ledger, @tentative, max_shift)
+    return (placed.text, parts)
+  }
+
+  @window.join(@ledger, heard, tokens, max_shift)
+  text = heard[..@window.seam] + tokens
+  parts =
+    division.divide(text, @window.seam, @window.is_whole(@ledger), @ledger, @tentative, max_shift)
+  (text, parts)
+}
+
+fn Settler.earlier(self, heard: [Token], latest: [Bool]) -> Earlier {
+  are_latest = latest.last_items(heard.size)
+  kept = max(@window.behind, are_latest.find(true) else heard.size)
+  Earlier {
+    window: @window,
+    entries: @ledger.entries,
+    heard,
+    are_cut: @cuts.cut_tokens(@ledger, @tentative, @window.from),
+    are_latest,
+    staying: max(@window.reached_size(@ledger, heard), kept),
+  }
 }
 
 fn Settler.commit(edit self, occasion: Occasion) -> List<Committed> {

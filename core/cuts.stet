@@ -50,6 +50,29 @@ pub fn Cuts.renumber(edit self, committed: Size, heir_of: fn(Size) -> Size?) {
   }
 }
 
+// Whether `from` cuts the word at this index, which was last heard in this span. That may be just
+// what the window had left of it.
+pub fn Cuts.cuts(self, index: Size, start: Duration, end: Duration, from: Duration) -> Bool {
+  from < end and (start < from or (start - from <= place_tolerance and @starts.has(index)))
+}
+
+// The same, for each token of the readings and then each tentative one.
+pub fn Cuts.cut_tokens(self, ledger: Ledger, tentative: [Tentative], from: Duration) -> List<Bool> {
+  var are_cut = List<Bool>()
+  for i, entry in ledger.entries {
+    for part in entry.reading {
+      start = min(part.start, @start_of(part) else part.start)
+      are_cut.push(@cuts(ledger.forgotten + i, start, part.end, from))
+    }
+  }
+
+  for i, each in tentative {
+    are_cut.push(@cuts(ledger.count() + i, each.token.start, each.token.end, from))
+  }
+
+  are_cut
+}
+
 // The index of the last cut word that this token could be a scrap of.
 pub fn Cuts.word_of(
   self,

@@ -4,8 +4,9 @@ import ./align { Known, are_in_order }
 import ./anchor
 import ./ledger {
   Entry, Ledger, are_confirmed, are_ends, end_as_before, has_readings, is_any_back_in,
-  is_any_stray_in, may_end_at, readings_of, spare_passed,
+  is_any_stray_in, may_end_at, next_partner, readings_of, spare_passed,
 }
+import ./places { Placed }
 import ./release { Tentative }
 import ./survival { is_steady }
 import ./token { Token, have_same_texts }
@@ -96,6 +97,104 @@ pub fn divide(
 
   parts.pair_steady(guess, tentative)
   parts
+}
+
+// Divides a text in which the old tokens have been found by their places. They stay in their own
+// readings. Only the deleted words after the last of them are looked for in the usual way.
+pub fn divide_placed(
+  placed: Placed,
+  from: Duration,
+  ledger: Ledger,
+  tentative: [Tentative],
+  max_shift: Duration,
+) -> Division {
+  Placed { text, places, .. } = placed
+  ends = ends_by_places(placed, from, ledger, max_shift)
+  start = max(ends.last() else 0, (places.filter_map(place => place).last() else -1) + 1)
+  rest = divide(text[start..], 0, false, ledger.without_first(ends.size), [], max_shift)
+
+  var parts = Division {
+    ends: ends + rest.ends.map(end => Size(start + end)),
+    partners: places[ledger.heard_size()..],
+  }
+
+  parts.take_in_unplaced(placed, from, ledger.entries[..ends.size], max_shift)
+  ledger.keep_passed(text, placed.seam, edit parts.ends)
+  parts.pair_steady(text, tentative)
+  parts
+}
+
+// Where the readings end, up to the last word that has a place or starts before the window.
+fn ends_by_places(
+  placed: Placed,
+  from: Duration,
+  ledger: Ledger,
+  max_shift: Duration,
+) -> List<Size> {
+  Placed { text, places, .. } = placed
+
+  // Each reading ends with its partner or after it, and no later than its stop.
+  var partners = List<Size?>(), stops = List<Size>(), end: Size = 0, at: Size = 0
+  for entry in ledger.entries {
+    is_inside = entry.heard_from >= from
+    if at == places.size and is_inside { break }
+
+    start = end
+    own = places[at..at + entry.reading.size]
+    at += own.size
+    if own.filter_map(place => place).last() is some(last) { end = last + 1 }
+
+    if next_partner(places[at..]) is some(stop) {
+      stops.push(stop)
+      if not text[start..end].any(each => each.is_like(entry.token))
+          and text[end..stop].find_where(each => {
+            if is_inside { each.is_like(entry.token) } else { entry.could_be(each, 0s, max_shift) }
+          }) is some(back) {
+        end += back + 1
+      }
+    } else {
+      // What follows the last place is new, unless it's in the time of a word that has changed.
+      is_as_before = end > start and entry.reading[own.size - 1].is_like(text[end - 1])
+      stops.push(if is_as_before { end } else { text.size })
+    }
+
+    partners.push(if end > start { some(end - 1) } else { none })
+  }
+
+  front = Ledger { ..ledger, entries: ledger.entries[..partners.size] }
+  ends = front.ends_in(text, placed.seam, partners, 0s)
+  List.filled_by(ends.size, i => min(ends[i], stops[i]))
+}
+
+// Stretches the last reading to take in a committed word that its own reading lacks, as
+// take_in_strays does. A token that has a place of its own isn't such a word.
+fn Division.take_in_unplaced(
+  edit self,
+  placed: Placed,
+  from: Duration,
+  entries: [Entry],
+  max_shift: Duration,
+) {
+  text = placed.text
+  var stretched = @open()
+  for i, entry in entries {
+    reading = @reading(text, i)
+    if reading.any(each => each.is_like(entry.token)) { continue }
+    for at in @open()..text.size {
+      if not entry.could_be(text[at], 0s, max_shift) or placed.places.has(at) { continue }
+      is_stray = if entry.heard_from < from {
+        at < placed.steady_from
+      } else {
+        (reading.is_empty() and entry.is_silent_in(text))
+          or entry.is_back_in_place(reading, text[at])
+      }
+
+      if is_stray { stretched = max(stretched, at + 1) }
+      break
+    }
+  }
+
+  if stretched > @open() { @ends[@ends.size - 1] = stretched }
 }
 
 // Aligns the guess, but holds to what's known of the readings without that.

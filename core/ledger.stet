@@ -70,13 +70,13 @@ pub fn Entry.is_silent_in(self, guess: [Token]) -> Bool {
 }
 
 // Whether this is the token, near where it was last heard or where it would be after `shift`.
-fn Entry.could_be(self, token: Token, shift: Duration, max_shift: Duration) -> Bool {
+pub fn Entry.could_be(self, token: Token, shift: Duration, max_shift: Duration) -> Bool {
   (token.is_near(@last_heard, max_shift) or token.is_near(@token.moved_by(shift), max_shift))
     and token.is_like(@last_heard)
 }
 
 // Whether `token` has the place where this was last heard, and no part of its reading has.
-fn Entry.is_back_in_place(self, reading: [Token], token: Token) -> Bool {
+pub fn Entry.is_back_in_place(self, reading: [Token], token: Token) -> Bool {
   token.has_place_of(@last_heard) and not reading.any(each => each.has_place_of(@last_heard))
 }
 
@@ -419,7 +419,9 @@ pub fn Ledger.revise(
   changes
 }
 
-fn next_partner(partners: [Size?]) -> Size? { try partners.first_where(each => each is not none) }
+pub fn next_partner(partners: [Size?]) -> Size? {
+  try partners.first_where(each => each is not none)
+}
 
 pub spec fn Ledger.readings(self) -> [Token] { @entries.flat_map(entry => entry.reading) }
 

@@ -83,6 +83,21 @@ fn Window.reach(edit self, ledger: Ledger, heard: [Token]) {
 
 pub fn Window.tentative_reached(self, ledger: Ledger) -> Size { max(@reached - ledger.count(), 0) }
 
+// How many of the tokens that were heard are those of words that have been reached.
+pub fn Window.reached_size(self, ledger: Ledger, heard: [Token]) -> Size {
+  entries = ledger.entries.first_items(max(@reached - ledger.forgotten, 0))
+  min(entries.sum(entry => entry.reading.size) + @tentative_reached(ledger), heard.size)
+}
+
+// Which of the `size` tokens of the text came from the latest guess.
+pub fn Window.latest(self, size: Size) -> List<Bool> { List.filled_by(size, at => at >= @seam) }
+
+// Sets the seam to one that the places of the tokens have shown.
+pub fn Window.join_at(edit self, seam: Size) {
+  @seam = seam
+  @behind = min(@behind, seam)
+}
+
 // A guess can renumber the tentative words, which follow the `committed` ones. The heirs are the
 // new positions of those that have been reached.
 pub fn Window.renumber(edit self, committed: Size, heirs: [Size?]) {
@@ -112,8 +127,7 @@ pub fn Window.join(edit self, ledger: Ledger, heard: [Token], guess: [Token], ma
 
   if (@seam_by_place(ledger, heard, guess) else @seam_by_time(ledger, heard, guess, max_shift))
       is some(seam) {
-    @seam = seam
-    @behind = min(@behind, seam)
+    @join_at(seam)
   } else if @seam >= @behind {
     @seam = @seam_after_cut_words(ledger, heard, guess, max_shift)
   }

@@ -28,3 +28,45 @@ test "nor is it released twice when the window hears the end of the cut one" {
   committed = timed("dial 0-300, five 300-800, five 800-1000")
   expect after(committed, 700ms, "five 700-800, five 800-1000").is_just("dial five five")
 }
+
+test "a guess hasn't moved if its words are within 50 ms of where they were" {
+  start = each(650, 651)
+  viewer = after(spoken("dial five five"), 400ms, "five {start}-900, five 900-1200, six 1200-1500")
+  expect viewer.is_just(if start == 650 { "dial five five five six" } else { "dial five five six" })
+}
+
+test "that comes before taking a guess at its word" {
+  expect after(spoken("five five"), 100ms, "five 300-600, five 600-900").is_just("five five five")
+}
+
+test "an equal word that's inserted among those that haven't moved is only a correction" {
+  committed = timed("dial 0-300, five 300-600, five 900-1200")
+  viewer = after(committed, 100ms, "five 300-600, five 600-900, five 900-1200")
+  expect viewer.committed.size == 3 and viewer.readings[2] == ["five", "five"]
+}
+
+test "a respelled cut word doesn't take a later token with its old spelling" {
+  viewer = after(spoken("dial five five"), 400ms, "hive 300-600, five 600-900, five 900-1200")
+  expect viewer.committed == ["dial", "five", "five", "five"]
+  expect viewer.readings == [["dial"], ["hive"], ["five"], ["five"]]
+}
+
+test "the end of a cut word isn't taken for a very short one after it" {
+  committed = timed("dial 0-300, five 300-800, five 800-830")
+  expect after(committed, 780ms, "five 780-800, five 800-830").is_just("dial five five")
+}
+
+test "a deleted word that comes back in a guess that hasn't moved isn't released again" {
+  var settler = Settler.new(), viewer = Viewer {}
+  viewer.apply(settler.offer(Guess { from: 0s, tokens: spoken("a b c d"), is_final: true }, 0s))
+  (earlier, line) = each(
+    ("a b _ d", "b 300-600, c 600-900, d 900-1200"),
+    ("a b c", "b 300-600, c 600-900, d 900-1200"),
+    ("a b c", "b 300-600, c 600-900, d 1800-2100"),
+    ("a b _ d", "b 300-600, d 900-1200, c 1200-1500"),
+    ("_ b c d", "a 100-300, b 300-600, c 600-900, d 900-1200"),
+  )
+  viewer.apply(settler.offer(Guess { from: 0s, tokens: spoken(earlier) }, 0s))
+  viewer.apply(settler.offer(Guess { from: 100ms, tokens: timed(line), is_final: true }, 0s))
+  expect viewer.committed == ["a", "b", "c", "d"] and viewer.corrected().size == 4
+}

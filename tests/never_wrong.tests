@@ -3,6 +3,7 @@
 
 import random
 import settled { Guess, Policy, Settler, Token }
+import ../core/helpers { timed }
 import ./viewer { Viewer }
 
 const vocabulary: List<Text> = ["five", "five", "six", "ten"]
@@ -22,11 +23,11 @@ fn speech(edit rng: random.Rng) -> List<Token> {
   words
 }
 
-// A cut word is missed, or is heard whole or from the start of the window.
+// A word that reaches into the window is missed, or is heard whole or from the window's start.
 fn hear(word: Token, from: Duration, edit rng: random.Rng) -> List<Token> {
   if word.start >= from { return [word] }
-  if word.end <= from { return [] }
-  match rng.below(3) {
+  if word.end < from { return [] }
+  match rng.below(if word.end > from { 3 } else { 2 }) {
     0 => []
     1 => [word]
     else => [Token { ..word, start: from }]
@@ -61,4 +62,15 @@ fn expect_each_once(words: [Token], edit rng: random.Rng) {
 test "every word comes once and in order, wherever the window starts" (seed: u64) {
   var rng = random.new(seed)
   expect_each_once(speech(edit rng), edit rng)
+}
+
+test "a run in which a word that ends at `from` comes and goes" {
+  var settler = Settler.new(Policy { guesses: 9 })
+  words = timed("five 900-1100, six 1100-1450, five 1450-1550, five 1850-2500, ten 2500-2800")
+  _ = settler.offer(Guess { from: 0s, tokens: words[..3] }, 0s)
+  for tokens in [words[1..4], words[2..4], words[2..]] {
+    _ = settler.offer(Guess { from: 1450ms, tokens }, 0s)
+  }
+
+  expect settler.tentative.map(each => each.token) == words
 }
