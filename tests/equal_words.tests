@@ -11,7 +11,7 @@ fn after(committed: [Token], from: Duration, line: Str) -> Viewer {
     viewer.apply(settler.offer(Guess { from: 0s, tokens: committed }, now))
   }
 
-  viewer.apply(settler.offer(Guess { from, tokens: timed(line), is_final: true }, 2500ms))
+  viewer.apply(settler.offer(Guess { from, tokens: timed(line), is_final: true }, 4500ms))
   viewer
 }
 
@@ -69,4 +69,9 @@ test "a deleted word that comes back in a guess that hasn't moved isn't released
   viewer.apply(settler.offer(Guess { from: 0s, tokens: spoken(earlier) }, 0s))
   viewer.apply(settler.offer(Guess { from: 100ms, tokens: timed(line), is_final: true }, 0s))
   expect viewer.committed == ["a", "b", "c", "d"] and viewer.corrected().size == 4
+}
+
+test "a digit that's said long after an equal cut one is new" {
+  expect after(spoken("dial five"), 400ms, "five 3500-3800, six 3800-4100")
+    .is_just("dial five five six")
 }
