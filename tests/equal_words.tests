@@ -75,3 +75,47 @@ test "a digit that's said long after an equal cut one is new" {
   expect after(spoken("dial five"), 400ms, "five 3500-3800, six 3800-4100")
     .is_just("dial five five six")
 }
+
+type Digit = five | six
+type Offset = Int where 1 <= it <= 299
+type Gap = Int where 501 <= it <= 3000
+
+// What the guesses make of the cut word, before the window cuts it and then.
+type Fate = kept | deleted | respelled | heard_again
+
+fn dictated(digits: [Digit], start: Duration) -> List<Token> {
+  spoken(digits.map(digit => digit.name).join(" "), start)
+}
+
+test "whatever starts over max_shift after a cut word that has no next one is new" (
+  earlier: List<Digit>,
+  cut: Digit,
+  fate: Fate,
+  offset: Offset,
+  gap: Gap,
+  later: List<Digit>,
+) {
+  words = dictated(earlier + [cut], 0s)
+  last = words[earlier.size]
+  is_committed = each(false, true)
+  var settler = Settler.new(), viewer = Viewer {}
+  viewer.apply(settler.offer(Guess { from: 0s, tokens: words, is_final: is_committed }, 0s))
+  if fate == :deleted {
+    viewer.apply(settler.offer(Guess { from: 0s, tokens: words[..earlier.size] }, 0s))
+  }
+
+  var expected = copy viewer, tokens = dictated(later, last.end + 1ms * gap)
+  if fate is :respelled | :heard_again {
+    text = if fate == :respelled { "nine" } else { last.text }
+    tokens.insert(0, Token { ..last, text })
+    if is_committed {
+      expected.readings[earlier.size] = [text]
+    } else {
+      expected.tentative[earlier.size] = text
+    }
+  }
+
+  expected.tentative += later.map(digit => digit.name)
+  viewer.apply(settler.offer(Guess { from: last.start + 1ms * offset, tokens }, 0s))
+  expect viewer == expected
+}
