@@ -1,7 +1,7 @@
 # Notes
 
 ## Open questions about the spec
-None.
+- **Is a far-moved cut word new, even if the word before it has come along?** It is, since the rule asks for the next word. If "on the" is all that was heard, `from` cuts "the", and the guess has "on the" 3 s later, both are released again, as they are when `from` has passed them. Taking them for the old words would lose two digits of "five five … five five".
 
 ## Rules that must always hold
 1. A word that I've been given is never taken back, and never changes its place.

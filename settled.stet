@@ -9,7 +9,7 @@ import ./core/cuts { Cuts }
 import ./core/division { Division }
 import ./core/holding { Holding }
 import ./core/ledger { Entry, Ledger }
-import ./core/places { Earlier }
+import ./core/places { Earlier, Placed }
 import ./core/release { Occasion }
 import ./core/survival
 import ./core/token
@@ -638,16 +638,27 @@ fn Settler.join(edit self, tokens: [Token], latest: [Bool]) -> (List<Token>, Div
   max_shift = @policy.max_shift
   if @window.from > 0s
       and @earlier(heard, latest).place_unmoved(tokens, max_shift) is some(placed) {
-    @window.join_at(placed.seam)
-    parts = division.divide_placed(placed, @window.from, @ledger, @tentative, max_shift)
-    return (placed.text, parts)
+    return @join_by_places(placed)
   }
 
-  @window.join(@ledger, heard, tokens, max_shift)
-  text = heard[..@window.seam] + tokens
+  var window = copy @window
+  window.join(@ledger, heard, tokens, max_shift)
+  text = heard[..window.seam] + tokens
   parts =
-    division.divide(text, @window.seam, @window.is_whole(@ledger), @ledger, @tentative, max_shift)
+    division.divide(text, window.seam, window.is_whole(@ledger), @ledger, @tentative, max_shift)
+  if window.from > 0s
+      and @cuts.is_any_too_late(parts, text, @ledger, @tentative, window.from, max_shift) {
+    return @join_by_places(@earlier(heard, latest).place_reached(tokens, max_shift))
+  }
+
+  @window = window
   (text, parts)
+}
+
+fn Settler.join_by_places(edit self, take placed: Placed) -> (List<Token>, Division) {
+  @window.join_at(placed.seam)
+  parts = division.divide_placed(placed, @window.from, @ledger, @tentative, @policy.max_shift)
+  (placed.text, parts)
 }
 
 fn Settler.earlier(self, heard: [Token], latest: [Bool]) -> Earlier {

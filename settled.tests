@@ -466,10 +466,23 @@ test "a part of a cut reading isn't kept ahead of a word that comes before it" {
 }
 
 test "a cut word that has only moved isn't repeated" {
-  var settler = settled_on("on 0-300, the 300-600")
-  tokens = spoken(each("the mat", "on the mat"), each(650ms, 3s))
+  (next, start) = each(("", 650ms), ("mat 600-900", 650ms), ("mat 600-900", 3s))
+  var settler = settled_on("on 0-300, the 300-600", next)
+  tokens = spoken(each("the mat", "on the mat"), start)
   update = settler.offer(Guess { from: 400ms, tokens, is_final: true }, 1s)
   expect update.committed.map(each => each.token.text) == ["mat"]
+}
+
+test "without its next word, it can start up to max_shift after its end" {
+  var settler = settled_on("on 0-300, the 300-600")
+  start = each(1100, 1101, 3000)
+  expect settler.hear(1s, "the {start}-3300, mat 3300-3600", 400ms)
+    == if start == 1100 { "| mat" } else { "| the mat" }
+}
+
+test "it's new after that, even if the word before it has come along" {
+  var settler = settled_on("on 0-300, the 300-600")
+  expect settler.hear(1s, "on 3000-3300, the 3300-3600", each(400ms, 600ms)) == "| on the"
 }
 
 test "a later word with the same text isn't taken for a cut one" {

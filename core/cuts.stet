@@ -1,5 +1,6 @@
 // Knows which words the window has cut, and which tokens are only scraps of them.
 
+import ./division { Division }
 import ./ledger { Ledger }
 import ./release { Tentative }
 import ./token { Token, place_tolerance }
@@ -52,18 +53,19 @@ pub fn Cuts.renumber(edit self, committed: Size, heir_of: fn(Size) -> Size?) {
 
 // Whether `from` cuts the word at this index, which was last heard in this span. That may be just
 // what the window had left of it.
-pub fn Cuts.cuts(self, index: Size, start: Duration, end: Duration, from: Duration) -> Bool {
+fn Cuts.cuts(self, index: Size, start: Duration, end: Duration, from: Duration) -> Bool {
   from < end and (start < from or (start - from <= place_tolerance and @starts.has(index)))
 }
 
-// The same, for each token of the readings and then each tentative one.
+fn Cuts.cuts_part(self, index: Size, part: Token, from: Duration) -> Bool {
+  @cuts(index, min(part.start, @start_of(part) else part.start), part.end, from)
+}
+
+// Whether `from` cuts each token of the readings, and then each tentative one.
 pub fn Cuts.cut_tokens(self, ledger: Ledger, tentative: [Tentative], from: Duration) -> List<Bool> {
   var are_cut = List<Bool>()
   for i, entry in ledger.entries {
-    for part in entry.reading {
-      start = min(part.start, @start_of(part) else part.start)
-      are_cut.push(@cuts(ledger.forgotten + i, start, part.end, from))
-    }
+    for part in entry.reading { are_cut.push(@cuts_part(ledger.forgotten + i, part, from)) }
   }
 
   for i, each in tentative {
@@ -71,6 +73,45 @@ pub fn Cuts.cut_tokens(self, ledger: Ledger, tentative: [Tentative], from: Durat
   }
 
   are_cut
+}
+
+// Whether a division of the text takes a token for a cut word, though it starts more than max_shift
+// after that word's end, and the next word doesn't come with it.
+pub fn Cuts.is_any_too_late(
+  self,
+  parts: Division,
+  text: [Token],
+  ledger: Ledger,
+  tentative: [Tentative],
+  from: Duration,
+  max_shift: Duration,
+) -> Bool {
+  for i, entry in ledger.entries {
+    index = ledger.forgotten + i
+    is_cut = entry.reading.any(part => @cuts_part(index, part, from))
+      or (entry.reading.is_empty() and @cuts(index, entry.heard_from, entry.heard_until, from))
+    if is_cut
+        and parts.reading(text, i).last() is some(token)
+        and token.start - entry.heard_until > max_shift
+        and (token.is_like(entry.token) or entry.reading.any(each => token.is_like(each))) {
+      later = ledger.entries[i + 1..].first_where(each => not each.reading.is_empty())
+      next = later?.reading.first() else tentative.first()?.token
+      if not is_there(next, text, parts.ends[i]) { return true }
+    }
+  }
+
+  any i, each in tentative {
+    word = each.token
+    @cuts(ledger.count() + i, word.start, word.end, from)
+      and parts.partners[i] is some(at)
+      and text[at].start - word.end > max_shift
+      and text[at].is_like(word)
+      and not is_there(tentative.get(i + 1)?.token, text, at + 1)
+  }
+}
+
+fn is_there(word: Token?, text: [Token], at: Size) -> Bool {
+  word is some(was) and text.get(at) is some(token) and token.is_like(was)
 }
 
 // The index of the last cut word that this token could be a scrap of.

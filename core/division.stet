@@ -23,7 +23,7 @@ pub data Division {
 // Where the tokens that aren't committed begin.
 pub fn Division.open(self) -> Size { @ends.last() else 0 }
 
-fn Division.reading(self, guess: [Token], i: Int) -> [Token] {
+pub fn Division.reading(self, guess: [Token], i: Int) -> [Token] {
   guess[if i == 0 { 0 } else { @ends[i - 1] }..@ends[i]]
 }
 
@@ -99,8 +99,8 @@ pub fn divide(
   parts
 }
 
-// Divides a text in which the old tokens have been found by their places. They stay in their own
-// readings. Only the deleted words after the last of them are looked for in the usual way.
+// Divides a text in which the first old tokens have been found by their places. They stay in their
+// own readings. The words after them are looked for in the usual way, in the rest of the text.
 pub fn divide_placed(
   placed: Placed,
   from: Duration,
@@ -111,11 +111,19 @@ pub fn divide_placed(
   Placed { text, places, .. } = placed
   ends = ends_by_places(placed, from, ledger, max_shift)
   start = max(ends.last() else 0, (places.filter_map(place => place).last() else -1) + 1)
-  rest = divide(text[start..], 0, false, ledger.without_first(ends.size), [], max_shift)
+  found = places[min(ledger.heard_size(), places.size)..]
+  rest = divide(
+    text[start..],
+    0,
+    false,
+    ledger.without_first(ends.size),
+    tentative[found.size..],
+    max_shift,
+  )
 
   var parts = Division {
     ends: ends + rest.ends.map(end => Size(start + end)),
-    partners: places[ledger.heard_size()..],
+    partners: found + rest.partners.map(partner => partner.map(at => Size(start + at))),
   }
 
   parts.take_in_unplaced(placed, from, ledger.entries[..ends.size], max_shift)

@@ -9,7 +9,8 @@ import ./window { Window }
 pub data Placed {
   text: List<Token>,
   seam: Size,
-  // Where in the text each token of the old one is, if it's still there.
+  // Where in the text each of the first tokens of the old one is, if it's still there. They end
+  // with a whole reading, and the later ones have yet to be looked for.
   places: List<Size?>,
   // The first token that the guess has in an old one's place. No later token is a word that `from`
   // has reached, unless it's in that word's own time.
@@ -51,7 +52,19 @@ pub fn Earlier.place_unmoved(self, guess: [Token], max_shift: Duration) -> Place
   // A cut word that was heard from the window's start only seems to be inside it.
   uncut = inside.filter(at => not @are_cut[at])
   partners = try (find_unchanged(@heard, inside, guess) else find_unchanged(@heard, uncut, guess))
-  @place(partners, guess, max_shift)
+  @place(partners, @heard.size, guess, max_shift)
+}
+
+// Places just the words that `from` has reached, in a guess that may have moved.
+pub fn Earlier.place_reached(self, guess: [Token], max_shift: Duration) -> Placed {
+  last = @heard.find_last_where(each => each.start < @window.from) else -1
+  least = max(@staying, max(last, @are_cut.find_last_where(is_cut => is_cut) else -1) + 1)
+  var size: Size = 0
+  for entry in @entries {
+    if size < least { size += entry.reading.size }
+  }
+
+  @place(List.filled<Size?>(@heard.size, none), max(size, least), guess, max_shift)
 }
 
 // Where the guess has the tokens of `heard` that are at these positions. That's none unless there
@@ -83,8 +96,15 @@ fn is_unchanged(was: Token, token: Token) -> Bool {
   token.text == was.text and token.has_place_of(was)
 }
 
-// Finds partners in the guess for the other tokens that were heard, by the surest signs first.
-fn Earlier.place(self, take partners: List<Size?>, guess: [Token], max_shift: Duration) -> Placed {
+// Finds partners in the guess for the rest of the first `size` tokens, by the surest signs first. A
+// token that has the place of a later one isn't among them.
+fn Earlier.place(
+  self,
+  take partners: List<Size?>,
+  size: Size,
+  guess: [Token],
+  max_shift: Duration,
+) -> Placed {
   Earlier { heard, staying, .. } = self
   from = @window.from
   pair_up(edit partners, guess.size, (at, i) => is_in_own_place(heard[at], guess[i], from))
@@ -93,23 +113,29 @@ fn Earlier.place(self, take partners: List<Size?>, guess: [Token], max_shift: Du
 
   committed = @entries.flat_map(entry => List.filled(entry.reading.size, entry.token))
   pair_up(edit partners, guess.size, (at, i) => {
-    guess[i].is_in_time_of(heard[at])
+    at < size
+      and guess[i].is_in_time_of(heard[at])
       and (guess[i].is_like(heard[at])
         or (committed.get(at) is some(word) and guess[i].is_like(word)))
   })
 
   pair_up(edit partners, guess.size, (at, i) => {
-    (i < steady_from or heard[at].start >= from)
+    at < size
+      and (i < steady_from or heard[at].start >= from)
       and has_slipped(heard[at..], guess[i..], from, max_shift)
   })
 
-  pair_up(edit partners, guess.size, (at, i) => is_respelling(heard[at], guess[i], from))
+  pair_up(
+    edit partners,
+    guess.size,
+    (at, i) => at < size and is_respelling(heard[at], guess[i], from),
+  )
 
   seam = partners[..staying].find_where(partner => partner is not none) else staying
   Placed {
     text: heard[..seam] + guess,
     seam,
-    places: List.filled_by(heard.size, at => {
+    places: List.filled_by(size, at => {
       if at < seam { some(Size(at)) } else { partners[at].map(i => Size(seam + i)) }
     }),
     steady_from: seam + steady_from,

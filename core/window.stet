@@ -3,7 +3,7 @@
 import ./align { Known }
 import ./anchor
 import ./ledger { Ledger }
-import ./token { Token, begins_with, have_same_texts }
+import ./token { Token, begins_with, have_same_texts, place_tolerance }
 
 // Guesses cover the input from the time `from`. The first `behind` of the tokens that are
 // remembered come before that, and the latest guess began after the first `seam` of them.
@@ -285,7 +285,7 @@ fn Window.seam_after_cut_words(
         and (token.is_like(entry.token)
           or (guess.first() is some(first) and first.end <= token.middle()))
       if at >= @seam
-          and (is_in_hearing or is_still_heard(entry.token, heard, at, guess, max_shift)) {
+          and (is_in_hearing or @is_still_heard(entry.token, heard, at, guess, max_shift)) {
         return at
       }
 
@@ -294,7 +294,7 @@ fn Window.seam_after_cut_words(
   }
 
   for word in heard[at..].first_items(@tentative_reached(ledger)) {
-    if at >= @seam and is_still_heard(word, heard, at, guess, max_shift) { return at }
+    if at >= @seam and @is_still_heard(word, heard, at, guess, max_shift) { return at }
     at += 1
   }
 
@@ -303,7 +303,8 @@ fn Window.seam_after_cut_words(
 
 // Whether the guess has anything in the time of heard[at], or has that word at another time, either
 // as it was heard or as it was committed.
-fn is_still_heard(
+fn Window.is_still_heard(
+  self,
   committed: Token,
   heard: [Token],
   at: Size,
@@ -314,11 +315,15 @@ fn is_still_heard(
   if guess.any(each => each.is_in_time_of(word)) { return true }
   found = guess.find_where(each => each.is_like(word) or each.is_like(committed)) else return false
 
-  // It has moved, however far, if the words around it have moved along with it.
+  // It has moved if the words around it have moved along with it. If it's cut, it needs the next
+  // one to move far.
+  is_too_late = word.start - @from <= place_tolerance and guess[found].start - word.end > max_shift
   later = heard[at + 1..]
   has_same_lead = found <= at and begins_with(guess, heard[at - found..at])
+  along = common_size(guess[found..], heard[at..])
   if has_same_lead
-      and common_size(guess[found..], heard[at..]) > common_size(guess[found..], later) {
+      and along > common_size(guess[found..], later)
+      and (along > 1 or not is_too_late) {
     return true
   }
 

@@ -302,10 +302,10 @@ test errors_in {
   :different, moving_window   => "0 repeated, 0 lost, 210 extra, 351 missing"
   :yes_or_no, mistakes        => "180 repeated, 20 lost, 0 extra, 0 missing"
   :yes_or_no, moving_mistakes => "204 repeated, 35 lost, 0 extra, 0 missing"
-  :yes_or_no, still_window    => "128 repeated, 52 lost, 232 extra, 219 missing"
-  :yes_or_no, moving_window   => "66 repeated, 125 lost, 161 extra, 1121 missing"
+  :yes_or_no, still_window    => "130 repeated, 52 lost, 231 extra, 210 missing"
+  :yes_or_no, moving_window   => "68 repeated, 124 lost, 161 extra, 1116 missing"
   :dictated, mistakes         => "72 repeated, 10 lost, 0 extra, 0 missing"
   :dictated, moving_mistakes  => "79 repeated, 13 lost, 0 extra, 0 missing"
-  :dictated, still_window     => "86 repeated, 9 lost, 265 extra, 109 missing"
-  :dictated, moving_window    => "79 repeated, 19 lost, 223 extra, 598 missing"
+  :dictated, still_window     => "86 repeated, 9 lost, 265 extra, 108 missing"
+  :dictated, moving_window    => "77 repeated, 19 lost, 223 extra, 600 missing"
 }
