@@ -64,6 +64,15 @@ test "every word comes once and in order, wherever the window starts" (seed: u64
   expect_each_once(speech(edit rng), edit rng)
 }
 
+test "so does every letter, though the writer goes back to finish some" (seed: u64) {
+  var rng = random.new(seed), letters = speech(edit rng)
+  for edit letter in letters {
+    if rng.below(4) == 0 { letter.end += steps(edit rng, 40) }
+  }
+
+  expect_each_once(letters, edit rng)
+}
+
 test "a run in which a word that ends at `from` comes and goes" {
   var settler = Settler.new(Policy { guesses: 9 })
   words = timed("five 900-1100, six 1100-1450, five 1450-1550, five 1850-2500, ten 2500-2800")
