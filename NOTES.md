@@ -10,7 +10,7 @@
 4. No word is released ahead of an earlier one that's still tentative.
 5. A release stops at a permitted boundary, unless a final guess, `final_until` or the maximum delay forces it.
 6. No word is held back once the rules allow its release.
-7. Nothing that the recognizer says is lost: the committed words, with their corrections and then their held readings put in, and then the tentative ones, spell its latest guess, after what's kept from before its window. That's the guess without the tokens that rules 10 and 12 leave out, and no other token may be left out.
+7. Nothing that the recognizer says is lost: the committed words, with their corrections and then their held readings put in, and then the tentative ones, spell its latest guess, together with what's kept from before its window. What's kept stays in its old order, so it comes before the guess unless that hears an earlier token again. That's the guess without the tokens that rules 10 and 12 leave out, and no other token may be left out.
 8. A word that the recognizer keeps in its place is released, even if a committed word before it is respelled.
 9. Segments that each end in a final guess, and don't overlap, release just the words that each would release alone.
 10. A closed word isn't released again when a later guess begins by hearing it in its old place.
@@ -23,6 +23,7 @@
 17. Nothing that ends after `final_until` is given `:final_guess` as its reason, unless the whole guess is final.
 18. `final_until` releases words in its own call alone, and never causes a refusal. If the next guess has a later `from` that's at or after it, the committed words that end by it, as last heard, are closed, up to the first that doesn't. With `is_final`, it makes no difference.
 19. If my recognizer is never wrong, and each window has a whole word of the last guess, I get every word once and in order, wherever the window starts.
+20. A token that `from` has wholly passed keeps its place and its reading, even if an earlier one in the list is heard again.
 
 ## Other rules that a user would notice
 - Any change to a token's text, even a capital or a comma, starts its agreement again, or is a correction if it's committed. A change to its times or its boundary mark is neither.
@@ -51,5 +52,7 @@
 - A word has moved only as far as both of its ends have. One that takes in a pause hasn't moved.
 - A tentative token keeps its count and age however far it moves, if the tentative texts are all the same.
 - For whether a guess has moved, a cut word that was heard from the window's start needn't come again. A word that ends at about `from` counts as cut, if a guess of that window begins with it.
+- A cut token is kept like a passed one if a guess lacks it, and has an earlier token that ends over 50 ms later.
+- A new token that a guess lists before one that it hears again stays before that one, and so before any passed tokens that follow it.
 - A part of a cut word's reading that's inside the window isn't kept if the guess begins before it.
 - A reading that the window has passed is never shortened, even if the text then happens to begin with the committed words.

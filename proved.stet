@@ -1,6 +1,7 @@
 // Rules about several calls, in terms of what a user passes and gets back.
 
 import ./core/survival { inherits, is_steady, keep_records }
+import ./core/window { Window }
 import ./settled { Guess, Policy, Settler, Token, records }
 
 // Agreement can be reached: words that two guesses have alike commit, in order, with no final guess
@@ -26,7 +27,7 @@ pub fn two_guesses_agree(
   prove late.committed.map(each => each.token) + late.tentative.map(each => each.token)
     == second[done..]
   spec after = records(late)
-  prove keep_records(early.tentative, after, -done) by {
+  prove keep_records(early.tentative, after, Window {}, done) by {
     prove after.map(each => each.token) == second[done..]
   }
 

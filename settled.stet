@@ -278,7 +278,7 @@ pub fn Settler.offer(edit self, guess: Guess, now: Duration) -> Update fails Ref
   // window has passed it.
   claim if succeeds {
     open = @spelled().size - open_tokens(result).size
-    survival.keep_records(before.tentative, records(result), @window.seam - open)
+    survival.keep_records(before.tentative, records(result), @window, open)
   }
 
   // The corrections are counted, and then just those are released whose groups are due.
@@ -286,9 +286,8 @@ pub fn Settler.offer(edit self, guess: Guess, now: Duration) -> Update fails Ref
     was = before.entries_left_in(self)
     entries = @ledger.entries[..was.size]
     any counted: Holding {
-      counted.follows(
-        before.holding, was, entries, @ledger.forgotten, @window.seam, guess.from, now,
-      ) and @holding.is_left_of(counted, result.corrections, this_call)
+      counted.follows(before.holding, was, entries, @ledger.forgotten, @window, now)
+        and @holding.is_left_of(counted, result.corrections, this_call)
     }
   }
 
@@ -310,7 +309,7 @@ pub fn Settler.offer(edit self, guess: Guess, now: Duration) -> Update fails Ref
 
   front = @left_out(guess)
   taken = guess.tokens[front..]
-  latest = @window.latest(@ledger.heard_size() + @tentative.size)
+  latest = List.filled_by(@ledger.heard_size() + @tentative.size, at => @window.is_latest(at))
   if guess.from > @window.from { @move_window(guess, taken) }
   if guess.from > 0s { @note_cuts(guess.tokens[..front]) }
   spec remembered = @ledger.entries
@@ -332,7 +331,7 @@ pub fn Settler.offer(edit self, guess: Guess, now: Duration) -> Update fails Ref
     and @spelled().size - committed.size - @tentative.size == readings
   corrections = @holding.release(occasion)
   proof holding.hearing_shows_nothing(
-    before.holding, counted, remembered, revised, @ledger.forgotten, @window.seam, guess.from, now,
+    before.holding, counted, remembered, revised, @ledger.forgotten, @window, now,
   )
   proof holding.releasing_is_harmless(
     before.holding, counted, @holding, corrections, remembered, revised, @ledger.forgotten,
@@ -553,7 +552,7 @@ fn Settler.move_window(edit self, guess: Guess, tokens: [Token]) {
 
   heard = @heard()
   @window.advance(@ledger, heard, tokens, guess.from, @policy.max_shift)
-  @window.behind -= @ledger.forget(@window.behind, guess.from - @policy.max_shift)
+  @window.behind -= @ledger.forget(@window.behind, guess.from - @policy.max_shift, guess.from)
   @window.seam = @window.behind
 }
 
@@ -567,8 +566,7 @@ fn Settler.absorb(edit self, tokens: [Token], latest: [Bool], now: Duration) {
     (old @ledger).entries,
     @ledger.entries,
     @ledger.forgotten,
-    @window.seam,
-    @window.from,
+    @window,
     now,
   )
   claim @ledger.forgotten_until == (old @ledger).forgotten_until
@@ -593,7 +591,7 @@ fn Settler.absorb(edit self, tokens: [Token], latest: [Bool], now: Duration) {
     (old self).accounts_for(each.token, each.guesses, each.since, now)
   }
 
-  claim survival.keep_records(old @tentative, @tentative, @window.seam - @ledger.readings().size)
+  claim survival.keep_records(old @tentative, @tentative, @window, @ledger.readings().size)
   claim ledger.are_kept((old @ledger).entries, @ledger.entries, @window.seam)
   claim division.is_open_from(
     (old @ledger).entries,
@@ -624,9 +622,9 @@ fn Settler.absorb(edit self, tokens: [Token], latest: [Bool], now: Duration) {
   @window.renumber(@ledger.count(), heirs)
   @cuts.renumber(@ledger.count(), i => parts.heir_of(i, @tentative, guess))
   @was_final = false
-  @tentative = survival.carry_over(@tentative, parts.partners, guess, parts.open(), seam, now)
+  @tentative = survival.carry_over(@tentative, parts.partners, guess, parts.open(), @window, now)
   changes = @ledger.revise(guess, seam, parts.ends, parts.first_shift)
-  @holding.hear(changes, @ledger, seam, @window.from, now, proof_only((old @ledger).entries))
+  @holding.hear(changes, @ledger, @window, now, proof_only((old @ledger).entries))
 
   // Without this step, it takes a long search to show that the passed readings are kept.
   proof ledger.sparing_keeps((old @ledger).entries, @ledger.entries, guess, seam, parts.ends)
@@ -635,9 +633,9 @@ fn Settler.absorb(edit self, tokens: [Token], latest: [Bool], now: Duration) {
 // Joins the guess to what's kept from before it, and divides that text among the earlier words.
 fn Settler.join(edit self, tokens: [Token], latest: [Bool]) -> (List<Token>, Division) {
   heard = @heard()
-  max_shift = @policy.max_shift
-  if @window.from > 0s
-      and @earlier(heard, latest).place_unmoved(tokens, max_shift) is some(placed) {
+  (from, max_shift) = (@window.from, @policy.max_shift)
+  earlier = @earlier(heard, latest)
+  if from > 0s and earlier.place_unmoved(tokens, max_shift) is some(placed) {
     return @join_by_places(placed)
   }
 
@@ -646,9 +644,10 @@ fn Settler.join(edit self, tokens: [Token], latest: [Bool]) -> (List<Token>, Div
   text = heard[..window.seam] + tokens
   parts =
     division.divide(text, window.seam, window.is_whole(@ledger), @ledger, @tentative, max_shift)
-  if window.from > 0s
-      and @cuts.is_any_too_late(parts, text, @ledger, @tentative, window.from, max_shift) {
-    return @join_by_places(@earlier(heard, latest).place_reached(tokens, max_shift))
+  if from > 0s
+      and (earlier.is_out_of_order(window.seam, tokens)
+        or @cuts.is_any_too_late(parts, text, @ledger, @tentative, from, max_shift)) {
+    return @join_by_places(earlier.place_reached(tokens, max_shift))
   }
 
   @window = window
@@ -656,7 +655,7 @@ fn Settler.join(edit self, tokens: [Token], latest: [Bool]) -> (List<Token>, Div
 }
 
 fn Settler.join_by_places(edit self, take placed: Placed) -> (List<Token>, Division) {
-  @window.join_at(placed.seam)
+  @window.join_at(placed.seam, placed.kept)
   parts = division.divide_placed(placed, @window.from, @ledger, @tentative, @policy.max_shift)
   (placed.text, parts)
 }

@@ -208,9 +208,10 @@ test "a word in a reading before the window stays there, and isn't released agai
 test "a reading before the window isn't taken for the committed word after it" {
   var settler = Settler.new(Policy { guesses: 1, min_age: 0s, max_delay: 0s, max_shift: 0s })
   expect settler.hear(0s, "c 0-300, b 0-0, c 0-0") == "c b c |"
-  for line in ["", "c 100-100", "b 400-400, b 400-400"] { _ = settler.hear(0s, line, 100ms) }
-  for _ in 0..2 {
-    expect settler.hear(0s, "b 500-500", 200ms, is_final: true) == "|"
+  for line in ["", "c 100-100"] { expect settler.hear(0s, line, 100ms) == "|" }
+  expect settler.hear(0s, "b 400-400, b 400-400", 100ms) == "b b |"
+  for expected in ["| [4 b>]", "|"] {
+    expect settler.hear(0s, "b 500-500", 200ms, is_final: true) == expected
   }
 }
 
@@ -420,8 +421,12 @@ test "a word that the final guess dropped still counts, from when it was last he
 
 test "the word that ends last needn't be the last one, nor still be remembered" {
   var settler = settled_on("hum 0-2000, a 100-200, b 1200-1500")
+
+  // It's forgotten only if it has been deleted, since a guess could otherwise hear it again.
+  is_deleted = each(false, true)
+  if is_deleted { _ = settler.hear(2s, "a 100-200, b 1200-1500") }
   _ = settler.hear(2s, "b 1200-1500", 1100ms, is_final: true)
-  expect settler.ledger.forgotten == 2
+  expect settler.ledger.forgotten == if is_deleted { 2 } else { 0 }
   expect settler.hear(2s, "b 1500-1800", 1500ms) == "|"
 }
 
@@ -877,15 +882,12 @@ fn ModelWord.is_held(self) -> Bool { line_of(@reading) != @shown }
 
 data Model { policy: Policy, words: List<ModelWord> = [] }
 
-// `plain` holds nothing, and has just taken the last `taken` tokens of a guess.
-fn Model.hear(edit self, plain: Settler, taken: Int, from: Duration, now: Duration) {
-  first_heard = plain.heard().size - taken
-  var end = 0
+// `plain` holds nothing, and has just taken these tokens of a guess.
+fn Model.hear(edit self, plain: Settler, taken: [Token], from: Duration, now: Duration) {
   for index, edit word in @words {
     was = copy word
     if plain.ledger.entries.get(index - plain.ledger.forgotten) is some(entry) {
       word.reading = entry.reading
-      end += entry.reading.size
 
       // Which of several tokens starts the word is left to the examples.
       if word.reading.size > 1 { word.last_start = entry.heard_from }
@@ -896,7 +898,7 @@ fn Model.hear(edit self, plain: Settler, taken: Int, from: Duration, now: Durati
     is_heard = if word.reading.is_empty() {
       from <= word.last_start + 50ms
     } else {
-      index >= plain.ledger.forgotten and end > first_heard
+      index >= plain.ledger.forgotten and word.reading.any(token => taken.has(token))
     }
 
     if not was.is_held() { word.began = now }
@@ -1025,7 +1027,7 @@ test "held corrections agree with the model, and change no other word" (seed: u6
       guess.final_until = 150ms * rng.below(2 * parts.size + 2) - 1ms * rng.below(2)
     }
 
-    taken = tokens.size - plain.left_out(guess)
+    taken = tokens[plain.left_out(guess)..]
     at_once = plain.offer(guess, now)
     model.hear(plain, taken, from, now)
     expect at_once.held == []

@@ -57,15 +57,13 @@ fn Cuts.cuts(self, index: Size, start: Duration, end: Duration, from: Duration) 
   from < end and (start < from or (start - from <= place_tolerance and @starts.has(index)))
 }
 
-fn Cuts.cuts_part(self, index: Size, part: Token, from: Duration) -> Bool {
-  @cuts(index, min(part.start, @start_of(part) else part.start), part.end, from)
-}
-
 // Whether `from` cuts each token of the readings, and then each tentative one.
 pub fn Cuts.cut_tokens(self, ledger: Ledger, tentative: [Tentative], from: Duration) -> List<Bool> {
   var are_cut = List<Bool>()
   for i, entry in ledger.entries {
-    for part in entry.reading { are_cut.push(@cuts_part(ledger.forgotten + i, part, from)) }
+    for part in entry.reading {
+      are_cut.push(@cuts(ledger.forgotten + i, part.start, part.end, from))
+    }
   }
 
   for i, each in tentative {
@@ -88,7 +86,7 @@ pub fn Cuts.is_any_too_late(
 ) -> Bool {
   for i, entry in ledger.entries {
     index = ledger.forgotten + i
-    is_cut = entry.reading.any(part => @cuts_part(index, part, from))
+    is_cut = entry.reading.any(part => @cuts(index, part.start, part.end, from))
       or (entry.reading.is_empty() and @cuts(index, entry.heard_from, entry.heard_until, from))
     if is_cut
         and parts.reading(text, i).last() is some(token)

@@ -4,6 +4,7 @@
 import ./ledger { Change, Entry, Ledger, are_reported, are_same_words, end_as_before, readings_of }
 import ./release { Count, Occasion, Reason }
 import ./token { Token, have_same_texts, place_tolerance }
+import ./window { Window }
 
 // Says that the committed token at `index`, whose text is `committed`, should now show `reading`.
 // That may be empty, or have several tokens. It replaces any earlier correction of that token, and
@@ -46,30 +47,28 @@ pub data Holding { holds: List<Hold> = [] }
 
 pub fn Holding.held(self) -> List<Held> { @holds.map(hold => hold.held) }
 
-// Takes in a guess that has made these changes to the ledger. Its own tokens follow the first
-// `seam` of the text.
+// Takes in a guess that has made these changes to the ledger. The window says which tokens of
+// the text are its own.
 pub fn Holding.hear(
   edit self,
   changes: [Change],
   ledger: Ledger,
-  seam: Size,
-  from: Duration,
+  window: Window,
   now: Duration,
   was: ProofOnly<List<Entry>>,
 ) {
   proved require @is_in_step(was, ledger.forgotten)
   proved require are_reported(was, ledger.entries, ledger.forgotten, changes)
-  claim @follows(old self, was, ledger.entries, ledger.forgotten, seam, from, now)
+  claim @follows(old self, was, ledger.entries, ledger.forgotten, window, now)
 
-  @holds = merged(@followed(ledger, seam, from, now, was), @begun(changes, ledger, now))
+  @holds = merged(@followed(ledger, window, now, was), @begun(changes, ledger, now))
 }
 
 // The holds after a guess, without those whose words have changed back.
 fn Holding.followed(
   self,
   ledger: Ledger,
-  seam: Size,
-  from: Duration,
+  window: Window,
   now: Duration,
   was: ProofOnly<List<Entry>>,
 ) -> List<Hold> {
@@ -77,7 +76,7 @@ fn Holding.followed(
   claim are_in_order(result)
   claim every hold in result {
     hold.is_in_step(ledger.entries, ledger.forgotten) and any earlier in @holds {
-      hold.goes_on_from(earlier, ledger.entries, ledger.forgotten, seam, from, now)
+      hold.goes_on_from(earlier, ledger.entries, ledger.forgotten, window, now)
     }
   }
 
@@ -88,7 +87,7 @@ fn Holding.followed(
 
   if @holds.is_empty() { return [] }
   ends = ledger.ends()
-  var holds = @holds.map(hold => hold.follow(ledger, ends, seam, from, now))
+  var holds = @holds.map(hold => hold.follow(ledger, ends, window, now))
   spec all = holds
   prove are_in_order(all)
   holds.retain(hold => not have_same_texts(hold.held.reading, hold.shown))
@@ -162,16 +161,9 @@ fn Hold.begin(change: Change, ledger: Ledger, now: Duration) -> Hold {
 }
 
 // The hold after another guess.
-fn Hold.follow(
-  self,
-  ledger: Ledger,
-  ends: [Size],
-  seam: Size,
-  from: Duration,
-  now: Duration,
-) -> Hold {
+fn Hold.follow(self, ledger: Ledger, ends: [Size], window: Window, now: Duration) -> Hold {
   proved require end_as_before(ledger.entries, ends)
-  claim result.goes_on_from(self, ledger.entries, ledger.forgotten, seam, from, now)
+  claim result.goes_on_from(self, ledger.entries, ledger.forgotten, window, now)
 
   var next = copy self
   at = @held.index - ledger.forgotten
@@ -183,16 +175,18 @@ fn Hold.follow(
 
   if not have_same_texts(next.held.reading, @held.reading) {
     (next.held.guesses, next.held.since) = (1, now)
-  } else if next.is_heard_again(at >= 0 and ends[at] > seam, from) {
+  } else if next.is_heard_again(if at >= 0 { ends[at] } else { 0 }, window) {
     next.held.guesses += 1
   }
 
   next
 }
 
-// A guess agrees that a word is missing only if it could have heard all of it.
-fn Hold.is_heard_again(self, ends_in_guess: Bool, from: Duration) -> Bool {
-  if @held.reading.is_empty() { from - @heard_from <= place_tolerance } else { ends_in_guess }
+// The reading ends at this position of the text. A guess agrees that a word is missing only if it
+// could have heard all of it.
+fn Hold.is_heard_again(self, end: Size, window: Window) -> Bool {
+  if @held.reading.is_empty() { return window.from - @heard_from <= place_tolerance }
+  any at in end - @held.reading.size..end { window.is_latest(at) }
 }
 
 // Removes the groups in which every correction has a reason to be released.
@@ -396,8 +390,7 @@ pub spec fn Holding.follows(
   was: [Entry],
   entries: [Entry],
   first: Int,
-  seam: Int,
-  from: Duration,
+  window: Window,
   now: Duration,
 ) -> Bool {
   was.size == entries.size
@@ -405,7 +398,7 @@ pub spec fn Holding.follows(
     and (every hold in @holds {
       at = hold.held.index - first
       if before.has(hold.held.index) {
-        any earlier in before.holds { hold.goes_on_from(earlier, entries, first, seam, from, now) }
+        any earlier in before.holds { hold.goes_on_from(earlier, entries, first, window, now) }
       } else {
         0 <= at < was.size and hold.shown == was[at].reading and hold.is_new(now)
       }
@@ -433,15 +426,19 @@ spec fn Hold.goes_on_from(
   earlier: Hold,
   entries: [Entry],
   first: Int,
-  seam: Int,
-  from: Duration,
+  window: Window,
   now: Duration,
 ) -> Bool {
   at = @held.index - first
   is_heard = if @held.reading.size == 0 {
-    from - @heard_from <= 50ms
+    window.from - @heard_from <= 50ms
+  } else if 0 <= at < entries.size {
+    end = readings_of(entries[..at + 1]).size
+    any k in end - @held.reading.size..end {
+      k >= window.seam and not window.kept.any(each => each == k)
+    }
   } else {
-    0 <= at < entries.size and readings_of(entries[..at + 1]).size > seam
+    false
   }
 
   @held.index == earlier.held.index
@@ -577,12 +574,11 @@ pub proof fn hearing_shows_nothing(
   was: [Entry],
   entries: [Entry],
   first: Int,
-  seam: Int,
-  from: Duration,
+  window: Window,
   now: Duration,
 ) {
   require before.is_in_step(was, first)
-    and counted.follows(before, was, entries, first, seam, from, now)
+    and counted.follows(before, was, entries, first, window, now)
   claim counted.shows_as(before, was, entries, first)
   claim if before.holds.size == 0 {
     every hold in counted.holds { hold.is_new(now) }

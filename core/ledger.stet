@@ -1,7 +1,7 @@
 // Remembers the committed tokens, and what the latest guess has in the place of each.
 
 import ./align { Known, are_in_order }
-import ./token { Token, begins_with, have_same_texts }
+import ./token { Token, begins_with, have_same_texts, place_tolerance }
 
 // Says that the latest guess has `reading` in the place of the committed token at `index`, whose
 // text is `committed`, and that the one before had other texts there. A reading may be empty, or
@@ -119,8 +119,9 @@ pub fn Ledger.heard_until(self) -> Duration? {
 }
 
 // Drops the entries that ended by the time `until`, as far as their readings lie within the first
-// `behind` tokens that were heard. Returns how many tokens those readings had.
-pub fn Ledger.forget(edit self, behind: Size, until: Duration) -> Size {
+// `behind` tokens that were heard. It stops at one that a guess from `from` could hear again in its
+// place. Returns how many tokens the dropped readings had.
+pub fn Ledger.forget(edit self, behind: Size, until: Duration, from: Duration) -> Size {
   claim old @forgotten <= @forgotten <= old @forgotten + (old @entries).size
   claim @entries == (old @entries)[@forgotten - old @forgotten..]
   claim result <= behind and result == (old self).readings().size - @readings().size
@@ -137,7 +138,11 @@ pub fn Ledger.forget(edit self, behind: Size, until: Duration) -> Size {
     if entry.reading.size > behind - passed { break }
     passed += entry.reading.size
     end = max(entry.token.end, max(entry.last_heard.end, entry.heard_until))
-    if end <= until { (entries, tokens) = (i + 1, passed) }
+    if end <= until {
+      (entries, tokens) = (i + 1, passed)
+    } else if entry.reading.any(each => from - each.end <= place_tolerance) {
+      break
+    }
   }
 
   @forget_first(entries)

@@ -2,13 +2,15 @@
 // apart, and so mixes them up where `from` cuts one.
 
 import ./ledger { Entry }
-import ./token { Token, place_tolerance }
+import ./token { Token, begins_with, place_tolerance }
 import ./window { Window }
 
 // The new text, of which the first `seam` tokens are kept from before the guess.
 pub data Placed {
   text: List<Token>,
   seam: Size,
+  // The positions of any others that are kept.
+  kept: List<Size>,
   // Where in the text each of the first tokens of the old one is, if it's still there. They end
   // with a whole reading, and the later ones have yet to be looked for.
   places: List<Size?>,
@@ -43,16 +45,45 @@ fn Earlier.is_any_cut(self, guess: [Token]) -> Bool {
 // Places a guess that hasn't moved, if `from` cuts a word. It hasn't if it has all that the last
 // one had inside the window, unchanged.
 pub fn Earlier.place_unmoved(self, guess: [Token], max_shift: Duration) -> Placed? {
-  if not @is_any_cut(guess) { return none }
-
-  inside = List
-    .filled_by(@heard.size, at => Size(at))
-    .filter(at => @are_latest[at] and @heard[at].start >= @window.from)
+  // If it's only sent again, going by text could undo what the places showed.
+  if @window.is_placed and @latest_where(_ => true).map(at => @heard[at]) == guess {
+    return @place(try @find_unchanged(_ => true, guess), @heard.size, guess, max_shift)
+  }
 
   // A cut word that was heard from the window's start only seems to be inside it.
-  uncut = inside.filter(at => not @are_cut[at])
-  partners = try (find_unchanged(@heard, inside, guess) else find_unchanged(@heard, uncut, guess))
+  if not @is_any_cut(guess) { return none }
+  from = @window.from
+  partners = try (@find_unchanged(at => @heard[at].start >= from and not @are_cut[at], guess)
+    else @find_unchanged(at => @heard[at].start >= from, guess))
   @place(partners, @heard.size, guess, max_shift)
+}
+
+// Whether a token that starts before the window comes after one that ends later, and that the guess
+// replaces or has in its place. Keeping just the first `seam` tokens then loses the one or repeats
+// the other, unless the guess has moved and has them both.
+pub fn Earlier.is_out_of_order(self, seam: Size, guess: [Token]) -> Bool {
+  from = @window.from
+  var furthest = 0s, end: Size = 0, is_repeated = false
+  for at, was in @heard {
+    is_cut_short = was.start < from and furthest - was.end > place_tolerance
+    if is_cut_short or (was.end <= from and was.end < furthest) { end = at + 1 }
+
+    // If an earlier guess left it there, another word may only have moved into its place.
+    if at < seam {
+      is_heard = guess.any(
+        each => is_in_own_place(was, each, from) or (@are_latest[at] and each.has_place_of(was))
+      )
+      if not is_heard { continue }
+      is_repeated = true
+    }
+
+    furthest = max(furthest, was.end)
+  }
+
+  end > 0
+    and (is_repeated
+      or not begins_with(guess, @heard[seam..end])
+      or @heard[seam..end].any(was => is_in_own_place(was, guess[0], from)))
 }
 
 // Places just the words that `from` has reached, in a guess that may have moved.
@@ -67,29 +98,40 @@ pub fn Earlier.place_reached(self, guess: [Token], max_shift: Duration) -> Place
   @place(List.filled<Size?>(@heard.size, none), max(size, least), guess, max_shift)
 }
 
-// Where the guess has the tokens of `heard` that are at these positions. That's none unless there
-// are some, and it has them all, in order and unchanged.
-fn find_unchanged(heard: [Token], positions: [Size], guess: [Token]) -> List<Size?>? {
+// Where the guess has those of the last one's tokens whose positions are chosen. That's none unless
+// there are some, and it has them all, in order and unchanged.
+fn Earlier.find_unchanged(self, is_chosen: fn(Size) -> Bool, guess: [Token]) -> List<Size?>? {
+  positions = @latest_where(is_chosen)
   if positions.is_empty() { return none }
 
   var earliest = List<Size>()
   for at in positions {
     start = if earliest.last() is some(last) { last + 1 } else { 0 }
-    earliest.push(start + try guess[start..].find_where(each => is_unchanged(heard[at], each)))
+    earliest.push(start + try guess[start..].find_where(each => is_unchanged(@heard[at], each)))
   }
 
-  // Short tokens can be within 50 ms of each other, so the nearest of those that are free is taken.
-  var partners = List.filled<Size?>(heard.size, none), stop = guess.size
+  // Several tokens can fit, so the nearest that's free is taken. Of two that are just alike, the
+  // first can be the end of a cut word.
+  var partners = List.filled<Size?>(@heard.size, none), stop = guess.size
   for i, at in reverse positions {
-    was = heard[at]
-    nearest = guess[earliest[i]..stop].find_min_by(
-      each => (not is_unchanged(was, each), each.distance_to(was))
-    )
-    stop = earliest[i] + (nearest else panic("its earliest partner is free"))
+    was = @heard[at]
+    free = guess[earliest[i]..stop]
+    var nearest = free.find_min_by(each => (not is_unchanged(was, each), each.distance_to(was)))
+      else panic("its earliest partner is free")
+    if free[nearest + 1..].find(free[nearest]) is some(later)
+        and any k, cut in @heard[..at] { @are_cut[k] and is_in_own_place(cut, was, @window.from) } {
+      nearest += later + 1
+    }
+
+    stop = earliest[i] + nearest
     partners[at] = stop
   }
 
   partners
+}
+
+fn Earlier.latest_where(self, is_chosen: fn(Size) -> Bool) -> List<Size> {
+  List.filled_by(@heard.size, at => Size(at)).filter(at => @are_latest[at] and is_chosen(at))
 }
 
 fn is_unchanged(was: Token, token: Token) -> Bool {
@@ -105,41 +147,68 @@ fn Earlier.place(
   guess: [Token],
   max_shift: Duration,
 ) -> Placed {
-  Earlier { heard, staying, .. } = self
-  from = @window.from
+  (heard, from) = (@heard, @window.from)
+
+  // No token after all those that haven't moved is an old one, unless it has that one's place.
+  end = if partners.filter_map(partner => partner).last() is some(last) {
+    last + 1
+  } else {
+    guess.size
+  }
+
   pair_up(edit partners, guess.size, (at, i) => is_in_own_place(heard[at], guess[i], from))
   pair_up(edit partners, guess.size, (at, i) => guess[i].has_place_of(heard[at]))
   steady_from = partners.filter_map(partner => partner).first() else guess.size
 
   committed = @entries.flat_map(entry => List.filled(entry.reading.size, entry.token))
-  pair_up(edit partners, guess.size, (at, i) => {
+  pair_up(edit partners, end, (at, i) => {
     at < size
       and guess[i].is_in_time_of(heard[at])
       and (guess[i].is_like(heard[at])
         or (committed.get(at) is some(word) and guess[i].is_like(word)))
   })
 
-  pair_up(edit partners, guess.size, (at, i) => {
+  pair_up(edit partners, end, (at, i) => {
     at < size
       and (i < steady_from or heard[at].start >= from)
       and has_slipped(heard[at..], guess[i..], from, max_shift)
   })
 
-  pair_up(
-    edit partners,
-    guess.size,
-    (at, i) => at < size and is_respelling(heard[at], guess[i], from),
-  )
+  pair_up(edit partners, end, (at, i) => at < size and is_respelling(heard[..=at], guess[i], from))
+  @weave(partners[..size], guess, steady_from)
+}
 
-  seam = partners[..staying].find_where(partner => partner is not none) else staying
-  Placed {
-    text: heard[..seam] + guess,
-    seam,
-    places: List.filled_by(size, at => {
-      if at < seam { some(Size(at)) } else { partners[at].map(i => Size(seam + i)) }
-    }),
-    steady_from: seam + steady_from,
+// Puts the old tokens that stay back among those of the guess, each as early as its order allows.
+fn Earlier.weave(self, partners: [Size?], guess: [Token], steady_from: Size) -> Placed {
+  from = @window.from
+  seam = partners[..@staying].find_where(partner => partner is not none) else @staying
+  var text = copy @heard[..seam], places = List.filled_by(seam, at => some(Size(at)))
+  var kept = List<Size>(), next: Size = 0
+
+  // A token that's heard again takes the place of those after it, unless it ends later than they do
+  // or hasn't changed its own.
+  var furthest = 0s, is_in_place = false
+  for at in seam..partners.size {
+    was = @heard[at]
+    is_reached = at < @staying and (was.start < from or was.end <= from or @are_cut[at])
+    if partners[at] is some(partner) {
+      text += guess[next..partner]
+      places.push(text.size)
+      text.push(guess[partner])
+      next = partner + 1
+      furthest = max(furthest, was.end)
+      is_in_place = guess[partner].has_place_of(was) or is_in_own_place(was, guess[partner], from)
+    } else if is_reached and (was.end < furthest or is_in_place) {
+      kept.push(text.size)
+      places.push(text.size)
+      text.push(was)
+    } else {
+      places.push(none)
+    }
   }
+
+  text += guess[next..]
+  Placed { text, seam, kept, places, steady_from: seam + steady_from }
 }
 
 // Pairs each token of the guess that has no partner with the first old one that matches it, among
@@ -168,12 +237,11 @@ fn next_paired(partners: [Size?], start: Size) -> Size {
     + (partners[start..].find_where(partner => partner is not none) else (partners.size - start))
 }
 
-// Whether it's the same word, in the place of all of it or of what the window has left of it.
+// Whether it's the same word, and has the same place as far as the window shows.
 fn is_in_own_place(was: Token, token: Token, from: Duration) -> Bool {
-  is_its_rest = was.start < from <= was.end
-    and (token.start - from).abs() <= place_tolerance
+  (max(token.start, from) - max(was.start, from)).abs() <= place_tolerance
     and (token.end - was.end).abs() <= place_tolerance
-  (is_its_rest or token.has_place_of(was)) and token.is_like(was)
+    and token.is_like(was)
 }
 
 // Whether the guess begins with heard[0], nearby. If that's behind the window, and so is the next
@@ -187,8 +255,12 @@ fn has_slipped(heard: [Token], guess: [Token], from: Duration, max_shift: Durati
     }
 }
 
-// What the window hears of a word that's mostly behind it doesn't show that it has been respelled.
-fn is_respelling(was: Token, token: Token, from: Duration) -> Bool {
+// Whether the token can be the last of `heard` under another spelling. What the window hears of a
+// word that's mostly behind it doesn't show that. Nor can a passed word be told from an earlier one
+// that ends later.
+fn is_respelling(heard: [Token], token: Token, from: Duration) -> Bool {
+  was = heard[heard.size - 1]
   token.is_in_time_of(was)
     and (was.middle() > from or token.start <= was.middle() or token.start < from < was.end)
+    and (was.end > from or heard.all(each => each.end <= was.end))
 }

@@ -3,16 +3,17 @@
 import ./align { are_in_order }
 import ./release { Tentative }
 import ./token { Token }
+import ./window { Window }
 
 // Returns guess[start..] as tentative tokens. One that continues a token of `before`, with exactly
-// the same text, adds to that token's record, and the others start afresh. The tokens
-// before guess[seam] were kept from earlier guesses, so this one doesn't count toward them.
+// the same text, adds to that token's record, and the others start afresh. This guess
+// doesn't count toward the tokens that the window has kept from earlier ones.
 pub fn carry_over(
   before: [Tentative],
   partners: [Size?],
   guess: [Token],
   start: Size,
-  seam: Size,
+  window: Window,
   now: Duration,
 ) -> List<Tentative> {
   proved require partners.size == before.size and are_in_order(partners, guess.size)
@@ -25,7 +26,7 @@ pub fn carry_over(
 
   claim every i, was in before {
     if partners[i] is some(at) and at >= start and guess[at].text == was.token.text {
-      inherits(result[at - start], was, at >= seam)
+      inherits(result[at - start], was, window.is_latest(at))
     }
   }
 
@@ -34,7 +35,7 @@ pub fn carry_over(
     partner = partners[i] else continue
     token = guess[partner]
     if partner >= start and token.text == was.token.text {
-      guesses = if partner < seam { was.guesses } else { was.guesses + 1 }
+      guesses = if window.is_latest(partner) { was.guesses + 1 } else { was.guesses }
       after[partner - start] = Tentative { token, guesses, since: was.since }
     }
   }
@@ -83,11 +84,20 @@ pub spec fn is_steady(before: [Tentative], tokens: [Token], i: Int) -> Bool {
         and every k, was in before { tokens[k].text == was.token.text }))
 }
 
-// Each steady token has inherited its record. The guess didn't cover the first `passed` of them.
-pub spec fn keep_records(before: [Tentative], after: [Tentative], passed: Int) -> Bool {
+// Each steady token has inherited its record. They begin at the position `open` of the text.
+pub spec fn keep_records(
+  before: [Tentative],
+  after: [Tentative],
+  window: Window,
+  open: Int,
+) -> Bool {
   every i, each in after {
     if is_steady(before, after.map(record => record.token), i) {
-      inherits(each, before[i], i >= passed)
+      inherits(
+        each,
+        before[i],
+        open + i >= window.seam and not window.kept.any(at => at == open + i),
+      )
     }
   }
 }

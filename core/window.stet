@@ -9,11 +9,15 @@ import ./token { Token, begins_with, have_same_texts, place_tolerance }
 // remembered come before that, and the latest guess began after the first `seam` of them.
 // `from` has moved past the starts of the first `reached` of all the words, counting the
 // tentative ones after the committed ones. The first `closed` words were closed, and the latest end
-// of one is closed_until.
+// of one is closed_until. `kept` has the positions of the tokens after the seam that weren't in the
+// latest guess.
 pub data Window {
   from: Duration = 0s,
   behind: Size = 0,
   seam: Size = 0,
+  kept: List<Size> = [],
+  // Whether the latest guess was joined by the places of its tokens, and not by their texts.
+  is_placed: Bool = false,
   reached: Size = 0,
   closed: Size = 0,
   closed_until: Duration? = none,
@@ -74,9 +78,8 @@ pub fn Window.advance(
 fn Window.reach(edit self, ledger: Ledger, heard: [Token]) {
   if heard[ledger.heard_size()..].find_last_where(each => each.start < @from) is some(last) {
     @reached = max(@reached, ledger.count() + last + 1)
-  } else if ledger.entries.find_last_where(
-    entry => (entry.reading.first()?.start else @from) < @from
-  ) is some(last) {
+  } else if ledger.entries.find_last_where(entry => entry.reading.any(each => each.start < @from))
+      is some(last) {
     @reached = max(@reached, ledger.forgotten + last + 1)
   }
 }
@@ -89,12 +92,12 @@ pub fn Window.reached_size(self, ledger: Ledger, heard: [Token]) -> Size {
   min(entries.sum(entry => entry.reading.size) + @tentative_reached(ledger), heard.size)
 }
 
-// Which of the `size` tokens of the text came from the latest guess.
-pub fn Window.latest(self, size: Size) -> List<Bool> { List.filled_by(size, at => at >= @seam) }
+// Whether the token at this position of the text came from the latest guess.
+pub fn Window.is_latest(self, at: Int) -> Bool { at >= @seam and not @kept.any(each => each == at) }
 
 // Sets the seam to one that the places of the tokens have shown.
-pub fn Window.join_at(edit self, seam: Size) {
-  @seam = seam
+pub fn Window.join_at(edit self, seam: Size, kept: [Size]) {
+  (@seam, @kept, @is_placed) = (seam, kept, true)
   @behind = min(@behind, seam)
 }
 
@@ -119,6 +122,7 @@ pub fn Window.join(edit self, ledger: Ledger, heard: [Token], guess: [Token], ma
   }
 
   @seam = @seam_by_text(heard, guess, max_shift)
+  (@kept, @is_placed) = ([], false)
 
   // A guess that begins with all of the committed texts is taken at its word. If there are none, it
   // can still lack a cut word.
@@ -127,7 +131,8 @@ pub fn Window.join(edit self, ledger: Ledger, heard: [Token], guess: [Token], ma
 
   if (@seam_by_place(ledger, heard, guess) else @seam_by_time(ledger, heard, guess, max_shift))
       is some(seam) {
-    @join_at(seam)
+    @seam = seam
+    @behind = min(@behind, seam)
   } else if @seam >= @behind {
     @seam = @seam_after_cut_words(ledger, heard, guess, max_shift)
   }

@@ -83,6 +83,15 @@ fn most_scraps(tokens: [Token], earlier: [Token], from: Duration) -> Size {
   tokens.size
 }
 
+fn has_in_order(texts: [Text], tokens: [Token]) -> Bool {
+  var found = 0
+  for text in texts {
+    if tokens.get(found)?.text == text { found += 1 }
+  }
+
+  found == tokens.size
+}
+
 test "moving windows lose nothing from a guess but scraps" (rules: Rules, steps: List<Step>) {
   var settler = Settler.new(rules.policy()), viewer = Viewer {}, now = 0s, from = 0s
   var earlier = List<Token>()
@@ -93,7 +102,20 @@ test "moving windows lose nothing from a guess but scraps" (rules: Rules, steps:
     viewer.apply(settler.offer(step.guess(from), now))
 
     rest = tokens[most_scraps(tokens, earlier, from)..]
-    expect viewer.corrected().last_items(rest.size) == rest.map(token => token.text)
+    expect has_in_order(viewer.corrected(), rest)
+
+    // Old tokens can be kept only after one of the guess that could be an earlier one.
+    last_old = rest.find_last_where(token => {
+      earlier.any(word => token.start <= word.end + 100ms * rules.max_shift + 50ms)
+    })
+
+    new = if earlier.any(word => word.start <= from + 50ms) {
+      rest[(last_old else -1) + 1..]
+    } else {
+      rest
+    }
+
+    expect viewer.corrected().last_items(new.size) == new.map(token => token.text)
     earlier += tokens
   }
 }

@@ -57,8 +57,12 @@ test "passed tokens keep their places and readings, and new ones come after them
     (token, hearing) = match stroke {
       :passed => (Token { text: letter.name, start, end: start + 100ms }, Hearing.missed)
       :crossed(hearing) => (Token { text: letter.name, start, end: late }, hearing)
-      :added(hearing) => (Token { text: letter.name, start: late - 150ms, end: late }, hearing)
+      :added(hearing) =>
+        (Token { text: letter.name, start: late + 5s, end: late + 5100ms }, hearing)
     }
+
+    // One that's wholly inside the window and is missed after another that's heard is deleted.
+    if stroke == :added(:missed) and not tokens.is_empty() { continue }
 
     written.push(token)
     are_heard.push(hearing is :unchanged | :clipped)
@@ -71,10 +75,12 @@ test "passed tokens keep their places and readings, and new ones come after them
     }
   }
 
-  // A new letter that's nearer could be an old one that has moved.
-  for i, letter in new_letters {
-    start = window_start + 5s + 100ms * i
-    tokens.push(Token { text: letter.name, start, end: start + 100ms })
+  // A guess that begins with old letters at new times could be those, moved.
+  var new = new_letters.map(letter => "{letter.name}")
+  if tokens.is_empty() { new.insert(0, "s") }
+  for i, text in new {
+    start = window_start + 10s + 100ms * i
+    tokens.push(Token { text, start, end: start + 100ms })
   }
 
   var settler = Settler.new(Policy { guesses: 9 }), viewer = Viewer {}
@@ -85,8 +91,70 @@ test "passed tokens keep their places and readings, and new ones come after them
   viewer.apply(update)
 
   expect viewer.readings == expected[..done].map(text => List.filled(1, text))
-  expect viewer.tentative == expected[done..] + new_letters.map(letter => letter.name)
+  expect viewer.tentative == expected[done..] + new
   for i, is_heard in are_heard[done..] {
     expect update.tentative[i].guesses == if is_heard { 2 } else { 1 }
   }
+}
+
+test "words that had committed before the writer added one keep their readings" {
+  var writing = Writing {}
+  writing.offer(2s, "the 0-500, cat 600-1200, sat 1300-1900", is_final: true)
+  writing.offer(3500ms, the_big_cat)
+  writing.offer(4200ms, "big 2800-3300, down 3600-4200", 2500ms, is_final: true)
+  expect writing.viewer.readings == [["the"], ["big", "cat"], ["sat"], ["down"]]
+}
+
+test "a new letter that's like a passed one comes after it, however near it is" {
+  var writing = Writing {}
+  writing.offer(1500ms, ten, is_final: each(false, true))
+  writing.offer(2500ms, "t 0-1500, e 1500-1700, n 1700-1900", 1200ms, is_final: true)
+  expect writing.is_just("t e n e n")
+}
+
+test "passed letters that have moved into the window along with the t aren't repeated" {
+  var writing = Writing {}
+  writing.offer(1500ms, ten, is_final: true)
+  writing.offer(2500ms, "t 600-2100, e 900-1300, n 1300-1700, s 2600-3000", 1200ms, is_final: true)
+  expect writing.is_just("t e n s")
+}
+
+test "two t's that one stroke crosses both come once" {
+  var writing = Writing {}
+  writing.offer(2s, "t 600-1750, t 1050-1750", is_final: each(false, true))
+  writing.offer(2s, "t 1050-1750, t 1050-1750", 1050ms, is_final: true)
+  expect writing.is_just("t t")
+}
+
+test "a held correction gains a guess for the letter that's heard again, and not for a passed one" {
+  var settler = Settler.new(Policy { correction_guesses: 9 })
+  _ = settler.offer(Guess { from: 0s, tokens: timed(ten), is_final: true }, 0s)
+  _ = settler.offer(Guess { from: 0s, tokens: timed("f 0-1500, a 300-700, n 700-1100") }, 0s)
+  update = settler.offer(Guess { from: 1200ms, tokens: timed("f 0-1500") }, 0s)
+  expect update.held.map(each => (each.index, each.guesses)) == [(0, 2), (1, 1)]
+}
+
+test "a guess that has a later t unchanged hasn't moved, though it spells the old letters" {
+  var writing = Writing {}
+  writing.offer(3s, "t 2000-2100, t 2200-2300, e 300-700")
+  writing.offer(4s, "t 2200-2300, t 3000-3100, e 3100-3200", 1200ms, is_final: true)
+  expect writing.is_just("t t e t e")
+}
+
+test "two cut t's that end together come once, whichever of them a guess has" {
+  var writing = Writing {}
+  writing.offer(2s, "t 100-1500, t 900-1500, e 1500-1900", is_final: each(false, true))
+  writing.offer(2s, "t 1300-1500, e 1500-1900", 1300ms)
+  writing.offer(2s, "t 100-1500, t 1300-1500, e 1500-1900", 1300ms, is_final: true)
+  expect writing.is_just("t t e")
+}
+
+test "a guess that was joined by its places adds nothing when it's sent again" {
+  var writing = Writing { settler: Settler.new(Policy { max_shift: 0s }) }
+  writing.offer(1s, "b 0-400", is_final: true)
+  for _ in 0..2 {
+    writing.offer(1s, "b 700-700, b 400-400", 100ms, is_final: true)
+  }
+
+  expect writing.viewer.readings == [["b", "b"]]
 }

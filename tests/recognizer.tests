@@ -164,6 +164,11 @@ test "different words come out exactly once through a window that they slip out 
   expect viewer.committed == truth and viewer.corrected() == truth
 }
 
+test "a run in which a word that was kept seemed to end after the next" {
+  faults = Faults { shift: 500ms, jitter: 100ms, window: 8 }
+  expect listen(different_words(), faults, 545460846692).viewer.corrected() == different_words()
+}
+
 test "a right word commits with the second guess that has it, however its times move" (seed: u64) {
   (truth, faults) = each(
     (different_words(), Faults { shift: 1h, jitter: 1s }),
@@ -302,10 +307,10 @@ test errors_in {
   :different, moving_window   => "0 repeated, 0 lost, 210 extra, 351 missing"
   :yes_or_no, mistakes        => "180 repeated, 20 lost, 0 extra, 0 missing"
   :yes_or_no, moving_mistakes => "204 repeated, 35 lost, 0 extra, 0 missing"
-  :yes_or_no, still_window    => "130 repeated, 52 lost, 231 extra, 210 missing"
-  :yes_or_no, moving_window   => "68 repeated, 124 lost, 161 extra, 1116 missing"
+  :yes_or_no, still_window    => "133 repeated, 52 lost, 246 extra, 207 missing"
+  :yes_or_no, moving_window   => "68 repeated, 125 lost, 163 extra, 1110 missing"
   :dictated, mistakes         => "72 repeated, 10 lost, 0 extra, 0 missing"
   :dictated, moving_mistakes  => "79 repeated, 13 lost, 0 extra, 0 missing"
-  :dictated, still_window     => "86 repeated, 9 lost, 265 extra, 108 missing"
-  :dictated, moving_window    => "77 repeated, 19 lost, 223 extra, 600 missing"
+  :dictated, still_window     => "86 repeated, 8 lost, 279 extra, 103 missing"
+  :dictated, moving_window    => "77 repeated, 19 lost, 224 extra, 597 missing"
 }
