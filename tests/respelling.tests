@@ -3,6 +3,7 @@
 
 import random
 import settled { Guess, Policy, Settler, Token }
+import ../core/helpers { timed }
 import ./viewer { Viewer }
 
 const policy = Policy { guesses: 2, min_age: 0s, max_delay: 1000h }
@@ -81,4 +82,16 @@ test "the word that's respelled can be the first of a window" (seed: u64) {
 
   expect viewer.committed.size == words.size and viewer.tentative == []
   for at, reading in viewer.readings { expect reading == [words[at].text] }
+}
+
+test "a word that has grown since it committed isn't released twice when it's respelled" {
+  var settler = Settler.new(), viewer = Viewer {}
+  for end in [500, 1000, 2000] {
+    tokens = timed("I 0-300, eight 300-{end}")
+    viewer.apply(settler.offer(Guess { from: 0s, tokens }, 1ms * end))
+  }
+
+  tokens = timed("I 0-300, ate 300-2000")
+  viewer.apply(settler.offer(Guess { from: 0s, tokens, is_final: true }, 2500ms))
+  expect viewer == Viewer { committed: ["I", "eight"], readings: [["I"], ["ate"]] }
 }
