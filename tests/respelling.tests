@@ -95,3 +95,66 @@ test "a word that has grown since it committed isn't released twice when it's re
   viewer.apply(settler.offer(Guess { from: 0s, tokens, is_final: true }, 2500ms))
   expect viewer == Viewer { committed: ["I", "eight"], readings: [["I"], ["ate"]] }
 }
+
+// A guess gives each word a pause before it and a length, whatever it had in the last.
+fn retimed(words: [Token], edit rng: random.Rng) -> List<Token> {
+  var tokens = List<Token>()
+  for word in words {
+    start = (tokens.last()?.end else 0s) + if rng.below(4) == 0 { 100ms * rng.below(9) } else { 0s }
+    tokens.push(Token { ..word, start, end: start + 100ms * (1 + rng.below(20)) })
+  }
+
+  tokens
+}
+
+test "respelling a word where it was last heard only corrects it, however its span has changed" (
+  seed: u64,
+) {
+  var rng = random.new(seed), settler = Settler.new(policy), viewer = Viewer {}
+  var words = List<Token>(), first = 0, from = 0s
+  speak(edit words, edit rng)
+  speak(edit words, edit rng)
+  viewer.apply(settler.offer(Guess { from, tokens: words, is_final: true }, 0s))
+  for draft in 0..8 {
+    if from == 0s {
+      words = retimed(words, edit rng)
+      viewer.apply(settler.offer(Guess { from, tokens: words }, 0s))
+    }
+
+    // The last few guesses are those of a window, which starts at a word or in it.
+    if draft >= 5 {
+      first += rng.below(words.size - first)
+      from = max(from, words[first].start + 50ms * rng.below(2))
+    }
+
+    at = first + rng.below(words.size - first)
+    words[at].text = if rng.below(2) == 0 { any_word(edit rng) } else { "other{draft}" }
+    viewer.apply(settler.offer(Guess { from, tokens: words[first..] }, 0s))
+    expect viewer.tentative == [] and viewer.committed.size == words.size
+    expect viewer.readings == words.map(word => List.filled(1, word.text))
+  }
+}
+
+type Length = Int where 100 <= it <= 3000
+
+test "a word that has grown is respelled just as if it never had" (first: Length, growth: Length) {
+  end = 300 + first + growth
+  line = each(
+    "ate 300-{end}",
+    "ate 340-{end - 40}",
+    "ate 300-{end}, it {end}-{end + 300}",
+    "ate 300-{end + 60}, it {end + 60}-{end + 300}, all {end + 300}-{end + 600}",
+  )
+
+  grown = timed("I 0-300, eight 300-{end}")
+  var settler = Settler.new(), steady = Settler.new()
+  _ = settler.offer(
+    Guess { from: 0s, tokens: timed("I 0-300, eight 300-{300 + first}"), is_final: true },
+    0s,
+  )
+  _ = settler.offer(Guess { from: 0s, tokens: grown }, 0s)
+  _ = steady.offer(Guess { from: 0s, tokens: grown, is_final: true }, 0s)
+
+  guess = Guess { from: 0s, tokens: timed("I 0-300, {line}"), is_final: true }
+  expect settler.offer(guess, 0s) == steady.offer(guess, 0s)
+}
