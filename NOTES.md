@@ -24,6 +24,7 @@
 18. `final_until` releases words in its own call alone, and never causes a refusal. If the next guess has a later `from` that's at or after it, the committed words that end by it, as last heard, are closed, up to the first that doesn't. With `is_final`, it makes no difference.
 19. If my recognizer is never wrong, and each window has a whole word of the last guess, I get every word once and in order, wherever the window starts.
 20. A token that `from` has wholly passed keeps its place and its reading, even if an earlier one in the list is heard again.
+21. A guess that only respells a committed word, in the span where it was last heard, releases no word for it.
 
 ## Other rules that a user would notice
 - Any change to a token's text, even a capital or a comma, starts its agreement again, or is a correction if it's committed. A change to its times or its boundary mark is neither.
@@ -54,5 +55,6 @@
 - For whether a guess has moved, a cut word that was heard from the window's start needn't come again. A word that ends at about `from` counts as cut, if a guess of that window begins with it.
 - A cut token is kept like a passed one if a guess lacks it, and has an earlier token that ends over 50 ms later.
 - A new token that a guess lists before one that it hears again stays before that one, and so before any passed tokens that follow it.
+- A word that has grown since it committed is respelled by a token that starts by the middle of its committed length, or that's the first in its time and covers most of it. Other tokens in the time that it grew into are new.
 - A part of a cut word's reading that's inside the window isn't kept if the guess begins before it.
 - A reading that the window has passed is never shortened, even if the text then happens to begin with the committed words.

@@ -1037,3 +1037,46 @@ test "held corrections agree with the model, and change no other word" (seed: u6
     if guess.is_final and rng.below(2) == 0 { from = 300ms * parts.size }
   }
 }
+
+type Tenths = Int where 0 <= it <= 12
+type Spelling = a | b | c
+
+data Piece { spelling: Spelling, start: Tenths, length: Tenths }
+data Draft { slide: Tenths, pieces: List<Piece>, is_final: Bool }
+
+test "after any guesses, one that only respells a committed word releases none" (
+  drafts: List<Draft>,
+  choice: u8,
+  spelling: Spelling?,
+) {
+  var settler = Settler.new(by_count), from = 0s
+  for Draft { slide, pieces, is_final } in drafts {
+    from += 100ms * slide
+    tokens = pieces.map(piece => {
+      start = from + 300ms * (piece.start - 1)
+      Token { text: piece.spelling.name, start, end: max(start, from) + 100ms * piece.length }
+    })
+
+    _ = settler.offer(Guess { from, tokens, is_final }, 0s)
+    words = settler.ledger.entries
+      .filter(entry => entry.reading.size == 1)
+      .flat_map(entry => entry.reading)
+      .filter(word => tokens.count(token => token == word) == 1)
+    if words.is_empty() { continue }
+
+    word = words[Int(choice) % words.size]
+    respelled = tokens.map(token => if token == word {
+      Token { ..token, text: spelling?.name else "z" }
+    } else {
+      token
+    })
+
+    // If the new spelling is a scrap, the guess is taken to lack the word instead.
+    guess = Guess { from, tokens: respelled }
+    if settler.left_out(guess) != settler.left_out(Guess { from, tokens }) { continue }
+
+    var next = copy settler
+    update = next.offer(guess, 0s)
+    expect update.committed.size + update.tentative.size <= settler.tentative.size
+  }
+}

@@ -5,7 +5,7 @@
 
 import ./align { Known }
 import ./ledger { Entry, Ledger, readings_of }
-import ./token { Token, place_tolerance }
+import ./token { Token, have_same_texts, place_tolerance }
 
 // How many tokens of the guess, and how many tentative ones, come before the point where an anchor
 // shows that the committed words are over.
@@ -116,6 +116,20 @@ pub fn has_moved_along(
   respelled <= 1
     and not guess[seam].is_in_time_of(heard[seam])
     and every i, each in tentative { guess[heard.size + i].is_like(each.token) }
+}
+
+// Whether the guess has just the tokens that were heard, in their places, and differs at most in
+// the text of one of the first `committed`.
+pub fn only_respells(guess: [Token], heard: [Token], committed: Int) -> Bool {
+  if guess.size != heard.size or any at, was in heard { not guess[at].has_place_of(was) } {
+    return false
+  }
+
+  for at, was in heard.first_items(max(committed, 0)) {
+    if guess[at].text != was.text { return have_same_texts(guess[at + 1..], heard[at + 1..]) }
+  }
+
+  have_same_texts(guess, heard)
 }
 
 pub fn is_kept(was: Token, token: Token) -> Bool { token.has_place_of(was) and token.is_like(was) }

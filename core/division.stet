@@ -86,7 +86,8 @@ pub fn divide(
   var parts = if is_at_its_word {
     one_each = List.filled_by(ledger.entries.size, i => Size(i + 1))
     after_committed(guess, one_each, known, max_shift, shift)
-  } else if have_same_texts(guess, heard) {
+  } else if have_same_texts(guess, heard)
+      or anchor.only_respells(guess, heard, ledger.heard_size()) {
     as_before(guess, seam, ledger, heard)
   } else if anchor.is_respelled_in_place(guess, seam, ledger, known) {
     proof may_end_as_before(ledger.entries, guess)

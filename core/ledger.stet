@@ -80,6 +80,21 @@ pub fn Entry.is_back_in_place(self, reading: [Token], token: Token) -> Bool {
   token.has_place_of(@last_heard) and not reading.any(each => each.has_place_of(@last_heard))
 }
 
+// The committed word, as long as it was last heard to be. A deleted one has moved on since then.
+fn Entry.as_grown(self) -> Token {
+  if not @reading.is_empty() { return @as_last_heard() }
+  Token { ..@token, end: @token.start + (@last_heard.end - @last_heard.start) }
+}
+
+// Whether a token is in the time that the word has grown into since it committed, and isn't just a
+// new word after it. It has to begin with the word, or be the first for it and cover most of it.
+fn Entry.is_outgrown_by(self, token: Token, is_first: Bool) -> Bool {
+  last = @as_grown()
+  overlap = min(token.end, last.end) - max(token.start, last.start)
+  token.middle() <= last.end
+    and (token.start <= @token.middle() or (is_first and overlap * 2 > last.end - last.start))
+}
+
 // Whether the guess has the token, and its reading doesn't.
 fn Entry.is_back_in(self, guess: [Token]) -> Bool {
   not @reading.any(each => each.is_like(@token)) and guess.any(each => each.is_like(@token))
@@ -287,7 +302,17 @@ pub fn Ledger.ends_in(
     // An entry whose own text wasn't found takes the unknown tokens that fall within its time.
     if not (partners[i] is some(partner) and guess[partner].is_like(entry.token)) {
       stop = next_partner(partners[i + 1..]) else guess.size
-      while end < stop and guess[end].middle() <= entry.token.end + shift { end += 1 }
+      var until = entry.token.end
+      while end < stop {
+        token = guess[end].moved_by(-shift)
+        if token.middle() > until
+            and entry.is_outgrown_by(token, is_first: end == (ends.last() else 0)) {
+          until = entry.as_grown().end
+        }
+
+        if token.middle() > until { break }
+        end += 1
+      }
     }
 
     ends.push(end)

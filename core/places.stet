@@ -1,8 +1,9 @@
 // Finds the earlier tokens in a window's guess by their places. Text alone can't tell equal words
 // apart, and so mixes them up where `from` cuts one.
 
+import ./anchor
 import ./ledger { Entry }
-import ./token { Token, begins_with, place_tolerance }
+import ./token { Token, begins_with, have_same_texts, place_tolerance }
 import ./window { Window }
 
 // The new text, of which the first `seam` tokens are kept from before the guess.
@@ -45,9 +46,8 @@ fn Earlier.is_any_cut(self, guess: [Token]) -> Bool {
 // Places a guess that hasn't moved, if `from` cuts a word. It hasn't if it has all that the last
 // one had inside the window, unchanged.
 pub fn Earlier.place_unmoved(self, guess: [Token], max_shift: Duration) -> Placed? {
-  // If it's only sent again, going by text could undo what the places showed.
-  if @window.is_placed and @latest_where(_ => true).map(at => @heard[at]) == guess {
-    return @place(try @find_unchanged(_ => true, guess), @heard.size, guess, max_shift)
+  if @find_sent_again(guess) is some(partners) {
+    return @place(partners, @heard.size, guess, max_shift)
   }
 
   // A cut word that was heard from the window's start only seems to be inside it.
@@ -96,6 +96,23 @@ pub fn Earlier.place_reached(self, guess: [Token], max_shift: Duration) -> Place
   }
 
   @place(List.filled<Size?>(@heard.size, none), max(size, least), guess, max_shift)
+}
+
+// Where the guess has the last one's tokens, if it only respells a committed word. So too if it's
+// the very same as one that was placed, since going by text could undo that.
+fn Earlier.find_sent_again(self, guess: [Token]) -> List<Size?>? {
+  positions = @latest_where(_ => true)
+  if guess.is_empty() or guess.size != positions.size { return none }
+
+  last = positions.map(at => @heard[at])
+  open = @entries.sum(entry => entry.reading.size)
+  is_respelled = anchor.only_respells(guess, last, positions.count(at => at < open))
+    and not have_same_texts(guess, last)
+  if not (is_respelled or (@window.is_placed and guess == last)) { return none }
+
+  var partners = List.filled<Size?>(@heard.size, none)
+  for i, at in positions { partners[at] = i }
+  partners
 }
 
 // Where the guess has those of the last one's tokens whose positions are chosen. That's none unless

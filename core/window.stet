@@ -256,8 +256,10 @@ fn is_in_place_from(at: Size, ledger: Ledger, heard: [Token], guess: [Token]) ->
   was = heard.get(at) else return false
   if guess.size < heard.size - at or not guess[0].is_in_time_of(was) { return false }
 
-  joined = heard[..at] + guess
   open = ledger.heard_size()
+  if anchor.only_respells(guess, heard[at..], open - at) { return true }
+
+  joined = heard[..at] + guess
   tentative = heard[open..].map(token => Known { token, is_committed: false })
   (every i in open..heard.size { anchor.is_kept(heard[i], joined[i]) })
     and anchor.is_respelled_in_place(joined, at, ledger, tentative)

@@ -110,7 +110,7 @@ test errors_after {
   -600ms, :window => "3 too many, 1160 too few"
   -300ms, :window => "81 too many, 777 too few"
   -100ms, :window => "183 too many, 531 too few"
-  0s, :window     => "19 too many, 103 too few"
+  0s, :window     => "4 too many, 103 too few"
   100ms, :window  => "183 too many, 523 too few"
   300ms, :window  => "418 too many, 359 too few"
   600ms, :window  => "443 too many, 271 too few"

@@ -98,3 +98,8 @@ test "nor does it whether a word's span takes in the pause after it" (
   update = settler.offer(Guess { from: 0s, tokens: second + spoken(["dog", "sat"], start) }, 0s)
   expect update.tentative.map(each => each.token.text) == ["sat"]
 }
+
+test "a run in which a deleted word seemed to have grown, because the guess had jumped" {
+  (still, moved) = still_and_moved(12662384593467921301, 0s, may_swap: false)
+  expect moved.committed == still.committed
+}

@@ -310,7 +310,7 @@ test errors_in {
   :yes_or_no, still_window    => "133 repeated, 52 lost, 246 extra, 207 missing"
   :yes_or_no, moving_window   => "68 repeated, 125 lost, 163 extra, 1110 missing"
   :dictated, mistakes         => "72 repeated, 10 lost, 0 extra, 0 missing"
-  :dictated, moving_mistakes  => "79 repeated, 13 lost, 0 extra, 0 missing"
+  :dictated, moving_mistakes  => "78 repeated, 13 lost, 0 extra, 0 missing"
   :dictated, still_window     => "86 repeated, 8 lost, 279 extra, 103 missing"
-  :dictated, moving_window    => "77 repeated, 19 lost, 224 extra, 597 missing"
+  :dictated, moving_window    => "76 repeated, 19 lost, 224 extra, 597 missing"
 }

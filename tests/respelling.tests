@@ -158,3 +158,15 @@ test "a word that has grown is respelled just as if it never had" (first: Length
   guess = Guess { from: 0s, tokens: timed("I 0-300, {line}"), is_final: true }
   expect settler.offer(guess, 0s) == steady.offer(guess, 0s)
 }
+
+test "new words in the time that a word had grown into are still new" {
+  var settler = Settler.new(), viewer = Viewer {}
+  for end in [500, 2000] {
+    tokens = timed("I 0-300, eight 300-{end}")
+    viewer.apply(settler.offer(Guess { from: 0s, tokens, is_final: true }, 0s))
+  }
+
+  tokens = timed("I 0-300, ate 300-500, everything 500-2000")
+  viewer.apply(settler.offer(Guess { from: 0s, tokens, is_final: true }, 0s))
+  expect viewer.committed == ["I", "eight", "everything"] and viewer.readings[1] == ["ate"]
+}
