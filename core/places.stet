@@ -110,6 +110,15 @@ fn Earlier.find_sent_again(self, guess: [Token]) -> List<Size?>? {
     and not have_same_texts(guess, last)
   if not (is_respelled or (@window.is_placed and guess == last)) { return none }
 
+  // What looks like a respelling can be a word that was kept, and is heard again.
+  if any i, token in guess {
+    token.text != last[i].text and any at, was in @heard {
+      not @are_latest[at] and is_in_own_place(was, token, @window.from)
+    }
+  } {
+    return none
+  }
+
   var partners = List.filled<Size?>(@heard.size, none)
   for i, at in positions { partners[at] = i }
   partners
@@ -127,15 +136,15 @@ fn Earlier.find_unchanged(self, is_chosen: fn(Size) -> Bool, guess: [Token]) -> 
     earliest.push(start + try guess[start..].find_where(each => is_unchanged(@heard[at], each)))
   }
 
-  // Several tokens can fit, so the nearest that's free is taken. Of two that are just alike, the
-  // first can be the end of a cut word.
+  // Several tokens can fit, so the nearest that's free is taken. Of several that are just alike,
+  // the first ones can be the ends of cut words.
   var partners = List.filled<Size?>(@heard.size, none), stop = guess.size
   for i, at in reverse positions {
     was = @heard[at]
     free = guess[earliest[i]..stop]
     var nearest = free.find_min_by(each => (not is_unchanged(was, each), each.distance_to(was)))
       else panic("its earliest partner is free")
-    if free[nearest + 1..].find(free[nearest]) is some(later)
+    if free[nearest + 1..].find_last_where(each => each == free[nearest]) is some(later)
         and any k, cut in @heard[..at] { @are_cut[k] and is_in_own_place(cut, was, @window.from) } {
       nearest += later + 1
     }

@@ -158,3 +158,17 @@ test "a guess that was joined by its places adds nothing when it's sent again" {
 
   expect writing.viewer.readings == [["b", "b"]]
 }
+
+test "three t's that end together come once, when the last starts just where the window does" {
+  var writing = Writing {}
+  writing.offer(2s, "t 100-1500, t 600-1500, t 1100-1500", is_final: each(false, true))
+  writing.offer(2s, "t 1100-1500, t 1100-1500, t 1100-1500", 1100ms, is_final: true)
+  expect writing.is_just("t t t")
+}
+
+test "a cut letter that comes back isn't a respelling of another that ends with it" {
+  var writing = Writing {}
+  writing.offer(2s, "t 100-1500, f 600-1500, e 1500-1900", is_final: true)
+  for letter in ["f", "t"] { writing.offer(2s, "{letter} 1100-1500, e 1500-1900", 1100ms) }
+  expect writing.is_just("t f e")
+}
