@@ -6,14 +6,15 @@
 pub module
 
 import ./core/cuts { Cuts }
-import ./core/division { Division }
+import ./core/division
 import ./core/holding { Holding }
+import ./core/joining { Joined }
 import ./core/ledger { Entry, Ledger }
-import ./core/places { Earlier, Placed }
+import ./core/places { is_anywhere_in, is_woven }
 import ./core/release { Occasion }
 import ./core/survival
 import ./core/token
-import ./core/window { Window, is_closed_out, is_heard_again, is_taken_up, passed_by }
+import ./core/window { Window, is_closed_out, is_heard_again, is_taken_up, passed_by, without }
 
 pub type Token = token.Token
 pub type Policy = release.Policy
@@ -85,7 +86,9 @@ pub type Settler {
 }
   claim max(@window.seam, @window.behind) <= @ledger.readings().size + @tentative.size
   claim @window.from > 0s or (@window == Window {} and @ledger.forgotten == 0)
-  claim if @was_final { @tentative.size == 0 and @holding.holds.size == 0 }
+  claim if @was_final {
+    @tentative.size == 0 and @holding.holds.size == 0 and @was_final_until is none
+  }
   claim @holding.is_in_step(@ledger.entries, @ledger.forgotten)
 
 pub fn Settler.new(policy: Policy = Policy {}) -> Settler {
@@ -122,15 +125,30 @@ pub fn Settler.offer(edit self, guess: Guess, now: Duration) -> Update fails Ref
 
   // Nothing is lost: the readings and the tentative tokens spell the guess.
   claim if succeeds {
-    @spelled().last_items(tokens.size) == tokens
+    without(@spelled(), @window.kept).last_items(tokens.size) == tokens
       and if guess.from == 0s { @spelled() == guess.tokens }
   }
 
-  // A guess replaces the text from its seam on, and the text before that stays as it was.
+  // A guess replaces the text from its seam on, and the text before that stays as it was. Only one
+  // that's joined by places can have old tokens kept among its own.
   spec heard = before.spelled()
   claim if succeeds {
     gone = @forgotten_since(before)
-    gone + @window.seam <= heard.size and @spelled() == heard[gone..gone + @window.seam] + tokens
+    gone <= heard.size
+      and is_woven(@spelled(), @window.seam, @window.kept, heard[gone..], tokens)
+      and (@window.is_placed or @window.kept == [])
+  }
+
+  // A guess is joined by places only in a window, and only for a reason.
+  claim if succeeds and @window.is_placed {
+    guess.from > 0s
+      and joining.may_go_by_places(
+        before.entries_left_in(self),
+        before.tentative,
+        tokens,
+        guess.from,
+        before.policy.max_shift,
+      )
   }
 
   // The seam is after all that the window has passed, unless the guess begins by hearing some of it
@@ -138,10 +156,14 @@ pub fn Settler.offer(edit self, guess: Guess, now: Duration) -> Update fails Ref
   claim if succeeds {
     kept = @forgotten_since(before) + @window.passed()
     kept >= before.passed_at(guess.from)
-      or is_heard_again(heard, kept, tokens, before.policy.max_shift)
+      or if @window.is_placed {
+        kept < heard.size and is_anywhere_in(heard[kept], tokens, before.policy.max_shift)
+      } else {
+        is_heard_again(heard, kept, tokens, before.policy.max_shift)
+      }
   }
 
-  claim if succeeds and not before.is_closed_by(guess) {
+  claim if succeeds and not before.closes_any(guess) and not @window.is_placed {
     every at in before.window.edge()..heard.size {
       if is_taken_up(heard[at], tokens, guess.from) {
         @forgotten_since(before) + @window.edge() <= at
@@ -159,8 +181,9 @@ pub fn Settler.offer(edit self, guess: Guess, now: Duration) -> Update fails Ref
   claim if succeeds {
     entries = before.entries_left_in(self)
     waiting = @window.seam - ledger.readings_of(entries).size
-    if waiting > 0 and not ledger.is_any_back_in(entries, tokens) {
-      open_tokens(result) == before.tentative[..waiting].map(each => each.token) + tokens
+    rest = @spelled()[@window.seam..]
+    if waiting > 0 and not ledger.is_any_back_in(entries, rest) {
+      open_tokens(result) == before.tentative[..waiting].map(each => each.token) + rest
     }
   }
 
@@ -186,19 +209,20 @@ pub fn Settler.offer(edit self, guess: Guess, now: Duration) -> Update fails Ref
     open = @spelled().size - open_tokens(result).size
     open >= 0
       and open_tokens(result) == @spelled()[open..]
-      and division.is_open_from(
-        before.entries_left_in(self),
-        before.tentative,
-        @spelled(),
-        @window.seam,
-        @window.is_whole(@ledger),
-        open,
-      )
+      and (@window.is_placed
+        or division.is_open_from(
+          before.entries_left_in(self),
+          before.tentative,
+          @spelled(),
+          @window.seam,
+          @window.is_whole(@ledger),
+          open,
+        ))
   }
 
   // What came in a correction isn't released too: while the text has the words of the readings,
   // they stay there, whatever their times. Only a guess that's taken at its word can free one.
-  claim if succeeds {
+  claim if succeeds and not @window.is_placed {
     entries = before.entries_left_in(self)
     (@window.is_whole(@ledger) and ledger.are_confirmed(entries, tokens))
       or division.keeps_readings(entries, @spelled(), @spelled().size - open_tokens(result).size)
@@ -206,7 +230,7 @@ pub fn Settler.offer(edit self, guess: Guess, now: Duration) -> Update fails Ref
 
   // Even where that's left to an alignment, the readings don't reach a word that's unlike theirs
   // and is later than they could have moved to, unless they have a reason to take one after it.
-  claim if succeeds {
+  claim if succeeds and not @window.is_placed {
     open = @spelled().size - open_tokens(result).size
     open <= @window.seam
       or division.takes_no_more(
@@ -231,15 +255,23 @@ pub fn Settler.offer(edit self, guess: Guess, now: Duration) -> Update fails Ref
     every entry in before.ledger.entries { not first.is_mostly_before(entry.heard_until) }
   }
 
-  // Later guesses go by the same time, until more words are closed.
+  // So are the words that end by the last guess's final_until, up to the first that doesn't.
   claim if succeeds {
-    @window.closed_until
-      == if before.is_closed_by(guess) {
-        before.ledger.heard_until()
-      } else {
-        before.window.closed_until
-      }
+    @was_final_until == if guess.is_final { none } else { guess.final_until }
   }
+
+  spec closed = before.closed_until_by(guess)
+  claim if succeeds and closed is some(count) {
+    @window.closed == before.ledger.forgotten + count and @ledger.forgotten >= @window.closed
+  }
+
+  // No guess gives a forgotten word a new reading.
+  claim if succeeds {
+    before.holding.has_all_before(@ledger.forgotten, result.corrections, result.held)
+  }
+
+  // Later guesses go by the latest end of a closed word, until more words are closed.
+  claim if succeeds { @window.closed_until == before.closed_time(guess) }
 
   // Closing goes by when each token was last heard, and those times follow the readings.
   claim if succeeds {
@@ -256,11 +288,11 @@ pub fn Settler.offer(edit self, guess: Guess, now: Duration) -> Update fails Ref
     }
   }
 
-  // A guess that doesn't close them forgets tokens only up to one that ended max_shift before its
-  // window, however it was spelled and wherever it has moved to.
+  // Beyond those that it closes, a guess forgets tokens only up to one that ended max_shift before
+  // its window, however it was spelled and wherever it has moved to.
   claim if succeeds and not before.is_closed_by(guess) {
     dropped = @ledger.forgotten - before.ledger.forgotten
-    dropped == 0
+    dropped == (closed else 0)
       or before.ledger.entries[dropped - 1].has_ended_by(guess.from - before.policy.max_shift)
   }
 
@@ -337,6 +369,12 @@ pub fn Settler.offer(edit self, guess: Guess, now: Duration) -> Update fails Ref
     before.holding, counted, @holding, corrections, remembered, revised, @ledger.forgotten,
     occasion,
   )
+  proof holding.forgotten_keep_readings(
+    before.holding, counted, @holding, corrections, remembered, revised, @ledger.forgotten, @window,
+    occasion,
+  )
+  prove if guess.is_final { @tentative.size == 0 and @holding.holds.size == 0 }
+  prove if before.is_closed_by(guess) { counted.holds.size == 0 }
   @was_final = guess.is_final
   @was_final_until = if guess.is_final { none } else { guess.final_until }
   Update { committed, tentative: @tentative, corrections, held: @holding.held() }
@@ -349,7 +387,9 @@ pub fn Settler.tick(edit self, now: Duration) -> Update fails Refusal {
 
   claim fails == (now < before.latest)
   claim if fails { identical(self, before) }
-  claim @was_final == before.was_final and @window == before.window
+  claim @was_final == before.was_final
+    and @was_final_until == before.was_final_until
+    and @window == before.window
   claim every time: Duration {
     if before.is_over_by(time) { @is_over_by(time) }
   }
@@ -396,6 +436,10 @@ fn Settler.check_time(self, now: Duration) fails Refusal {
 // The tokens from before the window have been forgotten, so a guess that reached back to them
 // would have them released again.
 fn Settler.check_spans(self, guess: Guess) fails Refusal {
+  claim fails
+    == (guess.from < @window.from
+      or guess.tokens.any(each => each.end < each.start or each.end < guess.from))
+
   if guess.from < @window.from { fail :window_went_back(@window.from) }
   for at, each in guess.tokens {
     if each.end < each.start { fail :span_is_backward(at) }
@@ -414,6 +458,9 @@ fn Settler.closes(self, guess: Guess) -> Bool {
 
 // If the guess closes words by the last one's final_until, this is how many of them are remembered.
 fn Settler.closes_until(self, guess: Guess) -> Size? {
+  claim result == @closed_until_by(guess)
+  claim if result is some(count) { count <= @ledger.entries.size }
+
   until = try @was_final_until
   if guess.from <= @window.from or guess.from < until { return none }
   @ledger.leading_over_by(until)
@@ -427,11 +474,17 @@ fn Settler.left_out(self, guess: Guess) -> Size {
   }
 
   // What's left doesn't begin with a scrap, unless a word of the guess has moved.
+  spec open = if @closed_until_by(guess) is some(count) {
+    @ledger.without_first(count)
+  } else {
+    @ledger
+  }
+
   claim if guess.from > 0s
       and not @is_closed_by(guess)
       and guess.tokens.get(result) is some(next)
-      and cuts.is_plain_scrap(next, @ledger, @tentative, guess.from) {
-    cuts.has_a_moved_word(guess.tokens, @spelled())
+      and cuts.is_plain_scrap(next, open, @tentative, guess.from) {
+    cuts.has_a_moved_word(guess.tokens, open.readings() + @tentative.map(each => each.token))
   }
 
   // No new word is left out, and nor is one that's heard again.
@@ -440,7 +493,7 @@ fn Settler.left_out(self, guess: Guess) -> Size {
       or (not @is_closed_by(guess)
         and each.start >= guess.from
         and (@cuts.scraps.has(each)
-          or cuts.may_be_scrap(each, @ledger, @tentative, guess.from, @policy.max_shift)))
+          or cuts.may_be_scrap(each, open, @tentative, guess.from, @policy.max_shift)))
   }
 
   Guess { tokens, from, .. } = guess
@@ -451,8 +504,8 @@ fn Settler.left_out(self, guess: Guess) -> Size {
   }
 
   if @closes_until(guess) is some(count) {
-    open = @ledger.without_first(count)
-    return @left_out_among(open, open.forgotten_until, guess)
+    rest = @ledger.without_first(count)
+    return @left_out_among(rest, rest.forgotten_until, guess)
   }
 
   @left_out_among(@ledger, @window.closed_until, guess)
@@ -460,6 +513,21 @@ fn Settler.left_out(self, guess: Guess) -> Size {
 
 // The same, given the committed words that aren't closed, and the latest end of one that is.
 fn Settler.left_out_among(self, open: Ledger, closed_until: Duration?, guess: Guess) -> Size {
+  claim result <= guess.tokens.size
+  claim if guess.tokens.get(result) is some(next) {
+    not is_closed_out(next, closed_until)
+      and if cuts.is_plain_scrap(next, open, @tentative, guess.from) {
+        cuts.has_a_moved_word(guess.tokens, open.readings() + @tentative.map(each => each.token))
+      }
+  }
+
+  claim every each in guess.tokens[..result] {
+    is_closed_out(each, closed_until)
+      or (each.start >= guess.from
+        and (@cuts.scraps.has(each)
+          or cuts.may_be_scrap(each, open, @tentative, guess.from, @policy.max_shift)))
+  }
+
   Guess { tokens, from, .. } = guess
   known = count_leading(tokens, each => @is_stale(each, closed_until, from))
   rest = tokens[known..]
@@ -515,7 +583,7 @@ fn Settler.move_window(edit self, guess: Guess, tokens: [Token]) {
   claim @forgotten_since(old self) <= (old self).spelled().size
     and @spelled() == (old self).spelled()[@forgotten_since(old self)..]
   claim @forgotten_since(old self) + @window.behind >= (old self).passed_at(guess.from)
-  claim if not (old self).is_closed_by(guess) {
+  claim if not (old self).closes_any(guess) {
     every at in (old @window).behind..(old self).spelled().size {
       if is_taken_up((old self).spelled()[at], tokens, guess.from) {
         @forgotten_since(old self) + @window.behind <= at
@@ -524,12 +592,17 @@ fn Settler.move_window(edit self, guess: Guess, tokens: [Token]) {
   }
 
   claim if (old self).is_covered_by(guess) { @window.covers_all(@ledger) }
-  claim if not (old self).is_closed_by(guess) and @ledger.forgotten > was.forgotten {
+  spec closed = (old self).closed_until_by(guess)
+  claim if closed is some(count) {
+    @window.closed == was.forgotten + count and @ledger.forgotten >= @window.closed
+  }
+
+  claim if not (old self).is_closed_by(guess)
+      and @ledger.forgotten != was.forgotten + (closed else 0) {
     was.entries[@ledger.forgotten - was.forgotten - 1].has_ended_by(guess.from - @policy.max_shift)
   }
 
-  claim @window.closed_until
-    == if (old self).is_closed_by(guess) { was.heard_until() } else { (old @window).closed_until }
+  claim @window.closed_until == (old self).closed_time(guess)
 
   if @closes(guess) {
     @window = Window {
@@ -543,17 +616,64 @@ fn Settler.move_window(edit self, guess: Guess, tokens: [Token]) {
     return
   }
 
-  if @closes_until(guess) is some(count) {
-    size = @ledger.heard_size()
-    @ledger.forget_first(count)
-    @window.behind = max(@window.behind - (size - @ledger.heard_size()), 0)
-    (@window.closed, @window.closed_until) = (@ledger.forgotten, @ledger.forgotten_until)
+  if @closes_until(guess) is some(count) { @close_first(count, guess.from) }
+  spec closed_size = @forgotten_since(old self)
+  proof window.passing_goes_on(guess.from, (old self).spelled(), (old @window).behind, closed_size)
+  @slide(guess.from, tokens)
+  prove was.entries[..@ledger.forgotten - was.forgotten]
+    == was.entries[..closed else 0]
+      + was.entries[(closed else 0)..@ledger.forgotten - was.forgotten]
+}
+
+// Closes the forgotten words and the first `count` of the others, for a window that starts at
+// `from`.
+fn Settler.close_first(edit self, count: Size, from: Duration) {
+  proved require from > 0s and count <= @ledger.entries.size
+  spec was = old @ledger
+  claim @ledger.forgotten == was.forgotten + count and @ledger.entries == was.entries[count..]
+  claim @ledger.sums_up_forgotten(was)
+  claim @forgotten_since(old self) <= (old self).spelled().size
+    and @spelled() == (old self).spelled()[@forgotten_since(old self)..]
+  claim @window.behind == max((old @window).behind - @forgotten_since(old self), 0)
+  claim @window.closed == @ledger.forgotten and @window.closed_until == @ledger.forgotten_until
+
+  size = @ledger.heard_size()
+  @ledger.forget_first(count)
+  @window.close(@ledger, size - @ledger.heard_size(), from)
+}
+
+// Moves the start of the window to `from`, and forgets the words that it has left well behind.
+fn Settler.slide(edit self, from: Duration, tokens: [Token]) {
+  proved require from > 0s
+  spec was = old @ledger
+  claim was.forgotten <= @ledger.forgotten <= was.forgotten + was.entries.size
+    and @ledger.entries == was.entries[@ledger.forgotten - was.forgotten..]
+  claim @ledger.sums_up_forgotten(was)
+  claim @window.from == from and @window.seam == @window.behind and @window.kept == []
+  claim @window.closed == (old @window).closed
+    and @window.closed_until == (old @window).closed_until
+  claim @forgotten_since(old self) <= (old self).spelled().size
+    and @spelled() == (old self).spelled()[@forgotten_since(old self)..]
+  claim @forgotten_since(old self) + @window.behind
+    >= passed_by(from, (old self).spelled(), (old @window).behind)
+  claim every at in (old @window).behind..(old self).spelled().size {
+    if is_taken_up((old self).spelled()[at], tokens, from) {
+      @forgotten_since(old self) + @window.behind <= at
+    }
+  }
+
+  claim if was.entries.size == 0 and @tentative.size == 0 {
+    @window.behind == 0 and @window.reached == (old @window).reached
+  }
+
+  claim if @ledger.forgotten > was.forgotten {
+    was.entries[@ledger.forgotten - was.forgotten - 1].has_ended_by(from - @policy.max_shift)
   }
 
   heard = @heard()
-  @window.advance(@ledger, heard, tokens, guess.from, @policy.max_shift)
-  @window.behind -= @ledger.forget(@window.behind, guess.from - @policy.max_shift, guess.from)
-  @window.seam = @window.behind
+  @window.advance(@ledger, heard, tokens, from, @policy.max_shift)
+  @window.behind -= @ledger.forget(@window.behind, from - @policy.max_shift, from)
+  (@window.seam, @window.kept) = (@window.behind, [])
 }
 
 // Makes a guess the latest one: its beginning stands for what's committed, and the rest is
@@ -572,15 +692,30 @@ fn Settler.absorb(edit self, tokens: [Token], latest: [Bool], now: Duration) {
   claim @ledger.forgotten_until == (old @ledger).forgotten_until
     and ledger.are_timed((old @ledger).entries, @ledger.entries)
   spec was = (old self).spelled()
-  claim @window.seam <= was.size and @spelled() == was[..@window.seam] + tokens
-  claim @window.from == (old @window).from and @window.closed_until == (old @window).closed_until
+  claim is_woven(@spelled(), @window.seam, @window.kept, was, tokens)
+  claim @window.is_placed or (@window.kept == [] and @spelled() == was[..@window.seam] + tokens)
+  claim if @window.is_placed {
+    @window.from > 0s
+      and joining.may_go_by_places(
+        (old @ledger).entries,
+        old @tentative,
+        tokens,
+        @window.from,
+        @policy.max_shift,
+      )
+  }
+
+  claim @window.from == (old @window).from
+    and @window.closed_until == (old @window).closed_until
+    and @window.closed == (old @window).closed
   claim every time: Duration {
     if (old self).is_over_by(time) and every each in tokens { each.end <= time } {
       @is_over_by(time)
     }
   }
 
-  claim @ledger.readings().size <= @window.seam
+  claim @window.is_placed
+    or @ledger.readings().size <= @window.seam
     or division.takes_no_more(
       (old @ledger).entries,
       (old @tentative).map(each => each.token),
@@ -593,20 +728,37 @@ fn Settler.absorb(edit self, tokens: [Token], latest: [Bool], now: Duration) {
 
   claim survival.keep_records(old @tentative, @tentative, @window, @ledger.readings().size)
   claim ledger.are_kept((old @ledger).entries, @ledger.entries, @window.seam)
-  claim division.is_open_from(
-    (old @ledger).entries,
-    old @tentative,
-    @spelled(),
-    @window.seam,
-    @window.is_whole(@ledger),
-    @ledger.readings().size,
-  )
-  claim (@window.is_whole(@ledger) and ledger.are_confirmed((old @ledger).entries, tokens))
+  claim if @window.seam > (old @ledger).readings().size {
+    @ledger.readings().size == (old @ledger).readings().size
+      or ledger.is_any_back_in((old @ledger).entries, @spelled()[@window.seam..])
+  }
+
+  claim @window.is_placed
+    or division.is_open_from(
+      (old @ledger).entries,
+      old @tentative,
+      @spelled(),
+      @window.seam,
+      @window.is_whole(@ledger),
+      @ledger.readings().size,
+    )
+  claim @window.is_placed
+    or (@window.is_whole(@ledger) and ledger.are_confirmed((old @ledger).entries, tokens))
     or division.keeps_readings((old @ledger).entries, @spelled(), @ledger.readings().size)
-  claim if (old @window).covers_all(old @ledger) { @window.covers_all(@ledger) }
+  claim if (old @window).covers_all(old @ledger)
+      and (was.size == 0 or every each in latest { each }) {
+    @window.covers_all(@ledger)
+  }
+
   claim @window.passed() >= (old @window).passed()
-    or is_heard_again(was, @window.passed(), tokens, @policy.max_shift)
-  claim every at in (old @window).edge()..was.size {
+    or if @window.is_placed {
+      @window.passed() < was.size
+        and is_anywhere_in(was[@window.passed()], tokens, @policy.max_shift)
+    } else {
+      is_heard_again(was, @window.passed(), tokens, @policy.max_shift)
+    }
+
+  claim @window.is_placed or every at in (old @window).edge()..was.size {
     if is_taken_up(was[at], tokens, @window.from) { @window.edge() <= at }
   }
 
@@ -615,7 +767,9 @@ fn Settler.absorb(edit self, tokens: [Token], latest: [Bool], now: Duration) {
       and ((old @holding).holds.size > 0 or @holding.holds.size == 0)
   }
 
-  (guess, parts) = @join(tokens, latest)
+  Joined { window: joined, text: guess, parts } =
+    take joining.join(@window, @ledger, @tentative, @cuts, latest, tokens, @policy.max_shift)
+  @window = joined
   seam = @window.seam
   heirs =
     List.filled_by(@window.tentative_reached(@ledger), i => parts.heir_of(i, @tentative, guess))
@@ -628,49 +782,6 @@ fn Settler.absorb(edit self, tokens: [Token], latest: [Bool], now: Duration) {
 
   // Without this step, it takes a long search to show that the passed readings are kept.
   proof ledger.sparing_keeps((old @ledger).entries, @ledger.entries, guess, seam, parts.ends)
-}
-
-// Joins the guess to what's kept from before it, and divides that text among the earlier words.
-fn Settler.join(edit self, tokens: [Token], latest: [Bool]) -> (List<Token>, Division) {
-  heard = @heard()
-  (from, max_shift) = (@window.from, @policy.max_shift)
-  earlier = @earlier(heard, latest)
-  if from > 0s and earlier.place_unmoved(tokens, max_shift) is some(placed) {
-    return @join_by_places(placed)
-  }
-
-  var window = copy @window
-  window.join(@ledger, heard, tokens, max_shift)
-  text = heard[..window.seam] + tokens
-  parts =
-    division.divide(text, window.seam, window.is_whole(@ledger), @ledger, @tentative, max_shift)
-  if from > 0s
-      and (earlier.is_out_of_order(window.seam, tokens)
-        or @cuts.is_any_too_late(parts, text, @ledger, @tentative, from, max_shift)) {
-    return @join_by_places(earlier.place_reached(tokens, max_shift))
-  }
-
-  @window = window
-  (text, parts)
-}
-
-fn Settler.join_by_places(edit self, take placed: Placed) -> (List<Token>, Division) {
-  @window.join_at(placed.seam, placed.kept)
-  parts = division.divide_placed(placed, @window.from, @ledger, @tentative, @policy.max_shift)
-  (placed.text, parts)
-}
-
-fn Settler.earlier(self, heard: [Token], latest: [Bool]) -> Earlier {
-  are_latest = latest.last_items(heard.size)
-  kept = max(@window.behind, are_latest.find(true) else heard.size)
-  Earlier {
-    window: @window,
-    entries: @ledger.entries,
-    heard,
-    are_cut: @cuts.cut_tokens(@ledger, @tentative, @window.from),
-    are_latest,
-    staying: max(@window.reached_size(@ledger, heard), kept),
-  }
 }
 
 fn Settler.commit(edit self, occasion: Occasion) -> List<Committed> {
@@ -785,10 +896,34 @@ spec fn Settler.is_closed_by(self, guess: Guess) -> Bool {
     and every entry in @ledger.entries { guess.from >= entry.heard_until }
 }
 
+// How many of the remembered words the guess closes by the last one's final_until. That's none if
+// it closes no word at all, remembered or not.
+spec fn Settler.closed_until_by(self, guess: Guess) -> Size? {
+  until = try @was_final_until
+  count =
+    @ledger.entries.find_where(entry => not entry.heard_until <= until) else @ledger.entries.size
+  is_any_closed = @ledger.forgotten_until <= until and (count > 0 or @ledger.forgotten > 0)
+  if guess.from > @window.from and guess.from >= until and is_any_closed { count } else { none }
+}
+
+spec fn Settler.closes_any(self, guess: Guess) -> Bool {
+  @is_closed_by(guess) or @closed_until_by(guess) is not none
+}
+
+// The latest end of a word that's closed, by this guess or earlier.
+spec fn Settler.closed_time(self, guess: Guess) -> Duration? {
+  if @is_closed_by(guess) { return @ledger.heard_until() }
+  count = @closed_until_by(guess) else return @window.closed_until
+  max(
+    @ledger.forgotten_until,
+    @ledger.entries[..count].map(entry => entry.heard_until).max() else @ledger.forgotten_until,
+  )
+}
+
 // Whether a token's middle is before the end of a word that's closed, by this guess or earlier.
 spec fn Settler.is_in_closed_time(self, token: Token, guess: Guess) -> Bool {
   if not @is_closed_by(guess) {
-    return @window.closed_until is some(end) and token.is_mostly_before(end)
+    return @closed_time(guess) is some(end) and token.is_mostly_before(end)
   }
 
   (@ledger.forgotten + @ledger.entries.size > 0 and token.is_mostly_before(@ledger.forgotten_until))

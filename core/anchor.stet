@@ -121,6 +121,12 @@ pub fn has_moved_along(
 // Whether the guess has just the tokens that were heard, in their places, and differs at most in
 // the text of one of the first `committed`.
 pub fn only_respells(guess: [Token], heard: [Token], committed: Int) -> Bool {
+  claim if result {
+    guess.size == heard.size and every at, was in heard { guess[at].has_place_of(was) }
+  }
+
+  claim if respells_one(heard, committed, guess) { result }
+
   if guess.size != heard.size or any at, was in heard { not guess[at].has_place_of(was) } {
     return false
   }
@@ -167,6 +173,18 @@ pub spec fn stays_in_place(entries: [Entry], next: Token?, guess: [Token], seam:
       or (guess[at].is_in_time_of(was) and every other in 0..open {
         guess[other].is_like(heard[other]) or not guess[at].is_like(heard[other])
       })
+  }
+}
+
+// The guess has the same tokens, give or take 50 ms, but for the text of one of the first
+// `committed`.
+pub spec fn respells_one(heard: [Token], committed: Int, guess: [Token]) -> Bool {
+  guess.size == heard.size and any respelled in 0..committed {
+    every at, was in heard {
+      (at == respelled or guess[at].text == was.text)
+        and (guess[at].start - was.start).abs() <= 50ms
+        and (guess[at].end - was.end).abs() <= 50ms
+    }
   }
 }
 

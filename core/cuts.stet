@@ -1,7 +1,7 @@
 // Knows which words the window has cut, and which tokens are only scraps of them.
 
 import ./division { Division }
-import ./ledger { Ledger }
+import ./ledger { Entry, Ledger }
 import ./release { Tentative }
 import ./token { Token, place_tolerance }
 
@@ -84,6 +84,10 @@ pub fn Cuts.is_any_too_late(
   from: Duration,
   max_shift: Duration,
 ) -> Bool {
+  claim if result {
+    has_a_late_word(text, ledger.entries, tentative, from, max_shift)
+  }
+
   for i, entry in ledger.entries {
     index = ledger.forgotten + i
     is_cut = entry.reading.any(part => @cuts(index, part.start, part.end, from))
@@ -200,6 +204,29 @@ fn has_stayed(was: Token, token: Token) -> Bool { was.shift_to(token).abs() <= p
 pub spec fn has_a_moved_word(guess: [Token], heard: [Token]) -> Bool {
   any each in guess {
     any was in heard { was.is_like(each) and was.shift_to(each).abs() > 50ms }
+  }
+}
+
+// Whether the text has a word that started by 50 ms after `from`, more than max_shift after its
+// end.
+pub spec fn has_a_late_word(
+  text: [Token],
+  entries: [Entry],
+  tentative: [Tentative],
+  from: Duration,
+  max_shift: Duration,
+) -> Bool {
+  any token in text {
+    (any each in tentative {
+      each.token.start - from <= 50ms
+        and token.start - each.token.end > max_shift
+        and token.is_like(each.token)
+    })
+      or any entry in entries {
+        (entry.heard_from - from <= 50ms or any part in entry.reading { part.start - from <= 50ms })
+          and token.start - entry.heard_until > max_shift
+          and entry.is_known_as(token)
+      }
   }
 }
 

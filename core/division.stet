@@ -109,6 +109,12 @@ pub fn divide_placed(
   tentative: [Tentative],
   max_shift: Duration,
 ) -> Division {
+  proved require placed.seam <= placed.text.size and are_in_order(placed.places, placed.text.size)
+  claim result.fits(placed.text, placed.seam, ledger.entries, tentative)
+  claim placed.seam <= ledger.readings().size
+    or result.open() == ledger.readings().size
+    or is_any_back_in(ledger.entries, placed.text[placed.seam..])
+
   Placed { text, places, .. } = placed
   ends = ends_by_places(placed, from, ledger, max_shift)
   start = max(ends.last() else 0, (places.filter_map(place => place).last() else -1) + 1)
@@ -140,11 +146,19 @@ fn ends_by_places(
   ledger: Ledger,
   max_shift: Duration,
 ) -> List<Size> {
+  proved require are_in_order(placed.places, placed.text.size)
+  claim result.size <= ledger.entries.size and are_ends(result, placed.text.size)
+
   Placed { text, places, .. } = placed
 
   // Each reading ends with its partner or after it, and no later than its stop.
   var partners = List<Size?>(), stops = List<Size>(), end: Size = 0, at: Size = 0
-  for entry in ledger.entries {
+  for i, entry in ledger.entries {
+    invariant partners.size == i and end <= text.size and are_in_order(partners, end)
+    invariant every k in at..places.size {
+      if places[k] is some(later) { end <= later }
+    }
+
     is_inside = entry.heard_from >= from
     if at == places.size and is_inside { break }
 
@@ -171,8 +185,18 @@ fn ends_by_places(
   }
 
   front = Ledger { ..ledger, entries: ledger.entries[..partners.size] }
-  ends = front.ends_in(text, placed.seam, partners, 0s)
-  List.filled_by(ends.size, i => min(ends[i], stops[i]))
+  var ends = front.ends_in(text, placed.seam, partners, 0s), stop = text.size
+  for i in reverse 0..ends.size {
+    invariant ends.size == partners.size
+      and are_ends(ends[..i], text.size)
+      and are_ends(ends[i..], text.size)
+    invariant stop <= text.size and every k in i..ends.size { stop <= ends[k] }
+
+    stop = min(stop, min(ends[i], stops[i]))
+    ends[i] = stop
+  }
+
+  ends
 }
 
 // Stretches the last reading to take in a committed word that its own reading lacks, as
@@ -184,6 +208,10 @@ fn Division.take_in_unplaced(
   entries: [Entry],
   max_shift: Duration,
 ) {
+  proved require are_ends(@ends, placed.text.size)
+  claim @ends.size == (old @ends).size and are_ends(@ends, placed.text.size)
+  claim @partners == old @partners
+
   text = placed.text
   var stretched = @open()
   for i, entry in entries {
@@ -334,9 +362,14 @@ fn anchored(
   after_committed(guess, ends, tentative, max_shift, shift)
 }
 
-// Aligning the same words again could settle a close call the other way.
+// Aligning the same words again could settle a close call the other way, and so could aligning a
+// respelling that changes nothing else.
 fn as_before(guess: [Token], seam: Size, ledger: Ledger, heard: [Token]) -> Division {
-  proved require ledger.readings().is_prefix_of(heard) and have_same_texts(guess, heard)
+  proved require ledger.readings().is_prefix_of(heard) and guess.size == heard.size
+  proved require every at, was in heard {
+    guess[at].text == was.text or guess[at].has_place_of(was)
+  }
+
   claim every limit: Duration { may_end_at(ledger.entries, guess, result.open(), limit) }
 
   proof may_end_as_before(ledger.entries, guess)
@@ -414,6 +447,25 @@ fn by_alignment(
   Division { ends, partners: partners[ends.size..], first_shift }
 }
 
+// The readings and the partners are in order, what's before the seam is spared, and the tentative
+// tokens that plainly haven't changed are paired with themselves.
+pub spec fn Division.fits(
+  self,
+  guess: [Token],
+  seam: Int,
+  entries: [Entry],
+  tentative: [Tentative],
+) -> Bool {
+  @ends.size == entries.size
+    and are_ends(@ends, guess.size)
+    and @partners.size == tentative.size
+    and are_in_order(@partners, guess.size)
+    and spare_passed(entries, seam, @ends)
+    and every i in 0..tentative.size {
+      if is_steady(tentative, guess[@open()..], i) { @partners[i] == @open() + i }
+    }
+}
+
 // The readings end at guess[open], and the rest is free to be released. This says where that is,
 // in the cases that aren't left to an alignment.
 pub spec fn is_open_from(
@@ -445,6 +497,11 @@ pub spec fn is_open_from(
   // So is one that has the same texts as the last.
   if guess.map(each => each.text)
       == (heard + tentative.map(each => each.token)).map(each => each.text) {
+    return open == heard.size
+  }
+
+  // A respelling of one committed word, in its place, is just that.
+  if anchor.respells_one(heard + tentative.map(each => each.token), heard.size, guess) {
     return open == heard.size
   }
 

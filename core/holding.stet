@@ -383,6 +383,17 @@ pub spec fn Holding.has(self, index: Int) -> Bool {
   any hold in @holds { hold.held.index == index }
 }
 
+// Whether this was already holding each of these corrections that's of a word before `first`.
+pub spec fn Holding.has_all_before(self, first: Int, released: [Correction], held: [Held]) -> Bool {
+  opaque
+  (every each in released { each.index >= first or @reads(each.index, each.reading) })
+    and every each in held { each.index >= first or @reads(each.index, each.reading) }
+}
+
+spec fn Holding.reads(self, index: Int, reading: [Token]) -> Bool {
+  any hold in @holds { hold.held.index == index and hold.held.reading == reading }
+}
+
 // What's held after a guess that changed the entries from `was`, before any of it is released.
 pub spec fn Holding.follows(
   self,
@@ -566,6 +577,23 @@ pub spec fn Holding.shows_as(
   every index: Int, shown: List<Token> {
     if before.shows(was, first, index, shown) { @shows(entries, first, index, shown) }
   }
+}
+
+// A guess leaves the corrections of forgotten words as they were, whether or not they're released.
+pub proof fn forgotten_keep_readings(
+  before: Holding,
+  counted: Holding,
+  after: Holding,
+  released: [Correction],
+  was: [Entry],
+  entries: [Entry],
+  first: Int,
+  window: Window,
+  occasion: Occasion,
+) {
+  require counted.follows(before, was, entries, first, window, occasion.now)
+  require after.is_left_of(counted, released, occasion)
+  claim before.has_all_before(first, released, after.held())
 }
 
 pub proof fn hearing_shows_nothing(

@@ -80,19 +80,33 @@ pub fn Entry.is_back_in_place(self, reading: [Token], token: Token) -> Bool {
   token.has_place_of(@last_heard) and not reading.any(each => each.has_place_of(@last_heard))
 }
 
+// How many of these tokens, from the first on, fall within the word's time when it's `shift` later.
+// is_first says that its reading has no token before them.
+fn Entry.size_in_time(self, tokens: [Token], shift: Duration, is_first: Bool) -> Size {
+  claim result <= tokens.size
+  claim result == 0 or tokens[result - 1].middle() <= max(@token.end, @as_grown().end) + shift
+
+  size = tokens.find_where(each => each.middle() > @token.end + shift) else tokens.size
+  next = tokens.get(size) else return size
+  if not @is_respelled_by(next.moved_by(-shift), is_first and size == 0) { return size }
+
+  until = max(@token.end, @as_grown().end)
+  tokens.find_where(each => each.middle() > until + shift) else tokens.size
+}
+
 // The committed word, as long as it was last heard to be. A deleted one has moved on since then.
 fn Entry.as_grown(self) -> Token {
   if not @reading.is_empty() { return @as_last_heard() }
   Token { ..@token, end: @token.start + (@last_heard.end - @last_heard.start) }
 }
 
-// Whether a token is in the time that the word has grown into since it committed, and isn't just a
-// new word after it. It has to begin with the word, or be the first for it and cover most of it.
-fn Entry.is_outgrown_by(self, token: Token, is_first: Bool) -> Bool {
+// Whether a token respells the word at the length that it has grown to since it committed, and
+// isn't just a new word after it. It has to begin with the word, or be the first for it and cover
+// most of it.
+fn Entry.is_respelled_by(self, token: Token, is_first: Bool) -> Bool {
   last = @as_grown()
   overlap = min(token.end, last.end) - max(token.start, last.start)
-  token.middle() <= last.end
-    and (token.start <= @token.middle() or (is_first and overlap * 2 > last.end - last.start))
+  token.start <= @token.middle() or (is_first and overlap * 2 > last.end - last.start)
 }
 
 // Whether the guess has the token, and its reading doesn't.
@@ -167,6 +181,9 @@ pub fn Ledger.forget(edit self, behind: Size, until: Duration, from: Duration) -
 pub fn Ledger.forget_all(edit self) { @forget_first(@entries.size) }
 
 pub fn Ledger.without_first(self, count: Size) -> Ledger {
+  claim result.forgotten == @forgotten + count and result.entries == @entries[count..]
+  claim result.sums_up_forgotten(self)
+
   var rest = copy self
   rest.forget_first(count)
   rest
@@ -302,16 +319,8 @@ pub fn Ledger.ends_in(
     // An entry whose own text wasn't found takes the unknown tokens that fall within its time.
     if not (partners[i] is some(partner) and guess[partner].is_like(entry.token)) {
       stop = next_partner(partners[i + 1..]) else guess.size
-      var until = entry.token.end
-      while end < stop {
-        token = guess[end].moved_by(-shift)
-        if token.middle() > until
-            and entry.is_outgrown_by(token, is_first: end == (ends.last() else 0)) {
-          until = entry.as_grown().end
-        }
-
-        if token.middle() > until { break }
-        end += 1
+      if end < stop {
+        end += entry.size_in_time(guess[end..stop], shift, is_first: end == (ends.last() else 0))
       }
     }
 
@@ -652,14 +661,15 @@ pub spec fn move_at_most(entries: [Entry], guess: [Token], limit: Duration) -> B
 }
 
 // Whether the readings have a reason to take in the token before guess[end]: it's one of their
-// words, or in the time of one, or no later than a committed word that has moved by `limit`.
+// words, or in the time of one, or no later than a committed word that has moved by `limit`, at
+// the length that it committed with or has grown to.
 pub spec fn may_end_at(entries: [Entry], guess: [Token], end: Int, limit: Duration) -> Bool {
   end == 0
     or (0 < end <= guess.size and any entry in entries {
       token = guess[end - 1]
       entry.is_known_as(token)
         or (any each in entry.reading { token.is_in_time_of(each) })
-        or token.middle() <= entry.token.end + limit
+        or token.middle() <= max(entry.token.end, entry.as_grown().end) + limit
     })
 }
 

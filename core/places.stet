@@ -1,10 +1,11 @@
 // Finds the earlier tokens in a window's guess by their places. Text alone can't tell equal words
 // apart, and so mixes them up where `from` cuts one.
 
+import ./align { are_in_order }
 import ./anchor
 import ./ledger { Entry }
 import ./token { Token, begins_with, have_same_texts, place_tolerance }
-import ./window { Window }
+import ./window { Window, without }
 
 // The new text, of which the first `seam` tokens are kept from before the guess.
 pub data Placed {
@@ -46,6 +47,11 @@ fn Earlier.is_any_cut(self, guess: [Token]) -> Bool {
 // Places a guess that hasn't moved, if `from` cuts a word. It hasn't if it has all that the last
 // one had inside the window, unchanged.
 pub fn Earlier.place_unmoved(self, guess: [Token], max_shift: Duration) -> Placed? {
+  proved require max_shift >= 0s
+  claim if result is some(placed) {
+    placed.is_made_of(self, guess, max_shift) and has_a_place_of(@heard, guess)
+  }
+
   if @find_sent_again(guess) is some(partners) {
     return @place(partners, @heard.size, guess, max_shift)
   }
@@ -62,22 +68,33 @@ pub fn Earlier.place_unmoved(self, guess: [Token], max_shift: Duration) -> Place
 // replaces or has in its place. Keeping just the first `seam` tokens then loses the one or repeats
 // the other, unless the guess has moved and has them both.
 pub fn Earlier.is_out_of_order(self, seam: Size, guess: [Token]) -> Bool {
+  claim if result { is_any_overtaken(@heard, @window.from) }
+
   from = @window.from
-  var furthest = 0s, end: Size = 0, is_repeated = false
+  var furthest: Duration? = none, end: Size = 0, is_repeated = false
   for at, was in @heard {
-    is_cut_short = was.start < from and furthest - was.end > place_tolerance
-    if is_cut_short or (was.end <= from and was.end < furthest) { end = at + 1 }
+    invariant if furthest is some(time) {
+      any k in 0..at { @heard[k].end == time }
+    }
+
+    invariant end == 0 or is_any_overtaken(@heard, from)
+
+    lead = (furthest else was.end) - was.end
+    if (was.end <= from and lead > 0s) or (was.start < from and lead > place_tolerance) {
+      end = at + 1
+    }
 
     // If an earlier guess left it there, another word may only have moved into its place.
     if at < seam {
-      is_heard = guess.any(
-        each => is_in_own_place(was, each, from) or (@are_latest[at] and each.has_place_of(was))
-      )
+      is_heard = from - was.end <= place_tolerance
+        and guess.any(
+          each => is_in_own_place(was, each, from) or (@are_latest[at] and each.has_place_of(was))
+        )
       if not is_heard { continue }
       is_repeated = true
     }
 
-    furthest = max(furthest, was.end)
+    furthest = max(furthest else was.end, was.end)
   }
 
   end > 0
@@ -88,6 +105,9 @@ pub fn Earlier.is_out_of_order(self, seam: Size, guess: [Token]) -> Bool {
 
 // Places just the words that `from` has reached, in a guess that may have moved.
 pub fn Earlier.place_reached(self, guess: [Token], max_shift: Duration) -> Placed {
+  proved require max_shift >= 0s
+  claim result.is_made_of(self, guess, max_shift)
+
   last = @heard.find_last_where(each => each.start < @window.from) else -1
   least = max(@staying, max(last, @are_cut.find_last_where(is_cut => is_cut) else -1) + 1)
   var size: Size = 0
@@ -101,6 +121,10 @@ pub fn Earlier.place_reached(self, guess: [Token], max_shift: Duration) -> Place
 // Where the guess has the last one's tokens, if it only respells a committed word. So too if it's
 // the very same as one that was placed, since going by text could undo that.
 fn Earlier.find_sent_again(self, guess: [Token]) -> List<Size?>? {
+  claim if result is some(partners) {
+    @are_matched(partners, guess, 0s) and has_a_place_of(@heard, guess)
+  }
+
   positions = @latest_where(_ => true)
   if guess.is_empty() or guess.size != positions.size { return none }
 
@@ -127,11 +151,19 @@ fn Earlier.find_sent_again(self, guess: [Token]) -> List<Size?>? {
 // Where the guess has those of the last one's tokens whose positions are chosen. That's none unless
 // there are some, and it has them all, in order and unchanged.
 fn Earlier.find_unchanged(self, is_chosen: fn(Size) -> Bool, guess: [Token]) -> List<Size?>? {
+  claim if result is some(partners) {
+    @are_matched(partners, guess, 0s) and has_a_place_of(@heard, guess)
+  }
+
   positions = @latest_where(is_chosen)
   if positions.is_empty() { return none }
 
   var earliest = List<Size>()
-  for at in positions {
+  for i, at in positions {
+    invariant earliest.size == i and every k, found in earliest {
+      found < guess.size and is_unchanged(@heard[positions[k]], guess[found])
+    }
+
     start = if earliest.last() is some(last) { last + 1 } else { 0 }
     earliest.push(start + try guess[start..].find_where(each => is_unchanged(@heard[at], each)))
   }
@@ -140,6 +172,8 @@ fn Earlier.find_unchanged(self, is_chosen: fn(Size) -> Bool, guess: [Token]) -> 
   // the first ones can be the ends of cut words.
   var partners = List.filled<Size?>(@heard.size, none), stop = guess.size
   for i, at in reverse positions {
+    invariant @are_matched(partners, guess, 0s)
+
     was = @heard[at]
     free = guess[earliest[i]..stop]
     var nearest = free.find_min_by(each => (not is_unchanged(was, each), each.distance_to(was)))
@@ -173,6 +207,9 @@ fn Earlier.place(
   guess: [Token],
   max_shift: Duration,
 ) -> Placed {
+  proved require @are_matched(partners, guess, 0s) and max_shift >= 0s
+  claim result.is_made_of(self, guess, max_shift)
+
   (heard, from) = (@heard, @window.from)
 
   // No token after all those that haven't moved is an old one, unless it has that one's place.
@@ -206,6 +243,10 @@ fn Earlier.place(
 
 // Puts the old tokens that stay back among those of the guess, each as early as its order allows.
 fn Earlier.weave(self, partners: [Size?], guess: [Token], steady_from: Size) -> Placed {
+  claim result.is_woven_of(@heard, guess)
+  claim result.seam + result.kept.size <= @staying
+  claim result.seam == @staying or (result.seam < @staying and partners[result.seam] is not none)
+
   from = @window.from
   seam = partners[..@staying].find_where(partner => partner is not none) else @staying
   var text = copy @heard[..seam], places = List.filled_by(seam, at => some(Size(at)))
@@ -215,6 +256,13 @@ fn Earlier.weave(self, partners: [Size?], guess: [Token], steady_from: Size) -> 
   // or hasn't changed its own.
   var furthest = 0s, is_in_place = false
   for at in seam..partners.size {
+    invariant places.size == at and are_in_order(places, text.size) and next <= guess.size
+    invariant without(text, kept) == @heard[..seam] + guess[..next]
+    invariant seam + kept.size <= min(at, @staying)
+    invariant text.size == seam + kept.size + next and text[..seam] == @heard[..seam]
+    invariant every each in text { @heard.has(each) or guess.has(each) }
+    invariant every each in kept { seam <= each < text.size and @heard.has(text[each]) }
+
     was = @heard[at]
     is_reached = at < @staying and (was.start < from or was.end <= from or @are_cut[at])
     if partners[at] is some(partner) {
@@ -239,7 +287,11 @@ fn Earlier.weave(self, partners: [Size?], guess: [Token], steady_from: Size) -> 
 
 // Pairs each token of the guess that has no partner with the first old one that matches it, among
 // those that keep the pairs in order.
-fn pair_up(edit partners: List<Size?>, guess_size: Size, matches: fn(Size, Size) -> Bool) {
+fn pair_up(edit partners: List<Size?>, guess_size: Size, matches: pure fn(Size, Size) -> Bool) {
+  claim partners.size == (old partners).size and every at, partner in partners {
+    partner == (old partners)[at] or (partner is some(i) and i < guess_size and matches(at, i))
+  }
+
   var start: Size = 0, stop = next_paired(partners, 0)
   for i in 0..guess_size {
     if stop < partners.size and partners[stop] == i {
@@ -289,4 +341,68 @@ fn is_respelling(heard: [Token], token: Token, from: Duration) -> Bool {
   token.is_in_time_of(was)
     and (was.middle() > from or token.start <= was.middle() or token.start < from < was.end)
     and (was.end > from or heard.all(each => each.end <= was.end))
+}
+
+// The text is the old one as far as the seam, and then the guess, with old tokens among it just at
+// the positions that are `kept`.
+pub spec fn is_woven(
+  text: [Token],
+  seam: Int,
+  kept: [Size],
+  heard: [Token],
+  guess: [Token],
+) -> Bool {
+  0 <= seam <= heard.size
+    and text.size == seam + kept.size + guess.size
+    and text[..seam] == heard[..seam]
+    and without(text, kept) == heard[..seam] + guess
+    and (every at in kept { seam <= at < text.size and heard.has(text[at]) })
+    and every each in text { heard.has(each) or guess.has(each) }
+}
+
+pub spec fn Placed.is_woven_of(self, heard: [Token], guess: [Token]) -> Bool {
+  is_woven(@text, @seam, @kept, heard, guess)
+    and @places.size <= heard.size
+    and are_in_order(@places, @text.size)
+}
+
+// The tokens that would stay are before the seam, up to one that the guess seems to have.
+pub spec fn Placed.is_made_of(self, earlier: Earlier, guess: [Token], max_shift: Duration) -> Bool {
+  @is_woven_of(earlier.heard, guess)
+    and @seam + @kept.size <= earlier.staying
+    and (@seam >= earlier.staying
+      or (@seam < earlier.heard.size and is_anywhere_in(earlier.heard[@seam], guess, max_shift)))
+}
+
+pub spec fn has_a_place_of(heard: [Token], guess: [Token]) -> Bool {
+  any was in heard {
+    any each in guess { each.has_place_of(was) }
+  }
+}
+
+// Whether a token that `from` has passed or cut comes after one that ends later.
+pub spec fn is_any_overtaken(heard: [Token], from: Duration) -> Bool {
+  any at, was in heard {
+    (was.start < from or was.end <= from) and any k in 0..at { heard[k].end > was.end }
+  }
+}
+
+// Whether the guess has a token in this one's time, or the same word within max_shift or with the
+// same end.
+pub spec fn is_anywhere_in(was: Token, guess: [Token], max_shift: Duration) -> Bool {
+  any each in guess { may_stand_for(each, was, max_shift) }
+}
+
+spec fn may_stand_for(token: Token, was: Token, max_shift: Duration) -> Bool {
+  token.is_in_time_of(was)
+    or was.could_be(token, max_shift)
+    or (token.is_like(was) and (token.end - was.end).abs() <= 50ms)
+}
+
+spec fn Earlier.are_matched(self, partners: [Size?], guess: [Token], max_shift: Duration) -> Bool {
+  partners.size == @heard.size and every at, partner in partners {
+    if partner is some(i) {
+      i < guess.size and may_stand_for(guess[i], @heard[at], max_shift)
+    }
+  }
 }

@@ -74,6 +74,13 @@ pub fn Window.advance(
   }
 }
 
+// Closes the words that the ledger has forgotten. Those that it has just dropped had `size` tokens.
+pub fn Window.close(edit self, ledger: Ledger, size: Size, from: Duration) {
+  @from = from
+  (@behind, @seam) = (max(@behind - size, 0), max(@seam - size, 0))
+  (@closed, @closed_until) = (ledger.forgotten, ledger.forgotten_until)
+}
+
 // Counts the words that start before the window as reached.
 fn Window.reach(edit self, ledger: Ledger, heard: [Token]) {
   if heard[ledger.heard_size()..].find_last_where(each => each.start < @from) is some(last) {
@@ -114,6 +121,7 @@ pub fn Window.renumber(edit self, committed: Size, heirs: [Size?]) {
 pub fn Window.join(edit self, ledger: Ledger, heard: [Token], guess: [Token], max_shift: Duration) {
   proved require @seam <= heard.size and @behind <= heard.size
   claim @from == old @from and @seam <= heard.size and @behind <= @seam + guess.size
+  claim @kept == [] and not @is_placed
   claim if old self == Window {} { self == Window {} }
   claim if (old self).covers_all(ledger) { @covers_all(ledger) }
   claim @passed() >= (old self).passed() or is_heard_again(heard, @passed(), guess, max_shift)
@@ -356,7 +364,7 @@ pub spec fn Window.edge(self) -> Int { max(@seam, @behind) }
 
 // Whether a guess stands for all the remembered tokens, as it does from 0s and within a segment.
 pub spec fn Window.covers_all(self, ledger: Ledger) -> Bool {
-  @seam == 0 and @behind == 0 and @reached <= ledger.forgotten
+  @seam == 0 and @kept == [] and @behind == 0 and @reached <= ledger.forgotten
 }
 
 // How many tokens are passed if the window moves to `from`, when `behind` of them are already.
@@ -364,6 +372,13 @@ pub spec fn passed_by(from: Duration, heard: [Token], behind: Int) -> Int {
   if not 0 <= behind <= heard.size { return behind }
   rest = heard[behind..]
   behind + (rest.find_where(each => each.start > from or each.end > from) else rest.size)
+}
+
+// No fewer are passed if the first `gone` tokens are dropped beforehand.
+pub proof fn passing_goes_on(from: Duration, heard: [Token], behind: Int, gone: Int) {
+  require 0 <= behind <= heard.size and 0 <= gone <= heard.size
+  claim gone + passed_by(from, heard[gone..], max(behind - gone, 0))
+    >= passed_by(from, heard, behind)
 }
 
 spec fn begins_in_time_of(was: Token, guess: [Token]) -> Bool {
@@ -391,4 +406,11 @@ pub spec fn is_taken_up(was: Token, guess: [Token], from: Duration) -> Bool {
     and was.middle() > from
     and guess[0].start < was.end
     and was.start < guess[0].end
+}
+
+// The text without the tokens at these positions, which rise.
+pub spec fn without(text: [Token], kept: [Size]) -> [Token] {
+  last = kept.last() else return text
+  if last >= text.size { return [] }
+  without(text[..last], kept[..kept.size - 1]) + text[last + 1..]
 }

@@ -1,0 +1,170 @@
+// Joins a guess to what's kept from before it, and divides that text among the earlier words. It
+// goes by the tokens' texts, except where that would mix up the words at the start of a window.
+
+import ./align { are_in_order }
+import ./cuts { Cuts, has_a_late_word }
+import ./division { Division, is_open_from, keeps_readings, takes_no_more }
+import ./ledger { Entry, Ledger, are_confirmed, is_any_back_in, readings_of }
+import ./places { Earlier, Placed, has_a_place_of, is_anywhere_in, is_any_overtaken, is_woven }
+import ./release { Tentative, Wait }
+import ./token { Token }
+import ./window { Window, is_heard_again, is_taken_up }
+
+pub data Joined { window: Window, text: List<Token>, parts: Division }
+
+// `latest` says which tokens at the end of the old text came from the last guess.
+pub fn join(
+  window: Window,
+  ledger: Ledger,
+  tentative: [Tentative],
+  cuts: Cuts,
+  latest: [Bool],
+  guess: [Token],
+  max_shift: Wait,
+) -> Joined {
+  spec was = ledger.readings() + tentative.map(each => each.token)
+  proved require max(window.seam, window.behind) <= was.size
+  claim result.is_sound(window, ledger, tentative, was, guess)
+  claim if result.window.is_placed {
+    window.from > 0s and may_go_by_places(ledger.entries, tentative, guess, window.from, max_shift)
+  }
+
+  claim if window == Window {} { result.window == window }
+  claim if window.covers_all(ledger) and (was.size == 0 or every each in latest { each }) {
+    result.window.covers_all(ledger)
+  }
+
+  claim if result.window.is_placed {
+    passed = result.window.passed()
+    passed >= window.passed()
+      or (passed < was.size and is_anywhere_in(was[passed], guess, max_shift))
+  } else {
+    result.follows_texts(window, ledger, tentative, was, guess, max_shift)
+  }
+
+  heard = ledger.heard() + tentative.map(each => each.token)
+  if window.from <= 0s {
+    return by_texts(window, ledger, tentative, heard, guess, max_shift)
+  }
+
+  are_latest = latest.last_items(heard.size)
+  earlier = Earlier {
+    window,
+    entries: ledger.entries,
+    heard,
+    are_cut: cuts.cut_tokens(ledger, tentative, window.from),
+    are_latest,
+    staying: max(
+      max(window.reached_size(ledger, heard), window.behind),
+      are_latest.find(true) else are_latest.size,
+    ),
+  }
+
+  if earlier.place_unmoved(guess, max_shift) is some(placed) {
+    return by_places(window, ledger, tentative, placed, max_shift)
+  }
+
+  joined = by_texts(window, ledger, tentative, heard, guess, max_shift)
+  if earlier.is_out_of_order(joined.window.seam, guess)
+      or cuts.is_any_too_late(
+        joined.parts, joined.text, ledger, tentative, window.from, max_shift,
+      ) {
+    return by_places(window, ledger, tentative, earlier.place_reached(guess, max_shift), max_shift)
+  }
+
+  joined
+}
+
+fn by_texts(
+  take window: Window,
+  ledger: Ledger,
+  tentative: [Tentative],
+  heard: [Token],
+  guess: [Token],
+  max_shift: Wait,
+) -> Joined {
+  proved require max(window.seam, window.behind) <= heard.size
+  claim result.is_sound(old window, ledger, tentative, heard, guess) and not result.window.is_placed
+  claim result.follows_texts(old window, ledger, tentative, heard, guess, max_shift)
+  claim if old window == Window {} { result.window == Window {} }
+  claim if (old window).covers_all(ledger) { result.window.covers_all(ledger) }
+
+  window.join(ledger, heard, guess, max_shift)
+  text = heard[..window.seam] + guess
+  parts = division.divide(text, window.seam, window.is_whole(ledger), ledger, tentative, max_shift)
+  Joined { window, text, parts }
+}
+
+fn by_places(
+  take window: Window,
+  ledger: Ledger,
+  tentative: [Tentative],
+  take placed: Placed,
+  max_shift: Wait,
+) -> Joined {
+  proved require placed.seam <= placed.text.size and are_in_order(placed.places, placed.text.size)
+
+  window.join_at(placed.seam, placed.kept)
+  parts = division.divide_placed(placed, window.from, ledger, tentative, max_shift)
+  Joined { window, text: placed.text, parts }
+}
+
+// The guess has a token in an old one's place, or the old ones end out of order before the window,
+// or a cut word's text comes again too late.
+pub spec fn may_go_by_places(
+  entries: [Entry],
+  tentative: [Tentative],
+  guess: [Token],
+  from: Duration,
+  max_shift: Duration,
+) -> Bool {
+  opaque
+  was = readings_of(entries) + tentative.map(each => each.token)
+  has_a_place_of(was, guess)
+    or is_any_overtaken(was, from)
+    or has_a_late_word(was + guess, entries, tentative, from, max_shift)
+}
+
+// What holds however the guess was joined to the old text, `was`.
+pub spec fn Joined.is_sound(
+  self,
+  before: Window,
+  ledger: Ledger,
+  tentative: [Tentative],
+  was: [Token],
+  guess: [Token],
+) -> Bool {
+  seam = @window.seam
+  size = ledger.readings().size
+  @window.from == before.from
+    and @window.reached == before.reached
+    and @window.closed == before.closed
+    and @window.closed_until == before.closed_until
+    and @window.behind <= @text.size
+    and is_woven(@text, seam, @window.kept, was, guess)
+    and (@window.is_placed or (@window.kept == [] and @text == was[..seam] + guess))
+    and @parts.fits(@text, seam, ledger.entries, tentative)
+    and (seam <= size or @parts.open() == size or is_any_back_in(ledger.entries, @text[seam..]))
+}
+
+// Where the seam and the end of the readings are, if the guess was joined by its texts.
+pub spec fn Joined.follows_texts(
+  self,
+  before: Window,
+  ledger: Ledger,
+  tentative: [Tentative],
+  was: [Token],
+  guess: [Token],
+  max_shift: Duration,
+) -> Bool {
+  (seam, open, is_whole) = (@window.seam, @parts.open(), @window.is_whole(ledger))
+  (@window.passed() >= before.passed() or is_heard_again(was, @window.passed(), guess, max_shift))
+    and (every at in before.edge()..was.size {
+      if is_taken_up(was[at], guess, before.from) { @window.edge() <= at }
+    })
+    and is_open_from(ledger.entries, tentative, @text, seam, is_whole, open)
+    and ((is_whole and are_confirmed(ledger.entries, guess))
+      or keeps_readings(ledger.entries, @text, open))
+    and (open <= seam
+      or takes_no_more(ledger.entries, tentative.map(each => each.token), @text, open))
+}
