@@ -184,10 +184,12 @@ fn ends_by_places(
     partners.push(if end > start { some(end - 1) } else { none })
   }
 
-  front = Ledger { ..ledger, entries: ledger.entries[..partners.size] }
-  var ends = front.ends_in(text, placed.seam, partners, 0s), stop = text.size
+  size = partners.size
+  partners.grow_to(ledger.entries.size, none)
+  var ends = ledger.ends_in(text, placed.seam, partners, 0s), stop = text.size
+  ends.truncate(size)
   for i in reverse 0..ends.size {
-    invariant ends.size == partners.size
+    invariant ends.size == size
       and are_ends(ends[..i], text.size)
       and are_ends(ends[i..], text.size)
     invariant stop <= text.size and every k in i..ends.size { stop <= ends[k] }

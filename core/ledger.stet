@@ -184,18 +184,28 @@ pub fn Ledger.without_first(self, count: Size) -> Ledger {
   claim result.forgotten == @forgotten + count and result.entries == @entries[count..]
   claim result.sums_up_forgotten(self)
 
-  var rest = copy self
-  rest.forget_first(count)
-  rest
+  Ledger {
+    forgotten: @forgotten + count,
+    forgotten_until: @heard_until_first(count),
+    entries: @entries[count..],
+    boundaries: @boundaries,
+  }
 }
 
 pub fn Ledger.forget_first(edit self, count: Size) {
   claim @forgotten == old @forgotten + count and @entries == (old @entries)[count..]
   claim @sums_up_forgotten(old self)
 
-  for entry in @entries[..count] { @forgotten_until = max(@forgotten_until, entry.heard_until) }
+  @forgotten_until = @heard_until_first(count)
   @entries.remove_range(0, count)
   @forgotten += count
+}
+
+// The latest time until which a forgotten token, or one of the first `count` others, was heard.
+fn Ledger.heard_until_first(self, count: Size) -> Duration {
+  var until = @forgotten_until
+  for entry in @entries[..count] { until = max(until, entry.heard_until) }
+  until
 }
 
 pub fn Ledger.add(edit self, tokens: [Token]) {

@@ -212,23 +212,20 @@ fn Earlier.place(
 
   (heard, from) = (@heard, @window.from)
 
-  // No token after all those that haven't moved is an old one, unless it has that one's place.
-  end = if partners.filter_map(partner => partner).last() is some(last) {
-    last + 1
-  } else {
-    guess.size
-  }
+  // Most new tokens start too late to be an old one, and needn't be compared with each.
+  reach = (heard.max_by(each => each.end)?.end else from) + max(max_shift, place_tolerance)
+  near = (guess.find_last_where(each => each.start <= reach) else -1) + 1
 
-  pair_up(edit partners, guess.size, (at, i) => is_in_own_place(heard[at], guess[i], from))
-  pair_up(edit partners, guess.size, (at, i) => guess[i].has_place_of(heard[at]))
+  // No token after all those that haven't moved is an old one, unless it has that one's place.
+  end = if partners.filter_map(partner => partner).last() is some(last) { last + 1 } else { near }
+  pair_up(edit partners, near, (at, i) => is_in_own_place(heard[at], guess[i], from))
+  pair_up(edit partners, near, (at, i) => guess[i].has_place_of(heard[at]))
   steady_from = partners.filter_map(partner => partner).first() else guess.size
 
-  committed = @entries.flat_map(entry => List.filled(entry.reading.size, entry.token))
   pair_up(edit partners, end, (at, i) => {
     at < size
       and guess[i].is_in_time_of(heard[at])
-      and (guess[i].is_like(heard[at])
-        or (committed.get(at) is some(word) and guess[i].is_like(word)))
+      and (guess[i].is_like(heard[at]) or @was_committed_as(at, guess[i]))
   })
 
   pair_up(edit partners, end, (at, i) => {
@@ -239,6 +236,17 @@ fn Earlier.place(
 
   pair_up(edit partners, end, (at, i) => at < size and is_respelling(heard[..=at], guess[i], from))
   @weave(partners[..size], guess, steady_from)
+}
+
+// Whether heard[at] is in the reading of a word that's like this token.
+fn Earlier.was_committed_as(self, at: Size, token: Token) -> Bool {
+  var end = 0
+  for entry in @entries {
+    end += entry.reading.size
+    if at < end { return token.is_like(entry.token) }
+  }
+
+  false
 }
 
 // Puts the old tokens that stay back among those of the guess, each as early as its order allows.
