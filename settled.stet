@@ -207,17 +207,18 @@ pub fn Settler.offer(edit self, guess: Guess, now: Duration) -> Update fails Ref
   // rules say, and all that follows them is committed or tentative.
   claim if succeeds {
     open = @spelled().size - open_tokens(result).size
-    open >= 0
-      and open_tokens(result) == @spelled()[open..]
-      and (@window.is_placed
-        or division.is_open_from(
-          before.entries_left_in(self),
-          before.tentative,
-          @spelled(),
-          @window.seam,
-          @window.is_whole(@ledger),
-          open,
-        ))
+    open >= 0 and open_tokens(result) == @spelled()[open..]
+  }
+
+  claim if succeeds and not @window.is_placed {
+    division.is_open_from(
+      before.entries_left_in(self),
+      before.tentative,
+      @spelled(),
+      @window.seam,
+      @window.is_whole(@ledger),
+      @spelled().size - open_tokens(result).size,
+    )
   }
 
   // What came in a correction isn't released too: while the text has the words of the readings,
@@ -347,6 +348,8 @@ pub fn Settler.offer(edit self, guess: Guess, now: Duration) -> Update fails Ref
   spec remembered = @ledger.entries
   @absorb(taken, latest, now)
   spec readings = @ledger.readings().size
+  spec text = @spelled()
+  spec is_whole = @window.is_whole(@ledger)
   spec revised = @ledger.entries
   spec counted = @holding
   occasion = Occasion {
@@ -361,6 +364,15 @@ pub fn Settler.offer(edit self, guess: Guess, now: Duration) -> Update fails Ref
   // Without this step, it takes a long search to show where the readings end.
   prove before.entries_left_in(self) == remembered
     and @spelled().size - committed.size - @tentative.size == readings
+    and @spelled() == text
+    and @window.is_whole(@ledger) == is_whole
+
+  // The same goes for carrying these over from before the commit.
+  prove @window.is_placed
+    or division.is_open_from(remembered, before.tentative, text, @window.seam, is_whole, readings)
+  prove @window.is_placed
+    or readings <= @window.seam
+    or division.takes_no_more(remembered, before.tentative.map(each => each.token), text, readings)
   corrections = @holding.release(occasion)
   proof holding.hearing_shows_nothing(
     before.holding, counted, remembered, revised, @ledger.forgotten, @window, now,
@@ -793,6 +805,7 @@ fn Settler.commit(edit self, occasion: Occasion) -> List<Committed> {
   claim result.map(each => each.token) + @tentative.map(each => each.token)
     == (old @tentative).map(each => each.token)
   claim release.is_front_of(result, old @tentative, @tentative)
+  claim if occasion.is_final { @tentative.size == 0 }
 
   committed = occasion.release(edit @tentative, @ledger.count())
   @ledger.add(committed.map(each => each.token))

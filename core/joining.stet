@@ -60,6 +60,11 @@ pub fn join(
     ),
   }
 
+  // Without this step, it takes a long search to show that a segment keeps nothing from before it.
+  prove if window.covers_all(ledger) and (was.size == 0 or every each in latest { each }) {
+    earlier.staying == 0
+  }
+
   if earlier.place_unmoved(guess, max_shift) is some(placed) {
     return by_places(window, ledger, tentative, placed, max_shift)
   }

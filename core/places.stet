@@ -266,9 +266,6 @@ fn Earlier.weave(self, partners: [Size?], guess: [Token], steady_from: Size) -> 
   for at in seam..partners.size {
     invariant places.size == at and are_in_order(places, text.size) and next <= guess.size
     invariant without(text, kept) == @heard[..seam] + guess[..next]
-    invariant seam + kept.size <= min(at, @staying)
-    invariant text.size == seam + kept.size + next and text[..seam] == @heard[..seam]
-    invariant every each in text { @heard.has(each) or guess.has(each) }
     invariant every each in kept { seam <= each < text.size and @heard.has(text[each]) }
 
     was = @heard[at]
