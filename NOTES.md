@@ -53,6 +53,7 @@
 - A word has moved only as far as both of its ends have. One that takes in a pause hasn't moved.
 - A tentative token keeps its count and age however far it moves, if the tentative texts are all the same.
 - For whether a guess has moved, a cut word that was heard from the window's start needn't come again. A word that ends at about `from` counts as cut, if a guess of that window begins with it.
+- A cut word that's listed after the words that haven't moved is still known by its own place. So a new token that has just the span that the window leaves of it is taken for it, if the guess lacks it.
 - A cut token is kept like a passed one if a guess lacks it, and has an earlier token that ends over 50 ms later.
 - A new token that a guess lists before one that it hears again stays before that one, and so before any passed tokens that follow it.
 - A word that has grown since it committed is respelled by a token that starts by the middle of its committed length, or that's the first in its time and covers most of it. Other tokens in the time that it grew into are new.

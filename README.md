@@ -55,13 +55,23 @@ A final guess doesn't start a new sequence by itself. If you leave `from` at 0s 
 
 **Refusals.** A call fails, and changes nothing, if `now` or `from` goes back, or a token ends before it starts or before `from`. That goes by the guess as you gave it, including any tokens that would be left out.
 
-**A respelled word.** If a guess respells a committed word where it stands, and still has the tentative words with the same texts and times (give or take 50 ms), that's a correction of that word alone. The tentative words keep their records and commit in their turn, even if a later word has the old spelling. But a guess that begins with all the committed texts is taken at its word.
+**A respelled word.** If a guess respells a committed word where it stands, and still has the tentative words with the same texts and times (give or take 50 ms), that's a correction of that word alone. The tentative words keep their records and commit in their turn, even if a later word has the old spelling. But a guess that begins with all the committed texts is taken at its word. A guess that only respells a committed word, in the span where it was last heard, releases no word for it, however that span has changed since it committed.
 
 **A new segment.** If the next guess after a final one has a later `from`, which is at or after the end of every committed word as it was last heard, the earlier words are closed. No token of that guess or a later one is taken for a closed word, and no closed word is corrected again. So segments that each end in a final guess, and don't overlap, release just the words that each would release alone.
 
 A segment often begins by hearing the last closed word again. So the guess that closes words, and every later one, is taken as if it lacked the tokens at its front whose middles are before the latest end of a closed word, whatever their texts. A closed word of no length that comes again at the same time isn't before its own end, so it's new.
 
+**A window from `final_until`.** Words are also closed if the next guess after one with `final_until` has a later `from` that's at or after that time ([below](#a-guess-thats-final-up-to-a-time)).
+
 **A word that the window cuts.** When `from` moves past the start of a word, and the guess has neither that word nor anything in its time, the word is kept. A committed one keeps its reading. A tentative one gains no guess, and commits in its turn. If the guess has the word again, or another spelling that covers most of it and isn't a scrap, that takes its place.
+
+Times can't always tell a cut word from an equal one, so two rules decide, ahead of those under "Moved, or said again?".
+- If the last guess had words that start at or after this `from`, and this guess has them all, in order, with the same texts and times (give or take 50 ms), it hasn't moved. Those tokens are those words, and no token after them is the cut word or an earlier one. **The limit is that equal words which really moved into each other's places may be released again.**
+- A token that starts more than `max_shift` after the cut word's end is that word only if it comes back with the next one.
+
+So if your recognizer is never wrong, and each window has a whole word of the last guess, you get every word once and in order, wherever the window starts.
+
+**Going back to cross a t.** A token can end after later ones in the list. Those that `from` has wholly passed keep their places and readings when the earlier one is heard again, and new tokens come after them all. So if the "t" of "ten" ends last, and a window has just "t" and "s", the text is "t e n s". The "t" gains a guess, and the passed letters don't. If it's respelled, the new spelling takes the place of that one token, as a correction if it's committed, and the passed ones still stay.
 
 **Scraps.** A window that begins late in "recognize" may hear "nice". A guess is taken as if it lacked such scraps. Take a word, committed or tentative, whose start `from` has passed by more than 50 ms, in this guess or an earlier one. A token is a scrap of it if all of these hold:
 - It starts at or after `from`, and before the word's end as last heard.
@@ -72,15 +82,15 @@ A segment often begins by hearing the last closed word again. So the guess that 
 The limit is that scraps aren't left out of a guess whose other words show that it has moved by more than 50 ms. There one can be released, or replace its word. The guess has moved if a would-be scrap is followed by a remembered word from inside the window, and no later token is a remembered word within 50 ms of where it was. And if times wander, a last sliver can start after its word was last heard to end, and is then a new word.
 
 **Moved, or said again?** Tokens are recognized mainly by their text and order, so a whole guess can move by any amount. Words that `from` has passed can come back from further than `max_shift` only with the next word, and only while they're remembered. Where neither that nor the rules above decide, it remains a guess: a word that's within `policy.max_shift` (500 ms) of a committed one that the guess lacks is taken to be that word. A repeat is taken to be worse than a loss, so in doubt, new words may go into a correction.
-- A word that's really said twice, on both sides of a new `from`, is released once if there was no final guess, or if `from` overlaps a committed word.
+- A word that's really said twice, on both sides of a new `from`, is released once unless the first was closed, or the guess also has a word of the last one from inside the window.
 - If a committed word is dropped, or is replaced and no word after it keeps its place, a later word with its text can be taken for it. The words up to that one then arrive as a correction. A close spelling in the word's own place, such as "two" for "to", prevents that, unless the old spelling comes right next.
 - If a guess revises committed words and also moves equal words into each other's places, they can look as if they had stayed, and one can be released again.
 - A word that moves by more than `max_shift` while the words around it change too can look new and be released again, as when many words are inserted before it. A move of the whole guess doesn't count toward that, if it shows in a word that comes only once and keeps its position in the list.
-- A word that's respelled can be released again if its middle is no longer in its old span, as when "recog" grows into "recognize". Give an unfinished word `is_boundary: false`.
+- A word that's respelled can be released again if its middle is in neither the span that it committed with nor the one where it was last heard, as when "recog" grows into "recognize". Give an unfinished word `is_boundary: false`.
 - So can a word that has moved into a window, if the guess has a new word before it.
 - A word just inside a window is deleted if the guess lacks it and mishears the next.
 
-**Cost.** Committed tokens are forgotten once `from` has passed them, and a held correction once it's released. A guess of 30 words takes 15 to 30 µs. With `from` at 0s nothing is forgotten, and the cost is the length times the number of disagreements: for an hour of speech, up to 15 ms with a few, 0.3 s with 1 word in 20, and 1.5 s and 150 MB if every word differs. bench/main.stet measures these.
+**Cost.** Committed tokens are forgotten once `from` has passed them, and a held correction once it's released. A guess of 30 words takes 10 to 30 µs. With `from` at 0s nothing is forgotten, and the cost is the length times the number of disagreements: for an hour of speech, up to 15 ms with a few, 0.3 s with 1 word in 20, and 1.5 s and 150 MB if every word differs. A token that reaches into the window keeps all later ones from being forgotten, and if it spans an hour of them, a guess can take 4 s. bench/main.stet measures these.
 
 ## Holding corrections
 By default each correction is sent at once, so corrected captions flicker as much as the recognizer does. Raise `correction_guesses` or `correction_age` to hold each one until it has settled. This is demo/held/main.stet:
@@ -152,16 +162,19 @@ Each is given `:agreement` if it has that, and otherwise `:final_guess`. What en
 
 **Order and groups come first.** A token still waits behind an earlier one that ends after `final_until` and has no reason. A correction still waits for its whole group, so if "the cat" becomes "a cap", and only "a" ends by that time, both stay held unless "cap" has a reason too.
 
-`final_until` speaks for its own call alone, so give it again with each guess that it's true of. It may be any time, even one before `from`, after `now` or earlier than the last, and never causes a refusal. It doesn't lead to closing, and later guesses can still correct the words that it committed. With `is_final`, it makes no difference.
+`final_until` releases words in its own call alone, so give it again with each guess that it's true of. It may be any time, even one before `from`, after `now` or earlier than the last, and never causes a refusal. With `is_final`, it makes no difference.
+
+**Closing.** If the next guess has a later `from` that's at or after `final_until`, the committed words that end by it, as last heard, are closed, up to the first that doesn't. They're treated like the words before a new segment, except that a correction that's already held for one is still released in its turn. Later words keep their records, and can still be corrected. So can the words that `final_until` committed, until they're closed.
 
 ## What's proved
-**It isn't proved that no word is ever repeated or lost.** That depends on telling which token of a new guess is which earlier word, and on where a window's guess joins the earlier words. Both are proved only in the cases below. REVIEWS.md has guesses that repeat or lose a word where `from` falls among equal words.
+**It isn't proved that no word is ever repeated or lost.** That depends on telling which token of a new guess is which earlier word, and on where a window's guess joins the earlier words. Both are proved only in the cases below. REVIEWS.md has guesses that still lose one: bug 3 of its first review, and bugs 2 and 4 of its second.
 
 The rules hold for every call that returns. The claims are on `offer` and `tick` in settled.stet, and in proved.stet. They use these terms:
 - *The guess* is the one that you gave, without the tokens that are left out of it.
 - *The text* is the latest readings of the committed words, held or not, followed by the tentative tokens. Forgotten words aren't part of it.
 - A token is *open* if the update gives it as committed or tentative. The rest of the text is in the readings of earlier words.
 - A token is *unchanged* if it has the same text, and its times are within 50 ms of what they were.
+- A guess is *joined by places* if it's a window's, and it hasn't moved and `from` cuts a word, or it only respells a committed word, or going by its texts would lose a passed token or take a far one for a cut word. Other guesses are *joined by texts*.
 
 **Releases**
 - Committed tokens are numbered consecutively, and none is withdrawn or changes its text or its number.
@@ -184,38 +197,42 @@ The rules hold for every call that returns. The claims are on `offer` and `tick`
 - With the default `correction_guesses` and `correction_age`, nothing is held. Each reading whose texts change gets a correction at once, by agreement.
 
 **The text, in segments and windows**
-- The new text is a beginning of the old one, followed by exactly the guess. Tokens commit from its front, so none commits ahead of an earlier tentative one.
+- The new text is a beginning of the old one, followed by exactly the guess. If that's joined by places, it can have tokens of the old text kept among its own. Tokens commit from its front, so none commits ahead of an earlier tentative one.
+- A guess is joined by places only if `from` is after 0s, and it has a token in an old one's place, or a passed or cut token comes after one that ends later, or the text of a word that started by 50 ms after `from` comes more than `max_shift` after it.
 - From 0s, the text is exactly the guess. So it is in a segment that closed the one before and keeps its `from`, until a guess has a scrap.
 - Tokens at the front that `from` has wholly passed stay in the text, unless a guess seems to hear one of them again. Then that token, and all that follow it, can be replaced. A guess seems to hear a token again if it:
   - begins in the token's time, or has the same word in that time
   - begins with the same word within `max_shift`, even if that was really said again
-  - begins with that word and the next, at any time.
-- A reading that stays from before the window loses no token. A tentative token that stays is still open, unless the guess has a committed word that was missing from its own reading.
-- If the text begins with the words of the readings, at any times, those tokens aren't released as new words. The exception is a guess that begins with all the committed texts that aren't closed.
-- If a guess begins with an unchanged token of the last one, the old copy doesn't stay as well. That's for a token that lasts some time, is mostly inside the window and wasn't passed by an earlier one, in a guess that closes nothing.
+  - begins with that word and the next, at any time
+  - is joined by places, and anywhere has a token in its time, or the same word within `max_shift` or with the same end.
+- A reading that stays from before the window loses no token. A tentative token that stays is still open, unless the text after it has a committed word that was missing from its own reading.
+- If a guess is joined by texts, and the text begins with the words of the readings, at any times, those tokens aren't released as new words. The exception is a guess that begins with all the committed texts that aren't closed.
+- If a guess begins with an unchanged token of the last one, the old copy doesn't stay as well. That's for a token that lasts some time, is mostly inside the window and wasn't passed by an earlier one, in a guess that's joined by texts and closes nothing.
 
 **What's left out of a guess**
 - Only tokens at its front are left out, and none from 0s.
 - Once words are closed, what remains of a guess never begins with a token whose middle is before the latest end of one.
-- What remains doesn't begin with a scrap, in the plainest case. That's when the scrap is like no remembered word, its word was last heard to start over 50 ms before `from`, and the guess closes nothing. Also, no token of the guess may be like a word of the text that's over 50 ms away, so this often says nothing when words repeat.
+- What remains doesn't begin with a scrap, in the plainest case. That's when the scrap is like no remembered word, its word was last heard to start over 50 ms before `from`, and isn't closed. Also, no token of the guess may be like a word of the text that's over 50 ms away, so this often says nothing when words repeat.
 - A token is left out only for one of these reasons:
   - Its middle is before the latest end of a closed word.
   - It's remembered as a scrap of the last guess.
   - It starts between `from` and the end of a different remembered word, ends at most 50 ms after that, and isn't a word of the text within `max_shift`.
 
-**When new words stay out of corrections.** In four cases, the readings take just the committed words' part of the new text, and all the rest is open. That's if no tentative token stays from before the window. The first case wins if another applies too.
+**When new words stay out of corrections.** In five cases, the readings take just the committed words' part of the new text, and all the rest is open. That's if the guess is joined by texts, and no tentative token stays from before the window. The first case wins if another applies too.
 1. The text begins with the committed texts, at any times. In a window, each reading that stays has to be a single word, and the text mustn't also begin with longer readings.
 2. The text has just the same words as before, spelled the same, at any times.
-3. The text has the readings word for word, each as it was or respelled in its own time, and then more. No word has taken another's old spelling. The first tentative word is unchanged, or else the last committed word is, and doesn't come twice in a row.
-4. The text has the words of the readings, at any times, and none of them stays from before the window. They end with the last committed word, or the first tentative one follows them.
+3. The text is unchanged, but for one token of a reading that's respelled in its place.
+4. The text has the readings word for word, each as it was or respelled in its own time, and then more. No word has taken another's old spelling. The first tentative word is unchanged, or else the last committed word is, and doesn't come twice in a row.
+5. The text has the words of the readings, at any times, and none of them stays from before the window. They end with the last committed word, or the first tentative one follows them.
 
 The last two don't cover a guess in which a missing committed word has come back, or a later token is a committed word in its old place.
 
-For any other guess, there's only a limit on how far the corrections reach, and it's loose when words repeat. The last token that they take is a committed word, is a word of a reading or in the time of one, or is no later than a committed word could have moved. That goes by the furthest that any word seems to have moved.
+For any other guess that's joined by texts, there's only a limit on how far the corrections reach, and it's loose when words repeat. The last token that they take is a committed word, is a word of a reading or in the time of one, or is no later than a committed word could have moved, at the length that it committed with or has grown to. That goes by the furthest that any word seems to have moved.
 
 **Closing and forgetting**
-- Unless a guess closes them, committed tokens are forgotten only up to one that ended at least `max_shift` before `from`, as did its latest reading.
-- A guess that closes the earlier words is all open, and neither it nor a later one corrects them.
+- Beyond those that a guess closes, committed tokens are forgotten only up to one that ended at least `max_shift` before `from`, as did its latest reading.
+- A guess that closes the earlier words after a final one is all open, and neither it nor a later one corrects them.
+- `final_until` closes the words that "Closing" gives, and they're forgotten. No guess gives a forgotten word a new reading, so any correction of one was already held.
 - For closing, a word was last heard where its latest reading that wasn't empty ends, even if the word has been forgotten.
 - So after a final guess, one with a later `from` closes the words if every earlier guess's tokens had ended by that `from`. It doesn't if a token of the final guess ends later.
 
@@ -225,15 +242,16 @@ For any other guess, there's only a limit on how far the corrections reach, and 
 - That `final_until` changes only what its call releases, and nothing with `is_final`. All that's proved holds with any `final_until` or none, but no proof compares two such calls.
 - Where a word started when it was last heard, for counting a held deletion.
 - Which token is which in any guess that the proofs don't cover, such as one that both revises committed words and moves them, or splits, joins or drops them. That includes that no word is repeated or lost there, and that a token keeps its record when it moves by more than 50 ms or one before it changes.
+- Which token is which in a guess that's joined by places, and that a guess is joined that way when it should be. That includes both rules for a cut word, that passed tokens stay after an earlier one that's heard again, and that a respelling in a window releases no word. Nothing is proved of how far such a guess's corrections reach.
 - Just where a window's guess joins the text before it, even if it begins with an unchanged token. The proofs only set limits on that, and a wrong join can repeat or lose a word.
 - The rest of the rule on scraps: that a word stays cut once it's heard from the window's start, that a word which isn't cut has none, that the tokens remembered as the last guess's scraps really were, and when a guess counts as moved.
 - That a word which the window cuts in two is kept, that a segment goes on just as it would alone, and that old tokens do get forgotten.
 
-The tests use examples, senseless generated guesses, and made-up recognizers that respell, mishear, drop and move words whose truth is known. With words that are all different and stay in place, they allow no repeated, reordered or lost word, and with inserted noises no text twice. If such words commit early, they allow one to come again respelled, as below. Other tests start a window anywhere in a word, caption through a fixed window that hears scraps, begin a segment with a closed word, and offer the same revisions with and without jumps in time. Held corrections are compared with a slow model, and with a settler that holds nothing. What `final_until` releases is compared with slow models, and with the same call without it. Some indexes and counts are checked at run time.
+The tests use examples, senseless generated guesses, and made-up recognizers that respell, mishear, drop and move words whose truth is known. With words that are all different and stay in place, they allow no repeated, reordered or lost word, and with inserted noises no text twice. If such words commit early, they allow one to come again respelled, as below. Other tests start a window anywhere in a word, caption through a fixed window that hears scraps, begin a segment with a closed word, follow a recognizer that's never wrong through windows that start anywhere among equal words, cross and add letters, respell words whose spans keep changing, and offer the same revisions with and without jumps in time. Held corrections are compared with a slow model, and with a settler that holds nothing. What `final_until` releases is compared with slow models, and with the same call without it. After it closes words, a settler is compared with one that never heard them. Some indexes and counts are checked at run time.
 
 ## Where it's only a guess
 There the tests count the errors on fixed runs, and fail if a count changes. The tables are at the ends of tests/recognizer.tests and tests/moved_digits.tests.
 - A recognizer that mishears 15% of the words in every guess, and drops 15%, has 2 or 3 in 100 dictated digits released again or out of turn, and up to 5 in 100 of "yes" and "no". With words that are all different and also move, it's about 1 in 4,000.
-- If that recognizer's words commit early, by `final_until` or a short `max_delay`, one can be released again in another spelling even though they're all different and stay in place. In a trial of 160,000 words that happened once. The tests have one such run.
+- If that recognizer's words commit early, by `final_until` or a short `max_delay`, one can be released again in another spelling even though they're all different and stay in place. In a trial of 160,000 words that happened once. The remembered spans drift in a run of mistakes, and the tests have one such run.
 - One guess that changes a digit to another and also moves, in a dictation with only three different digits, gets 0.3 to 1.2 words wrong on average.
 - In a window whose guesses move later by up to 400 ms, a word that `from` seems not to have passed can look deleted. About 1 word in 11 then goes missing from the corrected text, or 1 in 7 digits, or over 1 in 4 of "yes" and "no", though at most about 3 in 100 are lost from what's released.

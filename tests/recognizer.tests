@@ -269,8 +269,7 @@ test "final_until loses no word, and releases those that as short a delay would"
 }
 
 // A misheard word's span follows its neighbor's, and so can drift and pass that on. In this run the
-// drift is 180 ms, and "33" is released again in a wrong spelling. It's an open question in
-// NOTES.md.
+// drift is 180 ms, and "33" is released again in a wrong spelling. README.md gives that limit.
 test "a word that's committed early can come again, respelled, in a run of mistakes" {
   (faults, max_delay) = each((Faults { ..mistakes, final_lag: 550ms }, 2s), (mistakes, 550ms))
   run = listen(different_words(), faults, u64.max_value(), max_delay)
