@@ -884,10 +884,17 @@ data Model { policy: Policy, words: List<ModelWord> = [] }
 
 // `plain` holds nothing, and has just taken these tokens of a guess.
 fn Model.hear(edit self, plain: Settler, taken: [Token], from: Duration, now: Duration) {
+  // They're at the end of the text, though old ones may be among them.
+  var own = List<Int>(), end = 0
+  for at, token in reverse plain.heard() {
+    if own.size < taken.size and token == taken[taken.size - 1 - own.size] { own.push(at) }
+  }
+
   for index, edit word in @words {
     was = copy word
     if plain.ledger.entries.get(index - plain.ledger.forgotten) is some(entry) {
       word.reading = entry.reading
+      end += entry.reading.size
 
       // Which of several tokens starts the word is left to the examples.
       if word.reading.size > 1 { word.last_start = entry.heard_from }
@@ -898,7 +905,7 @@ fn Model.hear(edit self, plain: Settler, taken: [Token], from: Duration, now: Du
     is_heard = if word.reading.is_empty() {
       from <= word.last_start + 50ms
     } else {
-      index >= plain.ledger.forgotten and word.reading.any(token => taken.has(token))
+      index >= plain.ledger.forgotten and own.any(at => end - word.reading.size <= at < end)
     }
 
     if not was.is_held() { word.began = now }
@@ -986,7 +993,7 @@ fn rendering(i: Int, edit rng: random.Rng) -> List<Token> {
   }
 }
 
-test "held corrections agree with the model, and change no other word" (seed: u64) {
+fn compare_with_model(seed: u64) {
   var rng = random.new(seed)
   plain_policy = Policy {
     guesses: 1 + rng.below(2),
@@ -1038,6 +1045,14 @@ test "held corrections agree with the model, and change no other word" (seed: u6
   }
 }
 
+test "held corrections agree with the model, and change no other word" (seed: u64) {
+  compare_with_model(seed)
+}
+
+test "a run in which the guess has a token just like one that's kept" {
+  compare_with_model(4509477853371899511)
+}
+
 type Tenths = Int where 0 <= it <= 12
 type Spelling = a | b | c
 
@@ -1062,6 +1077,7 @@ test "after any guesses, one that only respells a committed word releases none" 
       .filter(entry => entry.reading.size == 1)
       .flat_map(entry => entry.reading)
       .filter(word => tokens.count(token => token == word) == 1)
+      .filter(word => settler.heard().count(token => token == word) == 1)
     if words.is_empty() { continue }
 
     word = words[Int(choice) % words.size]
@@ -1074,6 +1090,12 @@ test "after any guesses, one that only respells a committed word releases none" 
     // If the new spelling is a scrap, the guess is taken to lack the word instead.
     guess = Guess { from, tokens: respelled }
     if settler.left_out(guess) != settler.left_out(Guess { from, tokens }) { continue }
+
+    // One that's taken at its word can free what other readings have, but not the respelling.
+    if from == 0s and settler.ledger.is_confirmed_by(respelled) {
+      expect tokens.find(word) is some(at) and at < settler.ledger.entries.size
+      continue
+    }
 
     var next = copy settler
     update = next.offer(guess, 0s)

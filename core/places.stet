@@ -52,12 +52,15 @@ pub fn Earlier.place_unmoved(self, guess: [Token], max_shift: Duration) -> Place
     placed.is_made_of(self, guess, max_shift) and has_a_place_of(@heard, guess)
   }
 
-  if @find_sent_again(guess) is some(partners) {
+  // Going by texts could undo what the places of the very same guess showed.
+  is_any_cut = @is_any_cut(guess)
+  if @find_sent_again(guess, may_be_same: is_any_cut or @window.is_placed) is some(partners) {
     return @place(partners, @heard.size, guess, max_shift)
   }
 
+  if not is_any_cut { return none }
+
   // A cut word that was heard from the window's start only seems to be inside it.
-  if not @is_any_cut(guess) { return none }
   from = @window.from
   partners = try (@find_unchanged(at => @heard[at].start >= from and not @are_cut[at], guess)
     else @find_unchanged(at => @heard[at].start >= from, guess))
@@ -108,6 +111,10 @@ pub fn Earlier.place_reached(self, guess: [Token], max_shift: Duration) -> Place
   proved require max_shift >= 0s
   claim result.is_made_of(self, guess, max_shift)
 
+  if @find_sent_again(guess, may_be_same: true) is some(partners) {
+    return @place(partners, @heard.size, guess, max_shift)
+  }
+
   last = @heard.find_last_where(each => each.start < @window.from) else -1
   least = max(@staying, max(last, @are_cut.find_last_where(is_cut => is_cut) else -1) + 1)
   var size: Size = 0
@@ -118,9 +125,9 @@ pub fn Earlier.place_reached(self, guess: [Token], max_shift: Duration) -> Place
   @place(List.filled<Size?>(@heard.size, none), max(size, least), guess, max_shift)
 }
 
-// Where the guess has the last one's tokens, if it only respells a committed word. So too if it's
-// the very same as one that was placed, since going by text could undo that.
-fn Earlier.find_sent_again(self, guess: [Token]) -> List<Size?>? {
+// Where the guess has the last one's tokens, if it only respells a committed word, or is the very
+// same and may be.
+fn Earlier.find_sent_again(self, guess: [Token], may_be_same: Bool) -> List<Size?>? {
   claim if result is some(partners) {
     @are_matched(partners, guess, 0s) and has_a_place_of(@heard, guess)
   }
@@ -130,21 +137,27 @@ fn Earlier.find_sent_again(self, guess: [Token]) -> List<Size?>? {
 
   last = positions.map(at => @heard[at])
   open = @entries.sum(entry => entry.reading.size)
-  is_respelled = anchor.only_respells(guess, last, positions.count(at => at < open))
-    and not have_same_texts(guess, last)
-  if not (is_respelled or (@window.is_placed and guess == last)) { return none }
 
-  // What looks like a respelling can be a word that was kept, and is heard again.
-  if any i, token in guess {
-    token.text != last[i].text and any at, was in @heard {
-      not @are_latest[at] and is_in_own_place(was, token, @window.from)
-    }
-  } {
-    return none
-  }
+  // Very short tokens are within 50 ms of their neighbors, but don't overlap them.
+  is_respelled = (guess[0].start < last[0].end or guess[0].start == last[0].start)
+    and anchor.only_respells(guess, last, positions.count(at => at < open))
+    and not have_same_texts(guess, last)
+  if not (is_respelled or (may_be_same and guess == last)) { return none }
 
   var partners = List.filled<Size?>(@heard.size, none)
-  for i, at in positions { partners[at] = i }
+  for i, at in positions {
+    // What looks like a respelling can be a word that was kept beside it, and is heard again.
+    start = if i == 0 { 0 } else { positions[i - 1] + 1 }
+    beside = @heard[start..positions.get(i + 1) else @heard.size]
+    kept = if guess[i].text == last[i].text {
+      none
+    } else {
+      beside.find_where(was => is_in_own_place(was, guess[i], @window.from))
+    }
+
+    partners[if kept is some(k) { start + k } else { at }] = i
+  }
+
   partners
 }
 

@@ -83,3 +83,11 @@ test "a run in which a word that ends at `from` comes and goes" {
 
   expect settler.tentative.map(each => each.token) == words
 }
+
+test "a run in which very short words are within 50 ms of each other's places" {
+  var settler = Settler.new()
+  words = timed("five 1000-1050, ten 1050-1100, ten 1100-1120")
+  _ = settler.offer(Guess { from: 0s, tokens: words[..2], is_final: true }, 0s)
+  update = settler.offer(Guess { from: 1050ms, tokens: words[1..] }, 0s)
+  expect update.corrections == [] and update.tentative.map(each => each.token) == words[2..]
+}

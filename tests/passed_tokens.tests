@@ -172,3 +172,30 @@ test "a cut letter that comes back isn't a respelling of another that ends with 
   for letter in ["f", "t"] { writing.offer(2s, "{letter} 1100-1500, e 1500-1900", 1100ms) }
   expect writing.is_just("t f e")
 }
+
+test "but a respelling that's like a cut letter further on is only a correction" {
+  var writing = Writing {}
+  writing.offer(2s, "f 100-1500, e 200-1700, t 600-1500", is_final: true)
+  for letter in ["f", "t"] { writing.offer(2s, "{letter} 1100-1500, e 200-1700", 1100ms) }
+  expect writing.viewer.readings == [["t"], ["e"], ["t"]] and writing.viewer.tentative == []
+}
+
+test "a guess that's like the tokens that were kept adds nothing when it's sent again" {
+  var writing = Writing { settler: Settler.new(Policy { guesses: 1, min_age: 0s, max_shift: 0s }) }
+  writing.offer(0s, "b 900-900, c 300-300, c 0-0, c 300-300")
+  for (from, line) in [
+    (100ms, "a 100-400"),
+    (200ms, ""),
+    (400ms, "c 400-400, a 400-400"),
+    (400ms, "a 700-700, b 700-700, c 700-700"),
+    (500ms, ""),
+  ] {
+    writing.offer(0s, line, from)
+  }
+
+  line = "a 500-600, a 1100-1100, c 500-500"
+  writing.offer(0s, line, 500ms, is_final: true)
+  before = copy writing.viewer
+  writing.offer(0s, line, 500ms, is_final: true)
+  expect writing.viewer == before
+}
