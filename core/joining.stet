@@ -56,7 +56,7 @@ pub fn join(
     are_latest,
     staying: max(
       max(window.reached_size(ledger, heard), window.behind),
-      are_latest.find(true) else are_latest.size,
+      (are_latest.find_last_where(is_latest => not is_latest) else -1) + 1,
     ),
   }
 

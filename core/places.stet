@@ -231,6 +231,10 @@ fn Earlier.place(
 
   // No token after all those that haven't moved is an old one, unless it has that one's place.
   end = if partners.filter_map(partner => partner).last() is some(last) { last + 1 } else { near }
+  pair_up(edit partners, near, (at, i) => {
+    guess[i].end == heard[at].end and is_in_own_place(heard[at], guess[i], from)
+  })
+
   pair_up(edit partners, near, (at, i) => is_in_own_place(heard[at], guess[i], from))
   pair_up(edit partners, near, (at, i) => guess[i].has_place_of(heard[at]))
   steady_from = partners.filter_map(partner => partner).first() else guess.size

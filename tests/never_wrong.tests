@@ -64,13 +64,18 @@ test "every word comes once and in order, wherever the window starts" (seed: u64
   expect_each_once(speech(edit rng), edit rng)
 }
 
-test "so does every letter, though the writer goes back to finish some" (seed: u64) {
-  var rng = random.new(seed), letters = speech(edit rng)
+fn handwriting(edit rng: random.Rng) -> List<Token> {
+  var letters = speech(edit rng)
   for edit letter in letters {
     if rng.below(4) == 0 { letter.end += steps(edit rng, 40) }
   }
 
-  expect_each_once(letters, edit rng)
+  letters
+}
+
+test "so does every letter, though the writer goes back to finish some" (seed: u64) {
+  var rng = random.new(seed)
+  expect_each_once(handwriting(edit rng), edit rng)
 }
 
 test "a run in which a word that ends at `from` comes and goes" {
@@ -90,4 +95,9 @@ test "a run in which very short words are within 50 ms of each other's places" {
   _ = settler.offer(Guess { from: 0s, tokens: words[..2], is_final: true }, 0s)
   update = settler.offer(Guess { from: 1050ms, tokens: words[1..] }, 0s)
   expect update.corrections == [] and update.tentative.map(each => each.token) == words[2..]
+}
+
+test "a run in which two cut letters end 50 ms apart, and only one of them is closed" {
+  var rng = random.new(15999123716656836340)
+  expect_each_once(handwriting(edit rng), edit rng)
 }

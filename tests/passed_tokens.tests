@@ -199,3 +199,10 @@ test "a guess that's like the tokens that were kept adds nothing when it's sent 
   writing.offer(0s, line, 500ms, is_final: true)
   expect writing.viewer == before
 }
+
+test "a dot that's written just where the window starts stays, however often the t is heard" {
+  var writing = Writing {}
+  writing.offer(2s, "t 600-1300, . 1200-1200")
+  for _ in 0..2 { writing.offer(2s, "t 1200-1300", 1200ms, is_final: true) }
+  expect writing.is_just("t .")
+}
