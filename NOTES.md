@@ -2,6 +2,7 @@
 
 ## Open questions about the spec
 - **Is a far-moved cut word new, even if the word before it has come along?** It is, since the rule asks for the next word. If "on the" is all that was heard, `from` cuts "the", and the guess has "on the" 3 s later, both are released again, as they are when `from` has passed them. Taking them for the old words would lose two digits of "five five … five five".
+- **Is a recognizer wrong if it first hears a word across `from`, and then drops it while `from` stays?** It's taken to be, so rule 19 doesn't apply and the word is deleted, as a segment's first word can be. That takes a word that no earlier window had.
 
 ## Rules that must always hold
 1. A word that I've been given is never taken back, and never changes its place.
@@ -10,7 +11,7 @@
 4. No word is released ahead of an earlier one that's still tentative.
 5. A release stops at a permitted boundary, unless a final guess, `final_until` or the maximum delay forces it.
 6. No word is held back once the rules allow its release.
-7. Nothing that the recognizer says is lost: the committed words, with their corrections and then their held readings put in, and then the tentative ones, spell its latest guess, together with what's kept from before its window. What's kept stays in its old order, so it comes before the guess unless that hears an earlier token again. That's the guess without the tokens that rules 10 and 12 leave out, and no other token may be left out.
+7. Nothing that the recognizer says is lost: the committed words, with their corrections and then their held readings put in, and then the tentative ones, spell its latest guess, together with what's kept from before its window. That's the guess without the tokens that rules 10 and 12 leave out, and no other token may be left out. What's kept stays in its old order, so it comes before the guess unless that hears an earlier token again.
 8. A word that the recognizer keeps in its place is released, even if a committed word before it is respelled.
 9. Segments that each end in a final guess, and don't overlap, release just the words that each would release alone.
 10. A closed word isn't released again when a later guess begins by hearing it in its old place.

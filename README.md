@@ -174,7 +174,7 @@ The rules hold for every call that returns. The claims are on `offer` and `tick`
 - *The text* is the latest readings of the committed words, held or not, followed by the tentative tokens. Forgotten words aren't part of it.
 - A token is *open* if the update gives it as committed or tentative. The rest of the text is in the readings of earlier words.
 - A token is *unchanged* if it has the same text, and its times are within 50 ms of what they were.
-- A guess is *joined by places* if it's a window's, and it hasn't moved and `from` cuts a word, or it only respells a committed word, or going by its texts would lose a passed token or take a far one for a cut word. Other guesses are *joined by texts*.
+- A guess is *joined by places* if it's a window's, and it hasn't moved and `from` cuts a word, or it only respells a committed word or repeats a guess that was joined that way, or going by its texts would lose a passed token or take a far one for a cut word. Other guesses are *joined by texts*.
 
 **Releases**
 - Committed tokens are numbered consecutively, and none is withdrawn or changes its text or its number.
