@@ -22,3 +22,10 @@ pub fn timed(line: Str) -> List<Token> {
     Token { text, start: 1ms * start, end: 1ms * end }
   })
 }
+
+// The letters of a written word, of which only the last is a boundary.
+pub fn written(line: Str, start: Duration = 0s) -> List<Token> {
+  var letters = spoken(line, start)
+  for edit letter in letters[..letters.size - 1] { letter.is_boundary = false }
+  letters
+}

@@ -15,7 +15,8 @@ fn Echo.of_word(self, last: Token) -> Token {
   Token { text: @word.name, start: last.start + delay, end: last.end + delay }
 }
 
-fn spoken(words: [(Word, Length)], start: Duration) -> List<Token> {
+// Each word has its own length, in ms.
+fn end_to_end(words: [(Word, Length)], start: Duration) -> List<Token> {
   var tokens = List<Token>(), end = start
   for (word, length) in words {
     tokens.push(Token { text: word.name, start: end, end: end + 1ms * length })
@@ -30,7 +31,7 @@ test "hearing a closed word in its old place makes no difference to any update" 
   last_word: (Word, Length),
   drafts: List<Draft>,
 ) {
-  closed = spoken(earlier + [last_word], 0s)
+  closed = end_to_end(earlier + [last_word], 0s)
   last = closed[earlier.size]
   var settler = Settler.new(Policy { min_age: 0s })
   (is_final, final_until) = each<(Bool, Duration?)>((true, none), (false, last.end))
@@ -40,7 +41,7 @@ test "hearing a closed word in its old place makes no difference to any update" 
   for draft in drafts {
     guess = Guess {
       from: last.end,
-      tokens: spoken(draft.words, last.end),
+      tokens: end_to_end(draft.words, last.end),
       is_final: draft.is_final,
     }
 
@@ -58,9 +59,9 @@ test "after final_until closes some words, the others go on as if those were nev
   later: List<(Word, Length)>,
   drafts: List<(Slide, Draft)>,
 ) {
-  closed = spoken(earlier + [last_word], 0s)
+  closed = end_to_end(earlier + [last_word], 0s)
   var from = closed[earlier.size].end
-  rest = spoken(later, from)
+  rest = end_to_end(later, from)
   policy = Policy { min_age: 0s, correction_guesses: each(1, 2) }
   var settler = Settler.new(policy), alone = Settler.new(policy)
   for _ in 0..each(1, 2) {
@@ -70,7 +71,7 @@ test "after final_until closes some words, the others go on as if those were nev
 
   for (slide, draft) in drafts {
     from += 1ms * slide
-    guess = Guess { from, tokens: spoken(draft.words, from), is_final: draft.is_final }
+    guess = Guess { from, tokens: end_to_end(draft.words, from), is_final: draft.is_final }
     var expected = alone.offer(guess, 0s)
     for edit each in expected.committed { each.index += closed.size }
     for edit each in expected.corrections { each.index += closed.size }

@@ -15,10 +15,6 @@ fn after(committed: [Token], from: Duration, line: Str) -> Viewer {
   viewer
 }
 
-fn Viewer.is_just(self, line: Str) -> Bool {
-  @committed.join(" ") == line and @readings == @committed.map(text => List.filled(1, text))
-}
-
 test "a digit isn't lost when the window cuts an equal one" {
   expect after(spoken("dial five five"), 400ms, "five 600-900, five 900-1200, six 1200-1500")
     .is_just("dial five five five six")

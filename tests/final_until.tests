@@ -1,7 +1,7 @@
 // Examples of guesses that are final up to a time. The times in the texts are in ms.
 
 import settled { Guess, Policy, Settler, Token, Update }
-import ../core/helpers { line_of, spoken, timed }
+import ../core/helpers { line_of, spoken, timed, written }
 
 const slow = Policy { guesses: 3, min_age: 0s, correction_guesses: 3 }
 
@@ -73,13 +73,6 @@ test "final_until comes before the maximum delay as a reason" {
   var settler = Settler.new(slow)
   expect settler.say(4600ms, "the cat sat", 300ms)
     == ["final_guess the 1@4600", "max_delay cat 1@4600", "tentative sat 1@4600"]
-}
-
-// The letters of a written word, of which only the last is a boundary.
-fn written(line: Str) -> List<Token> {
-  var letters = spoken(line)
-  for edit letter in letters[..letters.size - 1] { letter.is_boundary = false }
-  letters
 }
 
 test "final_until doesn't wait for a boundary" {

@@ -1,7 +1,7 @@
 // Examples of corrections that wait until they've settled. The times in the texts are in ms.
 
 import settled { Guess, Policy, Settler, Token, Update }
-import ../core/helpers { line_of, spoken, timed }
+import ../core/helpers { line_of, spoken, timed, written }
 
 const patient = Policy { guesses: 2, min_age: 0s, correction_guesses: 2, correction_age: 300ms }
 
@@ -188,13 +188,6 @@ test "a correction that's dropped no longer links its neighbors, or makes them o
   _ = settler.say(1200ms, "the cap sat")
   _ = settler.say(4900ms, "a cap sit")
   expect settler.say(5200ms, "a cat set") == ["agreement 0 the>a 2@4900", "held 2 sat>set 1@5200"]
-}
-
-// The letters of a written word, of which only the last is a boundary.
-fn written(line: Str, start: Duration = 0s) -> List<Token> {
-  var letters = spoken(line, start)
-  for edit letter in letters[..letters.size - 1] { letter.is_boundary = false }
-  letters
 }
 
 fn Settler.write(

@@ -2,7 +2,8 @@
 // only three different digits.
 
 import random
-import settled { Guess, Policy, Settler, Token }
+import settled { Guess, Policy, Settler }
+import ../core/helpers { spoken }
 import ./viewer { Viewer }
 
 const policy = Policy { guesses: 2, min_age: 0s, max_delay: 1000h }
@@ -23,25 +24,20 @@ fn dictation(edit rng: random.Rng) -> Dictation {
   Dictation { words, committed, heard }
 }
 
-fn spoken(words: [Text], start: Duration) -> List<Token> {
-  List.filled_by(words.size, i => {
-    Token { text: words[i], start: start + word_time * i, end: start + word_time * (i + 1) }
-  })
-}
-
 // The final guess has `spelling` for the word at `at`, and comes `move` later. If `first` isn't 0,
 // its window starts at that word. Returns how many words too many have then been released.
 fn Dictation.surplus(self, at: Size, spelling: Str, move: Duration, first: Size = 0) -> Int {
   var settler = Settler.new(policy), viewer = Viewer {}
   for size in [@committed, @heard] {
-    viewer.apply(settler.offer(Guess { from: 0s, tokens: spoken(@words[..size], lead_in) }, 0s))
+    tokens = spoken(@words[..size].join(" "), lead_in)
+    viewer.apply(settler.offer(Guess { from: 0s, tokens }, 0s))
   }
 
   var words = copy @words
   words[at] = spelling
   start = lead_in + word_time * first
   from = if first == 0 { 0s } else { start + min(move, 0s) }
-  tokens = spoken(words[first..], start + move)
+  tokens = spoken(words[first..].join(" "), start + move)
   viewer.apply(settler.offer(Guess { from, tokens, is_final: true }, 0s))
 
   // Whatever the answer, nothing is taken back, and the corrected text ends with the guess.

@@ -3,6 +3,7 @@
 
 import random
 import settled { Guess, Policy, Settler, Token }
+import ../core/helpers { spoken }
 import ./viewer { Viewer }
 
 const policy = Policy { guesses: 2, min_age: 0s, max_delay: 1000h }
@@ -11,13 +12,13 @@ const word_time = 300ms
 // This leaves room for a guess to move back.
 const lead_in = 1m
 
-// Inserts, drops, replaces or swaps words, or leaves them alone. A "" is a silence. The word "kept"
-// always comes second, so that every guess shows how far it has moved.
+// Inserts, drops, replaces or swaps words, or leaves them alone. A "_" is a silence. The word
+// "kept" always comes second, so that every guess shows how far it has moved.
 fn revise(edit words: List<Text>, draft: Int, may_swap: Bool, edit rng: random.Rng) {
   at = rng.below(words.size)
   if words[at] == "kept" { return }
   match rng.below(5) {
-    0 if at > 0 => words[at] = ""
+    0 if at > 0 => words[at] = "_"
     1 => words[at] = "r{draft}"
     2 if at > 0 => {
       for i in 0..=rng.below(4) { words.insert(at, "{draft}{i}") }
@@ -27,23 +28,15 @@ fn revise(edit words: List<Text>, draft: Int, may_swap: Bool, edit rng: random.R
   }
 }
 
-fn drafts(may_swap: Bool, edit rng: random.Rng) -> List<List<Text>> {
-  var words: List<Text> = ["first", "kept"], all = List<List<Text>>()
+fn drafts(may_swap: Bool, edit rng: random.Rng) -> List<Text> {
+  var words: List<Text> = ["first", "kept"], lines = List<Text>()
   for draft in 0..8 {
     if draft >= 2 { revise(edit words, draft, may_swap, edit rng) }
     if rng.below(2) == 0 { words.push("w{draft}") }
-    all.push(words)
+    lines.push(words.join(" "))
   }
 
-  all
-}
-
-fn spoken(words: [Text], start: Duration) -> List<Token> {
-  all = List.filled_by(words.size, i => {
-    Token { text: words[i], start: start + word_time * i, end: start + word_time * (i + 1) }
-  })
-
-  all.filter(token => token.text != "")
+  lines
 }
 
 // What a user sees if the guesses stay still, and if they jump by more than max_shift.
@@ -53,15 +46,15 @@ fn still_and_moved(seed: u64, from: Duration, may_swap: Bool) -> (Viewer, Viewer
   // With a later `from`, a word from before the window is still remembered.
   if from > 0s {
     for _ in 0..2 {
-      viewer.apply(still.offer(Guess { from: 0s, tokens: spoken(["passed"], 0s) }, 0s))
+      viewer.apply(still.offer(Guess { from: 0s, tokens: spoken("passed") }, 0s))
     }
   }
 
   var moving = copy still, moved_viewer = copy viewer
-  for words in drafts(may_swap, edit rng) {
+  for line in drafts(may_swap, edit rng) {
     move = 501ms * (rng.below(13) - 6)
-    viewer.apply(still.offer(Guess { from, tokens: spoken(words, lead_in) }, 0s))
-    moved_viewer.apply(moving.offer(Guess { from, tokens: spoken(words, lead_in + move) }, 0s))
+    viewer.apply(still.offer(Guess { from, tokens: spoken(line, lead_in) }, 0s))
+    moved_viewer.apply(moving.offer(Guess { from, tokens: spoken(line, lead_in + move) }, 0s))
   }
 
   (viewer, moved_viewer)
@@ -94,8 +87,8 @@ test "nor does it whether a word's span takes in the pause after it" (
   }
 
   var settler = Settler.new(policy)
-  _ = settler.offer(Guess { from: 0s, tokens: first + spoken(["cat"], start), is_final: true }, 0s)
-  update = settler.offer(Guess { from: 0s, tokens: second + spoken(["dog", "sat"], start) }, 0s)
+  _ = settler.offer(Guess { from: 0s, tokens: first + spoken("cat", start), is_final: true }, 0s)
+  update = settler.offer(Guess { from: 0s, tokens: second + spoken("dog sat", start) }, 0s)
   expect update.tentative.map(each => each.token.text) == ["sat"]
 }
 

@@ -11,11 +11,6 @@ fn Writing.offer(edit self, now: Duration, line: Str, from: Duration = 0s, is_fi
   @viewer.apply(@settler.offer(Guess { from, tokens: timed(line), is_final }, now))
 }
 
-fn Writing.is_just(self, line: Str) -> Bool {
-  @viewer.committed.join(" ") == line
-    and @viewer.readings == @viewer.committed.map(text => List.filled(1, text))
-}
-
 const ten = "t 0-1500, e 300-700, n 700-1100"
 
 test "letters aren't lost when the writer goes back to cross a t" {
@@ -23,7 +18,7 @@ test "letters aren't lost when the writer goes back to cross a t" {
   writing.offer(1500ms, ten)
   if each(false, true) { writing.offer(2s, ten) }
   writing.offer(2500ms, "t 0-1500, s 2000-2400", 1200ms, is_final: true)
-  expect writing.is_just("t e n s")
+  expect writing.viewer.is_just("t e n s")
 }
 
 const the_big_cat = "the 0-500, big 2800-3300, cat 600-1200, sat 1300-1900"
@@ -32,7 +27,7 @@ test "nor are words when the writer goes back to add one" {
   var writing = Writing {}
   writing.offer(3500ms, the_big_cat)
   writing.offer(4200ms, "big 2800-3300, down 3600-4200", 2500ms, is_final: true)
-  expect writing.is_just("the big cat sat down")
+  expect writing.viewer.is_just("the big cat sat down")
 }
 
 // What a window's guess makes of a token that reaches into it.
@@ -109,21 +104,21 @@ test "a new letter that's like a passed one comes after it, however near it is" 
   var writing = Writing {}
   writing.offer(1500ms, ten, is_final: each(false, true))
   writing.offer(2500ms, "t 0-1500, e 1500-1700, n 1700-1900", 1200ms, is_final: true)
-  expect writing.is_just("t e n e n")
+  expect writing.viewer.is_just("t e n e n")
 }
 
 test "passed letters that have moved into the window along with the t aren't repeated" {
   var writing = Writing {}
   writing.offer(1500ms, ten, is_final: true)
   writing.offer(2500ms, "t 600-2100, e 900-1300, n 1300-1700, s 2600-3000", 1200ms, is_final: true)
-  expect writing.is_just("t e n s")
+  expect writing.viewer.is_just("t e n s")
 }
 
 test "two t's that one stroke crosses both come once" {
   var writing = Writing {}
   writing.offer(2s, "t 600-1750, t 1050-1750", is_final: each(false, true))
   writing.offer(2s, "t 1050-1750, t 1050-1750", 1050ms, is_final: true)
-  expect writing.is_just("t t")
+  expect writing.viewer.is_just("t t")
 }
 
 test "a held correction gains a guess for the letter that's heard again, and not for a passed one" {
@@ -138,7 +133,7 @@ test "a guess that has a later t unchanged hasn't moved, though it spells the ol
   var writing = Writing {}
   writing.offer(3s, "t 2000-2100, t 2200-2300, e 300-700")
   writing.offer(4s, "t 2200-2300, t 3000-3100, e 3100-3200", 1200ms, is_final: true)
-  expect writing.is_just("t t e t e")
+  expect writing.viewer.is_just("t t e t e")
 }
 
 test "two cut t's that end together come once, whichever of them a guess has" {
@@ -146,7 +141,7 @@ test "two cut t's that end together come once, whichever of them a guess has" {
   writing.offer(2s, "t 100-1500, t 900-1500, e 1500-1900", is_final: each(false, true))
   writing.offer(2s, "t 1300-1500, e 1500-1900", 1300ms)
   writing.offer(2s, "t 100-1500, t 1300-1500, e 1500-1900", 1300ms, is_final: true)
-  expect writing.is_just("t t e")
+  expect writing.viewer.is_just("t t e")
 }
 
 test "a guess that was joined by its places adds nothing when it's sent again" {
@@ -163,14 +158,14 @@ test "three t's that end together come once, when the last starts just where the
   var writing = Writing {}
   writing.offer(2s, "t 100-1500, t 600-1500, t 1100-1500", is_final: each(false, true))
   writing.offer(2s, "t 1100-1500, t 1100-1500, t 1100-1500", 1100ms, is_final: true)
-  expect writing.is_just("t t t")
+  expect writing.viewer.is_just("t t t")
 }
 
 test "a cut letter that comes back isn't a respelling of another that ends with it" {
   var writing = Writing {}
   writing.offer(2s, "t 100-1500, f 600-1500, e 1500-1900", is_final: true)
   for letter in ["f", "t"] { writing.offer(2s, "{letter} 1100-1500, e 1500-1900", 1100ms) }
-  expect writing.is_just("t f e")
+  expect writing.viewer.is_just("t f e")
 }
 
 test "but a respelling that's like a cut letter further on is only a correction" {
@@ -204,5 +199,5 @@ test "a dot that's written just where the window starts stays, however often the
   var writing = Writing {}
   writing.offer(2s, "t 600-1300, . 1200-1200")
   for _ in 0..2 { writing.offer(2s, "t 1200-1300", 1200ms, is_final: true) }
-  expect writing.is_just("t .")
+  expect writing.viewer.is_just("t .")
 }

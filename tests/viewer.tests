@@ -25,3 +25,8 @@ pub fn Viewer.apply(edit self, update: Update) {
 }
 
 pub fn Viewer.corrected(self) -> List<Text> { @readings.flat_map(each => each) + @tentative }
+
+// Whether just these words have been committed, and each still reads as it did.
+pub fn Viewer.is_just(self, line: Str) -> Bool {
+  @committed.join(" ") == line and @readings == @committed.map(text => List.filled(1, text))
+}
