@@ -3,31 +3,26 @@
 
 import settled { Guess, Policy, Settler, Token }
 import ../core/helpers { timed }
+import ./session { Session }
 import ./viewer { Viewer }
-
-data Writing { settler: Settler = Settler.new(), viewer: Viewer = Viewer {} }
-
-fn Writing.offer(edit self, now: Duration, line: Str, from: Duration = 0s, is_final: Bool = false) {
-  @viewer.apply(@settler.offer(Guess { from, tokens: timed(line), is_final }, now))
-}
 
 const ten = "t 0-1500, e 300-700, n 700-1100"
 
 test "letters aren't lost when the writer goes back to cross a t" {
-  var writing = Writing {}
-  writing.offer(1500ms, ten)
-  if each(false, true) { writing.offer(2s, ten) }
-  writing.offer(2500ms, "t 0-1500, s 2000-2400", 1200ms, is_final: true)
-  expect writing.viewer.is_just("t e n s")
+  var session = Session.new()
+  _ = session.hear(1500ms, ten)
+  if each(false, true) { _ = session.hear(2s, ten) }
+  _ = session.hear(2500ms, "t 0-1500, s 2000-2400", from: 1200ms, is_final: true)
+  expect session.viewer.is_just("t e n s")
 }
 
 const the_big_cat = "the 0-500, big 2800-3300, cat 600-1200, sat 1300-1900"
 
 test "nor are words when the writer goes back to add one" {
-  var writing = Writing {}
-  writing.offer(3500ms, the_big_cat)
-  writing.offer(4200ms, "big 2800-3300, down 3600-4200", 2500ms, is_final: true)
-  expect writing.viewer.is_just("the big cat sat down")
+  var session = Session.new()
+  _ = session.hear(3500ms, the_big_cat)
+  _ = session.hear(4200ms, "big 2800-3300, down 3600-4200", from: 2500ms, is_final: true)
+  expect session.viewer.is_just("the big cat sat down")
 }
 
 // What a window's guess makes of a token that reaches into it.
@@ -93,32 +88,37 @@ test "passed tokens keep their places and readings, and new ones come after them
 }
 
 test "words that had committed before the writer added one keep their readings" {
-  var writing = Writing {}
-  writing.offer(2s, "the 0-500, cat 600-1200, sat 1300-1900", is_final: true)
-  writing.offer(3500ms, the_big_cat)
-  writing.offer(4200ms, "big 2800-3300, down 3600-4200", 2500ms, is_final: true)
-  expect writing.viewer.readings == [["the"], ["big", "cat"], ["sat"], ["down"]]
+  var session = Session.new()
+  _ = session.hear(2s, "the 0-500, cat 600-1200, sat 1300-1900", is_final: true)
+  _ = session.hear(3500ms, the_big_cat)
+  _ = session.hear(4200ms, "big 2800-3300, down 3600-4200", from: 2500ms, is_final: true)
+  expect session.viewer.readings == [["the"], ["big", "cat"], ["sat"], ["down"]]
 }
 
 test "a new letter that's like a passed one comes after it, however near it is" {
-  var writing = Writing {}
-  writing.offer(1500ms, ten, is_final: each(false, true))
-  writing.offer(2500ms, "t 0-1500, e 1500-1700, n 1700-1900", 1200ms, is_final: true)
-  expect writing.viewer.is_just("t e n e n")
+  var session = Session.new()
+  _ = session.hear(1500ms, ten, is_final: each(false, true))
+  _ = session.hear(2500ms, "t 0-1500, e 1500-1700, n 1700-1900", from: 1200ms, is_final: true)
+  expect session.viewer.is_just("t e n e n")
 }
 
 test "passed letters that have moved into the window along with the t aren't repeated" {
-  var writing = Writing {}
-  writing.offer(1500ms, ten, is_final: true)
-  writing.offer(2500ms, "t 600-2100, e 900-1300, n 1300-1700, s 2600-3000", 1200ms, is_final: true)
-  expect writing.viewer.is_just("t e n s")
+  var session = Session.new()
+  _ = session.hear(1500ms, ten, is_final: true)
+  _ = session.hear(
+    2500ms,
+    "t 600-2100, e 900-1300, n 1300-1700, s 2600-3000",
+    from: 1200ms,
+    is_final: true,
+  )
+  expect session.viewer.is_just("t e n s")
 }
 
 test "two t's that one stroke crosses both come once" {
-  var writing = Writing {}
-  writing.offer(2s, "t 600-1750, t 1050-1750", is_final: each(false, true))
-  writing.offer(2s, "t 1050-1750, t 1050-1750", 1050ms, is_final: true)
-  expect writing.viewer.is_just("t t")
+  var session = Session.new()
+  _ = session.hear(2s, "t 600-1750, t 1050-1750", is_final: each(false, true))
+  _ = session.hear(2s, "t 1050-1750, t 1050-1750", from: 1050ms, is_final: true)
+  expect session.viewer.is_just("t t")
 }
 
 test "a held correction gains a guess for the letter that's heard again, and not for a passed one" {
@@ -130,54 +130,60 @@ test "a held correction gains a guess for the letter that's heard again, and not
 }
 
 test "a guess that has a later t unchanged hasn't moved, though it spells the old letters" {
-  var writing = Writing {}
-  writing.offer(3s, "t 2000-2100, t 2200-2300, e 300-700")
-  writing.offer(4s, "t 2200-2300, t 3000-3100, e 3100-3200", 1200ms, is_final: true)
-  expect writing.viewer.is_just("t t e t e")
+  var session = Session.new()
+  _ = session.hear(3s, "t 2000-2100, t 2200-2300, e 300-700")
+  _ = session.hear(4s, "t 2200-2300, t 3000-3100, e 3100-3200", from: 1200ms, is_final: true)
+  expect session.viewer.is_just("t t e t e")
 }
 
 test "two cut t's that end together come once, whichever of them a guess has" {
-  var writing = Writing {}
-  writing.offer(2s, "t 100-1500, t 900-1500, e 1500-1900", is_final: each(false, true))
-  writing.offer(2s, "t 1300-1500, e 1500-1900", 1300ms)
-  writing.offer(2s, "t 100-1500, t 1300-1500, e 1500-1900", 1300ms, is_final: true)
-  expect writing.viewer.is_just("t t e")
+  var session = Session.new()
+  _ = session.hear(2s, "t 100-1500, t 900-1500, e 1500-1900", is_final: each(false, true))
+  _ = session.hear(2s, "t 1300-1500, e 1500-1900", from: 1300ms)
+  _ = session.hear(2s, "t 100-1500, t 1300-1500, e 1500-1900", from: 1300ms, is_final: true)
+  expect session.viewer.is_just("t t e")
 }
 
 test "a guess that was joined by its places adds nothing when it's sent again" {
-  var writing = Writing { settler: Settler.new(Policy { max_shift: 0s }) }
-  writing.offer(1s, "b 0-400", is_final: true)
+  var session = Session.new(Policy { max_shift: 0s })
+  _ = session.hear(1s, "b 0-400", is_final: true)
   for _ in 0..2 {
-    writing.offer(1s, "b 700-700, b 400-400", 100ms, is_final: true)
+    _ = session.hear(1s, "b 700-700, b 400-400", from: 100ms, is_final: true)
   }
 
-  expect writing.viewer.readings == [["b", "b"]]
+  expect session.viewer.readings == [["b", "b"]]
 }
 
 test "three t's that end together come once, when the last starts just where the window does" {
-  var writing = Writing {}
-  writing.offer(2s, "t 100-1500, t 600-1500, t 1100-1500", is_final: each(false, true))
-  writing.offer(2s, "t 1100-1500, t 1100-1500, t 1100-1500", 1100ms, is_final: true)
-  expect writing.viewer.is_just("t t t")
+  var session = Session.new()
+  _ = session.hear(2s, "t 100-1500, t 600-1500, t 1100-1500", is_final: each(false, true))
+  _ = session.hear(2s, "t 1100-1500, t 1100-1500, t 1100-1500", from: 1100ms, is_final: true)
+  expect session.viewer.is_just("t t t")
 }
 
 test "a cut letter that comes back isn't a respelling of another that ends with it" {
-  var writing = Writing {}
-  writing.offer(2s, "t 100-1500, f 600-1500, e 1500-1900", is_final: true)
-  for letter in ["f", "t"] { writing.offer(2s, "{letter} 1100-1500, e 1500-1900", 1100ms) }
-  expect writing.viewer.is_just("t f e")
+  var session = Session.new()
+  _ = session.hear(2s, "t 100-1500, f 600-1500, e 1500-1900", is_final: true)
+  for letter in ["f", "t"] {
+    _ = session.hear(2s, "{letter} 1100-1500, e 1500-1900", from: 1100ms)
+  }
+
+  expect session.viewer.is_just("t f e")
 }
 
 test "but a respelling that's like a cut letter further on is only a correction" {
-  var writing = Writing {}
-  writing.offer(2s, "f 100-1500, e 200-1700, t 600-1500", is_final: true)
-  for letter in ["f", "t"] { writing.offer(2s, "{letter} 1100-1500, e 200-1700", 1100ms) }
-  expect writing.viewer.readings == [["t"], ["e"], ["t"]] and writing.viewer.tentative == []
+  var session = Session.new()
+  _ = session.hear(2s, "f 100-1500, e 200-1700, t 600-1500", is_final: true)
+  for letter in ["f", "t"] {
+    _ = session.hear(2s, "{letter} 1100-1500, e 200-1700", from: 1100ms)
+  }
+
+  expect session.viewer.readings == [["t"], ["e"], ["t"]] and session.viewer.tentative == []
 }
 
 test "a guess that's like the tokens that were kept adds nothing when it's sent again" {
-  var writing = Writing { settler: Settler.new(Policy { guesses: 1, min_age: 0s, max_shift: 0s }) }
-  writing.offer(0s, "b 900-900, c 300-300, c 0-0, c 300-300")
+  var session = Session.new(Policy { guesses: 1, min_age: 0s, max_shift: 0s })
+  _ = session.hear(0s, "b 900-900, c 300-300, c 0-0, c 300-300")
   for (from, line) in [
     (100ms, "a 100-400"),
     (200ms, ""),
@@ -185,19 +191,22 @@ test "a guess that's like the tokens that were kept adds nothing when it's sent 
     (400ms, "a 700-700, b 700-700, c 700-700"),
     (500ms, ""),
   ] {
-    writing.offer(0s, line, from)
+    _ = session.hear(0s, line, from)
   }
 
   line = "a 500-600, a 1100-1100, c 500-500"
-  writing.offer(0s, line, 500ms, is_final: true)
-  before = copy writing.viewer
-  writing.offer(0s, line, 500ms, is_final: true)
-  expect writing.viewer == before
+  _ = session.hear(0s, line, from: 500ms, is_final: true)
+  before = copy session.viewer
+  _ = session.hear(0s, line, from: 500ms, is_final: true)
+  expect session.viewer == before
 }
 
 test "a dot that's written just where the window starts stays, however often the t is heard" {
-  var writing = Writing {}
-  writing.offer(2s, "t 600-1300, . 1200-1200")
-  for _ in 0..2 { writing.offer(2s, "t 1200-1300", 1200ms, is_final: true) }
-  expect writing.viewer.is_just("t .")
+  var session = Session.new()
+  _ = session.hear(2s, "t 600-1300, . 1200-1200")
+  for _ in 0..2 {
+    _ = session.hear(2s, "t 1200-1300", from: 1200ms, is_final: true)
+  }
+
+  expect session.viewer.is_just("t .")
 }
