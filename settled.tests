@@ -1,307 +1,258 @@
 import random
 import ./core/helpers { line_of, spoken, timed }
-
-// Two guesses in a row are enough, and nothing is ever overdue.
-const by_count = Policy { guesses: 2, min_age: 0s, max_delay: 1000h }
-
-// An update as "committed | tentative", followed by any corrections.
-fn shown(update: Update) -> Text {
-  committed = line_of(update.committed.map(each => each.token))
-  var text = "{committed} | {line_of(update.tentative.map(each => each.token))}"
-  for each in update.corrections {
-    text.add(" [{each.index} {each.committed}>{line_of(each.reading)}]")
-  }
-
-  text.words().list().join(" ")
-}
-
-fn Settler.say(edit self, line: Str, now: Duration = 0s) -> Text {
-  shown(@offer(Guess { from: 0s, tokens: spoken(line) }, now))
-}
-
-fn Settler.finish(edit self, line: Str, now: Duration = 0s) -> Text {
-  shown(@offer(Guess { from: 0s, tokens: spoken(line), is_final: true }, now))
-}
+import ./tests/session { Session, agreed_on, by_count, quick, shown }
 
 test "words commit as the guesses agree on them" {
-  var settler = Settler.new(by_count)
-  expect settler.say("I scream") == "| I scream"
-  expect settler.say("I stream the") == "I | stream the"
-  expect settler.say("I stream the game") == "stream the | game"
-  expect settler.finish("I stream the games live") == "games live |"
+  var session = Session.new(by_count)
+  expect shown(session.say(0s, "I scream")) == "| I scream"
+  expect shown(session.say(0s, "I stream the")) == "I | stream the"
+  expect shown(session.say(0s, "I stream the game")) == "stream the | game"
+  expect shown(session.say(0s, "I stream the games live", is_final: true)) == "games live |"
 }
 
 test "each committed token has its index and its reason" {
-  var settler = Settler.new(Policy { ..by_count, max_delay: 1s })
-  _ = settler.say("a")
-  first = settler.offer(Guess { from: 0s, tokens: spoken("a b c") }, 1600ms).committed
-  last =
-    settler.offer(Guess { from: 0s, tokens: spoken("a b d"), is_final: true }, 1600ms).committed
+  var session = Session.new(Policy { ..by_count, max_delay: 1s })
+  _ = session.say(0s, "a")
+  first = session.say(1600ms, "a b c").committed
+  last = session.say(1600ms, "a b d", is_final: true).committed
   expect (first + last).map(each => (each.index, each.reason))
     == [(0, :agreement), (1, :max_delay), (2, :final_guess)]
 }
 
 test "a word keeps its record while the ones before it change" {
-  var settler = Settler.new(by_count)
-  _ = settler.say("a cat", 1s)
-  expect settler.say("the big cat", 2s) == "| the big cat"
-  expect settler.tentative.map(each => (each.guesses, each.since)) == [(1, 2s), (1, 2s), (2, 1s)]
+  var session = Session.new(by_count)
+  _ = session.say(1s, "a cat")
+  expect shown(session.say(2s, "the big cat")) == "| the big cat"
+  expect session.settler.tentative.map(each => (each.guesses, each.since))
+    == [(1, 2s), (1, 2s), (2, 1s)]
 }
 
 test "a word starts again if it misses a guess or changes at all" {
-  var settler = Settler.new(by_count)
-  _ = settler.say("cat")
-  _ = settler.say(each("", "bat", "Cat", "cat."))
-  expect settler.say("cat") == "| cat"
+  var session = Session.new(by_count)
+  _ = session.say(0s, "cat")
+  _ = session.say(0s, each("", "bat", "Cat", "cat."))
+  expect shown(session.say(0s, "cat")) == "| cat"
 }
 
 test "a word that's said twice has to earn its agreement twice" {
-  var settler = Settler.new(by_count)
-  _ = settler.say("very")
-  expect settler.say("very very") == "very | very"
-  expect settler.say("very very very") == "very | very"
+  var session = Session.new(by_count)
+  _ = session.say(0s, "very")
+  expect shown(session.say(0s, "very very")) == "very | very"
+  expect shown(session.say(0s, "very very very")) == "very | very"
 }
 
 test "committed words aren't repeated when their times move" {
-  var settler = Settler.new(by_count)
-  _ = settler.finish("_ _ the cat")
-  expect settler.say(each("the cat sat", "_ _ _ _ _ _ the cat sat")) == "| sat"
+  var session = Session.new(by_count)
+  _ = session.say(0s, "_ _ the cat", is_final: true)
+  expect shown(session.say(0s, each("the cat sat", "_ _ _ _ _ _ the cat sat"))) == "| sat"
 }
 
 test "time is ignored if the guess begins with all that's committed" {
-  var settler = Settler.new(by_count)
-  _ = settler.finish("_ no")
-  expect settler.say("no no no") == "| no no"
+  var session = Session.new(by_count)
+  _ = session.say(0s, "_ no", is_final: true)
+  expect shown(session.say(0s, "no no no")) == "| no no"
 }
 
 test "a disagreement with a committed word is only a correction" {
-  var settler = Settler.new(by_count)
-  _ = settler.finish("I scream")
-  expect settler.say("ice cream is") == "| is [0 I>ice] [1 scream>cream]"
-  expect settler.say("ice cream is good") == "is | good"
+  var session = Session.new(by_count)
+  _ = session.say(0s, "I scream", is_final: true)
+  expect shown(session.say(0s, "ice cream is")) == "| is [0 I>ice] [1 scream>cream]"
+  expect shown(session.say(0s, "ice cream is good")) == "is | good"
 }
 
 test "a guess that loses committed words doesn't bring them back as new" {
-  var settler = Settler.new(by_count)
-  _ = settler.finish("a b")
-  expect settler.say("") == "| [0 a>] [1 b>]"
-  expect settler.finish("_ a b c") == "c | [0 a>a] [1 b>b]"
+  var session = Session.new(by_count)
+  _ = session.say(0s, "a b", is_final: true)
+  expect shown(session.say(0s, "")) == "| [0 a>] [1 b>]"
+  expect shown(session.say(0s, "_ a b c", is_final: true)) == "c | [0 a>a] [1 b>b]"
 }
 
 test "a tentative word that moves into a dropped word's time is still released" {
-  var settler = Settler.new(by_count)
-  _ = settler.finish("the um")
-  _ = settler.say("the um cat")
-  expect settler.say("the cat") == "cat | [1 um>]"
+  var session = Session.new(by_count)
+  _ = session.say(0s, "the um", is_final: true)
+  _ = session.say(0s, "the um cat")
+  expect shown(session.say(0s, "the cat")) == "cat | [1 um>]"
 }
 
 test "a word that changes with every guess commits at its maximum delay" {
-  var settler = Settler.new(Policy { ..by_count, max_delay: 2s })
-  expect settler.say("their cat", 1s) == "| their cat"
-  expect settler.say("there cat", 2s) == "| there cat"
-  expect settler.say("they're cat", 2300ms) == "they're cat |"
+  var session = Session.new(Policy { ..by_count, max_delay: 2s })
+  expect shown(session.say(1s, "their cat")) == "| their cat"
+  expect shown(session.say(2s, "there cat")) == "| there cat"
+  expect shown(session.say(2300ms, "they're cat")) == "they're cat |"
 }
 
 test "a tick adds age and delay, but no agreement" {
-  var settler = Settler.new()
-  _ = settler.say("a", 1s)
-  expect settler.say("a b", 1100ms) == "| a b"
-  expect shown(settler.tick(1500ms)) == "a | b"
-  expect shown(settler.tick(4599ms)) == "| b"
-  expect shown(settler.tick(4600ms)) == "b |"
+  var session = Session.new()
+  _ = session.say(1s, "a")
+  expect shown(session.say(1100ms, "a b")) == "| a b"
+  expect shown(session.tick(1500ms)) == "a | b"
+  expect shown(session.tick(4599ms)) == "| b"
+  expect shown(session.tick(4600ms)) == "b |"
 }
 
 test "the parts of a word commit together" {
-  var settler = Settler.new(by_count)
+  var session = Session.new(by_count)
   tokens =
     spoken("so un like ly").map(each => { Token { ..each, is_boundary: each.text is "so" | "ly" } })
 
-  _ = settler.offer(Guess { from: 0s, tokens: tokens[..3] }, 0s)
-  expect shown(settler.offer(Guess { from: 0s, tokens }, 0s)) == "so | un like ly"
-  expect shown(settler.offer(Guess { from: 0s, tokens }, 0s)) == "un like ly |"
+  _ = session.offer(0s, tokens[..3])
+  expect shown(session.offer(0s, tokens)) == "so | un like ly"
+  expect shown(session.offer(0s, tokens)) == "un like ly |"
 }
 
 test "a call from the past and a backward span are refused" {
-  var settler = Settler.new(by_count)
-  _ = settler.say("a", 2s)
-  expect settler.say("a", 1s) fails :time_went_back(2s)
-  expect settler.tick(1s) fails :time_went_back(2s)
+  var session = Session.new(by_count)
+  _ = session.say(2s, "a")
+  expect session.say(1s, "a") fails :time_went_back(2s)
+  expect session.tick(1s) fails :time_went_back(2s)
 
   tokens = spoken("a") + [Token { text: "b", start: 2s, end: 1s }]
-  expect settler.offer(Guess { from: 0s, tokens }, 3s) fails :span_is_backward(1)
-  expect settler.say("a b", 2s) == "a | b"
-}
-
-// The line starts where the window does.
-fn Settler.say_from(edit self, from: Duration, line: Str, is_final: Bool = false) -> Text {
-  shown(@offer(Guess { from, tokens: spoken(line, from), is_final }, 0s))
+  expect session.offer(3s, tokens) fails :span_is_backward(1)
+  expect shown(session.say(2s, "a b")) == "a | b"
 }
 
 test "a new segment leaves the earlier ones alone, even if it has the same words" {
-  var settler = Settler.new(by_count)
-  _ = settler.finish("thank you")
-  expect settler.say_from(600ms, "_ _ thank you", true) == "thank you |"
-  expect settler.say_from(1800ms, "all", true) == "all |"
+  var session = Session.new(by_count)
+  _ = session.say(0s, "thank you", is_final: true)
+  expect shown(session.say(0s, "_ _ thank you", from: 600ms, is_final: true)) == "thank you |"
+  expect shown(session.say(0s, "all", from: 1800ms, is_final: true)) == "all |"
 }
 
 test "a final guess that's sent again releases nothing" {
-  var settler = Settler.new(by_count)
-  expect settler.say_from(5s, "thank you", true) == "thank you |"
-  expect settler.say_from(5s, "thank you", true) == "|"
+  var session = Session.new(by_count)
+  expect shown(session.say(0s, "thank you", from: 5s, is_final: true)) == "thank you |"
+  expect shown(session.say(0s, "thank you", from: 5s, is_final: true)) == "|"
 }
 
 test "a window can start among the committed words, and correct them by their index" {
-  var settler = Settler.new(by_count)
-  _ = settler.finish("a b c d e")
-  expect settler.say_from(900ms, "d x f") == "| f [4 e>x]"
-  expect settler.offer(Guess { from: 1500ms, tokens: spoken("f", 1500ms) }, 0s).committed[0].index
-    == 5
+  var session = Session.new(by_count)
+  _ = session.say(0s, "a b c d e", is_final: true)
+  expect shown(session.say(0s, "d x f", from: 900ms)) == "| f [4 e>x]"
+  expect session.say(0s, "f", from: 1500ms).committed[0].index == 5
 }
 
 test "committed words that slip into the next window aren't repeated" {
-  var settler = Settler.new(by_count)
-  for _ in 0..2 { _ = settler.say("on the mat") }
-  expect settler.say_from(900ms, "") == "|"
-  expect settler.say_from(900ms, each("mat today", "the mat today")) == "| today"
-  expect settler.say_from(900ms, "today") == "today |"
+  var session = Session.new(by_count)
+  for _ in 0..2 { _ = session.say(0s, "on the mat") }
+  expect shown(session.say(0s, "", from: 900ms)) == "|"
+  expect shown(session.say(0s, each("mat today", "the mat today"), from: 900ms)) == "| today"
+  expect shown(session.say(0s, "today", from: 900ms)) == "today |"
 }
 
 test "a word that slips out of the next window isn't taken to be deleted" {
-  var settler = Settler.new(by_count)
-  _ = settler.finish("on the mat")
-  expect settler.say_from(300ms, "mat today") == "| today"
+  var session = Session.new(by_count)
+  _ = session.say(0s, "on the mat", is_final: true)
+  expect shown(session.say(0s, "mat today", from: 300ms)) == "| today"
 }
 
 test "the first word of a segment can be deleted" {
-  var settler = Settler.new(by_count)
-  _ = settler.say_from(5s, "um hello")
-  expect settler.say_from(5s, "_ hello") == "hello |"
+  var session = Session.new(by_count)
+  _ = session.say(0s, "um hello", from: 5s)
+  expect shown(session.say(0s, "_ hello", from: 5s)) == "hello |"
 }
 
 test "a window can cut between two equal words" {
-  var settler = Settler.new(by_count)
-  _ = settler.finish("no no")
-  expect settler.say_from(300ms, "no no") == "| no"
+  var session = Session.new(by_count)
+  _ = session.say(0s, "no no", is_final: true)
+  expect shown(session.say(0s, "no no", from: 300ms)) == "| no"
 }
 
 test "with no max_shift, a word at the start of a window is always a new one" {
-  var settler = Settler.new(Policy { ..by_count, max_shift: 0s })
-  for _ in 0..2 { _ = settler.say("no") }
-  expect settler.say_from(300ms, "no") == "| no"
+  var session = Session.new(Policy { ..by_count, max_shift: 0s })
+  for _ in 0..2 { _ = session.say(0s, "no") }
+  expect shown(session.say(0s, "no", from: 300ms)) == "| no"
 }
 
 test "a tentative word that the window leaves behind is kept, but gains no agreement" {
-  var settler = Settler.new(by_count)
-  _ = settler.say("a b")
-  expect settler.say_from(300ms, "b c") == "| a b c"
-  expect settler.tentative.map(each => each.guesses) == [1, 2, 1]
-  expect settler.say_from(300ms, "b c", true) == "a b c |"
+  var session = Session.new(by_count)
+  _ = session.say(0s, "a b")
+  expect shown(session.say(0s, "b c", from: 300ms)) == "| a b c"
+  expect session.settler.tentative.map(each => each.guesses) == [1, 2, 1]
+  expect shown(session.say(0s, "b c", from: 300ms, is_final: true)) == "a b c |"
 }
 
 test "a word in a reading before the window stays there, and isn't released again" {
-  var settler = Settler.new(by_count)
-  _ = settler.finish("well I really")
-  expect settler.say("I really well") == "| [0 well>] [2 really>really well]"
-  expect settler.say_from(900ms, "do", true) == "do |"
+  var session = Session.new(by_count)
+  _ = session.say(0s, "well I really", is_final: true)
+  expect shown(session.say(0s, "I really well")) == "| [0 well>] [2 really>really well]"
+  expect shown(session.say(0s, "do", from: 900ms, is_final: true)) == "do |"
 }
 
 test "a reading before the window isn't taken for the committed word after it" {
-  var settler = Settler.new(Policy { guesses: 1, min_age: 0s, max_delay: 0s, max_shift: 0s })
-  expect settler.hear(0s, "c 0-300, b 0-0, c 0-0") == "c b c |"
-  for line in ["", "c 100-100"] { expect settler.hear(0s, line, 100ms) == "|" }
-  expect settler.hear(0s, "b 400-400, b 400-400", 100ms) == "b b |"
+  var session = Session.new(Policy { guesses: 1, min_age: 0s, max_delay: 0s, max_shift: 0s })
+  expect shown(session.hear(0s, "c 0-300, b 0-0, c 0-0")) == "c b c |"
+  for line in ["", "c 100-100"] { expect shown(session.hear(0s, line, from: 100ms)) == "|" }
+  expect shown(session.hear(0s, "b 400-400, b 400-400", from: 100ms)) == "b b |"
   for expected in ["| [4 b>]", "|"] {
-    expect settler.hear(0s, "b 500-500", 200ms, is_final: true) == expected
+    expect shown(session.hear(0s, "b 500-500", from: 200ms, is_final: true)) == expected
   }
 }
 
 test "what the window has passed is forgotten" {
-  var settler = Settler.new(by_count)
-  for i in 0..1000 { _ = settler.say_from(300ms * i, "w{i} w{i + 1}", true) }
-  expect settler.ledger.count() == 1001 and settler.ledger.entries.size == 4
+  var session = Session.new(by_count)
+  for i in 0..1000 {
+    _ = session.say(0s, "w{i} w{i + 1}", from: 300ms * i, is_final: true)
+  }
+
+  expect session.settler.ledger.count() == 1001 and session.settler.ledger.entries.size == 4
 }
 
 test "a guess that reaches back before the window is refused" {
-  var settler = Settler.new(by_count)
-  _ = settler.say_from(1s, "a")
-  expect settler.say("a") fails :window_went_back(1s)
-  expect settler.offer(Guess { from: 1s, tokens: spoken("a") }, 0s) fails :span_is_before_window(0)
+  var session = Session.new(by_count)
+  _ = session.say(0s, "a", from: 1s)
+  expect session.say(0s, "a") fails :window_went_back(1s)
+  expect session.offer(0s, spoken("a"), from: 1s) fails :span_is_before_window(0)
 }
 
 test "the same words are divided in the same way, whatever their times" {
-  var settler = Settler.new(by_count)
-  _ = settler.offer(
-    Guess { from: 0s, tokens: [Token { text: "a", start: 0s, end: 600ms }], is_final: true },
-    0s,
-  )
-  expect settler.finish("b b") == "| [0 a>b b]"
-  expect settler.finish("_ b b") == "|"
+  var session = Session.new(by_count)
+  _ = session.offer(0s, [Token { text: "a", start: 0s, end: 600ms }], is_final: true)
+  expect shown(session.say(0s, "b b", is_final: true)) == "| [0 a>b b]"
+  expect shown(session.say(0s, "_ b b", is_final: true)) == "|"
 }
 
 test "a word that's split at a single moment isn't released by sending the guess again" {
-  var settler = Settler.new(by_count)
+  var session = Session.new(by_count)
   a = Token { text: "a", start: 0s, end: 0s }
   b = Token { ..a, text: "b" }
-  _ = settler.offer(Guess { from: 0s, tokens: [a], is_final: true }, 0s)
-  guess = Guess { from: 0s, tokens: [b, b], is_final: true }
-  expect shown(settler.offer(guess, 0s)) == "| [0 a>b b]"
-  expect shown(settler.offer(guess, 0s)) == "|"
+  _ = session.offer(0s, [a], is_final: true)
+  expect shown(session.offer(0s, [b, b], is_final: true)) == "| [0 a>b b]"
+  expect shown(session.offer(0s, [b, b], is_final: true)) == "|"
 }
 
 test "a committed word that changes places with later ones isn't released again" {
-  var settler = Settler.new(by_count)
-  _ = settler.finish("well I really")
-  expect settler.finish("I really well do") == "do | [0 well>] [2 really>really well]"
-}
-
-const quick = Policy { guesses: 2, min_age: 0s }
-
-// The line gives each word's times.
-fn Settler.hear(
-  edit self,
-  now: Duration,
-  line: Str,
-  from: Duration = 0s,
-  is_final: Bool = false,
-) -> Text {
-  shown(@offer(Guess { from, tokens: timed(line), is_final }, now))
+  var session = Session.new(by_count)
+  _ = session.say(0s, "well I really", is_final: true)
+  expect shown(session.say(0s, "I really well do", is_final: true))
+    == "do | [0 well>] [2 really>really well]"
 }
 
 const want_to = "want 0-300, to 300-400"
 const go_to_bed = "go 400-600, to 600-700, bed 700-1000"
 
 test "a respelled word doesn't swallow the tentative ones" {
-  var settler = Settler.new(quick)
-  _ = settler.hear(400ms, want_to)
-  expect settler.hear(1s, "{want_to}, {go_to_bed}") == "want to | go to bed"
+  var session = Session.new(quick)
+  _ = session.hear(400ms, want_to)
+  expect shown(session.hear(1s, "{want_to}, {go_to_bed}")) == "want to | go to bed"
 
   tokens = timed("want 0-300, two 300-400, {go_to_bed}")
-  update = settler.offer(Guess { from: 0s, tokens }, 1200ms)
+  update = session.offer(1200ms, tokens)
   expect shown(update) == "go to bed | [1 to>two]"
   expect update.committed.all(each => each.reason == :agreement and each.since == 1s)
 }
 
 test "nor does it when the times move a little, and the old spelling is a new word" {
-  var settler = Settler.new(quick)
-  _ = settler.hear(400ms, want_to)
-  _ = settler.hear(600ms, "{want_to}, go 400-600")
-  expect settler.hear(1s, "want 20-310, two 310-420, go 420-590, to 590-700, bed 700-1000")
+  var session = Session.new(quick)
+  _ = session.hear(400ms, want_to)
+  _ = session.hear(600ms, "{want_to}, go 400-600")
+  expect shown(session.hear(1s, "want 20-310, two 310-420, go 420-590, to 590-700, bed 700-1000"))
     == "go | to bed [1 to>two]"
-}
-
-// A settler that has committed one line by agreement, and has heard the other once.
-fn settled_on(committed: Str, tentative: Str = "") -> Settler {
-  var settler = Settler.new(quick)
-  _ = settler.hear(900ms, committed)
-  update = settler.offer(Guess { from: 0s, tokens: timed(committed) + timed(tentative) }, 1s)
-  expect update.committed.size == timed(committed).size
-  settler
 }
 
 test "a word has kept its place if it moves by 50 ms, and no more" {
   start = each(450, 451)
-  var settler = settled_on(want_to, "go 400-600")
-  expect settler.hear(1s, "want 0-300, a 300-400, go {start}-650, to 650-700")
+  var session = agreed_on(timed(want_to), timed("go 400-600"))
+  expect shown(session.hear(1s, "want 0-300, a 300-400, go {start}-650, to 650-700"))
     == if start == 450 { "go | to [1 to>a]" } else { "| [1 to>a go to]" }
 }
 
@@ -312,231 +263,243 @@ test "words that are split, joined or dropped as well don't swallow the next one
     ("won't 0-300, two 300-400", "[0 want>won't] [1 to>two]"),
     ("two 300-400", "[0 want>] [1 to>two]"),
   )
-  var settler = settled_on(want_to, go_to_bed)
-  expect settler.hear(1s, "{front}, {go_to_bed}") == "go to bed | {corrections}"
+  var session = agreed_on(timed(want_to), timed(go_to_bed))
+  expect shown(session.hear(1s, "{front}, {go_to_bed}")) == "go to bed | {corrections}"
 }
 
 test "a word that's kept in its place keeps its record when the one before it changes too" {
-  var settler = settled_on(want_to, "goo 400-600, to 600-700")
-  expect settler.hear(1s, "want 0-300, a 300-400, {go_to_bed}") == "| go to bed [1 to>a]"
-  expect settler.tentative.map(each => each.guesses) == [1, 2, 1]
+  var session = agreed_on(timed(want_to), timed("goo 400-600, to 600-700"))
+  expect shown(session.hear(1s, "want 0-300, a 300-400, {go_to_bed}")) == "| go to bed [1 to>a]"
+  expect session.settler.tentative.map(each => each.guesses) == [1, 2, 1]
 }
 
 test "a committed word that's kept in its place protects the new words too" {
-  var settler = settled_on("{want_to}, go 400-600")
-  expect settler.hear(1s, "want 0-300, a 300-400, {go_to_bed}") == "| to bed [1 to>a]"
+  var session = agreed_on(timed("{want_to}, go 400-600"))
+  expect shown(session.hear(1s, "want 0-300, a 300-400, {go_to_bed}")) == "| to bed [1 to>a]"
 }
 
 test "with no word after it that's kept, a word is respelled if the spellings are close" {
-  var settler = settled_on(want_to, each("", "goo 400-600"))
-  expect settler.hear(1s, "want 0-300, two 300-400, {go_to_bed}") == "| go to bed [1 to>two]"
+  var session = agreed_on(timed(want_to), timed(each("", "goo 400-600")))
+  expect shown(session.hear(1s, "want 0-300, two 300-400, {go_to_bed}")) == "| go to bed [1 to>two]"
 }
 
 test "and it stays respelled when its old spelling turns up in a later guess" {
-  var settler = settled_on(want_to)
-  expect settler.hear(1s, "want 0-300, two 300-400") == "| [1 to>two]"
-  expect settler.hear(1s, "want 0-300, two 300-400, {go_to_bed}") == "| go to bed"
+  var session = agreed_on(timed(want_to))
+  expect shown(session.hear(1s, "want 0-300, two 300-400")) == "| [1 to>two]"
+  expect shown(session.hear(1s, "want 0-300, two 300-400, {go_to_bed}")) == "| go to bed"
 }
 
 test "the last committed word isn't repeated when an insertion takes its place" {
   inserted = each("big", "big old", "fat")
-  var settler = settled_on("the 0-300, cat 300-600", each("", "sat 600-900"))
-  expect settler.say("the {inserted} cat", 1s) == "| [1 cat>{inserted} cat]"
+  var session = agreed_on(timed("the 0-300, cat 300-600"), timed(each("", "sat 600-900")))
+  expect shown(session.say(1s, "the {inserted} cat")) == "| [1 cat>{inserted} cat]"
 }
 
 test "a committed word that moves into the place of an equal one isn't repeated" {
-  var settler = settled_on("four 0-300, five 300-600", "five 600-900")
-  expect settler.say("_ for five five", 1s) == "five | [0 four>for]"
+  var session = agreed_on(timed("four 0-300, five 300-600"), timed("five 600-900"))
+  expect shown(session.say(1s, "_ for five five")) == "five | [0 four>for]"
 }
 
 test "nor is it when a word before it is respelled, and the whole guess has moved" {
-  var settler =
-    settled_on("one 0-300, two 300-600, two 600-900, six 900-1200", "two 1200-1500, six 1500-1800")
-  expect settler.say("_ _ one two won six two six six", 1s).starts_with("two six | six [")
+  var session = agreed_on(
+    timed("one 0-300, two 300-600, two 600-900, six 900-1200"),
+    timed("two 1200-1500, six 1500-1800"),
+  )
+  expect shown(session.say(1s, "_ _ one two won six two six six")).starts_with("two six | six [")
 }
 
 test "nor is one that leaves its place empty, and comes after a tentative word" {
-  var settler = settled_on("a 0-300, b 300-600", "c 600-900")
-  expect settler.say("a _ c b", 1s) == "| [1 b>c b]"
+  var session = agreed_on(timed("a 0-300, b 300-600"), timed("c 600-900"))
+  expect shown(session.say(1s, "a _ c b")) == "| [1 b>c b]"
 }
 
 test "words that all have one span aren't taken to have kept their places" {
-  var settler = settled_on("the 0-900, cat 0-900, saw 0-900", "the 0-900")
-  expect settler.hear(1s, "the 0-900, bat 0-900, saw 0-900, a 0-900") == "| a [1 cat>bat]"
+  var session = agreed_on(timed("the 0-900, cat 0-900, saw 0-900"), timed("the 0-900"))
+  expect shown(session.hear(1s, "the 0-900, bat 0-900, saw 0-900, a 0-900")) == "| a [1 cat>bat]"
 }
 
 test "a segment after a final guess can begin with the word that the last one ended with" {
-  var settler = Settler.new(quick)
-  _ = settler.hear(900ms, "four 0-300, five 300-600, five 600-900", is_final: true)
+  var session = Session.new(quick)
+  _ = session.hear(900ms, "four 0-300, five 300-600, five 600-900", is_final: true)
   tokens = timed("five 1000-1300, five 1300-1600, six 1600-1900")
-  guess = Guess { from: 1s, tokens, is_final: true }
-  update = settler.offer(guess, 2s)
+  update = session.offer(2s, tokens, from: 1s, is_final: true)
   expect shown(update) == "five five six |"
   expect update.committed.map(each => each.index) == [3, 4, 5]
-  expect shown(settler.offer(guess, 2100ms)) == "|"
+  expect shown(session.offer(2100ms, tokens, from: 1s, is_final: true)) == "|"
 }
 
 test "words that an empty guess has closed stay closed" {
-  var settler = Settler.new(quick)
-  _ = settler.hear(600ms, "like 0-300, that. 300-600", is_final: true)
-  expect settler.hear(700ms, "", 600ms) == "|"
-  expect settler.hear(1100ms, "That 800-1100", 600ms) == "| That"
-  expect settler.hear(1400ms, "That 800-1100, works 1100-1400", 600ms) == "That | works"
+  var session = Session.new(quick)
+  _ = session.hear(600ms, "like 0-300, that. 300-600", is_final: true)
+  expect shown(session.hear(700ms, "", from: 600ms)) == "|"
+  expect shown(session.hear(1100ms, "That 800-1100", from: 600ms)) == "| That"
+  expect shown(session.hear(1400ms, "That 800-1100, works 1100-1400", from: 600ms))
+    == "That | works"
 }
 
 const on_the_mat = "on 0-300, the 300-600, mat 600-900"
 
 test "without a final guess, a word that's heard again nearby is the same word" {
-  var settler = settled_on(on_the_mat)
-  expect settler.hear(1500ms, "mat 900-1200, today 1200-1500", 900ms) == "| today"
+  var session = agreed_on(timed(on_the_mat))
+  expect shown(session.hear(1500ms, "mat 900-1200, today 1200-1500", from: 900ms)) == "| today"
 }
 
 test "so it is after a final guess, if the next one overlaps a committed word" {
-  var settler = Settler.new(quick)
-  _ = settler.hear(900ms, on_the_mat, is_final: true)
-  expect settler.hear(1500ms, "mat 800-1100, today 1100-1400", 800ms) == "| today"
+  var session = Session.new(quick)
+  _ = session.hear(900ms, on_the_mat, is_final: true)
+  expect shown(session.hear(1500ms, "mat 800-1100, today 1100-1400", from: 800ms)) == "| today"
 }
 
 test "only the next guess after a final one can close its words" {
-  var settler = Settler.new(quick)
-  _ = settler.hear(900ms, on_the_mat, is_final: true)
-  _ = settler.hear(1s, on_the_mat)
-  expect settler.hear(1500ms, "mat 900-1200, today 1200-1500", 900ms) == "| today"
+  var session = Session.new(quick)
+  _ = session.hear(900ms, on_the_mat, is_final: true)
+  _ = session.hear(1s, on_the_mat)
+  expect shown(session.hear(1500ms, "mat 900-1200, today 1200-1500", from: 900ms)) == "| today"
 }
 
 test "closing goes by where a word was last heard, however it was spelled" {
   end = each(800, 1000)
   early = each(0ms, 1ms)
-  var settler = settled_on("mat 600-900")
-  _ = settler.hear(1s, "{each("mat", "map")} 600-{end}", is_final: true)
-  _ = settler.hear(1500ms, "mat 1000-1300", 1ms * end - early)
-  expect settler.tentative.size == if early == 0ms { 1 } else { 0 }
+  var session = agreed_on(timed("mat 600-900"))
+  _ = session.hear(1s, "{each("mat", "map")} 600-{end}", is_final: true)
+  _ = session.hear(1500ms, "mat 1000-1300", from: 1ms * end - early)
+  expect session.settler.tentative.size == if early == 0ms { 1 } else { 0 }
 }
 
 test "a word that the final guess dropped still counts, from when it was last heard" {
-  var settler = settled_on(on_the_mat)
-  _ = settler.hear(1s, "on 0-300, the 300-600", is_final: true)
-  expect settler.hear(1500ms, "mat 600-900, today 900-1200", 600ms) == "| today [2 mat>mat]"
+  var session = agreed_on(timed(on_the_mat))
+  _ = session.hear(1s, "on 0-300, the 300-600", is_final: true)
+  expect shown(session.hear(1500ms, "mat 600-900, today 900-1200", from: 600ms))
+    == "| today [2 mat>mat]"
 }
 
 test "the word that ends last needn't be the last one, nor still be remembered" {
-  var settler = settled_on("hum 0-2000, a 100-200, b 1200-1500")
+  var session = agreed_on(timed("hum 0-2000, a 100-200, b 1200-1500"))
 
   // It's forgotten only if it has been deleted, since a guess could otherwise hear it again.
   is_deleted = each(false, true)
-  if is_deleted { _ = settler.hear(2s, "a 100-200, b 1200-1500") }
-  _ = settler.hear(2s, "b 1200-1500", 1100ms, is_final: true)
-  expect settler.ledger.forgotten == if is_deleted { 2 } else { 0 }
-  expect settler.hear(2s, "b 1500-1800", 1500ms) == "|"
+  if is_deleted { _ = session.hear(2s, "a 100-200, b 1200-1500") }
+  _ = session.hear(2s, "b 1200-1500", from: 1100ms, is_final: true)
+  expect session.settler.ledger.forgotten == if is_deleted { 2 } else { 0 }
+  expect shown(session.hear(2s, "b 1500-1800", from: 1500ms)) == "|"
 }
 
 test "a committed word that the window cuts isn't deleted" {
-  var settler = settled_on(on_the_mat)
-  expect settler.hear(1200ms, "map 600-900, today 900-1200", 400ms) == "| today [2 mat>map]"
+  var session = agreed_on(timed(on_the_mat))
+  expect shown(session.hear(1200ms, "map 600-900, today 900-1200", from: 400ms))
+    == "| today [2 mat>map]"
 }
 
 test "a word that's wholly inside the window can still be deleted" {
-  var settler = settled_on(on_the_mat)
-  expect settler.hear(1200ms, "the 300-600, today 900-1200", 100ms) == "| today [2 mat>]"
+  var session = agreed_on(timed(on_the_mat))
+  expect shown(session.hear(1200ms, "the 300-600, today 900-1200", from: 100ms))
+    == "| today [2 mat>]"
 }
 
 test "a cut word is corrected by what's in its time, in that guess or a later one" {
-  var settler = settled_on("on 0-300, the 300-600")
-  if each(false, true) { expect settler.hear(1s, "", 400ms) == "|" }
-  expect settler.hear(1s, "a {each("399-600", "400-651")}, mat 600-900", 400ms) == "| mat [1 the>a]"
+  var session = agreed_on(timed("on 0-300, the 300-600"))
+  if each(false, true) { expect shown(session.hear(1s, "", from: 400ms)) == "|" }
+  expect shown(session.hear(1s, "a {each("399-600", "400-651")}, mat 600-900", from: 400ms))
+    == "| mat [1 the>a]"
 }
 
 test "a cut word keeps its reading when only a later guess lacks it" {
-  var settler = settled_on(on_the_mat)
-  _ = settler.hear(1s, "{each("the 300-600", "the 400-600", "a 400-600")}, mat 600-900", 400ms)
-  expect settler.hear(1s, "map 600-900", each(400ms, 420ms)) == "| [2 mat>map]"
+  var session = agreed_on(timed(on_the_mat))
+  _ = session.hear(
+    1s,
+    "{each("the 300-600", "the 400-600", "a 400-600")}, mat 600-900",
+    from: 400ms,
+  )
+  expect shown(session.hear(1s, "map 600-900", from: each(400ms, 420ms))) == "| [2 mat>map]"
 }
 
 test "a cut word keeps all of a reading that has several parts" {
-  var settler = settled_on("recognize 0-900, speech 900-1200")
-  _ = settler.say("wreck a nice speech", 1s)
-  expect settler.hear(1s, "beach 900-1200", each(100ms, 400ms)) == "| [1 speech>beach]"
+  var session = agreed_on(timed("recognize 0-900, speech 900-1200"))
+  _ = session.say(1s, "wreck a nice speech")
+  expect shown(session.hear(1s, "beach 900-1200", from: each(100ms, 400ms))) == "| [1 speech>beach]"
 }
 
 test "a word isn't cut when only an insertion before it is" {
-  var settler = settled_on("cat 300-600")
-  _ = settler.say("big cat", 1s)
-  expect settler.hear(1s, "sat 600-900", 100ms) == "| sat [0 cat>big]"
+  var session = agreed_on(timed("cat 300-600"))
+  _ = session.say(1s, "big cat")
+  expect shown(session.hear(1s, "sat 600-900", from: 100ms)) == "| sat [0 cat>big]"
 }
 
 test "a part of a cut reading isn't kept ahead of a word that comes before it" {
-  var settler = settled_on("cat 600-900")
-  _ = settler.say("the _ bat", 1s)
-  expect settler.hear(1s, "big 300-600", 300ms) == "| [0 cat>the big]"
+  var session = agreed_on(timed("cat 600-900"))
+  _ = session.say(1s, "the _ bat")
+  expect shown(session.hear(1s, "big 300-600", from: 300ms)) == "| [0 cat>the big]"
 }
 
 test "a cut word that has only moved isn't repeated" {
   (next, start) = each(("", 650ms), ("mat 600-900", 650ms), ("mat 600-900", 3s))
-  var settler = settled_on("on 0-300, the 300-600", next)
+  var session = agreed_on(timed("on 0-300, the 300-600"), timed(next))
   tokens = spoken(each("the mat", "on the mat"), start)
-  update = settler.offer(Guess { from: 400ms, tokens, is_final: true }, 1s)
+  update = session.offer(1s, tokens, from: 400ms, is_final: true)
   expect update.committed.map(each => each.token.text) == ["mat"]
 }
 
 test "without its next word, it can start up to max_shift after its end" {
-  var settler = settled_on("on 0-300, the 300-600")
+  var session = agreed_on(timed("on 0-300, the 300-600"))
   start = each(1100, 1101, 3000)
-  expect settler.hear(1s, "the {start}-3300, mat 3300-3600", 400ms)
+  expect shown(session.hear(1s, "the {start}-3300, mat 3300-3600", from: 400ms))
     == if start == 1100 { "| mat" } else { "| the mat" }
 }
 
 test "it's new after that, even if the word before it has come along" {
-  var settler = settled_on("on 0-300, the 300-600")
-  expect settler.hear(1s, "on 3000-3300, the 3300-3600", each(400ms, 600ms)) == "| on the"
+  var session = agreed_on(timed("on 0-300, the 300-600"))
+  expect shown(session.hear(1s, "on 3000-3300, the 3300-3600", from: each(400ms, 600ms)))
+    == "| on the"
 }
 
 test "a later word with the same text isn't taken for a cut one" {
-  var settler = settled_on(on_the_mat)
+  var session = agreed_on(timed(on_the_mat))
   (line, expected) = each(
     ("map 600-900, the 900-1200", "| the [2 mat>map]"),
     ("rug 600-900, by 900-1200, the 1200-1500", "| by the [2 mat>rug]"),
   )
-  expect settler.hear(1500ms, line, 400ms) == expected
+  expect shown(session.hear(1500ms, line, from: 400ms)) == expected
 }
 
 test "the window can cut the first of two equal words" {
   guess = "no 600-900, more 900-1200"
-  var settler = settled_on("oh 0-300, no 300-600, no 600-900")
-  expect settler.hear(1s, guess, 400ms) == "| more"
-  settler = settled_on("oh 0-300, no 300-600", "no 600-900")
-  expect settler.hear(1s, guess, 400ms) == "no | more"
+  var session = agreed_on(timed("oh 0-300, no 300-600, no 600-900"))
+  expect shown(session.hear(1s, guess, from: 400ms)) == "| more"
+  session = agreed_on(timed("oh 0-300, no 300-600"), timed("no 600-900"))
+  expect shown(session.hear(1s, guess, from: 400ms)) == "no | more"
 }
 
 test "a word can be respelled at the very start of a window" {
-  var settler = settled_on(want_to, go_to_bed)
-  expect settler.hear(1s, "two 300-400, {go_to_bed}", each(300ms, 360ms))
+  var session = agreed_on(timed(want_to), timed(go_to_bed))
+  expect shown(session.hear(1s, "two 300-400, {go_to_bed}", from: each(300ms, 360ms)))
     == "go to bed | [1 to>two]"
 }
 
 test "a word that's kept at the start of a window isn't released beside what replaces it" {
-  var settler = Settler.new(quick)
-  _ = settler.hear(1s, "their 300-600, cat 600-900")
-  expect settler.hear(1s, "cat 600-900", 300ms) == "| their cat"
-  expect settler.hear(1s, "there 300-600, cat 600-900", 300ms, is_final: true) == "there cat |"
+  var session = Session.new(quick)
+  _ = session.hear(1s, "their 300-600, cat 600-900")
+  expect shown(session.hear(1s, "cat 600-900", from: 300ms)) == "| their cat"
+  expect shown(session.hear(1s, "there 300-600, cat 600-900", from: 300ms, is_final: true))
+    == "there cat |"
 }
 
 test "the words before a window don't hide how far its guess has moved" {
-  var settler = settled_on("on 0-300, the 300-600", "mat 600-900")
-  expect settler.hear(1s, "a 600-900, mat 900-1200", 300ms) == "mat | [1 the>a]"
+  var session = agreed_on(timed("on 0-300, the 300-600"), timed("mat 600-900"))
+  expect shown(session.hear(1s, "a 600-900, mat 900-1200", from: 300ms)) == "mat | [1 the>a]"
 }
 
 test "equal words that slip into the next window aren't taken for a respelling" {
-  var settler = settled_on("oh 0-300, yes 300-600, no 600-900", "no 900-1200")
-  expect settler.hear(1s, "yes 600-900, no 900-1200, no 1200-1500", 600ms) == "no |"
+  var session = agreed_on(timed("oh 0-300, yes 300-600, no 600-900"), timed("no 900-1200"))
+  expect shown(session.hear(1s, "yes 600-900, no 900-1200, no 1200-1500", from: 600ms)) == "no |"
 }
 
 test "a window's guess is taken at its word only if it has every committed text that isn't closed" {
   is_closed = each(false, true)
-  var settler = Settler.new(quick)
-  for _ in 0..2 { _ = settler.hear(0s, "well 0-300", is_final: is_closed) }
-  _ = settler.hear(0s, "two 2000-2100, to 2100-2300", 2s)
-  _ = settler.hear(0s, "two 2000-2100, to 2100-2300, to 2300-2700", 2s)
-  expect settler.hear(0s, "two 2100-2300, to 2300-2700", 2100ms)
+  var session = Session.new(quick)
+  for _ in 0..2 { _ = session.hear(0s, "well 0-300", is_final: is_closed) }
+  _ = session.hear(0s, "two 2000-2100, to 2100-2300", from: 2s)
+  _ = session.hear(0s, "two 2000-2100, to 2100-2300, to 2300-2700", from: 2s)
+  expect shown(session.hear(0s, "two 2100-2300, to 2300-2700", from: 2100ms))
     == if is_closed { "|" } else { "to | [2 to>two]" }
 }
 
@@ -546,31 +509,33 @@ test "a correction isn't released when the guess moves and grows" {
     ("cat 900-1200", "the big old cat"),
     ("recognize 0-900", "wreck a nice"),
   )
-  var settler = settled_on(committed)
-  _ = settler.say(reading, 1s)
+  var session = agreed_on(timed(committed))
+  _ = session.say(1s, reading)
   tokens = spoken("{reading} now", each(300ms, 3s))
-  expect shown(settler.offer(Guess { from: 0s, tokens, is_final: true }, 1s)) == "now |"
+  expect shown(session.offer(1s, tokens, is_final: true)) == "now |"
 }
 
 test "nor when the words that are left in a window happen to be the committed ones" {
-  var settler = settled_on("well 0-300, I 300-900, really 900-1200")
-  _ = settler.hear(1s, "I 300-900, really 900-1200, well 700-1500")
-  expect settler.hear(1s, "really 900-1200, well 700-1500", 900ms, is_final: true) == "|"
+  var session = agreed_on(timed("well 0-300, I 300-900, really 900-1200"))
+  _ = session.hear(1s, "I 300-900, really 900-1200, well 700-1500")
+  expect shown(session.hear(1s, "really 900-1200, well 700-1500", from: 900ms, is_final: true))
+    == "|"
 }
 
 test "nor when a window's guess is only sent again" {
-  var settler = Settler.new(Policy { guesses: 9, max_delay: 0s, max_shift: 0s })
-  for line in ["b 0-0, c 0-0", "c 300-300", "b 0-0, b 300-300"] { _ = settler.hear(0s, line) }
-  _ = settler.hear(0s, "", 100ms)
-  _ = settler.hear(0s, "b 100-100, b 400-400, c 400-400, b 100-100, c 100-100", 100ms)
-  _ = settler.hear(0s, "c 200-200", 200ms)
-  _ = settler.hear(0s, "b 300-300, c 300-300", 300ms, is_final: true)
-  expect settler.hear(0s, "b 300-300, c 300-300", 300ms, is_final: true) == "|"
+  var session = Session.new(Policy { guesses: 9, max_delay: 0s, max_shift: 0s })
+  for line in ["b 0-0, c 0-0", "c 300-300", "b 0-0, b 300-300"] { _ = session.hear(0s, line) }
+  _ = session.hear(0s, "", from: 100ms)
+  _ = session.hear(0s, "b 100-100, b 400-400, c 400-400, b 100-100, c 100-100", from: 100ms)
+  _ = session.hear(0s, "c 200-200", from: 200ms)
+  _ = session.hear(0s, "b 300-300, c 300-300", from: 300ms, is_final: true)
+  expect shown(session.hear(0s, "b 300-300, c 300-300", from: 300ms, is_final: true)) == "|"
 }
 
 test "a digit isn't lost when the guess gains punctuation and moves back" {
-  var settler = settled_on("five 300-600, five 600-900")
-  expect settler.finish("Five, five, five.", 1s) == "five. | [0 five>Five,] [1 five>five,]"
+  var session = agreed_on(timed("five 300-600, five 600-900"))
+  expect shown(session.say(1s, "Five, five, five.", is_final: true))
+    == "five. | [0 five>Five,] [1 five>five,]"
 }
 
 test "a word isn't repeated when the guess moves, and has an insertion or a swap too" {
@@ -579,34 +544,35 @@ test "a word isn't repeated when the guess moves, and has an insertion or a swap
     ("the cat very very nearly sat down", "down | [2 sat>very very nearly sat]"),
     ("the sat cat down", "down | [1 cat>] [2 sat>sat cat]"),
   )
-  var settler = settled_on("the 0-300, cat 300-600, sat 600-900")
+  var session = agreed_on(timed("the 0-300, cat 300-600, sat 600-900"))
   tokens = spoken(line, each(0s, 1s, 1h))
-  expect shown(settler.offer(Guess { from: 0s, tokens, is_final: true }, 1s)) == expected
+  expect shown(session.offer(1s, tokens, is_final: true)) == expected
 }
 
 test "a word that's dropped at the start of a window moves with the others" {
-  var settler = settled_on(on_the_mat)
+  var session = agreed_on(timed(on_the_mat))
   for line in ["the 300-600, mat 600-900", "mat 600-900", "mat 1600-1900"] {
-    _ = settler.hear(1s, line, 300ms)
+    _ = session.hear(1s, line, from: 300ms)
   }
 
-  expect settler.hear(1s, "the 1300-1600, map 1600-1900, today 1900-2200", 300ms)
+  expect shown(session.hear(1s, "the 1300-1600, map 1600-1900, today 1900-2200", from: 300ms))
     == "| today [1 the>the] [2 mat>map]"
 }
 
 test "a word that takes in a pause, or gives one up, doesn't move the next" {
   (was, end) = each((300, 1000), (1000, 300))
-  var settler = settled_on("well 0-{was}, cat 1000-1300")
-  expect settler.hear(1s, "well 0-{end}, bat 1000-1300, sat 1300-1600, down 1600-1900")
+  var session = agreed_on(timed("well 0-{was}, cat 1000-1300"))
+  expect shown(session.hear(1s, "well 0-{end}, bat 1000-1300, sat 1300-1600, down 1600-1900"))
     == "| sat down [1 cat>bat]"
 }
 
 test "a word that's respelled where it stands isn't released twice, wherever the window cuts it" {
-  var settler = Settler.new(quick)
+  var session = Session.new(quick)
   is_committed = each(false, true)
-  for _ in 0..if is_committed { 2 } else { 1 } { _ = settler.hear(1s, "on 0-300, their 300-600") }
-  expect settler.hear(1s, "there 300-600, mat 600-900", each(400ms, 500ms), is_final: true)
-    == if is_committed { "mat | [1 their>there]" } else { "on there mat |" }
+  for _ in 0..if is_committed { 2 } else { 1 } { _ = session.hear(1s, "on 0-300, their 300-600") }
+  expect shown(
+    session.hear(1s, "there 300-600, mat 600-900", from: each(400ms, 500ms), is_final: true)
+  ) == if is_committed { "mat | [1 their>there]" } else { "on there mat |" }
 }
 
 test "words that a window hears again aren't repeated when the ones around them change" {
@@ -616,168 +582,172 @@ test "words that a window hears again aren't repeated when the ones around them 
     ("out 0-300, of 300-400, the 400-500", 500ms, "of 500-600"),
     ("on 0-900, the 0-900, mat 0-900", 500ms, "on 0-900, the 0-900, rug 0-900"),
   )
-  var settler = settled_on(committed)
-  expect settler.hear(1s, "{line}, today 900-1200", from, is_final: true).starts_with("today |")
+  var session = agreed_on(timed(committed))
+  expect shown(session.hear(1s, "{line}, today 900-1200", from, is_final: true))
+    .starts_with("today |")
 }
 
 test "tentative words aren't released twice when they all move far into the window" {
-  var settler = Settler.new(by_count)
-  _ = settler.say("a b c d e f")
-  expect settler.say_from(900ms, "a b c d e f g", true) == "a b c d e f g |"
+  var session = Session.new(by_count)
+  _ = session.say(0s, "a b c d e f")
+  expect shown(session.say(0s, "a b c d e f g", from: 900ms, is_final: true)) == "a b c d e f g |"
 }
 
 test "nor lost when they move back out of it" {
-  var settler = Settler.new(by_count)
-  _ = settler.say("_ _ _ _ a b c d e f")
+  var session = Session.new(by_count)
+  _ = session.say(0s, "_ _ _ _ a b c d e f")
   first = each("d", "x")
-  expect settler.say_from(900ms, "{first} e f g", true) == "a b c {first} e f g |"
+  expect shown(session.say(0s, "{first} e f g", from: 900ms, is_final: true))
+    == "a b c {first} e f g |"
 }
 
 test "a window's first word isn't kept as well when it's misheard as the next" {
-  var settler = Settler.new(by_count)
-  _ = settler.say("one two six ten four")
-  expect settler.say_from(300ms, "six six ten four", true) == "one six six ten four |"
+  var session = Session.new(by_count)
+  _ = session.say(0s, "one two six ten four")
+  expect shown(session.say(0s, "six six ten four", from: 300ms, is_final: true))
+    == "one six six ten four |"
 }
 
 test "a digit that's said again two words later is new, even with no final guess between" {
-  var settler = settled_on("four 0-300, five 300-600, six 600-900")
-  expect settler.hear(1s, "five 900-1200, nine 1200-1500", 900ms) == "| five nine"
+  var session = agreed_on(timed("four 0-300, five 300-600, six 600-900"))
+  expect shown(session.hear(1s, "five 900-1200, nine 1200-1500", from: 900ms)) == "| five nine"
 }
 
 test "a committed word that's back in its own place isn't repeated, whatever stood in for it" {
-  var settler = settled_on("the 0-300, cat 900-1200")
+  var session = agreed_on(timed("the 0-300, cat 900-1200"))
   reading = each("", ", fat 300-600")
-  _ = settler.hear(1s, "the 0-300{reading}")
-  _ = settler.hear(1s, "the 0-300{reading}, uh 1200-1300")
-  expect settler.hear(
-    1s,
-    "the 0-300{reading}, uh 1200-1300, cat 900-1200, sat 1300-1600",
-    is_final: true,
+  _ = session.hear(1s, "the 0-300{reading}")
+  _ = session.hear(1s, "the 0-300{reading}, uh 1200-1300")
+  expect shown(
+    session.hear(
+      1s,
+      "the 0-300{reading}, uh 1200-1300, cat 900-1200, sat 1300-1600",
+      is_final: true,
+    )
   ).starts_with("sat |")
 }
 
 test "nor is one that was kept at the start of a window, and comes back after a noise" {
-  var settler = Settler.new(quick)
-  _ = settler.hear(1s, "the 330-600, cat 600-900")
-  _ = settler.hear(1s, "cat 600-900", 300ms)
-  expect settler.hear(1s, "uh 300-320, the 330-600, cat 600-900", 300ms, is_final: true)
-    == "uh the cat |"
+  var session = Session.new(quick)
+  _ = session.hear(1s, "the 330-600, cat 600-900")
+  _ = session.hear(1s, "cat 600-900", from: 300ms)
+  expect shown(
+    session.hear(1s, "uh 300-320, the 330-600, cat 600-900", from: 300ms, is_final: true)
+  ) == "uh the cat |"
 }
 
 test "a word isn't forgotten early because its guess had moved" {
   (committed, last) =
     each(("on 0-300, the 300-600, um 600-900", "the"), ("on 0-300, the 300-600", "a"))
-  var settler = settled_on(committed)
-  _ = settler.hear(1s, "on 2000-2300, {last} 2300-2600")
-  expect settler.hear(1s, "{last} 2600-2900, mat 3200-3500", 2600ms, is_final: true) == "mat |"
+  var session = agreed_on(timed(committed))
+  _ = session.hear(1s, "on 2000-2300, {last} 2300-2600")
+  expect shown(session.hear(1s, "{last} 2600-2900, mat 3200-3500", from: 2600ms, is_final: true))
+    == "mat |"
 }
 
-fn after_oh_hello() -> Settler {
-  var settler = Settler.new(quick)
-  expect settler.hear(600ms, "oh 0-300, hello 300-600", is_final: true) == "oh hello |"
-  settler
+fn after_oh_hello() -> Session {
+  var session = Session.new(quick)
+  expect shown(session.hear(600ms, "oh 0-300, hello 300-600", is_final: true)) == "oh hello |"
+  session
 }
 
 test "a segment's last word isn't released again when the next one begins with it" {
-  var settler = after_oh_hello()
-  expect settler.hear(900ms, "hello 300-600, there 600-900", 600ms) == "| there"
+  var session = after_oh_hello()
+  expect shown(session.hear(900ms, "hello 300-600, there 600-900", from: 600ms)) == "| there"
 
   tokens = timed("hello 320-620, there 620-900")
-  update = settler.offer(Guess { from: 600ms, tokens, is_final: true }, 1s)
+  update = session.offer(1s, tokens, from: 600ms, is_final: true)
   expect shown(update) == "there |"
   expect update.committed.map(each => (each.index, each.reason)) == [(2, :agreement)]
 }
 
 test "but it is if it's said again" {
-  var settler = after_oh_hello()
+  var session = after_oh_hello()
   tokens = timed("hello 560-900, there 900-1200")
-  update = settler.offer(Guess { from: 600ms, tokens, is_final: true }, 1200ms)
+  update = session.offer(1200ms, tokens, from: 600ms, is_final: true)
   expect shown(update) == "hello there |"
   expect update.committed.map(each => each.index) == [2, 3]
 }
 
 test "that goes by a token's middle, and not by its text or the start of the segment" {
-  var settler = after_oh_hello()
+  var session = after_oh_hello()
   (from, end) = (each(600ms, 700ms), each(799, 800))
-  expect settler.hear(1s, "yellow 400-{end}", from) == if end == 800 { "| yellow" } else { "|" }
+  expect shown(session.hear(1s, "yellow 400-{end}", from))
+    == if end == 800 { "| yellow" } else { "|" }
 }
 
 test "only tokens at the front are left out, and only if a word has been closed" {
-  var settler = after_oh_hello()
-  expect settler.hear(1s, "there 600-900, hello 300-600", 600ms) == "| there hello"
+  var session = after_oh_hello()
+  expect shown(session.hear(1s, "there 600-900, hello 300-600", from: 600ms)) == "| there hello"
 
-  settler = Settler.new(quick)
-  _ = settler.hear(1s, "", is_final: true)
+  session = Session.new(quick)
+  _ = session.hear(1s, "", is_final: true)
   tokens: List<Token> = [Token { text: "hello", start: -900ms, end: 600ms }]
-  expect shown(settler.offer(Guess { from: 600ms, tokens }, 1s)) == "| hello"
+  expect shown(session.offer(1s, tokens, from: 600ms)) == "| hello"
 }
 
 test "a guess is refused as it was given, with the tokens that would be left out" {
-  var settler = after_oh_hello()
-  expect settler.hear(1s, "hello 300-599", 600ms) fails :span_is_before_window(0)
-  expect settler.hear(1s, "hello 300-600, there 900-700", 600ms) fails :span_is_backward(1)
+  var session = after_oh_hello()
+  expect session.hear(1s, "hello 300-599", from: 600ms) fails :span_is_before_window(0)
+  expect session.hear(1s, "hello 300-600, there 900-700", from: 600ms) fails :span_is_backward(1)
 }
 
 test "a tentative word that the window cuts isn't lost" {
-  var settler = Settler.new(quick)
-  _ = settler.hear(600ms, "the 0-300, cat 300-600")
+  var session = Session.new(quick)
+  _ = session.hear(600ms, "the 0-300, cat 300-600")
 
   tokens = timed("sat 600-900, down 900-1200")
-  update = settler.offer(Guess { from: 400ms, tokens, is_final: true }, 1200ms)
+  update = session.offer(1200ms, tokens, from: 400ms, is_final: true)
   expect shown(update) == "the cat sat down |"
   expect update.committed.all(each => each.reason == :final_guess)
 }
 
 test "it gains no guess, and is still kept once it has committed" {
-  var settler = Settler.new(quick)
-  _ = settler.hear(600ms, "cat 300-600")
-  for _ in 0..2 { expect settler.hear(1s, "sat 600-900", 400ms) == "| cat sat" }
-  expect settler.tentative.map(each => (each.guesses, each.since)) == [(1, 600ms), (2, 1s)]
-  expect shown(settler.tick(4600ms)) == "cat sat |"
-  expect settler.hear(5s, "sad 600-900", 400ms) == "| [1 sat>sad]"
+  var session = Session.new(quick)
+  _ = session.hear(600ms, "cat 300-600")
+  for _ in 0..2 {
+    expect shown(session.hear(1s, "sat 600-900", from: 400ms)) == "| cat sat"
+  }
+
+  expect session.settler.tentative.map(each => (each.guesses, each.since)) == [(1, 600ms), (2, 1s)]
+  expect shown(session.tick(4600ms)) == "cat sat |"
+  expect shown(session.hear(5s, "sad 600-900", from: 400ms)) == "| [1 sat>sad]"
 }
 
 test "a word that takes the time of a cut one isn't kept in its stead" {
-  var settler = Settler.new(Policy { guesses: 9 })
-  _ = settler.hear(1s, "cat 300-600, sat 600-900")
-  expect settler.hear(1s, "sat 400-800, down 800-1200", 400ms) == "| cat sat down"
-  expect settler.hear(1s, "town 800-1200", 400ms) == "| cat town"
+  var session = Session.new(Policy { guesses: 9 })
+  _ = session.hear(1s, "cat 300-600, sat 600-900")
+  expect shown(session.hear(1s, "sat 400-800, down 800-1200", from: 400ms)) == "| cat sat down"
+  expect shown(session.hear(1s, "town 800-1200", from: 400ms)) == "| cat town"
 }
 
 const we_recognize = "we 0-300, recognize 300-1200"
 const the_cat_sat = "the 0-300, cat 300-600, sat 600-900"
 
-// A settler that was given the line when it ended, and again 100 ms later.
-fn agreed_on(line: Str) -> Settler {
-  var settler = Settler.new(quick)
-  end = timed(line).last()?.end else 0s
-  _ = settler.hear(end, line)
-  expect settler.hear(end + 100ms, line) == "{line_of(timed(line))} |"
-  settler
-}
-
 test "a scrap of a cut word isn't released" {
-  var settler = agreed_on(we_recognize)
+  var session = agreed_on(timed(we_recognize), now: 1200ms)
   tokens = timed("nice 900-1200, speech 1200-1600")
-  update = settler.offer(Guess { from: 900ms, tokens, is_final: true }, 1700ms)
+  update = session.offer(1700ms, tokens, from: 900ms, is_final: true)
   expect shown(update) == "speech |" and update.committed[0].index == 2
 }
 
 test "nor does it replace the word" {
-  var settler = agreed_on(the_cat_sat)
-  expect settler.hear(1200ms, "at 400-600, sat 600-900, down 900-1200", 400ms) == "| down"
+  var session = agreed_on(timed(the_cat_sat))
+  expect shown(session.hear(1200ms, "at 400-600, sat 600-900, down 900-1200", from: 400ms))
+    == "| down"
 
   tokens = timed("it 500-620, sat 620-900, down 900-1200")
-  update = settler.offer(Guess { from: 500ms, tokens }, 1300ms)
+  update = session.offer(1300ms, tokens, from: 500ms)
   expect shown(update) == "down |" and update.committed[0].reason == :agreement
 }
 
 test "a word stays cut after it's heard from the start of the window" {
-  var settler = agreed_on(we_recognize)
-  expect settler.hear(1600ms, "recognize 700-1200, speech 1200-1600", 700ms) == "| speech"
+  var session = agreed_on(timed(we_recognize), now: 1200ms)
+  expect shown(session.hear(1600ms, "recognize 700-1200, speech 1200-1600", from: 700ms))
+    == "| speech"
 
   tokens = timed("a 700-900, nice 900-1200, speech 1200-1600")
-  update = settler.offer(Guess { from: 700ms, tokens }, 1700ms)
+  update = session.offer(1700ms, tokens, from: 700ms)
   expect shown(update) == "speech |" and update.committed[0].reason == :agreement
 }
 
@@ -787,82 +757,86 @@ test "a respelling of all of a word isn't a scrap, and nor is another word that 
     (350ms, "cap 350-600, sat 600-900", "| [1 cat>cap]"),
     (400ms, "sat 400-640, down 640-940", "| down"),
   )
-  var settler = agreed_on(the_cat_sat)
-  expect settler.hear(1200ms, line, from) == expected
+  var session = agreed_on(timed(the_cat_sat))
+  expect shown(session.hear(1200ms, line, from)) == expected
 }
 
 test "a scrap neither replaces a tentative word nor counts toward it" {
-  var settler = Settler.new(quick)
-  _ = settler.hear(600ms, "the 0-300, cat 300-600")
-  expect settler.hear(1200ms, "at 400-600, sat 600-900", 400ms) == "| the cat sat"
-  expect settler.tentative.all(each => each.guesses == 1)
+  var session = Session.new(quick)
+  _ = session.hear(600ms, "the 0-300, cat 300-600")
+  expect shown(session.hear(1200ms, "at 400-600, sat 600-900", from: 400ms)) == "| the cat sat"
+  expect session.settler.tentative.all(each => each.guesses == 1)
 
-  update = settler.tick(4600ms)
+  update = session.tick(4600ms)
   expect shown(update) == "the cat | sat"
     and update.committed.all(each => each.reason == :max_delay)
 }
 
 test "a tentative word stays cut when it's renumbered, respelled or committed" {
-  var settler = Settler.new(Policy { guesses: 9 })
-  _ = settler.hear(1s, "cat 300-600")
+  var session = Session.new(Policy { guesses: 9 })
+  _ = session.hear(1s, "cat 300-600")
   (line, text) = each(("uh 390-420, cat 420-600", "uh cat"), ("cap 380-600", "cap"))
-  _ = settler.hear(1s, line, 400ms)
-  if each(false, true) { expect shown(settler.tick(5s)) == "{text} |" }
-  expect not settler.hear(5s, "it 450-600, sat 600-900", 400ms).contains("it")
+  _ = session.hear(1s, line, from: 400ms)
+  if each(false, true) { expect shown(session.tick(5s)) == "{text} |" }
+  expect not shown(session.hear(5s, "it 450-600, sat 600-900", from: 400ms)).contains("it")
 }
 
 test "a word has scraps when it has been respelled, split or deleted" {
-  var settler = agreed_on(we_recognize)
+  var session = agreed_on(timed(we_recognize), now: 1200ms)
   reading = each(", recognise 300-1200", ", wreck 300-600, a 600-900, nice 900-1200", "")
-  _ = settler.hear(2s, "we 0-300{reading}")
-  expect settler.hear(2s, "ice 800-1200, speech 1200-1600", 500ms) == "| speech"
+  _ = session.hear(2s, "we 0-300{reading}")
+  expect shown(session.hear(2s, "ice 800-1200, speech 1200-1600", from: 500ms)) == "| speech"
 }
 
 test "so has a word that was inserted in a reading, but not the one after it" {
-  var settler = settled_on("cat 300-600")
-  _ = settler.say("big cat", 1s)
-  if each(false, true) { _ = settler.hear(1s, "big 100-300, cat 300-600", 100ms) }
-  expect settler.hear(1s, "pig 100-300, bat 300-600", 100ms) == "| [0 cat>big bat]"
+  var session = agreed_on(timed("cat 300-600"))
+  _ = session.say(1s, "big cat")
+  if each(false, true) {
+    _ = session.hear(1s, "big 100-300, cat 300-600", from: 100ms)
+  }
+
+  expect shown(session.hear(1s, "pig 100-300, bat 300-600", from: 100ms)) == "| [0 cat>big bat]"
 }
 
 test "a scrap goes by where its word was last heard to end" {
-  var settler = agreed_on(we_recognize)
+  var session = agreed_on(timed(we_recognize), now: 1200ms)
   end = each(1000, 1400)
-  _ = settler.hear(2s, "recognize 700-{end}", 700ms)
-  expect settler.hear(2s, "ice 1000-1400", 700ms).contains("ice") == (end == 1000)
+  _ = session.hear(2s, "recognize 700-{end}", from: 700ms)
+  expect shown(session.hear(2s, "ice 1000-1400", from: 700ms)).contains("ice") == (end == 1000)
 }
 
 test "a word that was first heard across `from` is kept by a scrap, and can still be deleted" {
-  var settler = Settler.new(quick)
-  _ = settler.hear(1s, "cat 300-600", 400ms)
+  var session = Session.new(quick)
+  _ = session.hear(1s, "cat 300-600", from: 400ms)
   (scrap, expected) = each(("at 400-600, ", "| cat sat"), ("", "| sat"))
-  expect settler.hear(1s, "{scrap}sat 600-900", 400ms) == expected
+  expect shown(session.hear(1s, "{scrap}sat 600-900", from: 400ms)) == expected
 }
 
 test "a scrap is still one when its guess has displaced the word, and is sent again" {
-  var settler = Settler.new(quick)
-  _ = settler.hear(1s, "cat 300-600")
+  var session = Session.new(quick)
+  _ = session.hear(1s, "cat 300-600")
   for expected in ["sat |", "|"] {
-    expect settler.hear(1s, "a 400-450, sat 450-700", 400ms, is_final: true) == expected
+    expect shown(session.hear(1s, "a 400-450, sat 450-700", from: 400ms, is_final: true))
+      == expected
   }
 }
 
 test "and when the guess has displaced the word that showed that it hadn't moved" {
-  var settler = Settler.new(Policy { guesses: 1, min_age: 0s, max_shift: 0s })
-  for line in ["c 0-0", "a 300-300, c 300-400, b 0-500"] { _ = settler.hear(0s, line) }
+  var session = Session.new(Policy { guesses: 1, min_age: 0s, max_shift: 0s })
+  for line in ["c 0-0", "a 300-300, c 300-400, b 0-500"] { _ = session.hear(0s, line) }
   line = "a 100-100, a 100-100, c 400-400"
-  _ = settler.hear(0s, line, 100ms, is_final: true)
-  expect settler.hear(0s, line, 100ms, is_final: true) == "|"
+  _ = session.hear(0s, line, from: 100ms, is_final: true)
+  expect shown(session.hear(0s, line, from: 100ms, is_final: true)) == "|"
 }
 
 test "a misheard word that lands on a cut one isn't a scrap, if the guess has moved" {
-  var settler = agreed_on("{the_cat_sat}, down 900-1200")
-  expect settler.hear(2s, "sad 400-600, down 600-900", 400ms) == "| [2 sat>sad]"
+  var session = agreed_on(timed("{the_cat_sat}, down 900-1200"), now: 1200ms)
+  expect shown(session.hear(2s, "sad 400-600, down 600-900", from: 400ms)) == "| [2 sat>sad]"
 }
 
 test "a new word with an old one's text doesn't show that the guess has moved" {
-  var settler = agreed_on(we_recognize)
-  expect settler.hear(2s, "nice 900-1200, we 1200-1500", 900ms) == "| we"
+  var session = agreed_on(timed(we_recognize), now: 1200ms)
+  expect shown(session.hear(2s, "nice 900-1200, we 1200-1500", from: 900ms)) == "| we"
 }
 
 // A slow model of held corrections, from the tickets' words. It remembers every committed word.

@@ -7,6 +7,9 @@ import ./viewer { Viewer }
 // Two guesses in a row are enough.
 pub const quick = Policy { guesses: 2, min_age: 0s }
 
+// The same, but nothing is ever overdue.
+pub const by_count = Policy { ..quick, max_delay: 1000h }
+
 // A settler, and what its user has made of the updates.
 pub data Session { settler: Settler, viewer: Viewer = Viewer {} }
 
@@ -98,3 +101,14 @@ fn change(index: Size, committed: Str, reading: [Token]) -> Text {
 }
 
 fn record(guesses: Int, since: Duration) -> Text { "{guesses}@{since.ms()}" }
+
+// An update as "committed | tentative", followed by any corrections.
+pub fn shown(update: Update) -> Text {
+  committed = line_of(update.committed.map(each => each.token))
+  var text = "{committed} | {line_of(update.tentative.map(each => each.token))}"
+  for each in update.corrections {
+    text.add(" [{each.index} {each.committed}>{line_of(each.reading)}]")
+  }
+
+  text.words().list().join(" ")
+}
