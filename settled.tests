@@ -241,7 +241,7 @@ test "a respelled word doesn't swallow the tentative ones" {
   expect update.committed.all(each => each.reason == :agreement and each.since == 1s)
 }
 
-test "nor does it when the times move a little, and the old spelling is a new word" {
+test "a respelled word doesn't swallow a new one with its old spelling, if times move a little" {
   var session = Session.new(quick)
   _ = session.hear(400ms, want_to)
   _ = session.hear(600ms, "{want_to}, go 400-600")
@@ -283,7 +283,7 @@ test "with no word after it that's kept, a word is respelled if the spellings ar
   expect shown(session.hear(1s, "want 0-300, two 300-400, {go_to_bed}")) == "| go to bed [1 to>two]"
 }
 
-test "and it stays respelled when its old spelling turns up in a later guess" {
+test "a word stays respelled when its old spelling turns up in a later guess" {
   var session = agreed_on(timed(want_to))
   expect shown(session.hear(1s, "want 0-300, two 300-400")) == "| [1 to>two]"
   expect shown(session.hear(1s, "want 0-300, two 300-400, {go_to_bed}")) == "| go to bed"
@@ -300,7 +300,7 @@ test "a committed word that moves into the place of an equal one isn't repeated"
   expect shown(session.say(1s, "_ for five five")) == "five | [0 four>for]"
 }
 
-test "nor is it when a word before it is respelled, and the whole guess has moved" {
+test "a committed word isn't repeated when one before it is respelled, and the guess has moved" {
   var session = agreed_on(
     timed("one 0-300, two 300-600, two 600-900, six 900-1200"),
     timed("two 1200-1500, six 1500-1800"),
@@ -308,7 +308,7 @@ test "nor is it when a word before it is respelled, and the whole guess has move
   expect shown(session.say(1s, "_ _ one two won six two six six")).starts_with("two six | six [")
 }
 
-test "nor is one that leaves its place empty, and comes after a tentative word" {
+test "a committed word that leaves its place empty and follows a tentative one isn't repeated" {
   var session = agreed_on(timed("a 0-300, b 300-600"), timed("c 600-900"))
   expect shown(session.say(1s, "a _ c b")) == "| [1 b>c b]"
 }
@@ -344,7 +344,7 @@ test "without a final guess, a word that's heard again nearby is the same word" 
   expect shown(session.hear(1500ms, "mat 900-1200, today 1200-1500", from: 900ms)) == "| today"
 }
 
-test "so it is after a final guess, if the next one overlaps a committed word" {
+test "after a final guess, a word heard again nearby is the same word if `from` overlaps it" {
   var session = Session.new(quick)
   _ = session.hear(900ms, on_the_mat, is_final: true)
   expect shown(session.hear(1500ms, "mat 800-1100, today 1100-1400", from: 800ms)) == "| today"
@@ -439,14 +439,14 @@ test "a cut word that has only moved isn't repeated" {
   expect update.committed.map(each => each.token.text) == ["mat"]
 }
 
-test "without its next word, it can start up to max_shift after its end" {
+test "without its next word, a cut word can come back up to max_shift after its end" {
   var session = agreed_on(timed("on 0-300, the 300-600"))
   start = each(1100, 1101, 3000)
   expect shown(session.hear(1s, "the {start}-3300, mat 3300-3600", from: 400ms))
     == if start == 1100 { "| mat" } else { "| the mat" }
 }
 
-test "it's new after that, even if the word before it has come along" {
+test "a cut word that comes back later than max_shift is new, even with the word before it" {
   var session = agreed_on(timed("on 0-300, the 300-600"))
   expect shown(session.hear(1s, "on 3000-3300, the 3300-3600", from: each(400ms, 600ms)))
     == "| on the"
@@ -503,7 +503,7 @@ test "a window's guess is taken at its word only if it has every committed text 
     == if is_closed { "|" } else { "to | [2 to>two]" }
 }
 
-test "a correction isn't released when the guess moves and grows" {
+test "a correction's words aren't released as new when the guess moves and grows" {
   (committed, reading) = each(
     ("well 0-300, I 300-600, really 600-900", "I really well"),
     ("cat 900-1200", "the big old cat"),
@@ -515,14 +515,14 @@ test "a correction isn't released when the guess moves and grows" {
   expect shown(session.offer(1s, tokens, is_final: true)) == "now |"
 }
 
-test "nor when the words that are left in a window happen to be the committed ones" {
+test "a correction's words aren't released when those left in a window spell the committed ones" {
   var session = agreed_on(timed("well 0-300, I 300-900, really 900-1200"))
   _ = session.hear(1s, "I 300-900, really 900-1200, well 700-1500")
   expect shown(session.hear(1s, "really 900-1200, well 700-1500", from: 900ms, is_final: true))
     == "|"
 }
 
-test "nor when a window's guess is only sent again" {
+test "a correction's words aren't released when a window's guess is only sent again" {
   var session = Session.new(Policy { guesses: 9, max_delay: 0s, max_shift: 0s })
   for line in ["b 0-0, c 0-0", "c 300-300", "b 0-0, b 300-300"] { _ = session.hear(0s, line) }
   _ = session.hear(0s, "", from: 100ms)
@@ -593,7 +593,7 @@ test "tentative words aren't released twice when they all move far into the wind
   expect shown(session.say(0s, "a b c d e f g", from: 900ms, is_final: true)) == "a b c d e f g |"
 }
 
-test "nor lost when they move back out of it" {
+test "tentative words aren't lost when they move back out of the window" {
   var session = Session.new(by_count)
   _ = session.say(0s, "_ _ _ _ a b c d e f")
   first = each("d", "x")
@@ -627,7 +627,7 @@ test "a committed word that's back in its own place isn't repeated, whatever sto
   ).starts_with("sat |")
 }
 
-test "nor is one that was kept at the start of a window, and comes back after a noise" {
+test "a word that was kept at the start of a window isn't repeated when it's back after a noise" {
   var session = Session.new(quick)
   _ = session.hear(1s, "the 330-600, cat 600-900")
   _ = session.hear(1s, "cat 600-900", from: 300ms)
@@ -661,7 +661,7 @@ test "a segment's last word isn't released again when the next one begins with i
   expect update.committed.map(each => (each.index, each.reason)) == [(2, :agreement)]
 }
 
-test "but it is if it's said again" {
+test "a segment's last word is released again if it's really said again" {
   var session = after_oh_hello()
   tokens = timed("hello 560-900, there 900-1200")
   update = session.offer(1200ms, tokens, from: 600ms, is_final: true)
@@ -669,14 +669,14 @@ test "but it is if it's said again" {
   expect update.committed.map(each => each.index) == [2, 3]
 }
 
-test "that goes by a token's middle, and not by its text or the start of the segment" {
+test "a token is in a closed word's time by its middle, not by its text or the segment's start" {
   var session = after_oh_hello()
   (from, end) = (each(600ms, 700ms), each(799, 800))
   expect shown(session.hear(1s, "yellow 400-{end}", from))
     == if end == 800 { "| yellow" } else { "|" }
 }
 
-test "only tokens at the front are left out, and only if a word has been closed" {
+test "a token in closed time is left out only at the front, and only if a word has been closed" {
   var session = after_oh_hello()
   expect shown(session.hear(1s, "there 600-900, hello 300-600", from: 600ms)) == "| there hello"
 
@@ -702,7 +702,7 @@ test "a tentative word that the window cuts isn't lost" {
   expect update.committed.all(each => each.reason == :final_guess)
 }
 
-test "it gains no guess, and is still kept once it has committed" {
+test "a cut tentative word gains no guess, and is still kept once it has committed" {
   var session = Session.new(quick)
   _ = session.hear(600ms, "cat 300-600")
   for _ in 0..2 {
@@ -731,7 +731,7 @@ test "a scrap of a cut word isn't released" {
   expect shown(update) == "speech |" and update.committed[0].index == 2
 }
 
-test "nor does it replace the word" {
+test "a scrap doesn't replace its word" {
   var session = agreed_on(timed(the_cat_sat))
   expect shown(session.hear(1200ms, "at 400-600, sat 600-900, down 900-1200", from: 400ms))
     == "| down"
@@ -788,7 +788,7 @@ test "a word has scraps when it has been respelled, split or deleted" {
   expect shown(session.hear(2s, "ice 800-1200, speech 1200-1600", from: 500ms)) == "| speech"
 }
 
-test "so has a word that was inserted in a reading, but not the one after it" {
+test "a word that was inserted in a reading has scraps, but the one after it doesn't" {
   var session = agreed_on(timed("cat 300-600"))
   _ = session.say(1s, "big cat")
   if each(false, true) {
@@ -821,7 +821,7 @@ test "a scrap is still one when its guess has displaced the word, and is sent ag
   }
 }
 
-test "and when the guess has displaced the word that showed that it hadn't moved" {
+test "a scrap is still one when its guess has displaced the word that showed that it hadn't moved" {
   var session = Session.new(Policy { guesses: 1, min_age: 0s, max_shift: 0s })
   for line in ["c 0-0", "a 300-300, c 300-400, b 0-500"] { _ = session.hear(0s, line) }
   line = "a 100-100, a 100-100, c 400-400"
@@ -1023,7 +1023,7 @@ test "held corrections agree with the model, and change no other word" (seed: u6
   compare_with_model(seed)
 }
 
-test "a run in which the guess has a token just like one that's kept" {
+test "held corrections agree with the model when the guess has a token just like one that's kept" {
   compare_with_model(4509477853371899511)
 }
 

@@ -20,7 +20,7 @@ test "a digit isn't lost when the window cuts an equal one" {
     .is_just("dial five five five six")
 }
 
-test "nor is it released twice when the window hears the end of the cut one" {
+test "a digit isn't released twice when the window hears the end of an equal cut one" {
   committed = timed("dial 0-300, five 300-800, five 800-1000")
   expect after(committed, 700ms, "five 700-800, five 800-1000").is_just("dial five five")
 }
@@ -31,7 +31,7 @@ test "a guess hasn't moved if its words are within 50 ms of where they were" {
   expect viewer.is_just(if start == 650 { "dial five five five six" } else { "dial five five six" })
 }
 
-test "that comes before taking a guess at its word" {
+test "a guess that hasn't moved isn't taken at its word, though it has the committed texts" {
   expect after(spoken("five five"), 100ms, "five 300-600, five 600-900").is_just("five five five")
 }
 

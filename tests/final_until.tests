@@ -23,7 +23,7 @@ test "final_until makes no difference to a final guess" {
     == ["the", "cat", "sat", "down"].map(text => "final_guess {text} 1@1200")
 }
 
-test "the guess is counted first, and agreement is the first reason" {
+test "a guess is counted before its final_until applies, and agreement is the first reason" {
   var session = Session.new(slow)
   _ = session.say(300ms, "the")
   _ = session.say(600ms, "the cat")
@@ -35,7 +35,7 @@ test "the guess is counted first, and agreement is the first reason" {
   ]
 }
 
-test "later words keep their records, and can commit in the same call" {
+test "the words after final_until keep their records, and can commit in the same call" {
   var session = Session.new(slow)
   for now in [900ms, 1000ms] { _ = session.say(now, "a cat sat") }
   expect described(session.say(1100ms, "the cat sat", until: 300ms))
@@ -61,7 +61,7 @@ test "an agreed letter waits for its boundary only if it ends after final_until"
     == ["agreement c 3@900", "tentative a 3@900", "tentative p 1@1100"]
 }
 
-test "words that are kept from before the window commit too" {
+test "final_until commits the words that are kept from before the window" {
   var session = Session.new(slow)
   _ = session.say(600ms, "the cat")
   expect described(
@@ -191,7 +191,7 @@ test "a group is released if what ends after final_until has agreement" {
     == ["final_guess 0 the>a 1@1500", "agreement 1 cat>cap 3@1300"]
 }
 
-test "or if the group is overdue" {
+test "a group that final_until only partly covers is released if it's overdue" {
   var session = finished(spoken("the cat sat"))
   _ = session.say(1300ms, "a cap sat")
   expect described(session.say(5300ms, "a cap sat", until: 300ms))
@@ -210,7 +210,7 @@ test "a window that starts at final_until doesn't take new words for old ones" {
     == ["I", "know", "you"].map(text => "final_guess {text} 1@1400")
 }
 
-test "a window that starts before it closes nothing" {
+test "a window that starts before final_until closes nothing" {
   var session = Session.new()
   _ = session.hear(700ms, well_i_think, until: 700ms)
   expect described(session.hear(1400ms, "thank 400-700", from: 400ms))
@@ -227,7 +227,7 @@ test "the tentative words after the closed ones keep their records" {
     == ["tentative that 1@1700", "tentative works 2@1200"]
 }
 
-test "the committed words after them can still be corrected" {
+test "the committed words after the closed ones can still be corrected" {
   var session = Session.new()
   for now in [1200ms, 1700ms] { _ = session.hear(now, that_hat, until: 700ms) }
   expect described(session.hear(1800ms, "that 700-900, works 900-1200", from: 700ms))
@@ -257,7 +257,7 @@ test "only the next guess closes words, whatever ticks come between" {
   expect session.has_closed_cat() == is_next
 }
 
-test "and only if its `from` is later than the last" {
+test "a guess closes words by final_until only if its `from` is later than the last" {
   var session = Session.new(slow)
   _ = session.hear(600ms, "cat 300-600", from: 600ms, until: 600ms)
   from = each(600ms, 601ms)

@@ -143,7 +143,7 @@ test "a group is overdue when any of its words is, however the readings have cha
     == ["max_delay 1 cat>cap 1@5100", "max_delay 2 sat>sit 1@5100"]
 }
 
-test "neighbors are released together" {
+test "the corrections of neighboring words are released together" {
   var session = the_cat_sat()
   expect corrections_in(session.say(1200ms, "a cap sat"))
     == ["held 0 the>a 1@1200", "held 1 cat>cap 1@1200"]
@@ -169,7 +169,7 @@ test "a correction that's dropped no longer links its neighbors, or makes them o
     == ["agreement 0 the>a 2@4900", "held 2 sat>set 1@5200"]
 }
 
-test "the letters of a word are released together" {
+test "the corrections of one word's letters are released together" {
   var session = agreed_on(written("c a t"), policy: patient)
   expect corrections_in(session.offer(1200ms, written("b a d")))
     == ["held 0 c>b 1@1200", "held 2 t>d 1@1200"]
@@ -179,7 +179,7 @@ test "the letters of a word are released together" {
     == ["agreement 0 c>b 3@1200", "final_guess 2 t>g 2@1500"]
 }
 
-test "links go by the boundaries as they were committed" {
+test "corrections are linked by the boundaries as they were committed" {
   var letters = agreed_on(written("c a t"), policy: patient)
   var words = agreed_on(spoken("c a t"), policy: patient)
   _ = letters.say(1200ms, "b a d")

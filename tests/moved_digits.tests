@@ -64,7 +64,7 @@ test "a new spelling before the last committed word repeats nothing, however far
 // Moving back by half a word or more brings a later word nearer to a committed one's old place.
 type ShortOrLaterMove = Int where -149 <= it <= 3000
 
-test "nor does it lose anything, if the old spelling isn't said again" (
+test "a new spelling in a moved guess loses nothing, if the old spelling isn't said again" (
   seed: u64,
   move: ShortOrLaterMove,
 ) {

@@ -66,7 +66,7 @@ test "it makes no difference how far each guess jumps as a whole" (seed: u64) {
 }
 
 // Either of two words that change places can be taken to have moved, so the answers can differ.
-test "nor does a move repeat a word, if words change places too" (seed: u64) {
+test "a jump of the whole guess repeats no word, even if words change places too" (seed: u64) {
   (still, moved) = still_and_moved(seed, each(0s, word_time), may_swap: true)
   if Set.of(still.committed).size == still.committed.size {
     expect Set.of(moved.committed).size == moved.committed.size
@@ -75,7 +75,7 @@ test "nor does a move repeat a word, if words change places too" (seed: u64) {
 
 type Pause = Int where 0 <= it <= 3000
 
-test "nor does it whether a word's span takes in the pause after it" (
+test "it makes no difference whether a word's span takes in the pause after it" (
   pauses: List<(Pause, Bool, Bool)>,
 ) {
   var first = List<Token>(), second = List<Token>(), start = 0s

@@ -73,7 +73,9 @@ fn handwriting(edit rng: random.Rng) -> List<Token> {
   letters
 }
 
-test "so does every letter, though the writer goes back to finish some" (seed: u64) {
+test "every letter comes once and in order, though the writer goes back to finish some" (
+  seed: u64,
+) {
   var rng = random.new(seed)
   expect_each_once(handwriting(edit rng), edit rng)
 }

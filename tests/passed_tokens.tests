@@ -18,7 +18,7 @@ test "letters aren't lost when the writer goes back to cross a t" {
 
 const the_big_cat = "the 0-500, big 2800-3300, cat 600-1200, sat 1300-1900"
 
-test "nor are words when the writer goes back to add one" {
+test "words aren't lost when the writer goes back to add one" {
   var session = Session.new()
   _ = session.hear(3500ms, the_big_cat)
   _ = session.hear(4200ms, "big 2800-3300, down 3600-4200", from: 2500ms, is_final: true)
@@ -171,7 +171,7 @@ test "a cut letter that comes back isn't a respelling of another that ends with 
   expect session.viewer.is_just("t f e")
 }
 
-test "but a respelling that's like a cut letter further on is only a correction" {
+test "a respelling that's like a cut letter further on is only a correction" {
   var session = Session.new()
   _ = session.hear(2s, "f 100-1500, e 200-1700, t 600-1500", is_final: true)
   for letter in ["f", "t"] {

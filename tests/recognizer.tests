@@ -196,12 +196,12 @@ test "mistakes don't repeat, reorder or lose a word that stays in its place" (se
   expect listen(different_words(), mistakes, seed).errors() == Errors {}
 }
 
-test "nor do misheard words in a sliding window, and the corrected text is right" (seed: u64) {
+test "misheard words in a sliding window cause no error, even in the corrected text" (seed: u64) {
   faults = Faults { ..still_window, dropped: 0 }
   expect listen(different_words(), faults, seed).errors() == Errors {}
 }
 
-test "nor do dropped words in a sliding window" (seed: u64) {
+test "dropped words in a sliding window don't repeat, reorder or lose a word" (seed: u64) {
   // A word that's dropped at the start of the window is kept, so the corrected text can have extra.
   errors = listen(different_words(), still_window, seed).errors()
   expect errors == Errors { extra: errors.extra }
@@ -227,7 +227,9 @@ test "mistakes and moving times don't repeat or lose a word" (seed: u64) {
   expect run.viewer.corrected() == truth
 }
 
-test "nor do they repeat or reorder one through a sliding window" (seed: u64) {
+test "mistakes and moving times don't repeat or reorder a word through a sliding window" (
+  seed: u64,
+) {
   expect listen(different_words(), moving_window, seed).is_in_spoken_order()
 }
 

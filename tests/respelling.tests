@@ -60,7 +60,11 @@ fn respell_several_at_once(seed: u64) {
   }
 }
 
-test "so does respelling several words at once" (seed: u64) { respell_several_at_once(seed) }
+test "respelling several words at once corrects those alone, and the others commit in their turn" (
+  seed: u64,
+) {
+  respell_several_at_once(seed)
+}
 
 test "a run in which one wrong spelling turns up in two places" {
   respell_several_at_once(281470682443360)
