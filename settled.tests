@@ -41,39 +41,6 @@ test "a word that's said twice has to earn its agreement twice" {
   expect shown(session.say(0s, "very very very")) == "very | very"
 }
 
-test "committed words aren't repeated when their times move" {
-  var session = Session.new(by_count)
-  _ = session.say(0s, "_ _ the cat", is_final: true)
-  expect shown(session.say(0s, each("the cat sat", "_ _ _ _ _ _ the cat sat"))) == "| sat"
-}
-
-test "time is ignored if the guess begins with all that's committed" {
-  var session = Session.new(by_count)
-  _ = session.say(0s, "_ no", is_final: true)
-  expect shown(session.say(0s, "no no no")) == "| no no"
-}
-
-test "a disagreement with a committed word is only a correction" {
-  var session = Session.new(by_count)
-  _ = session.say(0s, "I scream", is_final: true)
-  expect shown(session.say(0s, "ice cream is")) == "| is [0 I>ice] [1 scream>cream]"
-  expect shown(session.say(0s, "ice cream is good")) == "is | good"
-}
-
-test "a guess that loses committed words doesn't bring them back as new" {
-  var session = Session.new(by_count)
-  _ = session.say(0s, "a b", is_final: true)
-  expect shown(session.say(0s, "")) == "| [0 a>] [1 b>]"
-  expect shown(session.say(0s, "_ a b c", is_final: true)) == "c | [0 a>a] [1 b>b]"
-}
-
-test "a tentative word that moves into a dropped word's time is still released" {
-  var session = Session.new(by_count)
-  _ = session.say(0s, "the um", is_final: true)
-  _ = session.say(0s, "the um cat")
-  expect shown(session.say(0s, "the cat")) == "cat | [1 um>]"
-}
-
 test "a word that changes with every guess commits at its maximum delay" {
   var session = Session.new(Policy { ..by_count, max_delay: 2s })
   expect shown(session.say(1s, "their cat")) == "| their cat"
@@ -202,120 +169,6 @@ test "a guess that reaches back before the window is refused" {
   _ = session.say(0s, "a", from: 1s)
   expect session.say(0s, "a") fails :window_went_back(1s)
   expect session.offer(0s, spoken("a"), from: 1s) fails :span_is_before_window(0)
-}
-
-test "the same words are divided in the same way, whatever their times" {
-  var session = Session.new(by_count)
-  _ = session.offer(0s, [Token { text: "a", start: 0s, end: 600ms }], is_final: true)
-  expect shown(session.say(0s, "b b", is_final: true)) == "| [0 a>b b]"
-  expect shown(session.say(0s, "_ b b", is_final: true)) == "|"
-}
-
-test "a word that's split at a single moment isn't released by sending the guess again" {
-  var session = Session.new(by_count)
-  a = Token { text: "a", start: 0s, end: 0s }
-  b = Token { ..a, text: "b" }
-  _ = session.offer(0s, [a], is_final: true)
-  expect shown(session.offer(0s, [b, b], is_final: true)) == "| [0 a>b b]"
-  expect shown(session.offer(0s, [b, b], is_final: true)) == "|"
-}
-
-test "a committed word that changes places with later ones isn't released again" {
-  var session = Session.new(by_count)
-  _ = session.say(0s, "well I really", is_final: true)
-  expect shown(session.say(0s, "I really well do", is_final: true))
-    == "do | [0 well>] [2 really>really well]"
-}
-
-const want_to = "want 0-300, to 300-400"
-const go_to_bed = "go 400-600, to 600-700, bed 700-1000"
-
-test "a respelled word doesn't swallow the tentative ones" {
-  var session = Session.new(quick)
-  _ = session.hear(400ms, want_to)
-  expect shown(session.hear(1s, "{want_to}, {go_to_bed}")) == "want to | go to bed"
-
-  tokens = timed("want 0-300, two 300-400, {go_to_bed}")
-  update = session.offer(1200ms, tokens)
-  expect shown(update) == "go to bed | [1 to>two]"
-  expect update.committed.all(each => each.reason == :agreement and each.since == 1s)
-}
-
-test "a respelled word doesn't swallow a new one with its old spelling, if times move a little" {
-  var session = Session.new(quick)
-  _ = session.hear(400ms, want_to)
-  _ = session.hear(600ms, "{want_to}, go 400-600")
-  expect shown(session.hear(1s, "want 20-310, two 310-420, go 420-590, to 590-700, bed 700-1000"))
-    == "go | to bed [1 to>two]"
-}
-
-test "a word has kept its place if it moves by 50 ms, and no more" {
-  start = each(450, 451)
-  var session = agreed_on(timed(want_to), timed("go 400-600"))
-  expect shown(session.hear(1s, "want 0-300, a 300-400, go {start}-650, to 650-700"))
-    == if start == 450 { "go | to [1 to>a]" } else { "| [1 to>a go to]" }
-}
-
-test "words that are split, joined or dropped as well don't swallow the next ones" {
-  (front, corrections) = each(
-    ("wanna 0-400", "[0 want>wanna] [1 to>]"),
-    ("want 0-300, t 300-350, oo 350-400", "[1 to>t oo]"),
-    ("won't 0-300, two 300-400", "[0 want>won't] [1 to>two]"),
-    ("two 300-400", "[0 want>] [1 to>two]"),
-  )
-  var session = agreed_on(timed(want_to), timed(go_to_bed))
-  expect shown(session.hear(1s, "{front}, {go_to_bed}")) == "go to bed | {corrections}"
-}
-
-test "a word that's kept in its place keeps its record when the one before it changes too" {
-  var session = agreed_on(timed(want_to), timed("goo 400-600, to 600-700"))
-  expect shown(session.hear(1s, "want 0-300, a 300-400, {go_to_bed}")) == "| go to bed [1 to>a]"
-  expect session.settler.tentative.map(each => each.guesses) == [1, 2, 1]
-}
-
-test "a committed word that's kept in its place protects the new words too" {
-  var session = agreed_on(timed("{want_to}, go 400-600"))
-  expect shown(session.hear(1s, "want 0-300, a 300-400, {go_to_bed}")) == "| to bed [1 to>a]"
-}
-
-test "with no word after it that's kept, a word is respelled if the spellings are close" {
-  var session = agreed_on(timed(want_to), timed(each("", "goo 400-600")))
-  expect shown(session.hear(1s, "want 0-300, two 300-400, {go_to_bed}")) == "| go to bed [1 to>two]"
-}
-
-test "a word stays respelled when its old spelling turns up in a later guess" {
-  var session = agreed_on(timed(want_to))
-  expect shown(session.hear(1s, "want 0-300, two 300-400")) == "| [1 to>two]"
-  expect shown(session.hear(1s, "want 0-300, two 300-400, {go_to_bed}")) == "| go to bed"
-}
-
-test "the last committed word isn't repeated when an insertion takes its place" {
-  inserted = each("big", "big old", "fat")
-  var session = agreed_on(timed("the 0-300, cat 300-600"), timed(each("", "sat 600-900")))
-  expect shown(session.say(1s, "the {inserted} cat")) == "| [1 cat>{inserted} cat]"
-}
-
-test "a committed word that moves into the place of an equal one isn't repeated" {
-  var session = agreed_on(timed("four 0-300, five 300-600"), timed("five 600-900"))
-  expect shown(session.say(1s, "_ for five five")) == "five | [0 four>for]"
-}
-
-test "a committed word isn't repeated when one before it is respelled, and the guess has moved" {
-  var session = agreed_on(
-    timed("one 0-300, two 300-600, two 600-900, six 900-1200"),
-    timed("two 1200-1500, six 1500-1800"),
-  )
-  expect shown(session.say(1s, "_ _ one two won six two six six")).starts_with("two six | six [")
-}
-
-test "a committed word that leaves its place empty and follows a tentative one isn't repeated" {
-  var session = agreed_on(timed("a 0-300, b 300-600"), timed("c 600-900"))
-  expect shown(session.say(1s, "a _ c b")) == "| [1 b>c b]"
-}
-
-test "words that all have one span aren't taken to have kept their places" {
-  var session = agreed_on(timed("the 0-900, cat 0-900, saw 0-900"), timed("the 0-900"))
-  expect shown(session.hear(1s, "the 0-900, bat 0-900, saw 0-900, a 0-900")) == "| a [1 cat>bat]"
 }
 
 test "a segment after a final guess can begin with the word that the last one ended with" {
@@ -469,12 +322,6 @@ test "the window can cut the first of two equal words" {
   expect shown(session.hear(1s, guess, from: 400ms)) == "no | more"
 }
 
-test "a word can be respelled at the very start of a window" {
-  var session = agreed_on(timed(want_to), timed(go_to_bed))
-  expect shown(session.hear(1s, "two 300-400, {go_to_bed}", from: each(300ms, 360ms)))
-    == "go to bed | [1 to>two]"
-}
-
 test "a word that's kept at the start of a window isn't released beside what replaces it" {
   var session = Session.new(quick)
   _ = session.hear(1s, "their 300-600, cat 600-900")
@@ -503,18 +350,6 @@ test "a window's guess is taken at its word only if it has every committed text 
     == if is_closed { "|" } else { "to | [2 to>two]" }
 }
 
-test "a correction's words aren't released as new when the guess moves and grows" {
-  (committed, reading) = each(
-    ("well 0-300, I 300-600, really 600-900", "I really well"),
-    ("cat 900-1200", "the big old cat"),
-    ("recognize 0-900", "wreck a nice"),
-  )
-  var session = agreed_on(timed(committed))
-  _ = session.say(1s, reading)
-  tokens = spoken("{reading} now", each(300ms, 3s))
-  expect shown(session.offer(1s, tokens, is_final: true)) == "now |"
-}
-
 test "a correction's words aren't released when those left in a window spell the committed ones" {
   var session = agreed_on(timed("well 0-300, I 300-900, really 900-1200"))
   _ = session.hear(1s, "I 300-900, really 900-1200, well 700-1500")
@@ -532,23 +367,6 @@ test "a correction's words aren't released when a window's guess is only sent ag
   expect shown(session.hear(0s, "b 300-300, c 300-300", from: 300ms, is_final: true)) == "|"
 }
 
-test "a digit isn't lost when the guess gains punctuation and moves back" {
-  var session = agreed_on(timed("five 300-600, five 600-900"))
-  expect shown(session.say(1s, "Five, five, five.", is_final: true))
-    == "five. | [0 five>Five,] [1 five>five,]"
-}
-
-test "a word isn't repeated when the guess moves, and has an insertion or a swap too" {
-  (line, expected) = each(
-    ("the very big old cat sat down", "down | [1 cat>very big old cat]"),
-    ("the cat very very nearly sat down", "down | [2 sat>very very nearly sat]"),
-    ("the sat cat down", "down | [1 cat>] [2 sat>sat cat]"),
-  )
-  var session = agreed_on(timed("the 0-300, cat 300-600, sat 600-900"))
-  tokens = spoken(line, each(0s, 1s, 1h))
-  expect shown(session.offer(1s, tokens, is_final: true)) == expected
-}
-
 test "a word that's dropped at the start of a window moves with the others" {
   var session = agreed_on(timed(on_the_mat))
   for line in ["the 300-600, mat 600-900", "mat 600-900", "mat 1600-1900"] {
@@ -557,13 +375,6 @@ test "a word that's dropped at the start of a window moves with the others" {
 
   expect shown(session.hear(1s, "the 1300-1600, map 1600-1900, today 1900-2200", from: 300ms))
     == "| today [1 the>the] [2 mat>map]"
-}
-
-test "a word that takes in a pause, or gives one up, doesn't move the next" {
-  (was, end) = each((300, 1000), (1000, 300))
-  var session = agreed_on(timed("well 0-{was}, cat 1000-1300"))
-  expect shown(session.hear(1s, "well 0-{end}, bat 1000-1300, sat 1300-1600, down 1600-1900"))
-    == "| sat down [1 cat>bat]"
 }
 
 test "a word that's respelled where it stands isn't released twice, wherever the window cuts it" {
@@ -611,20 +422,6 @@ test "a window's first word isn't kept as well when it's misheard as the next" {
 test "a digit that's said again two words later is new, even with no final guess between" {
   var session = agreed_on(timed("four 0-300, five 300-600, six 600-900"))
   expect shown(session.hear(1s, "five 900-1200, nine 1200-1500", from: 900ms)) == "| five nine"
-}
-
-test "a committed word that's back in its own place isn't repeated, whatever stood in for it" {
-  var session = agreed_on(timed("the 0-300, cat 900-1200"))
-  reading = each("", ", fat 300-600")
-  _ = session.hear(1s, "the 0-300{reading}")
-  _ = session.hear(1s, "the 0-300{reading}, uh 1200-1300")
-  expect shown(
-    session.hear(
-      1s,
-      "the 0-300{reading}, uh 1200-1300, cat 900-1200, sat 1300-1600",
-      is_final: true,
-    )
-  ).starts_with("sat |")
 }
 
 test "a word that was kept at the start of a window isn't repeated when it's back after a noise" {

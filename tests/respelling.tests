@@ -1,12 +1,111 @@
-// A recognizer that keeps its words in their places, and respells committed ones. It has few words,
-// so a later word often has the old spelling, or the new one.
+// Committed words that are respelled where they stand. The times in the texts are in ms.
 
 import random
 import settled { Guess, Policy, Settler, Token }
-import ../core/helpers { timed }
+import ../core/helpers { line_of, spoken, timed }
+import ./session { Session, agreed_on, by_count, quick, shown }
 import ./viewer { Viewer }
 
-const policy = Policy { guesses: 2, min_age: 0s, max_delay: 1000h }
+const want_to = "want 0-300, to 300-400"
+const go_to_bed = "go 400-600, to 600-700, bed 700-1000"
+
+test "a respelled word doesn't swallow the tentative ones" {
+  var session = Session.new(quick)
+  _ = session.hear(400ms, want_to)
+  expect shown(session.hear(1s, "{want_to}, {go_to_bed}")) == "want to | go to bed"
+
+  tokens = timed("want 0-300, two 300-400, {go_to_bed}")
+  update = session.offer(1200ms, tokens)
+  expect shown(update) == "go to bed | [1 to>two]"
+  expect update.committed.all(each => each.reason == :agreement and each.since == 1s)
+}
+
+test "a respelled word doesn't swallow a new one with its old spelling, if times move a little" {
+  var session = Session.new(quick)
+  _ = session.hear(400ms, want_to)
+  _ = session.hear(600ms, "{want_to}, go 400-600")
+  expect shown(session.hear(1s, "want 20-310, two 310-420, go 420-590, to 590-700, bed 700-1000"))
+    == "go | to bed [1 to>two]"
+}
+
+test "a word has kept its place if it moves by 50 ms, and no more" {
+  start = each(450, 451)
+  var session = agreed_on(timed(want_to), timed("go 400-600"))
+  expect shown(session.hear(1s, "want 0-300, a 300-400, go {start}-650, to 650-700"))
+    == if start == 450 { "go | to [1 to>a]" } else { "| [1 to>a go to]" }
+}
+
+test "words that are split, joined or dropped as well don't swallow the next ones" {
+  (front, corrections) = each(
+    ("wanna 0-400", "[0 want>wanna] [1 to>]"),
+    ("want 0-300, t 300-350, oo 350-400", "[1 to>t oo]"),
+    ("won't 0-300, two 300-400", "[0 want>won't] [1 to>two]"),
+    ("two 300-400", "[0 want>] [1 to>two]"),
+  )
+  var session = agreed_on(timed(want_to), timed(go_to_bed))
+  expect shown(session.hear(1s, "{front}, {go_to_bed}")) == "go to bed | {corrections}"
+}
+
+test "a word that's kept in its place keeps its record when the one before it changes too" {
+  var session = agreed_on(timed(want_to), timed("goo 400-600, to 600-700"))
+  expect shown(session.hear(1s, "want 0-300, a 300-400, {go_to_bed}")) == "| go to bed [1 to>a]"
+  expect session.settler.tentative.map(each => each.guesses) == [1, 2, 1]
+}
+
+test "a committed word that's kept in its place protects the new words too" {
+  var session = agreed_on(timed("{want_to}, go 400-600"))
+  expect shown(session.hear(1s, "want 0-300, a 300-400, {go_to_bed}")) == "| to bed [1 to>a]"
+}
+
+test "with no word after it that's kept, a word is respelled if the spellings are close" {
+  var session = agreed_on(timed(want_to), timed(each("", "goo 400-600")))
+  expect shown(session.hear(1s, "want 0-300, two 300-400, {go_to_bed}")) == "| go to bed [1 to>two]"
+}
+
+test "a word stays respelled when its old spelling turns up in a later guess" {
+  var session = agreed_on(timed(want_to))
+  expect shown(session.hear(1s, "want 0-300, two 300-400")) == "| [1 to>two]"
+  expect shown(session.hear(1s, "want 0-300, two 300-400, {go_to_bed}")) == "| go to bed"
+}
+
+test "the last committed word isn't repeated when an insertion takes its place" {
+  inserted = each("big", "big old", "fat")
+  var session = agreed_on(timed("the 0-300, cat 300-600"), timed(each("", "sat 600-900")))
+  expect shown(session.say(1s, "the {inserted} cat")) == "| [1 cat>{inserted} cat]"
+}
+
+test "a committed word that moves into the place of an equal one isn't repeated" {
+  var session = agreed_on(timed("four 0-300, five 300-600"), timed("five 600-900"))
+  expect shown(session.say(1s, "_ for five five")) == "five | [0 four>for]"
+}
+
+test "a committed word isn't repeated when one before it is respelled, and the guess has moved" {
+  var session = agreed_on(
+    timed("one 0-300, two 300-600, two 600-900, six 900-1200"),
+    timed("two 1200-1500, six 1500-1800"),
+  )
+  expect shown(session.say(1s, "_ _ one two won six two six six")).starts_with("two six | six [")
+}
+
+test "a committed word that leaves its place empty and follows a tentative one isn't repeated" {
+  var session = agreed_on(timed("a 0-300, b 300-600"), timed("c 600-900"))
+  expect shown(session.say(1s, "a _ c b")) == "| [1 b>c b]"
+}
+
+test "words that all have one span aren't taken to have kept their places" {
+  var session = agreed_on(timed("the 0-900, cat 0-900, saw 0-900"), timed("the 0-900"))
+  expect shown(session.hear(1s, "the 0-900, bat 0-900, saw 0-900, a 0-900")) == "| a [1 cat>bat]"
+}
+
+test "a word can be respelled at the very start of a window" {
+  var session = agreed_on(timed(want_to), timed(go_to_bed))
+  expect shown(session.hear(1s, "two 300-400, {go_to_bed}", from: each(300ms, 360ms)))
+    == "go to bed | [1 to>two]"
+}
+
+// The rest use a recognizer that keeps its words in their places, and respells committed ones. It
+// has few words, so a later word often has the old spelling, or the new one.
+
 const vocabulary: List<Text> = ["to", "two", "go"]
 
 fn any_word(edit rng: random.Rng) -> Text { vocabulary[rng.below(vocabulary.size)] }
@@ -26,7 +125,7 @@ fn jittered(words: [Token], edit rng: random.Rng) -> List<Token> {
 }
 
 test "respelling a word corrects that word alone, and the others commit in their turn" (seed: u64) {
-  var rng = random.new(seed), settler = Settler.new(policy), viewer = Viewer {}
+  var rng = random.new(seed), settler = Settler.new(by_count), viewer = Viewer {}
   var words = List<Token>()
   for _ in 0..12 {
     if not viewer.committed.is_empty() {
@@ -44,7 +143,7 @@ test "respelling a word corrects that word alone, and the others commit in their
 }
 
 fn respell_several_at_once(seed: u64) {
-  var rng = random.new(seed), settler = Settler.new(policy), viewer = Viewer {}
+  var rng = random.new(seed), settler = Settler.new(by_count), viewer = Viewer {}
   var words = List<Token>()
   for _ in 0..12 {
     heard_before = words.map(word => word.text)
@@ -72,7 +171,7 @@ test "a run in which one wrong spelling turns up in two places" {
 
 test "the word that's respelled can be the first of a window" (seed: u64) {
   // The window never has the first word, so no guess begins with all the committed texts.
-  var rng = random.new(seed), settler = Settler.new(policy), viewer = Viewer {}
+  var rng = random.new(seed), settler = Settler.new(by_count), viewer = Viewer {}
   var words: List<Token> = [Token { text: "well", start: 0s, end: 300ms }]
   for _ in 0..3 {
     speak(edit words, edit rng)
@@ -114,7 +213,7 @@ fn retimed(words: [Token], edit rng: random.Rng) -> List<Token> {
 test "respelling a word where it was last heard only corrects it, however its span has changed" (
   seed: u64,
 ) {
-  var rng = random.new(seed), settler = Settler.new(policy), viewer = Viewer {}
+  var rng = random.new(seed), settler = Settler.new(by_count), viewer = Viewer {}
   var words = List<Token>(), first = 0, from = 0s
   speak(edit words, edit rng)
   speak(edit words, edit rng)
