@@ -10,6 +10,8 @@ pub const quick = Policy { guesses: 2, min_age: 0s }
 // The same, but nothing is ever overdue.
 pub const by_count = Policy { ..quick, max_delay: 1000h }
 
+pub const on_the_mat = "on 0-300, the 300-600, mat 600-900"
+
 // A settler, and what its user has made of the updates.
 pub data Session { settler: Settler, viewer: Viewer = Viewer {} }
 
