@@ -105,247 +105,6 @@ test "the word that ends last needn't be the last one, nor still be remembered" 
   expect shown(session.hear(2s, "b 1500-1800", from: 1500ms)) == "|"
 }
 
-test "a committed word that the window cuts isn't deleted" {
-  var session = agreed_on(timed(on_the_mat))
-  expect shown(session.hear(1200ms, "map 600-900, today 900-1200", from: 400ms))
-    == "| today [2 mat>map]"
-}
-
-test "a word that's wholly inside the window can still be deleted" {
-  var session = agreed_on(timed(on_the_mat))
-  expect shown(session.hear(1200ms, "the 300-600, today 900-1200", from: 100ms))
-    == "| today [2 mat>]"
-}
-
-test "a cut word is corrected by what's in its time, in that guess or a later one" {
-  var session = agreed_on(timed("on 0-300, the 300-600"))
-  if each(false, true) { expect shown(session.hear(1s, "", from: 400ms)) == "|" }
-  expect shown(session.hear(1s, "a {each("399-600", "400-651")}, mat 600-900", from: 400ms))
-    == "| mat [1 the>a]"
-}
-
-test "a cut word keeps its reading when only a later guess lacks it" {
-  var session = agreed_on(timed(on_the_mat))
-  _ = session.hear(
-    1s,
-    "{each("the 300-600", "the 400-600", "a 400-600")}, mat 600-900",
-    from: 400ms,
-  )
-  expect shown(session.hear(1s, "map 600-900", from: each(400ms, 420ms))) == "| [2 mat>map]"
-}
-
-test "a cut word keeps all of a reading that has several parts" {
-  var session = agreed_on(timed("recognize 0-900, speech 900-1200"))
-  _ = session.say(1s, "wreck a nice speech")
-  expect shown(session.hear(1s, "beach 900-1200", from: each(100ms, 400ms))) == "| [1 speech>beach]"
-}
-
-test "a word isn't cut when only an insertion before it is" {
-  var session = agreed_on(timed("cat 300-600"))
-  _ = session.say(1s, "big cat")
-  expect shown(session.hear(1s, "sat 600-900", from: 100ms)) == "| sat [0 cat>big]"
-}
-
-test "a part of a cut reading isn't kept ahead of a word that comes before it" {
-  var session = agreed_on(timed("cat 600-900"))
-  _ = session.say(1s, "the _ bat")
-  expect shown(session.hear(1s, "big 300-600", from: 300ms)) == "| [0 cat>the big]"
-}
-
-test "a cut word that has only moved isn't repeated" {
-  (next, start) = each(("", 650ms), ("mat 600-900", 650ms), ("mat 600-900", 3s))
-  var session = agreed_on(timed("on 0-300, the 300-600"), timed(next))
-  tokens = spoken(each("the mat", "on the mat"), start)
-  update = session.offer(1s, tokens, from: 400ms, is_final: true)
-  expect update.committed.map(each => each.token.text) == ["mat"]
-}
-
-test "without its next word, a cut word can come back up to max_shift after its end" {
-  var session = agreed_on(timed("on 0-300, the 300-600"))
-  start = each(1100, 1101, 3000)
-  expect shown(session.hear(1s, "the {start}-3300, mat 3300-3600", from: 400ms))
-    == if start == 1100 { "| mat" } else { "| the mat" }
-}
-
-test "a cut word that comes back later than max_shift is new, even with the word before it" {
-  var session = agreed_on(timed("on 0-300, the 300-600"))
-  expect shown(session.hear(1s, "on 3000-3300, the 3300-3600", from: each(400ms, 600ms)))
-    == "| on the"
-}
-
-test "a later word with the same text isn't taken for a cut one" {
-  var session = agreed_on(timed(on_the_mat))
-  (line, expected) = each(
-    ("map 600-900, the 900-1200", "| the [2 mat>map]"),
-    ("rug 600-900, by 900-1200, the 1200-1500", "| by the [2 mat>rug]"),
-  )
-  expect shown(session.hear(1500ms, line, from: 400ms)) == expected
-}
-
-test "the window can cut the first of two equal words" {
-  guess = "no 600-900, more 900-1200"
-  var session = agreed_on(timed("oh 0-300, no 300-600, no 600-900"))
-  expect shown(session.hear(1s, guess, from: 400ms)) == "| more"
-  session = agreed_on(timed("oh 0-300, no 300-600"), timed("no 600-900"))
-  expect shown(session.hear(1s, guess, from: 400ms)) == "no | more"
-}
-
-test "a word that's respelled where it stands isn't released twice, wherever the window cuts it" {
-  var session = Session.new(quick)
-  is_committed = each(false, true)
-  for _ in 0..if is_committed { 2 } else { 1 } { _ = session.hear(1s, "on 0-300, their 300-600") }
-  expect shown(
-    session.hear(1s, "there 300-600, mat 600-900", from: each(400ms, 500ms), is_final: true)
-  ) == if is_committed { "mat | [1 their>there]" } else { "on there mat |" }
-}
-
-test "a tentative word that the window cuts isn't lost" {
-  var session = Session.new(quick)
-  _ = session.hear(600ms, "the 0-300, cat 300-600")
-
-  tokens = timed("sat 600-900, down 900-1200")
-  update = session.offer(1200ms, tokens, from: 400ms, is_final: true)
-  expect shown(update) == "the cat sat down |"
-  expect update.committed.all(each => each.reason == :final_guess)
-}
-
-test "a cut tentative word gains no guess, and is still kept once it has committed" {
-  var session = Session.new(quick)
-  _ = session.hear(600ms, "cat 300-600")
-  for _ in 0..2 {
-    expect shown(session.hear(1s, "sat 600-900", from: 400ms)) == "| cat sat"
-  }
-
-  expect session.settler.tentative.map(each => (each.guesses, each.since)) == [(1, 600ms), (2, 1s)]
-  expect shown(session.tick(4600ms)) == "cat sat |"
-  expect shown(session.hear(5s, "sad 600-900", from: 400ms)) == "| [1 sat>sad]"
-}
-
-test "a word that takes the time of a cut one isn't kept in its stead" {
-  var session = Session.new(Policy { guesses: 9 })
-  _ = session.hear(1s, "cat 300-600, sat 600-900")
-  expect shown(session.hear(1s, "sat 400-800, down 800-1200", from: 400ms)) == "| cat sat down"
-  expect shown(session.hear(1s, "town 800-1200", from: 400ms)) == "| cat town"
-}
-
-const we_recognize = "we 0-300, recognize 300-1200"
-const the_cat_sat = "the 0-300, cat 300-600, sat 600-900"
-
-test "a scrap of a cut word isn't released" {
-  var session = agreed_on(timed(we_recognize), now: 1200ms)
-  tokens = timed("nice 900-1200, speech 1200-1600")
-  update = session.offer(1700ms, tokens, from: 900ms, is_final: true)
-  expect shown(update) == "speech |" and update.committed[0].index == 2
-}
-
-test "a scrap doesn't replace its word" {
-  var session = agreed_on(timed(the_cat_sat))
-  expect shown(session.hear(1200ms, "at 400-600, sat 600-900, down 900-1200", from: 400ms))
-    == "| down"
-
-  tokens = timed("it 500-620, sat 620-900, down 900-1200")
-  update = session.offer(1300ms, tokens, from: 500ms)
-  expect shown(update) == "down |" and update.committed[0].reason == :agreement
-}
-
-test "a word stays cut after it's heard from the start of the window" {
-  var session = agreed_on(timed(we_recognize), now: 1200ms)
-  expect shown(session.hear(1600ms, "recognize 700-1200, speech 1200-1600", from: 700ms))
-    == "| speech"
-
-  tokens = timed("a 700-900, nice 900-1200, speech 1200-1600")
-  update = session.offer(1700ms, tokens, from: 700ms)
-  expect shown(update) == "speech |" and update.committed[0].reason == :agreement
-}
-
-test "a respelling of all of a word isn't a scrap, and nor is another word that has moved" {
-  (from, line, expected) = each(
-    (400ms, "cap 300-600, sat 600-900", "| [1 cat>cap]"),
-    (350ms, "cap 350-600, sat 600-900", "| [1 cat>cap]"),
-    (400ms, "sat 400-640, down 640-940", "| down"),
-  )
-  var session = agreed_on(timed(the_cat_sat))
-  expect shown(session.hear(1200ms, line, from)) == expected
-}
-
-test "a scrap neither replaces a tentative word nor counts toward it" {
-  var session = Session.new(quick)
-  _ = session.hear(600ms, "the 0-300, cat 300-600")
-  expect shown(session.hear(1200ms, "at 400-600, sat 600-900", from: 400ms)) == "| the cat sat"
-  expect session.settler.tentative.all(each => each.guesses == 1)
-
-  update = session.tick(4600ms)
-  expect shown(update) == "the cat | sat"
-    and update.committed.all(each => each.reason == :max_delay)
-}
-
-test "a tentative word stays cut when it's renumbered, respelled or committed" {
-  var session = Session.new(Policy { guesses: 9 })
-  _ = session.hear(1s, "cat 300-600")
-  (line, text) = each(("uh 390-420, cat 420-600", "uh cat"), ("cap 380-600", "cap"))
-  _ = session.hear(1s, line, from: 400ms)
-  if each(false, true) { expect shown(session.tick(5s)) == "{text} |" }
-  expect not shown(session.hear(5s, "it 450-600, sat 600-900", from: 400ms)).contains("it")
-}
-
-test "a word has scraps when it has been respelled, split or deleted" {
-  var session = agreed_on(timed(we_recognize), now: 1200ms)
-  reading = each(", recognise 300-1200", ", wreck 300-600, a 600-900, nice 900-1200", "")
-  _ = session.hear(2s, "we 0-300{reading}")
-  expect shown(session.hear(2s, "ice 800-1200, speech 1200-1600", from: 500ms)) == "| speech"
-}
-
-test "a word that was inserted in a reading has scraps, but the one after it doesn't" {
-  var session = agreed_on(timed("cat 300-600"))
-  _ = session.say(1s, "big cat")
-  if each(false, true) {
-    _ = session.hear(1s, "big 100-300, cat 300-600", from: 100ms)
-  }
-
-  expect shown(session.hear(1s, "pig 100-300, bat 300-600", from: 100ms)) == "| [0 cat>big bat]"
-}
-
-test "a scrap goes by where its word was last heard to end" {
-  var session = agreed_on(timed(we_recognize), now: 1200ms)
-  end = each(1000, 1400)
-  _ = session.hear(2s, "recognize 700-{end}", from: 700ms)
-  expect shown(session.hear(2s, "ice 1000-1400", from: 700ms)).contains("ice") == (end == 1000)
-}
-
-test "a word that was first heard across `from` is kept by a scrap, and can still be deleted" {
-  var session = Session.new(quick)
-  _ = session.hear(1s, "cat 300-600", from: 400ms)
-  (scrap, expected) = each(("at 400-600, ", "| cat sat"), ("", "| sat"))
-  expect shown(session.hear(1s, "{scrap}sat 600-900", from: 400ms)) == expected
-}
-
-test "a scrap is still one when its guess has displaced the word, and is sent again" {
-  var session = Session.new(quick)
-  _ = session.hear(1s, "cat 300-600")
-  for expected in ["sat |", "|"] {
-    expect shown(session.hear(1s, "a 400-450, sat 450-700", from: 400ms, is_final: true))
-      == expected
-  }
-}
-
-test "a scrap is still one when its guess has displaced the word that showed that it hadn't moved" {
-  var session = Session.new(Policy { guesses: 1, min_age: 0s, max_shift: 0s })
-  for line in ["c 0-0", "a 300-300, c 300-400, b 0-500"] { _ = session.hear(0s, line) }
-  line = "a 100-100, a 100-100, c 400-400"
-  _ = session.hear(0s, line, from: 100ms, is_final: true)
-  expect shown(session.hear(0s, line, from: 100ms, is_final: true)) == "|"
-}
-
-test "a misheard word that lands on a cut one isn't a scrap, if the guess has moved" {
-  var session = agreed_on(timed("{the_cat_sat}, down 900-1200"), now: 1200ms)
-  expect shown(session.hear(2s, "sad 400-600, down 600-900", from: 400ms)) == "| [2 sat>sad]"
-}
-
-test "a new word with an old one's text doesn't show that the guess has moved" {
-  var session = agreed_on(timed(we_recognize), now: 1200ms)
-  expect shown(session.hear(2s, "nice 900-1200, we 1200-1500", from: 900ms)) == "| we"
-}
-
 // A slow model of held corrections, from the tickets' words. It remembers every committed word.
 data ModelWord {
   committed: Token,

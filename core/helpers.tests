@@ -29,3 +29,8 @@ pub fn written(line: Str, start: Duration = 0s) -> List<Token> {
   for edit letter in letters[..letters.size - 1] { letter.is_boundary = false }
   letters
 }
+
+// The input is divided into slots of 300 ms, and this word fills one.
+pub fn word_at(slot: Int, text: Str) -> Token {
+  Token { text, start: 300ms * slot, end: 300ms * (slot + 1) }
+}

@@ -78,6 +78,14 @@ pub fn agreed_on(
   session
 }
 
+// The first `committed` of the words are committed, and the others have had one guess.
+pub fn having_heard(words: [Token], committed: Int) -> Session {
+  var session = Session.new()
+  _ = session.offer(0s, words[..committed], is_final: true)
+  if committed < words.size { _ = session.offer(0s, words) }
+  session
+}
+
 // An update's committed and tentative words, and then its corrections. "agreement cat 2@600" has
 // 2 guesses since 600 ms.
 pub fn described(update: Update) -> List<Text> {
