@@ -2,7 +2,7 @@
 // should be nothing. The times in the texts are in ms.
 
 import settled { Guess, Policy, Settler, Token }
-import ../core/helpers { line_of, spoken, timed }
+import ../core/helpers { timed }
 import ./session { Session, agreed_on, by_count, on_the_mat, quick, shown }
 
 test "a new segment leaves the earlier ones alone, even if it has the same words" {

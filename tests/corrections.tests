@@ -2,8 +2,8 @@
 // texts are in ms.
 
 import settled { Token }
-import ../core/helpers { line_of, spoken, timed }
-import ./session { Session, agreed_on, by_count, quick, shown }
+import ../core/helpers { spoken, timed }
+import ./session { Session, agreed_on, by_count, shown }
 
 test "committed words aren't repeated when their times move" {
   var session = Session.new(by_count)

@@ -1,10 +1,9 @@
 // A window that moves into a word, committed or tentative, at any point of it. The times in the
 // texts are in ms.
 
-import settled { Guess, Policy, Settler, Token }
-import ../core/helpers { line_of, spoken, timed, word_at }
-import ./session { Session, agreed_on, by_count, having_heard, on_the_mat, quick, shown }
-import ./viewer { Viewer }
+import settled { Policy, Token }
+import ../core/helpers { spoken, timed, word_at }
+import ./session { Session, agreed_on, having_heard, on_the_mat, quick, shown }
 
 test "a committed word that the window cuts isn't deleted" {
   var session = agreed_on(timed(on_the_mat))

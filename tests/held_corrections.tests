@@ -1,7 +1,12 @@
-// Examples of corrections that wait until they've settled. The times in the texts are in ms.
+// Corrections that wait until they've settled: first examples, and then a slow model. The times in
+// the texts are in ms.
 
-import settled { Policy }
-import ../core/helpers { spoken, timed, written }
+import random
+import settled {
+  Correction, Count, Guess, Held, Policy, Reason, Settler, Token, Update, ledger_of, left_out_by,
+  text_of,
+}
+import ../core/helpers { line_of, spoken, timed, written }
 import ./session { Session, agreed_on, corrections_in }
 
 const patient = Policy { guesses: 2, min_age: 0s, correction_guesses: 2, correction_age: 300ms }
@@ -206,4 +211,193 @@ test "what's shown can lag behind a new word that replaced it" {
   update = session.hear(1200ms, "pay 0-300, $25 300-1000")
   expect corrections_in(update) == ["held 1 twenty> 1@1200"]
   expect update.tentative.map(each => each.token.text) == ["$25"]
+}
+
+// A slow model of held corrections, from the tickets' words. It remembers every committed word.
+data ModelWord {
+  committed: Token,
+  shown: Text,
+  reading: List<Token>,
+  last_start: Duration,
+  last_end: Duration,
+  // These mean nothing unless the word is held.
+  guesses: Count = 1,
+  since: Duration = 0s,
+  began: Duration = 0s,
+}
+
+fn ModelWord.is_held(self) -> Bool { line_of(@reading) != @shown }
+
+data Model { policy: Policy, words: List<ModelWord> = [] }
+
+// `plain` holds nothing, and has just taken these tokens of a guess.
+fn Model.hear(edit self, plain: Settler, taken: [Token], from: Duration, now: Duration) {
+  // They're at the end of the text, though old ones may be among them.
+  var own = List<Int>(), end = 0
+  for at, token in reverse text_of(plain) {
+    if own.size < taken.size and token == taken[taken.size - 1 - own.size] { own.push(at) }
+  }
+
+  ledger = ledger_of(plain)
+  for index, edit word in @words {
+    was = copy word
+    if ledger.entries.get(index - ledger.forgotten) is some(entry) {
+      word.reading = entry.reading
+      end += entry.reading.size
+
+      // Which of several tokens starts the word is left to the examples.
+      if word.reading.size > 1 { word.last_start = entry.heard_from }
+      if word.reading is [only] { word.last_start = only.start }
+      if word.reading.map(token => token.end).max() is some(latest) { word.last_end = latest }
+    }
+
+    is_heard = if word.reading.is_empty() {
+      from <= word.last_start + 50ms
+    } else {
+      index >= ledger.forgotten and own.any(at => end - word.reading.size <= at < end)
+    }
+
+    if not was.is_held() { word.began = now }
+    if line_of(word.reading) != line_of(was.reading) {
+      (word.guesses, word.since) = (1, now)
+    } else if is_heard {
+      word.guesses += 1
+    }
+  }
+}
+
+fn Model.held_indexes(self) -> List<Size> {
+  List.filled_by(@words.size, i => Size(i)).filter(i => @words[i].is_held())
+}
+
+fn Model.group_of(self, index: Size) -> List<Size> {
+  var group: List<Size> = [index]
+  held = @held_indexes()
+  while held.first_where(other => {
+    not group.has(other)
+      and group.any(member => @are_linked(min(member, other), max(member, other)))
+  }) is some(linked) {
+    group.push(linked)
+  }
+
+  group
+}
+
+fn Model.are_linked(self, earlier: Int, later: Int) -> Bool {
+  later == earlier + 1 or @words[earlier..later].all(word => not word.committed.is_boundary)
+}
+
+fn Model.reason(self, word: ModelWord, group: [Size], now: Duration, guess: Guess?) -> Reason? {
+  if word.guesses >= @policy.correction_guesses and now >= word.since + @policy.correction_age {
+    return :agreement
+  }
+
+  if guess?.is_final == true { return :final_guess }
+  if guess?.final_until is some(until) and word.last_end <= until { return :final_guess }
+  if group.any(i => now >= @words[i].began + @policy.max_delay) { return :max_delay }
+  none
+}
+
+// What a call should return, given what it returns with nothing held. A tick has no guess.
+fn Model.update(edit self, plain: Update, now: Duration, guess: Guess?) -> Update {
+  var update = Update { ..plain, corrections: [], held: [] }
+  for index in @held_indexes() {
+    ModelWord { reading, guesses, since, .. } = @words[index]
+    committed = @words[index].committed.text
+    group = @group_of(index)
+    if group.all(i => @reason(@words[i], group, now, guess) is not none)
+        and @reason(@words[index], group, now, guess) is some(reason) {
+      update.corrections.push(Correction { index, committed, reading, reason, guesses, since })
+    } else {
+      update.held.push(Held { index, committed, reading, guesses, since })
+    }
+  }
+
+  for each in update.corrections { @words[each.index].shown = line_of(each.reading) }
+  for token in plain.committed.map(each => each.token) {
+    @words.push(ModelWord {
+      committed: token,
+      shown: token.text,
+      reading: [token],
+      last_start: token.start,
+      last_end: token.end,
+    })
+  }
+
+  update
+}
+
+// What a recognizer makes of the i-th 300 ms: the word, a respelling, two halves, or nothing.
+fn rendering(i: Int, edit rng: random.Rng) -> List<Token> {
+  (start, end) = (300ms * i + 10ms * rng.below(7), 300ms * (i + 1))
+  word = Token { text: "w{i % 5}", start, end, is_boundary: rng.below(2) == 0 }
+  match rng.below(6) {
+    0 => []
+    1 => [Token { ..word, text: "x{i}" }]
+    2 => [
+      Token { ..word, text: "y", end: end - 150ms },
+      Token { ..word, text: "z", start: end - 150ms },
+    ]
+    else => [word]
+  }
+}
+
+fn compare_with_model(seed: u64) {
+  var rng = random.new(seed)
+  plain_policy = Policy {
+    guesses: 1 + rng.below(2),
+    min_age: 0s,
+    max_delay: 500ms * rng.below(8),
+    max_shift: 500ms * rng.below(2),
+  }
+
+  policy = Policy {
+    ..plain_policy,
+    correction_guesses: 1 + rng.below(4),
+    correction_age: 200ms * rng.below(4),
+  }
+
+  var settler = Settler.new(policy), plain = Settler.new(plain_policy), model = Model { policy }
+  var parts = List<List<Token>>(), now = 0s, from = 0s
+  window = each(1h, 2s, 900ms)
+  is_partly_final = each(false, true)
+  for _ in 0..60 {
+    now += 50ms * rng.below(5)
+    if rng.below(5) == 0 {
+      expect settler.tick(now) == model.update(plain.tick(now), now, none)
+      continue
+    }
+
+    while 300ms * parts.size < now { parts.push(rendering(parts.size, edit rng)) }
+    for i in 0..parts.size {
+      if rng.below(6) == 0 { parts[i] = rendering(i, edit rng) }
+    }
+
+    from = max(from, now - window)
+    tokens = parts
+      .flat_map(part => part)
+      .filter(token => token.end > from and rng.below(30) > 0)
+      .map(token => Token { ..token, start: max(token.start, from) })
+    var guess = Guess { from, tokens, is_final: rng.below(20) == 0 }
+    if is_partly_final and rng.below(3) == 0 {
+      guess.final_until = 150ms * rng.below(2 * parts.size + 2) - 1ms * rng.below(2)
+    }
+
+    taken = tokens[left_out_by(plain, guess)..]
+    at_once = plain.offer(guess, now)
+    model.hear(plain, taken, from, now)
+    expect at_once.held == []
+    expect settler.offer(guess, now) == model.update(at_once, now, guess)
+
+    // Some final guesses end a segment.
+    if guess.is_final and rng.below(2) == 0 { from = 300ms * parts.size }
+  }
+}
+
+test "held corrections agree with the model, and change no other word" (seed: u64) {
+  compare_with_model(seed)
+}
+
+test "held corrections agree with the model when the guess has a token just like one that's kept" {
+  compare_with_model(4509477853371899511)
 }

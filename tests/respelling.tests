@@ -1,8 +1,8 @@
 // Committed words that are respelled where they stand. The times in the texts are in ms.
 
 import random
-import settled { Guess, Policy, Settler, Token }
-import ../core/helpers { line_of, spoken, timed }
+import settled { Guess, Settler, Token, ledger_of, left_out_by, text_of }
+import ../core/helpers { timed }
 import ./session { Session, agreed_on, by_count, quick, shown }
 import ./viewer { Viewer }
 
@@ -272,4 +272,55 @@ test "new words in the time that a word had grown into are still new" {
   tokens = timed("I 0-300, ate 300-500, everything 500-2000")
   viewer.apply(settler.offer(Guess { from: 0s, tokens, is_final: true }, 0s))
   expect viewer.committed == ["I", "eight", "everything"] and viewer.readings[1] == ["ate"]
+}
+
+type Tenths = Int where 0 <= it <= 12
+type Spelling = a | b | c
+
+data Piece { spelling: Spelling, start: Tenths, length: Tenths }
+data Draft { slide: Tenths, pieces: List<Piece>, is_final: Bool }
+
+test "after any guesses, one that only respells a committed word releases none" (
+  drafts: List<Draft>,
+  choice: u8,
+  spelling: Spelling?,
+) {
+  var settler = Settler.new(by_count), from = 0s
+  for Draft { slide, pieces, is_final } in drafts {
+    from += 100ms * slide
+    tokens = pieces.map(piece => {
+      start = from + 300ms * (piece.start - 1)
+      Token { text: piece.spelling.name, start, end: max(start, from) + 100ms * piece.length }
+    })
+
+    _ = settler.offer(Guess { from, tokens, is_final }, 0s)
+    ledger = ledger_of(settler)
+    words = ledger.entries
+      .filter(entry => entry.reading.size == 1)
+      .flat_map(entry => entry.reading)
+      .filter(word => tokens.count(token => token == word) == 1)
+      .filter(word => text_of(settler).count(token => token == word) == 1)
+    if words.is_empty() { continue }
+
+    word = words[Int(choice) % words.size]
+    respelled = tokens.map(token => if token == word {
+      Token { ..token, text: spelling?.name else "z" }
+    } else {
+      token
+    })
+
+    // If the new spelling is a scrap, the guess is taken to lack the word instead.
+    guess = Guess { from, tokens: respelled }
+    if left_out_by(settler, guess) != left_out_by(settler, Guess { from, tokens }) { continue }
+
+    // One that's taken at its word can free what other readings have, but not the respelling.
+    if from == 0s and ledger.is_confirmed_by(respelled) {
+      expect tokens.find(word) is some(at) and at < ledger.entries.size
+      continue
+    }
+
+    var next = copy settler
+    update = next.offer(guess, 0s)
+    expect update.committed.size + update.tentative.size <= settler.tentative.size
+  }
 }

@@ -1,8 +1,8 @@
 // What a window hears of the end of a word that it cuts. The times in the texts are in ms.
 
-import settled { Guess, Policy, Settler, Token }
-import ../core/helpers { line_of, spoken, timed, word_at }
-import ./session { Session, agreed_on, by_count, having_heard, on_the_mat, quick, shown }
+import settled { Policy, Token }
+import ../core/helpers { timed, word_at }
+import ./session { Session, agreed_on, having_heard, quick, shown }
 
 const we_recognize = "we 0-300, recognize 300-1200"
 const the_cat_sat = "the 0-300, cat 300-600, sat 600-900"

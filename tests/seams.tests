@@ -1,7 +1,7 @@
 // Where the guess of a window joins what was heard before it. The times in the texts are in ms.
 
 import settled { Guess, Policy, Settler, Token }
-import ../core/helpers { line_of, spoken, timed }
+import ../core/helpers { timed }
 import ./session { Session, agreed_on, by_count, on_the_mat, quick, shown }
 import ./viewer { Viewer }
 
