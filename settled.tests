@@ -2,7 +2,7 @@
 // tests/, and share the helpers in tests/session.tests and core/helpers.tests.
 
 import ./core/helpers { spoken, timed }
-import ./tests/session { Session, agreed_on, by_count, shown }
+import ./tests/session { Session, agreed_on, by_count, described, shown }
 
 test "words commit as the guesses agree on them" {
   var session = Session.new(by_count)
@@ -50,6 +50,13 @@ test "a word that changes with every guess commits at its maximum delay" {
   expect shown(session.say(2300ms, "they're cat")) == "they're cat |"
 }
 
+test "with no max_delay, a word commits as soon as it has ended" {
+  var session = Session.new(Policy { max_delay: 0s })
+  expect described(session.say(450ms, "the cat")) == ["max_delay the 1@450", "tentative cat 1@450"]
+  expect described(session.tick(599ms)) == ["tentative cat 1@450"]
+  expect described(session.tick(600ms)) == ["max_delay cat 1@450"]
+}
+
 test "a tick adds age and delay, but no agreement" {
   var session = Session.new()
   _ = session.say(1s, "a")
@@ -94,6 +101,24 @@ test "a guess that reaches back before the window is refused" {
   _ = session.say(0s, "a", from: 1s)
   expect session.say(0s, "a") fails :window_went_back(1s)
   expect session.offer(0s, spoken("a"), from: 1s) fails :span_is_before_window(0)
+}
+
+test "each refusal says what was wrong" {
+  var session = Session.new()
+  _ = session.hear(2s, "a 1000-1300", from: 1s)
+
+  var refusals = List<Text>()
+  _ = session.tick(1500ms) catch e { refusals.push("{e}") }
+  for (from, line) in [(500ms, "a 500-800"), (1s, "a 1000-1300, b 1600-1500"), (1s, "a 500-900")] {
+    _ = session.hear(2s, line, from) catch e { refusals.push("{e}") }
+  }
+
+  expect refusals == [
+    "the time is before 2s, which an earlier call gave",
+    "the guess is from before 1s, where the last one started",
+    "token 1 of the guess ends before it starts",
+    "token 0 of the guess ends before the guess starts",
+  ]
 }
 
 test "closing waits for the word that ends last, even if it's earlier in the list or forgotten" {

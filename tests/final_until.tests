@@ -243,6 +243,26 @@ test "a correction that's held for a word is still released once it's closed" {
     == ["final_guess 0 the>a 1@700", "final_guess 1 cat>cap 2@700"]
 }
 
+test "a closed word's held correction waits for its group's maximum delay" {
+  var session = Session.new(Policy { correction_guesses: 3 })
+  _ = session.say(600ms, "the cat", is_final: true)
+  _ = session.say(700ms, "a cap", until: 300ms)
+
+  held: List<Text> = ["held 0 the>a 1@700", "held 1 cat>cap 2@700"]
+  expect described(session.hear(800ms, "cap 300-600", from: 300ms)) == held
+  expect described(session.tick(4699ms)) == held
+  expect described(session.tick(4700ms)) == ["max_delay 0 the>a 1@700", "max_delay 1 cat>cap 2@700"]
+}
+
+test "an empty guess closes words by final_until, and a later one leaves out their time" {
+  var session = Session.new()
+  _ = session.say(600ms, "the cat", until: 600ms)
+  expect described(session.say(1200ms, "", from: 600ms)) == []
+
+  update = session.hear(1500ms, "cap 300-600, cat 700-1000", from: 600ms, is_final: true)
+  expect described(update) == ["final_guess cat 1@1500"] and update.committed[0].index == 2
+}
+
 // Whether a guess from there takes "cat" for a new word.
 fn Session.has_closed_cat(edit self, from: Duration = 600ms) -> Bool {
   described(@hear(2s, "cat 700-1000", from)).has("tentative cat 1@2000")

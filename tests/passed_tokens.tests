@@ -3,7 +3,7 @@
 
 import settled { Guess, Policy, Settler, Token }
 import ../core/helpers { timed }
-import ./session { Session }
+import ./session { Session, shown }
 import ./viewer { Viewer }
 
 const ten = "t 0-1500, e 300-700, n 700-1100"
@@ -14,6 +14,13 @@ test "letters aren't lost when the writer goes back to cross a t" {
   if each(false, true) { _ = session.hear(2s, ten) }
   _ = session.hear(2500ms, "t 0-1500, s 2000-2400", from: 1200ms, is_final: true)
   expect session.viewer.is_just("t e n s")
+}
+
+test "a crossed t that's respelled takes the place of that one letter" {
+  var session = Session.new()
+  _ = session.hear(1500ms, ten, is_final: true)
+  update = session.hear(2500ms, "p 0-1500, s 2000-2400", from: 1200ms, is_final: true)
+  expect shown(update) == "s | [0 t>p]" and session.viewer.corrected() == ["p", "e", "n", "s"]
 }
 
 const the_big_cat = "the 0-500, big 2800-3300, cat 600-1200, sat 1300-1900"
