@@ -78,7 +78,8 @@ pub type Settler {
   window: Window = Window {},
   cuts: Cuts = Cuts {},
   holding: Holding = Holding {},
-  latest: Duration = 0s,
+  // The `now` of the latest call.
+  last_call_at: Duration = 0s,
   // Whether the latest guess has been committed as a final one.
   was_final: Bool = false,
   // The final_until of the latest guess, unless all of it was final.
@@ -111,7 +112,7 @@ pub fn Settler.offer(edit self, guess: Guess, now: Duration) -> Update fails Ref
   }
 
   claim fails
-    == (now < before.latest
+    == (now < before.last_call_at
       or guess.from < before.window.from
       or guess.tokens.any(each => each.end < each.start or each.end < guess.from))
   claim if fails { identical(self, before) }
@@ -263,7 +264,8 @@ pub fn Settler.offer(edit self, guess: Guess, now: Duration) -> Update fails Ref
 
   spec closed = before.closed_until_by(guess)
   claim if succeeds and closed is some(count) {
-    @window.closed == before.ledger.forgotten + count and @ledger.forgotten >= @window.closed
+    @window.closed_words == before.ledger.forgotten + count
+      and @ledger.forgotten >= @window.closed_words
   }
 
   // No guess gives a forgotten word a new reading.
@@ -342,11 +344,12 @@ pub fn Settler.offer(edit self, guess: Guess, now: Duration) -> Update fails Ref
 
   front = @left_out(guess)
   taken = guess.tokens[front..]
-  latest = List.filled_by(@ledger.heard_size() + @tentative.size, at => @window.is_latest(at))
+  in_last_guess =
+    List.filled_by(@ledger.heard_size() + @tentative.size, at => @window.is_from_guess(at))
   if guess.from > @window.from { @move_window(guess, taken) }
   if guess.from > 0s { @note_cuts(guess.tokens[..front]) }
   spec remembered = @ledger.entries
-  @absorb(taken, latest, now)
+  @absorb(taken, in_last_guess, now)
   spec readings = @ledger.readings().size
   spec text = @spelled()
   spec is_whole = @window.is_whole(@ledger)
@@ -397,7 +400,7 @@ pub fn Settler.offer(edit self, guess: Guess, now: Duration) -> Update fails Ref
 pub fn Settler.tick(edit self, now: Duration) -> Update fails Refusal {
   spec before = old self
 
-  claim fails == (now < before.latest)
+  claim fails == (now < before.last_call_at)
   claim if fails { identical(self, before) }
   claim @was_final == before.was_final
     and @was_final_until == before.was_final_until
@@ -442,7 +445,7 @@ pub fn Settler.tick(edit self, now: Duration) -> Update fails Refusal {
 
 // A call from the past is probably a stale guess, which would undo a newer one.
 fn Settler.check_time(self, now: Duration) fails Refusal {
-  if now < @latest { fail :time_went_back(@latest) }
+  if now < @last_call_at { fail :time_went_back(@last_call_at) }
 }
 
 // The tokens from before the window have been forgotten, so a guess that reached back to them
@@ -550,7 +553,7 @@ fn Settler.left_out_among(self, open: Ledger, closed_until: Duration?, guess: Gu
 
   if scraps == 0 { return known }
   heard = open.heard() + @tentative.map(each => each.token)
-  if cuts.has_moved(rest, scraps, heard, from) { known } else { known + scraps }
+  if cuts.has_landed_on_a_cut(rest, scraps, heard, from) { known } else { known + scraps }
 }
 
 // Whether a token at the front is left out even if its guess has moved.
@@ -564,7 +567,7 @@ fn count_leading(tokens: [Token], holds: pure fn(Token) -> Bool) -> Size {
 
 fn Settler.note_cuts(edit self, left_out: [Token]) {
   proved require @window.from > 0s
-  claim @window == Window { ..old @window, reached: @window.reached }
+  claim @window == Window { ..old @window, reached_words: @window.reached_words }
   claim if has_no_scrap(left_out, @window.from) { @window == old @window }
 
   from = @window.from
@@ -574,7 +577,7 @@ fn Settler.note_cuts(edit self, left_out: [Token]) {
   // A word that was first heard across `from` hasn't been reached, and would go with its scraps.
   if @cuts.scraps.filter_map(each => @cuts.word_of(each, @ledger, @tentative, from)).max()
       is some(last) {
-    @window.reached = max(@window.reached, last + 1)
+    @window.reached_words = max(@window.reached_words, last + 1)
   }
 }
 
@@ -606,7 +609,7 @@ fn Settler.move_window(edit self, guess: Guess, tokens: [Token]) {
   claim if (old self).is_covered_by(guess) { @window.covers_all(@ledger) }
   spec closed = (old self).closed_until_by(guess)
   claim if closed is some(count) {
-    @window.closed == was.forgotten + count and @ledger.forgotten >= @window.closed
+    @window.closed_words == was.forgotten + count and @ledger.forgotten >= @window.closed_words
   }
 
   claim if not (old self).is_closed_by(guess)
@@ -619,7 +622,7 @@ fn Settler.move_window(edit self, guess: Guess, tokens: [Token]) {
   if @closes(guess) {
     @window = Window {
       from: guess.from,
-      closed: @ledger.count(),
+      closed_words: @ledger.count(),
       closed_until: @ledger.heard_until(),
     }
 
@@ -647,7 +650,8 @@ fn Settler.close_first(edit self, count: Size, from: Duration) {
   claim @forgotten_since(old self) <= (old self).spelled().size
     and @spelled() == (old self).spelled()[@forgotten_since(old self)..]
   claim @window.behind == max((old @window).behind - @forgotten_since(old self), 0)
-  claim @window.closed == @ledger.forgotten and @window.closed_until == @ledger.forgotten_until
+  claim @window.closed_words == @ledger.forgotten
+    and @window.closed_until == @ledger.forgotten_until
 
   size = @ledger.heard_size()
   @ledger.forget_first(count)
@@ -662,7 +666,7 @@ fn Settler.slide(edit self, from: Duration, tokens: [Token]) {
     and @ledger.entries == was.entries[@ledger.forgotten - was.forgotten..]
   claim @ledger.sums_up_forgotten(was)
   claim @window.from == from and @window.seam == @window.behind and @window.kept == []
-  claim @window.closed == (old @window).closed
+  claim @window.closed_words == (old @window).closed_words
     and @window.closed_until == (old @window).closed_until
   claim @forgotten_since(old self) <= (old self).spelled().size
     and @spelled() == (old self).spelled()[@forgotten_since(old self)..]
@@ -675,7 +679,7 @@ fn Settler.slide(edit self, from: Duration, tokens: [Token]) {
   }
 
   claim if was.entries.size == 0 and @tentative.size == 0 {
-    @window.behind == 0 and @window.reached == (old @window).reached
+    @window.behind == 0 and @window.reached_words == (old @window).reached_words
   }
 
   claim if @ledger.forgotten > was.forgotten {
@@ -689,8 +693,8 @@ fn Settler.slide(edit self, from: Duration, tokens: [Token]) {
 }
 
 // Makes a guess the latest one: its beginning stands for what's committed, and the rest is
-// tentative. `latest` says which tokens at the end of the text came from the last guess.
-fn Settler.absorb(edit self, tokens: [Token], latest: [Bool], now: Duration) {
+// tentative. The flags are for the tokens at the end of the text.
+fn Settler.absorb(edit self, tokens: [Token], in_last_guess: [Bool], now: Duration) {
   claim @ledger.forgotten == (old @ledger).forgotten
     and ledger.are_same_words((old @ledger).entries, @ledger.entries)
   claim @holding.follows(
@@ -719,7 +723,7 @@ fn Settler.absorb(edit self, tokens: [Token], latest: [Bool], now: Duration) {
 
   claim @window.from == (old @window).from
     and @window.closed_until == (old @window).closed_until
-    and @window.closed == (old @window).closed
+    and @window.closed_words == (old @window).closed_words
   claim every time: Duration {
     if (old self).is_over_by(time) and every each in tokens { each.end <= time } {
       @is_over_by(time)
@@ -758,7 +762,7 @@ fn Settler.absorb(edit self, tokens: [Token], latest: [Bool], now: Duration) {
     or (@window.is_whole(@ledger) and ledger.are_confirmed((old @ledger).entries, tokens))
     or division.keeps_readings((old @ledger).entries, @spelled(), @ledger.readings().size)
   claim if (old @window).covers_all(old @ledger)
-      and (was.size == 0 or every each in latest { each }) {
+      and (was.size == 0 or every each in in_last_guess { each }) {
     @window.covers_all(@ledger)
   }
 
@@ -779,21 +783,21 @@ fn Settler.absorb(edit self, tokens: [Token], latest: [Bool], now: Duration) {
       and ((old @holding).holds.size > 0 or @holding.holds.size == 0)
   }
 
-  Joined { window: joined, text: guess, parts } =
-    take joining.join(@window, @ledger, @tentative, @cuts, latest, tokens, @policy.max_shift)
+  Joined { window: joined, text, parts } =
+    take joining.join(@window, @ledger, @tentative, @cuts, in_last_guess, tokens, @policy.max_shift)
   @window = joined
   seam = @window.seam
   heirs =
-    List.filled_by(@window.tentative_reached(@ledger), i => parts.heir_of(i, @tentative, guess))
+    List.filled_by(@window.tentative_reached(@ledger), i => parts.heir_of(i, @tentative, text))
   @window.renumber(@ledger.count(), heirs)
-  @cuts.renumber(@ledger.count(), i => parts.heir_of(i, @tentative, guess))
+  @cuts.renumber(@ledger.count(), i => parts.heir_of(i, @tentative, text))
   @was_final = false
-  @tentative = survival.carry_over(@tentative, parts.partners, guess, parts.open(), @window, now)
-  changes = @ledger.revise(guess, seam, parts.ends, parts.first_shift)
+  @tentative = survival.carry_over(@tentative, parts.partners, text, parts.open(), @window, now)
+  changes = @ledger.revise(text, seam, parts.ends, parts.first_shift)
   @holding.hear(changes, @ledger, @window, now, proof_only((old @ledger).entries))
 
   // Without this step, it takes a long search to show that the passed readings are kept.
-  proof ledger.sparing_keeps((old @ledger).entries, @ledger.entries, guess, seam, parts.ends)
+  proof ledger.sparing_keeps((old @ledger).entries, @ledger.entries, text, seam, parts.ends)
 }
 
 fn Settler.commit(edit self, occasion: Occasion) -> List<Committed> {
@@ -809,7 +813,7 @@ fn Settler.commit(edit self, occasion: Occasion) -> List<Committed> {
 
   committed = occasion.release(edit @tentative, @ledger.count())
   @ledger.add(committed.map(each => each.token))
-  @latest = occasion.now
+  @last_call_at = occasion.now
   committed
 }
 
@@ -859,7 +863,7 @@ spec fn Settler.is_sound(self, before: Settler, update: Update, occasion: Occasi
   kept = before.ledger.entries.size - dropped
 
   @policy == before.policy
-    and @latest == occasion.now
+    and @last_call_at == occasion.now
     and update.tentative == @tentative
     and update.held == @holding.held()
     and occasion.is_justified(update.committed)

@@ -183,7 +183,7 @@ fn is_again(token: Token, word: Token, max_shift: Duration) -> Bool {
 // Whether a guess has moved, so that its first `size` tokens may only have landed on a cut word.
 // That's so if one of them is followed by a word from inside the window, and no word is in its
 // place. A word from before the window doesn't show it, since that may have been said again.
-pub fn has_moved(guess: [Token], size: Size, heard: [Token], from: Duration) -> Bool {
+pub fn has_landed_on_a_cut(guess: [Token], size: Size, heard: [Token], from: Duration) -> Bool {
   claim if result { has_a_moved_word(guess, heard) }
 
   others = guess[1..]

@@ -186,7 +186,7 @@ fn Hold.follow(self, ledger: Ledger, ends: [Size], window: Window, now: Duration
 // could have heard all of it.
 fn Hold.is_heard_again(self, end: Size, window: Window) -> Bool {
   if @held.reading.is_empty() { return window.from - @heard_from <= place_tolerance }
-  any at in end - @held.reading.size..end { window.is_latest(at) }
+  any at in end - @held.reading.size..end { window.is_from_guess(at) }
 }
 
 // Removes the groups in which every correction has a reason to be released.

@@ -12,13 +12,13 @@ import ./window { Window, is_heard_again, is_taken_up }
 
 pub data Joined { window: Window, text: List<Token>, parts: Division }
 
-// `latest` says which tokens at the end of the old text came from the last guess.
+// in_last_guess has a flag for each token at the end of the old text.
 pub fn join(
   window: Window,
   ledger: Ledger,
   tentative: [Tentative],
   cuts: Cuts,
-  latest: [Bool],
+  in_last_guess: [Bool],
   guess: [Token],
   max_shift: Wait,
 ) -> Joined {
@@ -30,7 +30,7 @@ pub fn join(
   }
 
   claim if window == Window {} { result.window == window }
-  claim if window.covers_all(ledger) and (was.size == 0 or every each in latest { each }) {
+  claim if window.covers_all(ledger) and (was.size == 0 or every each in in_last_guess { each }) {
     result.window.covers_all(ledger)
   }
 
@@ -47,21 +47,21 @@ pub fn join(
     return by_texts(window, ledger, tentative, heard, guess, max_shift)
   }
 
-  are_latest = latest.last_items(heard.size)
+  flags = in_last_guess.last_items(heard.size)
   earlier = Earlier {
     window,
     entries: ledger.entries,
     heard,
     are_cut: cuts.cut_tokens(ledger, tentative, window.from),
-    are_latest,
+    in_last_guess: flags,
     staying: max(
       max(window.reached_size(ledger, heard), window.behind),
-      (are_latest.find_last_where(is_latest => not is_latest) else -1) + 1,
+      (flags.find_last_where(is_in => not is_in) else -1) + 1,
     ),
   }
 
   // Without this step, it takes a long search to show that a segment keeps nothing from before it.
-  prove if window.covers_all(ledger) and (was.size == 0 or every each in latest { each }) {
+  prove if window.covers_all(ledger) and (was.size == 0 or every each in in_last_guess { each }) {
     earlier.staying == 0
   }
 
@@ -142,8 +142,8 @@ pub spec fn Joined.is_sound(
   seam = @window.seam
   size = ledger.readings().size
   @window.from == before.from
-    and @window.reached == before.reached
-    and @window.closed == before.closed
+    and @window.reached_words == before.reached_words
+    and @window.closed_words == before.closed_words
     and @window.closed_until == before.closed_until
     and @window.behind <= @text.size
     and is_woven(@text, seam, @window.kept, was, guess)

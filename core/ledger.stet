@@ -8,17 +8,24 @@ import ./token { Token, begins_with, have_same_texts, place_tolerance }
 // have several tokens.
 pub data Change { index: Size, committed: Text, was: List<Token>, reading: List<Token> }
 
-// The token keeps the text that was committed, but its span follows the guesses, even those that
-// lack it. last_heard is from the latest guess that had it, and heard_until is the end of its
-// latest reading that wasn't empty, however that was spelled. heard_from is where the word starts
-// in that reading, after anything that was inserted before it.
+// A committed word. It has four sets of times, which differ once a guess respells it or lacks it.
 pub data Entry {
+  // The committed text, where it's expected now. It keeps its length, and moves with the guesses,
+  // even those that lack it. An alignment looks for the word and its respellings here.
   token: Token,
+  // The word itself, from the latest guess that had it and didn't respell it. This shows whether a
+  // missing word is back in its own place, and how far it has grown.
   last_heard: Token,
+  // Where the word starts in its latest reading that wasn't empty, however that was spelled, and
+  // after anything that was inserted before it. This shows whether `from` has passed a deleted
+  // word.
   heard_from: Duration,
+  // The latest end in that reading. Closing and final_until go by this.
   heard_until: Duration,
+  // What the text now has in the word's place, with its times. A correction gives this to the user.
   reading: List<Token>,
-  // How many of the earlier tokens were committed as boundaries. The letters of a word share this.
+  // How many of the earlier tokens were committed as boundaries. The letters of a word share this,
+  // which links their held corrections.
   boundaries_before: Size,
 }
 
@@ -64,9 +71,9 @@ fn Entry.reread(self, reading: [Token], shift: Duration) -> Entry {
   }
 }
 
-// Whether the guess has nothing in the token's time.
-pub fn Entry.is_silent_in(self, guess: [Token]) -> Bool {
-  not guess.any(each => each.is_in_time_of(@token))
+// Whether the text has nothing in the token's time.
+pub fn Entry.is_silent_in(self, text: [Token]) -> Bool {
+  not text.any(each => each.is_in_time_of(@token))
 }
 
 // Whether this is the token, near where it was last heard or where it would be after `shift`.
@@ -109,9 +116,9 @@ fn Entry.is_respelled_by(self, token: Token, is_first: Bool) -> Bool {
   token.start <= @token.middle() or (is_first and overlap * 2 > last.end - last.start)
 }
 
-// Whether the guess has the token, and its reading doesn't.
-fn Entry.is_back_in(self, guess: [Token]) -> Bool {
-  not @reading.any(each => each.is_like(@token)) and guess.any(each => each.is_like(@token))
+// Whether the text has the token, and its reading doesn't.
+fn Entry.is_back_in(self, text: [Token]) -> Bool {
+  not @reading.any(each => each.is_like(@token)) and text.any(each => each.is_like(@token))
 }
 
 // The entries are those of the latest committed tokens. Of the earlier ones, it keeps only how many
@@ -228,7 +235,7 @@ pub fn Ledger.add(edit self, tokens: [Token]) {
 
 pub fn Ledger.known(self) -> List<Known> { @entries.map(entry => entry.known()) }
 
-// The committed part of the latest guess.
+// The committed part of the text.
 pub fn Ledger.heard(self) -> List<Token> {
   claim result == @readings()
 
@@ -241,24 +248,24 @@ pub fn Ledger.heard_size(self) -> Size {
   @entries.sum(entry => entry.reading.size)
 }
 
-pub fn Ledger.is_confirmed_by(self, guess: [Token]) -> Bool {
-  @entries.size <= guess.size and every i, entry in @entries { guess[i].text == entry.token.text }
+pub fn Ledger.is_confirmed_by(self, text: [Token]) -> Bool {
+  @entries.size <= text.size and every i, entry in @entries { text[i].text == entry.token.text }
 }
 
-// Whether the guess begins with the words of the readings, at any times.
-pub fn Ledger.is_kept_in(self, guess: [Token]) -> Bool {
-  claim result == has_readings(@entries, guess)
+// Whether the text begins with the words of the readings, at any times.
+pub fn Ledger.are_readings_in(self, text: [Token]) -> Bool {
+  claim result == has_readings(@entries, text)
 
-  begins_with(guess, @heard())
+  begins_with(text, @heard())
 }
 
-pub fn Ledger.has_any_back_in(self, guess: [Token]) -> Bool {
-  claim result == is_any_back_in(@entries, guess)
+pub fn Ledger.has_any_back_in(self, text: [Token]) -> Bool {
+  claim result == is_any_back_in(@entries, text)
 
-  @entries.any(entry => entry.is_back_in(guess))
+  @entries.any(entry => entry.is_back_in(text))
 }
 
-// Whether the first `seam` tokens that were heard belong to one entry each. If they don't, a guess
+// Whether the first `seam` tokens that were heard belong to one entry each. If they don't, a text
 // that's joined to them has the committed texts only by chance.
 pub fn Ledger.has_one_each_before(self, seam: Size) -> Bool {
   claim result == have_one_each(@entries, seam)
@@ -266,7 +273,7 @@ pub fn Ledger.has_one_each_before(self, seam: Size) -> Bool {
   every i, end in @ends() { min(end, seam) == min(i + 1, seam) }
 }
 
-// Where each entry's reading ends in the latest guess.
+// Where each entry's reading ends in the text.
 pub fn Ledger.ends(self) -> List<Size> {
   claim result.size == @entries.size and are_ends(result, @readings().size)
   claim (result.last() else 0) == @readings().size
@@ -284,25 +291,25 @@ pub fn Ledger.ends(self) -> List<Size> {
   ends
 }
 
-// Where each entry's reading ends in a new guess. The partners are those of the entries, and then
-// those of the tentative tokens. first_shift is how far the first token from guess[seam] on that
+// Where each entry's reading ends in a new text. The partners are those of the entries, and then
+// those of the tentative tokens. first_shift is how far the first token from text[seam] on that
 // has one has moved.
 pub fn Ledger.ends_in(
   self,
-  guess: [Token],
+  text: [Token],
   seam: Size,
   partners: [Size?],
   first_shift: Duration,
 ) -> List<Size> {
-  proved require partners.size >= @entries.size and are_in_order(partners, guess.size)
+  proved require partners.size >= @entries.size and are_in_order(partners, text.size)
   spec are_alike = every i, entry in @entries {
-    if partners[i] is some(at) { entry.is_known_as(guess[at]) }
+    if partners[i] is some(at) { entry.is_known_as(text[at]) }
   }
 
-  claim result.size == @entries.size and are_ends(result, guess.size)
+  claim result.size == @entries.size and are_ends(result, text.size)
   claim every limit: Duration {
-    if are_alike and first_shift <= limit and move_at_most(@entries, guess, limit) {
-      may_end_at(@entries, guess, result.last() else 0, limit)
+    if are_alike and first_shift <= limit and move_at_most(@entries, text, limit) {
+      may_end_at(@entries, text, result.last() else 0, limit)
     }
   }
 
@@ -310,12 +317,12 @@ pub fn Ledger.ends_in(
   for i, entry in @entries {
     invariant end == (ends.last() else 0)
     invariant every limit: Duration {
-      if are_alike and first_shift <= limit and move_at_most(@entries, guess, limit) {
-        shift <= limit and may_end_at(@entries, guess, end, limit)
+      if are_alike and first_shift <= limit and move_at_most(@entries, text, limit) {
+        shift <= limit and may_end_at(@entries, text, end, limit)
       }
     }
 
-    invariant ends.size == i and end <= guess.size and are_ends(ends, end)
+    invariant ends.size == i and end <= text.size and are_ends(ends, end)
     invariant every k in i..partners.size {
       if partners[k] is some(later) { end <= later }
     }
@@ -323,14 +330,14 @@ pub fn Ledger.ends_in(
     if partners[i] is some(partner) {
       // This also takes any tokens that were inserted before it.
       end = partner + 1
-      if partner >= seam { shift = entry.known().shift_to(guess[partner]) else shift }
+      if partner >= seam { shift = entry.known().shift_to(text[partner]) else shift }
     }
 
     // An entry whose own text wasn't found takes the unknown tokens that fall within its time.
-    if not (partners[i] is some(partner) and guess[partner].is_like(entry.token)) {
-      stop = next_partner(partners[i + 1..]) else guess.size
+    if not (partners[i] is some(partner) and text[partner].is_like(entry.token)) {
+      stop = next_partner(partners[i + 1..]) else text.size
       if end < stop {
-        end += entry.size_in_time(guess[end..stop], shift, is_first: end == (ends.last() else 0))
+        end += entry.size_in_time(text[end..stop], shift, is_first: end == (ends.last() else 0))
       }
     }
 
@@ -346,24 +353,24 @@ pub fn Ledger.ends_in(
 // unless it's back in its own place.
 pub fn Ledger.take_in_strays(
   self,
-  guess: [Token],
+  text: [Token],
   edit ends: List<Size>,
   max_shift: Duration,
   shift: Duration = 0s,
   only_dropped: Bool = false,
 ) {
-  proved require ends.size == @entries.size and are_ends(ends, guess.size)
-  claim ends.size == @entries.size and are_ends(ends, guess.size)
+  proved require ends.size == @entries.size and are_ends(ends, text.size)
+  claim ends.size == @entries.size and are_ends(ends, text.size)
   claim if only_dropped
       and end_as_before(@entries, old ends)
-      and not is_any_stray_in(@entries, guess[((old ends).last() else 0)..]) {
+      and not is_any_stray_in(@entries, text[((old ends).last() else 0)..]) {
     ends == old ends
   }
 
   claim ends == old ends
     or (ends.last() is some(end)
       and end > 0
-      and any entry in @entries { entry.is_known_as(guess[end - 1]) })
+      and any entry in @entries { entry.is_known_as(text[end - 1]) })
   claim every i, end in ends {
     end == (old ends)[i] or (end > (old ends)[i] and i == ends.size - 1)
   }
@@ -373,12 +380,12 @@ pub fn Ledger.take_in_strays(
   for i, entry in @entries {
     invariant start == if i == 0 { 0 } else { ends[i - 1] }
 
-    is_missing = not guess[start..ends[i]].any(token => token.is_like(entry.token))
+    is_missing = not text[start..ends[i]].any(token => token.is_like(entry.token))
     if is_missing
-        and guess[open..].find_where(token => entry.could_be(token, shift, max_shift)) is some(at)
+        and text[open..].find_where(token => entry.could_be(token, shift, max_shift)) is some(at)
         and (not only_dropped
-          or (start == ends[i] and entry.is_silent_in(guess))
-          or entry.is_back_in_place(guess[start..ends[i]], guess[open + at])) {
+          or (start == ends[i] and entry.is_silent_in(text))
+          or entry.is_back_in_place(text[start..ends[i]], text[open + at])) {
       stretched = max(stretched, open + at + 1)
     }
 
@@ -388,53 +395,53 @@ pub fn Ledger.take_in_strays(
   ends[ends.size - 1] = stretched
 }
 
-// The tokens before guess[seam] haven't been heard again, so an alignment mustn't move them from
+// The tokens before text[seam] haven't been heard again, so an alignment mustn't move them from
 // one reading to another, or in or out of the readings. Only a committed word that turns up again
 // can take the last reading past tentative ones, since it would otherwise be repeated.
-pub fn Ledger.keep_passed(self, guess: [Token], seam: Size, edit ends: List<Size>) {
-  proved require ends.size == @entries.size and are_ends(ends, guess.size) and seam <= guess.size
-  claim ends.size == @entries.size and are_ends(ends, guess.size)
+pub fn Ledger.keep_passed(self, text: [Token], seam: Size, edit ends: List<Size>) {
+  proved require ends.size == @entries.size and are_ends(ends, text.size) and seam <= text.size
+  claim ends.size == @entries.size and are_ends(ends, text.size)
   claim spare_passed(@entries, seam, ends)
   claim (ends.last() else 0) <= seam or ends.last() == (old ends).last()
-  claim if seam > @readings().size and not is_any_back_in(@entries, guess[seam..]) {
+  claim if seam > @readings().size and not is_any_back_in(@entries, text[seam..]) {
     (ends.last() else 0) == @readings().size
   }
 
   for i, was in @ends() {
-    may_grow = was >= seam or (i == ends.size - 1 and @has_any_back_in(guess[seam..]))
+    may_grow = was >= seam or (i == ends.size - 1 and @has_any_back_in(text[seam..]))
     ends[i] = if may_grow { max(ends[i], min(was, seam)) } else { was }
   }
 }
 
-// Gives each entry its reading in a new guess, and reports those whose texts have changed.
+// Gives each entry its reading in a new text, and reports those whose texts have changed.
 pub fn Ledger.revise(
   edit self,
-  guess: [Token],
+  text: [Token],
   seam: Size,
   ends: [Size],
   first_shift: Duration,
 ) -> List<Change> {
-  proved require ends.size == @entries.size and are_ends(ends, guess.size)
+  proved require ends.size == @entries.size and are_ends(ends, text.size)
   claim @forgotten == old @forgotten and @entries.size == ends.size
-  claim every i, entry in @entries { entry.reading == piece(guess, ends, i) }
+  claim every i, entry in @entries { entry.reading == piece(text, ends, i) }
   claim are_reported(old @entries, @entries, @forgotten, result)
   claim @forgotten_until == old @forgotten_until and are_timed(old @entries, @entries)
   claim every i, entry in @entries {
     entry.heard_until == (old @entries)[i].heard_until
-      or any each in guess { each.end == entry.heard_until }
+      or any each in text { each.end == entry.heard_until }
   }
 
-  claim @readings() == guess[..ends.last() else 0]
+  claim @readings() == text[..ends.last() else 0]
 
   var changes = List<Change>(), start: Size = 0, shift = first_shift
   for i, end in ends {
     invariant start == if i == 0 { 0 } else { ends[i - 1] }
     invariant every k in 0..i {
       @entries[k].token.text == (old @entries)[k].token.text
-        and @entries[k].reading == piece(guess, ends, k)
+        and @entries[k].reading == piece(text, ends, k)
     }
 
-    invariant @entries[..i].flat_map(each => each.reading) == guess[..start]
+    invariant @entries[..i].flat_map(each => each.reading) == text[..start]
 
     // The changes so far are those of the entries that are done, and the others are untouched.
     invariant are_reported((old @entries)[..i], @entries[..i], @forgotten, changes)
@@ -444,7 +451,7 @@ pub fn Ledger.revise(
     spec before = old @entries
     spec reported = changes
     was = @entries[i]
-    reading = guess[start..end]
+    reading = text[start..end]
     if not have_same_texts(reading, was.reading) {
       changes.push(Change {
         index: @forgotten + i,
@@ -494,18 +501,18 @@ pub spec fn Ledger.has_added(self, before: Ledger, tokens: [Token]) -> Bool {
 
 pub spec fn readings_of(entries: [Entry]) -> [Token] { entries.flat_map(entry => entry.reading) }
 
-// Whether the guess has a committed word that its own reading lacks.
-pub spec fn is_any_back_in(entries: [Entry], guess: [Token]) -> Bool {
+// Whether the text has a committed word that its own reading lacks.
+pub spec fn is_any_back_in(entries: [Entry], text: [Token]) -> Bool {
   any entry in entries {
     (every each in entry.reading { not each.is_like(entry.token) })
-      and any each in guess { each.is_like(entry.token) }
+      and any each in text { each.is_like(entry.token) }
   }
 }
 
-// Whether the guess has a committed word whose reading is empty, or one in its own place.
-pub spec fn is_any_stray_in(entries: [Entry], guess: [Token]) -> Bool {
+// Whether the text has a committed word whose reading is empty, or one in its own place.
+pub spec fn is_any_stray_in(entries: [Entry], text: [Token]) -> Bool {
   any entry in entries {
-    any each in guess {
+    any each in text {
       each.is_like(entry.last_heard)
         and (entry.reading.size == 0 or each.has_place_of(entry.last_heard))
     }
@@ -524,14 +531,14 @@ pub spec fn have_one_each(entries: [Entry], seam: Int) -> Bool {
   }
 }
 
-// Whether the guess begins with the committed texts.
-pub spec fn are_confirmed(entries: [Entry], guess: [Token]) -> Bool {
-  guess.size >= entries.size and every i, entry in entries { guess[i].text == entry.token.text }
+// Whether the text begins with the committed texts.
+pub spec fn are_confirmed(entries: [Entry], text: [Token]) -> Bool {
+  text.size >= entries.size and every i, entry in entries { text[i].text == entry.token.text }
 }
 
-pub spec fn has_readings(entries: [Entry], guess: [Token]) -> Bool {
+pub spec fn has_readings(entries: [Entry], text: [Token]) -> Bool {
   heard = readings_of(entries)
-  heard.size <= guess.size and every at, was in heard { guess[at].is_like(was) }
+  heard.size <= text.size and every at, was in heard { text[at].is_like(was) }
 }
 
 // The readings that ended before the seam end where they did, and the others end no earlier than
@@ -555,17 +562,17 @@ pub spec fn are_kept(before: [Entry], after: [Entry], seam: Int) -> Bool {
   }
 }
 
-// These cut the beginning of a guess with `size` tokens into consecutive pieces.
+// These cut the beginning of a text with `size` tokens into consecutive pieces.
 pub spec fn are_ends(ends: [Size], size: Int) -> Bool {
   every i in 0..ends.size {
     ends[i] <= size and every k in 0..i { ends[k] <= ends[i] }
   }
 }
 
-spec fn piece(guess: [Token], ends: [Size], i: Int) -> [Token] {
-  require are_ends(ends, guess.size) and 0 <= i < ends.size
+spec fn piece(text: [Token], ends: [Size], i: Int) -> [Token] {
+  require are_ends(ends, text.size) and 0 <= i < ends.size
 
-  guess[if i == 0 { 0 } else { ends[i - 1] }..ends[i]]
+  text[if i == 0 { 0 } else { ends[i - 1] }..ends[i]]
 }
 
 // Two states of the same entries have the same committed texts and boundaries.
@@ -662,21 +669,21 @@ pub spec fn Entry.is_known_as(self, token: Token) -> Bool {
     or any each in @reading { token.is_like(each) }
 }
 
-// Whether no word of the entries is in the guess more than `limit` later than it was.
-pub spec fn move_at_most(entries: [Entry], guess: [Token], limit: Duration) -> Bool {
+// Whether no word of the entries is in the text more than `limit` later than it was.
+pub spec fn move_at_most(entries: [Entry], text: [Token], limit: Duration) -> Bool {
   limit >= 0s and every entry in entries {
-    entry.token.moves_at_most(guess, limit)
-      and every each in entry.reading { each.moves_at_most(guess, limit) }
+    entry.token.moves_at_most(text, limit)
+      and every each in entry.reading { each.moves_at_most(text, limit) }
   }
 }
 
-// Whether the readings have a reason to take in the token before guess[end]: it's one of their
+// Whether the readings have a reason to take in the token before text[end]: it's one of their
 // words, or in the time of one, or no later than a committed word that has moved by `limit`, at
 // the length that it committed with or has grown to.
-pub spec fn may_end_at(entries: [Entry], guess: [Token], end: Int, limit: Duration) -> Bool {
+pub spec fn may_end_at(entries: [Entry], text: [Token], end: Int, limit: Duration) -> Bool {
   end == 0
-    or (0 < end <= guess.size and any entry in entries {
-      token = guess[end - 1]
+    or (0 < end <= text.size and any entry in entries {
+      token = text[end - 1]
       entry.is_known_as(token)
         or (any each in entry.reading { token.is_in_time_of(each) })
         or token.middle() <= max(entry.token.end, entry.as_grown().end) + limit
@@ -689,22 +696,19 @@ pub proof fn is_in_a_reading(entries: [Entry], at: Int) {
   claim any entry in entries { entry.reading.has(readings_of(entries)[at]) }
 }
 
-// Ends that spare the passed readings keep them, since the guess has their tokens where they were.
+// Ends that spare the passed readings keep them, since the text has their tokens where they were.
 pub proof fn sparing_keeps(
   before: [Entry],
   after: [Entry],
-  guess: [Token],
+  text: [Token],
   seam: Int,
   ends: [Size],
 ) {
   spec heard = readings_of(before)
 
-  require 0 <= seam <= guess.size
-    and every at in 0..min(seam, heard.size) { guess[at] == heard[at] }
-  require are_ends(ends, guess.size)
-    and spare_passed(before, seam, ends)
-    and after.size == ends.size
-  require every i, entry in after { entry.reading == piece(guess, ends, i) }
+  require 0 <= seam <= text.size and every at in 0..min(seam, heard.size) { text[at] == heard[at] }
+  require are_ends(ends, text.size) and spare_passed(before, seam, ends) and after.size == ends.size
+  require every i, entry in after { entry.reading == piece(text, ends, i) }
 
   claim are_kept(before, after, seam)
 }

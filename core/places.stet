@@ -29,7 +29,7 @@ pub data Earlier {
   heard: [Token],
   // Which of those `from` cuts, and which came from the last guess.
   are_cut: List<Bool>,
-  are_latest: [Bool],
+  in_last_guess: [Bool],
   // How many of the first tokens stay if the guess has nothing of them.
   staying: Size,
 }
@@ -91,7 +91,8 @@ pub fn Earlier.is_out_of_order(self, seam: Size, guess: [Token]) -> Bool {
     if at < seam {
       is_heard = from - was.end <= place_tolerance
         and guess.any(
-          each => is_in_own_place(was, each, from) or (@are_latest[at] and each.has_place_of(was))
+          each => is_in_own_place(was, each, from)
+            or (@in_last_guess[at] and each.has_place_of(was))
         )
       if not is_heard { continue }
       is_repeated = true
@@ -132,7 +133,7 @@ fn Earlier.find_sent_again(self, guess: [Token], may_be_same: Bool) -> List<Size
     @are_matched(partners, guess, 0s) and has_a_place_of(@heard, guess)
   }
 
-  positions = @latest_where(_ => true)
+  positions = @last_guess_where(_ => true)
   if guess.is_empty() or guess.size != positions.size { return none }
 
   last = positions.map(at => @heard[at])
@@ -149,13 +150,13 @@ fn Earlier.find_sent_again(self, guess: [Token], may_be_same: Bool) -> List<Size
     // What looks like a respelling can be a word that was kept beside it, and is heard again.
     start = if i == 0 { 0 } else { positions[i - 1] + 1 }
     beside = @heard[start..positions.get(i + 1) else @heard.size]
-    kept = if guess[i].text == last[i].text {
+    again = if guess[i].text == last[i].text {
       none
     } else {
       beside.find_where(was => is_in_own_place(was, guess[i], @window.from))
     }
 
-    partners[if kept is some(k) { start + k } else { at }] = i
+    partners[if again is some(k) { start + k } else { at }] = i
   }
 
   partners
@@ -168,7 +169,7 @@ fn Earlier.find_unchanged(self, is_chosen: fn(Size) -> Bool, guess: [Token]) -> 
     @are_matched(partners, guess, 0s) and has_a_place_of(@heard, guess)
   }
 
-  positions = @latest_where(is_chosen)
+  positions = @last_guess_where(is_chosen)
   if positions.is_empty() { return none }
 
   var earliest = List<Size>()
@@ -203,8 +204,8 @@ fn Earlier.find_unchanged(self, is_chosen: fn(Size) -> Bool, guess: [Token]) -> 
   partners
 }
 
-fn Earlier.latest_where(self, is_chosen: fn(Size) -> Bool) -> List<Size> {
-  List.filled_by(@heard.size, at => Size(at)).filter(at => @are_latest[at] and is_chosen(at))
+fn Earlier.last_guess_where(self, is_chosen: fn(Size) -> Bool) -> List<Size> {
+  List.filled_by(@heard.size, at => Size(at)).filter(at => @in_last_guess[at] and is_chosen(at))
 }
 
 fn is_unchanged(was: Token, token: Token) -> Bool {

@@ -5,37 +5,37 @@ import ./release { Tentative }
 import ./token { Token }
 import ./window { Window }
 
-// Returns guess[start..] as tentative tokens. One that continues a token of `before`, with exactly
+// Returns text[start..] as tentative tokens. One that continues a token of `before`, with exactly
 // the same text, adds to that token's record, and the others start afresh. This guess
 // doesn't count toward the tokens that the window has kept from earlier ones.
 pub fn carry_over(
   before: [Tentative],
   partners: [Size?],
-  guess: [Token],
+  text: [Token],
   start: Size,
   window: Window,
   now: Duration,
 ) -> List<Tentative> {
-  proved require partners.size == before.size and are_in_order(partners, guess.size)
-  proved require start <= guess.size
-  claim result.map(each => each.token) == guess[start..]
+  proved require partners.size == before.size and are_in_order(partners, text.size)
+  proved require start <= text.size
+  claim result.map(each => each.token) == text[start..]
   claim every at, each in result {
     is_fresh(each, now)
       or any i, was in before { partners[i] == start + at and continues(each, was) }
   }
 
   claim every i, was in before {
-    if partners[i] is some(at) and at >= start and guess[at].text == was.token.text {
-      inherits(result[at - start], was, window.is_latest(at))
+    if partners[i] is some(at) and at >= start and text[at].text == was.token.text {
+      inherits(result[at - start], was, window.is_from_guess(at))
     }
   }
 
-  var after = guess[start..].map(token => Tentative { token, guesses: 1, since: now })
+  var after = text[start..].map(token => Tentative { token, guesses: 1, since: now })
   for i, was in before {
     partner = partners[i] else continue
-    token = guess[partner]
+    token = text[partner]
     if partner >= start and token.text == was.token.text {
-      guesses = if window.is_latest(partner) { was.guesses + 1 } else { was.guesses }
+      guesses = if window.is_from_guess(partner) { was.guesses + 1 } else { was.guesses }
       after[partner - start] = Tentative { token, guesses, since: was.since }
     }
   }

@@ -5,21 +5,27 @@ import ./anchor
 import ./ledger { Ledger }
 import ./token { Token, begins_with, have_same_texts, place_tolerance }
 
-// Guesses cover the input from the time `from`. The first `behind` of the tokens that are
-// remembered come before that, and the latest guess began after the first `seam` of them.
-// `from` has moved past the starts of the first `reached` of all the words, counting the
-// tentative ones after the committed ones. The first `closed` words were closed, and the latest end
-// of one is closed_until. `kept` has the positions of the tokens after the seam that weren't in the
-// latest guess.
+// The fields count in two ways. A position in the text counts its tokens, from the first that's
+// remembered, and a word's reading can have any number of those. A count of words starts at the
+// very first one, forgotten or not, and has the tentative words after the committed ones.
 pub data Window {
+  // The time from which guesses cover the input.
   from: Duration = 0s,
+  // How many tokens of the text are outside the window. They stay, unless a guess hears them again.
   behind: Size = 0,
+  // How many tokens of the text come before the latest guess. The next one usually joins there too.
   seam: Size = 0,
+  // The positions of the tokens after the seam that the latest guess didn't have. Like those before
+  // it, they gain no agreement from that guess.
   kept: List<Size> = [],
-  // Whether the latest guess was joined by the places of its tokens, and not by their texts.
+  // Whether the latest guess was joined by its places. If it's sent again, it's joined the same
+  // way.
   is_placed: Bool = false,
-  reached: Size = 0,
-  closed: Size = 0,
+  // How many words `from` has moved past the start of. A guess that lacks one doesn't delete it.
+  reached_words: Size = 0,
+  // How many words are closed. If no others are forgotten, a guess can be taken at its word.
+  closed_words: Size = 0,
+  // The latest end of a closed word. Tokens before that are left out of the front of a guess.
   closed_until: Duration? = none,
 }
 
@@ -46,7 +52,7 @@ pub fn Window.advance(
     if is_taken_up(heard[at], guess, from) { @behind <= at }
   }
 
-  claim if ledger.entries.size == 0 and heard.size == 0 { @reached == old @reached }
+  claim if ledger.entries.size == 0 and heard.size == 0 { @reached_words == old @reached_words }
 
   @from = from
   @reach(ledger, heard)
@@ -78,29 +84,33 @@ pub fn Window.advance(
 pub fn Window.close(edit self, ledger: Ledger, size: Size, from: Duration) {
   @from = from
   (@behind, @seam) = (max(@behind - size, 0), max(@seam - size, 0))
-  (@closed, @closed_until) = (ledger.forgotten, ledger.forgotten_until)
+  (@closed_words, @closed_until) = (ledger.forgotten, ledger.forgotten_until)
 }
 
 // Counts the words that start before the window as reached.
 fn Window.reach(edit self, ledger: Ledger, heard: [Token]) {
   if heard[ledger.heard_size()..].find_last_where(each => each.start < @from) is some(last) {
-    @reached = max(@reached, ledger.count() + last + 1)
+    @reached_words = max(@reached_words, ledger.count() + last + 1)
   } else if ledger.entries.find_last_where(entry => entry.reading.any(each => each.start < @from))
       is some(last) {
-    @reached = max(@reached, ledger.forgotten + last + 1)
+    @reached_words = max(@reached_words, ledger.forgotten + last + 1)
   }
 }
 
-pub fn Window.tentative_reached(self, ledger: Ledger) -> Size { max(@reached - ledger.count(), 0) }
+pub fn Window.tentative_reached(self, ledger: Ledger) -> Size {
+  max(@reached_words - ledger.count(), 0)
+}
 
 // How many of the tokens that were heard are those of words that have been reached.
 pub fn Window.reached_size(self, ledger: Ledger, heard: [Token]) -> Size {
-  entries = ledger.entries.first_items(max(@reached - ledger.forgotten, 0))
+  entries = ledger.entries.first_items(max(@reached_words - ledger.forgotten, 0))
   min(entries.sum(entry => entry.reading.size) + @tentative_reached(ledger), heard.size)
 }
 
 // Whether the token at this position of the text came from the latest guess.
-pub fn Window.is_latest(self, at: Int) -> Bool { at >= @seam and not @kept.any(each => each == at) }
+pub fn Window.is_from_guess(self, at: Int) -> Bool {
+  at >= @seam and not @kept.any(each => each == at)
+}
 
 // Sets the seam to one that the places of the tokens have shown.
 pub fn Window.join_at(edit self, seam: Size, kept: [Size]) {
@@ -111,10 +121,14 @@ pub fn Window.join_at(edit self, seam: Size, kept: [Size]) {
 // A guess can renumber the tentative words, which follow the `committed` ones. The heirs are the
 // new positions of those that have been reached.
 pub fn Window.renumber(edit self, committed: Size, heirs: [Size?]) {
-  claim if heirs.size == 0 { @reached == min(old @reached, committed) }
+  claim if heirs.size == 0 { @reached_words == min(old @reached_words, committed) }
 
   last = heirs.filter_map(heir => heir).max()
-  @reached = if last is some(at) { committed + at + 1 } else { min(@reached, committed) }
+  @reached_words = if last is some(at) {
+    committed + at + 1
+  } else {
+    min(@reached_words, committed)
+  }
 }
 
 // Sets the seam to how many of the tokens heard so far come before the guess.
@@ -147,7 +161,9 @@ pub fn Window.join(edit self, ledger: Ledger, heard: [Token], guess: [Token], ma
 }
 
 // Whether the latest guess stands for every token that isn't closed.
-pub fn Window.is_whole(self, ledger: Ledger) -> Bool { @seam == 0 and ledger.forgotten == @closed }
+pub fn Window.is_whole(self, ledger: Ledger) -> Bool {
+  @seam == 0 and ledger.forgotten == @closed_words
+}
 
 // The seam usually follows all that's behind the window, but a recognizer often hears the last few
 // of those tokens again, a little later. They can be much later, if the next one has moved along.
@@ -269,7 +285,7 @@ fn is_in_place_from(at: Size, ledger: Ledger, heard: [Token], guess: [Token]) ->
 
   joined = heard[..at] + guess
   tentative = heard[open..].map(token => Known { token, is_committed: false })
-  (every i in open..heard.size { anchor.is_kept(heard[i], joined[i]) })
+  (every i in open..heard.size { anchor.is_in_place(heard[i], joined[i]) })
     and anchor.is_respelled_in_place(joined, at, ledger, tentative)
 }
 
@@ -283,13 +299,13 @@ fn Window.seam_after_cut_words(
   max_shift: Duration,
 ) -> Size {
   proved require @seam <= heard.size
-  claim @seam <= result <= heard.size and (result == @seam or @reached > ledger.forgotten)
+  claim @seam <= result <= heard.size and (result == @seam or @reached_words > ledger.forgotten)
   claim every at in @seam..heard.size {
     if begins_in_time_of(heard[at], guess) { result <= at }
   }
 
   var at: Size = 0
-  for entry in ledger.entries.first_items(max(@reached - ledger.forgotten, 0)) {
+  for entry in ledger.entries.first_items(max(@reached_words - ledger.forgotten, 0)) {
     for i in 0..entry.reading.size {
       token = heard[at]
 
@@ -364,7 +380,7 @@ pub spec fn Window.edge(self) -> Int { max(@seam, @behind) }
 
 // Whether a guess stands for all the remembered tokens, as it does from 0s and within a segment.
 pub spec fn Window.covers_all(self, ledger: Ledger) -> Bool {
-  @seam == 0 and @kept == [] and @behind == 0 and @reached <= ledger.forgotten
+  @seam == 0 and @kept == [] and @behind == 0 and @reached_words <= ledger.forgotten
 }
 
 // How many tokens are passed if the window moves to `from`, when `behind` of them are already.
