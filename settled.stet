@@ -5,6 +5,7 @@
 
 pub module
 
+import ./core/closing { Finality }
 import ./core/cuts { Cuts }
 import ./core/division
 import ./core/holding { Holding }
@@ -80,16 +81,12 @@ pub type Settler {
   holding: Holding = Holding {},
   // The `now` of the latest call.
   last_call_at: Duration = 0s,
-  // Whether the latest guess has been committed as a final one.
-  was_final: Bool = false,
-  // The final_until of the latest guess, unless all of it was final.
-  was_final_until: Duration? = none,
+  // How much of the latest guess was final.
+  finality: Finality = :not_final,
 }
   claim max(@window.seam, @window.behind) <= @ledger.readings().size + @tentative.size
   claim @window.from > 0s or (@window == Window {} and @ledger.forgotten == 0)
-  claim if @was_final {
-    @tentative.size == 0 and @holding.holds.size == 0 and @was_final_until is none
-  }
+  claim if @finality == :whole { @tentative.size == 0 and @holding.holds.size == 0 }
   claim @holding.is_in_step(@ledger.entries, @ledger.forgotten)
 
 pub fn Settler.new(policy: Policy = Policy {}) -> Settler {
@@ -164,7 +161,7 @@ pub fn Settler.offer(edit self, guess: Guess, now: Duration) -> Update fails Ref
       }
   }
 
-  claim if succeeds and not before.closes_any(guess) and not @window.is_placed {
+  claim if succeeds and before.count_closed_by(guess) is none and not @window.is_placed {
     every at in before.window.edge()..heard.size {
       if is_taken_up(heard[at], tokens, guess.from) {
         @forgotten_since(before) + @window.edge() <= at
@@ -244,8 +241,8 @@ pub fn Settler.offer(edit self, guess: Guess, now: Duration) -> Update fails Ref
   }
 
   // A guess that closes the earlier tokens is all new. They're forgotten, so they stay closed.
-  claim if succeeds { @was_final == guess.is_final }
-  claim if succeeds and before.is_closed_by(guess) {
+  claim if succeeds { @finality.is_that_of(guess.is_final, guess.final_until) }
+  claim if succeeds and before.begins_segment(guess) {
     result.committed.map(each => each.token) + result.tentative.map(each => each.token) == tokens
       and result.corrections == []
       and result.held == []
@@ -253,16 +250,14 @@ pub fn Settler.offer(edit self, guess: Guess, now: Duration) -> Update fails Ref
   }
 
   // What it gives as new doesn't begin in the place of a word that it closes.
-  claim if succeeds and before.is_closed_by(guess) and open_tokens(result).first() is some(first) {
+  claim if succeeds
+      and before.begins_segment(guess)
+      and open_tokens(result).first() is some(first) {
     every entry in before.ledger.entries { not first.is_mostly_before(entry.heard_until) }
   }
 
-  // So are the words that end by the last guess's final_until, up to the first that doesn't.
-  claim if succeeds {
-    @was_final_until == if guess.is_final { none } else { guess.final_until }
-  }
-
-  spec closed = before.closed_until_by(guess)
+  // The words that it closes, by a final guess or by final_until, are counted as closed.
+  spec closed = before.count_closed_by(guess)
   claim if succeeds and closed is some(count) {
     @window.closed_words == before.ledger.forgotten + count
       and @ledger.forgotten >= @window.closed_words
@@ -293,7 +288,7 @@ pub fn Settler.offer(edit self, guess: Guess, now: Duration) -> Update fails Ref
 
   // Beyond those that it closes, a guess forgets tokens only up to one that ended max_shift before
   // its window, however it was spelled and wherever it has moved to.
-  claim if succeeds and not before.is_closed_by(guess) {
+  claim if succeeds {
     dropped = @ledger.forgotten - before.ledger.forgotten
     dropped == (closed else 0)
       or before.ledger.entries[dropped - 1].has_ended_by(guess.from - before.policy.max_shift)
@@ -342,14 +337,12 @@ pub fn Settler.offer(edit self, guess: Guess, now: Duration) -> Update fails Ref
   @check_time(now)
   @check_spans(guess)
 
-  front = @left_out(guess)
-  taken = guess.tokens[front..]
   in_last_guess =
     List.filled_by(@ledger.heard_size() + @tentative.size, at => @window.is_from_guess(at))
-  if guess.from > @window.from { @move_window(guess, taken) }
+  front = @move_window(guess)
   if guess.from > 0s { @note_cuts(guess.tokens[..front]) }
   spec remembered = @ledger.entries
-  @absorb(taken, in_last_guess, now)
+  @absorb(guess.tokens[front..], in_last_guess, now)
   spec readings = @ledger.readings().size
   spec text = @spelled()
   spec is_whole = @window.is_whole(@ledger)
@@ -389,9 +382,8 @@ pub fn Settler.offer(edit self, guess: Guess, now: Duration) -> Update fails Ref
     occasion,
   )
   prove if guess.is_final { @tentative.size == 0 and @holding.holds.size == 0 }
-  prove if before.is_closed_by(guess) { counted.holds.size == 0 }
-  @was_final = guess.is_final
-  @was_final_until = if guess.is_final { none } else { guess.final_until }
+  prove if before.begins_segment(guess) { counted.holds.size == 0 }
+  @finality = Finality.of(guess.is_final, guess.final_until)
   Update { committed, tentative: @tentative, corrections, held: @holding.held() }
 }
 
@@ -402,9 +394,7 @@ pub fn Settler.tick(edit self, now: Duration) -> Update fails Refusal {
 
   claim fails == (now < before.last_call_at)
   claim if fails { identical(self, before) }
-  claim @was_final == before.was_final
-    and @was_final_until == before.was_final_until
-    and @window == before.window
+  claim @finality == before.finality and @window == before.window
   claim every time: Duration {
     if before.is_over_by(time) { @is_over_by(time) }
   }
@@ -465,23 +455,7 @@ fn Settler.check_spans(self, guess: Guess) fails Refusal {
 // The latest guess, together with what's still remembered from before its window.
 fn Settler.heard(self) -> List<Token> { @ledger.heard() + @tentative.map(each => each.token) }
 
-fn Settler.closes(self, guess: Guess) -> Bool {
-  claim result == @is_closed_by(guess)
-
-  @was_final and guess.from > @window.from and @ledger.is_over_by(guess.from)
-}
-
-// If the guess closes words by the last one's final_until, this is how many of them are remembered.
-fn Settler.closes_until(self, guess: Guess) -> Size? {
-  claim result == @closed_until_by(guess)
-  claim if result is some(count) { count <= @ledger.entries.size }
-
-  until = try @was_final_until
-  if guess.from <= @window.from or guess.from < until { return none }
-  @ledger.leading_over_by(until)
-}
-
-// How many tokens at the front of the guess only hear the end of a closed word or a cut one again.
+// How many tokens `offer` would leave out at the front of the guess. This is for claims and tests.
 fn Settler.left_out(self, guess: Guess) -> Size {
   claim result <= guess.tokens.size and (guess.from > 0s or result == 0)
   claim if guess.from >= @window.from and guess.tokens.get(result) is some(next) {
@@ -489,14 +463,9 @@ fn Settler.left_out(self, guess: Guess) -> Size {
   }
 
   // What's left doesn't begin with a scrap, unless a word of the guess has moved.
-  spec open = if @closed_until_by(guess) is some(count) {
-    @ledger.without_first(count)
-  } else {
-    @ledger
-  }
-
+  spec open = @ledger.without_first(@count_closed_by(guess) else 0)
   claim if guess.from > 0s
-      and not @is_closed_by(guess)
+      and not @begins_segment(guess)
       and guess.tokens.get(result) is some(next)
       and cuts.is_plain_scrap(next, open, @tentative, guess.from) {
     cuts.has_a_moved_word(guess.tokens, open.readings() + @tentative.map(each => each.token))
@@ -505,34 +474,25 @@ fn Settler.left_out(self, guess: Guess) -> Size {
   // No new word is left out, and nor is one that's heard again.
   claim every each in guess.tokens[..result] {
     @is_in_closed_time(each, guess)
-      or (not @is_closed_by(guess)
+      or (not @begins_segment(guess)
         and each.start >= guess.from
         and (@cuts.scraps.has(each)
           or cuts.may_be_scrap(each, open, @tentative, guess.from, @policy.max_shift)))
   }
 
-  Guess { tokens, from, .. } = guess
-  if from <= 0s { return 0 }
-  if @closes(guess) {
-    closed_until = @ledger.heard_until()
-    return count_leading(tokens, each => is_closed_out(each, closed_until))
-  }
-
-  if @closes_until(guess) is some(count) {
-    rest = @ledger.without_first(count)
-    return @left_out_among(rest, rest.forgotten_until, guess)
-  }
-
-  @left_out_among(@ledger, @window.closed_until, guess)
+  var closed = copy self
+  if guess.from > @window.from { closed.close(guess) }
+  closed.stale_size(guess)
 }
 
-// The same, given the committed words that aren't closed, and the latest end of one that is.
-fn Settler.left_out_among(self, open: Ledger, closed_until: Duration?, guess: Guess) -> Size {
-  claim result <= guess.tokens.size
-  claim if guess.tokens.get(result) is some(next) {
+// How many tokens at the front of the guess only hear the end of a closed word or a cut one again.
+fn Settler.stale_size(self, guess: Guess) -> Size {
+  spec closed_until = @window.closed_until
+  claim result <= guess.tokens.size and (guess.from > 0s or result == 0)
+  claim if guess.from > 0s and guess.tokens.get(result) is some(next) {
     not is_closed_out(next, closed_until)
-      and if cuts.is_plain_scrap(next, open, @tentative, guess.from) {
-        cuts.has_a_moved_word(guess.tokens, open.readings() + @tentative.map(each => each.token))
+      and if cuts.is_plain_scrap(next, @ledger, @tentative, guess.from) {
+        cuts.has_a_moved_word(guess.tokens, @ledger.readings() + @tentative.map(each => each.token))
       }
   }
 
@@ -540,25 +500,25 @@ fn Settler.left_out_among(self, open: Ledger, closed_until: Duration?, guess: Gu
     is_closed_out(each, closed_until)
       or (each.start >= guess.from
         and (@cuts.scraps.has(each)
-          or cuts.may_be_scrap(each, open, @tentative, guess.from, @policy.max_shift)))
+          or cuts.may_be_scrap(each, @ledger, @tentative, guess.from, @policy.max_shift)))
   }
 
   Guess { tokens, from, .. } = guess
-  known = count_leading(tokens, each => @is_stale(each, closed_until, from))
+  if from <= 0s { return 0 }
+  known = count_leading(tokens, each => @is_stale(each, from))
   rest = tokens[known..]
   scraps = count_leading(rest, each => {
-    @is_stale(each, closed_until, from)
-      or @cuts.is_scrap(each, open, @tentative, from, @policy.max_shift)
+    @is_stale(each, from) or @cuts.is_scrap(each, @ledger, @tentative, from, @policy.max_shift)
   })
 
   if scraps == 0 { return known }
-  heard = open.heard() + @tentative.map(each => each.token)
+  heard = @ledger.heard() + @tentative.map(each => each.token)
   if cuts.has_landed_on_a_cut(rest, scraps, heard, from) { known } else { known + scraps }
 }
 
 // Whether a token at the front is left out even if its guess has moved.
-fn Settler.is_stale(self, token: Token, closed_until: Duration?, from: Duration) -> Bool {
-  is_closed_out(token, closed_until) or @cuts.was_scrap(token, from)
+fn Settler.is_stale(self, token: Token, from: Duration) -> Bool {
+  is_closed_out(token, @window.closed_until) or @cuts.was_scrap(token, from)
 }
 
 fn count_leading(tokens: [Token], holds: pure fn(Token) -> Bool) -> Size {
@@ -581,81 +541,90 @@ fn Settler.note_cuts(edit self, left_out: [Token]) {
   }
 }
 
-fn Settler.move_window(edit self, guess: Guess, tokens: [Token]) {
-  proved require guess.from > @window.from and guess.from > 0s
+// Moves the window to where the guess starts, closing and forgetting the words that this leaves
+// behind. Returns how many tokens at the front of the guess are left out.
+fn Settler.move_window(edit self, guess: Guess) -> Size {
+  proved require guess.from >= @window.from
+  claim result == (old self).left_out(guess)
+  claim if guess.from == (old @window).from { identical(self, old self) }
+
   spec was = old @ledger
   claim was.forgotten <= @ledger.forgotten <= was.forgotten + was.entries.size
     and @ledger.entries == was.entries[@ledger.forgotten - was.forgotten..]
-  claim if (old self).is_closed_by(guess) { @ledger.entries.size == 0 and @tentative.size == 0 }
+  claim if (old self).begins_segment(guess) { @ledger.entries.size == 0 and @tentative.size == 0 }
   claim @ledger.sums_up_forgotten(was)
   claim every time: Duration {
     if (old self).is_over_by(time) { @is_over_by(time) }
   }
 
-  claim @tentative == old @tentative
-    and @window.from == guess.from
-    and @window.seam == @window.behind
+  claim @tentative == old @tentative and @window.from == guess.from
+  claim if guess.from > (old @window).from { @window.seam == @window.behind }
   claim @forgotten_since(old self) <= (old self).spelled().size
     and @spelled() == (old self).spelled()[@forgotten_since(old self)..]
-  claim @forgotten_since(old self) + @window.behind >= (old self).passed_at(guess.from)
-  claim if not (old self).closes_any(guess) {
-    every at in (old @window).behind..(old self).spelled().size {
-      if is_taken_up((old self).spelled()[at], tokens, guess.from) {
-        @forgotten_since(old self) + @window.behind <= at
+  claim @forgotten_since(old self) + @window.passed() >= (old self).passed_at(guess.from)
+  claim if (old self).count_closed_by(guess) is none {
+    every at in (old @window).edge()..(old self).spelled().size {
+      if is_taken_up((old self).spelled()[at], guess.tokens[result..], guess.from) {
+        @forgotten_since(old self) + @window.edge() <= at
       }
     }
   }
 
   claim if (old self).is_covered_by(guess) { @window.covers_all(@ledger) }
-  spec closed = (old self).closed_until_by(guess)
+  spec closed = (old self).count_closed_by(guess)
   claim if closed is some(count) {
     @window.closed_words == was.forgotten + count and @ledger.forgotten >= @window.closed_words
   }
 
-  claim if not (old self).is_closed_by(guess)
-      and @ledger.forgotten != was.forgotten + (closed else 0) {
+  claim if @ledger.forgotten != was.forgotten + (closed else 0) {
     was.entries[@ledger.forgotten - was.forgotten - 1].has_ended_by(guess.from - @policy.max_shift)
   }
 
   claim @window.closed_until == (old self).closed_time(guess)
 
-  if @closes(guess) {
-    @window = Window {
-      from: guess.from,
-      closed_words: @ledger.count(),
-      closed_until: @ledger.heard_until(),
-    }
+  if guess.from == @window.from { return @stale_size(guess) }
 
-    @ledger.forget_all()
-    @cuts = Cuts {}
-    return
-  }
-
-  if @closes_until(guess) is some(count) { @close_first(count, guess.from) }
+  // Closing comes first, since a closed word has no scraps.
+  @close(guess)
+  front = @stale_size(guess)
   spec closed_size = @forgotten_since(old self)
   proof window.passing_goes_on(guess.from, (old self).spelled(), (old @window).behind, closed_size)
-  @slide(guess.from, tokens)
+  @slide(guess.from, guess.tokens[front..])
   prove was.entries[..@ledger.forgotten - was.forgotten]
     == was.entries[..closed else 0]
       + was.entries[(closed else 0)..@ledger.forgotten - was.forgotten]
+  front
 }
 
-// Closes the forgotten words and the first `count` of the others, for a window that starts at
-// `from`.
-fn Settler.close_first(edit self, count: Size, from: Duration) {
-  proved require from > 0s and count <= @ledger.entries.size
+// Closes the words that the last guess was final for, if this one starts after them.
+fn Settler.close(edit self, guess: Guess) {
+  proved require guess.from > @window.from and guess.from > 0s
   spec was = old @ledger
-  claim @ledger.forgotten == was.forgotten + count and @ledger.entries == was.entries[count..]
+  spec closed = (old self).count_closed_by(guess)
+  claim @ledger.forgotten == was.forgotten + (closed else 0)
+    and @ledger.entries == was.entries[(closed else 0)..]
   claim @ledger.sums_up_forgotten(was)
   claim @forgotten_since(old self) <= (old self).spelled().size
     and @spelled() == (old self).spelled()[@forgotten_since(old self)..]
   claim @window.behind == max((old @window).behind - @forgotten_since(old self), 0)
-  claim @window.closed_words == @ledger.forgotten
-    and @window.closed_until == @ledger.forgotten_until
+  claim @window.closed_until == (old self).closed_time(guess)
+  claim if closed is none {
+    identical(self, old self)
+  } else {
+    @window.closed_words == @ledger.forgotten
+  }
 
+  claim if (old self).begins_segment(guess) {
+    @window.reached_words == 0 and @cuts.scraps == []
+  } else {
+    @window.reached_words == (old @window).reached_words and identical(@cuts, old @cuts)
+  }
+
+  closing = @finality.closing_at(guess.from, @ledger) else return
+  if closing.begins_segment { (@window, @cuts) = (Window {}, Cuts {}) }
   size = @ledger.heard_size()
-  @ledger.forget_first(count)
-  @window.close(@ledger, size - @ledger.heard_size(), from)
+  @ledger.forget_first(closing.count)
+  @window.close(@ledger, size - @ledger.heard_size(), guess.from)
 }
 
 // Moves the start of the window to `from`, and forgets the words that it has left well behind.
@@ -791,7 +760,7 @@ fn Settler.absorb(edit self, tokens: [Token], in_last_guess: [Bool], now: Durati
     List.filled_by(@window.tentative_reached(@ledger), i => parts.heir_of(i, @tentative, text))
   @window.renumber(@ledger.count(), heirs)
   @cuts.renumber(@ledger.count(), i => parts.heir_of(i, @tentative, text))
-  @was_final = false
+  @finality = :not_final
   @tentative = survival.carry_over(@tentative, parts.partners, text, parts.open(), @window, now)
   changes = @ledger.revise(text, seam, parts.ends, parts.first_shift)
   @holding.hear(changes, @ledger, @window, now, proof_only((old @ledger).entries))
@@ -854,7 +823,8 @@ spec fn Settler.passed_at(self, from: Duration) -> Int {
 // Whether the guess begins a segment, or goes on with one and has the same `from`.
 spec fn Settler.is_covered_by(self, guess: Guess) -> Bool {
   is_blank = @ledger.entries.size == 0 and @tentative.size == 0
-  @is_closed_by(guess) or (@window.covers_all(@ledger) and (guess.from == @window.from or is_blank))
+  @begins_segment(guess)
+    or (@window.covers_all(@ledger) and (guess.from == @window.from or is_blank))
 }
 
 // What every update guarantees, where `before` is the state that it started from.
@@ -906,31 +876,29 @@ spec fn Settler.is_all_committed_in(self, guess: [Token]) -> Bool {
   ledger.are_confirmed(@ledger.entries, guess)
 }
 
-spec fn Settler.is_closed_by(self, guess: Guess) -> Bool {
-  @was_final
+// Whether the last guess was final, and this one starts after all the committed words.
+spec fn Settler.begins_segment(self, guess: Guess) -> Bool {
+  @finality == :whole
     and guess.from > @window.from
     and guess.from >= @ledger.forgotten_until
     and every entry in @ledger.entries { guess.from >= entry.heard_until }
 }
 
-// How many of the remembered words the guess closes by the last one's final_until. That's none if
-// it closes no word at all, remembered or not.
-spec fn Settler.closed_until_by(self, guess: Guess) -> Size? {
-  until = try @was_final_until
+// How many of the remembered words the guess closes. That's none if it neither begins a segment nor
+// closes a word, remembered or not.
+spec fn Settler.count_closed_by(self, guess: Guess) -> Size? {
+  if @begins_segment(guess) { return @ledger.entries.size }
+  :until(until) = @finality else return none
   count =
     @ledger.entries.find_where(entry => not entry.heard_until <= until) else @ledger.entries.size
   is_any_closed = @ledger.forgotten_until <= until and (count > 0 or @ledger.forgotten > 0)
   if guess.from > @window.from and guess.from >= until and is_any_closed { count } else { none }
 }
 
-spec fn Settler.closes_any(self, guess: Guess) -> Bool {
-  @is_closed_by(guess) or @closed_until_by(guess) is not none
-}
-
 // The latest end of a word that's closed, by this guess or earlier.
 spec fn Settler.closed_time(self, guess: Guess) -> Duration? {
-  if @is_closed_by(guess) { return @ledger.heard_until() }
-  count = @closed_until_by(guess) else return @window.closed_until
+  count = @count_closed_by(guess) else return @window.closed_until
+  if @ledger.forgotten + count == 0 { return none }
   max(
     @ledger.forgotten_until,
     @ledger.entries[..count].map(entry => entry.heard_until).max() else @ledger.forgotten_until,
@@ -939,12 +907,7 @@ spec fn Settler.closed_time(self, guess: Guess) -> Duration? {
 
 // Whether a token's middle is before the end of a word that's closed, by this guess or earlier.
 spec fn Settler.is_in_closed_time(self, token: Token, guess: Guess) -> Bool {
-  if not @is_closed_by(guess) {
-    return @closed_time(guess) is some(end) and token.is_mostly_before(end)
-  }
-
-  (@ledger.forgotten + @ledger.entries.size > 0 and token.is_mostly_before(@ledger.forgotten_until))
-    or any entry in @ledger.entries { token.is_mostly_before(entry.heard_until) }
+  @closed_time(guess) is some(end) and token.is_mostly_before(end)
 }
 
 // Of the tokens that are left out, the scraps are those that start inside the window.

@@ -145,15 +145,6 @@ pub fn Ledger.leading_over_by(self, time: Duration) -> Size? {
   if @forgotten_until > time or @forgotten + count == 0 { none } else { count }
 }
 
-// The latest end of a committed token, as it was last heard.
-pub fn Ledger.heard_until(self) -> Duration? {
-  if @forgotten == 0 and @entries.is_empty() { return none }
-  max(
-    @forgotten_until,
-    @entries.max_by(entry => entry.heard_until)?.heard_until else @forgotten_until,
-  )
-}
-
 // Drops the entries that ended by the time `until`, as far as their readings lie within the first
 // `behind` tokens that were heard. It stops at one that a guess from `from` could hear again in its
 // place. Returns how many tokens the dropped readings had.
@@ -184,8 +175,6 @@ pub fn Ledger.forget(edit self, behind: Size, until: Duration, from: Duration) -
   @forget_first(entries)
   tokens
 }
-
-pub fn Ledger.forget_all(edit self) { @forget_first(@entries.size) }
 
 pub fn Ledger.without_first(self, count: Size) -> Ledger {
   claim result.forgotten == @forgotten + count and result.entries == @entries[count..]

@@ -84,7 +84,8 @@ pub fn Window.advance(
 pub fn Window.close(edit self, ledger: Ledger, size: Size, from: Duration) {
   @from = from
   (@behind, @seam) = (max(@behind - size, 0), max(@seam - size, 0))
-  (@closed_words, @closed_until) = (ledger.forgotten, ledger.forgotten_until)
+  @closed_words = ledger.forgotten
+  @closed_until = if ledger.forgotten > 0 { ledger.forgotten_until } else { none }
 }
 
 // Counts the words that start before the window as reached.
