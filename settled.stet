@@ -13,9 +13,10 @@ import ./core/joining { Joined }
 import ./core/ledger { Entry, Ledger }
 import ./core/places { is_anywhere_in, is_woven }
 import ./core/release { Occasion }
+import ./core/scraps
 import ./core/survival
 import ./core/token
-import ./core/window { Window, is_closed_out, is_heard_again, is_taken_up, passed_by, without }
+import ./core/window { Window, is_heard_again, is_taken_up, passed_by, without }
 
 pub type Token = token.Token
 pub type Policy = release.Policy
@@ -467,8 +468,8 @@ fn Settler.left_out(self, guess: Guess) -> Size {
   claim if guess.from > 0s
       and not @begins_segment(guess)
       and guess.tokens.get(result) is some(next)
-      and cuts.is_plain_scrap(next, open, @tentative, guess.from) {
-    cuts.has_a_moved_word(guess.tokens, open.readings() + @tentative.map(each => each.token))
+      and scraps.is_plain_scrap(next, open, @tentative, guess.from) {
+    scraps.has_a_moved_word(guess.tokens, open.readings() + @tentative.map(each => each.token))
   }
 
   // No new word is left out, and nor is one that's heard again.
@@ -477,7 +478,7 @@ fn Settler.left_out(self, guess: Guess) -> Size {
       or (not @begins_segment(guess)
         and each.start >= guess.from
         and (@cuts.scraps.has(each)
-          or cuts.may_be_scrap(each, open, @tentative, guess.from, @policy.max_shift)))
+          or scraps.may_be_scrap(each, open, @tentative, guess.from, @policy.max_shift)))
   }
 
   var closed = copy self
@@ -485,44 +486,10 @@ fn Settler.left_out(self, guess: Guess) -> Size {
   closed.stale_size(guess)
 }
 
-// How many tokens at the front of the guess only hear the end of a closed word or a cut one again.
+// The same, once the words that the guess closes have been closed.
 fn Settler.stale_size(self, guess: Guess) -> Size {
-  spec closed_until = @window.closed_until
-  claim result <= guess.tokens.size and (guess.from > 0s or result == 0)
-  claim if guess.from > 0s and guess.tokens.get(result) is some(next) {
-    not is_closed_out(next, closed_until)
-      and if cuts.is_plain_scrap(next, @ledger, @tentative, guess.from) {
-        cuts.has_a_moved_word(guess.tokens, @ledger.readings() + @tentative.map(each => each.token))
-      }
-  }
-
-  claim every each in guess.tokens[..result] {
-    is_closed_out(each, closed_until)
-      or (each.start >= guess.from
-        and (@cuts.scraps.has(each)
-          or cuts.may_be_scrap(each, @ledger, @tentative, guess.from, @policy.max_shift)))
-  }
-
   Guess { tokens, from, .. } = guess
-  if from <= 0s { return 0 }
-  known = count_leading(tokens, each => @is_stale(each, from))
-  rest = tokens[known..]
-  scraps = count_leading(rest, each => {
-    @is_stale(each, from) or @cuts.is_scrap(each, @ledger, @tentative, from, @policy.max_shift)
-  })
-
-  if scraps == 0 { return known }
-  heard = @ledger.heard() + @tentative.map(each => each.token)
-  if cuts.has_landed_on_a_cut(rest, scraps, heard, from) { known } else { known + scraps }
-}
-
-// Whether a token at the front is left out even if its guess has moved.
-fn Settler.is_stale(self, token: Token, from: Duration) -> Bool {
-  is_closed_out(token, @window.closed_until) or @cuts.was_scrap(token, from)
-}
-
-fn count_leading(tokens: [Token], holds: pure fn(Token) -> Bool) -> Size {
-  tokens.find_where(each => not holds(each)) else tokens.size
+  scraps.left_out(tokens, from, @window.closed_until, @cuts, @ledger, @tentative, @policy.max_shift)
 }
 
 fn Settler.note_cuts(edit self, left_out: [Token]) {
@@ -535,7 +502,7 @@ fn Settler.note_cuts(edit self, left_out: [Token]) {
   @cuts.scraps = left_out.filter(each => each.start >= from)
 
   // A word that was first heard across `from` hasn't been reached, and would go with its scraps.
-  if @cuts.scraps.filter_map(each => @cuts.word_of(each, @ledger, @tentative, from)).max()
+  if @cuts.scraps.filter_map(each => scraps.word_of(each, @cuts, @ledger, @tentative, from)).max()
       is some(last) {
     @window.reached_words = max(@window.reached_words, last + 1)
   }
@@ -589,7 +556,7 @@ fn Settler.move_window(edit self, guess: Guess) -> Size {
   front = @stale_size(guess)
   spec closed_size = @forgotten_since(old self)
   proof window.passing_goes_on(guess.from, (old self).spelled(), (old @window).behind, closed_size)
-  @slide(guess.from, guess.tokens[front..])
+  @window.slide(edit @ledger, @heard(), guess.tokens[front..], guess.from, @policy.max_shift)
   prove was.entries[..@ledger.forgotten - was.forgotten]
     == was.entries[..closed else 0]
       + was.entries[(closed else 0)..@ledger.forgotten - was.forgotten]
@@ -625,40 +592,6 @@ fn Settler.close(edit self, guess: Guess) {
   size = @ledger.heard_size()
   @ledger.forget_first(closing.count)
   @window.close(@ledger, size - @ledger.heard_size(), guess.from)
-}
-
-// Moves the start of the window to `from`, and forgets the words that it has left well behind.
-fn Settler.slide(edit self, from: Duration, tokens: [Token]) {
-  proved require from > 0s
-  spec was = old @ledger
-  claim was.forgotten <= @ledger.forgotten <= was.forgotten + was.entries.size
-    and @ledger.entries == was.entries[@ledger.forgotten - was.forgotten..]
-  claim @ledger.sums_up_forgotten(was)
-  claim @window.from == from and @window.seam == @window.behind and @window.kept == []
-  claim @window.closed_words == (old @window).closed_words
-    and @window.closed_until == (old @window).closed_until
-  claim @forgotten_since(old self) <= (old self).spelled().size
-    and @spelled() == (old self).spelled()[@forgotten_since(old self)..]
-  claim @forgotten_since(old self) + @window.behind
-    >= passed_by(from, (old self).spelled(), (old @window).behind)
-  claim every at in (old @window).behind..(old self).spelled().size {
-    if is_taken_up((old self).spelled()[at], tokens, from) {
-      @forgotten_since(old self) + @window.behind <= at
-    }
-  }
-
-  claim if was.entries.size == 0 and @tentative.size == 0 {
-    @window.behind == 0 and @window.reached_words == (old @window).reached_words
-  }
-
-  claim if @ledger.forgotten > was.forgotten {
-    was.entries[@ledger.forgotten - was.forgotten - 1].has_ended_by(from - @policy.max_shift)
-  }
-
-  heard = @heard()
-  @window.advance(@ledger, heard, tokens, from, @policy.max_shift)
-  @window.behind -= @ledger.forget(@window.behind, from - @policy.max_shift, from)
-  (@window.seam, @window.kept) = (@window.behind, [])
 }
 
 // Makes a guess the latest one: its beginning stands for what's committed, and the rest is

@@ -470,6 +470,11 @@ pub fn next_partner(partners: [Size?]) -> Size? {
 
 pub spec fn Ledger.readings(self) -> [Token] { @entries.flat_map(entry => entry.reading) }
 
+// How many tokens the readings have lost since `before`.
+pub spec fn Ledger.dropped_since(self, before: Ledger) -> Int {
+  before.readings().size - @readings().size
+}
+
 // The tokens have new entries, which read as they do and go on counting the boundaries.
 pub spec fn Ledger.has_added(self, before: Ledger, tokens: [Token]) -> Bool {
   kept = before.entries.size

@@ -29,13 +29,44 @@ pub data Window {
   closed_until: Duration? = none,
 }
 
-// Whether most of a token is in the time of the closed words.
-pub fn is_closed_out(token: Token, closed_until: Duration?) -> Bool {
-  closed_until is some(end) and token.middle() < end
+// Moves the start to `from`, where `guess` begins, and has the ledger forget the words that this
+// leaves well behind.
+pub fn Window.slide(
+  edit self,
+  edit ledger: Ledger,
+  heard: [Token],
+  guess: [Token],
+  from: Duration,
+  max_shift: Duration,
+) {
+  proved require max_shift >= 0s
+  spec was = old ledger
+  claim was.forgotten <= ledger.forgotten <= was.forgotten + was.entries.size
+    and ledger.entries == was.entries[ledger.forgotten - was.forgotten..]
+    and ledger.boundaries == was.boundaries
+  claim ledger.sums_up_forgotten(was)
+  claim if ledger.forgotten > was.forgotten {
+    was.entries[ledger.forgotten - was.forgotten - 1].has_ended_by(from - max_shift)
+  }
+
+  claim @from == from and @seam == @behind and @kept == []
+  claim @closed_words == old @closed_words and @closed_until == old @closed_until
+  claim passed_by(from, heard, old @behind)
+    <= ledger.dropped_since(was) + @behind
+    <= max(old @behind, heard.size)
+  claim every at in old @behind..heard.size {
+    if is_taken_up(heard[at], guess, from) { ledger.dropped_since(was) + @behind <= at }
+  }
+
+  claim if was.entries.size == 0 and heard.size == 0 { @reached_words == old @reached_words }
+
+  @advance(ledger, heard, guess, from, max_shift)
+  @behind -= ledger.forget(@behind, from - max_shift, from)
+  (@seam, @kept) = (@behind, [])
 }
 
-// Moves the start to `from`, where `guess` begins.
-pub fn Window.advance(
+// Counts the tokens that are behind the new start, and the words that it has reached.
+fn Window.advance(
   edit self,
   ledger: Ledger,
   heard: [Token],
