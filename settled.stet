@@ -6,6 +6,7 @@
 pub module
 
 part steps
+part rules/terms, rules/releases, rules/left_out, rules/text, rules/new_words, rules/closing
 
 import ./core/closing { Finality }
 import ./core/cuts { Cuts }
@@ -104,238 +105,48 @@ pub fn Settler.new(policy: Policy = Policy {}) -> Settler {
 // Takes the recognizer's next guess. Each call counts toward agreement, so pass a guess only once.
 pub fn Settler.offer(edit self, guess: Guess, now: Duration) -> Update fails Refusal {
   spec before = old self
-  spec this_call = Occasion {
-    policy: before.policy,
-    now,
-    is_final: guess.is_final,
-    final_until: guess.final_until,
-  }
+  spec call = Call { before, guess, tokens: guess.tokens[before.left_out(guess)..], now }
 
   claim fails
     == (now < before.last_call_at
       or guess.from < before.window.from
       or guess.tokens.any(each => each.end < each.start or each.end < guess.from))
   claim if fails { identical(self, before) }
-  claim if succeeds { @is_sound(before, result, this_call) }
+  claim if succeeds {
+    @window.from == guess.from and @finality.is_that_of(guess.is_final, guess.final_until)
+  }
 
-  // Nothing is passed off as final that the recognizer may still change.
+  // Releases, agreement and held corrections are in rules/releases.stet.
+  claim if succeeds { @is_sound(before, result, call.occasion()) }
   claim if succeeds and not guess.is_final { is_final_only_until(result, guess.final_until) }
+  claim if succeeds { call.invents_no_agreement(result) }
+  claim if succeeds { call.counts_unchanged_tokens(self, result) }
+  claim if succeeds { call.releases_due_corrections(self, result) }
+  claim if succeeds { call.holds_harmlessly(self, result) }
 
-  // From here on, "the guess" is these tokens. left_out's own claims say which it lacks.
-  spec tokens = guess.tokens[before.left_out(guess)..]
+  // The text is in rules/text.stet, and what's left out of the guess is in rules/left_out.stet.
+  claim if succeeds { call.spells_the_guess(self) }
+  claim if succeeds { call.covers_its_segment(self) }
+  claim if succeeds { call.is_placed_for_a_reason(self) }
+  claim if succeeds { call.keeps_passed_tokens(self) }
+  claim if succeeds { call.keeps_no_old_copy(self) }
+  claim if succeeds { call.keeps_passed_readings(self) }
+  claim if succeeds { call.keeps_passed_tokens_open(self, result) }
 
-  // Nothing is lost: the readings and the tentative tokens spell the guess.
-  claim if succeeds {
-    without(@spelled(), @window.kept).last_items(tokens.size) == tokens
-      and if guess.from == 0s { @spelled() == guess.tokens }
-  }
+  // Which words are new is in rules/new_words.stet.
+  claim if succeeds { @ends_with_open_tokens(result) }
+  claim if succeeds { call.repeats_nothing_from_0s(result) }
+  claim if succeeds { call.ends_readings_by_rule(self, result) }
+  claim if succeeds { call.releases_no_reading(self, result) }
+  claim if succeeds { call.limits_the_readings(self, result) }
 
-  // A guess replaces the text from its seam on, and the text before that stays as it was. Only one
-  // that's joined by places can have old tokens kept among its own.
-  spec heard = before.spelled()
-  claim if succeeds {
-    gone = @forgotten_since(before)
-    gone <= heard.size
-      and is_woven(@spelled(), @window.seam, @window.kept, heard[gone..], tokens)
-      and (@window.is_placed or @window.kept == [])
-  }
-
-  // A guess is joined by places only in a window, and only for a reason.
-  claim if succeeds and @window.is_placed {
-    guess.from > 0s
-      and joining.may_go_by_places(
-        before.entries_left_in(self),
-        before.tentative,
-        tokens,
-        guess.from,
-        before.policy.max_shift,
-      )
-  }
-
-  // The seam is after all that the window has passed, unless the guess begins by hearing some of it
-  // again. It's no later than a token inside the window with which the guess begins.
-  claim if succeeds {
-    kept = @forgotten_since(before) + @window.passed()
-    kept >= before.passed_at(guess.from)
-      or if @window.is_placed {
-        kept < heard.size and is_anywhere_in(heard[kept], tokens, before.policy.max_shift)
-      } else {
-        is_heard_again(heard, kept, tokens, before.policy.max_shift)
-      }
-  }
-
-  claim if succeeds and before.count_closed_by(guess) is none and not @window.is_placed {
-    every at in before.window.edge()..heard.size {
-      if is_taken_up(heard[at], tokens, guess.from) {
-        @forgotten_since(before) + @window.edge() <= at
-      }
-    }
-  }
-
-  // The readings before the seam are kept. So are the tentative tokens there, unless the guess has
-  // a committed word that was missing, which would otherwise be repeated.
-  claim if succeeds {
-    entries = before.entries_left_in(self)
-    ledger.are_kept(entries, @ledger.entries[..entries.size], @window.seam)
-  }
-
-  claim if succeeds {
-    entries = before.entries_left_in(self)
-    waiting = @window.seam - ledger.readings_of(entries).size
-    rest = @spelled()[@window.seam..]
-    if waiting > 0 and not ledger.is_any_back_in(entries, rest) {
-      open_tokens(result) == before.tentative[..waiting].map(each => each.token) + rest
-    }
-  }
-
-  // Each guess of a segment stands for all of it, as a guess from 0s does for the whole input. Only
-  // a scrap can show that there's a word to keep from before it.
-  claim if succeeds
-      and before.is_covered_by(guess)
-      and has_no_scrap(guess.tokens[..before.left_out(guess)], guess.from) {
-    @window.covers_all(@ledger) and @spelled() == tokens
-  }
-
-  claim if succeeds { @window.from == guess.from }
-
-  // Nothing is repeated: if a guess begins with what's committed, only the rest of it is new.
-  claim if succeeds and guess.from == 0s and before.is_all_committed_in(tokens) {
-    result.committed.map(each => each.token) + result.tentative.map(each => each.token)
-      == tokens[before.ledger.entries.size..]
-  }
-
-  // New words don't vanish into corrections: in any segment or window, the readings end where the
-  // rules say, and all that follows them is committed or tentative.
-  claim if succeeds {
-    open = @spelled().size - open_tokens(result).size
-    open >= 0 and open_tokens(result) == @spelled()[open..]
-  }
-
-  claim if succeeds and not @window.is_placed {
-    division.is_open_from(
-      before.entries_left_in(self),
-      before.tentative,
-      @spelled(),
-      @window.seam,
-      @window.is_whole(@ledger),
-      @spelled().size - open_tokens(result).size,
-    )
-  }
-
-  // What came in a correction isn't released too: while the text has the words of the readings,
-  // they stay there, whatever their times. Only a guess that's taken at its word can free one.
-  claim if succeeds and not @window.is_placed {
-    entries = before.entries_left_in(self)
-    (@window.is_whole(@ledger) and ledger.are_confirmed(entries, tokens))
-      or division.keeps_readings(entries, @spelled(), @spelled().size - open_tokens(result).size)
-  }
-
-  // Even where that's left to an alignment, the readings don't reach a word that's unlike theirs
-  // and is later than they could have moved to, unless they have a reason to take one after it.
-  claim if succeeds and not @window.is_placed {
-    open = @spelled().size - open_tokens(result).size
-    open <= @window.seam
-      or division.takes_no_more(
-        before.entries_left_in(self),
-        before.tentative.map(each => each.token),
-        @spelled(),
-        open,
-      )
-  }
-
-  // A guess that closes the earlier tokens is all new. They're forgotten, so they stay closed.
-  claim if succeeds { @finality.is_that_of(guess.is_final, guess.final_until) }
-  claim if succeeds and before.begins_segment(guess) {
-    result.committed.map(each => each.token) + result.tentative.map(each => each.token) == tokens
-      and result.corrections == []
-      and result.held == []
-      and @ledger.forgotten == before.ledger.forgotten + before.ledger.entries.size
-  }
-
-  // What it gives as new doesn't begin in the place of a word that it closes.
-  claim if succeeds
-      and before.begins_segment(guess)
-      and open_tokens(result).first() is some(first) {
-    every entry in before.ledger.entries { not first.is_mostly_before(entry.heard_until) }
-  }
-
-  // The words that it closes, by a final guess or by final_until, are counted as closed.
-  spec closed = before.count_closed_by(guess)
-  claim if succeeds and closed is some(count) {
-    @window.closed_words == before.ledger.forgotten + count
-      and @ledger.forgotten >= @window.closed_words
-  }
-
-  // No guess gives a forgotten word a new reading.
-  claim if succeeds {
-    before.holding.has_all_before(@ledger.forgotten, result.corrections, result.held)
-  }
-
-  // Later guesses go by the latest end of a closed word, until more words are closed.
-  claim if succeeds { @window.closed_until == before.closed_time(guess) }
-
-  // Closing goes by when each token was last heard, and those times follow the readings.
-  claim if succeeds {
-    dropped = @ledger.forgotten - before.ledger.forgotten
-    kept = before.ledger.entries.size - dropped
-    @ledger.sums_up_forgotten(before.ledger)
-      and ledger.are_timed(before.ledger.entries[dropped..], @ledger.entries[..kept])
-  }
-
-  // So they're never later than the guesses have reached, which would keep a segment from closing.
-  claim if succeeds {
-    every time: Duration {
-      if before.is_over_by(time) and every each in tokens { each.end <= time } { @is_over_by(time) }
-    }
-  }
-
-  // Beyond those that it closes, a guess forgets tokens only up to one that ended max_shift before
-  // its window, however it was spelled and wherever it has moved to.
-  claim if succeeds {
-    dropped = @ledger.forgotten - before.ledger.forgotten
-    dropped == (closed else 0)
-      or before.ledger.entries[dropped - 1].has_ended_by(guess.from - before.policy.max_shift)
-  }
-
-  // A token's record grows by at most one guess, and only while its text stays the same.
-  claim if succeeds {
-    (every each in result.tentative {
-      before.accounts_for(each.token, each.guesses, each.since, now)
-    })
-      and every each in result.committed {
-        before.accounts_for(each.token, each.guesses, each.since, now)
-      }
-  }
-
-  // And it does grow: a token that hasn't changed keeps its age, and gains this guess unless the
-  // window has passed it.
-  claim if succeeds {
-    open = @spelled().size - open_tokens(result).size
-    survival.keep_records(before.tentative, records(result), @window, open)
-  }
-
-  // The corrections are counted, and then just those are released whose groups are due.
-  claim if succeeds {
-    was = before.entries_left_in(self)
-    entries = @ledger.entries[..was.size]
-    any counted: Holding {
-      counted.follows(before.holding, was, entries, @ledger.forgotten, @window, now)
-        and @holding.is_left_of(counted, result.corrections, this_call)
-    }
-  }
-
-  // That loses no correction, and splits no phrase.
-  claim if succeeds {
-    was = before.entries_left_in(self)
-    @holding.is_harmless(
-      before.holding,
-      result.corrections,
-      was,
-      @ledger.entries[..was.size],
-      @ledger.forgotten,
-      this_call,
-    )
-  }
+  // Closing and forgetting are in rules/closing.stet.
+  claim if succeeds { call.closes_finished_words(self) }
+  claim if succeeds { call.begins_segment_afresh(result) }
+  claim if succeeds { call.rereads_no_forgotten_word(self, result) }
+  claim if succeeds { call.forgets_only_old_words(self) }
+  claim if succeeds { call.times_words_by_readings(self) }
+  claim if succeeds { call.invents_no_later_time(self) }
 
   @check_time(now)
   @check_spans(guess)
@@ -394,6 +205,7 @@ pub fn Settler.offer(edit self, guess: Guess, now: Duration) -> Update fails Ref
 // last tokens and corrections waiting past their maximum delay.
 pub fn Settler.tick(edit self, now: Duration) -> Update fails Refusal {
   spec before = old self
+  spec this_tick = Occasion { policy: before.policy, now, is_final: false }
 
   claim fails == (now < before.last_call_at)
   claim if fails { identical(self, before) }
@@ -405,27 +217,20 @@ pub fn Settler.tick(edit self, now: Duration) -> Update fails Refusal {
   claim @ledger.forgotten == before.ledger.forgotten
     and @ledger.forgotten_until == before.ledger.forgotten_until
     and before.ledger.entries.is_prefix_of(@ledger.entries)
-  claim if succeeds {
-    @is_sound(before, result, Occasion { policy: before.policy, now, is_final: false })
-  }
 
+  claim if succeeds { @is_sound(before, result, this_tick) }
   claim if succeeds {
     release.is_front_of(result.committed, before.tentative, result.tentative)
   }
 
   claim if succeeds {
-    @holding.is_left_of(before.holding, result.corrections, Occasion {
-      policy: before.policy,
-      now,
-      is_final: false,
-    })
+    @holding.is_left_of(before.holding, result.corrections, this_tick)
   }
 
   claim if succeeds {
     entries = before.ledger.entries
-    occasion = Occasion { policy: before.policy, now, is_final: false }
     @holding.is_harmless(
-      before.holding, result.corrections, entries, entries, @ledger.forgotten, occasion,
+      before.holding, result.corrections, entries, entries, @ledger.forgotten, this_tick,
     )
   }
 
@@ -452,153 +257,5 @@ fn Settler.check_spans(self, guess: Guess) fails Refusal {
   for at, each in guess.tokens {
     if each.end < each.start { fail :span_is_backward(at) }
     if each.end < guess.from { fail :span_is_before_window(at) }
-  }
-}
-
-// The claims above are written in these terms.
-
-spec fn Settler.spelled(self) -> [Token] { @ledger.readings() + @tentative.map(each => each.token) }
-
-// The tokens of an update that aren't in the reading of an earlier one.
-spec fn open_tokens(update: Update) -> [Token] {
-  update.committed.map(each => each.token) + update.tentative.map(each => each.token)
-}
-
-// The same tokens, with their counts and ages.
-internal spec fn records(update: Update) -> [Tentative] {
-  update.committed.map(each => Tentative {
-    token: each.token,
-    guesses: each.guesses,
-    since: each.since,
-  }) + update.tentative
-}
-
-// The entries that are still remembered in the state `after`, as they were.
-spec fn Settler.entries_left_in(self, after: Settler) -> [Entry] {
-  @ledger.entries[(after.ledger.forgotten - @ledger.forgotten).clamp(0, @ledger.entries.size)..]
-}
-
-// How many of the tokens that `before` spelled have been forgotten.
-spec fn Settler.forgotten_since(self, before: Settler) -> Int {
-  dropped = max(@ledger.forgotten - before.ledger.forgotten, 0)
-  before.ledger.entries.first_items(dropped).flat_map(entry => entry.reading).size
-}
-
-// How many of the spelled tokens are behind a window that starts at `from`.
-spec fn Settler.passed_at(self, from: Duration) -> Int {
-  if from > @window.from { passed_by(from, @spelled(), @window.behind) } else { @window.passed() }
-}
-
-// Whether the guess begins a segment, or goes on with one and has the same `from`.
-spec fn Settler.is_covered_by(self, guess: Guess) -> Bool {
-  is_blank = @ledger.entries.size == 0 and @tentative.size == 0
-  @begins_segment(guess)
-    or (@window.covers_all(@ledger) and (guess.from == @window.from or is_blank))
-}
-
-// What every update guarantees, where `before` is the state that it started from.
-spec fn Settler.is_sound(self, before: Settler, update: Update, occasion: Occasion) -> Bool {
-  dropped = @ledger.forgotten - before.ledger.forgotten
-  kept = before.ledger.entries.size - dropped
-
-  @policy == before.policy
-    and @last_call_at == occasion.now
-    and update.tentative == @tentative
-    and update.held == @holding.held()
-    and occasion.is_justified(update.committed)
-    and occasion.holds_nothing_back(update.tentative)
-    // The earlier tokens keep their texts and places, and the new ones are numbered after them.
-    and dropped >= 0
-    and kept >= 0
-    and @ledger.entries.size == kept + update.committed.size
-    and @ledger.boundaries == before.ledger.boundaries + boundaries_in(update.committed)
-    and ledger.are_same_words(before.ledger.entries[dropped..], @ledger.entries[..kept])
-    and every i, each in update.committed {
-      entry = @ledger.entries[kept + i]
-      each.index == @ledger.forgotten + kept + i
-        and entry.token == each.token
-        and entry.reading == [each.token]
-        and entry.last_heard == each.token
-        and entry.heard_until == each.token.end
-        and entry.boundaries_before
-          == before.ledger.boundaries + boundaries_in(update.committed[..i])
-    }
-}
-
-// No token that ends after `until` is released as final, by itself or in a correction.
-spec fn is_final_only_until(update: Update, until: Duration?) -> Bool {
-  (every each in update.committed {
-    if each.reason == :final_guess { until is some(time) and each.token.end <= time }
-  })
-    and every each in update.corrections {
-      if each.reason == :final_guess {
-        until is some(time) and every token in each.reading { token.end <= time }
-      }
-    }
-}
-
-spec fn boundaries_in(committed: [Committed]) -> Int {
-  committed.map(each => each.token).count(each => each.is_boundary)
-}
-
-spec fn Settler.is_all_committed_in(self, guess: [Token]) -> Bool {
-  ledger.are_confirmed(@ledger.entries, guess)
-}
-
-// Whether the last guess was final, and this one starts after all the committed words.
-spec fn Settler.begins_segment(self, guess: Guess) -> Bool {
-  @finality == :whole
-    and guess.from > @window.from
-    and guess.from >= @ledger.forgotten_until
-    and every entry in @ledger.entries { guess.from >= entry.heard_until }
-}
-
-// How many of the remembered words the guess closes. That's none if it neither begins a segment nor
-// closes a word, remembered or not.
-spec fn Settler.count_closed_by(self, guess: Guess) -> Size? {
-  if @begins_segment(guess) { return @ledger.entries.size }
-  :until(until) = @finality else return none
-  count =
-    @ledger.entries.find_where(entry => not entry.heard_until <= until) else @ledger.entries.size
-  is_any_closed = @ledger.forgotten_until <= until and (count > 0 or @ledger.forgotten > 0)
-  if guess.from > @window.from and guess.from >= until and is_any_closed { count } else { none }
-}
-
-// The latest end of a word that's closed, by this guess or earlier.
-spec fn Settler.closed_time(self, guess: Guess) -> Duration? {
-  count = @count_closed_by(guess) else return @window.closed_until
-  if @ledger.forgotten + count == 0 { return none }
-  max(
-    @ledger.forgotten_until,
-    @ledger.entries[..count].map(entry => entry.heard_until).max() else @ledger.forgotten_until,
-  )
-}
-
-// Whether a token's middle is before the end of a word that's closed, by this guess or earlier.
-spec fn Settler.is_in_closed_time(self, token: Token, guess: Guess) -> Bool {
-  @closed_time(guess) is some(end) and token.is_mostly_before(end)
-}
-
-// Of the tokens that are left out, the scraps are those that start inside the window.
-spec fn has_no_scrap(left_out: [Token], from: Duration) -> Bool {
-  every each in left_out { each.start < from }
-}
-
-// Whether all that has been heard ended by this time.
-spec fn Settler.is_over_by(self, time: Duration) -> Bool {
-  @ledger.forgotten_until <= time
-    and (every entry in @ledger.entries { entry.heard_until <= time })
-    and every each in @spelled() { each.end <= time }
-}
-
-spec fn Settler.accounts_for(
-  self,
-  token: Token,
-  guesses: Int,
-  since: Duration,
-  now: Duration,
-) -> Bool {
-  (guesses == 1 and since == now) or any was in @tentative {
-    was.token.text == token.text and was.since == since and guesses <= was.guesses + 1
   }
 }

@@ -1,4 +1,4 @@
-// The steps that `offer` and `tick` take, in order. Each claims what the rules in rules/ need of
+// The steps that `offer` and `tick` take. Each claims what the rules in rules/ need of
 // it.
 
 part of settled
@@ -6,37 +6,7 @@ part of settled
 // The latest guess, together with what's still remembered from before its window.
 fn Settler.heard(self) -> List<Token> { @ledger.heard() + @tentative.map(each => each.token) }
 
-// How many tokens `offer` would leave out at the front of the guess. This is for claims and tests.
-fn Settler.left_out(self, guess: Guess) -> Size {
-  claim result <= guess.tokens.size and (guess.from > 0s or result == 0)
-  claim if guess.from >= @window.from and guess.tokens.get(result) is some(next) {
-    not @is_in_closed_time(next, guess)
-  }
-
-  // What's left doesn't begin with a scrap, unless a word of the guess has moved.
-  spec open = @ledger.without_first(@count_closed_by(guess) else 0)
-  claim if guess.from > 0s
-      and not @begins_segment(guess)
-      and guess.tokens.get(result) is some(next)
-      and scraps.is_plain_scrap(next, open, @tentative, guess.from) {
-    scraps.has_a_moved_word(guess.tokens, open.readings() + @tentative.map(each => each.token))
-  }
-
-  // No new word is left out, and nor is one that's heard again.
-  claim every each in guess.tokens[..result] {
-    @is_in_closed_time(each, guess)
-      or (not @begins_segment(guess)
-        and each.start >= guess.from
-        and (@cuts.scraps.has(each)
-          or scraps.may_be_scrap(each, open, @tentative, guess.from, @policy.max_shift)))
-  }
-
-  var closed = copy self
-  if guess.from > @window.from { closed.close(guess) }
-  closed.stale_size(guess)
-}
-
-// The same, once the words that the guess closes have been closed.
+// How many tokens at the front of the guess are left out, once its closing has been done.
 fn Settler.stale_size(self, guess: Guess) -> Size {
   Guess { tokens, from, .. } = guess
   scraps.left_out(tokens, from, @window.closed_until, @cuts, @ledger, @tentative, @policy.max_shift)

@@ -1,0 +1,52 @@
+// Where the readings end and the new words begin. If that's too early, a word is released twice,
+// and if it's too late, a new word vanishes into a correction.
+
+part of settled
+
+// All that follows the readings is committed or tentative.
+spec fn Settler.ends_with_open_tokens(self, update: Update) -> Bool {
+  @open_at(update) >= 0 and open_tokens(update) == @spelled()[@open_at(update)..]
+}
+
+// Nothing is repeated: if a guess from 0s begins with what's committed, just the rest of it is new.
+spec fn Call.repeats_nothing_from_0s(self, update: Update) -> Bool {
+  entries = @before.ledger.entries
+  if @guess.from == 0s and ledger.are_confirmed(entries, @tokens) {
+    open_tokens(update) == @tokens[entries.size..]
+  }
+}
+
+// In any segment or window, the readings end where the cases in is_open_from say.
+spec fn Call.ends_readings_by_rule(self, after: Settler, update: Update) -> Bool {
+  after.window.is_placed
+    or division.is_open_from(
+      @before.entries_left_in(after),
+      @before.tentative,
+      after.spelled(),
+      after.window.seam,
+      after.window.is_whole(after.ledger),
+      after.open_at(update),
+    )
+}
+
+// What came in a correction isn't released too: while the text has the words of the readings, they
+// stay there, whatever their times. Only a guess that's taken at its word can free one.
+spec fn Call.releases_no_reading(self, after: Settler, update: Update) -> Bool {
+  entries = @before.entries_left_in(after)
+  after.window.is_placed
+    or (after.window.is_whole(after.ledger) and ledger.are_confirmed(entries, @tokens))
+    or division.keeps_readings(entries, after.spelled(), after.open_at(update))
+}
+
+// Even where that's left to an alignment, the readings don't reach a word that's unlike theirs and
+// is later than they could have moved to, unless they have a reason to take one after it.
+spec fn Call.limits_the_readings(self, after: Settler, update: Update) -> Bool {
+  after.window.is_placed
+    or after.open_at(update) <= after.window.seam
+    or division.takes_no_more(
+      @before.entries_left_in(after),
+      @before.tentative.map(each => each.token),
+      after.spelled(),
+      after.open_at(update),
+    )
+}
