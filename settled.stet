@@ -18,8 +18,9 @@ import ./core/places { is_anywhere_in, is_woven }
 import ./core/release { Occasion }
 import ./core/scraps
 import ./core/survival
+import ./core/texts { is_heard_again }
 import ./core/token
-import ./core/window { Window, is_heard_again, is_taken_up, passed_by, without }
+import ./core/window { Window, is_taken_up, passed_by, without }
 
 pub type Token = token.Token
 pub type Policy = release.Policy

@@ -1,5 +1,21 @@
-// Joins a guess to what's kept from before it, and divides that text among the earlier words. It
-// goes by the tokens' texts, except where that would mix up the words at the start of a window.
+// Chooses how a guess is joined to what's kept from before it, and has the resulting text divided
+// among the earlier words.
+//
+// Here and in the modules that this uses, the *guess* is just the recognizer's new tokens. `heard`
+// is the old text: the committed words' readings, and then the tentative tokens. The new *text* is
+// the guess together with what's kept of that, and the *seam* is where in it the guess begins.
+//
+// There are two ways to join. Going by texts (texts.stet) follows a guess however far it has moved,
+// but it can't tell equal words apart, and can keep only a beginning of the old text. Going by
+// places (places.stet) can do both, but only for tokens that are about where they were. So they're
+// tried in this order:
+// 1. A guess from 0s goes by texts, since no window has cut or passed anything.
+// 2. A guess that plainly hasn't moved goes by places, if `from` cuts a word, or it only respells
+//    one, or it repeats a guess that went by places. This comes first because texts would give an
+//    answer too, and nothing in that would show that it had mixed up two equal words.
+// 3. Any other guess may have moved, so it goes by texts.
+// 4. That answer is thrown away if it would lose or repeat a passed token, or takes a far token for
+//    a cut word. The words that `from` has reached then go by places, and the rest by texts.
 
 import ./align { are_in_order }
 import ./cuts { Cuts, has_a_late_word }
@@ -7,8 +23,9 @@ import ./division { Division, is_open_from, keeps_readings, takes_no_more }
 import ./ledger { Entry, Ledger, are_confirmed, is_any_back_in, readings_of }
 import ./places { Earlier, Placed, has_a_place_of, is_anywhere_in, is_any_overtaken, is_woven }
 import ./release { Tentative, Wait }
+import ./texts { is_heard_again }
 import ./token { Token }
-import ./window { Window, is_heard_again, is_taken_up }
+import ./window { Window, is_taken_up }
 
 pub data Joined { window: Window, text: List<Token>, parts: Division }
 
@@ -94,7 +111,7 @@ fn by_texts(
   claim if old window == Window {} { result.window == Window {} }
   claim if (old window).covers_all(ledger) { result.window.covers_all(ledger) }
 
-  window.join(ledger, heard, guess, max_shift)
+  texts.set_seam(edit window, ledger, heard, guess, max_shift)
   text = heard[..window.seam] + guess
   parts = division.divide(text, window.seam, window.is_whole(ledger), ledger, tentative, max_shift)
   Joined { window, text, parts }

@@ -1,5 +1,5 @@
-// Finds the earlier tokens in a window's guess by their places. Text alone can't tell equal words
-// apart, and so mixes them up where `from` cuts one.
+// Joins a window's guess by its places. That pairs old tokens with those of the guess, and weaves
+// the ones that stay back in among them. joining.stet says when it's used.
 
 import ./align { are_in_order }
 import ./anchor

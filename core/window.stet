@@ -1,9 +1,7 @@
-// Joins a guess that covers only the later part of the input to what was heard before it.
+// Keeps track of where the window starts, and of which remembered tokens and words it has passed.
 
-import ./align { Known }
-import ./anchor
 import ./ledger { Ledger }
-import ./token { Token, begins_with, have_same_texts, place_tolerance }
+import ./token { Token, begins_with }
 
 // The fields count in two ways. A position in the text counts its tokens, from the first that's
 // remembered, and a word's reading can have any number of those. A count of words starts at the
@@ -163,119 +161,9 @@ pub fn Window.renumber(edit self, committed: Size, heirs: [Size?]) {
   }
 }
 
-// Sets the seam to how many of the tokens heard so far come before the guess.
-pub fn Window.join(edit self, ledger: Ledger, heard: [Token], guess: [Token], max_shift: Duration) {
-  proved require @seam <= heard.size and @behind <= heard.size
-  claim @from == old @from and @seam <= heard.size and @behind <= @seam + guess.size
-  claim @kept == [] and not @is_placed
-  claim if old self == Window {} { self == Window {} }
-  claim if (old self).covers_all(ledger) { @covers_all(ledger) }
-  claim @passed() >= (old self).passed() or is_heard_again(heard, @passed(), guess, max_shift)
-  claim every at in (old self).edge()..heard.size {
-    if is_taken_up(heard[at], guess, @from) { @edge() <= at }
-  }
-
-  @seam = @seam_by_text(heard, guess, max_shift)
-  (@kept, @is_placed) = ([], false)
-
-  // A guess that begins with all of the committed texts is taken at its word. If there are none, it
-  // can still lack a cut word.
-  is_after_nothing = ledger.entries.is_empty() and @behind == 0
-  if @is_whole(ledger) and ledger.is_confirmed_by(guess) and not is_after_nothing { return }
-
-  if (@seam_by_place(ledger, heard, guess) else @seam_by_time(ledger, heard, guess, max_shift))
-      is some(seam) {
-    @seam = seam
-    @behind = min(@behind, seam)
-  } else if @seam >= @behind {
-    @seam = @seam_after_cut_words(ledger, heard, guess, max_shift)
-  }
-}
-
 // Whether the latest guess stands for every token that isn't closed.
 pub fn Window.is_whole(self, ledger: Ledger) -> Bool {
   @seam == 0 and ledger.forgotten == @closed_words
-}
-
-// The seam usually follows all that's behind the window, but a recognizer often hears the last few
-// of those tokens again, a little later. They can be much later, if the next one has moved along.
-fn Window.seam_by_text(self, heard: [Token], guess: [Token], max_shift: Duration) -> Size {
-  proved require @seam <= heard.size and @behind <= heard.size
-  claim result <= max(@seam, @behind) and @behind <= result + guess.size
-  claim result >= @passed() or is_heard_again(heard, result, guess, max_shift)
-
-  if have_same_texts(guess, heard[@seam..]) { return @seam }
-  first = guess.first() else return @behind
-
-  // The first token inside the window competes too, so that "no no" can be cut in the middle.
-  var seam = @behind, nearest: Duration? = none
-  for at, token in heard.first_items(@behind + 1) {
-    distance = token.distance_to(first)
-    has_moved_along = at < @behind < heard.size and begins_with(guess, heard[at..@behind + 1])
-    is_echo = token.could_be(first, max_shift) and begins_with(guess, heard[at..@behind])
-    if distance <= (nearest else distance) and (is_echo or has_moved_along) {
-      (seam, nearest) = (at, distance)
-    }
-  }
-
-  seam
-}
-
-// Text misplaces the seam when the guess's first word is a respelling. Returns a better seam, if
-// the places of the words show one.
-fn Window.seam_by_place(self, ledger: Ledger, heard: [Token], guess: [Token]) -> Size? {
-  claim if result is some(seam) { seam <= max(@seam, @behind) }
-  claim if result is some(seam) { seam < heard.size and begins_in_time_of(heard[seam], guess) }
-
-  for at in 0..=max(@seam, @behind) {
-    if at == @seam or not is_in_place_from(at, ledger, heard, guess) { continue }
-    has_only_moved = @seam < at and begins_with(guess, heard[@seam..])
-    if has_only_moved or is_in_place_from(@seam, ledger, heard, guess) { return none }
-    return at
-  }
-
-  none
-}
-
-// A token before the seam isn't kept if the guess begins by hearing it again, under any spelling. A
-// scrap of a cut word's end doesn't show that by itself.
-fn Window.seam_by_time(
-  self,
-  ledger: Ledger,
-  heard: [Token],
-  guess: [Token],
-  max_shift: Duration,
-) -> Size? {
-  proved require @seam <= heard.size
-  claim if result is some(seam) {
-    seam < @seam and is_heard_again(heard, seam, guess, max_shift)
-  }
-
-  first = try guess.first()
-  if @seam == 0 { return none }
-  shift = shift_at(@seam, heard, guess, max_shift)
-  placed = first.moved_by(-shift)
-  if heard.get(@seam) is some(next) and next.is_like(first) and next.is_in_time_of(placed) {
-    return none
-  }
-
-  if is_in_place_from(@seam, ledger, heard, guess) { return none }
-
-  for at, was in heard[..@seam] {
-    // Something may have been inserted before it.
-    if was.end >= placed.start
-        and guess.any(each => each.is_in_time_of(was) and each.is_like(was)) {
-      return at
-    }
-
-    if not was.is_in_time_of(placed) { continue }
-    if shift <= max_shift and was.could_be(first, max_shift) { return at }
-    if was.is_in_time_of(first) and (was.has_place_of(placed) or placed.start <= was.middle()) {
-      return at
-    }
-  }
-
-  none
 }
 
 // So many words are enough to outvote a few that were misheard.
@@ -283,7 +171,7 @@ const shift_voters = 7
 
 // How far a guess that begins at about heard[at] has moved. Unless it plainly begins just there,
 // that's the median of how far its first words are from the nearest equal ones.
-fn shift_at(at: Size, heard: [Token], guess: [Token], max_shift: Duration) -> Duration {
+pub fn shift_at(at: Size, heard: [Token], guess: [Token], max_shift: Duration) -> Duration {
   if at < heard.size and begins_with(guess, heard[at..].first_items(3)) {
     return heard[at].shift_to(guess[0])
   }
@@ -305,103 +193,6 @@ fn shift_at(at: Size, heard: [Token], guess: [Token], max_shift: Duration) -> Du
   if shifts.is_empty() { return 0s }
   shifts.sort()
   0s.clamp(shifts[(shifts.size - 1) / 2], shifts[shifts.size / 2])
-}
-
-// Whether the guess begins with heard[at..], changed only by respelling committed words.
-fn is_in_place_from(at: Size, ledger: Ledger, heard: [Token], guess: [Token]) -> Bool {
-  was = heard.get(at) else return false
-  if guess.size < heard.size - at or not guess[0].is_in_time_of(was) { return false }
-
-  open = ledger.heard_size()
-  if anchor.only_respells(guess, heard[at..], open - at) { return true }
-
-  joined = heard[..at] + guess
-  tentative = heard[open..].map(token => Known { token, is_committed: false })
-  (every i in open..heard.size { anchor.is_in_place(heard[i], joined[i]) })
-    and anchor.is_respelled_in_place(joined, at, ledger, tentative)
-}
-
-// The seam goes after the words that the window has cut, and of which the guess shows nothing. The
-// recognizer no longer hears all of such a word, so its absence isn't a deletion.
-fn Window.seam_after_cut_words(
-  self,
-  ledger: Ledger,
-  heard: [Token],
-  guess: [Token],
-  max_shift: Duration,
-) -> Size {
-  proved require @seam <= heard.size
-  claim @seam <= result <= heard.size and (result == @seam or @reached_words > ledger.forgotten)
-  claim every at in @seam..heard.size {
-    if begins_in_time_of(heard[at], guess) { result <= at }
-  }
-
-  var at: Size = 0
-  for entry in ledger.entries.first_items(max(@reached_words - ledger.forgotten, 0)) {
-    for i in 0..entry.reading.size {
-      token = heard[at]
-
-      // The window may have cut only something that was inserted before the word. Nor is a part
-      // out of hearing if the guess begins before it.
-      is_in_hearing = i > 0
-        and token.start >= @from
-        and (token.is_like(entry.token)
-          or (guess.first() is some(first) and first.end <= token.middle()))
-      if at >= @seam
-          and (is_in_hearing or @is_still_heard(entry.token, heard, at, guess, max_shift)) {
-        return at
-      }
-
-      at += 1
-    }
-  }
-
-  for word in heard[at..].first_items(@tentative_reached(ledger)) {
-    if at >= @seam and @is_still_heard(word, heard, at, guess, max_shift) { return at }
-    at += 1
-  }
-
-  max(at, @seam)
-}
-
-// Whether the guess has anything in the time of heard[at], or has that word at another time, either
-// as it was heard or as it was committed.
-fn Window.is_still_heard(
-  self,
-  committed: Token,
-  heard: [Token],
-  at: Size,
-  guess: [Token],
-  max_shift: Duration,
-) -> Bool {
-  word = heard[at]
-  if guess.any(each => each.is_in_time_of(word)) { return true }
-  found = guess.find_where(each => each.is_like(word) or each.is_like(committed)) else return false
-
-  // It has moved if the words around it have moved along with it. If it's cut, it needs the next
-  // one to move far.
-  is_too_late = word.start - @from <= place_tolerance and guess[found].start - word.end > max_shift
-  later = heard[at + 1..]
-  has_same_lead = found <= at and begins_with(guess, heard[at - found..at])
-  along = common_size(guess[found..], heard[at..])
-  if has_same_lead
-      and along > common_size(guess[found..], later)
-      and (along > 1 or not is_too_late) {
-    return true
-  }
-
-  // Otherwise it's another word if it's far away, or if the guess has already got to a later one.
-  guess[found].is_near(word, max_shift)
-    and not guess[..found + 1].any(
-      each => later.any(was => each.has_place_of(was) and each.resembles(was))
-    )
-}
-
-// How many tokens at the front of two lists are alike.
-fn common_size(a: [Token], b: [Token]) -> Size {
-  var size: Size = 0
-  while size < min(a.size, b.size) and a[size].is_like(b[size]) { size += 1 }
-  size
 }
 
 // How many of the remembered tokens the window has passed, and the latest guess hasn't heard again.
@@ -427,24 +218,6 @@ pub proof fn passing_goes_on(from: Duration, heard: [Token], behind: Int, gone: 
   require 0 <= behind <= heard.size and 0 <= gone <= heard.size
   claim gone + passed_by(from, heard[gone..], max(behind - gone, 0))
     >= passed_by(from, heard, behind)
-}
-
-spec fn begins_in_time_of(was: Token, guess: [Token]) -> Bool {
-  guess.size > 0 and guess[0].is_in_time_of(was)
-}
-
-// Whether the guess begins in the time of heard[at], or with the same word nearby, or at any time
-// with that word and the next. Or else it has that word in its own time.
-pub spec fn is_heard_again(heard: [Token], at: Int, guess: [Token], max_shift: Duration) -> Bool {
-  0 <= at < heard.size
-    and guess.size > 0
-    and (begins_in_time_of(heard[at], guess)
-      or heard[at].could_be(guess[0], max_shift)
-      or (any each in guess { each.is_like(heard[at]) and each.is_in_time_of(heard[at]) })
-      or (at + 1 < heard.size
-        and guess.size > 1
-        and guess[0].is_like(heard[at])
-        and guess[1].is_like(heard[at + 1])))
 }
 
 // Whether the guess begins with an earlier token that's mostly inside the window, unchanged.
