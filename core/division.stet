@@ -4,7 +4,7 @@ import ./align { Known, are_in_order }
 import ./anchor
 import ./ledger {
   Entry, Ledger, are_confirmed, are_ends, end_as_before, has_readings, is_any_back_in,
-  is_any_stray_in, may_end_at, next_partner, readings_of, spare_passed,
+  is_any_stray_in, may_end_at, next_partner, readings_of, spare_passed, take_in_strays,
 }
 import ./places { Placed }
 import ./release { Tentative }
@@ -132,7 +132,18 @@ pub fn divide_placed(
     partners: found + rest.partners.map(partner => partner.map(at => Size(start + at))),
   }
 
-  parts.take_in_unplaced(placed, from, ledger.entries[..ends.size], max_shift)
+  // A token that has a place of its own is no stray. A word from before the window can't come after
+  // the tokens that haven't moved.
+  take_in_strays(
+    ledger.entries[..ends.size],
+    text,
+    edit parts.ends,
+    (entry, at) => entry.could_be(text[at], 0s, max_shift) and not places.has(at),
+    (entry, reading, at) => {
+      if entry.heard_from < from { return at < placed.steady_from }
+      entry.is_unreplaced(reading, text[at], text)
+    },
+  )
   ledger.keep_passed(text, placed.seam, edit parts.ends)
   parts.pair_steady(text, tentative)
   parts
@@ -198,41 +209,6 @@ fn ends_by_places(
   }
 
   ends
-}
-
-// Stretches the last reading to take in a committed word that its own reading lacks, as
-// take_in_strays does. A token that has a place of its own isn't such a word.
-fn Division.take_in_unplaced(
-  edit self,
-  placed: Placed,
-  from: Duration,
-  entries: [Entry],
-  max_shift: Duration,
-) {
-  proved require are_ends(@ends, placed.text.size)
-  claim @ends.size == (old @ends).size and are_ends(@ends, placed.text.size)
-  claim @partners == old @partners
-
-  text = placed.text
-  var stretched = @open()
-  for i, entry in entries {
-    reading = @reading(text, i)
-    if reading.any(each => each.is_like(entry.token)) { continue }
-    for at in @open()..text.size {
-      if not entry.could_be(text[at], 0s, max_shift) or placed.places.has(at) { continue }
-      is_stray = if entry.heard_from < from {
-        at < placed.steady_from
-      } else {
-        (reading.is_empty() and entry.is_silent_in(text))
-          or entry.is_back_in_place(reading, text[at])
-      }
-
-      if is_stray { stretched = max(stretched, at + 1) }
-      break
-    }
-  }
-
-  if stretched > @open() { @ends[@ends.size - 1] = stretched }
 }
 
 // Aligns the text, but holds to what's known of the readings without that.
@@ -359,7 +335,13 @@ fn anchored(
     end == (old ends)[i] or (end > (old ends)[i] and i == result.ends.size - 1)
   }
 
-  ledger.take_in_strays(text, edit ends, max_shift, shift, only_dropped: true)
+  take_in_strays(
+    ledger.entries,
+    text,
+    edit ends,
+    (entry, at) => entry.could_be(text[at], shift, max_shift),
+    (entry, reading, at) => entry.is_unreplaced(reading, text[at], text),
+  )
   after_committed(text, ends, tentative, max_shift, shift)
 }
 
@@ -442,7 +424,13 @@ fn by_alignment(
   partners = align.find_partners(known, text, max_shift, shift)
   first_shift = align.first_shift(known, text, seam, partners)
   var ends = ledger.ends_in(text, seam, partners, first_shift)
-  ledger.take_in_strays(text, edit ends, max_shift, shift)
+  take_in_strays(
+    ledger.entries,
+    text,
+    edit ends,
+    (entry, at) => entry.could_be(text[at], shift, max_shift),
+    (_, _, _) => true,
+  )
   Division { ends, partners: partners[ends.size..], first_shift }
 }
 

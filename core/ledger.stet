@@ -82,9 +82,12 @@ pub fn Entry.could_be(self, token: Token, shift: Duration, max_shift: Duration) 
     and token.is_like(@last_heard)
 }
 
-// Whether `token` has the place where this was last heard, and no part of its reading has.
-pub fn Entry.is_back_in_place(self, reading: [Token], token: Token) -> Bool {
-  token.has_place_of(@last_heard) and not reading.any(each => each.has_place_of(@last_heard))
+// Whether a word that its new reading lacks is missing, and hasn't just been replaced. That's so if
+// the text has nothing in its time, or `token` has the place where it was last heard and no part of
+// the reading has.
+pub fn Entry.is_unreplaced(self, reading: [Token], token: Token, text: [Token]) -> Bool {
+  (reading.is_empty() and @is_silent_in(text))
+    or (token.has_place_of(@last_heard) and not reading.any(each => each.has_place_of(@last_heard)))
 }
 
 // How many of these tokens, from the first on, fall within the word's time when it's `shift` later.
@@ -336,49 +339,43 @@ pub fn Ledger.ends_in(
   ends
 }
 
-// The last defense against a repeat. An alignment keeps the order, so it can leave a committed
-// token unpaired while the same word, at about the same time, looks new. The last reading is then
-// stretched to take that word in. With only_dropped, a token that has been replaced is left out,
-// unless it's back in its own place.
-pub fn Ledger.take_in_strays(
-  self,
+// The last defense against a repeat. Both ways of joining keep the order, so they can leave a
+// committed word out of its reading while the same word, at about the same time, looks new. The
+// last reading is then stretched to take that stray in. The entries are those of the first ends.
+//
+// For each such word, only the first open position that `could_be` it is tried. is_stray is given
+// the entry, its new reading and that position.
+pub fn take_in_strays(
+  entries: [Entry],
   text: [Token],
   edit ends: List<Size>,
-  max_shift: Duration,
-  shift: Duration = 0s,
-  only_dropped: Bool = false,
+  could_be: pure fn(Entry, Size) -> Bool,
+  is_stray: pure fn(Entry, [Token], Size) -> Bool,
 ) {
-  proved require ends.size == @entries.size and are_ends(ends, text.size)
-  claim ends.size == @entries.size and are_ends(ends, text.size)
-  claim if only_dropped
-      and end_as_before(@entries, old ends)
-      and not is_any_stray_in(@entries, text[((old ends).last() else 0)..]) {
-    ends == old ends
-  }
-
-  claim ends == old ends
-    or (ends.last() is some(end)
-      and end > 0
-      and any entry in @entries { entry.is_known_as(text[end - 1]) })
+  proved require entries.size <= ends.size and are_ends(ends, text.size)
+  claim ends.size == (old ends).size and are_ends(ends, text.size)
   claim every i, end in ends {
     end == (old ends)[i] or (end > (old ends)[i] and i == ends.size - 1)
   }
 
+  claim ends == old ends
+    or (ends.last() is some(end) and end > ((old ends).last() else 0) and any i, entry in entries {
+      reading = piece(text, old ends, i)
+      (every each in reading { not each.is_like(entry.token) })
+        and could_be(entry, end - 1)
+        and is_stray(entry, reading, end - 1)
+    })
+
   open = ends.last() else return
-  var start: Size = 0, stretched = open
-  for i, entry in @entries {
-    invariant start == if i == 0 { 0 } else { ends[i - 1] }
-
-    is_missing = not text[start..ends[i]].any(token => token.is_like(entry.token))
-    if is_missing
-        and text[open..].find_where(token => entry.could_be(token, shift, max_shift)) is some(at)
-        and (not only_dropped
-          or (start == ends[i] and entry.is_silent_in(text))
-          or entry.is_back_in_place(text[start..ends[i]], text[open + at])) {
-      stretched = max(stretched, open + at + 1)
+  var stretched = open
+  for i, entry in entries {
+    reading = text[if i == 0 { 0 } else { ends[i - 1] }..ends[i]]
+    if reading.any(token => token.is_like(entry.token)) { continue }
+    for at in open..text.size {
+      if not could_be(entry, at) { continue }
+      if is_stray(entry, reading, at) { stretched = max(stretched, at + 1) }
+      break
     }
-
-    start = ends[i]
   }
 
   ends[ends.size - 1] = stretched
