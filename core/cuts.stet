@@ -1,9 +1,13 @@
 // Knows which words the window has cut.
+//
+// "Is this word cut?" has five answers, which are all here. They differ because a wrong yes or no
+// costs something different in each place that asks.
 
 import ./division { Division }
 import ./ledger { Entry, Ledger }
 import ./release { Tentative }
 import ./token { Token, place_tolerance }
+import ./window { Window }
 
 // A cut word is often heard again from the start of the window, and then its times no longer show
 // that it was cut. So this keeps what they were.
@@ -51,10 +55,43 @@ pub fn Cuts.renumber(edit self, committed: Size, heir_of: fn(Size) -> Size?) {
   }
 }
 
-// Whether `from` cuts the word at this index, which was last heard in this span. That may be just
-// what the window had left of it.
-fn Cuts.cuts(self, index: Size, start: Duration, end: Duration, from: Duration) -> Bool {
-  from < end and (start < from or (start - from <= place_tolerance and @starts.has(index)))
+// The exact answer, for choosing which token is which: `from` is inside the word at this index. It
+// was last heard in this span, which may be just what the window had left of it.
+fn Cuts.is_cut(self, index: Size, start: Duration, end: Duration, from: Duration) -> Bool {
+  from < end and (start < from or (may_be_cut(start, from) and @starts.has(index)))
+}
+
+// The strictest answer, for scraps, since a wrong yes drops a token. A word that has lost no more
+// than 50 ms since its earliest start can be heard in full, so another text there is a respelling.
+pub fn is_cut_deeply(start: Duration, earlier_start: Duration?, from: Duration) -> Bool {
+  from - min(start, earlier_start else start) > place_tolerance
+}
+
+// A loose answer, for a word that `from` is known to have reached. It may have been heard from the
+// window's start since then, and a wrong yes only stops it from moving far without its next word.
+pub fn may_be_cut(start: Duration, from: Duration) -> Bool { start - from <= place_tolerance }
+
+// The answer for keeping a token that a guess lacks. The recognizer can't hear all of a passed
+// token any more than a cut one, so that counts too.
+pub fn is_cut_or_passed(token: Token, is_cut: Bool, from: Duration) -> Bool {
+  is_cut or token.start < from or token.end <= from
+}
+
+// The loosest answer, for whether to go by places, since a wrong yes is harmless when the guess
+// hasn't moved. It also counts a word that's deleted or split, and one that ends at about `from`,
+// if this guess begins with it or an earlier one of this window did.
+pub fn is_any_cut(
+  are_cut: [Bool],
+  entries: [Entry],
+  heard: [Token],
+  guess: [Token],
+  window: Window,
+) -> Bool {
+  from = window.from
+  are_cut.has(true)
+    or entries.any(entry => entry.heard_from < from < entry.heard_until)
+    or (guess.first() is some(first) and first.end - from <= place_tolerance)
+    or (heard.get(min(window.seam, window.behind)) is some(first) and first.start < from)
 }
 
 // Whether `from` cuts each token of the readings, and then each tentative one.
@@ -62,12 +99,12 @@ pub fn Cuts.cut_tokens(self, ledger: Ledger, tentative: [Tentative], from: Durat
   var are_cut = List<Bool>()
   for i, entry in ledger.entries {
     for part in entry.reading {
-      are_cut.push(@cuts(ledger.forgotten + i, part.start, part.end, from))
+      are_cut.push(@is_cut(ledger.forgotten + i, part.start, part.end, from))
     }
   }
 
   for i, each in tentative {
-    are_cut.push(@cuts(ledger.count() + i, each.token.start, each.token.end, from))
+    are_cut.push(@is_cut(ledger.count() + i, each.token.start, each.token.end, from))
   }
 
   are_cut
@@ -90,8 +127,8 @@ pub fn Cuts.is_any_too_late(
 
   for i, entry in ledger.entries {
     index = ledger.forgotten + i
-    is_cut = entry.reading.any(part => @cuts(index, part.start, part.end, from))
-      or (entry.reading.is_empty() and @cuts(index, entry.heard_from, entry.heard_until, from))
+    is_cut = entry.reading.any(part => @is_cut(index, part.start, part.end, from))
+      or (entry.reading.is_empty() and @is_cut(index, entry.heard_from, entry.heard_until, from))
     if is_cut
         and parts.reading(text, i).last() is some(token)
         and token.start - entry.heard_until > max_shift
@@ -104,7 +141,7 @@ pub fn Cuts.is_any_too_late(
 
   any i, each in tentative {
     word = each.token
-    @cuts(ledger.count() + i, word.start, word.end, from)
+    @is_cut(ledger.count() + i, word.start, word.end, from)
       and parts.partners[i] is some(at)
       and text[at].start - word.end > max_shift
       and text[at].is_like(word)

@@ -3,6 +3,7 @@
 
 import ./align { are_in_order }
 import ./anchor
+import ./cuts
 import ./ledger { Entry }
 import ./token { Token, begins_with, have_same_texts, place_tolerance }
 import ./window { Window, without }
@@ -34,16 +35,6 @@ pub data Earlier {
   staying: Size,
 }
 
-// Whether `from` cuts a word. One that ends at about `from` is as good as cut, if this guess begins
-// with it or an earlier one of this window did.
-fn Earlier.is_any_cut(self, guess: [Token]) -> Bool {
-  from = @window.from
-  @are_cut.has(true)
-    or @entries.any(entry => entry.heard_from < from < entry.heard_until)
-    or (guess.first() is some(first) and first.end - from <= place_tolerance)
-    or (@heard.get(min(@window.seam, @window.behind)) is some(first) and first.start < from)
-}
-
 // Places a guess that hasn't moved, if `from` cuts a word. It hasn't if it has all that the last
 // one had inside the window, unchanged.
 pub fn Earlier.place_unmoved(self, guess: [Token], max_shift: Duration) -> Placed? {
@@ -53,7 +44,7 @@ pub fn Earlier.place_unmoved(self, guess: [Token], max_shift: Duration) -> Place
   }
 
   // Going by texts could undo what the places of the very same guess showed.
-  is_any_cut = @is_any_cut(guess)
+  is_any_cut = cuts.is_any_cut(@are_cut, @entries, @heard, guess, @window)
   if @find_sent_again(guess, may_be_same: is_any_cut or @window.is_placed) is some(partners) {
     return @place(partners, @heard.size, guess, max_shift)
   }
@@ -287,7 +278,7 @@ fn Earlier.weave(self, partners: [Size?], guess: [Token], steady_from: Size) -> 
     invariant every each in kept { seam <= each < text.size and @heard.has(text[each]) }
 
     was = @heard[at]
-    is_reached = at < @staying and (was.start < from or was.end <= from or @are_cut[at])
+    may_stay = at < @staying and cuts.is_cut_or_passed(was, @are_cut[at], from)
     if partners[at] is some(partner) {
       text += guess[next..partner]
       places.push(text.size)
@@ -295,7 +286,7 @@ fn Earlier.weave(self, partners: [Size?], guess: [Token], steady_from: Size) -> 
       next = partner + 1
       furthest = max(furthest, was.end)
       is_in_place = guess[partner].has_place_of(was) or is_in_own_place(was, guess[partner], from)
-    } else if is_reached and (was.end < furthest or is_in_place) {
+    } else if may_stay and (was.end < furthest or is_in_place) {
       kept.push(text.size)
       places.push(text.size)
       text.push(was)

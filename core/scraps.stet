@@ -1,7 +1,7 @@
 // Finds the tokens to leave out at the front of a window's guess. Those only hear a closed word
 // again, or are scraps: what the recognizer makes of the end of a word that `from` has cut.
 
-import ./cuts { Cuts }
+import ./cuts { Cuts, is_cut_deeply }
 import ./ledger { Ledger }
 import ./release { Tentative }
 import ./token { Token, place_tolerance }
@@ -91,13 +91,13 @@ pub fn word_of(
 
   for i, each in reverse tentative {
     index = ledger.count() + i
-    if is_cut_to(each.token, cuts.starts.get(index), token, from) { return index }
+    if has_scrap(each.token, cuts.starts.get(index), token, from) { return index }
   }
 
   for i, entry in reverse ledger.entries {
     index = ledger.forgotten + i
-    if is_cut_to(entry.as_last_heard(), cuts.starts.get(index), token, from)
-        or entry.reading.any(part => is_cut_to(part, cuts.start_of(part), token, from)) {
+    if has_scrap(entry.as_last_heard(), cuts.starts.get(index), token, from)
+        or entry.reading.any(part => has_scrap(part, cuts.start_of(part), token, from)) {
       return index
     }
   }
@@ -106,8 +106,8 @@ pub fn word_of(
 }
 
 // Whether `from` has cut a word, and the token is something else in what's left of its time.
-fn is_cut_to(word: Token, earlier_start: Duration?, token: Token, from: Duration) -> Bool {
-  from - min(word.start, earlier_start else word.start) > place_tolerance
+fn has_scrap(word: Token, earlier_start: Duration?, token: Token, from: Duration) -> Bool {
+  is_cut_deeply(word.start, earlier_start, from)
     and from <= token.start < word.end
     and token.end - word.end <= place_tolerance
     and not token.is_like(word)

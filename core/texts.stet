@@ -3,8 +3,9 @@
 
 import ./align { Known }
 import ./anchor
+import ./cuts
 import ./ledger { Ledger }
-import ./token { Token, begins_with, have_same_texts, place_tolerance }
+import ./token { Token, begins_with, have_same_texts }
 import ./window { Window, is_taken_up, shift_at }
 
 // Sets the seam to how many of the tokens heard so far come before the guess.
@@ -203,7 +204,7 @@ fn is_still_heard(
   // It has moved if the words around it have moved along with it. If it's cut, it needs the next
   // one to move far.
   is_too_late =
-    word.start - window.from <= place_tolerance and guess[found].start - word.end > max_shift
+    cuts.may_be_cut(word.start, window.from) and guess[found].start - word.end > max_shift
   later = heard[at + 1..]
   has_same_lead = found <= at and begins_with(guess, heard[at - found..at])
   along = common_size(guess[found..], heard[at..])
