@@ -58,44 +58,54 @@ pub fn Earlier.place_unmoved(self, guess: [Token], max_shift: Duration) -> Place
   @place(partners, @heard.size, guess, max_shift)
 }
 
-// Whether a token that starts before the window comes after one that ends later, and that the guess
-// replaces or has in its place. Keeping just the first `seam` tokens then loses the one or repeats
-// the other, unless the guess has moved and has them both.
+// Whether keeping just the first `seam` tokens would lose or repeat one, since the old ones don't
+// end in order. It doesn't if the guess has moved, and begins with all that are out of order.
 pub fn Earlier.is_out_of_order(self, seam: Size, guess: [Token]) -> Bool {
   claim if result { is_any_overtaken(@heard, @window.from) }
 
+  last = @last_overtaken(at => at >= seam or @is_still_in_place(at, guess)) else return false
+  is_repeated = any at in 0..seam { @is_still_in_place(at, guess) }
+  is_repeated or not has_moved_whole(@heard[seam..last + 1], guess, @window.from)
+}
+
+// The position of the last token that starts before the window, and comes after one that ends
+// later and is chosen.
+fn Earlier.last_overtaken(self, is_chosen: pure fn(Size) -> Bool) -> Size? {
+  claim if result is not none { is_any_overtaken(@heard, @window.from) }
+
   from = @window.from
-  var furthest: Duration? = none, end: Size = 0, is_repeated = false
+  var furthest: Duration? = none, last: Size? = none
   for at, was in @heard {
     invariant if furthest is some(time) {
       any k in 0..at { @heard[k].end == time }
     }
 
-    invariant end == 0 or is_any_overtaken(@heard, from)
+    invariant last is none or is_any_overtaken(@heard, from)
 
     lead = (furthest else was.end) - was.end
     if (was.end <= from and lead > 0s) or (was.start < from and lead > place_tolerance) {
-      end = at + 1
+      last = at
     }
 
-    // If an earlier guess left it there, another word may only have moved into its place.
-    if at < seam {
-      is_heard = from - was.end <= place_tolerance
-        and guess.any(
-          each => is_in_own_place(was, each, from)
-            or (@in_last_guess[at] and each.has_place_of(was))
-        )
-      if not is_heard { continue }
-      is_repeated = true
-    }
-
-    furthest = max(furthest else was.end, was.end)
+    if is_chosen(at) { furthest = max(furthest else was.end, was.end) }
   }
 
-  end > 0
-    and (is_repeated
-      or not begins_with(guess, @heard[seam..end])
-      or @heard[seam..end].any(was => is_in_own_place(was, guess[0], from)))
+  last
+}
+
+// Whether heard[at] reaches the window, and the guess has it in its place. If an earlier guess left
+// it there, another word may only have moved into its place, so it has to be the same word.
+fn Earlier.is_still_in_place(self, at: Size, guess: [Token]) -> Bool {
+  (was, from) = (@heard[at], @window.from)
+  from - was.end <= place_tolerance
+    and guess.any(
+      each => is_in_own_place(was, each, from) or (@in_last_guess[at] and each.has_place_of(was))
+    )
+}
+
+// Whether the guess begins with these words, and not in the place of any of them.
+fn has_moved_whole(words: [Token], guess: [Token], from: Duration) -> Bool {
+  begins_with(guess, words) and not words.any(was => is_in_own_place(was, guess[0], from))
 }
 
 // Places just the words that `from` has reached, in a guess that may have moved.
@@ -203,8 +213,10 @@ fn is_unchanged(was: Token, token: Token) -> Bool {
   token.text == was.text and token.has_place_of(was)
 }
 
-// Finds partners in the guess for the rest of the first `size` tokens, by the surest signs first. A
-// token that has the place of a later one isn't among them.
+// Finds partners in the guess for the rest of the first `size` tokens, in six passes. The surest
+// signs come first, since each pass keeps the order of the pairs that are made. The first three
+// look at the later tokens too, so that a token in the place of one of those isn't taken for
+// another.
 fn Earlier.place(
   self,
   take partners: List<Size?>,
@@ -223,26 +235,36 @@ fn Earlier.place(
 
   // No token after all those that haven't moved is an old one, unless it has that one's place.
   end = if partners.filter_map(partner => partner).last() is some(last) { last + 1 } else { near }
+
+  // 1. The same word in its own place, with the very same end. This parts equal cut words whose
+  //    ends are within 50 ms, and which the window has clipped to one start.
   pair_up(edit partners, near, (at, i) => {
     guess[i].end == heard[at].end and is_in_own_place(heard[at], guess[i], from)
   })
 
+  // 2. The same word in its own place, either whole or heard from the start of the window.
   pair_up(edit partners, near, (at, i) => is_in_own_place(heard[at], guess[i], from))
+
+  // 3. A respelling that has kept both of the old token's ends.
   pair_up(edit partners, near, (at, i) => guess[i].has_place_of(heard[at]))
   steady_from = partners.filter_map(partner => partner).first() else guess.size
 
+  // 4. The same word, or the one that it corrected, with a new span in its old time.
   pair_up(edit partners, end, (at, i) => {
     at < size
       and guess[i].is_in_time_of(heard[at])
       and (guess[i].is_like(heard[at]) or @was_committed_as(at, guess[i]))
   })
 
+  // 5. The same word, moved by less than max_shift. One from before the window can't have passed
+  //    a token that kept its place.
   pair_up(edit partners, end, (at, i) => {
     at < size
       and (i < steady_from or heard[at].start >= from)
       and has_slipped(heard[at..], guess[i..], from, max_shift)
   })
 
+  // 6. A respelling with a new span in the old token's time, which is the weakest sign.
   pair_up(edit partners, end, (at, i) => at < size and is_respelling(heard[..=at], guess[i], from))
   @weave(partners[..size], guess, steady_from)
 }
