@@ -158,11 +158,7 @@ pub fn Settler.offer(edit self, guess: Guess, now: Duration) -> Update fails Ref
   if guess.from > 0s { @note_cuts(guess.tokens[..front]) }
   spec remembered = @ledger.entries
   @absorb(guess.tokens[front..], in_last_guess, now)
-  spec readings = @ledger.readings().size
-  spec text = @spelled()
-  spec is_whole = @window.is_whole(@ledger)
-  spec revised = @ledger.entries
-  spec counted = @holding
+  spec absorbed = self
   occasion = Occasion {
     policy: @policy,
     now,
@@ -170,36 +166,18 @@ pub fn Settler.offer(edit self, guess: Guess, now: Duration) -> Update fails Ref
     final_until: guess.final_until,
   }
 
-  committed = @commit(occasion)
-
-  // Without this step, it takes a long search to show where the readings end.
-  prove before.entries_left_in(self) == remembered
-    and @spelled().size - committed.size - @tentative.size == readings
-    and @spelled() == text
-    and @window.is_whole(@ledger) == is_whole
-
-  // The same goes for carrying these over from before the commit.
-  prove @window.is_placed
-    or division.is_open_from(remembered, before.tentative, text, @window.seam, is_whole, readings)
-  prove @window.is_placed
-    or readings <= @window.seam
-    or division.takes_no_more(remembered, before.tentative.map(each => each.token), text, readings)
-  corrections = @holding.release(occasion)
-  proof holding.hearing_shows_nothing(
-    before.holding, counted, remembered, revised, @ledger.forgotten, @window, now,
-  )
-  proof holding.releasing_is_harmless(
-    before.holding, counted, @holding, corrections, remembered, revised, @ledger.forgotten,
-    occasion,
-  )
-  proof holding.forgotten_keep_readings(
-    before.holding, counted, @holding, corrections, remembered, revised, @ledger.forgotten, @window,
-    occasion,
-  )
-  prove if guess.is_final { @tentative.size == 0 and @holding.holds.size == 0 }
-  prove if before.begins_segment(guess) { counted.holds.size == 0 }
+  update = @release(occasion)
   @finality = Finality.of(guess.is_final, guess.final_until)
-  Update { committed, tentative: @tentative, corrections, held: @holding.held() }
+
+  // Without these steps, it takes a long search to carry the claims of `absorb` past the release.
+  prove call.tokens == guess.tokens[front..] and call.occasion() == occasion
+  prove before.entries_left_in(self) == remembered
+    and @ledger.entries[..remembered.size] == absorbed.ledger.entries
+  proof holding.offering_is_harmless(
+    before.holding, absorbed.holding, @holding, update.corrections, remembered,
+    absorbed.ledger.entries, @ledger.forgotten, @window, occasion,
+  )
+  update
 }
 
 // Lets time pass with no new guess. Call it regularly, or a recognizer that falls silent leaves its
@@ -236,10 +214,7 @@ pub fn Settler.tick(edit self, now: Duration) -> Update fails Refusal {
   }
 
   @check_time(now)
-  occasion = Occasion { policy: @policy, now, is_final: false }
-  committed = @commit(occasion)
-  corrections = @holding.release(occasion)
-  Update { committed, tentative: @tentative, corrections, held: @holding.held() }
+  @release(Occasion { policy: @policy, now, is_final: false })
 }
 
 // A call from the past is probably a stale guess, which would undo a newer one.

@@ -152,8 +152,7 @@ fn Settler.absorb(edit self, tokens: [Token], in_last_guess: [Bool], now: Durati
     }
   }
 
-  claim @window.is_placed
-    or @ledger.readings().size <= @window.seam
+  claim @ledger.readings().size <= @window.seam
     or division.takes_no_more(
       (old @ledger).entries,
       (old @tentative).map(each => each.token),
@@ -222,19 +221,28 @@ fn Settler.absorb(edit self, tokens: [Token], in_last_guess: [Bool], now: Durati
   proof ledger.sparing_keeps((old @ledger).entries, @ledger.entries, text, seam, parts.ends)
 }
 
-fn Settler.commit(edit self, occasion: Occasion) -> List<Committed> {
-  claim @spelled() == (old self).spelled()
+// Releases the tokens and the corrections that are due.
+fn Settler.release(edit self, occasion: Occasion) -> Update {
+  spec before = old self
+  claim @is_sound(before, result, occasion)
+  claim @ledger.forgotten == before.ledger.forgotten
+    and @ledger.forgotten_until == before.ledger.forgotten_until
+    and before.ledger.entries.is_prefix_of(@ledger.entries)
+  claim @spelled() == before.spelled() and @open_at(result) == before.ledger.readings().size
   claim every time: Duration {
-    if (old self).is_over_by(time) { @is_over_by(time) }
+    if before.is_over_by(time) { @is_over_by(time) }
   }
 
-  claim result.map(each => each.token) + @tentative.map(each => each.token)
-    == (old @tentative).map(each => each.token)
-  claim release.is_front_of(result, old @tentative, @tentative)
-  claim if occasion.is_final { @tentative.size == 0 }
+  claim records(result) == before.tentative
+  claim open_tokens(result) == before.tentative.map(each => each.token)
+  claim release.is_front_of(result.committed, before.tentative, @tentative)
+  claim @holding.is_left_of(before.holding, result.corrections, occasion)
+  claim if occasion.is_final { @tentative.size == 0 and @holding.holds.size == 0 }
+  claim if before.holding.holds.size == 0 { result.corrections == [] and result.held == [] }
 
   committed = occasion.release(edit @tentative, @ledger.count())
   @ledger.add(committed.map(each => each.token))
+  corrections = @holding.release(occasion)
   @last_call_at = occasion.now
-  committed
+  Update { committed, tentative: @tentative, corrections, held: @holding.held() }
 }

@@ -4,9 +4,10 @@ import ./align { Known, are_in_order }
 import ./anchor
 import ./ledger {
   Entry, Ledger, are_confirmed, are_ends, end_as_before, has_readings, is_any_back_in,
-  is_any_stray_in, may_end_at, next_partner, readings_of, spare_passed, take_in_strays,
+  is_any_stray_in, may_end_at, move_at_most, next_partner, readings_of, spare_passed,
+  take_in_strays,
 }
-import ./places { Placed }
+import ./places { Placed, are_places_of }
 import ./release { Tentative }
 import ./survival { is_steady }
 import ./token { Token, have_same_texts }
@@ -109,7 +110,11 @@ pub fn divide_placed(
   max_shift: Duration,
 ) -> Division {
   proved require placed.seam <= placed.text.size and are_in_order(placed.places, placed.text.size)
+  spec waiting = tentative.map(each => each.token)
+  proved require are_places_of(ledger.readings() + waiting, placed.text, placed.places)
   claim result.fits(placed.text, placed.seam, ledger.entries, tentative)
+  claim result.open() <= placed.seam
+    or takes_no_more(ledger.entries, waiting, placed.text, result.open())
   claim placed.seam <= ledger.readings().size
     or result.open() == ledger.readings().size
     or is_any_back_in(ledger.entries, placed.text[placed.seam..])
@@ -132,6 +137,16 @@ pub fn divide_placed(
     partners: found + rest.partners.map(partner => partner.map(at => Size(start + at))),
   }
 
+  proof rest_takes_no_more(ledger.entries, ends.size, waiting, found.size, text, start, rest.open())
+  prove if ends.size < ledger.entries.size and start > (ends.last() else 0) {
+    any was in ledger.readings() {
+      text[start - 1].is_like(was) or text[start - 1].is_in_time_of(was)
+    }
+  }
+
+  proof may_end_at_a_reading(ledger.entries, text, start)
+  prove takes_no_more(ledger.entries, waiting, text, parts.open())
+
   // A token that has a place of its own is no stray. A word from before the window can't come after
   // the tokens that haven't moved.
   take_in_strays(
@@ -144,6 +159,7 @@ pub fn divide_placed(
       entry.is_unreplaced(reading, text[at], text)
     },
   )
+  prove takes_no_more(ledger.entries, waiting, text, parts.open())
   ledger.keep_passed(text, placed.seam, edit parts.ends)
   parts.pair_steady(text, tentative)
   parts
@@ -157,7 +173,15 @@ fn ends_by_places(
   max_shift: Duration,
 ) -> List<Size> {
   proved require are_in_order(placed.places, placed.text.size)
+  spec readings = ledger.readings()
+  proved require are_places_of(readings, placed.text, placed.places.first_items(readings.size))
   claim result.size <= ledger.entries.size and are_ends(result, placed.text.size)
+  claim result.size == ledger.entries.size or placed.places.size <= readings.size
+  claim every limit: Duration {
+    if move_at_most(ledger.entries, placed.text, limit) {
+      may_end_at(ledger.entries, placed.text, result.last() else 0, limit)
+    }
+  }
 
   Placed { text, places, .. } = placed
 
@@ -169,12 +193,17 @@ fn ends_by_places(
       if places[k] is some(later) { end <= later }
     }
 
+    invariant at == readings_of(ledger.entries[..i]).size and stops.size == i
+    invariant (stops.last() else 0) >= end and (end == 0 or partners.has(end - 1))
+    invariant every limit: Duration { may_end_at(ledger.entries, text, end, limit) }
+
     is_inside = entry.heard_from >= from
     if at == places.size and is_inside { break }
 
     start = end
     own = places[at..at + entry.reading.size]
     at += own.size
+    prove every k, was in entry.reading { readings[at - own.size + k] == was }
     if own.filter_map(place => place).last() is some(last) { end = last + 1 }
 
     if next_partner(places[at..]) is some(stop) {
@@ -198,11 +227,19 @@ fn ends_by_places(
   partners.grow_to(ledger.entries.size, none)
   var ends = ledger.ends_in(text, placed.seam, partners, 0s), stop = text.size
   ends.truncate(size)
+  spec widest = ends
   for i in reverse 0..ends.size {
     invariant ends.size == size
       and are_ends(ends[..i], text.size)
       and are_ends(ends[i..], text.size)
     invariant stop <= text.size and every k in i..ends.size { stop <= ends[k] }
+
+    invariant ends[..i] == widest[..i]
+    invariant if i < size {
+      ends[size - 1] == min(widest[size - 1], stops[size - 1])
+    } else {
+      stop == text.size
+    }
 
     stop = min(stop, min(ends[i], stops[i]))
     ends[i] = stop
@@ -524,7 +561,7 @@ spec fn goes_on_from(entries: [Entry], next: Token?, text: [Token]) -> Bool {
 // to, given a limit on how far any word has moved.
 pub spec fn takes_no_more(entries: [Entry], tentative: [Token], text: [Token], open: Int) -> Bool {
   every limit: Duration {
-    if ledger.move_at_most(entries, text, limit)
+    if move_at_most(entries, text, limit)
         and every was in tentative { was.moves_at_most(text, limit) } {
       may_end_at(entries, text, open, limit)
     }
@@ -542,4 +579,33 @@ proof fn may_end_as_before(entries: [Entry], text: [Token]) {
   claim every limit: Duration { may_end_at(entries, text, heard.size, limit) }
 
   if last >= 0 { ledger.is_in_a_reading(entries, last) }
+}
+
+// So they have to end after any token that's much as one of theirs was.
+proof fn may_end_at_a_reading(entries: [Entry], text: [Token], end: Int) {
+  spec heard = readings_of(entries)
+  claim every at, was in heard {
+    if 0 < end <= text.size and (text[end - 1].is_like(was) or text[end - 1].is_in_time_of(was)) {
+      every limit: Duration { may_end_at(entries, text, end, limit) }
+    }
+  } by {
+    ledger.is_in_a_reading(entries, at)
+  }
+}
+
+// A limit on what the later words take of the rest of a text is one for all the words and all of
+// it.
+proof fn rest_takes_no_more(
+  entries: [Entry],
+  first: Int,
+  tentative: [Token],
+  found: Int,
+  text: [Token],
+  start: Int,
+  open: Int,
+) {
+  require 0 <= first <= entries.size and 0 <= found <= tentative.size and 0 <= start <= text.size
+  claim if open > 0 and takes_no_more(entries[first..], tentative[found..], text[start..], open) {
+    takes_no_more(entries, tentative, text, start + open)
+  }
 }

@@ -529,8 +529,31 @@ spec fn Holding.shows_after(
     }
 }
 
-// `counted` is what's held just before the release.
-pub proof fn releasing_is_harmless(
+// Hearing a guess and then releasing what's due does no harm, and leaves the corrections of
+// forgotten words as they were. `counted` is what's held just before the release.
+pub proof fn offering_is_harmless(
+  before: Holding,
+  counted: Holding,
+  after: Holding,
+  released: [Correction],
+  was: [Entry],
+  entries: [Entry],
+  first: Int,
+  window: Window,
+  occasion: Occasion,
+) {
+  require before.is_in_step(was, first)
+    and counted.follows(before, was, entries, first, window, occasion.now)
+  require after.is_left_of(counted, released, occasion)
+  claim after.is_harmless(before, released, was, entries, first, occasion)
+  claim before.has_all_before(first, released, after.held())
+
+  hearing_shows_nothing(before, counted, was, entries, first, window, occasion.now)
+  releasing_is_harmless(before, counted, after, released, was, entries, first, occasion)
+  forgotten_keep_readings(before, counted, after, released, was, entries, first, window, occasion)
+}
+
+proof fn releasing_is_harmless(
   before: Holding,
   counted: Holding,
   after: Holding,
@@ -580,7 +603,7 @@ pub spec fn Holding.shows_as(
 }
 
 // A guess leaves the corrections of forgotten words as they were, whether or not they're released.
-pub proof fn forgotten_keep_readings(
+proof fn forgotten_keep_readings(
   before: Holding,
   counted: Holding,
   after: Holding,
@@ -596,7 +619,7 @@ pub proof fn forgotten_keep_readings(
   claim before.has_all_before(first, released, after.held())
 }
 
-pub proof fn hearing_shows_nothing(
+proof fn hearing_shows_nothing(
   before: Holding,
   counted: Holding,
   was: [Entry],

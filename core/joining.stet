@@ -125,6 +125,11 @@ fn by_places(
   max_shift: Wait,
 ) -> Joined {
   proved require placed.seam <= placed.text.size and are_in_order(placed.places, placed.text.size)
+  proved require places.are_places_of(
+    ledger.readings() + tentative.map(each => each.token),
+    placed.text,
+    placed.places,
+  )
 
   window.join_at(placed.seam, placed.kept)
   parts = division.divide_placed(placed, window.from, ledger, tentative, max_shift)
@@ -166,6 +171,8 @@ pub spec fn Joined.is_sound(
     and is_woven(@text, seam, @window.kept, was, guess)
     and (@window.is_placed or (@window.kept == [] and @text == was[..seam] + guess))
     and @parts.fits(@text, seam, ledger.entries, tentative)
+    and (@parts.open() <= seam
+      or takes_no_more(ledger.entries, tentative.map(each => each.token), @text, @parts.open()))
     and (seam <= size or @parts.open() == size or is_any_back_in(ledger.entries, @text[seam..]))
 }
 
@@ -187,6 +194,4 @@ pub spec fn Joined.follows_texts(
     and is_open_from(ledger.entries, tentative, @text, seam, is_whole, open)
     and ((is_whole and are_confirmed(ledger.entries, guess))
       or keeps_readings(ledger.entries, @text, open))
-    and (open <= seam
-      or takes_no_more(ledger.entries, tentative.map(each => each.token), @text, open))
 }

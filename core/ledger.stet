@@ -94,7 +94,7 @@ pub fn Entry.is_unreplaced(self, reading: [Token], token: Token, text: [Token]) 
 // is_first says that its reading has no token before them.
 fn Entry.size_in_time(self, tokens: [Token], shift: Duration, is_first: Bool) -> Size {
   claim result <= tokens.size
-  claim result == 0 or tokens[result - 1].middle() <= max(@token.end, @as_grown().end) + shift
+  claim every each in tokens[..result] { each.middle() <= max(@token.end, @as_grown().end) + shift }
 
   size = tokens.find_where(each => each.middle() > @token.end + shift) else tokens.size
   next = tokens.get(size) else return size
@@ -294,14 +294,15 @@ pub fn Ledger.ends_in(
   first_shift: Duration,
 ) -> List<Size> {
   proved require partners.size >= @entries.size and are_in_order(partners, text.size)
-  spec are_alike = every i, entry in @entries {
-    if partners[i] is some(at) { entry.is_known_as(text[at]) }
+  claim result.size == @entries.size and are_ends(result, text.size)
+  claim every i, end in result {
+    if partners[i] is some(at) { at < end }
   }
 
-  claim result.size == @entries.size and are_ends(result, text.size)
+  // What they take after the last partner is in the time of a word.
   claim every limit: Duration {
-    if are_alike and first_shift <= limit and move_at_most(@entries, text, limit) {
-      may_end_at(@entries, text, result.last() else 0, limit)
+    if first_shift <= limit and move_at_most(@entries, text, limit) {
+      may_end_after(partners[..@entries.size], @entries, text, result.last() else 0, limit)
     }
   }
 
@@ -309,9 +310,13 @@ pub fn Ledger.ends_in(
   for i, entry in @entries {
     invariant end == (ends.last() else 0)
     invariant every limit: Duration {
-      if are_alike and first_shift <= limit and move_at_most(@entries, text, limit) {
-        shift <= limit and may_end_at(@entries, text, end, limit)
+      if first_shift <= limit and move_at_most(@entries, text, limit) {
+        shift <= limit and may_end_after(partners[..i], @entries, text, end, limit)
       }
+    }
+
+    invariant every k, earlier in ends {
+      if partners[k] is some(at) { at < earlier }
     }
 
     invariant ends.size == i and end <= text.size and are_ends(ends, end)
@@ -679,6 +684,21 @@ pub spec fn may_end_at(entries: [Entry], text: [Token], end: Int, limit: Duratio
         or (any each in entry.reading { token.is_in_time_of(each) })
         or token.middle() <= max(entry.token.end, entry.as_grown().end) + limit
     })
+}
+
+// They have a reason to end at any position up to `end` that's beyond those just after the
+// partners.
+pub spec fn may_end_after(
+  partners: [Size?],
+  entries: [Entry],
+  text: [Token],
+  end: Int,
+  limit: Duration,
+) -> Bool {
+  every at in 0..end {
+    may_end_at(entries, text, at + 1, limit)
+      or any partner in partners { partner is some(later) and at <= later }
+  }
 }
 
 // A token of the readings belongs to one of the entries.

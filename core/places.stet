@@ -282,6 +282,7 @@ fn Earlier.was_committed_as(self, at: Size, token: Token) -> Bool {
 
 // Puts the old tokens that stay back among those of the guess, each as early as its order allows.
 fn Earlier.weave(self, partners: [Size?], guess: [Token], steady_from: Size) -> Placed {
+  proved require are_places_of(@heard, guess, partners)
   claim result.is_woven_of(@heard, guess)
   claim result.seam + result.kept.size <= @staying
   claim result.seam == @staying or (result.seam < @staying and partners[result.seam] is not none)
@@ -296,6 +297,7 @@ fn Earlier.weave(self, partners: [Size?], guess: [Token], steady_from: Size) -> 
   var furthest = 0s, is_in_place = false
   for at in seam..partners.size {
     invariant places.size == at and are_in_order(places, text.size) and next <= guess.size
+    invariant are_places_of(@heard, text, places)
     invariant without(text, kept) == @heard[..seam] + guess[..next]
     invariant every each in kept { seam <= each < text.size and @heard.has(text[each]) }
 
@@ -400,6 +402,16 @@ pub spec fn Placed.is_woven_of(self, heard: [Token], guess: [Token]) -> Bool {
   is_woven(@text, @seam, @kept, heard, guess)
     and @places.size <= heard.size
     and are_in_order(@places, @text.size)
+    and are_places_of(heard, @text, @places)
+}
+
+// Each place has the same word as its old token, or a token in that one's time.
+pub spec fn are_places_of(heard: [Token], text: [Token], places: [Size?]) -> Bool {
+  places.size <= heard.size and every at, place in places {
+    if place is some(i) {
+      i < text.size and (text[i].is_like(heard[at]) or text[i].is_in_time_of(heard[at]))
+    }
+  }
 }
 
 // The tokens that would stay are before the seam, up to one that the guess seems to have.

@@ -41,8 +41,7 @@ spec fn Call.releases_no_reading(self, after: Settler, update: Update) -> Bool {
 // Even where that's left to an alignment, the readings don't reach a word that's unlike theirs and
 // is later than they could have moved to, unless they have a reason to take one after it.
 spec fn Call.limits_the_readings(self, after: Settler, update: Update) -> Bool {
-  after.window.is_placed
-    or after.open_at(update) <= after.window.seam
+  after.open_at(update) <= after.window.seam
     or division.takes_no_more(
       @before.entries_left_in(after),
       @before.tentative.map(each => each.token),
