@@ -195,8 +195,11 @@ fn Settler.absorb(edit self, tokens: [Token], in_last_guess: [Bool], now: Durati
       is_heard_again(was, @window.passed(), tokens, @policy.max_shift)
     }
 
-  claim @window.is_placed or every at in (old @window).edge()..was.size {
-    if is_taken_up(was[at], tokens, @window.from) { @window.edge() <= at }
+  claim every at in (old @window).edge()..was.size {
+    if is_taken_up(was[at], tokens, @window.from) {
+      @window.edge() <= at
+        or (@window.is_placed and places.is_taken_up_later(was, at, tokens, @window.from))
+    }
   }
 
   claim if (old @ledger).entries.size == 0 and (old @tentative).size == 0 {

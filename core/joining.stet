@@ -53,8 +53,13 @@ pub fn join(
 
   claim if result.window.is_placed {
     passed = result.window.passed()
-    passed >= window.passed()
-      or (passed < was.size and is_anywhere_in(was[passed], guess, max_shift))
+    (passed >= window.passed()
+        or (passed < was.size and is_anywhere_in(was[passed], guess, max_shift)))
+      and every at, each in was {
+        if is_taken_up(each, guess, window.from) {
+          result.window.edge() <= at or places.is_taken_up_later(was, at, guess, window.from)
+        }
+      }
   } else {
     result.follows_texts(window, ledger, tentative, was, guess, max_shift)
   }

@@ -6,7 +6,7 @@ import ./anchor
 import ./cuts
 import ./ledger { Entry }
 import ./token { Token, begins_with, have_same_texts, place_tolerance }
-import ./window { Window, without }
+import ./window { Window, is_taken_up, without }
 
 // The new text, of which the first `seam` tokens are kept from before the guess.
 pub data Placed {
@@ -131,7 +131,7 @@ pub fn Earlier.place_reached(self, guess: [Token], max_shift: Duration) -> Place
 // same and may be.
 fn Earlier.find_sent_again(self, guess: [Token], may_be_same: Bool) -> List<Size?>? {
   claim if result is some(partners) {
-    @are_matched(partners, guess, 0s) and has_a_place_of(@heard, guess)
+    @are_in_place(partners, guess) and has_a_place_of(@heard, guess)
   }
 
   positions = @last_guess_where(_ => true)
@@ -167,7 +167,7 @@ fn Earlier.find_sent_again(self, guess: [Token], may_be_same: Bool) -> List<Size
 // there are some, and it has them all, in order and unchanged.
 fn Earlier.find_unchanged(self, is_chosen: fn(Size) -> Bool, guess: [Token]) -> List<Size?>? {
   claim if result is some(partners) {
-    @are_matched(partners, guess, 0s) and has_a_place_of(@heard, guess)
+    @are_in_place(partners, guess) and has_a_place_of(@heard, guess)
   }
 
   positions = @last_guess_where(is_chosen)
@@ -187,7 +187,7 @@ fn Earlier.find_unchanged(self, is_chosen: fn(Size) -> Bool, guess: [Token]) -> 
   // the first ones can be the ends of cut words.
   var partners = List.filled<Size?>(@heard.size, none), stop = guess.size
   for i, at in reverse positions {
-    invariant @are_matched(partners, guess, 0s)
+    invariant @are_in_place(partners, guess)
 
     was = @heard[at]
     free = guess[earliest[i]..stop]
@@ -224,7 +224,7 @@ fn Earlier.place(
   guess: [Token],
   max_shift: Duration,
 ) -> Placed {
-  proved require @are_matched(partners, guess, 0s) and max_shift >= 0s
+  proved require @are_in_place(partners, guess) and max_shift >= 0s
   claim result.is_made_of(self, guess, max_shift)
 
   (heard, from) = (@heard, @window.from)
@@ -247,6 +247,13 @@ fn Earlier.place(
 
   // 3. A respelling that has kept both of the old token's ends.
   pair_up(edit partners, near, (at, i) => guess[i].has_place_of(heard[at]))
+  prove @are_in_place(partners, guess)
+  prove every at, was in heard {
+    if is_taken_up(was, guess, from) and not is_taken_up_later(heard, at, guess, from) {
+      any k in 0..=at { partners[k] is not none }
+    }
+  }
+
   steady_from = partners.filter_map(partner => partner).first() else guess.size
 
   // 4. The same word, or the one that it corrected, with a new span in its old time.
@@ -284,7 +291,11 @@ fn Earlier.was_committed_as(self, at: Size, token: Token) -> Bool {
 fn Earlier.weave(self, partners: [Size?], guess: [Token], steady_from: Size) -> Placed {
   proved require are_places_of(@heard, guess, partners)
   claim result.is_woven_of(@heard, guess)
-  claim result.seam + result.kept.size <= @staying
+  claim result.seam + result.kept.size <= @staying <= partners.size
+  claim every at, partner in partners {
+    if partner is not none { result.seam <= at }
+  }
+
   claim result.seam == @staying or (result.seam < @staying and partners[result.seam] is not none)
 
   from = @window.from
@@ -327,11 +338,31 @@ fn Earlier.weave(self, partners: [Size?], guess: [Token], steady_from: Size) -> 
 // those that keep the pairs in order.
 fn pair_up(edit partners: List<Size?>, guess_size: Size, matches: pure fn(Size, Size) -> Bool) {
   claim partners.size == (old partners).size and every at, partner in partners {
-    partner == (old partners)[at] or (partner is some(i) and i < guess_size and matches(at, i))
+    partner == (old partners)[at]
+      or ((old partners)[at] is none and partner is some(i) and i < guess_size and matches(at, i))
+  }
+
+  // The guess's first token gets the first match that it can.
+  claim every at in 0..partners.size {
+    if guess_size > 0 and matches(at, 0) {
+      any k, partner in partners { partner is not none and (k <= at or (old partners)[k] == 0) }
+    }
   }
 
   var start: Size = 0, stop = next_paired(partners, 0)
   for i in 0..guess_size {
+    invariant start <= stop <= partners.size and every at in start..stop { partners[at] is none }
+    invariant stop == partners.size or partners[stop] is not none
+    invariant if i == 0 {
+      start == 0 and partners == old partners
+    } else {
+      every at in 0..partners.size {
+        if matches(at, 0) {
+          any k, partner in partners { partner is not none and (k <= at or (old partners)[k] == 0) }
+        }
+      }
+    }
+
     if stop < partners.size and partners[stop] == i {
       start = stop + 1
       stop = next_paired(partners, start)
@@ -414,12 +445,29 @@ pub spec fn are_places_of(heard: [Token], text: [Token], places: [Size?]) -> Boo
   }
 }
 
-// The tokens that would stay are before the seam, up to one that the guess seems to have.
+// The tokens that would stay are before the seam, up to one that the guess seems to have. The
+// seam is no later than an old token with which the guess begins.
 pub spec fn Placed.is_made_of(self, earlier: Earlier, guess: [Token], max_shift: Duration) -> Bool {
   @is_woven_of(earlier.heard, guess)
     and @seam + @kept.size <= earlier.staying
     and (@seam >= earlier.staying
       or (@seam < earlier.heard.size and is_anywhere_in(earlier.heard[@seam], guess, max_shift)))
+    and every at, was in earlier.heard {
+      from = earlier.window.from
+      if is_taken_up(was, guess, from) {
+        @seam <= at or is_taken_up_later(earlier.heard, at, guess, from)
+      }
+    }
+}
+
+// Whether the token has both of an old one's ends, or is that word as the window has clipped it.
+pub spec fn is_in_place_of(was: Token, token: Token, from: Duration) -> Bool {
+  token.has_place_of(was) or is_in_own_place(was, token, from)
+}
+
+// Whether the guess begins in the place of a token after heard[at].
+pub spec fn is_taken_up_later(heard: [Token], at: Int, guess: [Token], from: Duration) -> Bool {
+  guess.size > 0 and any k, was in heard { k > at and is_in_place_of(was, guess[0], from) }
 }
 
 pub spec fn has_a_place_of(heard: [Token], guess: [Token]) -> Bool {
@@ -447,10 +495,10 @@ spec fn may_stand_for(token: Token, was: Token, max_shift: Duration) -> Bool {
     or (token.is_like(was) and (token.end - was.end).abs() <= 50ms)
 }
 
-spec fn Earlier.are_matched(self, partners: [Size?], guess: [Token], max_shift: Duration) -> Bool {
+spec fn Earlier.are_in_place(self, partners: [Size?], guess: [Token]) -> Bool {
   partners.size == @heard.size and every at, partner in partners {
     if partner is some(i) {
-      i < guess.size and may_stand_for(guess[i], @heard[at], max_shift)
+      i < guess.size and is_in_place_of(@heard[at], guess[i], @window.from)
     }
   }
 }

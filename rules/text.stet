@@ -64,13 +64,15 @@ spec fn Settler.passed_at(self, from: Duration) -> Int {
   if from > @window.from { passed_by(from, @spelled(), @window.behind) } else { @window.passed() }
 }
 
-// The seam is no later than a token inside the window with which the guess begins.
+// The seam is no later than a token inside the window with which the guess begins. If two old
+// tokens have that place, going by places can take the later one.
 spec fn Call.keeps_no_old_copy(self, after: Settler) -> Bool {
   heard = @before.spelled()
-  if @before.count_closed_by(@guess) is none and not after.window.is_placed {
+  if @before.count_closed_by(@guess) is none {
     every at in @before.window.edge()..heard.size {
       if is_taken_up(heard[at], @tokens, @guess.from) {
         after.forgotten_since(@before) + after.window.edge() <= at
+          or (after.window.is_placed and places.is_taken_up_later(heard, at, @tokens, @guess.from))
       }
     }
   }
