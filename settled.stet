@@ -139,6 +139,7 @@ pub fn Settler.offer(edit self, guess: Guess, now: Duration) -> Update fails Ref
   claim if succeeds { call.repeats_nothing_from_0s(result) }
   claim if succeeds { call.ends_readings_by_rule(self, result) }
   claim if succeeds { call.releases_no_reading(self, result) }
+  claim if succeeds { call.ends_readings_in_place(self, result) }
   claim if succeeds { call.limits_the_readings(self, result) }
 
   // Closing and forgetting are in rules/closing.stet.

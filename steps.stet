@@ -131,8 +131,8 @@ fn Settler.absorb(edit self, tokens: [Token], in_last_guess: [Bool], now: Durati
     and ledger.are_timed((old @ledger).entries, @ledger.entries)
   spec was = (old self).spelled()
   claim is_woven(@spelled(), @window.seam, @window.kept, was, tokens)
-  claim @window.is_placed or (@window.kept == [] and @spelled() == was[..@window.seam] + tokens)
-  claim if @window.is_placed {
+  claim @window.is_placed() or (@window.kept == [] and @spelled() == was[..@window.seam] + tokens)
+  claim if @window.is_placed() {
     @window.from > 0s
       and joining.may_go_by_places(
         (old @ledger).entries,
@@ -170,7 +170,7 @@ fn Settler.absorb(edit self, tokens: [Token], in_last_guess: [Bool], now: Durati
       or ledger.is_any_back_in((old @ledger).entries, @spelled()[@window.seam..])
   }
 
-  claim @window.is_placed
+  claim @window.is_placed()
     or division.is_open_from(
       (old @ledger).entries,
       old @tentative,
@@ -179,16 +179,27 @@ fn Settler.absorb(edit self, tokens: [Token], in_last_guess: [Bool], now: Durati
       @window.is_whole(@ledger),
       @ledger.readings().size,
     )
-  claim @window.is_placed
+  claim @window.is_placed()
     or (@window.is_whole(@ledger) and ledger.are_confirmed((old @ledger).entries, tokens))
     or division.keeps_readings((old @ledger).entries, @spelled(), @ledger.readings().size)
+  claim if @window.way == :all_places
+      and places.stays_put(was, @window.seam, tokens, @window.from) {
+    division.end_in_place(
+      (old @ledger).entries,
+      (old @tentative).size,
+      @spelled(),
+      @window.seam,
+      @ledger.readings().size,
+    )
+  }
+
   claim if (old @window).covers_all(old @ledger)
       and (was.size == 0 or every each in in_last_guess { each }) {
     @window.covers_all(@ledger)
   }
 
   claim @window.passed() >= (old @window).passed()
-    or if @window.is_placed {
+    or if @window.is_placed() {
       @window.passed() < was.size
         and is_anywhere_in(was[@window.passed()], tokens, @policy.max_shift)
     } else {
@@ -198,7 +209,7 @@ fn Settler.absorb(edit self, tokens: [Token], in_last_guess: [Bool], now: Durati
   claim every at in (old @window).edge()..was.size {
     if is_taken_up(was[at], tokens, @window.from) {
       @window.edge() <= at
-        or (@window.is_placed and places.is_taken_up_later(was, at, tokens, @window.from))
+        or (@window.is_placed() and places.is_taken_up_later(was, at, tokens, @window.from))
     }
   }
 

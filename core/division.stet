@@ -7,7 +7,7 @@ import ./ledger {
   is_any_stray_in, may_end_at, move_at_most, next_partner, readings_of, spare_passed,
   take_in_strays,
 }
-import ./places { Placed, are_places_of }
+import ./places { Placed, are_places_of, moved_up }
 import ./release { Tentative }
 import ./survival { is_steady }
 import ./token { Token, have_same_texts }
@@ -119,6 +119,11 @@ pub fn divide_placed(
     or result.open() == ledger.readings().size
     or is_any_back_in(ledger.entries, placed.text[placed.seam..])
 
+  spec size = ledger.readings().size
+  claim if placed.is_one_for_one(size + tentative.size, placed.seam) {
+    end_in_place(ledger.entries, tentative.size, placed.text, placed.seam, result.open())
+  }
+
   Placed { text, places, .. } = placed
   ends = ends_by_places(placed, from, ledger, max_shift)
   start = max(ends.last() else 0, (places.filter_map(place => place).last() else -1) + 1)
@@ -147,6 +152,16 @@ pub fn divide_placed(
   proof may_end_at_a_reading(ledger.entries, text, start)
   prove takes_no_more(ledger.entries, waiting, text, parts.open())
 
+  spec found_ends = parts.ends
+  prove if placed.is_one_for_one(size + tentative.size, placed.seam) {
+    parts.open() >= size
+      and if ends_plainly(ledger.entries, size + tentative.size, text, size) {
+        parts.open() == size
+          and ends.size == ledger.entries.size
+          and end_as_before(ledger.entries, found_ends)
+      }
+  }
+
   // A token that has a place of its own is no stray. A word from before the window can't come after
   // the tokens that haven't moved.
   take_in_strays(
@@ -160,6 +175,10 @@ pub fn divide_placed(
     },
   )
   prove takes_no_more(ledger.entries, waiting, text, parts.open())
+  prove if placed.is_one_for_one(size + tentative.size, placed.seam) {
+    end_in_place(ledger.entries, tentative.size, text, placed.seam, parts.open())
+  }
+
   ledger.keep_passed(text, placed.seam, edit parts.ends)
   parts.pair_steady(text, tentative)
   parts
@@ -177,6 +196,21 @@ fn ends_by_places(
   proved require are_places_of(readings, placed.text, placed.places.first_items(readings.size))
   claim result.size <= ledger.entries.size and are_ends(result, placed.text.size)
   claim result.size == ledger.entries.size or placed.places.size <= readings.size
+  claim every first in 0..placed.places.size {
+    if placed.is_one_for_one(placed.places.size, first) and readings.size <= placed.places.size {
+      (result.last() else 0) >= moved_up(readings.size, placed.seam, first)
+        and if ends_plainly(
+          ledger.entries,
+          placed.places.size,
+          placed.text,
+          moved_up(readings.size, placed.seam, first),
+        ) {
+          result.size == ledger.entries.size
+            and end_one_for_one(ledger.entries, result, placed.seam, first)
+        }
+    }
+  }
+
   claim every limit: Duration {
     if move_at_most(ledger.entries, placed.text, limit) {
       may_end_at(ledger.entries, placed.text, result.last() else 0, limit)
@@ -187,7 +221,30 @@ fn ends_by_places(
 
   // Each reading ends with its partner or after it, and no later than its stop.
   var partners = List<Size?>(), stops = List<Size>(), end: Size = 0, at: Size = 0
+  spec var lows = List<Size>()
   for i, entry in ledger.entries {
+    invariant lows.size == i and (lows.last() else 0) == end and are_ends(lows, end)
+    invariant every k, low in lows {
+      k < stops.size
+        and low <= stops[k]
+        and (low == 0 or any j, partner in partners { j <= k and partner == low - 1 })
+    }
+
+    invariant every first in 0..places.size {
+      if placed.is_one_for_one(places.size, first) and readings.size <= places.size {
+        end == moved_up(at, placed.seam, first)
+          and end_one_for_one(ledger.entries, lows, placed.seam, first)
+          and if ends_plainly(
+            ledger.entries,
+            places.size,
+            text,
+            moved_up(readings.size, placed.seam, first),
+          ) {
+            stops == lows
+          }
+      }
+    }
+
     invariant partners.size == i and end <= text.size and are_in_order(partners, end)
     invariant every k in at..places.size {
       if places[k] is some(later) { end <= later }
@@ -206,6 +263,16 @@ fn ends_by_places(
     prove every k, was in entry.reading { readings[at - own.size + k] == was }
     if own.filter_map(place => place).last() is some(last) { end = last + 1 }
 
+    prove at == readings_of(ledger.entries[..i + 1]).size and at <= readings.size
+    prove every first in 0..places.size {
+      if placed.is_one_for_one(places.size, first) {
+        end == moved_up(at, placed.seam, first)
+          and if at < places.size { next_partner(places[at..]) == end }
+      }
+    } by {
+      places_follow_on(placed, first, at - own.size, at)
+    }
+
     if next_partner(places[at..]) is some(stop) {
       stops.push(stop)
       if not text[start..end].any(each => each.is_like(entry.token))
@@ -221,6 +288,7 @@ fn ends_by_places(
     }
 
     partners.push(if end > start { some(end - 1) } else { none })
+    spec lows += [end]
   }
 
   size = partners.size
@@ -228,6 +296,7 @@ fn ends_by_places(
   var ends = ledger.ends_in(text, placed.seam, partners, 0s), stop = text.size
   ends.truncate(size)
   spec widest = ends
+  prove every k, low in lows { low <= widest[k] }
   for i in reverse 0..ends.size {
     invariant ends.size == size
       and are_ends(ends[..i], text.size)
@@ -235,6 +304,8 @@ fn ends_by_places(
     invariant stop <= text.size and every k in i..ends.size { stop <= ends[k] }
 
     invariant ends[..i] == widest[..i]
+    invariant (every k in i..size { lows[k] <= ends[k] <= stops[k] })
+      and every k in 0..i { lows[k] <= stop }
     invariant if i < size {
       ends[size - 1] == min(widest[size - 1], stops[size - 1])
     } else {
@@ -607,5 +678,78 @@ proof fn rest_takes_no_more(
   require 0 <= first <= entries.size and 0 <= found <= tentative.size and 0 <= start <= text.size
   claim if open > 0 and takes_no_more(entries[first..], tentative[found..], text[start..], open) {
     takes_no_more(entries, tentative, text, start + open)
+  }
+}
+
+// The readings of a text that has their tokens in place lose none of those. Where their end is
+// plain, they take no later word either, unless it's one that was dropped or is back in its own
+// place.
+pub spec fn end_in_place(
+  entries: [Entry],
+  tentative_size: Int,
+  text: [Token],
+  seam: Int,
+  open: Int,
+) -> Bool {
+  size = readings_of(entries).size
+  if seam <= size {
+    size <= open <= text.size
+      and if ends_plainly(entries, size + tentative_size, text, size) {
+        open == size or is_any_stray_in(entries, text[size..])
+      }
+  }
+}
+
+// Whether something shows where the readings end, if that's at text[open] and the old text had
+// `size` tokens: a tentative token follows them, or their last is the same word as before, or the
+// last of all.
+pub spec fn ends_plainly(entries: [Entry], size: Int, text: [Token], open: Int) -> Bool {
+  readings_of(entries).size < size
+    or (entries.last() is some(last)
+      and last.reading.last() is some(was)
+      and 0 < open <= text.size
+      and (open == text.size or was.is_like(text[open - 1])))
+}
+
+// Each of the first readings ends where it did, apart from the gap between the seam and `first`.
+spec fn end_one_for_one(entries: [Entry], ends: [Size], seam: Int, first: Int) -> Bool {
+  ends.size <= entries.size and every i, end in ends {
+    end == moved_up(readings_of(entries[..i + 1]).size, seam, first)
+  }
+}
+
+// Among places that are one for one, a stretch of old tokens ends after its last place, and at the
+// next one.
+proof fn places_follow_on(placed: Placed, first: Int, start: Int, end: Int) {
+  spec places = placed.places
+  spec seam = placed.seam
+
+  require 0 <= start <= end <= places.size
+
+  claim if placed.is_one_for_one(places.size, first) {
+    moved_up(end, seam, first)
+      == if places[start..end].filter_map(place => place).last() is some(last) {
+        last + 1
+      } else {
+        moved_up(start, seam, first)
+      }
+  }
+
+  claim if placed.is_one_for_one(places.size, first) and end < places.size {
+    next_partner(places[end..]) is some(next) and next == moved_up(end, seam, first)
+  }
+
+  if not placed.is_one_for_one(places.size, first) { return }
+  next = if end < seam { end } else { max(end, first) }
+  prove if end < places.size {
+    places[end..].find_where(each => each is not none) == next - end
+  }
+
+  last = if end > first { end - 1 } else { min(end, seam) - 1 }
+  if last >= start {
+    prove places[start..end] == places[start..last] + [places[last]] + places[last + 1..end]
+    prove places[last + 1..end].filter_map(place => place) == []
+  } else {
+    prove places[start..end].filter_map(place => place) == []
   }
 }

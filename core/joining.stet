@@ -21,11 +21,13 @@ import ./align { are_in_order }
 import ./cuts { Cuts, has_a_late_word }
 import ./division { Division, is_open_from, keeps_readings, takes_no_more }
 import ./ledger { Entry, Ledger, are_confirmed, is_any_back_in, readings_of }
-import ./places { Earlier, Placed, has_a_place_of, is_anywhere_in, is_any_overtaken, is_woven }
+import ./places {
+  Earlier, Placed, has_a_place_of, is_anywhere_in, is_any_overtaken, is_woven, stays_put,
+}
 import ./release { Tentative, Wait }
 import ./texts { is_heard_again }
 import ./token { Token }
-import ./window { Window, is_taken_up }
+import ./window { Way, Window, is_taken_up }
 
 pub data Joined { window: Window, text: List<Token>, parts: Division }
 
@@ -42,8 +44,19 @@ pub fn join(
   spec was = ledger.readings() + tentative.map(each => each.token)
   proved require max(window.seam, window.behind) <= was.size
   claim result.is_sound(window, ledger, tentative, was, guess)
-  claim if result.window.is_placed {
+  claim if result.window.is_placed() {
     window.from > 0s and may_go_by_places(ledger.entries, tentative, guess, window.from, max_shift)
+  }
+
+  claim if result.window.way == :all_places
+      and stays_put(was, result.window.seam, guess, window.from) {
+    division.end_in_place(
+      ledger.entries,
+      tentative.size,
+      result.text,
+      result.window.seam,
+      result.parts.open(),
+    )
   }
 
   claim if window == Window {} { result.window == window }
@@ -51,7 +64,7 @@ pub fn join(
     result.window.covers_all(ledger)
   }
 
-  claim if result.window.is_placed {
+  claim if result.window.is_placed() {
     passed = result.window.passed()
     (passed >= window.passed()
         or (passed < was.size and is_anywhere_in(was[passed], guess, max_shift)))
@@ -88,7 +101,7 @@ pub fn join(
   }
 
   if earlier.place_unmoved(guess, max_shift) is some(placed) {
-    return by_places(window, ledger, tentative, placed, max_shift)
+    return by_places(window, ledger, tentative, placed, :all_places, max_shift)
   }
 
   joined = by_texts(window, ledger, tentative, heard, guess, max_shift)
@@ -96,7 +109,8 @@ pub fn join(
       or cuts.is_any_too_late(
         joined.parts, joined.text, ledger, tentative, window.from, max_shift,
       ) {
-    return by_places(window, ledger, tentative, earlier.place_reached(guess, max_shift), max_shift)
+    placed = earlier.place_reached(guess, max_shift)
+    return by_places(window, ledger, tentative, placed, :reached_places, max_shift)
   }
 
   joined
@@ -111,7 +125,8 @@ fn by_texts(
   max_shift: Wait,
 ) -> Joined {
   proved require max(window.seam, window.behind) <= heard.size
-  claim result.is_sound(old window, ledger, tentative, heard, guess) and not result.window.is_placed
+  claim result.is_sound(old window, ledger, tentative, heard, guess)
+    and not result.window.is_placed()
   claim result.follows_texts(old window, ledger, tentative, heard, guess, max_shift)
   claim if old window == Window {} { result.window == Window {} }
   claim if (old window).covers_all(ledger) { result.window.covers_all(ledger) }
@@ -127,6 +142,7 @@ fn by_places(
   ledger: Ledger,
   tentative: [Tentative],
   take placed: Placed,
+  way: Way,
   max_shift: Wait,
 ) -> Joined {
   proved require placed.seam <= placed.text.size and are_in_order(placed.places, placed.text.size)
@@ -136,7 +152,7 @@ fn by_places(
     placed.places,
   )
 
-  window.join_at(placed.seam, placed.kept)
+  window.join_at(placed.seam, placed.kept, way)
   parts = division.divide_placed(placed, window.from, ledger, tentative, max_shift)
   Joined { window, text: placed.text, parts }
 }
@@ -174,7 +190,7 @@ pub spec fn Joined.is_sound(
     and @window.closed_until == before.closed_until
     and @window.behind <= @text.size
     and is_woven(@text, seam, @window.kept, was, guess)
-    and (@window.is_placed or (@window.kept == [] and @text == was[..seam] + guess))
+    and (@window.is_placed() or (@window.kept == [] and @text == was[..seam] + guess))
     and @parts.fits(@text, seam, ledger.entries, tentative)
     and (@parts.open() <= seam
       or takes_no_more(ledger.entries, tentative.map(each => each.token), @text, @parts.open()))

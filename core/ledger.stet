@@ -394,6 +394,10 @@ pub fn Ledger.keep_passed(self, text: [Token], seam: Size, edit ends: List<Size>
   claim ends.size == @entries.size and are_ends(ends, text.size)
   claim spare_passed(@entries, seam, ends)
   claim (ends.last() else 0) <= seam or ends.last() == (old ends).last()
+  claim if seam <= @readings().size and ((old ends).last() else 0) >= seam {
+    ends.last() == (old ends).last()
+  }
+
   claim if seam > @readings().size and not is_any_back_in(@entries, text[seam..]) {
     (ends.last() else 0) == @readings().size
   }

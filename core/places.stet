@@ -40,12 +40,14 @@ pub data Earlier {
 pub fn Earlier.place_unmoved(self, guess: [Token], max_shift: Duration) -> Placed? {
   proved require max_shift >= 0s
   claim if result is some(placed) {
-    placed.is_made_of(self, guess, max_shift) and has_a_place_of(@heard, guess)
+    placed.is_made_of(self, guess, max_shift)
+      and placed.follows_places(@heard, guess, @window.from)
+      and has_a_place_of(@heard, guess)
   }
 
   // Going by texts could undo what the places of the very same guess showed.
   is_any_cut = cuts.is_any_cut(@are_cut, @entries, @heard, guess, @window)
-  if @find_sent_again(guess, may_be_same: is_any_cut or @window.is_placed) is some(partners) {
+  if @find_sent_again(guess, may_be_same: is_any_cut or @window.is_placed()) is some(partners) {
     return @place(partners, @heard.size, guess, max_shift)
   }
 
@@ -226,6 +228,7 @@ fn Earlier.place(
 ) -> Placed {
   proved require @are_in_place(partners, guess) and max_shift >= 0s
   claim result.is_made_of(self, guess, max_shift)
+  claim if size == @heard.size { result.follows_places(@heard, guess, @window.from) }
 
   (heard, from) = (@heard, @window.from)
 
@@ -242,8 +245,26 @@ fn Earlier.place(
     guess[i].end == heard[at].end and is_in_own_place(heard[at], guess[i], from)
   })
 
+  prove every first in 0..heard.size {
+    if stays_put(heard, first, guess, from) {
+      is_in_place_of(heard[heard.size - 1], guess[heard.size - 1 - first], from)
+        and near >= heard.size - first
+        and are_in_line(partners, first)
+    }
+  }
+
   // 2. The same word in its own place, either whole or heard from the start of the window.
   pair_up(edit partners, near, (at, i) => is_in_own_place(heard[at], guess[i], from))
+
+  prove every first in 0..heard.size {
+    if stays_put(heard, first, guess, from) {
+      near >= heard.size - first
+        and are_in_line(partners, first)
+        and every at in first..heard.size {
+          if is_in_own_place(heard[at], guess[at - first], from) { partners[at] is not none }
+        }
+    }
+  }
 
   // 3. A respelling that has kept both of the old token's ends.
   pair_up(edit partners, near, (at, i) => guess[i].has_place_of(heard[at]))
@@ -254,7 +275,14 @@ fn Earlier.place(
     }
   }
 
+  prove every first in 0..heard.size {
+    if stays_put(heard, first, guess, from) { are_one_for_one(partners, first) }
+  }
+
   steady_from = partners.filter_map(partner => partner).first() else guess.size
+  prove every first in 0..heard.size {
+    if stays_put(heard, first, guess, from) { steady_from == 0 }
+  }
 
   // 4. The same word, or the one that it corrected, with a new span in its old time.
   pair_up(edit partners, end, (at, i) => {
@@ -296,6 +324,12 @@ fn Earlier.weave(self, partners: [Size?], guess: [Token], steady_from: Size) -> 
     if partner is not none { result.seam <= at }
   }
 
+  claim every first in 0..partners.size {
+    if are_one_for_one(partners, first) and steady_from == 0 and partners.size == @heard.size {
+      result.is_one_for_one(@heard.size, first)
+    }
+  }
+
   claim result.seam == @staying or (result.seam < @staying and partners[result.seam] is not none)
 
   from = @window.from
@@ -309,6 +343,15 @@ fn Earlier.weave(self, partners: [Size?], guess: [Token], steady_from: Size) -> 
   for at in seam..partners.size {
     invariant places.size == at and are_in_order(places, text.size) and next <= guess.size
     invariant are_places_of(@heard, text, places)
+    invariant every first in 0..partners.size {
+      if are_one_for_one(partners, first) {
+        kept == []
+          and next == max(at - first, 0)
+          and text.size == seam + next
+          and are_moved_up(places, seam, first)
+      }
+    }
+
     invariant without(text, kept) == @heard[..seam] + guess[..next]
     invariant every each in kept { seam <= each < text.size and @heard.has(text[each]) }
 
@@ -349,6 +392,25 @@ fn pair_up(edit partners: List<Size?>, guess_size: Size, matches: pure fn(Size, 
     }
   }
 
+  // If each token can only match the old one that's `first` further on, then it does, and once they
+  // all have, nothing is left to pair.
+  claim every first in 0..partners.size {
+    if are_in_line(old partners, first)
+        and (every at in 0..partners.size {
+          every i in 0..guess_size {
+            if matches(at, i) { at == first + i }
+          }
+        }) {
+      every at in first..min(partners.size, first + guess_size) {
+        if matches(at, at - first) { partners[at] == at - first }
+      }
+    }
+  }
+
+  claim every first in 0..partners.size {
+    if are_one_for_one(old partners, first) { partners == old partners }
+  }
+
   var start: Size = 0, stop = next_paired(partners, 0)
   for i in 0..guess_size {
     invariant start <= stop <= partners.size and every at in start..stop { partners[at] is none }
@@ -363,18 +425,49 @@ fn pair_up(edit partners: List<Size?>, guess_size: Size, matches: pure fn(Size, 
       }
     }
 
+    invariant every first in 0..partners.size {
+      if are_in_line(old partners, first)
+          and (every at in 0..partners.size {
+            every k in 0..guess_size {
+              if matches(at, k) { at == first + k }
+            }
+          }) {
+        are_in_line(partners, first)
+          and start <= first + i <= max(stop, if stop == partners.size { first + i } else { 0 })
+          and every at in first..min(partners.size, first + i) {
+            if matches(at, at - first) { partners[at] == at - first }
+          }
+      }
+    }
+
+    invariant every first in 0..partners.size {
+      if are_one_for_one(old partners, first) {
+        partners == old partners
+          and stop == min(first + i, partners.size)
+          and (i == 0 or start == stop)
+      }
+    }
+
     if stop < partners.size and partners[stop] == i {
       start = stop + 1
       stop = next_paired(partners, start)
       continue
     }
 
+    spec was = partners
+    spec lowest = start
     for at in start..stop {
+      invariant partners == was and start == lowest and every k in lowest..at { not matches(k, i) }
+
       if matches(at, i) {
         partners[at] = i
         start = at + 1
         break
       }
+    }
+
+    prove every at in lowest..stop {
+      if matches(at, i) and every k in lowest..at { not matches(k, i) } { partners[at] == i }
     }
   }
 }
@@ -501,4 +594,61 @@ spec fn Earlier.are_in_place(self, partners: [Size?], guess: [Token]) -> Bool {
       i < guess.size and is_in_place_of(@heard[at], guess[i], @window.from)
     }
   }
+}
+
+// The guess begins with heard[first..], one for one, each in its own place however it's spelled. No
+// other token of the guess is in the place of an old one.
+pub spec fn stays_put(heard: [Token], first: Int, guess: [Token], from: Duration) -> Bool {
+  0 <= first < heard.size
+    and heard.size - first <= guess.size
+    and (every token in guess { token.start <= token.end })
+    and every at, was in heard {
+      every i, token in guess { is_in_place_of(was, token, from) == (at == first + i) }
+    }
+}
+
+// If the guess stays put, its first tokens are taken for just those old ones.
+pub spec fn Placed.follows_places(self, heard: [Token], guess: [Token], from: Duration) -> Bool {
+  every first in 0..heard.size {
+    if stays_put(heard, first, guess, from) { @is_one_for_one(heard.size, first) }
+  }
+}
+
+// Of `size` old tokens, those from `first` on follow the seam, one for one.
+pub spec fn Placed.is_one_for_one(self, size: Int, first: Int) -> Bool {
+  @seam <= first < size
+    and @places.size == size
+    and @kept == []
+    and @steady_from == @seam
+    and are_moved_up(@places, @seam, first)
+}
+
+// The old tokens from the seam up to `first` are gone, and the others close the gap.
+spec fn are_moved_up(places: [Size?], seam: Int, first: Int) -> Bool {
+  every at, place in places {
+    if at < seam {
+      place == at
+    } else if at < first {
+      place is none
+    } else {
+      place == seam + at - first
+    }
+  }
+}
+
+// Where a stretch that ended at this position then ends.
+pub spec fn moved_up(end: Int, seam: Int, first: Int) -> Int {
+  if end <= seam { end } else { seam + max(end - first, 0) }
+}
+
+// Each partner is `first` before its old token.
+spec fn are_in_line(partners: [Size?], first: Int) -> Bool {
+  every at, partner in partners {
+    if partner is some(i) { at == first + i }
+  }
+}
+
+spec fn are_one_for_one(partners: [Size?], first: Int) -> Bool {
+  are_in_line(partners, first)
+    and every at in max(first, 0)..partners.size { partners[at] is not none }
 }

@@ -20,7 +20,7 @@ pub fn set_seam(
   claim window.from == (old window).from
     and window.seam <= heard.size
     and window.behind <= window.seam + guess.size
-  claim window.kept == [] and not window.is_placed
+  claim window.kept == [] and not window.is_placed()
   claim if old window == Window {} { window == Window {} }
   claim if (old window).covers_all(ledger) { window.covers_all(ledger) }
   claim window.passed() >= (old window).passed()
@@ -30,7 +30,7 @@ pub fn set_seam(
   }
 
   window.seam = seam_by_text(window, heard, guess, max_shift)
-  (window.kept, window.is_placed) = ([], false)
+  (window.kept, window.way) = ([], :texts)
 
   // A guess that begins with all of the committed texts is taken at its word. If there are none, it
   // can still lack a cut word.

@@ -3,6 +3,10 @@
 import ./ledger { Ledger }
 import ./token { Token, begins_with }
 
+// The ways to join a guess, which joining.stet explains. Places are used for all the tokens of a
+// guess that hasn't moved, or else just for those that `from` has reached.
+pub type Way = texts | all_places | reached_places
+
 // The fields count in two ways. A position in the text counts its tokens, from the first that's
 // remembered, and a word's reading can have any number of those. A count of words starts at the
 // very first one, forgotten or not, and has the tentative words after the committed ones.
@@ -16,9 +20,9 @@ pub data Window {
   // The positions of the tokens after the seam that the latest guess didn't have. Like those before
   // it, they gain no agreement from that guess.
   kept: List<Size> = [],
-  // Whether the latest guess was joined by its places. If it's sent again, it's joined the same
-  // way.
-  is_placed: Bool = false,
+  // How the latest guess was joined. If that was by places, so is the same guess when it's sent
+  // again.
+  way: Way = :texts,
   // How many words `from` has moved past the start of. A guess that lacks one doesn't delete it.
   reached_words: Size = 0,
   // How many words are closed. If no others are forgotten, a guess can be taken at its word.
@@ -142,9 +146,11 @@ pub fn Window.is_from_guess(self, at: Int) -> Bool {
   at >= @seam and not @kept.any(each => each == at)
 }
 
+pub fn Window.is_placed(self) -> Bool { @way != :texts }
+
 // Sets the seam to one that the places of the tokens have shown.
-pub fn Window.join_at(edit self, seam: Size, kept: [Size]) {
-  (@seam, @kept, @is_placed) = (seam, kept, true)
+pub fn Window.join_at(edit self, seam: Size, kept: [Size], way: Way) {
+  (@seam, @kept, @way) = (seam, kept, way)
   @behind = min(@behind, seam)
 }
 

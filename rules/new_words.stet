@@ -18,7 +18,7 @@ spec fn Call.repeats_nothing_from_0s(self, update: Update) -> Bool {
 
 // In any segment or window, the readings end where the cases in is_open_from say.
 spec fn Call.ends_readings_by_rule(self, after: Settler, update: Update) -> Bool {
-  after.window.is_placed
+  after.window.is_placed()
     or division.is_open_from(
       @before.entries_left_in(after),
       @before.tentative,
@@ -33,9 +33,27 @@ spec fn Call.ends_readings_by_rule(self, after: Settler, update: Update) -> Bool
 // stay there, whatever their times. Only a guess that's taken at its word can free one.
 spec fn Call.releases_no_reading(self, after: Settler, update: Update) -> Bool {
   entries = @before.entries_left_in(after)
-  after.window.is_placed
+  after.window.is_placed()
     or (after.window.is_whole(after.ledger) and ledger.are_confirmed(entries, @tokens))
     or division.keeps_readings(entries, after.spelled(), after.open_at(update))
+}
+
+// The two rules above go by texts, so they're false of some guesses that are joined by places, as
+// tests/equal_words.tests shows. This is their counterpart, for a guess that has the old tokens
+// from its seam on in their own places. The readings keep their tokens, and take no new word.
+spec fn Call.ends_readings_in_place(self, after: Settler, update: Update) -> Bool {
+  entries = @before.entries_left_in(after)
+  heard = ledger.readings_of(entries) + @before.tentative.map(each => each.token)
+  if after.window.way == :all_places
+      and places.stays_put(heard, after.window.seam, @tokens, @guess.from) {
+    division.end_in_place(
+      entries,
+      @before.tentative.size,
+      after.spelled(),
+      after.window.seam,
+      after.open_at(update),
+    )
+  }
 }
 
 // Even where that's left to an alignment, the readings don't reach a word that's unlike theirs and

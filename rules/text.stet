@@ -8,7 +8,7 @@ spec fn Call.spells_the_guess(self, after: Settler) -> Bool {
   (heard, gone) = (@before.spelled(), after.forgotten_since(@before))
   gone <= heard.size
     and is_woven(after.spelled(), after.window.seam, after.window.kept, heard[gone..], @tokens)
-    and (after.window.is_placed or after.window.kept == [])
+    and (after.window.is_placed() or after.window.kept == [])
     and if @guess.from == 0s { after.spelled() == @guess.tokens }
 }
 
@@ -35,7 +35,7 @@ spec fn has_no_scrap(left_out: [Token], from: Duration) -> Bool {
 
 // A guess is joined by places only in a window, and only for a reason.
 spec fn Call.is_placed_for_a_reason(self, after: Settler) -> Bool {
-  if after.window.is_placed {
+  if after.window.is_placed() {
     @guess.from > 0s
       and joining.may_go_by_places(
         @before.entries_left_in(after),
@@ -52,7 +52,7 @@ spec fn Call.keeps_passed_tokens(self, after: Settler) -> Bool {
   (heard, max_shift) = (@before.spelled(), @before.policy.max_shift)
   kept = after.forgotten_since(@before) + after.window.passed()
   kept >= @before.passed_at(@guess.from)
-    or if after.window.is_placed {
+    or if after.window.is_placed() {
       kept < heard.size and is_anywhere_in(heard[kept], @tokens, max_shift)
     } else {
       is_heard_again(heard, kept, @tokens, max_shift)
@@ -72,7 +72,8 @@ spec fn Call.keeps_no_old_copy(self, after: Settler) -> Bool {
     every at in @before.window.edge()..heard.size {
       if is_taken_up(heard[at], @tokens, @guess.from) {
         after.forgotten_since(@before) + after.window.edge() <= at
-          or (after.window.is_placed and places.is_taken_up_later(heard, at, @tokens, @guess.from))
+          or (after.window.is_placed()
+            and places.is_taken_up_later(heard, at, @tokens, @guess.from))
       }
     }
   }
