@@ -15,6 +15,7 @@ import ./core/holding { Holding }
 import ./core/joining { Joined }
 import ./core/ledger { Entry, Ledger }
 import ./core/places { is_anywhere_in, is_woven }
+import ./core/plain
 import ./core/release { Occasion }
 import ./core/scraps
 import ./core/survival
@@ -93,6 +94,7 @@ pub type Settler {
   claim @window.from > 0s or (@window == Window {} and @ledger.forgotten == 0)
   claim if @finality == :whole { @tentative.size == 0 and @holding.holds.size == 0 }
   claim @holding.is_in_step(@ledger.entries, @ledger.forgotten)
+  claim ledger.start_as_read(@ledger.entries)
 
 pub fn Settler.new(policy: Policy = Policy {}) -> Settler {
   claim result.ledger == Ledger {}
@@ -137,6 +139,7 @@ pub fn Settler.offer(edit self, guess: Guess, now: Duration) -> Update fails Ref
   // Which words are new is in rules/new_words.stet.
   claim if succeeds { @ends_with_open_tokens(result) }
   claim if succeeds { call.repeats_nothing_from_0s(result) }
+  claim if succeeds { call.leaves_later_words_open(self, result) }
   claim if succeeds { call.ends_readings_by_rule(self, result) }
   claim if succeeds { call.releases_no_reading(self, result) }
   claim if succeeds { call.ends_readings_in_place(self, result) }

@@ -193,6 +193,14 @@ fn Settler.absorb(edit self, tokens: [Token], in_last_guess: [Bool], now: Durati
     )
   }
 
+  claim if @window.from > 0s and in_last_guess.size >= was.size and in_last_guess.last() == true {
+    every first in 0..was.size {
+      if plain.goes_on_plainly((old @ledger).entries, was, first, tokens, @window.from) {
+        @window.kept == [] and @ledger.readings().size <= @window.seam + was.size - first
+      }
+    }
+  }
+
   claim if (old @window).covers_all(old @ledger)
       and (was.size == 0 or every each in in_last_guess { each }) {
     @window.covers_all(@ledger)

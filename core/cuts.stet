@@ -96,14 +96,26 @@ pub fn is_any_cut(
 
 // Whether `from` cuts each token of the readings, and then each tentative one.
 pub fn Cuts.cut_tokens(self, ledger: Ledger, tentative: [Tentative], from: Duration) -> List<Bool> {
+  claim if @cuts_any(ledger, tentative, from) { result.has(true) }
+
   var are_cut = List<Bool>()
   for i, entry in ledger.entries {
-    for part in entry.reading {
+    invariant are_cut.has(true) or every k in 0..i {
+      not @cuts_one_of(ledger.forgotten + k, ledger.entries[k].reading, from)
+    }
+
+    spec was_any = are_cut.has(true)
+    for k, part in entry.reading {
+      invariant are_cut.has(true)
+        or not (was_any or @cuts_one_of(ledger.forgotten + i, entry.reading[..k], from))
+
       are_cut.push(@is_cut(ledger.forgotten + i, part.start, part.end, from))
     }
   }
 
   for i, each in tentative {
+    invariant are_cut.has(true) or not @cuts_any(ledger, tentative[..i], from)
+
     are_cut.push(@is_cut(ledger.count() + i, each.token.start, each.token.end, from))
   }
 
@@ -123,6 +135,8 @@ pub fn Cuts.is_any_too_late(
 ) -> Bool {
   claim if result {
     has_a_late_word(text, ledger.entries, tentative, from, max_shift)
+      and (@cuts_any(ledger, tentative, from)
+        or any entry in ledger.entries { entry.reading.size == 0 })
   }
 
   for i, entry in ledger.entries {
@@ -174,4 +188,21 @@ pub spec fn has_a_late_word(
           and entry.is_known_as(token)
       }
   }
+}
+
+// Whether `from` cuts any token of the text.
+pub spec fn Cuts.cuts_any(self, ledger: Ledger, tentative: [Tentative], from: Duration) -> Bool {
+  (any i, entry in ledger.entries { @cuts_one_of(ledger.forgotten + i, entry.reading, from) })
+    or any i, each in tentative {
+      @cuts(ledger.forgotten + ledger.entries.size + i, each.token, from)
+    }
+}
+
+spec fn Cuts.cuts_one_of(self, index: Int, parts: [Token], from: Duration) -> Bool {
+  any part in parts { @cuts(index, part, from) }
+}
+
+spec fn Cuts.cuts(self, index: Int, token: Token, from: Duration) -> Bool {
+  was_cut = Size.of(index) is some(key) and @starts.has(key)
+  from < token.end and (token.start < from or (token.start - from <= 50ms and was_cut))
 }

@@ -8,6 +8,7 @@ import ./ledger {
   take_in_strays,
 }
 import ./places { Placed, are_places_of, moved_up }
+import ./plain
 import ./release { Tentative }
 import ./survival { is_steady }
 import ./token { Token, have_same_texts }
@@ -124,6 +125,13 @@ pub fn divide_placed(
     end_in_place(ledger.entries, tentative.size, placed.text, placed.seam, result.open())
   }
 
+  claim every first in 0..placed.places.size {
+    if placed.is_one_for_one(size + tentative.size, first)
+        and has_words_in_place(ledger.entries, placed, first, from) {
+      result.open() <= placed.seam + placed.places.size - first
+    }
+  }
+
   Placed { text, places, .. } = placed
   ends = ends_by_places(placed, from, ledger, max_shift)
   start = max(ends.last() else 0, (places.filter_map(place => place).last() else -1) + 1)
@@ -162,6 +170,17 @@ pub fn divide_placed(
       }
   }
 
+  proof plain.uncorrected_have_one_each(ledger.entries)
+  prove every first in 0..places.size {
+    if placed.is_one_for_one(size + tentative.size, first)
+        and has_words_in_place(ledger.entries, placed, first, from) {
+      ends_plainly(ledger.entries, places.size, text, moved_up(size, placed.seam, first))
+        and found_ends.size == size
+        and ends.size == size
+        and every i, end in found_ends { end == moved_up(i + 1, placed.seam, first) }
+    }
+  }
+
   // A token that has a place of its own is no stray. A word from before the window can't come after
   // the tokens that haven't moved.
   take_in_strays(
@@ -177,6 +196,13 @@ pub fn divide_placed(
   prove takes_no_more(ledger.entries, waiting, text, parts.open())
   prove if placed.is_one_for_one(size + tentative.size, placed.seam) {
     end_in_place(ledger.entries, tentative.size, text, placed.seam, parts.open())
+  }
+
+  prove every first in 0..places.size {
+    if placed.is_one_for_one(size + tentative.size, first)
+        and has_words_in_place(ledger.entries, placed, first, from) {
+      parts.open() <= placed.seam + places.size - first
+    }
   }
 
   ledger.keep_passed(text, placed.seam, edit parts.ends)
@@ -709,6 +735,23 @@ pub spec fn ends_plainly(entries: [Entry], size: Int, text: [Token], open: Int) 
       and last.reading.last() is some(was)
       and 0 < open <= text.size
       and (open == text.size or was.is_like(text[open - 1])))
+}
+
+// No correction stands, and the text has each committed word, but for those between the seam and
+// `first`, which started before the window.
+pub spec fn has_words_in_place(
+  entries: [Entry],
+  placed: Placed,
+  first: Int,
+  from: Duration,
+) -> Bool {
+  plain.are_uncorrected(entries) and every i, entry in entries {
+    if placed.seam <= i < first {
+      entry.heard_from < from
+    } else {
+      placed.text.get(moved_up(i + 1, placed.seam, first) - 1)?.text == entry.token.text
+    }
+  }
 }
 
 // Each of the first readings ends where it did, apart from the gap between the seam and `first`.

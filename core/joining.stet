@@ -20,10 +20,11 @@
 import ./align { are_in_order }
 import ./cuts { Cuts, has_a_late_word }
 import ./division { Division, is_open_from, keeps_readings, takes_no_more }
-import ./ledger { Entry, Ledger, are_confirmed, is_any_back_in, readings_of }
+import ./ledger { Entry, Ledger, are_confirmed, is_any_back_in, readings_of, start_as_read }
 import ./places {
   Earlier, Placed, has_a_place_of, is_anywhere_in, is_any_overtaken, is_woven, stays_put,
 }
+import ./plain { goes_on_plainly }
 import ./release { Tentative, Wait }
 import ./texts { is_heard_again }
 import ./token { Token }
@@ -57,6 +58,18 @@ pub fn join(
       result.window.seam,
       result.parts.open(),
     )
+  }
+
+  // However a window's plainest guess is joined, the readings end before its new words.
+  claim if window.from > 0s
+      and start_as_read(ledger.entries)
+      and in_last_guess.size >= was.size
+      and in_last_guess.last() == true {
+    every first in 0..was.size {
+      if goes_on_plainly(ledger.entries, was, first, guess, window.from) {
+        result.window.kept == [] and result.parts.open() <= result.window.seam + was.size - first
+      }
+    }
   }
 
   claim if window == Window {} { result.window == window }
@@ -100,11 +113,46 @@ pub fn join(
     earlier.staying == 0
   }
 
+  proof plain.uncorrected_have_one_each(ledger.entries)
   if earlier.place_unmoved(guess, max_shift) is some(placed) {
     return by_places(window, ledger, tentative, placed, :all_places, max_shift)
   }
 
+  prove if in_last_guess.size >= was.size and in_last_guess.last() == true {
+    every first in 0..was.size {
+      if goes_on_plainly(ledger.entries, was, first, guess, window.from) {
+        not earlier.are_cut.has(true)
+          and first <= window.passed()
+          and heard[first].start >= window.from
+      }
+    }
+  }
+
   joined = by_texts(window, ledger, tentative, heard, guess, max_shift)
+  prove if in_last_guess.size >= was.size and in_last_guess.last() == true {
+    every first in 0..was.size {
+      if goes_on_plainly(ledger.entries, was, first, guess, window.from) {
+        joined.window.seam == first and joined.parts.open() == ledger.entries.size
+      }
+    }
+  } by {
+    prove every first in 0..was.size {
+      if goes_on_plainly(ledger.entries, was, first, guess, window.from) {
+        texts.takes_up_all(was, first, guess) and joined.window.seam == first
+      }
+    }
+
+    plain_readings_stay(
+      ledger.entries,
+      tentative,
+      joined.window.seam,
+      guess,
+      window.from,
+      joined.window.is_whole(ledger),
+      joined.parts.open(),
+    )
+  }
+
   if earlier.is_out_of_order(joined.window.seam, guess)
       or cuts.is_any_too_late(
         joined.parts, joined.text, ledger, tentative, window.from, max_shift,
@@ -128,6 +176,12 @@ fn by_texts(
   claim result.is_sound(old window, ledger, tentative, heard, guess)
     and not result.window.is_placed()
   claim result.follows_texts(old window, ledger, tentative, heard, guess, max_shift)
+  claim every first in 0..heard.size {
+    if texts.takes_up_all(heard, first, guess) and first <= (old window).passed() {
+      result.window.seam == first
+    }
+  }
+
   claim if old window == Window {} { result.window == Window {} }
   claim if (old window).covers_all(ledger) { result.window.covers_all(ledger) }
 
@@ -215,4 +269,27 @@ pub spec fn Joined.follows_texts(
     and is_open_from(ledger.entries, tentative, @text, seam, is_whole, open)
     and ((is_whole and are_confirmed(ledger.entries, guess))
       or keeps_readings(ledger.entries, @text, open))
+}
+
+// Once a plain guess has the right seam, the text begins with the committed texts, and so is taken
+// at its word.
+proof fn plain_readings_stay(
+  entries: [Entry],
+  tentative: [Tentative],
+  seam: Int,
+  guess: [Token],
+  from: Duration,
+  is_whole: Bool,
+  open: Int,
+) {
+  spec heard = readings_of(entries) + tentative.map(each => each.token)
+  claim if goes_on_plainly(entries, heard, seam, guess, from)
+      and is_open_from(entries, tentative, heard[..seam] + guess, seam, is_whole, open) {
+    open == entries.size
+  }
+
+  if not goes_on_plainly(entries, heard, seam, guess, from) { return }
+  plain.uncorrected_have_one_each(entries)
+  prove are_confirmed(entries, heard[..seam] + guess) and ledger.have_one_each(entries, seam)
+  prove not is_any_back_in(entries, guess)
 }

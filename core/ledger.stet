@@ -635,18 +635,27 @@ spec fn reads_the_same(a: Entry, b: Entry) -> Bool {
 }
 
 // An entry was last heard at the latest end in its reading, or if that's empty, when it was before.
-// Its last_heard only ever becomes a token of the reading that's the same word.
+// Its last_heard only ever becomes a token of the reading that's the same word, and a reading of
+// one token gives its start.
 spec fn Entry.is_timed_after(self, before: Entry) -> Bool {
   is_its_own =
     @last_heard == before.last_heard or (@reading.has(@last_heard) and @last_heard.is_like(@token))
   if not is_its_own { return false }
   if @reading.size == 0 { return @heard_until == before.heard_until }
+  if @reading.size == 1 and @heard_from != @reading[0].start { return false }
   (every each in @reading { each.end <= @heard_until })
     and any each in @reading { each.end == @heard_until }
 }
 
 pub spec fn Entry.has_ended_by(self, time: Duration) -> Bool {
   @token.end <= time and @last_heard.end <= time and @heard_until <= time
+}
+
+// A word whose reading is one token was last heard from that token's start.
+pub spec fn start_as_read(entries: [Entry]) -> Bool {
+  every entry in entries {
+    if entry.reading.size == 1 { entry.heard_from == entry.reading[0].start }
+  }
 }
 
 pub spec fn are_timed(before: [Entry], after: [Entry]) -> Bool {

@@ -5,6 +5,7 @@ import ./align { are_in_order }
 import ./anchor
 import ./cuts
 import ./ledger { Entry }
+import ./plain { has_window_unchanged }
 import ./token { Token, begins_with, have_same_texts, place_tolerance }
 import ./window { Window, is_taken_up, without }
 
@@ -43,6 +44,14 @@ pub fn Earlier.place_unmoved(self, guess: [Token], max_shift: Duration) -> Place
     placed.is_made_of(self, guess, max_shift)
       and placed.follows_places(@heard, guess, @window.from)
       and has_a_place_of(@heard, guess)
+  }
+
+  claim if @in_last_guess.size == @heard.size
+      and @in_last_guess.last() == true
+      and cuts.is_any_cut(@are_cut, @entries, @heard, guess, @window) {
+    every first in 0..@heard.size {
+      if has_window_unchanged(@heard, first, guess, @window.from) { result is not none }
+    }
   }
 
   // Going by texts could undo what the places of the very same guess showed.
@@ -167,9 +176,23 @@ fn Earlier.find_sent_again(self, guess: [Token], may_be_same: Bool) -> List<Size
 
 // Where the guess has those of the last one's tokens whose positions are chosen. That's none unless
 // there are some, and it has them all, in order and unchanged.
-fn Earlier.find_unchanged(self, is_chosen: fn(Size) -> Bool, guess: [Token]) -> List<Size?>? {
+fn Earlier.find_unchanged(self, is_chosen: pure fn(Size) -> Bool, guess: [Token]) -> List<Size?>? {
   claim if result is some(partners) {
     @are_in_place(partners, guess) and has_a_place_of(@heard, guess)
+  }
+
+  spec last = @heard.size - 1
+  spec are_inside = every at, was in @heard {
+    if is_chosen(at) { was.start >= @window.from }
+  }
+
+  claim every first in 0..@heard.size {
+    if has_window_unchanged(@heard, first, guess, @window.from)
+        and are_inside
+        and @in_last_guess.get(last) == true
+        and is_chosen(last) {
+      result is not none
+    }
   }
 
   positions = @last_guess_where(is_chosen)
@@ -181,7 +204,20 @@ fn Earlier.find_unchanged(self, is_chosen: fn(Size) -> Bool, guess: [Token]) -> 
       found < guess.size and is_unchanged(@heard[positions[k]], guess[found])
     }
 
-    start = if earliest.last() is some(last) { last + 1 } else { 0 }
+    invariant every first in 0..@heard.size {
+      if has_window_unchanged(@heard, first, guess, @window.from) and are_inside and i > 0 {
+        earliest[i - 1] <= positions[i - 1] - first
+      }
+    }
+
+    start = if earliest.last() is some(found) { found + 1 } else { 0 }
+    prove every first in 0..@heard.size {
+      if has_window_unchanged(@heard, first, guess, @window.from) and are_inside {
+        start <= at - first < guess.size
+          and is_unchanged(@heard[at], guess[start..][at - first - start])
+      }
+    }
+
     earliest.push(start + try guess[start..].find_where(each => is_unchanged(@heard[at], each)))
   }
 
@@ -207,7 +243,15 @@ fn Earlier.find_unchanged(self, is_chosen: fn(Size) -> Bool, guess: [Token]) -> 
   partners
 }
 
-fn Earlier.last_guess_where(self, is_chosen: fn(Size) -> Bool) -> List<Size> {
+fn Earlier.last_guess_where(self, is_chosen: pure fn(Size) -> Bool) -> List<Size> {
+  claim every i, at in result {
+    at < @heard.size and is_chosen(at) and every k in 0..i { result[k] < at }
+  }
+
+  claim every at in 0..@heard.size {
+    if @in_last_guess.get(at) == true and is_chosen(at) { result.size > 0 }
+  }
+
   List.filled_by(@heard.size, at => Size(at)).filter(at => @in_last_guess[at] and is_chosen(at))
 }
 

@@ -5,6 +5,7 @@ import ./align { Known }
 import ./anchor
 import ./cuts
 import ./ledger { Ledger }
+import ./plain { begins_unmistakably }
 import ./token { Token, begins_with, have_same_texts }
 import ./window { Window, is_taken_up, shift_at }
 
@@ -16,7 +17,7 @@ pub fn set_seam(
   guess: [Token],
   max_shift: Duration,
 ) {
-  proved require window.seam <= heard.size and window.behind <= heard.size
+  proved require window.seam <= heard.size and window.behind <= heard.size and max_shift >= 0s
   claim window.from == (old window).from
     and window.seam <= heard.size
     and window.behind <= window.seam + guess.size
@@ -27,6 +28,10 @@ pub fn set_seam(
     or is_heard_again(heard, window.passed(), guess, max_shift)
   claim every at in (old window).edge()..heard.size {
     if is_taken_up(heard[at], guess, window.from) { window.edge() <= at }
+  }
+
+  claim every first in 0..heard.size {
+    if takes_up_all(heard, first, guess) and first <= (old window).passed() { window.seam == first }
   }
 
   window.seam = seam_by_text(window, heard, guess, max_shift)
@@ -54,12 +59,26 @@ fn seam_by_text(window: Window, heard: [Token], guess: [Token], max_shift: Durat
   claim result <= max(window.seam, window.behind) and window.behind <= result + guess.size
   claim result >= window.passed() or is_heard_again(heard, result, guess, max_shift)
 
+  claim every at in 0..heard.size {
+    if takes_up_all(heard, at, guess) and at <= window.passed() and max_shift >= 0s { result == at }
+  }
+
   if have_same_texts(guess, heard[window.seam..]) { return window.seam }
   first = guess.first() else return window.behind
 
   // The first token inside the window competes too, so that "no no" can be cut in the middle.
   var seam = window.behind, nearest: Duration? = none
   for at, token in heard.first_items(window.behind + 1) {
+    invariant every own in 0..heard.size {
+      if takes_up_all(heard, own, guess) and own <= window.behind and max_shift >= 0s {
+        if own < at {
+          seam == own and nearest == heard[own].distance_to(first)
+        } else {
+          (nearest else heard[own].distance_to(first)) >= heard[own].distance_to(first)
+        }
+      }
+    }
+
     distance = token.distance_to(first)
     has_moved_along =
       at < window.behind < heard.size and begins_with(guess, heard[at..window.behind + 1])
@@ -77,6 +96,8 @@ fn seam_by_text(window: Window, heard: [Token], guess: [Token], max_shift: Durat
 fn seam_by_place(window: Window, ledger: Ledger, heard: [Token], guess: [Token]) -> Size? {
   claim if result is some(seam) { seam <= max(window.seam, window.behind) }
   claim if result is some(seam) { seam < heard.size and begins_in_time_of(heard[seam], guess) }
+
+  claim result != window.seam
 
   for at in 0..=max(window.seam, window.behind) {
     if at == window.seam or not is_in_place_from(at, ledger, heard, guess) { continue }
@@ -115,6 +136,8 @@ fn seam_by_time(
   claim if result is some(seam) {
     seam < window.seam and is_heard_again(heard, seam, guess, max_shift)
   }
+
+  claim if takes_up_all(heard, window.seam, guess) { result is none }
 
   first = try guess.first()
   if window.seam == 0 { return none }
@@ -244,4 +267,12 @@ pub spec fn is_heard_again(heard: [Token], at: Int, guess: [Token], max_shift: D
         and guess.size > 1
         and guess[0].is_like(heard[at])
         and guess[1].is_like(heard[at + 1])))
+}
+
+// Whether the guess plainly begins at heard[first], and has the texts of all from there on.
+pub spec fn takes_up_all(heard: [Token], first: Int, guess: [Token]) -> Bool {
+  begins_unmistakably(heard, first, guess)
+    and guess[0].is_unchanged_from(heard[first])
+    and heard.size - first <= guess.size
+    and every at in first..heard.size { guess[at - first].text == heard[at].text }
 }

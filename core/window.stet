@@ -178,6 +178,10 @@ const shift_voters = 7
 // How far a guess that begins at about heard[at] has moved. Unless it plainly begins just there,
 // that's the median of how far its first words are from the nearest equal ones.
 pub fn shift_at(at: Size, heard: [Token], guess: [Token], max_shift: Duration) -> Duration {
+  claim if at < heard.size and begins_with(guess, heard[at..].first_items(3)) {
+    result == heard[at].shift_to(guess[0])
+  }
+
   if at < heard.size and begins_with(guess, heard[at..].first_items(3)) {
     return heard[at].shift_to(guess[0])
   }

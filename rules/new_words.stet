@@ -16,6 +16,20 @@ spec fn Call.repeats_nothing_from_0s(self, update: Update) -> Bool {
   }
 }
 
+// In a window's plainest guess, the new words are committed or tentative, however it's joined.
+spec fn Call.leaves_later_words_open(self, after: Settler, update: Update) -> Bool {
+  entries = @before.entries_left_in(after)
+  heard = ledger.readings_of(entries) + @before.tentative.map(each => each.token)
+  if @guess.from > 0s and @before.window.is_from_guess(@before.spelled().size - 1) {
+    every first in 0..heard.size {
+      if plain.goes_on_plainly(entries, heard, first, @tokens, @guess.from) {
+        later = @tokens[heard.size - first..]
+        open_tokens(update).last_items(later.size) == later
+      }
+    }
+  }
+}
+
 // In any segment or window, the readings end where the cases in is_open_from say.
 spec fn Call.ends_readings_by_rule(self, after: Settler, update: Update) -> Bool {
   after.window.is_placed()

@@ -2,6 +2,7 @@
 
 import settled { Guess, Settler, Token }
 import ../core/helpers { spoken, timed }
+import ./session { Session, having_heard, shown }
 import ./viewer { Viewer }
 
 // What a user has after these tokens have committed, and then a final guess.
@@ -114,4 +115,55 @@ test "whatever starts over max_shift after a cut word that has no next one is ne
   expected.tentative += later.map(digit => digit.name)
   viewer.apply(settler.offer(Guess { from: last.start + 1ms * offset, tokens }, 0s))
   expect viewer == expected
+}
+
+type Length = Int where 110 <= it <= 900
+type Jitter = Int where -50 <= it <= 50
+type Percent = Int where 0 <= it <= 99
+
+data Said { digit: Digit, length: Length, start_jitter: Jitter, end_jitter: Jitter }
+
+// A claim says this of the remembered words and of the guess without its scraps, and this checks
+// that an ordinary window is such a guess.
+test "after a window's words come unchanged, all the later ones are committed or tentative" (
+  passed: List<Said>,
+  cut: Said,
+  inside: (Said, List<Said>),
+  later: List<Said>,
+  depth: Percent,
+  committed: u8,
+) {
+  var words = List<Token>(), heard_again = List<Token>()
+  for said in passed + [cut, inside.0] + inside.1 + later {
+    start = words.last()?.end else 0s
+    word = Token { text: said.digit.name, start, end: start + 1ms * said.length }
+    words.push(word)
+    heard_again.push(Token {
+      ..word,
+      start: start + 1ms * said.start_jitter,
+      end: word.end + 1ms * said.end_jitter,
+    })
+  }
+
+  heard = words[..words.size - later.size]
+  var session = having_heard(heard, Int(committed) % (heard.size + 1))
+  from = words[passed.size].end - 1ms * (cut.length * depth / 100)
+  update = session.offer(0s, heard_again[passed.size + 1..], from)
+  open = update.committed.map(each => each.token) + update.tentative.map(each => each.token)
+  expect open.last_items(later.size) == heard_again[heard.size..]
+}
+
+// These show why two claims on `offer` leave out a guess that's joined by places.
+
+test "by places, a text that begins with the committed texts needn't be taken at its word" {
+  var session = having_heard(timed("dial 0-300, five 300-600, five 900-1200"), 3)
+  update = session.hear(0s, "five 300-600, five 600-900, five 900-1200", from: 100ms)
+  expect session.viewer.corrected()[..3] == session.viewer.committed
+  expect shown(update) == "| [2 five>five five]"
+}
+
+test "by places, a text that begins with the words of the readings can have one as a new word" {
+  var session = Session.new()
+  _ = session.hear(0s, "five 300-600", from: 400ms, is_final: true)
+  expect shown(session.hear(0s, "five 3500-3800", from: 400ms)) == "| five [0 five>]"
 }
