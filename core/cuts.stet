@@ -100,22 +100,12 @@ pub fn Cuts.cut_tokens(self, ledger: Ledger, tentative: [Tentative], from: Durat
 
   var are_cut = List<Bool>()
   for i, entry in ledger.entries {
-    invariant are_cut.has(true) or every k in 0..i {
-      not @cuts_one_of(ledger.forgotten + k, ledger.entries[k].reading, from)
-    }
-
-    spec was_any = are_cut.has(true)
-    for k, part in entry.reading {
-      invariant are_cut.has(true)
-        or not (was_any or @cuts_one_of(ledger.forgotten + i, entry.reading[..k], from))
-
+    for part in entry.reading {
       are_cut.push(@is_cut(ledger.forgotten + i, part.start, part.end, from))
     }
   }
 
   for i, each in tentative {
-    invariant are_cut.has(true) or not @cuts_any(ledger, tentative[..i], from)
-
     are_cut.push(@is_cut(ledger.count() + i, each.token.start, each.token.end, from))
   }
 

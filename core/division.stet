@@ -277,7 +277,6 @@ fn ends_by_places(
     }
 
     invariant at == readings_of(ledger.entries[..i]).size and stops.size == i
-    invariant (stops.last() else 0) >= end and (end == 0 or partners.has(end - 1))
     invariant every limit: Duration { may_end_at(ledger.entries, text, end, limit) }
 
     is_inside = entry.heard_from >= from
@@ -322,14 +321,12 @@ fn ends_by_places(
   var ends = ledger.ends_in(text, placed.seam, partners, 0s), stop = text.size
   ends.truncate(size)
   spec widest = ends
-  prove every k, low in lows { low <= widest[k] }
   for i in reverse 0..ends.size {
     invariant ends.size == size
       and are_ends(ends[..i], text.size)
       and are_ends(ends[i..], text.size)
     invariant stop <= text.size and every k in i..ends.size { stop <= ends[k] }
 
-    invariant ends[..i] == widest[..i]
     invariant (every k in i..size { lows[k] <= ends[k] <= stops[k] })
       and every k in 0..i { lows[k] <= stop }
     invariant if i < size {
@@ -791,8 +788,5 @@ proof fn places_follow_on(placed: Placed, first: Int, start: Int, end: Int) {
   last = if end > first { end - 1 } else { min(end, seam) - 1 }
   if last >= start {
     prove places[start..end] == places[start..last] + [places[last]] + places[last + 1..end]
-    prove places[last + 1..end].filter_map(place => place) == []
-  } else {
-    prove places[start..end].filter_map(place => place) == []
   }
 }

@@ -548,9 +548,7 @@ pub proof fn offering_is_harmless(
   claim after.is_harmless(before, released, was, entries, first, occasion)
   claim before.has_all_before(first, released, after.held())
 
-  hearing_shows_nothing(before, counted, was, entries, first, window, occasion.now)
   releasing_is_harmless(before, counted, after, released, was, entries, first, occasion)
-  forgotten_keep_readings(before, counted, after, released, was, entries, first, window, occasion)
 }
 
 proof fn releasing_is_harmless(
@@ -599,39 +597,5 @@ pub spec fn Holding.shows_as(
 ) -> Bool {
   every index: Int, shown: List<Token> {
     if before.shows(was, first, index, shown) { @shows(entries, first, index, shown) }
-  }
-}
-
-// A guess leaves the corrections of forgotten words as they were, whether or not they're released.
-proof fn forgotten_keep_readings(
-  before: Holding,
-  counted: Holding,
-  after: Holding,
-  released: [Correction],
-  was: [Entry],
-  entries: [Entry],
-  first: Int,
-  window: Window,
-  occasion: Occasion,
-) {
-  require counted.follows(before, was, entries, first, window, occasion.now)
-  require after.is_left_of(counted, released, occasion)
-  claim before.has_all_before(first, released, after.held())
-}
-
-proof fn hearing_shows_nothing(
-  before: Holding,
-  counted: Holding,
-  was: [Entry],
-  entries: [Entry],
-  first: Int,
-  window: Window,
-  now: Duration,
-) {
-  require before.is_in_step(was, first)
-    and counted.follows(before, was, entries, first, window, now)
-  claim counted.shows_as(before, was, entries, first)
-  claim if before.holds.size == 0 {
-    every hold in counted.holds { hold.is_new(now) }
   }
 }

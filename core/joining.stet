@@ -289,7 +289,4 @@ proof fn plain_readings_stay(
   }
 
   if not goes_on_plainly(entries, heard, seam, guess, from) { return }
-  plain.uncorrected_have_one_each(entries)
-  prove are_confirmed(entries, heard[..seam] + guess) and ledger.have_one_each(entries, seam)
-  prove not is_any_back_in(entries, guess)
 }

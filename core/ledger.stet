@@ -308,15 +308,10 @@ pub fn Ledger.ends_in(
 
   var ends = List<Size>(), end: Size = 0, shift = first_shift
   for i, entry in @entries {
-    invariant end == (ends.last() else 0)
     invariant every limit: Duration {
       if first_shift <= limit and move_at_most(@entries, text, limit) {
         shift <= limit and may_end_after(partners[..i], @entries, text, end, limit)
       }
-    }
-
-    invariant every k, earlier in ends {
-      if partners[k] is some(at) { at < earlier }
     }
 
     invariant ends.size == i and end <= text.size and are_ends(ends, end)

@@ -91,8 +91,6 @@ fn Earlier.last_overtaken(self, is_chosen: pure fn(Size) -> Bool) -> Size? {
       any k in 0..at { @heard[k].end == time }
     }
 
-    invariant last is none or is_any_overtaken(@heard, from)
-
     lead = (furthest else was.end) - was.end
     if (was.end <= from and lead > 0s) or (was.start < from and lead > place_tolerance) {
       last = at
@@ -313,11 +311,6 @@ fn Earlier.place(
   // 3. A respelling that has kept both of the old token's ends.
   pair_up(edit partners, near, (at, i) => guess[i].has_place_of(heard[at]))
   prove @are_in_place(partners, guess)
-  prove every at, was in heard {
-    if is_taken_up(was, guess, from) and not is_taken_up_later(heard, at, guess, from) {
-      any k in 0..=at { partners[k] is not none }
-    }
-  }
 
   prove every first in 0..heard.size {
     if stays_put(heard, first, guess, from) { are_one_for_one(partners, first) }
