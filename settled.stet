@@ -14,6 +14,7 @@ import ./core/division
 import ./core/holding { Holding }
 import ./core/joining { Joined }
 import ./core/ledger { Entry, Ledger }
+import ./core/placed_division
 import ./core/places { is_anywhere_in, is_woven }
 import ./core/plain
 import ./core/release { Occasion }

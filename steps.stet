@@ -184,7 +184,7 @@ fn Settler.absorb(edit self, tokens: [Token], in_last_guess: [Bool], now: Durati
     or division.keeps_readings((old @ledger).entries, @spelled(), @ledger.readings().size)
   claim if @window.way == :all_places
       and places.stays_put(was, @window.seam, tokens, @window.from) {
-    division.end_in_place(
+    placed_division.end_in_place(
       (old @ledger).entries,
       (old @tentative).size,
       @spelled(),

@@ -4,11 +4,8 @@ import ./align { Known, are_in_order }
 import ./anchor
 import ./ledger {
   Entry, Ledger, are_confirmed, are_ends, end_as_before, has_readings, is_any_back_in,
-  is_any_stray_in, may_end_at, move_at_most, next_partner, readings_of, spare_passed,
-  take_in_strays,
+  is_any_stray_in, may_end_at, move_at_most, readings_of, spare_passed, take_in_strays,
 }
-import ./places { Placed, are_places_of, moved_up }
-import ./plain
 import ./release { Tentative }
 import ./survival { is_steady }
 import ./token { Token, have_same_texts }
@@ -91,7 +88,7 @@ pub fn divide(
   } else if have_same_texts(text, heard) or anchor.only_respells(text, heard, ledger.heard_size()) {
     as_before(text, seam, ledger, heard)
   } else if anchor.is_respelled_in_place(text, seam, ledger, known) {
-    proof may_end_as_before(ledger.entries, text)
+    proof may_end_at_a_reading(ledger.entries, text, ledger.readings().size)
     anchored(text, ledger, ledger.ends(), known, max_shift, 0s)
   } else {
     realigned(text, seam, ledger, known, max_shift, shift)
@@ -99,247 +96,6 @@ pub fn divide(
 
   parts.pair_steady(text, tentative)
   parts
-}
-
-// Divides a text in which the first old tokens have been found by their places. They stay in their
-// own readings. The words after them are looked for in the usual way, in the rest of the text.
-pub fn divide_placed(
-  placed: Placed,
-  from: Duration,
-  ledger: Ledger,
-  tentative: [Tentative],
-  max_shift: Duration,
-) -> Division {
-  proved require placed.seam <= placed.text.size and are_in_order(placed.places, placed.text.size)
-  spec waiting = tentative.map(each => each.token)
-  proved require are_places_of(ledger.readings() + waiting, placed.text, placed.places)
-  claim result.fits(placed.text, placed.seam, ledger.entries, tentative)
-  claim result.open() <= placed.seam
-    or takes_no_more(ledger.entries, waiting, placed.text, result.open())
-  claim placed.seam <= ledger.readings().size
-    or result.open() == ledger.readings().size
-    or is_any_back_in(ledger.entries, placed.text[placed.seam..])
-
-  spec size = ledger.readings().size
-  claim if placed.is_one_for_one(size + tentative.size, placed.seam) {
-    end_in_place(ledger.entries, tentative.size, placed.text, placed.seam, result.open())
-  }
-
-  claim every first in 0..placed.places.size {
-    if placed.is_one_for_one(size + tentative.size, first)
-        and has_words_in_place(ledger.entries, placed, first, from) {
-      result.open() <= placed.seam + placed.places.size - first
-    }
-  }
-
-  Placed { text, places, .. } = placed
-  ends = ends_by_places(placed, from, ledger, max_shift)
-  start = max(ends.last() else 0, (places.filter_map(place => place).last() else -1) + 1)
-  found = places[min(ledger.heard_size(), places.size)..]
-  rest = divide(
-    text[start..],
-    0,
-    false,
-    ledger.without_first(ends.size),
-    tentative[found.size..],
-    max_shift,
-  )
-
-  var parts = Division {
-    ends: ends + rest.ends.map(end => Size(start + end)),
-    partners: found + rest.partners.map(partner => partner.map(at => Size(start + at))),
-  }
-
-  proof rest_takes_no_more(ledger.entries, ends.size, waiting, found.size, text, start, rest.open())
-  prove if ends.size < ledger.entries.size and start > (ends.last() else 0) {
-    any was in ledger.readings() {
-      text[start - 1].is_like(was) or text[start - 1].is_in_time_of(was)
-    }
-  }
-
-  proof may_end_at_a_reading(ledger.entries, text, start)
-  prove takes_no_more(ledger.entries, waiting, text, parts.open())
-
-  spec found_ends = parts.ends
-  prove if placed.is_one_for_one(size + tentative.size, placed.seam) {
-    parts.open() >= size
-      and if ends_plainly(ledger.entries, size + tentative.size, text, size) {
-        parts.open() == size
-          and ends.size == ledger.entries.size
-          and end_as_before(ledger.entries, found_ends)
-      }
-  }
-
-  proof plain.uncorrected_have_one_each(ledger.entries)
-  prove every first in 0..places.size {
-    if placed.is_one_for_one(size + tentative.size, first)
-        and has_words_in_place(ledger.entries, placed, first, from) {
-      ends_plainly(ledger.entries, places.size, text, moved_up(size, placed.seam, first))
-        and found_ends.size == size
-        and ends.size == size
-        and every i, end in found_ends { end == moved_up(i + 1, placed.seam, first) }
-    }
-  }
-
-  // A token that has a place of its own is no stray. A word from before the window can't come after
-  // the tokens that haven't moved.
-  take_in_strays(
-    ledger.entries[..ends.size],
-    text,
-    edit parts.ends,
-    (entry, at) => entry.could_be(text[at], 0s, max_shift) and not places.has(at),
-    (entry, reading, at) => {
-      if entry.heard_from < from { return at < placed.steady_from }
-      entry.is_unreplaced(reading, text[at], text)
-    },
-  )
-  prove takes_no_more(ledger.entries, waiting, text, parts.open())
-  prove if placed.is_one_for_one(size + tentative.size, placed.seam) {
-    end_in_place(ledger.entries, tentative.size, text, placed.seam, parts.open())
-  }
-
-  prove every first in 0..places.size {
-    if placed.is_one_for_one(size + tentative.size, first)
-        and has_words_in_place(ledger.entries, placed, first, from) {
-      parts.open() <= placed.seam + places.size - first
-    }
-  }
-
-  ledger.keep_passed(text, placed.seam, edit parts.ends)
-  parts.pair_steady(text, tentative)
-  parts
-}
-
-// Where the readings end, up to the last word that has a place or starts before the window.
-fn ends_by_places(
-  placed: Placed,
-  from: Duration,
-  ledger: Ledger,
-  max_shift: Duration,
-) -> List<Size> {
-  proved require are_in_order(placed.places, placed.text.size)
-  spec readings = ledger.readings()
-  proved require are_places_of(readings, placed.text, placed.places.first_items(readings.size))
-  claim result.size <= ledger.entries.size and are_ends(result, placed.text.size)
-  claim result.size == ledger.entries.size or placed.places.size <= readings.size
-  claim every first in 0..placed.places.size {
-    if placed.is_one_for_one(placed.places.size, first) and readings.size <= placed.places.size {
-      (result.last() else 0) >= moved_up(readings.size, placed.seam, first)
-        and if ends_plainly(
-          ledger.entries,
-          placed.places.size,
-          placed.text,
-          moved_up(readings.size, placed.seam, first),
-        ) {
-          result.size == ledger.entries.size
-            and end_one_for_one(ledger.entries, result, placed.seam, first)
-        }
-    }
-  }
-
-  claim every limit: Duration {
-    if move_at_most(ledger.entries, placed.text, limit) {
-      may_end_at(ledger.entries, placed.text, result.last() else 0, limit)
-    }
-  }
-
-  Placed { text, places, .. } = placed
-
-  // Each reading ends with its partner or after it, and no later than its stop.
-  var partners = List<Size?>(), stops = List<Size>(), end: Size = 0, at: Size = 0
-  spec var lows = List<Size>()
-  for i, entry in ledger.entries {
-    invariant lows.size == i and (lows.last() else 0) == end and are_ends(lows, end)
-    invariant every k, low in lows {
-      k < stops.size
-        and low <= stops[k]
-        and (low == 0 or any j, partner in partners { j <= k and partner == low - 1 })
-    }
-
-    invariant every first in 0..places.size {
-      if placed.is_one_for_one(places.size, first) and readings.size <= places.size {
-        end == moved_up(at, placed.seam, first)
-          and end_one_for_one(ledger.entries, lows, placed.seam, first)
-          and if ends_plainly(
-            ledger.entries,
-            places.size,
-            text,
-            moved_up(readings.size, placed.seam, first),
-          ) {
-            stops == lows
-          }
-      }
-    }
-
-    invariant partners.size == i and end <= text.size and are_in_order(partners, end)
-    invariant every k in at..places.size {
-      if places[k] is some(later) { end <= later }
-    }
-
-    invariant at == readings_of(ledger.entries[..i]).size and stops.size == i
-    invariant every limit: Duration { may_end_at(ledger.entries, text, end, limit) }
-
-    is_inside = entry.heard_from >= from
-    if at == places.size and is_inside { break }
-
-    start = end
-    own = places[at..at + entry.reading.size]
-    at += own.size
-    prove every k, was in entry.reading { readings[at - own.size + k] == was }
-    if own.filter_map(place => place).last() is some(last) { end = last + 1 }
-
-    prove at == readings_of(ledger.entries[..i + 1]).size and at <= readings.size
-    prove every first in 0..places.size {
-      if placed.is_one_for_one(places.size, first) {
-        end == moved_up(at, placed.seam, first)
-          and if at < places.size { next_partner(places[at..]) == end }
-      }
-    } by {
-      places_follow_on(placed, first, at - own.size, at)
-    }
-
-    if next_partner(places[at..]) is some(stop) {
-      stops.push(stop)
-      if not text[start..end].any(each => each.is_like(entry.token))
-          and text[end..stop].find_where(each => {
-            if is_inside { each.is_like(entry.token) } else { entry.could_be(each, 0s, max_shift) }
-          }) is some(back) {
-        end += back + 1
-      }
-    } else {
-      // What follows the last place is new, unless it's in the time of a word that has changed.
-      is_as_before = end > start and entry.reading[own.size - 1].is_like(text[end - 1])
-      stops.push(if is_as_before { end } else { text.size })
-    }
-
-    partners.push(if end > start { some(end - 1) } else { none })
-    spec lows += [end]
-  }
-
-  size = partners.size
-  partners.grow_to(ledger.entries.size, none)
-  var ends = ledger.ends_in(text, placed.seam, partners, 0s), stop = text.size
-  ends.truncate(size)
-  spec widest = ends
-  for i in reverse 0..ends.size {
-    invariant ends.size == size
-      and are_ends(ends[..i], text.size)
-      and are_ends(ends[i..], text.size)
-    invariant stop <= text.size and every k in i..ends.size { stop <= ends[k] }
-
-    invariant (every k in i..size { lows[k] <= ends[k] <= stops[k] })
-      and every k in 0..i { lows[k] <= stop }
-    invariant if i < size {
-      ends[size - 1] == min(widest[size - 1], stops[size - 1])
-    } else {
-      stop == text.size
-    }
-
-    stop = min(stop, min(ends[i], stops[i]))
-    ends[i] = stop
-  }
-
-  ends
 }
 
 // Aligns the text, but holds to what's known of the readings without that.
@@ -381,7 +137,7 @@ fn realigned(
     return aligned
   }
 
-  proof may_end_as_before(entries, text)
+  proof may_end_at_a_reading(entries, text, size)
   stayed = anchored(text, ledger, ledger.ends(), tentative, max_shift, shift)
   Division { ..stayed, first_shift: aligned.first_shift }
 }
@@ -401,7 +157,7 @@ fn is_end_certain(ledger: Ledger, tentative: [Known], rest: [Token]) -> Bool {
 
 // An alignment weighs all the tokens against each other, so it can lose track of some that plainly
 // haven't changed. Whatever it found, those are paired with themselves.
-fn Division.pair_steady(edit self, text: [Token], tentative: [Tentative]) {
+pub fn Division.pair_steady(edit self, text: [Token], tentative: [Tentative]) {
   proved require @partners.size == tentative.size
     and are_in_order(@partners, text.size)
     and @open() <= text.size
@@ -484,7 +240,7 @@ fn as_before(text: [Token], seam: Size, ledger: Ledger, heard: [Token]) -> Divis
 
   claim every limit: Duration { may_end_at(ledger.entries, text, result.open(), limit) }
 
-  proof may_end_as_before(ledger.entries, text)
+  proof may_end_at_a_reading(ledger.entries, text, ledger.readings().size)
   ends = ledger.ends()
   open = ends.last() else 0
   Division {
@@ -662,21 +418,8 @@ pub spec fn takes_no_more(entries: [Entry], tentative: [Token], text: [Token], o
   }
 }
 
-// The readings have a reason to end where they did, if their last token is much as it was.
-proof fn may_end_as_before(entries: [Entry], text: [Token]) {
-  spec heard = readings_of(entries)
-  spec last = heard.size - 1
-
-  require heard.size <= text.size
-  require last < 0 or text[last].is_like(heard[last]) or text[last].is_in_time_of(heard[last])
-
-  claim every limit: Duration { may_end_at(entries, text, heard.size, limit) }
-
-  if last >= 0 { ledger.is_in_a_reading(entries, last) }
-}
-
-// So they have to end after any token that's much as one of theirs was.
-proof fn may_end_at_a_reading(entries: [Entry], text: [Token], end: Int) {
+// The readings have a reason to end after any token that's much as one of theirs was.
+pub proof fn may_end_at_a_reading(entries: [Entry], text: [Token], end: Int) {
   spec heard = readings_of(entries)
   claim every at, was in heard {
     if 0 < end <= text.size and (text[end - 1].is_like(was) or text[end - 1].is_in_time_of(was)) {
@@ -684,109 +427,5 @@ proof fn may_end_at_a_reading(entries: [Entry], text: [Token], end: Int) {
     }
   } by {
     ledger.is_in_a_reading(entries, at)
-  }
-}
-
-// A limit on what the later words take of the rest of a text is one for all the words and all of
-// it.
-proof fn rest_takes_no_more(
-  entries: [Entry],
-  first: Int,
-  tentative: [Token],
-  found: Int,
-  text: [Token],
-  start: Int,
-  open: Int,
-) {
-  require 0 <= first <= entries.size and 0 <= found <= tentative.size and 0 <= start <= text.size
-  claim if open > 0 and takes_no_more(entries[first..], tentative[found..], text[start..], open) {
-    takes_no_more(entries, tentative, text, start + open)
-  }
-}
-
-// The readings of a text that has their tokens in place lose none of those. Where their end is
-// plain, they take no later word either, unless it's one that was dropped or is back in its own
-// place.
-pub spec fn end_in_place(
-  entries: [Entry],
-  tentative_size: Int,
-  text: [Token],
-  seam: Int,
-  open: Int,
-) -> Bool {
-  size = readings_of(entries).size
-  if seam <= size {
-    size <= open <= text.size
-      and if ends_plainly(entries, size + tentative_size, text, size) {
-        open == size or is_any_stray_in(entries, text[size..])
-      }
-  }
-}
-
-// Whether something shows where the readings end, if that's at text[open] and the old text had
-// `size` tokens: a tentative token follows them, or their last is the same word as before, or the
-// last of all.
-pub spec fn ends_plainly(entries: [Entry], size: Int, text: [Token], open: Int) -> Bool {
-  readings_of(entries).size < size
-    or (entries.last() is some(last)
-      and last.reading.last() is some(was)
-      and 0 < open <= text.size
-      and (open == text.size or was.is_like(text[open - 1])))
-}
-
-// No correction stands, and the text has each committed word, but for those between the seam and
-// `first`, which started before the window.
-pub spec fn has_words_in_place(
-  entries: [Entry],
-  placed: Placed,
-  first: Int,
-  from: Duration,
-) -> Bool {
-  plain.are_uncorrected(entries) and every i, entry in entries {
-    if placed.seam <= i < first {
-      entry.heard_from < from
-    } else {
-      placed.text.get(moved_up(i + 1, placed.seam, first) - 1)?.text == entry.token.text
-    }
-  }
-}
-
-// Each of the first readings ends where it did, apart from the gap between the seam and `first`.
-spec fn end_one_for_one(entries: [Entry], ends: [Size], seam: Int, first: Int) -> Bool {
-  ends.size <= entries.size and every i, end in ends {
-    end == moved_up(readings_of(entries[..i + 1]).size, seam, first)
-  }
-}
-
-// Among places that are one for one, a stretch of old tokens ends after its last place, and at the
-// next one.
-proof fn places_follow_on(placed: Placed, first: Int, start: Int, end: Int) {
-  spec places = placed.places
-  spec seam = placed.seam
-
-  require 0 <= start <= end <= places.size
-
-  claim if placed.is_one_for_one(places.size, first) {
-    moved_up(end, seam, first)
-      == if places[start..end].filter_map(place => place).last() is some(last) {
-        last + 1
-      } else {
-        moved_up(start, seam, first)
-      }
-  }
-
-  claim if placed.is_one_for_one(places.size, first) and end < places.size {
-    next_partner(places[end..]) is some(next) and next == moved_up(end, seam, first)
-  }
-
-  if not placed.is_one_for_one(places.size, first) { return }
-  next = if end < seam { end } else { max(end, first) }
-  prove if end < places.size {
-    places[end..].find_where(each => each is not none) == next - end
-  }
-
-  last = if end > first { end - 1 } else { min(end, seam) - 1 }
-  if last >= start {
-    prove places[start..end] == places[start..last] + [places[last]] + places[last + 1..end]
   }
 }

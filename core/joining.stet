@@ -17,10 +17,10 @@
 // 4. That answer is thrown away if it would lose or repeat a passed token, or takes a far token for
 //    a cut word. The words that `from` has reached then go by places, and the rest by texts.
 
-import ./align { are_in_order }
 import ./cuts { Cuts, has_a_late_word }
 import ./division { Division, is_open_from, keeps_readings, takes_no_more }
 import ./ledger { Entry, Ledger, are_confirmed, is_any_back_in, readings_of, start_as_read }
+import ./placed_division { divide_placed, end_in_place }
 import ./places {
   Earlier, Placed, has_a_place_of, is_anywhere_in, is_any_overtaken, is_woven, stays_put,
 }
@@ -51,7 +51,7 @@ pub fn join(
 
   claim if result.window.way == :all_places
       and stays_put(was, result.window.seam, guess, window.from) {
-    division.end_in_place(
+    end_in_place(
       ledger.entries,
       tentative.size,
       result.text,
@@ -61,10 +61,8 @@ pub fn join(
   }
 
   // However a window's plainest guess is joined, the readings end before its new words.
-  claim if window.from > 0s
-      and start_as_read(ledger.entries)
-      and in_last_guess.size >= was.size
-      and in_last_guess.last() == true {
+  spec ends_with_last_guess = in_last_guess.size >= was.size and in_last_guess.last() == true
+  claim if window.from > 0s and start_as_read(ledger.entries) and ends_with_last_guess {
     every first in 0..was.size {
       if goes_on_plainly(ledger.entries, was, first, guess, window.from) {
         result.window.kept == [] and result.parts.open() <= result.window.seam + was.size - first
@@ -118,7 +116,8 @@ pub fn join(
     return by_places(window, ledger, tentative, placed, :all_places, max_shift)
   }
 
-  prove if in_last_guess.size >= was.size and in_last_guess.last() == true {
+  // A plain guess gets this far only if no word is cut, and texts then find the right seam.
+  prove if ends_with_last_guess {
     every first in 0..was.size {
       if goes_on_plainly(ledger.entries, was, first, guess, window.from) {
         not earlier.are_cut.has(true)
@@ -129,7 +128,7 @@ pub fn join(
   }
 
   joined = by_texts(window, ledger, tentative, heard, guess, max_shift)
-  prove if in_last_guess.size >= was.size and in_last_guess.last() == true {
+  prove if ends_with_last_guess {
     every first in 0..was.size {
       if goes_on_plainly(ledger.entries, was, first, guess, window.from) {
         joined.window.seam == first and joined.parts.open() == ledger.entries.size
@@ -199,15 +198,10 @@ fn by_places(
   way: Way,
   max_shift: Wait,
 ) -> Joined {
-  proved require placed.seam <= placed.text.size and are_in_order(placed.places, placed.text.size)
-  proved require places.are_places_of(
-    ledger.readings() + tentative.map(each => each.token),
-    placed.text,
-    placed.places,
-  )
+  proved require placed.is_of(ledger.readings() + tentative.map(each => each.token))
 
   window.join_at(placed.seam, placed.kept, way)
-  parts = division.divide_placed(placed, window.from, ledger, tentative, max_shift)
+  parts = divide_placed(placed, window.from, ledger, tentative, max_shift)
   Joined { window, text: placed.text, parts }
 }
 

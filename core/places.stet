@@ -5,6 +5,7 @@ import ./align { are_in_order }
 import ./anchor
 import ./cuts
 import ./ledger { Entry }
+import ./pairing { are_in_line, are_one_for_one, pair_up }
 import ./plain { has_window_unchanged }
 import ./token { Token, begins_with, have_same_texts, place_tolerance }
 import ./window { Window, is_taken_up, without }
@@ -281,44 +282,10 @@ fn Earlier.place(
   // No token after all those that haven't moved is an old one, unless it has that one's place.
   end = if partners.filter_map(partner => partner).last() is some(last) { last + 1 } else { near }
 
-  // 1. The same word in its own place, with the very same end. This parts equal cut words whose
-  //    ends are within 50 ms, and which the window has clipped to one start.
-  pair_up(edit partners, near, (at, i) => {
-    guess[i].end == heard[at].end and is_in_own_place(heard[at], guess[i], from)
-  })
-
-  prove every first in 0..heard.size {
-    if stays_put(heard, first, guess, from) {
-      is_in_place_of(heard[heard.size - 1], guess[heard.size - 1 - first], from)
-        and near >= heard.size - first
-        and are_in_line(partners, first)
-    }
-  }
-
-  // 2. The same word in its own place, either whole or heard from the start of the window.
-  pair_up(edit partners, near, (at, i) => is_in_own_place(heard[at], guess[i], from))
-
-  prove every first in 0..heard.size {
-    if stays_put(heard, first, guess, from) {
-      near >= heard.size - first
-        and are_in_line(partners, first)
-        and every at in first..heard.size {
-          if is_in_own_place(heard[at], guess[at - first], from) { partners[at] is not none }
-        }
-    }
-  }
-
-  // 3. A respelling that has kept both of the old token's ends.
-  pair_up(edit partners, near, (at, i) => guess[i].has_place_of(heard[at]))
-  prove @are_in_place(partners, guess)
-
-  prove every first in 0..heard.size {
-    if stays_put(heard, first, guess, from) { are_one_for_one(partners, first) }
-  }
-
+  @pair_by_place(edit partners, guess, near)
   steady_from = partners.filter_map(partner => partner).first() else guess.size
   prove every first in 0..heard.size {
-    if stays_put(heard, first, guess, from) { steady_from == 0 }
+    if stays_put(heard, first, guess, from) { near >= heard.size - first and steady_from == 0 }
   }
 
   // 4. The same word, or the one that it corrected, with a new span in its old time.
@@ -339,6 +306,47 @@ fn Earlier.place(
   // 6. A respelling with a new span in the old token's time, which is the weakest sign.
   pair_up(edit partners, end, (at, i) => at < size and is_respelling(heard[..=at], guess[i], from))
   @weave(partners[..size], guess, steady_from)
+}
+
+// The first three passes, over the first `near` tokens of the guess. They find those that have kept
+// their places.
+fn Earlier.pair_by_place(self, edit partners: List<Size?>, guess: [Token], near: Size) {
+  proved require @are_in_place(partners, guess) and near <= guess.size
+  claim @are_in_place(partners, guess)
+  claim every at, was in @heard {
+    if near > 0
+        and guess[0].has_place_of(was)
+        and not is_taken_up_later(@heard, at, guess, @window.from) {
+      any k in 0..=at { partners[k] is not none }
+    }
+  }
+
+  claim every first in 0..@heard.size {
+    if stays_put(@heard, first, guess, @window.from) and near >= @heard.size - first {
+      are_one_for_one(partners, first)
+    }
+  }
+
+  (heard, from) = (@heard, @window.from)
+
+  // 1. The same word in its own place, with the very same end. This parts equal cut words whose
+  //    ends are within 50 ms, and which the window has clipped to one start.
+  pair_up(edit partners, near, (at, i) => {
+    guess[i].end == heard[at].end and is_in_own_place(heard[at], guess[i], from)
+  })
+
+  // 2. The same word in its own place, either whole or heard from the start of the window.
+  pair_up(edit partners, near, (at, i) => is_in_own_place(heard[at], guess[i], from))
+  prove every first in 0..heard.size {
+    if stays_put(heard, first, guess, from) and near >= heard.size - first {
+      are_in_line(partners, first) and every at in first..heard.size {
+        partners[at] is not none or guess[at - first].has_place_of(heard[at])
+      }
+    }
+  }
+
+  // 3. A respelling that has kept both of the old token's ends.
+  pair_up(edit partners, near, (at, i) => guess[i].has_place_of(heard[at]))
 }
 
 // Whether heard[at] is in the reading of a word that's like this token.
@@ -414,106 +422,6 @@ fn Earlier.weave(self, partners: [Size?], guess: [Token], steady_from: Size) -> 
   Placed { text, seam, kept, places, steady_from: seam + steady_from }
 }
 
-// Pairs each token of the guess that has no partner with the first old one that matches it, among
-// those that keep the pairs in order.
-fn pair_up(edit partners: List<Size?>, guess_size: Size, matches: pure fn(Size, Size) -> Bool) {
-  claim partners.size == (old partners).size and every at, partner in partners {
-    partner == (old partners)[at]
-      or ((old partners)[at] is none and partner is some(i) and i < guess_size and matches(at, i))
-  }
-
-  // The guess's first token gets the first match that it can.
-  claim every at in 0..partners.size {
-    if guess_size > 0 and matches(at, 0) {
-      any k, partner in partners { partner is not none and (k <= at or (old partners)[k] == 0) }
-    }
-  }
-
-  // If each token can only match the old one that's `first` further on, then it does, and once they
-  // all have, nothing is left to pair.
-  claim every first in 0..partners.size {
-    if are_in_line(old partners, first)
-        and (every at in 0..partners.size {
-          every i in 0..guess_size {
-            if matches(at, i) { at == first + i }
-          }
-        }) {
-      every at in first..min(partners.size, first + guess_size) {
-        if matches(at, at - first) { partners[at] == at - first }
-      }
-    }
-  }
-
-  claim every first in 0..partners.size {
-    if are_one_for_one(old partners, first) { partners == old partners }
-  }
-
-  var start: Size = 0, stop = next_paired(partners, 0)
-  for i in 0..guess_size {
-    invariant start <= stop <= partners.size and every at in start..stop { partners[at] is none }
-    invariant stop == partners.size or partners[stop] is not none
-    invariant if i == 0 {
-      start == 0 and partners == old partners
-    } else {
-      every at in 0..partners.size {
-        if matches(at, 0) {
-          any k, partner in partners { partner is not none and (k <= at or (old partners)[k] == 0) }
-        }
-      }
-    }
-
-    invariant every first in 0..partners.size {
-      if are_in_line(old partners, first)
-          and (every at in 0..partners.size {
-            every k in 0..guess_size {
-              if matches(at, k) { at == first + k }
-            }
-          }) {
-        are_in_line(partners, first)
-          and start <= first + i <= max(stop, if stop == partners.size { first + i } else { 0 })
-          and every at in first..min(partners.size, first + i) {
-            if matches(at, at - first) { partners[at] == at - first }
-          }
-      }
-    }
-
-    invariant every first in 0..partners.size {
-      if are_one_for_one(old partners, first) {
-        partners == old partners
-          and stop == min(first + i, partners.size)
-          and (i == 0 or start == stop)
-      }
-    }
-
-    if stop < partners.size and partners[stop] == i {
-      start = stop + 1
-      stop = next_paired(partners, start)
-      continue
-    }
-
-    spec was = partners
-    spec lowest = start
-    for at in start..stop {
-      invariant partners == was and start == lowest and every k in lowest..at { not matches(k, i) }
-
-      if matches(at, i) {
-        partners[at] = i
-        start = at + 1
-        break
-      }
-    }
-
-    prove every at in lowest..stop {
-      if matches(at, i) and every k in lowest..at { not matches(k, i) } { partners[at] == i }
-    }
-  }
-}
-
-fn next_paired(partners: [Size?], start: Size) -> Size {
-  start
-    + (partners[start..].find_where(partner => partner is not none) else (partners.size - start))
-}
-
 // Whether it's the same word, and has the same place as far as the window shows.
 fn is_in_own_place(was: Token, token: Token, from: Duration) -> Bool {
   (max(token.start, from) - max(was.start, from)).abs() <= place_tolerance
@@ -560,10 +468,12 @@ pub spec fn is_woven(
 }
 
 pub spec fn Placed.is_woven_of(self, heard: [Token], guess: [Token]) -> Bool {
-  is_woven(@text, @seam, @kept, heard, guess)
-    and @places.size <= heard.size
-    and are_in_order(@places, @text.size)
-    and are_places_of(heard, @text, @places)
+  is_woven(@text, @seam, @kept, heard, guess) and @is_of(heard)
+}
+
+// The places are in order, and are those of the old text's tokens.
+pub spec fn Placed.is_of(self, heard: [Token]) -> Bool {
+  @seam <= @text.size and are_in_order(@places, @text.size) and are_places_of(heard, @text, @places)
 }
 
 // Each place has the same word as its old token, or a token in that one's time.
@@ -676,16 +586,4 @@ spec fn are_moved_up(places: [Size?], seam: Int, first: Int) -> Bool {
 // Where a stretch that ended at this position then ends.
 pub spec fn moved_up(end: Int, seam: Int, first: Int) -> Int {
   if end <= seam { end } else { seam + max(end - first, 0) }
-}
-
-// Each partner is `first` before its old token.
-spec fn are_in_line(partners: [Size?], first: Int) -> Bool {
-  every at, partner in partners {
-    if partner is some(i) { at == first + i }
-  }
-}
-
-spec fn are_one_for_one(partners: [Size?], first: Int) -> Bool {
-  are_in_line(partners, first)
-    and every at in max(first, 0)..partners.size { partners[at] is not none }
 }

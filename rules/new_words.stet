@@ -60,7 +60,7 @@ spec fn Call.ends_readings_in_place(self, after: Settler, update: Update) -> Boo
   heard = ledger.readings_of(entries) + @before.tentative.map(each => each.token)
   if after.window.way == :all_places
       and places.stays_put(heard, after.window.seam, @tokens, @guess.from) {
-    division.end_in_place(
+    placed_division.end_in_place(
       entries,
       @before.tentative.size,
       after.spelled(),
