@@ -1,32 +1,7 @@
-// The steps that `offer` and `tick` take. Each claims what the rules in rules/ need of
-// it.
+// The steps that `offer` takes, in order, of which `tick` takes only `release`. Each claims what
+// the rules in rules/ need of it.
 
 part of settled
-
-// The latest guess, together with what's still remembered from before its window.
-fn Settler.heard(self) -> List<Token> { @ledger.heard() + @tentative.map(each => each.token) }
-
-// How many tokens at the front of the guess are left out, once its closing has been done.
-fn Settler.stale_size(self, guess: Guess) -> Size {
-  Guess { tokens, from, .. } = guess
-  scraps.left_out(tokens, from, @window.closed_until, @cuts, @ledger, @tentative, @policy.max_shift)
-}
-
-fn Settler.note_cuts(edit self, left_out: [Token]) {
-  proved require @window.from > 0s
-  claim @window == Window { ..old @window, reached_words: @window.reached_words }
-  claim if has_no_scrap(left_out, @window.from) { @window == old @window }
-
-  from = @window.from
-  @cuts.note(@ledger, @tentative, from)
-  @cuts.scraps = left_out.filter(each => each.start >= from)
-
-  // A word that was first heard across `from` hasn't been reached, and would go with its scraps.
-  if @cuts.scraps.filter_map(each => scraps.word_of(each, @cuts, @ledger, @tentative, from)).max()
-      is some(last) {
-    @window.reached_words = max(@window.reached_words, last + 1)
-  }
-}
 
 // Moves the window to where the guess starts, closing and forgetting the words that this leaves
 // behind. Returns how many tokens at the front of the guess are left out.
@@ -112,6 +87,29 @@ fn Settler.close(edit self, guess: Guess) {
   size = @ledger.heard_size()
   @ledger.forget_first(closing.count)
   @window.close(@ledger, size - @ledger.heard_size(), guess.from)
+}
+
+// How many tokens at the front of the guess are left out, once its closing has been done.
+fn Settler.stale_size(self, guess: Guess) -> Size {
+  Guess { tokens, from, .. } = guess
+  scraps.left_out(tokens, from, @window.closed_until, @cuts, @ledger, @tentative, @policy.max_shift)
+}
+
+// Remembers which words the window has cut, and the scraps that this guess had of them.
+fn Settler.note_cuts(edit self, left_out: [Token]) {
+  proved require @window.from > 0s
+  claim @window == Window { ..old @window, reached_words: @window.reached_words }
+  claim if has_no_scrap(left_out, @window.from) { @window == old @window }
+
+  from = @window.from
+  @cuts.note(@ledger, @tentative, from)
+  @cuts.scraps = left_out.filter(each => each.start >= from)
+
+  // A word that was first heard across `from` hasn't been reached, and would go with its scraps.
+  if @cuts.scraps.filter_map(each => scraps.word_of(each, @cuts, @ledger, @tentative, from)).max()
+      is some(last) {
+    @window.reached_words = max(@window.reached_words, last + 1)
+  }
 }
 
 // Makes a guess the latest one: its beginning stands for what's committed, and the rest is
@@ -268,3 +266,6 @@ fn Settler.release(edit self, occasion: Occasion) -> Update {
   @last_call_at = occasion.now
   Update { committed, tentative: @tentative, corrections, held: @holding.held() }
 }
+
+// The latest guess, together with what's still remembered from before its window.
+fn Settler.heard(self) -> List<Token> { @ledger.heard() + @tentative.map(each => each.token) }

@@ -49,6 +49,7 @@ pub fn find_partners(
   claim result.size == known.size and are_in_order(result, guess.size)
   claim are_alike(known, guess, result)
 
+  if known.is_empty() { return [] }
   var losses = max(known.size - guess.size, 0) + 2
   loop {
     decreases max(known.size - losses, 0)

@@ -93,7 +93,8 @@ fn Window.advance(
   // A token that the start cuts in two goes with its larger part.
   while @behind < heard.size and heard[@behind].middle() <= from { @behind += 1 }
 
-  // If the guess has moved back, so have the tokens before it.
+  // If the guess has moved back, so have the tokens before it. A new segment has none.
+  if heard.is_empty() { return }
   first = guess.first() else return
   shift = shift_at(@behind, heard, guess, max_shift)
   while heard.get(@behind) is some(next)
