@@ -27,11 +27,8 @@ README.md defines their terms, and its limits give the cases where the program f
 - The order of a guess's list is the order of its tokens, and their times needn't be sorted. A committed token has the times of the guess that last had it, so they may overlap those of the token before it.
 - Any change to a token's text, even a capital or a comma, starts its agreement again, or is a correction if it's committed. A change to its times or its boundary mark is neither.
 - An empty guess deletes all that it covers: the tentative tokens go, and the committed ones get empty readings.
-- A word that's inserted among committed ones arrives in a correction, and is never committed.
-- If several reasons apply, agreement is given first, and then a final guess.
 
 **Comparing tokens**
-- Capitals and punctuation are ignored when deciding whether two tokens are the same word.
 - Two spellings are close if the letters that they share at their beginnings and ends are more than half of the longer one.
 - A token is in a word's time if either one's middle is within the other's span, or their spans are the same to within 50 ms. A neighbor that only overlaps it a little isn't.
 - A word has moved only as far as both of its ends have. One that takes in a pause hasn't moved.
@@ -52,8 +49,6 @@ README.md defines their terms, and its limits give the cases where the program f
 - A new token that a guess lists before one that it hears again stays before that one, and so before any passed tokens that follow it.
 
 **Cut words and their scraps**
-- A cut word that comes back more than `max_shift` after its end, without its next word, is new even if the word before it has come along.
-- A word that was first heard across `from`, which hasn't moved since, is deleted by a guess that has nothing of it. Once a guess has had a scrap of it, it's kept like any cut word.
 - For whether a guess has moved, a cut word that was heard from the window's start needn't come again. A word that ends at about `from` counts as cut, if a guess of that window begins with it.
 - A cut word that's listed after the words that haven't moved is still known by its own place. So a new token that has just the span that the window leaves of it is taken for it, if the guess lacks it.
 - For scraps, a word's start is the earliest that `from` has passed. So a word is cut by a window that moves in steps of under 50 ms, and it stays cut wherever it's heard later, and if it's respelled in its own time.

@@ -1,30 +1,118 @@
 # settled
-A Stet package for output that keeps being revised, such as live captions or handwriting recognition. You pass in each guess, as tokens with time spans. You get back the tokens that have settled, the tentative remainder, and corrections where a guess disagrees with what was already released.
+A speech or handwriting recognizer keeps revising its latest output, which makes that output hard to read or act on. This Stet package takes each new guess and tells you which words have settled. You can show those for good, and show the rest as tentative. If the recognizer later changes its mind about a settled word, you get a separate correction, which you can apply or ignore.
 
-Add it with `stet add PATH/TO/THIS/FOLDER local/settled`.
+## Getting started
+Add the package to your program with `stet add PATH/TO/THIS/FOLDER local/settled`. Make one `Settler` for each stream, and give every guess to its `offer`, along with the current time. Call `tick` while no guess comes. Both return an update.
 
 ```stet
-import local/settled { Guess, Policy, Settler, Token }
+import local/settled { Guess, Policy, Settler, Token, Update }
 
-fn word(text: Str, start: Duration) -> Token { Token { text, start, end: start + 300ms } }
+// Each word of the line lasts 300 ms.
+fn words(line: Str) -> List<Token> {
+  texts = line.words().list()
+  List.filled_by(texts.size, i => Token { text: texts[i], start: 300ms * i, end: 300ms * (i + 1) })
+}
+
+fn show(update: Update) {
+  for each in update.corrections {
+    reading = each.reading.map(token => token.text).join(" ")
+    Console.print("correct word {each.index} to {reading}")
+  }
+
+  for each in update.committed { Console.print("commit {each.token.text} ({each.reason})") }
+  for each in update.tentative { Console.print("maybe {each.token.text}") }
+}
 
 fn main() {
   var settler = Settler.new(Policy { guesses: 2, min_age: 200ms, max_delay: 3s })
-  _ = settler.offer(Guess { from: 0s, tokens: [word("the", 0s), word("cap", 300ms)] }, 600ms)
-
-  tokens: List<Token> = [word("the", 50ms), word("cat", 350ms)]
-  update = settler.offer(Guess { from: 0s, tokens }, 900ms)
-  for each in update.committed { Console.print("{each.token.text}: {each.reason}") }  // the: agreement
-  for each in update.tentative { Console.print("{each.token.text}?") }  // cat?
+  show(settler.offer(Guess { from: 0s, tokens: words("the cap") }, 600ms))
+  show(settler.offer(Guess { from: 0s, tokens: words("the cat") }, 900ms))
 
   // While no guess comes, tick regularly.
-  for each in settler.tick(4s).committed { Console.print("{each.token.text}: {each.reason}") }  // cat: max_delay
+  show(settler.tick(4s))
+  show(settler.offer(Guess { from: 0s, tokens: words("a cat sat"), is_final: true }, 4200ms))
 }
 ```
 
-demo/main.stet is a longer example, with corrections.
+This prints:
 
-## Using it
+```
+maybe the
+maybe cap
+commit the (agreement)
+maybe cat
+commit cat (max_delay)
+correct word 0 to a
+commit sat (final_guess)
+```
+
+"the" commits because two guesses agree on it, "cat" because it has waited long enough, and "sat" because the last guess is final. To try it from this folder, run `stet run demo/first/main.stet`. demo/main.stet is a longer example.
+
+Every time counts from the start of the input, since the package reads no clock. If your recognizer works in segments or slides a window along, set each guess's `from` to the time where it starts, as [the rules](#guesses-and-updates) explain.
+
+## What you can rely on
+The compiler proves these things for every call that returns:
+- A committed word is never withdrawn, and never changes its text or its number.
+- Words commit in order, so none gets ahead of an earlier tentative word.
+- A word commits only for a true reason, which is agreement, a final guess or its maximum delay. It isn't kept waiting once the rules allow its release.
+- With its corrections and the tentative words, the text holds the whole of the latest guess. Only tokens at the front of a segment's or a window's guess can be left out.
+- No correction is lost while it waits to settle.
+- If a guess from 0s begins with the committed words, spelled the same, just the rest of it is new, whatever its times.
+- If no correction stands, and a window's guess has the last one's words from inside the window (at least one) unchanged and then only later words, those later words are committed or tentative. That's for words that don't overlap and last at least 110 ms. That none of the earlier ones has been forgotten or left out by then is only tested.
+
+**It isn't proved that no word is ever repeated or lost.** That depends on telling which token of a new guess is which earlier word. Beyond plain cases such as the last two, that is only tested, with examples and with made-up recognizers whose true input is known. Sometimes it can only be a guess, and [the limits](#limits) give the known cases where it goes wrong. It's also only tested that holding corrections and `final_until` change nothing but what they should.
+
+The rest of this page is for reference. It has [the limits](#limits), [the exact rules](#the-exact-rules), [exactly what's proved](#exactly-whats-proved), [what's only tested](#whats-only-tested) and [a map of the code](#the-code).
+
+## Limits
+These use the terms of [the exact rules](#the-exact-rules). In doubt, the package takes a repeat to be worse than a loss, so most of its mistakes put new words into a correction. tests/limits.tests has examples of many of these.
+
+### A word can be lost
+- A word that's really said twice, on both sides of a new `from`, is released once, unless the first was closed or the guess also has a word of the last one from inside the window.
+- More generally, if no `final_until` or final guess has closed them, the words just before `from` can be taken for new ones just after it. After "well I think", the window "I know you" commits only "you", and corrects "think" to "know".
+- If a window's first word is respelled as the word before it, a tentative word can be lost. With "dial two ten" committed and "ten" tentative, the window "two ten ten" from the first "ten" commits one "ten" and corrects nothing.
+- A word that's given too late an end makes scraps of the words that follow it. If "you" is said to end at 30 s, windows that start inside that span release nothing that ends by then.
+- If `from` cuts a word that took in a pause, the next word can replace it. That's a correction if the cut word was committed, and a tentative one is lost.
+- A word that was first heard across `from` is deleted if a guess drops it while `from` stays, unless a guess has had a scrap of it.
+- A word just inside a window is deleted if the guess lacks it and mishears the next.
+- Signs and decimal points are ignored like other punctuation. So "15" can be taken for "1.5", "5" for "-5", "C#" for "C++" and one emoji for another, and the earlier word is then lost or corrected.
+
+### A new word can arrive only in a correction
+You won't see these words if you ignore corrections.
+- A word that's inserted among committed ones is never committed. That includes a word that misses one guess while the next one commits, as when "please call me back" is released as "please call back".
+- If a committed word is dropped, or is replaced and no word after it keeps its place, a later word with its text can be taken for it. The words up to that one then arrive as a correction. A close spelling in the word's own place, such as "two" for "to", prevents that, unless the old spelling comes right next.
+- Joining committed words can do the same, even if a tentative word keeps its place. When "dial one two" and a tentative "one" become "dial 12 one six one", only the last "one" commits.
+- If a word committed with too late an end, and is then dropped or respelled, new words in that old span go into its correction. That's so even if a guess had put its end right.
+- A recognizer that times only whole phrases isn't well supported. If all the words share one span, "call Anne at noon" after "call Ann" commits nothing, and corrects "Ann" to "Anne at noon".
+
+### A word can be released twice
+- A window's first word can be released in both spellings, if it's respelled as the word after it. A tentative "hat that" that becomes "that that works" commits as "hat that that works".
+- A respelled word can be released again if its middle is in neither the span that it committed with nor the one where it was last heard, as when "recog" grows into "recognize". Give an unfinished word `is_boundary: false`.
+- Equal words that really move into each other's places can look as if they had stayed, and one can be released again. That happens where `from` cuts a word, or if the guess also revises committed words.
+- A word that moves by more than `max_shift` while the words around it change too can look new, as when many words are inserted before it. A move of the whole guess doesn't count toward that, if it shows in a word that comes only once and keeps its position in the list.
+- A word that has moved into a window can look new, if the guess has a new word before it.
+- A closed word of no length that comes again at the same time is new, since it isn't before its own end.
+
+### Other mistakes
+- Scraps aren't left out of a guess whose other words show that it has moved, so one can be released or replace its word. If times wander, a last sliver can also start after its word was last heard to end, and is then a new word.
+- A tentative word that stays in its place can lose its record to a later equal one. After "five six", the guess "nine six five six" starts the first "six" again, and gives the last two words two guesses each.
+- If corrections are held, the text that's shown can lag behind new words. So "twenty" may still show after "$25" has replaced it, and both are then in the caption until the correction is released.
+
+### How often it goes wrong
+The tests count the errors on fixed runs, and fail if a count changes. The tables are at the ends of tests/recognizer.tests and tests/moved_digits.tests.
+- A recognizer that mishears 15% of the words in every guess, and drops 15%, has 2 or 3 in 100 dictated digits released again or out of turn, and up to 5 in 100 of "yes" and "no". With words that are all different and also move, it's about 1 in 4,000.
+- If that recognizer's words commit early, by `final_until` or a short `max_delay`, one can be released again in another spelling even though they're all different and stay in place. In a trial of 160,000 words that happened once. The remembered spans drift in a run of mistakes, and the tests have one such run.
+- One guess that changes a digit to another and also moves, in a dictation with only three different digits, gets 0.3 to 1.2 words wrong on average.
+- In a window whose guesses move later by up to 400 ms, a word that `from` seems not to have passed can look deleted. About 1 word in 11 then goes missing from the corrected text, or 1 in 7 digits, or over 1 in 4 of "yes" and "no", though at most about 3 in 100 are lost from what's released.
+
+### Time and memory
+Committed tokens are forgotten once `from` has passed them, and a held correction once it's released. A guess of 30 words takes 10 to 30 µs. bench/main.stet measures that, and all of these but the last:
+- With `from` at 0s nothing is forgotten, and the cost is the length times the number of disagreements. For an hour of speech, a guess takes up to 15 ms with a few, 0.3 s with 1 word in 20, and 1.5 s and 150 MB if every word differs.
+- A token that reaches into the window keeps all later ones from being forgotten. If it spans an hour of them, a guess can take 4 s.
+- The costs for an hour don't hold after an empty guess has deleted every word. A guess of 12,000 different words then took 87 s.
+
+## The exact rules
+### Guesses and updates
 Every time is a Duration **from the start of the input**, including the `now` that you pass to `offer` and `tick`. The package reads no clock. If you process a recording, let `now` be how much of it has been heard.
 
 **A guess** has its tokens in order, `is_final`, an optional `final_until` ([below](#a-guess-thats-final-up-to-a-time)), and `from`, which is the time where it starts to cover the input.
@@ -37,7 +125,7 @@ Every time is a Duration **from the start of the input**, including the `now` th
 
 A final guess doesn't start a new sequence by itself. If you leave `from` at 0s for the last two, the earlier words look deleted, and new ones may be mistaken for them.
 
-**A token** commits when it has a reason, and all the tokens before it have one too.
+**A token** commits when it has a reason, and all the tokens before it have one too. It's given the first that applies. The policy's defaults are in parentheses.
 
 | Reason | When |
 |-|-|
@@ -55,19 +143,22 @@ A final guess doesn't start a new sequence by itself. If you leave `from` at 0s 
 
 **Refusals.** A call fails, and changes nothing, if `now` or `from` goes back, or a token ends before it starts or before `from`. That goes by the guess as you gave it, including any tokens that would be left out.
 
+### Which token is which
+Tokens are recognized mainly by their text and order, so a whole guess can move by any amount. Capitals and punctuation are ignored in deciding whether two tokens are the same word. Words that `from` has passed can come back from further than `policy.max_shift` (500 ms) only with the next word, and only while they're remembered. Where neither that nor the rules below decide, a word that's within `max_shift` of a committed one that the guess lacks is taken to be that word.
+
 **A respelled word.** If a guess respells a committed word where it stands, and still has the tentative words with the same texts and times (give or take 50 ms), that's a correction of that word alone. The tentative words keep their records and commit in their turn, even if a later word has the old spelling. But a guess that begins with all the committed texts is taken at its word. A guess that only respells a committed word, in the span where it was last heard, releases no word for it, however that span has changed since it committed.
 
 **A new segment.** If the next guess after a final one has a later `from`, which is at or after the end of every committed word as it was last heard, the earlier words are closed. No token of that guess or a later one is taken for a closed word, and no closed word is corrected again. So segments that each end in a final guess, and don't overlap, release just the words that each would release alone.
 
-A segment often begins by hearing the last closed word again. So the guess that closes words, and every later one, is taken as if it lacked the tokens at its front whose middles are before the latest end of a closed word, whatever their texts. A closed word of no length that comes again at the same time isn't before its own end, so it's new.
+A segment often begins by hearing the last closed word again. So the guess that closes words, and every later one, is taken as if it lacked the tokens at its front whose middles are before the latest end of a closed word, whatever their texts.
 
 **A window from `final_until`.** Words are also closed if the next guess after one with `final_until` has a later `from` that's at or after that time ([below](#a-guess-thats-final-up-to-a-time)).
 
 **A word that the window cuts.** When `from` moves past the start of a word, and the guess has neither that word nor anything in its time, the word is kept. A committed one keeps its reading. A tentative one gains no guess, and commits in its turn. If the guess has the word again, or another spelling that covers most of it and isn't a scrap, that takes its place.
 
-Times can't always tell a cut word from an equal one, so two rules decide, ahead of those under "Moved, or said again?".
-- If the last guess had words that start at or after this `from`, and this guess has them all, in order, with the same texts and times (give or take 50 ms), it hasn't moved. Those tokens are those words, and no token after them is the cut word or an earlier one. **The limit is that equal words which really moved into each other's places may be released again.**
-- A token that starts more than `max_shift` after the cut word's end is that word only if it comes back with the next one.
+Times can't always tell a cut word from an equal one, so two rules decide, ahead of all the others.
+- If the last guess had words that start at or after this `from`, and this guess has them all, in order, with the same texts and times (give or take 50 ms), it hasn't moved. Those tokens are those words, and no token after them is the cut word or an earlier one.
+- A token that starts more than `max_shift` after the cut word's end is that word only if it comes back with the next one. Otherwise it's new, even if the word before it has come along.
 
 So if your recognizer is never wrong, and each window has a whole word of the last guess, you get every word once and in order, wherever the window starts.
 
@@ -79,20 +170,9 @@ So if your recognizer is never wrong, and each window has a whole word of the la
 - It's not that word again, nor another remembered word within `max_shift`.
 - Only scraps come before it in the guess.
 
-The limit is that scraps aren't left out of a guess whose other words show that it has moved by more than 50 ms. There one can be released, or replace its word. The guess has moved if a would-be scrap is followed by a remembered word from inside the window, and no later token is a remembered word within 50 ms of where it was. And if times wander, a last sliver can start after its word was last heard to end, and is then a new word.
+Scraps aren't left out of a guess that has moved. It has if a would-be scrap is followed by a remembered word from inside the window, and no later token is a remembered word within 50 ms of where it was.
 
-**Moved, or said again?** Tokens are recognized mainly by their text and order, so a whole guess can move by any amount. Words that `from` has passed can come back from further than `max_shift` only with the next word, and only while they're remembered. Where neither that nor the rules above decide, it remains a guess: a word that's within `policy.max_shift` (500 ms) of a committed one that the guess lacks is taken to be that word. A repeat is taken to be worse than a loss, so in doubt, new words may go into a correction.
-- A word that's really said twice, on both sides of a new `from`, is released once unless the first was closed, or the guess also has a word of the last one from inside the window.
-- If a committed word is dropped, or is replaced and no word after it keeps its place, a later word with its text can be taken for it. The words up to that one then arrive as a correction. A close spelling in the word's own place, such as "two" for "to", prevents that, unless the old spelling comes right next.
-- If a guess revises committed words and also moves equal words into each other's places, they can look as if they had stayed, and one can be released again.
-- A word that moves by more than `max_shift` while the words around it change too can look new and be released again, as when many words are inserted before it. A move of the whole guess doesn't count toward that, if it shows in a word that comes only once and keeps its position in the list.
-- A word that's respelled can be released again if its middle is in neither the span that it committed with nor the one where it was last heard, as when "recog" grows into "recognize". Give an unfinished word `is_boundary: false`.
-- So can a word that has moved into a window, if the guess has a new word before it.
-- A word just inside a window is deleted if the guess lacks it and mishears the next.
-
-**Cost.** Committed tokens are forgotten once `from` has passed them, and a held correction once it's released. A guess of 30 words takes 10 to 30 µs. With `from` at 0s nothing is forgotten, and the cost is the length times the number of disagreements: for an hour of speech, up to 15 ms with a few, 0.3 s with 1 word in 20, and 1.5 s and 150 MB if every word differs. A token that reaches into the window keeps all later ones from being forgotten, and if it spans an hour of them, a guess can take 4 s. bench/main.stet measures these.
-
-## Holding corrections
+### Holding corrections
 By default each correction is sent at once, so corrected captions flicker as much as the recognizer does. Raise `correction_guesses` or `correction_age` to hold each one until it has settled. This is demo/held/main.stet:
 
 ```stet
@@ -144,9 +224,9 @@ A committed word *shows* the reading of its last released correction, or else it
 
 A held correction keeps its record and its links however far `from` passes its word. Nothing is held after a final guess.
 
-**The limit is that shown text can lag behind new words.** Everything else goes by the latest readings, whatever is shown, and new words don't wait for corrections. So "twenty" may still show after "$25" has replaced it, and both are then in the caption until the correction is released.
+Everything else goes by the latest readings, whatever is shown, and new words don't wait for corrections.
 
-## A guess that's final up to a time
+### A guess that's final up to a time
 If the recognizer says that the first part of a guess is final, pass the whole guess, with the time where that part ends as `final_until`.
 
 ```stet
@@ -166,10 +246,8 @@ Each is given `:agreement` if it has that, and otherwise `:final_guess`. What en
 
 **Closing.** If the next guess has a later `from` that's at or after `final_until`, the committed words that end by it, as last heard, are closed, up to the first that doesn't. They're treated like the words before a new segment, except that a correction that's already held for one is still released in its turn. Later words keep their records, and can still be corrected. So can the words that `final_until` committed, until they're closed.
 
-## What's proved
-**It isn't proved that no word is ever repeated or lost.** That depends on telling which token of a new guess is which earlier word, and on where a window's guess joins the earlier words. Both are proved only in the cases below. REVIEWS.md has guesses that still lose one: bug 3 of its first review, and bugs 2 and 4 of its second.
-
-The rules hold for every call that returns. The claims are on `offer` and `tick` in settled.stet, and in proved.stet. They use these terms:
+## Exactly what's proved
+These hold for every call that returns. The claims are listed on `offer` and `tick` in settled.stet and spelled out in rules/, and one more is in proved.stet. They use these terms:
 - *The guess* is the one that you gave, without the tokens that are left out of it.
 - *The text* is the latest readings of the committed words, held or not, followed by the tentative tokens. Forgotten words aren't part of it.
 - A token is *open* if the update gives it as committed or tentative. The rest of the text is in the readings of earlier words.
@@ -207,7 +285,7 @@ The rules hold for every call that returns. The claims are on `offer` and `tick`
   - is joined by places, and anywhere has a token in its time, or the same word within `max_shift` or with the same end.
 - A reading that stays from before the window loses no token. A tentative token that stays is still open, unless the text after it has a committed word that was missing from its own reading.
 - If a guess is joined by texts, and the text begins with the words of the readings, at any times, those tokens aren't released as new words. The exception is a guess that begins with all the committed texts that aren't closed.
-- If a guess begins with an unchanged token of the last one, the old copy doesn't stay as well. That's for a token that lasts some time, is mostly inside the window and wasn't passed by an earlier one, in a guess that's joined by texts and closes nothing.
+- If a guess begins with an unchanged token of the last one, the old copy doesn't stay as well. That's for a token that lasts some time, is mostly inside the window and wasn't passed by an earlier one, in a guess that closes nothing. If the guess is joined by places, no later token of the old text may have the same place.
 
 **What's left out of a guess**
 - Only tokens at its front are left out, and none from 0s.
@@ -218,16 +296,28 @@ The rules hold for every call that returns. The claims are on `offer` and `tick`
   - It's remembered as a scrap of the last guess.
   - It starts between `from` and the end of a different remembered word, ends at most 50 ms after that, and isn't a word of the text within `max_shift`.
 
-**When new words stay out of corrections.** In five cases, the readings take just the committed words' part of the new text, and all the rest is open. That's if the guess is joined by texts, and no tentative token stays from before the window. The first case wins if another applies too.
+**When new words stay out of corrections**
+
+However a window's guess is joined, the tokens after the old ones in it are open if all of these hold:
+- No correction stands, so every remembered word reads as it was committed.
+- The guess begins with the end of the old text, one for one, and that ended with a token of the last guess. It has every token that starts inside the window, unchanged, and there's at least one. Before those it can have cut ones, whole or clipped.
+- No token of the guess has the place of any old token but its own. Unless the first is a cut word, it overlaps its own, is nearer to that than to any other, and is in the time of no other.
+- No token that `from` has passed or cut comes after one that ends later.
+
+A lemma shows that words which don't overlap and last at least 110 ms meet the conditions on times.
+
+Say that a guess is joined by places because it hasn't moved, only respells a word or is repeated. If it has the old tokens from where it joins, one for one in their own places and however they're spelled, and no other token in an old place, none of the readings' tokens is open. All that follows them is open too, except up to a committed word that was dropped or is back in its old place. That last part needs a tentative token to follow the readings, or the last of their tokens to be the same word as before.
+
+In five more cases, the readings take just the committed words' part of the new text, and all the rest is open. That's if the guess is joined by texts, and no tentative token stays from before the window. The first case wins if another applies too.
 1. The text begins with the committed texts, at any times. In a window, each reading that stays has to be a single word, and the text mustn't also begin with longer readings.
 2. The text has just the same words as before, spelled the same, at any times.
 3. The text is unchanged, but for one token of a reading that's respelled in its place.
 4. The text has the readings word for word, each as it was or respelled in its own time, and then more. No word has taken another's old spelling. The first tentative word is unchanged, or else the last committed word is, and doesn't come twice in a row.
 5. The text has the words of the readings, at any times, and none of them stays from before the window. They end with the last committed word, or the first tentative one follows them.
 
-The last two don't cover a guess in which a missing committed word has come back, or a later token is a committed word in its old place.
+The last two don't cover a guess in which a missing committed word has come back, or a later token is a committed word in its old place. These cases aren't all true of a guess that's joined by places, as tests/equal_words.tests shows.
 
-For any other guess that's joined by texts, there's only a limit on how far the corrections reach, and it's loose when words repeat. The last token that they take is a committed word, is a word of a reading or in the time of one, or is no later than a committed word could have moved, at the length that it committed with or has grown to. That goes by the furthest that any word seems to have moved.
+For any other guess, however it's joined, there's only a limit on how far the corrections reach, and it's loose when words repeat. The last token that they take from the guess is a committed word, is a word of a reading or in the time of one, or is no later than a committed word could have moved, at the length that it committed with or has grown to. That goes by the furthest that any word seems to have moved.
 
 **Closing and forgetting**
 - Beyond those that a guess closes, committed tokens are forgotten only up to one that ended at least `max_shift` before `from`, as did its latest reading.
@@ -242,16 +332,24 @@ For any other guess that's joined by texts, there's only a limit on how far the 
 - That `final_until` changes only what its call releases, and nothing with `is_final`. All that's proved holds with any `final_until` or none, but no proof compares two such calls.
 - Where a word started when it was last heard, for counting a held deletion.
 - Which token is which in any guess that the proofs don't cover, such as one that both revises committed words and moves them, or splits, joins or drops them. That includes that no word is repeated or lost there, and that a token keeps its record when it moves by more than 50 ms or one before it changes.
-- Which token is which in a guess that's joined by places, and that a guess is joined that way when it should be. That includes both rules for a cut word, that passed tokens stay after an earlier one that's heard again, and that a respelling in a window releases no word. Nothing is proved of how far such a guess's corrections reach.
+- Which token is which in a guess that's joined by places, beyond the cases above, and that a guess is joined that way when it should be. That includes the rest of the two rules for a cut word, that passed tokens stay after an earlier one that's heard again, and that a respelling in a window releases no word.
+- That none of an ordinary window's unchanged words is forgotten or left out, which the proof about its later words takes as given.
 - Just where a window's guess joins the text before it, even if it begins with an unchanged token. The proofs only set limits on that, and a wrong join can repeat or lose a word.
 - The rest of the rule on scraps: that a word stays cut once it's heard from the window's start, that a word which isn't cut has none, that the tokens remembered as the last guess's scraps really were, and when a guess counts as moved.
 - That a word which the window cuts in two is kept, that a segment goes on just as it would alone, and that old tokens do get forgotten.
 
-The tests use examples, senseless generated guesses, and made-up recognizers that respell, mishear, drop and move words whose truth is known. With words that are all different and stay in place, they allow no repeated, reordered or lost word, and with inserted noises no text twice. If such words commit early, they allow one to come again respelled, as below. Other tests start a window anywhere in a word, caption through a fixed window that hears scraps, begin a segment with a closed word, follow a recognizer that's never wrong through windows that start anywhere among equal words, cross and add letters, respell words whose spans keep changing, and offer the same revisions with and without jumps in time. Held corrections are compared with a slow model, and with a settler that holds nothing. What `final_until` releases is compared with slow models, and with the same call without it. After it closes words, a settler is compared with one that never heard them. Some indexes and counts are checked at run time.
+The tests use examples, senseless generated guesses, and made-up recognizers that respell, mishear, drop and move words whose truth is known. With words that are all different and stay in place, they allow no repeated, reordered or lost word, and with inserted noises no text twice. If such words commit early, they allow one to come again respelled, as the limits say. Other tests start a window anywhere in a word, caption through a fixed window that hears scraps, begin a segment with a closed word, follow a recognizer that's never wrong through windows that start anywhere among equal words, cross and add letters, respell words whose spans keep changing, and offer the same revisions with and without jumps in time. Held corrections are compared with a slow model, and with a settler that holds nothing. What `final_until` releases is compared with slow models, and with the same call without it. After it closes words, a settler is compared with one that never heard them. Some indexes and counts are checked at run time.
 
-## Where it's only a guess
-There the tests count the errors on fixed runs, and fail if a count changes. The tables are at the ends of tests/recognizer.tests and tests/moved_digits.tests.
-- A recognizer that mishears 15% of the words in every guess, and drops 15%, has 2 or 3 in 100 dictated digits released again or out of turn, and up to 5 in 100 of "yes" and "no". With words that are all different and also move, it's about 1 in 4,000.
-- If that recognizer's words commit early, by `final_until` or a short `max_delay`, one can be released again in another spelling even though they're all different and stay in place. In a trial of 160,000 words that happened once. The remembered spans drift in a run of mistakes, and the tests have one such run.
-- One guess that changes a digit to another and also moves, in a dictation with only three different digits, gets 0.3 to 1.2 words wrong on average.
-- In a window whose guesses move later by up to 400 ms, a word that `from` seems not to have passed can look deleted. About 1 word in 11 then goes missing from the corrected text, or 1 in 7 digits, or over 1 in 4 of "yes" and "no", though at most about 3 in 100 are lost from what's released.
+## The code
+| Where | What it does |
+|-|-|
+| settled.stet | It has the interface, and lists the claims on `offer` and `tick`. |
+| steps.stet | It has the steps of a call, in order. |
+| rules/ | It spells out the claims, with a file for each subject. |
+| core/closing.stet, scraps.stet, cuts.stet, window.stet | They decide what a guess closes, what's left out of it, and which words the window has cut or passed. |
+| core/joining.stet | It chooses how a guess joins the earlier words, and explains the two ways. Start here to learn which token is which. |
+| core/texts.stet, division.stet, align.stet, anchor.stet | They join and divide a guess by its texts. |
+| core/places.stet, pairing.stet, placed_division.stet | They do so by its places. |
+| core/ledger.stet, survival.stet | They remember the committed words, and the records of the tentative ones. |
+| core/release.stet, holding.stet | They decide which tokens and corrections are released. |
+| tests/ | It has the tests, with a file for each subject. |
