@@ -35,27 +35,27 @@ fn Cost.plus(self, penalty: Int, distance: Duration = 0s) -> Cost {
 
 type Move = pair | lose_known | pass_guessed
 
-// Returns the position in the guess of each known token, or none if it isn't there. They're
+// Returns the position in the text of each known token, or none if it isn't there. They're
 // expected `shift` later than they were.
 //
 // Most guesses differ little from the last, so the search starts by allowing for few lost tokens.
 // Each loss adds to the penalty, so a penalty within the allowance shows that more wouldn't help.
 pub fn find_partners(
   known: [Known],
-  guess: [Token],
+  text: [Token],
   max_shift: Duration,
   shift: Duration = 0s,
 ) -> List<Size?> {
-  claim result.size == known.size and are_in_order(result, guess.size)
-  claim are_alike(known, guess, result)
+  claim result.size == known.size and are_in_order(result, text.size)
+  claim are_alike(known, text, result)
 
   if known.is_empty() { return [] }
-  var losses = max(known.size - guess.size, 0) + 2
+  var losses = max(known.size - text.size, 0) + 2
   loop {
     decreases max(known.size - losses, 0)
 
-    search = search_band(known, guess, losses, max_shift, shift)
-    if search.penalty <= losses or losses >= known.size { return follow(search.rows, guess.size) }
+    search = search_band(known, text, losses, max_shift, shift)
+    if search.penalty <= losses or losses >= known.size { return follow(search.rows, text.size) }
     losses = min(search.penalty, 4 * losses)
   }
 }
@@ -65,23 +65,23 @@ data Row { first: Size, moves: List<Move> }
 
 data Search { rows: List<Row>, penalty: Int }
 
-// For each row and column, finds how best to align known[row..] with guess[column..]. It looks only
+// For each row and column, finds how best to align known[row..] with text[column..]. It looks only
 // at the band of columns that an alignment can reach if it loses at most `losses` known tokens.
-// What's left of the guess after the last known token is new, and costs nothing.
+// What's left of the text after the last known token is new, and costs nothing.
 fn search_band(
   known: [Known],
-  guess: [Token],
+  text: [Token],
   losses: Int,
   max_shift: Duration,
   shift: Duration,
 ) -> Search {
-  require losses >= 1 and losses >= known.size - guess.size
+  require losses >= 1 and losses >= known.size - text.size
   claim result.rows.size == known.size
-  claim every i, row in result.rows { row.pairs_alike(known[i], guess) }
+  claim every i, row in result.rows { row.pairs_alike(known[i], text) }
 
-  keys = guess.map(token => token.key())
+  keys = text.map(token => token.key())
   var rows = List.filled(known.size, Row { first: 0, moves: [] })
-  var below = List.filled(guess.size + 1, Cost { penalty: 0, distance: 0s })
+  var below = List.filled(text.size + 1, Cost { penalty: 0, distance: 0s })
   var costs = copy below
 
   for row, each in reverse known {
@@ -90,13 +90,13 @@ fn search_band(
     alias_key = each.alias.map(alias => alias.key()) else key
     lost_penalty = if each.is_committed { lost_committed_penalty } else { lost_tentative_penalty }
     first = max(row - losses, 0)
-    last = min(row + guess.size - known.size + losses, guess.size)
+    last = min(row + text.size - known.size + losses, text.size)
     var moves = List.filled(last - first + 1, Move.lose_known)
 
     for column in reverse first..=last {
       var best = if column > row - losses { below[column].plus(lost_penalty) } else { outside_band }
       var move = Move.lose_known
-      if guess.get(column) is some(token) {
+      if text.get(column) is some(token) {
         is_late = token.start - expected.end > max_shift
         if column < last {
           passed = costs[column + 1].plus(if is_late { late_token_penalty } else { 0 })
@@ -123,16 +123,16 @@ fn search_band(
   Search { rows, penalty: below[0].penalty }
 }
 
-fn follow(rows: [Row], guess_size: Size) -> List<Size?> {
-  claim result.size == rows.size and are_in_order(result, guess_size)
+fn follow(rows: [Row], text_size: Size) -> List<Size?> {
+  claim result.size == rows.size and are_in_order(result, text_size)
   claim every i, partner in result {
     if partner is some(at) { rows[i].moves.get(at - rows[i].first) == :pair }
   }
 
   var partners = List<Size?>(), column: Size = 0
   for row in rows {
-    while column < guess_size and row.move_at(column) is :pass_guessed { column += 1 }
-    if column < guess_size and row.move_at(column) is :pair {
+    while column < text_size and row.move_at(column) is :pass_guessed { column += 1 }
+    if column < text_size and row.move_at(column) is :pair {
       partners.push(column)
       column += 1
     } else {
@@ -159,16 +159,17 @@ pub spec fn are_in_order(partners: [Size?], size: Int) -> Bool {
 }
 
 // How much later the first token that was found is now. If none was found, nothing has moved. The
-// tokens before guess[seam] were kept from earlier guesses, so they don't show how this one moved.
-pub fn first_shift(known: [Known], guess: [Token], seam: Size, partners: [Size?]) -> Duration {
+// tokens before text[seam] were kept from earlier guesses, so they don't show how the latest one
+// moved.
+pub fn first_shift(known: [Known], text: [Token], seam: Size, partners: [Size?]) -> Duration {
   claim every limit: Duration {
-    if move_at_most(known, guess, limit) { result <= limit }
+    if move_at_most(known, text, limit) { result <= limit }
   }
 
   for i, each in known {
     if partners[i] is some(partner)
         and partner >= seam
-        and each.shift_to(guess[partner]) is some(shift) {
+        and each.shift_to(text[partner]) is some(shift) {
       return shift
     }
   }
@@ -179,16 +180,16 @@ pub fn first_shift(known: [Known], guess: [Token], seam: Size, partners: [Size?]
 // How far a guess has moved as a whole, if it's plainly more than the max_shift that's allowed for
 // anyway. That goes by the first word that has kept its position and comes nowhere else, since
 // equal words could be mixed up.
-pub fn far_shift(heard: [Token], guess: [Token], max_shift: Duration) -> Duration {
+pub fn far_shift(heard: [Token], text: [Token], max_shift: Duration) -> Duration {
   claim result == 0s or result.abs() > max_shift
 
   var counts = Map<Text, Int>()
-  for at, was in heard.first_items(guess.size) {
-    if not guess[at].is_like(was) { continue }
-    shift = was.shift_to(guess[at])
+  for at, was in heard.first_items(text.size) {
+    if not text[at].is_like(was) { continue }
+    shift = was.shift_to(text[at])
     if shift.abs() <= max_shift { break }
     if counts.is_empty() {
-      for token in heard + guess { counts.increment(token.key()) }
+      for token in heard + text { counts.increment(token.key()) }
     }
 
     if counts.get(was.key()) == 2 { return shift }
@@ -197,27 +198,27 @@ pub fn far_shift(heard: [Token], guess: [Token], max_shift: Duration) -> Duratio
   0s
 }
 
-// Whether guess[at] is the same word as the token or its alias.
-pub spec fn Known.is_at(self, guess: [Token], at: Int) -> Bool {
-  0 <= at < guess.size
-    and (guess[at].is_like(@token) or (@alias is some(alias) and guess[at].is_like(alias)))
+// Whether text[at] is the same word as the token or its alias.
+pub spec fn Known.is_at(self, text: [Token], at: Int) -> Bool {
+  0 <= at < text.size
+    and (text[at].is_like(@token) or (@alias is some(alias) and text[at].is_like(alias)))
 }
 
-pub spec fn are_alike(known: [Known], guess: [Token], partners: [Size?]) -> Bool {
+pub spec fn are_alike(known: [Known], text: [Token], partners: [Size?]) -> Bool {
   partners.size == known.size and every i, partner in partners {
-    if partner is some(at) { known[i].is_at(guess, at) }
+    if partner is some(at) { known[i].is_at(text, at) }
   }
 }
 
-spec fn Row.pairs_alike(self, known: Known, guess: [Token]) -> Bool {
+spec fn Row.pairs_alike(self, known: Known, text: [Token]) -> Bool {
   every i, move in @moves {
-    if move is :pair { known.is_at(guess, @first + i) }
+    if move is :pair { known.is_at(text, @first + i) }
   }
 }
 
-pub spec fn move_at_most(known: [Known], guess: [Token], limit: Duration) -> Bool {
+pub spec fn move_at_most(known: [Known], text: [Token], limit: Duration) -> Bool {
   limit >= 0s and every each in known {
-    each.token.moves_at_most(guess, limit)
-      and if each.alias is some(alias) { alias.moves_at_most(guess, limit) }
+    each.token.moves_at_most(text, limit)
+      and if each.alias is some(alias) { alias.moves_at_most(text, limit) }
   }
 }

@@ -76,13 +76,13 @@ pub fn have_same_texts(a: [Token], b: [Token]) -> Bool {
   a.size == b.size and every i in 0..a.size { a[i].text == b[i].text }
 }
 
-pub fn begins_with(guess: [Token], words: [Token]) -> Bool {
+pub fn begins_with(tokens: [Token], words: [Token]) -> Bool {
   // A caller's proof takes a long search to find this by itself.
   claim if result and words.size >= 2 {
-    guess.size >= 2 and guess[0].is_like(words[0]) and guess[1].is_like(words[1])
+    tokens.size >= 2 and tokens[0].is_like(words[0]) and tokens[1].is_like(words[1])
   }
 
-  words.size <= guess.size and every i in 0..words.size { guess[i].is_like(words[i]) }
+  words.size <= tokens.size and every i in 0..words.size { tokens[i].is_like(words[i]) }
 }
 
 // Whether a token has an earlier one's text, and its times give or take 50 ms.
@@ -92,9 +92,9 @@ pub spec fn Token.is_unchanged_from(self, was: Token) -> Bool {
 
 pub spec fn Token.is_mostly_before(self, time: Duration) -> Bool { @middle() < time }
 
-// Whether each token of the guess that's the same word as this one ends at most `limit` after it.
-pub spec fn Token.moves_at_most(self, guess: [Token], limit: Duration) -> Bool {
-  every each in guess {
+// Whether each token of the text that's the same word as this one ends at most `limit` after it.
+pub spec fn Token.moves_at_most(self, text: [Token], limit: Duration) -> Bool {
+  every each in text {
     if each.is_like(self) { each.end - @end <= limit }
   }
 }
